@@ -1,0 +1,64 @@
+// What the farm hands write down about a cage. Everything else on the page is worked out from this.
+import ./feeds { Feed }
+
+pub type Count = Int where it >= 0
+pub type Grams = Int where it >= 0
+
+// The mean weight of one fish, in milligrams.
+pub type Weight = Int where it > 0
+
+// One day in a cage. The fish are fed and grow, and in the evening the dead are counted, any
+// harvest is taken and any sample is weighed.
+pub data Entry {
+  tenths_celsius: Int,
+  feed: Feed,
+  feed_given: Grams,
+  deaths: Count = 0,
+  harvested: Count = 0,
+  sample: Weight? = none,
+}
+
+pub data TooFewFish { alive: Count }
+
+pub type Logbook {
+  pub readonly stocked: Count,
+  pub readonly stocking_weight: Weight,
+  pub readonly entries: List<Entry>,
+  pub readonly alive: Count,
+  pub readonly dead: Count,
+  pub readonly harvested: Count,
+}
+  // Fish stocked equal those alive, dead and harvested, and the totals are those of the entries.
+  claim @stocked == @alive + @dead + @harvested
+  claim @dead == @entries.sum(entry => entry.deaths)
+  claim @harvested == @entries.sum(entry => entry.harvested)
+
+pub fn Logbook.new(stocked: Count, stocking_weight: Weight) -> Logbook {
+  claim result.stocked == stocked and result.stocking_weight == stocking_weight
+  claim result.entries.is_empty()
+
+  Logbook { stocked, stocking_weight, entries: [], alive: stocked, dead: 0, harvested: 0 }
+}
+
+// Adds the next day, unless it takes more fish out of the cage than are in it.
+pub fn Logbook.record(edit self, entry: Entry) {
+  claim fails == (entry.deaths + entry.harvested > old @alive)
+  claim if fails { identical(self, old self) } else { @entries == old @entries + [entry] }
+  claim @stocked == old @stocked and @stocking_weight == old @stocking_weight
+
+  if entry.harvested > @alive - entry.deaths { fail TooFewFish { alive: @alive } }
+  @entries.push(entry)
+  @alive -= entry.deaths + entry.harvested
+  @dead += entry.deaths
+  @harvested += entry.harvested
+}
+
+// How many days there are up to and including the latest weighing. The rest are projected.
+pub fn Logbook.measured_days(self) -> Size {
+  claim result <= @entries.size
+  claim result == 0 or @entries[result - 1].sample is not none
+  claim every later in result..@entries.size { @entries[later].sample is none }
+
+  latest = @entries.find_last_where(entry => entry.sample is not none) else return 0
+  latest + 1
+}

@@ -1,0 +1,19 @@
+import ./examples { book_of, day }
+
+test "deaths and harvests come out of the fish that are alive" {
+  book = book_of(100, 50, [day(deaths: 3), day(harvested: 40), day(deaths: 2, harvested: 5)])
+  expect (book.stocked, book.alive, book.dead, book.harvested) == (100, 50, 5, 45)
+}
+
+test "a cage can be emptied, but not overdrawn" {
+  var book = book_of(10, 50, [])
+  expect book.record(day(deaths: 5, harvested: 6)) fails TooFewFish { alive: 10 }
+  book.record(day(deaths: 4, harvested: 6))
+  expect book.alive == 0 and book.entries.size == 1
+}
+
+test "the measured days end with the latest weighing" {
+  expect book_of(10, 50, []).measured_days() == 0
+  expect book_of(10, 50, [day(), day()]).measured_days() == 0
+  expect book_of(10, 50, [day(weighed: 51), day(), day(weighed: 53), day()]).measured_days() == 3
+}
