@@ -1,0 +1,80 @@
+// Estimates what a fish weighed on the days when nobody weighed it.
+//
+// This is the thermal growth model that fish farms use: the cube root of a fish's weight rises in
+// step with the warmth that it has had, so a warm day gets more of the growth than a cold one.
+import ./logbook { Entry, Logbook, Weight }
+
+// Sea bass all but stop growing at 10 °C.
+const base_tenths = 100
+
+// A day's warmth, in tenths of a degree-day. Even the coldest day has a little, so that growth
+// between two weighings in a cold spell still has somewhere to go.
+pub fn warmth(entry: Entry) -> Int {
+  claim result >= 1
+
+  max(entry.tenths_celsius - base_tenths, 1)
+}
+
+// The line that joins two weighings, which were `warmth` apart.
+data Trend { from: Weight, to: Weight, warmth: Int }
+
+fn Trend.weight_after(self, warmth_so_far: Int) -> Int {
+  (start, end) = (F64(@from).cbrt(), F64(@to).cbrt())
+  root = start + (end - start) * F64(warmth_so_far) / F64(@warmth)
+  (root * root * root).round().to_int_clamped()
+}
+
+// The weight at the end of each of the days that lead from one weighing to the next.
+fn between_weighings(from: Weight, to: Weight, entries: [Entry]) -> List<Weight> {
+  proved require entries.size > 0
+  claim result.size == entries.size and result[result.size - 1] == to
+  claim every weight in result { min(from, to) <= weight <= max(from, to) }
+
+  trend = Trend { from, to, warmth: entries.sum(warmth) }
+  var weights = List<Weight>(), warmth_so_far = 0
+  for entry in entries[..entries.size - 1] {
+    warmth_so_far += warmth(entry)
+
+    // Rounding must not carry an estimate past either weighing.
+    weights.push(trend.weight_after(warmth_so_far).clamp(min(from, to), max(from, to)))
+  }
+
+  weights.push(to)
+  weights
+}
+
+// Carries the latest trend forward. If the latest sample was lighter than the one before it, that
+// is more likely chance than fish that are shrinking, so the projection stays level.
+fn projected(trend: Trend, entries: [Entry]) -> List<Weight> {
+  claim result.size == entries.size
+
+  var weights = List<Weight>(), warmth_so_far = trend.warmth
+  for entry in entries {
+    warmth_so_far += warmth(entry)
+    weights.push(max(trend.weight_after(warmth_so_far), trend.to))
+  }
+
+  weights
+}
+
+// The weight at the end of each day in the logbook.
+pub fn daily_weights(book: Logbook) -> List<Weight> {
+  claim result.size == book.entries.size
+
+  // An estimate never overrules the scales.
+  claim every i, entry in book.entries {
+    if entry.sample is some(sample) { result[i] == sample }
+  }
+
+  var weights = List<Weight>()
+  var trend = Trend { from: book.stocking_weight, to: book.stocking_weight, warmth: 1 }
+  for i, entry in book.entries {
+    sample = entry.sample else continue
+    stretch = book.entries[weights.size..i + 1]
+    weights.extend(between_weighings(trend.to, sample, stretch))
+    trend = Trend { from: trend.to, to: sample, warmth: stretch.sum(warmth) }
+  }
+
+  weights.extend(projected(trend, book.entries[weights.size..]))
+  weights
+}
