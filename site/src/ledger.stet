@@ -1,0 +1,133 @@
+// Turns a logbook into each day's feed and growth.
+//
+// Every fish that's in the cage on a measured day goes one of three ways. It's harvested, it's
+// still alive at the latest weighing, or it dies before then. The first two are the survivors,
+// whose growth counts. The others ate their share of the feed, and the farm has nothing for it.
+import ./growth
+import ./logbook { Entry, Logbook, Weight }
+import ./tally { Tally }
+
+pub type Day {
+  // The day's place in its logbook, from 0.
+  pub readonly number: Int,
+  pub readonly entry: Entry,
+  pub readonly morning_weight: Weight,
+  pub readonly evening_weight: Weight,
+  pub readonly is_projected: Bool,
+  pub readonly tally: Tally,
+}
+  // All of the day's feed is counted, and no more of it is put down to deaths than was given.
+  claim @tally.days == 1 and @tally.feed == @entry.feed_given
+  claim 0 <= @tally.lost_feed <= @tally.feed
+
+// A day's feed and growth, where each of `fish` eats alike and only `survivors` of them will last.
+fn tally_of(entry: Entry, fish: Int, survivors: Int, gain: Int) -> Tally {
+  proved require 0 <= survivors <= fish
+  claim result.days == 1 and result.feed == entry.feed_given and result.growth == survivors * gain
+  claim 0 <= result.lost_feed <= result.feed
+  claim if survivors == fish { result.lost_feed == 0 }
+
+  Tally {
+    days: 1,
+    feed: entry.feed_given,
+    lost_feed: if fish == 0 { 0 } else { entry.feed_given * (fish - survivors) / fish },
+    cost: entry.feed_given * entry.feed.cents_a_kilo,
+    growth: survivors * gain,
+  }
+}
+
+pub fn days_of(book: Logbook) -> List<Day> {
+  claim result.size == book.entries.size
+  claim every i, day in result { day.number == i and day.entry == book.entries[i] }
+
+  // A day is projected just when no weighing was made on it or after it.
+  claim every i, day in result {
+    day.is_projected == book.entries[i..].all(entry => entry.sample is none)
+  }
+
+  // The measured days' growth is what the fish in the cage had put on by the latest weighing, plus
+  // what each harvested fish had put on by the day that it left. The dead add nothing.
+  spec measured = result[..book.measured_days()]
+  claim if measured.last() is some(latest) {
+    alive = book.stocked - taken_out(book.entries[..measured.size])
+    latest.entry.sample == latest.evening_weight
+      and measured.sum(day => day.tally.growth)
+        == alive * (latest.evening_weight - book.stocking_weight)
+          + harvested_growth(measured, book.stocking_weight)
+  }
+
+  weights = growth.daily_weights(book)
+  count = book.measured_days()
+  (weighed, since) = (book.entries[..count], book.entries[count..])
+  start = Start { number: 0, fish: book.stocked, weight: book.stocking_weight }
+  latest_weighing = Start {
+    number: count,
+    fish: book.stocked - weighed.sum(entry => entry.deaths) - weighed.sum(entry => entry.harvested),
+    weight: weights[..count].last() else book.stocking_weight,
+  }
+
+  follow(start, weighed, weights[..count], is_projected: false)
+    + follow(latest_weighing, since, weights[count..], is_projected: true)
+}
+
+spec fn taken_out(entries: [Entry]) -> Int {
+  entries.sum(entry => entry.deaths) + entries.sum(entry => entry.harvested)
+}
+
+// How a cage stood on the morning of a day.
+data Start { number: Int, fish: Int, weight: Weight }
+
+// Follows the fish through a run of days. The measured days are one run and the projected days
+// another, so that nothing which happened after the latest weighing can reach back before it.
+fn follow(
+  start: Start,
+  entries: [Entry],
+  weights: [Weight],
+  is_projected: Bool = false,
+) -> List<Day> {
+  proved require entries.size == weights.size and taken_out(entries) <= start.fish
+  claim result.size == entries.size
+  claim every i, day in result {
+    day.number == start.number + i
+      and day.entry == entries[i]
+      and day.evening_weight == weights[i]
+      and day.is_projected == is_projected
+  }
+
+  claim if weights.last() is some(weight) {
+    result.sum(day => day.tally.growth)
+      == (start.fish - taken_out(entries)) * (weight - start.weight)
+        + harvested_growth(result, start.weight)
+  }
+
+  var days = List<Day>(), fish = start.fish, morning_weight = start.weight
+  var survivors = fish - entries.sum(entry => entry.deaths)
+  for i, entry in entries {
+    invariant fish == survivors + entries[i..].sum(it => it.deaths)
+    invariant survivors == start.fish - taken_out(entries) + entries[i..].sum(it => it.harvested)
+    invariant days.sum(day => day.tally.growth)
+      == survivors * (morning_weight - start.weight) + harvested_growth(days, start.weight)
+    invariant i == 0 or morning_weight == weights[i - 1]
+
+    evening_weight = weights[i]
+    tally = tally_of(entry, fish, survivors, evening_weight - morning_weight)
+    days.push(Day {
+      number: start.number + i,
+      entry,
+      morning_weight,
+      evening_weight,
+      is_projected,
+      tally,
+    })
+
+    fish -= entry.deaths + entry.harvested
+    survivors -= entry.harvested
+    morning_weight = evening_weight
+  }
+
+  days
+}
+
+spec fn harvested_growth(days: [Day], first_weight: Int) -> Int {
+  days.sum(day => day.entry.harvested * (day.evening_weight - first_weight))
+}
