@@ -1,0 +1,70 @@
+// The bands of water temperature and fish size within which days are alike, and the choice of days
+// that the page is looking at.
+import ./feeds { Feed }
+import ./ledger { Day }
+
+// An axis's first and last bands are open, and take whatever lies beyond them.
+pub table Axis | start: Int | step: Int | bands: Int | unit: Str {
+  temperature  | 12         | 2         | 8          | "°C"
+  size         | 0          | 50        | 10         | "g"
+}
+
+// The value at which a band begins.
+pub fn Axis.edge(self, band: Int) -> Int { @start + band * @step }
+
+pub fn Axis.end(self) -> Int { @edge(@bands) }
+
+pub fn Axis.band_of(self, value: Int) -> Int {
+  claim 0 <= result < @bands
+  claim result == 0 or @edge(result) <= value
+  claim result == @bands - 1 or value < @edge(result + 1)
+
+  (value - @start).floor_div(@step).clamp(0, @bands - 1)
+}
+
+// The bands that begin at `from` or above, and below `to`.
+pub data Span { from: Int, to: Int }
+
+pub fn Axis.whole(self) -> Span { Span { from: @start, to: @end() } }
+
+pub fn Axis.has_band(self, span: Span, band: Int) -> Bool { span.from <= @edge(band) < span.to }
+
+// One band of temperature and one of size.
+pub data Cell { temperature: Int, size: Int }
+
+pub const cell_count = Axis.temperature.bands * Axis.size.bands
+
+pub fn cell_of(day: Day) -> Cell {
+  Cell {
+    temperature: Axis.temperature.band_of(day.entry.tenths_celsius.floor_div(10)),
+    size: Axis.size.band_of(day.morning_weight / 1000),
+  }
+}
+
+// The cell's place in a list of all of them.
+pub fn Cell.place(self) -> Int { @size * Axis.temperature.bands + @temperature }
+
+pub data Selection {
+  temperatures: Span = Axis.temperature.whole(),
+  sizes: Span = Axis.size.whole(),
+  feed: Feed? = none,
+}
+
+pub fn Selection.has_cell(self, cell: Cell) -> Bool {
+  Axis.temperature.has_band(@temperatures, cell.temperature)
+    and Axis.size.has_band(@sizes, cell.size)
+}
+
+pub fn Selection.has(self, day: Day) -> Bool {
+  // With nothing brushed or clicked, no day is left out, however odd its readings are.
+  claim if self == Selection {} { result }
+
+  (@feed is none or @feed == day.entry.feed) and @has_cell(cell_of(day))
+}
+
+// The days that may be ranked.
+pub fn Selection.counted(self, days: [Day]) -> List<Day> {
+  claim result == days.filter(day => @has(day) and not day.is_projected)
+
+  days.filter(day => not day.is_projected and @has(day))
+}
