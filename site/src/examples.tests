@@ -28,3 +28,17 @@ pub fn book_of(fish: Count, grams: Int, entries: [Entry]) -> Logbook {
 
   book
 }
+
+// A cage of 1,000 fish that put on 1 g a day each, so that its kilograms of feed a day are also its
+// ratio. Each run gives a number of days and what was written on each, and every day has a
+// weighing.
+pub fn steady_cage(grams: Int, runs: [(Int, Entry)]) -> Logbook {
+  var entries = List<Entry>()
+  for (days, entry) in runs {
+    for _ in 0..days {
+      entries.push(Entry { ..entry, sample: Weight((grams + entries.size + 1) * 1000) })
+    }
+  }
+
+  book_of(1000, grams, entries)
+}

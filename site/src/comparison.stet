@@ -1,0 +1,143 @@
+// Compares groups of days, such as cages or feeds, like for like.
+//
+// Big fish and cold water need more feed for each kilogram, so a plain ratio blames whichever cage
+// has had more of those. Here each group's growth is instead priced, cell by cell, at the feed that
+// the other groups needed for the same growth at that size and temperature.
+import ./conditions { cell_count, cell_of }
+import ./ledger { Day }
+import ./tally { Tally }
+
+// The others need this many days in a cell before they're a yardstick for it.
+const min_peer_days = 7
+
+// A group needs this many days with a yardstick before it's judged.
+pub const min_compared_days = 21
+
+// Samples are only good to a percent or two, so a gap of under 5% isn't called a difference.
+pub const tolerance = 50
+
+pub data Standing {
+  tally: Tally,
+  // The grams of feed that the others would have used for this growth.
+  expected_feed: Int = 0,
+  // The part of that which would have gone to fish that later died.
+  expected_lost_feed: Int = 0,
+  compared_days: Int = 0,
+}
+
+pub fn Standing.extra_feed(self) -> Int {
+  claim result == @extra_from_growth() + @extra_from_deaths()
+
+  @tally.feed - @expected_feed
+}
+
+// How much more the survivors ate than other survivors did, to grow as much.
+pub fn Standing.extra_from_growth(self) -> Int {
+  (@tally.feed - @tally.lost_feed) - (@expected_feed - @expected_lost_feed)
+}
+
+// How much more feed than usual went to fish that later died.
+pub fn Standing.extra_from_deaths(self) -> Int { @tally.lost_feed - @expected_lost_feed }
+
+// The extra feed in thousandths of the expected feed, or none if there's too little to go on.
+pub fn Standing.excess(self) -> Int? {
+  if @compared_days < min_compared_days or @tally.growth <= 0 or @expected_feed <= 0 { return none }
+  @extra_feed() * 1000 / @expected_feed
+}
+
+pub fn Standing.expected_ratio(self) -> Int? { Tally { ..@tally, feed: @expected_feed }.ratio() }
+
+// What some grams of feed cost in cents, at the mean price of what this group was given.
+pub fn Standing.cents_for(self, grams: Int) -> Int {
+  if @tally.feed == 0 { 0 } else { scaled(grams, @tally.cost, @tally.feed) / 1000 }
+}
+
+pub type Verdict = unjudged | thrifty | in_line | poor_growth | deaths
+
+pub fn Standing.verdict(self) -> Verdict {
+  // Nobody is blamed who used no more feed than the others would have, or for a cause that cost
+  // nothing.
+  claim if result is :poor_growth { @tally.feed > @expected_feed and @extra_from_growth() > 0 }
+  claim if result is :deaths { @tally.feed > @expected_feed and @extra_from_deaths() > 0 }
+
+  excess = @excess() else return :unjudged
+  if excess <= -tolerance { return :thrifty }
+  if excess < tolerance { return :in_line }
+  if @extra_from_deaths() > @extra_from_growth() { :deaths } else { :poor_growth }
+}
+
+fn scaled(amount: Int, times: Int, over: Int) -> Int { Int(i128(amount) * times / over) }
+
+pub fn total_of(days: [Day]) -> Tally {
+  claim tally.is_total(result, days.map(day => day.tally))
+
+  tally.total(days.map(day => day.tally))
+}
+
+// The days' totals in each cell, by the cell's place.
+pub fn by_cell(days: [Day]) -> List<Tally> {
+  claim result.size == cell_count
+  claim every place, cell in result {
+    cell.feed == days.sum(day => if cell_of(day).place() == place { day.tally.feed } else { 0 })
+  }
+
+  claim every place, cell in result {
+    cell.growth == days.sum(day => if cell_of(day).place() == place { day.tally.growth } else { 0 })
+  }
+
+  var cells = List.filled(cell_count, Tally {})
+  for day in days {
+    edit cell = cells[cell_of(day).place()]
+    cell = cell.plus(day.tally)
+  }
+
+  cells
+}
+
+// A group's standing within one cell. With no yardstick, its feed is taken to be just right.
+fn standing_in_cell(own: Tally, others: Tally) -> Standing {
+  // Whoever feeds at the others' own ratio has no extra feed, whatever that ratio is.
+  claim if own.feed * others.growth == others.feed * own.growth { result.expected_feed == own.feed }
+
+  if others.days < min_peer_days or others.growth <= 0 {
+    return Standing { tally: own, expected_feed: own.feed, expected_lost_feed: own.lost_feed }
+  }
+
+  Standing {
+    tally: own,
+    expected_feed: scaled(own.growth, others.feed, others.growth),
+    expected_lost_feed: scaled(own.growth, others.lost_feed, others.growth),
+    compared_days: own.days,
+  }
+}
+
+// `everyone` has the totals by cell of all the groups, including this one.
+fn standing_of(days: [Day], everyone: [Tally]) -> Standing {
+  claim tally.is_total(result.tally, days.map(day => day.tally))
+
+  var standing = Standing { tally: total_of(days) }
+  for place, own in by_cell(days) {
+    part = standing_in_cell(own, everyone[place].minus(own))
+    standing.expected_feed += part.expected_feed
+    standing.expected_lost_feed += part.expected_lost_feed
+    standing.compared_days += part.compared_days
+  }
+
+  standing
+}
+
+// Each group's standing against all the others.
+pub fn compare(groups: [List<Day>]) -> List<Standing> {
+  // No caller can get a projected day into a comparison, on either side of it.
+  proved require every group in groups {
+    every day in group { not day.is_projected }
+  }
+
+  claim result.size == groups.size
+  claim every i, standing in result {
+    tally.is_total(standing.tally, groups[i].map(day => day.tally))
+  }
+
+  everyone = by_cell(groups.flatten())
+  groups.map(days => standing_of(days, everyone))
+}

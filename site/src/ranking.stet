@@ -1,0 +1,39 @@
+// Puts the cages in order, and compares the feeds, over the days that are selected.
+import ./comparison { Standing, compare }
+import ./conditions { Selection }
+import ./feeds { Feed }
+import ./ledger { Day }
+import ./tally
+
+// `cage` is the cage's place in the list that was ranked.
+pub data Ranked { cage: Int, standing: Standing }
+
+// The most wasteful cage comes first, and those that can't be judged come last.
+pub fn rank_cages(cages: [List<Day>], selection: Selection) -> List<Ranked> {
+  claim is_permutation(result.map(row => row.cage), range_list(0, cages.size))
+  claim every row in result {
+    days = cages[row.cage].filter(day => selection.has(day) and not day.is_projected)
+    tally.is_total(row.standing.tally, days.map(day => day.tally))
+  }
+
+  claim every i in 1..result.size {
+    if result[i].standing.excess() is some(lower) {
+      result[i - 1].standing.excess() is some(higher) and higher >= lower
+    }
+  }
+
+  standings = compare(cages.map(days => selection.counted(days)))
+  var rows = List.filled_by(cages.size, cage => Ranked { cage, standing: standings[cage] })
+  rows.sort_by(row => order_of(row.standing))
+  rows
+}
+
+fn order_of(standing: Standing) -> (Bool, Int) {
+  if standing.excess() is some(excess) { (false, -excess) } else { (true, 0) }
+}
+
+// Each feed against the other feeds, in the order of `Feed.all`. The selection's own feed is
+// ignored, since there would be nothing left to compare it with.
+pub fn compare_feeds(days: [Day], selection: Selection) -> List<Standing> {
+  compare(Feed.all.map(feed => Selection { ..selection, feed }.counted(days)))
+}

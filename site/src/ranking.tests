@@ -1,0 +1,101 @@
+import ./comparison { Verdict }
+import ./conditions { Span }
+import ./examples { book_of, day, steady_cage }
+import ./ledger
+import ./logbook { Logbook }
+
+fn ranked(books: [Logbook], selection: Selection = Selection {}) -> List<Ranked> {
+  rank_cages(books.map(book => ledger.days_of(book)), selection)
+}
+
+fn excesses(rows: [Ranked]) -> List<(Int, Int?)> {
+  rows.map(row => (row.cage, row.standing.excess()))
+}
+
+fn month(grams: Int, celsius: Int, kilos: Size) -> Logbook {
+  steady_cage(grams, [(30, day(celsius: celsius, kilos: kilos))])
+}
+
+test "a cage is judged against the others, and not against itself" {
+  rows = ranked([month(100, 20, 2), month(100, 20, 3), month(100, 20, 2)])
+  expect excesses(rows) == [(1, some(500)), (0, some(-200)), (2, some(-200))]
+  expect rows[0].standing.extra_feed() == 30_000 and rows[0].standing.cents_for(30_000) == 4440
+  expect rows[0].standing.tally.ratio() == 3000 and rows[0].standing.expected_ratio() == 2000
+}
+
+test "big fish aren't blamed for eating like big fish" {
+  rows = ranked([month(400, 20, 5), month(400, 20, 5), month(100, 20, 2), month(100, 20, 3)])
+  expect excesses(rows) == [(3, some(500)), (0, some(0)), (1, some(0)), (2, some(-333))]
+}
+
+test "cold water isn't blamed either" {
+  rows = ranked([month(100, 14, 5), month(100, 15, 5), month(100, 22, 2), month(100, 22, 3)])
+  expect excesses(rows) == [(3, some(500)), (0, some(0)), (1, some(0)), (2, some(-333))]
+}
+
+test "a cage with nobody like it, or too few days, goes last and isn't judged" {
+  brief = steady_cage(100, [(20, day(kilos: 2))])
+  rows = ranked([month(400, 20, 9), brief, month(100, 20, 2)])
+  expect excesses(rows) == [(2, some(0)), (0, none), (1, none)]
+  expect rows[1].standing.verdict() == Verdict.unjudged
+}
+
+test "six days of another cage are no yardstick, and seven are" {
+  expect ranked([month(100, 20, 3), steady_cage(100, [(6, day(kilos: 2))])])[0].standing.excess()
+    is none
+  expect ranked([month(100, 20, 3), steady_cage(100, [(7, day(kilos: 2))])])[0].standing.excess()
+    == 500
+}
+
+test "deaths are told apart from poor growth" {
+  // Half of these fish die on the last day, having eaten and grown just as the others did.
+  stricken = steady_cage(100, [(29, day(kilos: 2)), (1, day(kilos: 2, deaths: 500))])
+  standing = ranked([stricken, month(100, 20, 2)])[0].standing
+  expect (standing.extra_from_growth(), standing.extra_from_deaths()) == (0, 30_000)
+  expect standing.verdict() == Verdict.deaths
+
+  overfed = ranked([month(100, 20, 4), month(100, 20, 2)])[0].standing
+  expect (overfed.extra_from_growth(), overfed.extra_from_deaths()) == (60_000, 0)
+  expect overfed.verdict() == Verdict.poor_growth
+}
+
+test "a gap is called a difference from 5%" {
+  verdicts = [94, 95, 96, 104, 105].map(kilos => {
+    rows = ranked([month(100, 20, Size(kilos)), month(100, 20, 100)])
+    rows.filter(row => row.cage == 0)[0].standing.verdict()
+  })
+
+  expect verdicts == [Verdict.thrifty, :thrifty, :in_line, :in_line, :poor_growth]
+}
+
+test "brushing the temperature can turn the ranking round" {
+  books = [
+    steady_cage(100, [(24, day(celsius: 14, kilos: 4)), (24, day(celsius: 24, kilos: 2))]),
+    steady_cage(100, [(24, day(celsius: 14, kilos: 2)), (24, day(celsius: 24, kilos: 3))]),
+  ]
+
+  expect excesses(ranked(books)) == [(0, some(200)), (1, some(-166))]
+  warm = Selection { temperatures: Span { from: 20, to: 28 } }
+  expect excesses(ranked(books, warm)) == [(1, some(500)), (0, some(-333))]
+}
+
+test "no projected day moves the ranking" (later: List<(u8, u8, u8)>) {
+  var books = [month(100, 20, 2), month(100, 20, 3)]
+  before = ranked(books)
+  for i, (celsius, kilos, deaths) in later {
+    books[i % 2].record(day(celsius: Int(celsius), kilos: kilos, deaths: deaths)) catch _ {}
+  }
+
+  expect ranked(books) == before
+}
+
+test "there's nothing to judge on an empty farm, or in a cage that's never been weighed" {
+  expect ranked([]).is_empty()
+  expect excesses(ranked([book_of(10, 10, [day()])])) == [(0, none)]
+}
+
+test "feeds are compared with each other, even while one is chosen" {
+  book = steady_cage(100, [(24, day(kilos: 3, feed: :plant)), (24, day(kilos: 2, feed: :rich))])
+  standings = compare_feeds(ledger.days_of(book), Selection { feed: :rich })
+  expect standings.map(standing => standing.excess()) == [none, some(-333), some(500)]
+}
