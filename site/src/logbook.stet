@@ -53,6 +53,15 @@ pub fn Logbook.record(edit self, entry: Entry) {
   @harvested += entry.harvested
 }
 
+// Adds a weighing to the latest day.
+pub fn Logbook.weigh(edit self, sample: Weight) {
+  require @entries.size > 0
+  claim @measured_days() == @entries.size and @entries.size == old @entries.size
+  claim @alive == old @alive and @stocked == old @stocked
+
+  @entries[@entries.size - 1].sample = sample
+}
+
 // How many days there are up to and including the latest weighing. The rest are projected.
 pub fn Logbook.measured_days(self) -> Size {
   claim result <= @entries.size

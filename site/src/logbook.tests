@@ -17,3 +17,9 @@ test "the measured days end with the latest weighing" {
   expect book_of(10, 50, [day(), day()]).measured_days() == 0
   expect book_of(10, 50, [day(weighed: 51), day(), day(weighed: 53), day()]).measured_days() == 3
 }
+
+test "a weighing today makes every day a measured one" {
+  var book = book_of(10, 50, [day(weighed: 51), day(), day(deaths: 1)])
+  book.weigh(53_000)
+  expect book.entries == [day(weighed: 51), day(), day(deaths: 1, weighed: 53)]
+}

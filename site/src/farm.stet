@@ -1,0 +1,30 @@
+// A farm is its cages. Days are numbered from the day that its books begin.
+import time
+import ./logbook { Logbook, Weight }
+
+const opening_date = time.Date { year: 2025, month: 2, day: 1 }
+
+// The last day in the books, which is October 15, 2026.
+pub const today = 621
+
+pub fn date_of(farm_day: Int) -> time.Date {
+  opening_date.plus_days(farm_day) else panic("the farm's days are all in this century")
+}
+
+// What was planted in a cage when it was invented. The rankings never see this.
+pub table Trouble | story: Str {
+  overfed         | "Its feeder throws a fifth too much, all year round."
+  winter_overfed  | "Its ration isn't cut when the sea is below 18 °C."
+  stifled         | "It lies in slack water, and its fish grow badly above 23 °C."
+  outbreak        | "An outbreak of vibriosis killed about a quarter of its fish."
+  unnoticed       | "Gill parasites have halved its growth since its last routine weighing."
+}
+
+pub data Cage {
+  name: Text,
+  stocked_on: Int,
+  book: Logbook,
+  trouble: Trouble? = none,
+  // What the scales would say if someone took a sample today.
+  todays_sample: Weight,
+}
