@@ -45,11 +45,24 @@ pub fn Standing.excess(self) -> Int? {
   @extra_feed() * 1000 / @expected_feed
 }
 
+// The excess, as the part that's down to growth and the part that's down to deaths.
+pub fn Standing.excess_by_cause(self) -> (Int, Int)? {
+  claim if result is some((growth, deaths)) {
+    @excess() == growth + deaths
+  } else {
+    @excess() is none
+  }
+
+  excess = try @excess()
+  deaths = @extra_from_deaths() * 1000 / @expected_feed
+  (excess - deaths, deaths)
+}
+
 pub fn Standing.expected_ratio(self) -> Int? { Tally { ..@tally, feed: @expected_feed }.ratio() }
 
-// What some grams of feed cost in cents, at the mean price of what this group was given.
-pub fn Standing.cents_for(self, grams: Int) -> Int {
-  if @tally.feed == 0 { 0 } else { scaled(grams, @tally.cost, @tally.feed) / 1000 }
+// What the extra feed cost, at the mean price of what this group was given.
+pub fn Standing.extra_cents(self) -> Int {
+  if @tally.feed == 0 { 0 } else { scaled(@extra_feed(), @tally.cost, @tally.feed) / 1000 }
 }
 
 pub type Verdict = unjudged | thrifty | in_line | poor_growth | deaths

@@ -19,7 +19,7 @@ fn month(grams: Int, celsius: Int, kilos: Size) -> Logbook {
 test "a cage is judged against the others, and not against itself" {
   rows = ranked([month(100, 20, 2), month(100, 20, 3), month(100, 20, 2)])
   expect excesses(rows) == [(1, some(500)), (0, some(-200)), (2, some(-200))]
-  expect rows[0].standing.extra_feed() == 30_000 and rows[0].standing.cents_for(30_000) == 4440
+  expect rows[0].standing.extra_feed() == 30_000 and rows[0].standing.extra_cents() == 4440
   expect rows[0].standing.tally.ratio() == 3000 and rows[0].standing.expected_ratio() == 2000
 }
 

@@ -1,0 +1,116 @@
+// The table that ranks the cages.
+import fields
+import extra/data_table { column }
+import ./books
+import ./comparison { Verdict }
+import ./findings
+import ./ranking { Ranked }
+import ./words
+
+data Line {
+  cage: Int,
+  name: Text,
+  verdict: Verdict,
+  ratio: Int?,
+  // A cage that can't be judged has none of the rest.
+  rank: Int? = none,
+  expected_ratio: Int? = none,
+  growth: Int? = none,
+  deaths: Int? = none,
+  excess: Int? = none,
+  cents: Int? = none,
+}
+
+Line is fields.Fields
+
+fn line_of(row: Ranked, rank: Int, name: Str) -> Line {
+  standing = row.standing
+  line = Line { cage: row.cage, name, verdict: standing.verdict(), ratio: standing.tally.ratio() }
+  (growth, deaths) = standing.excess_by_cause() else return line
+  Line {
+    ..line,
+    rank,
+    expected_ratio: standing.expected_ratio(),
+    growth,
+    deaths,
+    excess: standing.excess(),
+    cents: standing.extra_cents(),
+  }
+}
+
+live lines = List.filled_by(findings.ranked.size, i => {
+  row = findings.ranked[i]
+  line_of(row, i + 1, books.cages[row.cage].name)
+})
+
+// The most that any bar reaches to either side, in thousandths. It's at least 20%, so that small
+// gaps look small.
+live reach =
+  max(200, @lines.map(line => (line.growth else 0).abs() + (line.deaths else 0).abs()).max() else 0)
+
+pub view League() {
+  live columns = [
+    column("rank", "#", cell_class: "rank card-top"),
+    column("name", "Cage", cell_class: "cage card-top"),
+    column("ratio", "Feed per kg", cell_class: "ratio"),
+    column("expected_ratio", "Others", cell_class: "others"),
+    column("bars", "Less feed ← → More feed", cell_class: "bars", has_data: false),
+    column("growth", "Growth", cell_class: "growth"),
+    column("deaths", "Deaths", cell_class: "deaths"),
+    column("excess", "Gap", cell_class: "gap"),
+    column("cents", "Cost", cell_class: "cost"),
+  ]
+  live table = data_table.table(@lines, line => line.name, @columns, default_sort: "rank")
+
+  <section class="panel league">
+    <h2>"Which cages waste feed?"</h2>
+    <p class="hint">
+      "Each cage's feed per kg grown, beside what the others needed at the same fish size and temperature. The gap comes from "
+      <span class="key poor_growth">"poor growth"</span>
+      " or from "
+      <span class="key deaths">"feed spent on fish that later died"</span>
+      "."
+    </p>
+    <data_table.Table table={@table} label="Cage ranking" cell={Cell}/>
+  </section>
+}
+
+view Cell(line: Line, field: Text) {
+  match field {
+    "rank" => if line.rank is some(rank) { "{rank}" } else { {words.blank} }
+    "name" => {
+      <b>{line.name}</b>
+      <span class="finding {line.verdict.name}">{words.finding(line.verdict)}</span>
+    }
+    "ratio" => "{words.ratio(line.ratio)}"
+    "expected_ratio" => "{words.ratio(line.expected_ratio)}"
+    "bars" => <Bars growth={line.growth else 0} deaths={line.deaths else 0}/>
+    "growth" => "{words.signed_percent(line.growth)}"
+    "deaths" => "{words.signed_percent(line.deaths)}"
+    "excess" => "{words.signed_percent(line.excess)}"
+    else => "{words.signed_euros(line.cents)}"
+  }
+}
+
+// The two bars are stacked if they point the same way, and otherwise both start from the middle.
+view Bars(growth: Int, deaths: Int) {
+  <div class="gap-bars" aria-hidden="true">
+    <Bar cause={:poor_growth} from={0} length={growth}/>
+    <Bar
+      cause={:deaths}
+      from={if (growth < 0) == (deaths < 0) { growth } else { 0 }}
+      length={deaths}
+    />
+  </div>
+}
+
+view Bar(cause: Verdict, from: Int, length: Int) {
+  scale = 50.0 / F64(@reach)
+
+  <i
+    class={cause.name}
+    class.saving={length < 0}
+    style.left="{(50.0 + F64(min(from, from + length)) * scale).round_to(1)}%"
+    style.width="{(F64(length.abs()) * scale).round_to(1)}%"
+  ></i>
+}

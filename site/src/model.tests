@@ -1,0 +1,116 @@
+// A slow, plain working of the page's figures, for the page tests to compare with. It starts from
+// the logbooks, uses floats, and shares no code with the rules.
+import ./farm { Cage }
+import ./feeds { Feed }
+
+// One measured day, in kilograms and euros.
+pub data Fact {
+  cage: Text,
+  feed: Feed,
+  celsius: F64,
+  grams: F64,
+  eaten: F64,
+  lost: F64,
+  euros: F64,
+  grown: F64,
+}
+
+pub fn facts_of(cages: [Cage]) -> List<Fact> {
+  var facts = List<Fact>()
+  for cage in cages {
+    entries = cage.book.entries
+    latest = entries.find_last_where(entry => entry.sample is not none) else continue
+    for i in 0..=latest {
+      entry = entries[i]
+      fish = F64(cage.book.stocked - entries[..i].sum(it => it.deaths + it.harvested))
+      doomed = F64(entries[i..latest + 1].sum(it => it.deaths))
+      eaten = F64(entry.feed_given) / 1000.0
+      grams = grams_after(cage, i)
+      facts.push(Fact {
+        cage: cage.name,
+        feed: entry.feed,
+        celsius: F64(entry.tenths_celsius) / 10.0,
+        grams,
+        eaten,
+        lost: eaten * doomed / fish,
+        euros: eaten * F64(entry.feed.cents_a_kilo) / 100.0,
+        grown: (fish - doomed) * (grams_after(cage, i + 1) - grams) / 1000.0,
+      })
+    }
+  }
+
+  facts
+}
+
+// A fish's weight after some days, which must not go past the latest weighing.
+pub fn grams_after(cage: Cage, days: Int) -> F64 {
+  entries = cage.book.entries
+  var before = days, after = days
+  while before > 0 and entries[before - 1].sample is none { before -= 1 }
+  while after > 0 and entries[after - 1].sample is none { after += 1 }
+  (from, to) = (weighed_after(cage, before), weighed_after(cage, after))
+  if before == after { return from }
+
+  so_far = F64(entries[before..days].sum(it => it.tenths_celsius - 100))
+  in_all = F64(entries[before..after].sum(it => it.tenths_celsius - 100))
+  (from.cbrt() + (to.cbrt() - from.cbrt()) * so_far / in_all).powi(3).round_to(3)
+}
+
+fn weighed_after(cage: Cage, days: Int) -> F64 {
+  if days == 0 { return F64(cage.book.stocking_weight) / 1000.0 }
+  F64(cage.book.entries[days - 1].sample else panic("no weighing")) / 1000.0
+}
+
+pub fn ratio(facts: [Fact]) -> F64 { facts.sum(it => it.eaten) / facts.sum(it => it.grown) }
+
+fn conditions(fact: Fact) -> (Int, Int) {
+  (
+    (fact.celsius / 2.0).floor().to_int_clamped(6, 13),
+    (fact.grams / 50.0).floor().to_int_clamped(0, 9),
+  )
+}
+
+pub data Gap { others_ratio: F64, growth: F64, deaths: F64, percent: F64, euros: F64 }
+
+// How `own` compares with `others`, or none if under 21 of its days can be compared.
+pub fn gap(own: [Fact], others: [Fact]) -> Gap? {
+  alike = others.group_by(conditions)
+  var expected = 0.0, expected_lost = 0.0, compared = 0
+  for key, days in own.group_by(conditions) {
+    if alike.get(key) is some(peers) and peers.size >= 7 and peers.sum(it => it.grown) > 0.0 {
+      share = days.sum(it => it.grown) / peers.sum(it => it.grown)
+      expected += share * peers.sum(it => it.eaten)
+      expected_lost += share * peers.sum(it => it.lost)
+      compared += days.size
+    } else {
+      expected += days.sum(it => it.eaten)
+      expected_lost += days.sum(it => it.lost)
+    }
+  }
+
+  if compared < 21 { return none }
+  eaten = own.sum(it => it.eaten)
+  percent = 100.0 * (eaten / expected - 1.0)
+  deaths = 100.0 * (own.sum(it => it.lost) - expected_lost) / expected
+  Gap {
+    others_ratio: expected / own.sum(it => it.grown),
+    growth: percent - deaths,
+    deaths,
+    percent,
+    euros: (eaten - expected) * own.sum(it => it.euros) / eaten,
+  }
+}
+
+pub fn cage_gap(facts: [Fact], name: Str) -> Gap? {
+  gap(facts.filter(it => it.cage == name), facts.filter(it => it.cage != name))
+}
+
+// The number in a text such as "−€1,200" or "+4.5%".
+pub fn number_in(text: Str) -> F64 {
+  var digits = ""
+  for c in text.replace("−", "-").chars {
+    if c is '0'..='9' | '.' | '-' { digits.push_char(c) }
+  }
+
+  digits.to_float() else panic("there's no number in “{text}”")
+}
