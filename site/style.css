@@ -13,7 +13,7 @@
   --neutral: light-dark(#8497a1, #728892);
 }
 
-body { background: var(--paper) }
+html, body { background: var(--paper) }
 
 /* A verdict's class sets the color of whatever shows it. */
 .poor_growth { --tone: var(--growth); --tone-text: var(--growth-text) }
@@ -21,7 +21,20 @@ body { background: var(--paper) }
 .thrifty { --tone: var(--thrifty); --tone-text: var(--thrifty) }
 .in_line, .unjudged { --tone: var(--neutral); --tone-text: var(--muted-foreground) }
 
-.dashboard { max-width: 90rem; margin: 0 auto; padding: 1.25rem 1.5rem 3rem }
+.feed-standard { --feed: light-dark(#4a7fb5, #6fa3d8) }
+.feed-rich { --feed: light-dark(#7a4a2b, #c08a63) }
+.feed-plant { --feed: light-dark(#8aa62f, #a9c455) }
+
+.dashboard {
+  display: grid;
+  grid-template-columns: 22rem minmax(0, 1fr);
+  gap: 1.25rem;
+  align-items: start;
+  max-width: 90rem;
+  margin: 0 auto;
+  padding: 1.25rem 1.5rem 3rem;
+}
+
 .results { display: grid; gap: 1.25rem; grid-template-columns: minmax(0, 1fr) }
 
 .panel {
@@ -31,10 +44,38 @@ body { background: var(--paper) }
   background: var(--card);
 }
 
-.panel h2 { font-size: 1.3rem }
+.panel > header { display: flex; flex-wrap: wrap; gap: 0.25rem 1rem; align-items: center; justify-content: space-between }
+.panel h2 { font: 700 1.3rem var(--font-heading) }
+.chosen { color: var(--primary-text); font-size: 0.85rem; font-weight: 600 }
 .hint { margin: 0.25rem 0 0.75rem; color: var(--muted-foreground); font-size: 0.85rem }
 .key, .finding { color: var(--tone-text) }
 .key { font-weight: 600 }
+
+/* The filters */
+.filters { position: sticky; top: 1rem; max-height: calc(100dvh - 2rem); overflow-y: auto }
+.slider, .feeds { margin-top: 0.6rem }
+.slider p, .feeds p { display: flex; gap: 0.35rem; font-size: 0.85rem }
+.slider output, .feeds p span { color: var(--muted-foreground) }
+
+.feed {
+  display: grid;
+  grid-template-columns: auto 1fr auto 3.2rem;
+  gap: 0.5rem;
+  align-items: center;
+  width: 100%;
+  margin-top: 0.35rem;
+  padding: 0.45rem 0.6rem;
+  border: 1px solid var(--border);
+  border-radius: var(--radius);
+  font-size: 0.85rem;
+  text-align: left;
+}
+
+.feed:hover { background: var(--muted) }
+.feed[aria-pressed="true"] { border-color: var(--primary); background: var(--selected); box-shadow: 0 0 0 1px var(--primary) }
+.feed small { color: var(--muted-foreground) }
+.feed .finding { text-align: right }
+.pellet { display: inline-block; width: 0.8rem; height: 0.55rem; border-radius: 0.2rem; background: var(--feed); rotate: -25deg }
 
 /* The ranking */
 .league td { padding-block: 0.35rem }

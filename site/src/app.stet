@@ -1,3 +1,4 @@
+import ./filters { Filters }
 import ./league { League }
 
 view Page() {
@@ -5,6 +6,7 @@ view Page() {
     <h1>"Feed Into Fish"</h1>
   </header>
   <main class="dashboard">
+    <Filters/>
     <div class="results">
       <League/>
     </div>

@@ -2,6 +2,7 @@
 import fields
 import extra/data_table { column }
 import ./books
+import ./choices
 import ./comparison { Verdict }
 import ./findings
 import ./ranking { Ranked }
@@ -54,16 +55,19 @@ pub view League() {
     column("name", "Cage", cell_class: "cage card-top"),
     column("ratio", "Feed per kg", cell_class: "ratio"),
     column("expected_ratio", "Others", cell_class: "others"),
-    column("bars", "Less feed ← → More feed", cell_class: "bars", has_data: false),
-    column("growth", "Growth", cell_class: "growth"),
-    column("deaths", "Deaths", cell_class: "deaths"),
+    column("bars", "Less or more feed", cell_class: "bars", has_data: false),
+    column("growth", "From growth", cell_class: "growth"),
+    column("deaths", "From deaths", cell_class: "deaths"),
     column("excess", "Gap", cell_class: "gap"),
     column("cents", "Cost", cell_class: "cost"),
   ]
   live table = data_table.table(@lines, line => line.name, @columns, default_sort: "rank")
 
   <section class="panel league">
-    <h2>"Which cages waste feed?"</h2>
+    <header>
+      <h2>"Which cages waste feed?"</h2>
+      <p class="chosen">{words.selection(choices.selection)}</p>
+    </header>
     <p class="hint">
       "Each cage's feed per kg grown, beside what the others needed at the same fish size and temperature. The gap comes from "
       <span class="key poor_growth">"poor growth"</span>
@@ -72,6 +76,11 @@ pub view League() {
       "."
     </p>
     <data_table.Table table={@table} label="Cage ranking" cell={Cell}/>
+    if @lines.any(line => line.rank is none) {
+      <p class="hint too-few">
+        "A cage is ranked once {comparison.min_compared_days} of its measured days can be matched in other cages. Choose more days to rank the rest."
+      </p>
+    }
   </section>
 }
 

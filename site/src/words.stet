@@ -1,5 +1,6 @@
 // How the page writes its numbers and findings.
 import ./comparison { Verdict }
+import ./conditions { Axis, Selection, Span }
 
 pub const blank = "–"
 
@@ -28,6 +29,26 @@ fn hundreds_of_euros(cents: Int) -> Int { (cents + 5000).floor_div(10_000) }
 
 fn sign(amount: Int) -> Str {
   if amount > 0 { "+" } else if amount < 0 { "−" } else { "" }
+}
+
+pub fn price(cents_a_kilo: Int) -> Text {
+  "€{cents_a_kilo / 100}.{(cents_a_kilo % 100).zero_pad(2)}/kg"
+}
+
+// The outer bands are open, so a span that reaches one has no limit on that side.
+pub fn span(axis: Axis, bands: Span) -> Text {
+  if bands.from == bands.to { return "of no {axis.name}" }
+  match (bands.from == axis.start, bands.to == axis.end()) {
+    (true, true) => "of any {axis.name}"
+    (true, false) => "under {bands.to} {axis.unit}"
+    (false, true) => "of {bands.from} {axis.unit} or more"
+    (false, false) => "of {bands.from} to {bands.to} {axis.unit}"
+  }
+}
+
+pub fn selection(chosen: Selection) -> Text {
+  water = span(:temperature, chosen.temperatures)
+  "Fish {span(:size, chosen.sizes)}, in water {water}, on {chosen.feed?.label else "any feed"}"
 }
 
 pub table finding(verdict: Verdict) -> Str {

@@ -1,0 +1,59 @@
+// What the reader has brushed and clicked. The sliders are here too, since they're tied to its
+// vars.
+import widgets/range_slider { Range }
+import ./conditions { Axis, Selection, Span }
+import ./feeds { Feed }
+import ./words
+
+var temperatures = range_of(Axis.temperature.whole())
+var sizes = range_of(Axis.size.whole())
+var feed: Feed? = none
+
+pub live selection = Selection {
+  temperatures: span_of(@temperatures),
+  sizes: span_of(@sizes),
+  feed: @feed,
+}
+
+fn range_of(span: Span) -> Range { Range { low: span.from, high: span.to } }
+
+fn span_of(range: Range) -> Span { Span { from: range.low, to: range.high } }
+
+pub fn select(wanted: Selection) {
+  (@temperatures, @sizes, @feed) =
+    (range_of(wanted.temperatures), range_of(wanted.sizes), wanted.feed)
+}
+
+pub fn toggle_feed(clicked: Feed) {
+  @feed = if @feed == clicked { none } else { clicked }
+}
+
+pub view Sliders() {
+  <AxisSlider
+    axis={:temperature}
+    label="Water"
+    ends={("Coldest water", "Warmest water")}
+    range={edit @temperatures}
+  />
+  <AxisSlider
+    axis={:size}
+    label="Fish"
+    ends={("Smallest fish", "Largest fish")}
+    range={edit @sizes}
+  />
+}
+
+view AxisSlider(axis: Axis, label: Str, ends: (Str, Str), edit range: Range) {
+  <div class="slider">
+    <p><b>{label}</b><output>{words.span(axis, span_of(@range))}</output></p>
+    <range_slider.Slider
+      aria-label={label}
+      low_label={ends.0}
+      high_label={ends.1}
+      min={axis.start}
+      max={axis.end()}
+      step={axis.step}
+      value={edit @range}
+    />
+  </div>
+}

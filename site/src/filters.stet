@@ -1,0 +1,42 @@
+// The panel in which the reader chooses which days to compare.
+import ./choices
+import ./comparison { Standing }
+import ./conditions { Selection }
+import ./feeds { Feed }
+import ./findings
+import ./words
+
+pub view Filters() {
+  <section class="panel filters">
+    <header>
+      <h2>"Choose the days"</h2>
+      <button
+        class="small"
+        disabled={choices.selection == Selection {}}
+        on.click={choices.select(Selection {})}
+      >
+        "Show all"
+      </button>
+    </header>
+    <choices.Sliders/>
+    <div class="feeds" role="group" aria-label="Feed type">
+      <p><b>"Feed"</b><span>"per kg grown, against the other feeds"</span></p>
+      for i, feed in Feed.all key i {
+        <FeedButton feed={feed} standing={findings.feeds[i]}/>
+      }
+    </div>
+  </section>
+}
+
+view FeedButton(feed: Feed, standing: Standing) {
+  <button
+    class="plain feed feed-{feed.name}"
+    aria-pressed={choices.selection.feed == feed}
+    on.click={choices.toggle_feed(feed)}
+  >
+    <span class="pellet"></span>
+    <span class="name">"{feed.label} " <small>{words.price(feed.cents_a_kilo)}</small></span>
+    <b>{words.ratio(standing.tally.ratio())}</b>
+    <span class="finding {standing.verdict().name}">{words.signed_percent(standing.excess())}</span>
+  </button>
+}

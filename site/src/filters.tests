@@ -1,0 +1,63 @@
+import test_tabs { css, open_tab }
+import ./invent
+import ./model { number_in }
+import ./reading { expect_league, ranked_names }
+
+with test_tabs
+
+test "narrowing the water to the cold months brings out the cage that's overfed in winter" {
+  tab = open_tab("/")
+  tab.type("Warmest water", "18")
+  expect tab.is_visible("Fish of any size, in water under 18 °C, on any feed")
+  expect ranked_names(tab)[0] == "A5"
+  expect_league(tab, model.facts_of(invent.cages(1)).filter(it => it.celsius < 18.0))
+}
+
+test "size, temperature and feed narrow the ranking together, and Show all undoes them" {
+  facts = model.facts_of(invent.cages(1))
+  tab = open_tab("/")
+  expect tab.is_disabled("Show all") and not tab.is_visible(css(".too-few"))
+  tab.type("Smallest fish", "50")
+  tab.type("Largest fish", "300")
+  tab.type("Coldest water", "16")
+  tab.click(css(".feed-rich"))
+  expect tab.is_visible("Fish of 50 to 300 g, in water of 16 °C or more, on Kyma Rich")
+  expect tab.is_visible(css(".too-few"))
+  expect_league(
+    tab,
+    facts.filter(it => 50.0 <= it.grams < 300.0 and it.celsius >= 16.0 and it.feed is :rich),
+  )
+
+  tab.click("Show all")
+  expect tab.value("Smallest fish") == "0" and tab.is_disabled("Show all")
+  expect_league(tab, facts)
+}
+
+test "one feed is chosen at a time, and a second click lets it go" {
+  tab = open_tab("/")
+  tab.click(css(".feed-rich"))
+  tab.click(css(".feed-plant"))
+  expect tab.texts(css(".feed[aria-pressed=true] .name")) == ["Elia Plant €1.39/kg"]
+  tab.click(css(".feed-plant"))
+  expect tab.count(css(".feed[aria-pressed=true]")) == 0 and tab.is_disabled("Show all")
+}
+
+test "each feed's figures follow the sliders" {
+  facts = model.facts_of(invent.cages(1)).filter(it => it.grams >= 100.0)
+  tab = open_tab("/")
+  tab.type("Smallest fish", "100")
+  tab.click(css(".feed-rich"))
+  for i, feed in Feed.all {
+    own = facts.filter(it => it.feed == feed)
+    gap = model.gap(own, facts.filter(it => it.feed != feed)) else panic("every feed has peers")
+    expect number_in(tab.texts(css(".feed b"))[i]).is_near(model.ratio(own), 0.0051)
+    expect number_in(tab.texts(css(".feed .finding"))[i]).is_near(gap.percent, 0.101)
+  }
+}
+
+test "with a slider's thumbs together there's nothing to rank" {
+  tab = open_tab("/")
+  tab.type("Warmest water", "12")
+  expect tab.is_visible(css(".too-few"))
+  expect_league(tab, [])
+}
