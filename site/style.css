@@ -57,6 +57,16 @@ html, body { background: var(--paper) }
 .slider p, .feeds p { display: flex; gap: 0.35rem; font-size: 0.85rem }
 .slider output, .feeds p span { color: var(--muted-foreground) }
 
+.heat-map { display: block; width: 100%; max-width: 26rem; outline: none; cursor: crosshair; touch-action: none; user-select: none }
+.heat-map text { font-size: 10px; font-variant-numeric: tabular-nums }
+.labels text { fill: var(--muted-foreground) }
+.square rect { rx: 3px }
+.square .bed { fill: var(--muted) }
+.square text { fill: #06222b; text-anchor: middle }
+.square .on-dark { fill: white }
+.square.left-out { opacity: 0.22 }
+.outline { fill: none; stroke: var(--foreground); stroke-width: 2; rx: 4px }
+
 .feed {
   display: grid;
   grid-template-columns: auto 1fr auto 3.2rem;

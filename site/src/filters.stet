@@ -4,6 +4,7 @@ import ./comparison { Standing }
 import ./conditions { Selection }
 import ./feeds { Feed }
 import ./findings
+import ./heat_map { HeatMap }
 import ./words
 
 pub view Filters() {
@@ -18,6 +19,10 @@ pub view Filters() {
         "Show all"
       </button>
     </header>
+    <p class="hint">
+      "Kg of feed per kg grown, across the farm. Drag over the squares, or along either axis."
+    </p>
+    <HeatMap/>
     <choices.Sliders/>
     <div class="feeds" role="group" aria-label="Feed type">
       <p><b>"Feed"</b><span>"per kg grown, against the other feeds"</span></p>

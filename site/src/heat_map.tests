@@ -1,0 +1,87 @@
+import test_tabs { BrowserTab, css, open_blank_tab, open_tab }
+import ./invent
+import ./model { number_in }
+import ./reading { expect_league }
+
+with test_tabs
+
+const map = css(".heat-map")
+
+// The point on the screen where the map has this temperature and size.
+fn point(tab: BrowserTab, celsius: F64, grams: F64) -> (F64, F64) {
+  scale = tab.bounding_box(map).width / 312.0
+  ((40.0 + (celsius - 12.0) * 16.5) * scale, (218.0 - grams * 0.42) * scale)
+}
+
+fn point_at(tab: BrowserTab, celsius: F64, grams: F64) {
+  (x, y) = point(tab, celsius, grams)
+  tab.point_at(map, x, y)
+}
+
+fn sweep(tab: BrowserTab, from: (F64, F64), to: (F64, F64)) {
+  point_at(tab, from.0, from.1)
+  tab.pointer_down()
+  point_at(tab, to.0, to.1)
+}
+
+fn chosen(tab: BrowserTab) -> List<Text> { tab.texts(css(".slider output")) }
+
+test "a square has the farm's ratio for its conditions, on the chosen feed" {
+  facts = model.facts_of(invent.cages(1))
+    .filter(it => 100.0 <= it.grams < 150.0 and 22.0 <= it.celsius < 24.0)
+  square = css("[data-place='21'] text")
+  tab = open_tab("/")
+  expect number_in(tab.texts(square)[0]).is_near(model.ratio(facts), 0.0051)
+  tab.click(css(".feed-plant"))
+  expect number_in(tab.texts(square)[0])
+    .is_near(model.ratio(facts.filter(it => it.feed is :plant)), 0.0051)
+}
+
+test "a drag selects the squares that it covers, until the button is let go" {
+  tab = open_tab("/")
+  sweep(tab, (25.0, 75.0), (19.0, 275.0))
+  tab.pointer_up()
+  point_at(tab, 13.0, 400.0)
+  expect chosen(tab) == ["of 18 to 26 °C", "of 50 to 300 g"]
+  expect tab.count(css(".square:not(.left-out)")) == 20
+  expect ["x", "y", "width", "height"].map(name => tab.attribute(css(".outline"), name))
+    == [some("139"), some("92"), some("132"), some("105")]
+  facts = model.facts_of(invent.cages(1))
+  expect_league(tab, facts.filter(it => 18.0 <= it.celsius < 26.0 and 50.0 <= it.grams < 300.0))
+}
+
+test "a drag along an axis leaves the other axis and the feed alone, and stops at the edge" {
+  tab = open_tab("/")
+  tab.click(css(".feed-rich"))
+  sweep(tab, (10.5, 125.0), (10.5, 175.0))
+  tab.pointer_up()
+  expect chosen(tab) == ["of any temperature", "of 100 to 200 g"]
+  sweep(tab, (23.0, -30.0), (34.0, 300.0))
+  tab.pointer_up()
+  expect tab.is_visible("Fish of 100 to 200 g, in water of 22 °C or more, on Kyma Rich")
+}
+
+test "Escape takes back a drag" {
+  tab = open_tab("/")
+  tab.type("Warmest water", "20")
+  sweep(tab, (23.0, 75.0), (25.0, 175.0))
+  expect chosen(tab) == ["of 22 to 26 °C", "of 50 to 200 g"]
+  tab.press("escape")
+  point_at(tab, 15.0, 300.0)
+  tab.pointer_up()
+  expect chosen(tab) == ["under 20 °C", "of any size"]
+}
+
+test "a second finger doesn't disturb a drag, and an interrupted touch is taken back" {
+  tab = open_blank_tab()
+  tab.add_touch_screen()
+  tab.visit("/")
+  (start, other, end) = (point(tab, 15.0, 75.0), point(tab, 27.0, 425.0), point(tab, 19.0, 125.0))
+  tab.finger_down(map, start.0, start.1)
+  tab.finger_down(map, other.0, other.1, finger: 2)
+  tab.finger_up(finger: 2)
+  tab.finger_move(map, end.0, end.1)
+  expect chosen(tab) == ["of 14 to 20 °C", "of 50 to 150 g"]
+  tab.cancel_touch()
+  expect chosen(tab) == ["of any temperature", "of any size"]
+}
