@@ -11,7 +11,7 @@ test "the ranking's figures are those of the plain model" {
 
 test "each cage is given its finding" {
   tab = open_tab("/")
-  expect ranked_names(tab)[..4] == ["B4", "B1", "B6", "A5"]
+  expect ranked_names(tab)[..4] == ["A1", "B6", "B3", "B2"]
   findings = tab.texts(css(".league .finding"))
   expect findings[..4] == ["Fed fish that died", "Poor growth", "Poor growth", "In line"]
   expect findings[11] == "Thrifty"
@@ -21,5 +21,5 @@ test "the cages can be sorted by their plain ratio, and keep their ranks" {
   tab = open_tab("/")
   tab.click("Feed per kg")
   expect tab.texts(css(".league td.ratio")).map(text => number_in(text)).is_sorted()
-  expect ranked_names(tab)[11] == "B1" and tab.texts(css(".league td.rank"))[11] == "2"
+  expect ranked_names(tab)[11] == "A1" and tab.texts(css(".league td.rank"))[11] == "1"
 }

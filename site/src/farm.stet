@@ -2,10 +2,10 @@
 import time
 import ./logbook { Logbook, Weight }
 
-const opening_date = time.Date { year: 2025, month: 2, day: 1 }
+const opening_date = time.Date { year: 2025, month: 4, day: 1 }
 
-// The last day in the books, which is October 15, 2026.
-pub const today = 621
+// The last day in the books, which is January 7, 2027.
+pub const today = 646
 
 pub fn date_of(farm_day: Int) -> time.Date {
   opening_date.plus_days(farm_day) else panic("the farm's days are all in this century")

@@ -9,7 +9,7 @@ test "narrowing the water to the cold months brings out the cage that's overfed 
   tab = open_tab("/")
   tab.type("Warmest water", "18")
   expect tab.is_visible("Fish of any size, in water under 18 °C, on any feed")
-  expect ranked_names(tab)[0] == "A5"
+  expect ranked_names(tab)[0] == "B2"
   expect_league(tab, model.facts_of(invent.cages(1)).filter(it => it.celsius < 18.0))
 }
 

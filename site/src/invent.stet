@@ -8,7 +8,7 @@ const cage_count = 12
 const tau = 6.283185307179586
 
 // Nobody has weighed the cage with the unnoticed trouble for this many days.
-const days_neglected = 96
+const days_neglected = 128
 
 // The same number always gives the same farm.
 pub fn cages(farm_number: Int) -> List<Cage> {
@@ -35,7 +35,7 @@ fn sea_temperatures(edit rng: Rng) -> List<F64> {
   var sea = List<F64>(), spell = 0.0
   for day in 0..=today {
     spell = 0.9 * spell + 0.25 * rng.normal()
-    sea.push(20.0 - 6.4 * (tau * F64(day - 15) / 365.0).cos() + spell)
+    sea.push(20.0 - 6.4 * (tau * F64(day + 44) / 365.0).cos() + spell)
   }
 
   sea
@@ -60,7 +60,7 @@ fn raise(edit rng: Rng, name: Str, stocked_on: Int, trouble: Trouble?, sea: [F64
     feed: any_feed(edit rng),
     appetite: 0.98 + 0.04 * rng.float(),
     // Late in the summer, the fish have eaten enough for their deaths to be costly.
-    outbreak_day: today - rng.between(70, 85),
+    outbreak_day: today - rng.between(100, 125),
     next_weighing: stocked_on + rng.between(26, 44),
   }
 
