@@ -99,6 +99,33 @@ html, body { background: var(--paper) }
 .gap-bars i { position: absolute; inset-block: 0.25rem; background: var(--tone) }
 .gap-bars .saving { opacity: 0.35 }
 
+/* Charts */
+.plot { position: relative; height: 24rem; margin: 0.75rem 1.75rem 1.6rem 2.4rem; font-size: 0.75rem }
+.plot > svg { position: absolute; inset: 0; width: 100%; height: 100%; overflow: visible; clip-path: inset(-2px) }
+.plot line, .plot polyline { fill: none; stroke-linejoin: round; vector-effect: non-scaling-stroke }
+.grid-line { stroke: var(--border) }
+.x-tick, .y-tick, .pin { position: absolute; line-height: 1; white-space: nowrap }
+.x-tick, .y-tick, .x-title { color: var(--muted-foreground); font-size: 0.75rem }
+.x-tick { top: calc(100% + 0.5rem); translate: -50% 0 }
+.y-tick { right: calc(100% + 0.5rem); translate: 0 50% }
+.x-title { min-height: 1rem; text-align: center }
+
+.stroke { stroke: var(--tone, var(--primary-text)); stroke-width: 2.5 }
+.stroke.projected { stroke-dasharray: 3 4 }
+.stroke.faint { stroke-width: 1; opacity: 0.3 }
+.series:not(.poor_growth, .deaths, .pointed) .stroke { stroke-width: 1.25 }
+.plot:has(.series.pointed) :is(.series, .pin):not(.pointed) { opacity: 0.2 }
+.pin.name { translate: 0.2rem 50%; padding: 0.1rem; border-radius: 3px; background: color-mix(in srgb, var(--card) 80%, transparent); color: var(--tone-text); font-weight: 700 }
+
+.legend { display: flex; flex-wrap: wrap; gap: 0.2rem 1.1rem; color: var(--muted-foreground); font-size: 0.78rem }
+.legend b { margin-right: auto; color: var(--foreground) }
+.swatch::before { content: ""; display: inline-block; width: 1.3rem; margin-right: 0.35rem; border-top: 2px solid; vertical-align: middle }
+.swatch.projected::before { border-top-style: dashed }
+
+.cage-chips { display: flex; flex-wrap: wrap; gap: 0.3rem; justify-content: center; margin-top: 0.6rem }
+.cage-chips button { width: auto; padding: 0.25rem 0.7rem; border: 1px solid var(--tone); border-radius: 1rem; color: var(--tone-text); font-size: 0.8rem; font-weight: 600 }
+.cage-chips [aria-pressed="true"] { background: var(--tone-text); color: var(--card) }
+
 @media (prefers-reduced-motion: no-preference) {
   .gap-bars i { transition: left 0.25s, width 0.25s }
 }

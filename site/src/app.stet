@@ -1,4 +1,5 @@
 import ./filters { Filters }
+import ./growth_chart { GrowthChart }
 import ./league { League }
 
 view Page() {
@@ -9,6 +10,7 @@ view Page() {
     <Filters/>
     <div class="results">
       <League/>
+      <GrowthChart/>
     </div>
   </main>
 }

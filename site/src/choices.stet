@@ -9,6 +9,11 @@ var temperatures = range_of(Axis.temperature.whole())
 var sizes = range_of(Axis.size.whole())
 var feed: Feed? = none
 
+// A cage's curve is picked out while the pointer is on its name, and stays so after a click.
+var hovered: Int? = none
+pub var pinned: Int? = none
+pub live pointed = if @hovered is none { @pinned } else { @hovered }
+
 pub live selection = Selection {
   temperatures: span_of(@temperatures),
   sizes: span_of(@sizes),
@@ -26,6 +31,12 @@ pub fn select(wanted: Selection) {
 
 pub fn toggle_feed(clicked: Feed) {
   @feed = if @feed == clicked { none } else { clicked }
+}
+
+pub fn hover(cage: Int?) { @hovered = cage }
+
+pub fn toggle_pin(cage: Int) {
+  @pinned = if @pinned == cage { none } else { cage }
 }
 
 pub view Sliders() {

@@ -11,6 +11,8 @@ pub type Day {
   // The day's place in its logbook, from 0.
   pub readonly number: Int,
   pub readonly entry: Entry,
+  // How many fish were there to be fed.
+  pub readonly fish: Int,
   pub readonly morning_weight: Weight,
   pub readonly evening_weight: Weight,
   pub readonly is_projected: Bool,
@@ -114,6 +116,7 @@ fn follow(
     days.push(Day {
       number: start.number + i,
       entry,
+      fish,
       morning_weight,
       evening_weight,
       is_projected,

@@ -3,12 +3,14 @@
 import ./farm { Cage }
 import ./feeds { Feed }
 
-// One measured day, in kilograms and euros.
+// One measured day, in kilograms and euros. `grams` and `gain` are one fish's.
 pub data Fact {
   cage: Text,
   feed: Feed,
   celsius: F64,
   grams: F64,
+  gain: F64,
+  fish: F64,
   eaten: F64,
   lost: F64,
   euros: F64,
@@ -26,15 +28,18 @@ pub fn facts_of(cages: [Cage]) -> List<Fact> {
       doomed = F64(entries[i..latest + 1].sum(it => it.deaths))
       eaten = F64(entry.feed_given) / 1000.0
       grams = grams_after(cage, i)
+      gain = grams_after(cage, i + 1) - grams
       facts.push(Fact {
         cage: cage.name,
         feed: entry.feed,
         celsius: F64(entry.tenths_celsius) / 10.0,
         grams,
+        gain,
+        fish,
         eaten,
         lost: eaten * doomed / fish,
         euros: eaten * F64(entry.feed.cents_a_kilo) / 100.0,
-        grown: (fish - doomed) * (grams_after(cage, i + 1) - grams) / 1000.0,
+        grown: (fish - doomed) * gain / 1000.0,
       })
     }
   }

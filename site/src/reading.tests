@@ -33,3 +33,25 @@ pub fn expect_league(tab: BrowserTab, facts: [Fact]) {
     previous = gap.percent
   }
 }
+
+// What a chart's own ticks say lies at a percentage along its "x" or "y" axis.
+pub fn value_on_axis(tab: BrowserTab, chart: Str, axis: Str, percent: F64) -> F64 {
+  ticks = "{chart} .{axis}-tick"
+  labels = tab.texts(css(ticks))
+  (first, last) = (labels[0], labels[labels.size - 1])
+  (from, to) = (offset_of(tab, css(ticks, text: first)), offset_of(tab, css(ticks, text: last)))
+  number_in(first) + (number_in(last) - number_in(first)) * (percent - from) / (to - from)
+}
+
+fn offset_of(tab: BrowserTab, target: Str) -> F64 {
+  number_in(tab.attribute(target, "style") else "")
+}
+
+// A line's points, in percent from the chart's left and from its bottom.
+pub fn points_of(tab: BrowserTab, line: Str) -> List<(F64, F64)> {
+  text = tab.attribute(css(line), "points") else ""
+  text.split(' ').list().map(pair => {
+    (x, y) = pair.cut(',')
+    (number_in(x), 100.0 - number_in(y else ""))
+  })
+}

@@ -1,4 +1,5 @@
 // How the page writes its numbers and findings.
+import time
 import ./comparison { Verdict }
 import ./conditions { Axis, Selection, Span }
 
@@ -30,6 +31,12 @@ fn hundreds_of_euros(cents: Int) -> Int { (cents + 5000).floor_div(10_000) }
 fn sign(amount: Int) -> Str {
   if amount > 0 { "+" } else if amount < 0 { "−" } else { "" }
 }
+
+const months: List<Text> = [
+  "Jan", "Feb", "Mar", "Apr", "May", "Jun", "Jul", "Aug", "Sep", "Oct", "Nov", "Dec",
+]
+
+pub fn month(date: time.Date) -> Text { "{months[date.month - 1]} ’{date.year % 100}" }
 
 pub fn price(cents_a_kilo: Int) -> Text {
   "€{cents_a_kilo / 100}.{(cents_a_kilo % 100).zero_pad(2)}/kg"

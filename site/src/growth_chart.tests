@@ -1,0 +1,63 @@
+import test_tabs { BrowserTab, css, open_tab }
+import ./invent
+import ./model
+import ./reading { points_of, value_on_axis }
+
+with test_tabs
+
+// Where the measured part of the third cage's curve ends, in the units of the axes.
+fn measured_end(tab: BrowserTab) -> (F64, F64) {
+  (x, y) = points_of(tab, "[data-cage='2'] .stroke:not(.projected)").last() else panic("no points")
+  (value_on_axis(tab, ".growth-chart", "x", x), value_on_axis(tab, ".growth-chart", "y", y))
+}
+
+test "a brushed curve adds up the chosen days' feed, warmth and growth" {
+  facts = model.facts_of(invent.cages(1)).filter(it => it.cage == "A3" and it.celsius < 20.0)
+  tab = open_tab("/")
+  tab.type("Warmest water", "20")
+  tab.click("By feed")
+  (feed, gain) = measured_end(tab)
+  expect feed.is_near(facts.sum(it => 1000.0 * it.eaten / it.fish), 0.2)
+  expect gain.is_near(facts.sum(it => it.gain), 0.2)
+  tab.click("By warmth")
+  expect measured_end(tab).0.is_near(facts.sum(it => it.celsius - 10.0), 0.5)
+}
+
+test "by date, a curve turns from measured to projected at the latest weighing" {
+  cage = invent.cages(1)[2]
+  days = cage.book.measured_days()
+  tab = open_tab("/")
+  (x, y) = points_of(tab, "[data-cage='2'] .projected")[0]
+  expect x.is_near(100.0 * F64(cage.stocked_on + days) / 647.0, 0.01)
+  expect value_on_axis(tab, ".growth-chart", "y", y).is_near(model.grams_after(cage, days), 0.2)
+  expect tab.count(css(".series .projected")) == 12 and tab.count(css(".series .faint")) == 0
+  tab.click(css(".feed-rich"))
+  expect tab.count(css(".series .faint")) > 0
+}
+
+test "the axes close in on the chosen days" {
+  tab = open_tab("/")
+  expect tab.texts(css(".growth-chart .y-tick")).last() == "500"
+  tab.type("Largest fish", "50")
+  expect tab.texts(css(".growth-chart .y-tick")).last() == "50"
+  expect tab.texts(css(".growth-chart .x-tick")).last() == "Jul ’26"
+}
+
+test "a cage's curve is picked out by the pointer, and kept so by a click" {
+  pointed = css(".pin.pointed")
+  tab = open_tab("/")
+  tab.click("Pick out A3")
+  tab.hover("Pick out B5")
+  expect tab.texts(pointed) == ["B5"]
+  tab.hover(css("h1"))
+  expect tab.texts(pointed) == ["A3"] and tab.attribute(css(".series.pointed"), "data-cage") == "2"
+  tab.click("Pick out A3")
+  tab.hover(css("h1"))
+  expect tab.count(pointed) == 0
+}
+
+test "with no days chosen, the chart says so" {
+  tab = open_tab("/")
+  tab.type("Largest fish", "0")
+  expect tab.is_visible("No cage has had a day like that. Choose more days.")
+}
