@@ -126,6 +126,29 @@ html, body { background: var(--paper) }
 .cage-chips button { width: auto; padding: 0.25rem 0.7rem; border: 1px solid var(--tone); border-radius: 1rem; color: var(--tone-text); font-size: 0.8rem; font-weight: 600 }
 .cage-chips [aria-pressed="true"] { background: var(--tone-text); color: var(--card) }
 
+/* A cage's sheet */
+dialog.cage-sheet { display: block; width: min(58rem, 100vw); max-width: none; padding: 1.25rem clamp(1rem, 3vw, 2rem) 2rem }
+.cage-sheet > * { margin-block: 0 }
+.cage-sheet > header { display: flex; gap: 0.75rem; align-items: baseline }
+.cage-sheet > header button { margin-left: auto; align-self: start }
+.cage-sheet h2 { font: 700 1.8rem var(--font-heading) }
+.cage-sheet h3 { margin: 1.6rem 0 0.5rem; font: 700 1.1rem var(--font-heading) }
+.cage-sheet .finding { font-weight: 600 }
+.cage-sheet .diagnosis { margin-top: 0.3rem; font-size: 1.05rem }
+
+.alive { --tone: var(--primary-text) }
+.harvested { --tone: var(--thrifty) }
+.dead { --tone: var(--deaths) }
+.head-count { display: flex; height: 0.8rem; overflow: hidden; border-radius: 0.4rem }
+.head-count i { background: var(--tone) }
+.cage-sheet .equation { margin-top: 0.4rem; color: var(--muted-foreground) }
+.equation span { white-space: nowrap }
+.equation b { color: var(--tone, var(--foreground)); font-size: 1.1rem }
+.cage-sheet .hint { margin-block: 0.25rem 0.75rem }
+.weighings td { padding-block: 0.35rem }
+.weighings td.ratio { font-weight: 700 }
+.weighings tr:has(.badge) td { color: var(--muted-foreground); font-style: italic }
+
 @media (prefers-reduced-motion: no-preference) {
   .gap-bars i { transition: left 0.25s, width 0.25s }
 }

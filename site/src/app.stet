@@ -1,3 +1,5 @@
+import ./cage_sheet { CageSheet }
+import ./choices
 import ./filters { Filters }
 import ./growth_chart { GrowthChart }
 import ./league { League }
@@ -13,4 +15,5 @@ view Page() {
       <GrowthChart/>
     </div>
   </main>
+  if choices.opened is some(cage) { <CageSheet key={cage} number={cage}/> }
 }

@@ -14,6 +14,9 @@ var hovered: Int? = none
 pub var pinned: Int? = none
 pub live pointed = if @hovered is none { @pinned } else { @hovered }
 
+// The cage whose sheet is open.
+pub var opened: Int? = none
+
 pub live selection = Selection {
   temperatures: span_of(@temperatures),
   sizes: span_of(@sizes),
@@ -32,6 +35,8 @@ pub fn select(wanted: Selection) {
 pub fn toggle_feed(clicked: Feed) {
   @feed = if @feed == clicked { none } else { clicked }
 }
+
+pub fn open(cage: Int?) { @opened = cage }
 
 pub fn hover(cage: Int?) { @hovered = cage }
 

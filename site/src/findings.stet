@@ -1,11 +1,15 @@
 // What the books say about the days that are selected.
 import ./books
 import ./choices
-import ./comparison
+import ./comparison { Standing }
 import ./conditions { Selection }
 import ./ranking
 
 pub live ranked = ranking.rank_cages(books.days, choices.selection)
+
+pub fn standing_of(cage: Int) -> Standing {
+  (@ranked.first_where(row => row.cage == cage) else panic("every cage is in the ranking")).standing
+}
 
 pub live feeds = ranking.compare_feeds(books.all_days, choices.selection)
 

@@ -73,7 +73,7 @@ pub view League() {
       <span class="key poor_growth">"poor growth"</span>
       " or from "
       <span class="key deaths">"feed spent on fish that later died"</span>
-      "."
+      ". Click a cage for its logbook."
     </p>
     <data_table.Table table={@table} label="Cage ranking" cell={Cell}/>
     if @lines.any(line => line.rank is none) {
@@ -88,7 +88,13 @@ view Cell(line: Line, field: Text) {
   match field {
     "rank" => if line.rank is some(rank) { "{rank}" } else { {words.blank} }
     "name" => {
-      <b>{line.name}</b>
+      <button
+        class="link row-link"
+        aria-label="Open cage {line.name}"
+        on.click={choices.open(line.cage)}
+      >
+        <b>{line.name}</b>
+      </button>
       <span class="finding {line.verdict.name}">{words.finding(line.verdict)}</span>
     }
     "ratio" => "{words.ratio(line.ratio)}"

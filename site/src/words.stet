@@ -38,6 +38,16 @@ const months: List<Text> = [
 
 pub fn month(date: time.Date) -> Text { "{months[date.month - 1]} ’{date.year % 100}" }
 
+pub fn date(day: time.Date) -> Text { "{day.day} {months[day.month - 1]} {day.year}" }
+
+pub fn fish_weight(milligrams: Int) -> Text { "{(F64(milligrams) / 1000.0).to_fixed(1)} g" }
+
+pub fn kilos(grams: Int) -> Text { "{(grams + 500).floor_div(1000).with_commas()} kg" }
+
+pub fn tonnes(grams: Int) -> Text {
+  if grams < 1_000_000 { kilos(grams) } else { "{(F64(grams) / 1e6).to_fixed(1)} t" }
+}
+
 pub fn price(cents_a_kilo: Int) -> Text {
   "€{cents_a_kilo / 100}.{(cents_a_kilo % 100).zero_pad(2)}/kg"
 }

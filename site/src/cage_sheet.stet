@@ -1,0 +1,91 @@
+// Everything about one cage, in a sheet that opens over the page.
+import icons { Icon }
+import widgets/dialog
+import ./books
+import ./choices
+import ./comparison { Standing }
+import ./conditions { Selection }
+import ./findings
+import ./ledger { Day }
+import ./logbook { Logbook }
+import ./weighings { Weighings }
+import ./words
+
+pub view CageSheet(number: Int) {
+  live cage = books.cages[number]
+  live days = books.days[number]
+  live standing = findings.standing_of(number)
+
+  <dialog.Sheet
+    side={:right}
+    class="cage-sheet"
+    aria-label="Cage {@cage.name}"
+    on.close={choices.open(none)}
+  >
+    <header>
+      <h2>"Cage {@cage.name}"</h2>
+      <span class="finding {@standing.verdict().name}">{words.finding(@standing.verdict())}</span>
+      <button class="icon ghost" aria-label="Close" on.click={choices.open(none)}>
+        <Icon name={icons.x}/>
+      </button>
+    </header>
+    <p class="chosen">{words.selection(choices.selection)}</p>
+    <p class="diagnosis">{diagnosis(@standing)}</p>
+
+    <h3>"Where the fish are"</h3>
+    <HeadCount book={@cage.book}/>
+
+    <h3>"From weighing to weighing"</h3>
+    <Total days={@days}/>
+    <Weighings cage={@cage} days={@days}/>
+  </dialog.Sheet>
+}
+
+fn diagnosis(standing: Standing) -> Text {
+  if standing.excess() is none {
+    return "Too few of these days can be matched in other cages to judge this one."
+  }
+
+  (own, others) = (words.ratio(standing.tally.ratio()), words.ratio(standing.expected_ratio()))
+  ratios = "It used {own} kg of feed for each kg grown, where the others needed {others}."
+  (extra, cost) = (words.tonnes(standing.extra_feed().abs()), words.euros(standing.extra_cents()))
+  match standing.verdict() {
+    :deaths =>
+      "{ratios} That's {extra} more, worth {cost}, and most of it went to fish that later died."
+    :poor_growth => "{ratios} That's {extra} more, worth {cost}, mostly because the fish that lived grew too little for their feed."
+    :thrifty => "{ratios} That's {extra} less, worth {cost}."
+    else => "{ratios} That's too small a gap to act on."
+  }
+}
+
+view HeadCount(book: Logbook) {
+  <div class="head-count" aria-hidden="true">
+    <i class="alive" style.flex-grow={book.alive}></i>
+    <i class="harvested" style.flex-grow={book.harvested}></i>
+    <i class="dead" style.flex-grow={book.dead}></i>
+  </div>
+  <p class="equation fish">
+    <span><b>{book.stocked.with_commas()}</b>" stocked"</span>
+    " = "
+    <span class="alive"><b>{book.alive.with_commas()}</b>" alive"</span>
+    " + "
+    <span class="harvested"><b>{book.harvested.with_commas()}</b>" harvested"</span>
+    " + "
+    <span class="dead"><b>{book.dead.with_commas()}</b>" dead"</span>
+  </p>
+}
+
+view Total(days: [Day]) {
+  live tally = comparison.total_of(Selection {}.counted(days))
+
+  <p class="equation total">
+    <span><b>{words.kilos(@tally.feed)}</b>" of feed"</span>
+    " ÷ "
+    <span><b>{words.kilos(@tally.growth / 1000)}</b>" grown"</span>
+    " = "
+    <span><b>{words.ratio(@tally.ratio())}</b>" over all {@tally.days} measured days"</span>
+  </p>
+  <p class="hint">
+    "Growth counts the fish that were harvested, and not those that died, which ate {words.kilos(@tally.lost_feed)} of this feed."
+  </p>
+}

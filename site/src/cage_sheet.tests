@@ -1,0 +1,86 @@
+import test_tabs { css, open_tab }
+import ./farm
+import ./invent
+import ./model { number_in }
+
+with test_tabs
+
+test "a cage's sheet accounts for every fish, and closes again" {
+  book = invent.cages(1)[0].book
+  (dead, harvested) = (book.entries.sum(it => it.deaths), book.entries.sum(it => it.harvested))
+  tab = open_tab("/")
+  tab.click("Open cage A1")
+  counts = [book.stocked, book.stocked - harvested - dead, harvested, dead]
+  expect harvested > 0
+    and tab.texts(css(".equation.fish b")) == counts.map(count => count.with_commas())
+  tab.click("Close")
+  expect not tab.is_visible(css(".cage-sheet"))
+  tab.click("Open cage B6")
+  expect tab.texts(css(".cage-sheet h2")) == ["Cage B6"]
+  tab.press("escape")
+  expect not tab.is_visible(css(".cage-sheet"))
+}
+
+test "the total is all the measured feed over all the measured growth, whatever is selected" {
+  facts = model.facts_of(invent.cages(1)).filter(it => it.cage == "A1")
+  tab = open_tab("/")
+  tab.click(css(".feed-rich"))
+  tab.click("Open cage A1")
+  figures = tab.texts(css(".equation.total b")).map(text => number_in(text))
+  expect figures[0].is_near(facts.sum(it => it.eaten), 0.51)
+  expect figures[1].is_near(facts.sum(it => it.grown), 0.51)
+  expect figures[2].is_near(model.ratio(facts), 0.0051)
+  expect tab.has_text(css(".equation.total"), "over all {facts.size} measured days")
+  expect tab.has_text(
+    css(".cage-sheet"),
+    "which ate {facts.sum(it => it.lost).round().to_int_clamped().with_commas()} kg",
+  )
+}
+
+test "each weighing has a row, newest first, below the projected days" {
+  cage = invent.cages(1)[0]
+  facts = model.facts_of([cage])
+  entries = cage.book.entries
+  tab = open_tab("/")
+  tab.click("Open cage A1")
+  top = tab.texts(css(".weighings tbody tr:first-child td"))
+  expect (top[0], top[1], top[8]) == ("7 Jan 2027", "{entries.size - facts.size}", "Projected")
+  expect top[3].starts_with("≈") and tab.count(css(".weighings .badge")) == 1
+
+  var end = facts.size, row = 2
+  while end > 0 {
+    start = (entries[..end - 1].find_last_where(it => it.sample is not none) else -1) + 1
+    cells = tab.texts(css(".weighings tbody tr:nth-child({row}) td"))
+    (run, days) = (entries[start..end], facts[start..end])
+    expect cells[0].starts_with("{farm.date_of(cage.stocked_on + end - 1).day} ")
+    expect cells[1] == "{run.size}" and run.all(it => it.feed.label == cells[2])
+    expect number_in(cells[3]).is_near(model.grams_after(cage, end), 0.051)
+    expect cells[4..6]
+      == [run.sum(it => it.deaths).with_commas(), run.sum(it => it.harvested).with_commas()]
+    expect number_in(cells[6]).is_near(days.sum(it => it.eaten), 0.51)
+    expect number_in(cells[7]).is_near(days.sum(it => it.grown), 0.51)
+    expect number_in(cells[8]).is_near(model.ratio(days), 0.0051)
+    (end, row) = (start, row + 1)
+  }
+
+  expect tab.count(css(".weighings tbody tr")) == row - 1
+}
+
+test "the diagnosis names the cause, for the days that are selected" {
+  tab = open_tab("/")
+  tab.click("Open cage A1")
+  expect tab.texts(css(".diagnosis")) == [
+    "It used 2.19 kg of feed for each kg grown, where the others needed 1.81. That's 9.5 t more, worth €14,900, and most of it went to fish that later died.",
+  ]
+  tab.click("Close")
+  tab.click("Open cage B2")
+  expect tab.has_text(css(".diagnosis"), "too small a gap")
+  tab.click("Close")
+  tab.type("Warmest water", "18")
+  tab.click("Open cage B2")
+  expect tab.has_text(css(".diagnosis"), "grew too little for their feed")
+  tab.click("Close")
+  tab.type("Warmest water", "12")
+  tab.click("Open cage B2")
+  expect tab.has_text(css(".diagnosis"), "Too few of these days")
+}
