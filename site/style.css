@@ -149,6 +149,33 @@ dialog.cage-sheet { display: block; width: min(58rem, 100vw); max-width: none; p
 .weighings td.ratio { font-weight: 700 }
 .weighings tr:has(.badge) td { color: var(--muted-foreground); font-style: italic }
 
+.readout { min-height: 1.5em; color: var(--muted-foreground); font-size: 0.85rem; font-variant-numeric: tabular-nums }
+.cage-sheet .timeline { position: relative; margin: 0.5rem 0.5rem 2.5rem 2.4rem; touch-action: pan-y }
+.timeline .plot { height: 12rem; margin: 0; border-bottom: 1px solid var(--border) }
+.timeline .strip { height: 2.6rem; margin-top: 1.4rem }
+.plot-title { position: absolute; top: 0; left: 0.4rem; font-size: 0.78rem }
+.strip .plot-title { top: -1.1rem }
+.plot .area { fill: var(--tone); fill-opacity: 0.55 }
+.sea-strip { --tone: #3aa9c9 }
+.feed-strip { --tone: var(--growth) }
+.death-strip { --tone: var(--deaths) }
+.weighing, .harvest { display: inline-block; width: 0.55rem; height: 0.55rem }
+.weighing { border: 2px solid var(--primary-text); border-radius: 50%; background: var(--card) }
+.harvest { background: var(--thrifty); clip-path: polygon(0 0, 100% 0, 50% 100%) }
+.pin.weighing { translate: -50% 50% }
+.pin.harvest { translate: -50% -0.45rem }
+.cursor { position: absolute; inset-block: 0; border-left: 1px solid var(--foreground) }
+
+.projected-days {
+  position: absolute;
+  inset: 0 0 0 auto;
+  border-left: 1px dashed var(--neutral);
+  background: repeating-linear-gradient(135deg, var(--border) 0 1px, transparent 1px 6px);
+}
+
+.projected-days span { position: absolute; top: 10.6rem; right: calc(100% + 0.3rem); color: var(--muted-foreground); font-size: 0.75rem; white-space: nowrap }
+.projected-days span::after { content: " →" }
+
 @media (prefers-reduced-motion: no-preference) {
   .gap-bars i { transition: left 0.25s, width 0.25s }
 }

@@ -8,6 +8,7 @@ import ./conditions { Selection }
 import ./findings
 import ./ledger { Day }
 import ./logbook { Logbook }
+import ./timeline { Timeline }
 import ./weighings { Weighings }
 import ./words
 
@@ -34,6 +35,9 @@ pub view CageSheet(number: Int) {
 
     <h3>"Where the fish are"</h3>
     <HeadCount book={@cage.book}/>
+
+    <h3>"Day by day"</h3>
+    <Timeline cage={@cage} days={@days}/>
 
     <h3>"From weighing to weighing"</h3>
     <Total days={@days}/>

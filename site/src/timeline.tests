@@ -1,0 +1,54 @@
+import test_tabs { css, open_tab }
+import ./invent
+import ./model { number_in }
+import ./reading { points_of }
+
+with test_tabs
+
+test "the timeline marks each weighing and harvest, and where the projection starts" {
+  book = invent.cages(1)[0].book
+  tab = open_tab("/")
+  tab.click("Open cage A1")
+  expect tab.count(css(".pin.weighing")) == book.entries.count(it => it.sample is not none)
+  expect tab.count(css(".pin.harvest")) == book.entries.count(it => it.harvested > 0)
+  start = 100.0 * F64(book.measured_days()) / F64(book.entries.size)
+  expect number_in(tab.attribute(css(".projected-days"), "style") else "").is_near(start, 0.01)
+  expect points_of(tab, ".weights .projected")[0].0.is_near(start, 0.01)
+}
+
+test "each strip draws its own column of the logbook, against its tick" {
+  entries = invent.cages(1)[0].book.entries
+  tab = open_tab("/")
+  tab.click("Open cage A1")
+  for (strip, values) in [
+    (".sea-strip", entries.map(it => F64(it.tenths_celsius) / 10.0)),
+    (".feed-strip", entries.map(it => F64(it.feed_given) / 1000.0)),
+    (".death-strip", entries.map(it => F64(it.deaths))),
+  ] {
+    tick = css("{strip} .y-tick")
+    per_percent = number_in(tab.texts(tick)[0]) / number_in(tab.attribute(tick, "style") else "")
+    points = points_of(tab, "{strip} .area")
+    expect points.size == values.size + 2
+    for i, value in values {
+      expect (points[i + 1].1 * per_percent).is_near(value, per_percent / 50.0)
+    }
+  }
+}
+
+test "the readout is of today, or of the day under the pointer" {
+  cage = invent.cages(1)[0]
+  entry = cage.book.entries[100]
+  tab = open_tab("/")
+  tab.click("Open cage A1")
+  expect tab.has_text(css(".readout"), "7 Jan 2027") and tab.has_text(css(".readout"), "projected")
+
+  width = tab.bounding_box(css(".timeline")).width
+  tab.point_at(css(".timeline"), width * 100.5 / F64(cage.book.entries.size), 50.0)
+  parts = tab.texts(css(".readout"))[0].split_text(" · ").list()
+  expect parts[1] == "{model.grams_after(cage, 101).to_fixed(1)} g, estimated"
+  expect parts[2] == "{entry.tenths_celsius / 10}.{entry.tenths_celsius % 10} °C"
+  expect parts[3] == "{(entry.feed_given + 500) / 1000} kg of {entry.feed.label}"
+  expect parts[4] == "{entry.deaths} died"
+  tab.hover(css(".diagnosis"))
+  expect tab.has_text(css(".readout"), "7 Jan 2027")
+}
