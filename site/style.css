@@ -94,6 +94,8 @@ html, body { background: var(--paper) }
 .league td.bars { width: 30% }
 .league .finding { margin-left: 0.6rem; font-size: 0.8rem }
 
+.league .projected-note, .league .too-few { margin: 0.6rem 0 0 }
+
 .gap-bars { position: relative; min-width: 8rem; height: 1.4rem }
 .gap-bars::after { content: ""; position: absolute; inset: -0.4rem auto -0.4rem 50%; border-left: 1px solid var(--neutral) }
 .gap-bars i { position: absolute; inset-block: 0.25rem; background: var(--tone) }
@@ -127,16 +129,31 @@ html, body { background: var(--paper) }
 .cage-chips [aria-pressed="true"] { background: var(--tone-text); color: var(--card) }
 
 /* A cage's sheet */
-dialog.cage-sheet { display: block; width: min(58rem, 100vw); max-width: none; padding: 1.25rem clamp(1rem, 3vw, 2rem) 2rem }
+dialog.cage-sheet { display: block; width: min(60rem, 100vw); max-width: none; padding: 1.25rem clamp(1rem, 3vw, 2rem) 2rem }
 .cage-sheet > * { margin-block: 0 }
 .cage-sheet > header { display: flex; gap: 0.75rem; align-items: baseline }
+.cage-sheet > header h2 { flex: none; margin-right: 0 }
 .cage-sheet > header button { margin-left: auto; align-self: start }
 .cage-sheet h2 { font: 700 1.8rem var(--font-heading) }
 .cage-sheet h3 { margin: 1.6rem 0 0.5rem; font: 700 1.1rem var(--font-heading) }
 .cage-sheet .finding { font-weight: 600 }
 .cage-sheet .diagnosis { margin-top: 0.3rem; font-size: 1.05rem }
 
-.alive { --tone: var(--primary-text) }
+.cage-sheet .sampling {
+  display: flex;
+  flex-wrap: wrap;
+  gap: 0.5rem 1rem;
+  align-items: center;
+  justify-content: space-between;
+  margin-top: 1rem;
+  padding: 0.6rem 0.9rem;
+  border-radius: var(--radius);
+  background: var(--muted);
+}
+
+.cage-sheet .sampling.overdue { background: var(--warning-soft) }
+
+.alive { --tone: light-dark(#2f74c9, #7db2f5) }
 .harvested { --tone: var(--thrifty) }
 .dead { --tone: var(--deaths) }
 .head-count { display: flex; height: 0.8rem; overflow: hidden; border-radius: 0.4rem }

@@ -8,6 +8,7 @@ import ./conditions { Selection }
 import ./findings
 import ./ledger { Day }
 import ./logbook { Logbook }
+import ./sampling { Sampling }
 import ./timeline { Timeline }
 import ./weighings { Weighings }
 import ./words
@@ -16,6 +17,7 @@ pub view CageSheet(number: Int) {
   live cage = books.cages[number]
   live days = books.days[number]
   live standing = findings.standing_of(number)
+  live unmatched = @standing.tally.days - @standing.compared_days
 
   <dialog.Sheet
     side={:right}
@@ -32,6 +34,12 @@ pub view CageSheet(number: Int) {
     </header>
     <p class="chosen">{words.selection(choices.selection)}</p>
     <p class="diagnosis">{diagnosis(@standing)}</p>
+    if @standing.excess() is not none and @unmatched > 0 {
+      <p class="hint unmatched">
+        "No other cage was enough like it on {@unmatched} of these {@standing.tally.days} days, so that feed is taken to be just right."
+      </p>
+    }
+    <Sampling number={number}/>
 
     <h3>"Where the fish are"</h3>
     <HeadCount book={@cage.book}/>

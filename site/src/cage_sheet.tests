@@ -70,7 +70,7 @@ test "the diagnosis names the cause, for the days that are selected" {
   tab = open_tab("/")
   tab.click("Open cage A1")
   expect tab.texts(css(".diagnosis")) == [
-    "It used 2.19 kg of feed for each kg grown, where the others needed 1.81. That's 9.5 t more, worth €14,900, and most of it went to fish that later died.",
+    "It used 2.17 kg of feed for each kg grown, where the others needed 1.77. That's 9.7 t more, worth €15,300, and most of it went to fish that later died.",
   ]
   tab.click("Close")
   tab.click("Open cage B2")
@@ -83,4 +83,14 @@ test "the diagnosis names the cause, for the days that are selected" {
   tab.type("Warmest water", "12")
   tab.click("Open cage B2")
   expect tab.has_text(css(".diagnosis"), "Too few of these days")
+}
+
+test "a sheet says how many of its days had no match in another cage" {
+  facts = model.facts_of(invent.cages(1)).filter(it => it.feed is :rich)
+  days = facts.count(it => it.cage == "B1")
+  gap = model.cage_gap(facts, "B1") else panic("B1 has had this feed")
+  tab = open_tab("/")
+  tab.click(css(".feed-rich"))
+  tab.click("Open cage B1")
+  expect tab.has_text(css(".unmatched"), "on {days - gap.compared} of these {days} days")
 }

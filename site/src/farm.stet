@@ -17,7 +17,7 @@ pub table Trouble | story: Str {
   winter_overfed  | "Its ration isn't cut when the sea is below 18 °C."
   stifled         | "It lies in slack water, and its fish grow badly above 23 °C."
   outbreak        | "An outbreak of vibriosis killed about a quarter of its fish."
-  unnoticed       | "Gill parasites have halved its growth since its last routine weighing."
+  unnoticed       | "Gill parasites have more than halved its growth since its last routine weighing."
 }
 
 pub data Cage {

@@ -37,7 +37,7 @@ test "by date, a curve turns from measured to projected at the latest weighing" 
 
 test "the axes close in on the chosen days" {
   tab = open_tab("/")
-  expect tab.texts(css(".growth-chart .y-tick")).last() == "500"
+  expect tab.texts(css(".growth-chart .y-tick")).last() == "600"
   tab.type("Largest fish", "50")
   expect tab.texts(css(".growth-chart .y-tick")).last() == "50"
   expect tab.texts(css(".growth-chart .x-tick")).last() == "Jul ’26"

@@ -121,7 +121,7 @@ fn Pen.overfeeding(self, celsius: F64) -> F64 {
 fn Pen.vigor(self, day: Int, celsius: F64) -> F64 {
   match @trouble {
     some(:stifled) if celsius > 23.0 => 0.74
-    some(:unnoticed) if day > today - days_neglected => 0.5
+    some(:unnoticed) if day > today - days_neglected => 0.4
     else => 1.0
   }
 }
@@ -138,11 +138,11 @@ fn Pen.harvest(edit self, edit rng: Rng, day: Int, fish: Int) -> Int {
   share_of(fish, 0.12 + 0.14 * rng.float())
 }
 
-// Today's weighing is left for the reader to make.
+// The last two weeks have no weighings, so that one made today has some growth to show.
 fn Pen.is_weighed_on(self, day: Int) -> Bool {
   last_chance = today - days_neglected
   if @trouble == Trouble.unnoticed and day > last_chance - 20 { return day == last_chance }
-  day == @next_weighing and day < today
+  day == @next_weighing and day <= today - 14
 }
 
 // The feed is only ever changed at a weighing, so each stretch of growth belongs to one feed.

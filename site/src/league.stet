@@ -6,6 +6,7 @@ import ./choices
 import ./comparison { Verdict }
 import ./findings
 import ./ranking { Ranked }
+import ./sampling { ProjectedNote }
 import ./words
 
 data Line {
@@ -81,6 +82,7 @@ pub view League() {
         "A cage is ranked once {comparison.min_compared_days} of its measured days can be matched in other cages. Choose more days to rank the rest."
       </p>
     }
+    <ProjectedNote/>
   </section>
 }
 

@@ -32,7 +32,11 @@ fn tally_of(entry: Entry, fish: Int, survivors: Int, gain: Int) -> Tally {
   Tally {
     days: 1,
     feed: entry.feed_given,
-    lost_feed: if fish == 0 { 0 } else { entry.feed_given * (fish - survivors) / fish },
+    lost_feed: if fish == 0 {
+      0
+    } else {
+      (entry.feed_given * (fish - survivors) + fish / 2) / fish
+    },
     cost: entry.feed_given * entry.feed.cents_a_kilo,
     growth: survivors * gain,
   }

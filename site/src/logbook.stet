@@ -71,3 +71,5 @@ pub fn Logbook.measured_days(self) -> Size {
   latest = @entries.find_last_where(entry => entry.sample is not none) else return 0
   latest + 1
 }
+
+pub fn Logbook.projected_days(self) -> Int { @entries.size - @measured_days() }

@@ -75,7 +75,14 @@ fn conditions(fact: Fact) -> (Int, Int) {
   )
 }
 
-pub data Gap { others_ratio: F64, growth: F64, deaths: F64, percent: F64, euros: F64 }
+pub data Gap {
+  others_ratio: F64,
+  growth: F64,
+  deaths: F64,
+  percent: F64,
+  euros: F64,
+  compared: Int,
+}
 
 // How `own` compares with `others`, or none if under 21 of its days can be compared.
 pub fn gap(own: [Fact], others: [Fact]) -> Gap? {
@@ -103,6 +110,7 @@ pub fn gap(own: [Fact], others: [Fact]) -> Gap? {
     deaths,
     percent,
     euros: (eaten - expected) * own.sum(it => it.euros) / eaten,
+    compared,
   }
 }
 

@@ -1,0 +1,49 @@
+// Says which days are only projected, and lets the reader weigh a sample to settle them.
+import icons { Icon }
+import ./books
+import ./choices
+import ./growth
+import ./words
+
+// Routine weighings are never this many days apart.
+const overdue_days = 60
+
+pub view ProjectedNote() {
+  live projected = books.cages.sum(cage => cage.book.projected_days())
+
+  <p class="hint projected-note">
+    if @projected == 0 {
+      "Every cage was weighed today, so no days are projected."
+    } else {
+      "The {@projected} days since the cages' latest weighings are projected, and aren't ranked."
+    }
+    for i, cage in books.cages if cage.book.projected_days() >= overdue_days key i {
+      " "
+      <button class="link" on.click={choices.open(i)}>
+        "{cage.name} hasn't been weighed for {cage.book.projected_days()} days."
+      </button>
+    }
+  </p>
+}
+
+pub view Sampling(number: Int) {
+  live cage = books.cages[number]
+  live waiting = @cage.book.projected_days()
+  live projection =
+    growth.daily_weights(books.invented[number].book).last() else @cage.book.stocking_weight
+
+  <div class="sampling" class.overdue={@waiting >= overdue_days}>
+    <p role="status">
+      if @waiting > 0 {
+        "It was last weighed {@waiting} days ago. Those days are projected, and aren't ranked."
+      } else {
+        "Today's sample averaged {words.fish_weight(@cage.todays_sample)}, against a projection of {words.fish_weight(@projection)}. "
+        <button class="link" on.click={books.undo_weighing(number)}>"Undo"</button>
+      }
+    </p>
+    <button class="primary" disabled={@waiting == 0} on.click={books.weigh(number)}>
+      <Icon name={icons.scale}/>
+      "Weigh a sample today"
+    </button>
+  </div>
+}

@@ -1,0 +1,51 @@
+import test_tabs { css, open_tab }
+import ./invent
+import ./model
+import ./reading { expect_league }
+
+with test_tabs
+
+test "weighing the neglected cage brings its projected days into the ranking, and Undo takes them out" {
+  var cages = invent.cages(1)
+  before = model.facts_of(cages)
+  projected = cages.sum(cage => cage.book.entries.size) - before.size
+  cages[3].book.weigh(cages[3].todays_sample)
+
+  tab = open_tab("/")
+  expect tab.has_text(css(".projected-note"), "The {projected} days since")
+  tab.click("A4 hasn't been weighed for 128 days.")
+  expect tab.has_text(css(".sampling"), "last weighed 128 days ago")
+  expect tab.texts(css(".cage-sheet .finding")) == ["Thrifty"]
+  projection = tab.texts(css(".weighings tbody tr:first-child td"))[3].replace("≈ ", "")
+
+  tab.double_click("Weigh a sample today")
+  sample = model.grams_after(cages[3], cages[3].book.entries.size).to_fixed(1)
+  expect tab.has_text(
+    css(".sampling"),
+    "averaged {sample} g, against a projection of {projection}.",
+  )
+  expect tab.texts(css(".cage-sheet .finding")) == ["Poor growth"]
+  expect tab.is_disabled("Weigh a sample today")
+  expect tab.count(css(".cage-sheet :is(.projected, .projected-days, .badge)")) == 0
+  tab.click("Close")
+  expect_league(tab, model.facts_of(cages))
+  expect tab.has_text(css(".projected-note"), "The {projected - 128} days since")
+  expect tab.count(css(".projected-note button")) == 0
+
+  tab.click("Open cage A4")
+  tab.click("Undo")
+  tab.click("Close")
+  expect_league(tab, before)
+}
+
+test "once every cage is weighed, nothing is projected" {
+  tab = open_tab("/")
+  for cage in invent.cages(1) {
+    tab.click("Open cage {cage.name}")
+    tab.click("Weigh a sample today")
+    tab.click("Close")
+  }
+
+  expect tab.is_visible("Every cage was weighed today, so no days are projected.")
+  expect tab.count(css(".series .projected")) == 0
+}
