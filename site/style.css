@@ -51,6 +51,44 @@ html, body { background: var(--paper) }
 .key, .finding { color: var(--tone-text) }
 .key { font-weight: 600 }
 
+/* The top of the page */
+.sea { color-scheme: dark; padding: 0.9rem max(1.5rem, 50% - 43.5rem) 1.25rem; background: linear-gradient(165deg, #062b40, #08496a 60%, #0a6480); color: #f2fafc }
+.masthead { display: flex; flex-wrap: wrap; gap: 0.25rem 1rem; align-items: center }
+.masthead h1 { display: flex; gap: 0.5rem; align-items: center; margin: 0; font-size: 1.3rem }
+.masthead p, .totals dt { color: #b5d6e3; font-size: 0.85rem }
+.overview { display: grid; grid-template-columns: minmax(0, 1fr) auto; gap: 1rem 2.5rem; align-items: center; margin-top: 0.5rem }
+
+/* Its height doesn't follow its words, or the map below would move while it's being brushed. */
+.headline { display: flex; align-items: center; max-width: 34rem; height: 2.4em; font: 700 clamp(1.3rem, 2.6vw, 2.2rem) / 1.15 var(--font-heading) }
+.totals { display: grid; grid-template-columns: repeat(4, minmax(0, 9rem)); gap: 0.5rem; margin: 0.75rem 0 0 }
+.totals div { display: flex; flex-direction: column-reverse; justify-content: start }
+.totals dd { margin: 0; font-size: 1.35rem; font-weight: 700; line-height: 1.2; white-space: nowrap }
+.totals dt { font-weight: 400 }
+
+.pens { display: grid; grid-template-columns: repeat(6, minmax(0, 5.1rem)); gap: 0.5rem }
+
+.pen {
+  position: relative;
+  display: grid;
+  place-content: center;
+  gap: 0;
+  aspect-ratio: 1;
+  padding: 0;
+  overflow: hidden;
+  border: 3px solid var(--tone);
+  border-radius: 50%;
+  background: radial-gradient(#04202f 35%, color-mix(in srgb, var(--tone) 25%, #04202f));
+  color: inherit;
+  line-height: 1.1;
+  text-align: center;
+}
+
+.pen:hover { border-color: white }
+.pen small { color: var(--tone-text); font-size: 0.68rem }
+.pen svg { position: absolute; inset: 0; width: 100%; height: 100%; fill: #cfe6ef; opacity: 0.6 }
+
+@keyframes circle { to { rotate: 1turn } }
+
 /* The filters */
 .filters { position: sticky; top: 1rem; max-height: calc(100dvh - 2rem); overflow-y: auto }
 .slider, .feeds { margin-top: 0.6rem }
@@ -194,5 +232,7 @@ dialog.cage-sheet { display: block; width: min(60rem, 100vw); max-width: none; p
 .projected-days span::after { content: " →" }
 
 @media (prefers-reduced-motion: no-preference) {
+  .pen svg { animation: circle 50s linear infinite }
+  .pen:nth-child(3n) svg { animation-duration: 38s }
   .gap-bars i { transition: left 0.25s, width 0.25s }
 }

@@ -1,3 +1,7 @@
+import icons { Icon }
+import ./farm
+import ./overview { Overview }
+import ./words
 import ./cage_sheet { CageSheet }
 import ./choices
 import ./filters { Filters }
@@ -6,7 +10,11 @@ import ./league { League }
 
 view Page() {
   <header class="sea">
-    <h1>"Feed Into Fish"</h1>
+    <div class="masthead">
+      <h1><Icon name={icons.fish}/>"Feed Into Fish"</h1>
+      <p>"An invented sea bass farm in Greece, on {words.date(farm.date_of(farm.today))}"</p>
+    </div>
+    <Overview/>
   </header>
   <main class="dashboard">
     <Filters/>

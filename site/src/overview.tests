@@ -1,0 +1,56 @@
+import test_tabs { css, open_tab }
+import ./invent
+import ./model { number_in }
+
+with test_tabs
+
+test "the totals are those of the selected measured days" {
+  facts = model.facts_of(invent.cages(1)).filter(it => it.celsius >= 20.0)
+  tab = open_tab("/")
+  tab.type("Coldest water", "20")
+  figures = tab.texts(css(".totals dd")).map(text => number_in(text))
+  expect figures[0].is_near(facts.sum(it => it.eaten) / 1000.0, 0.051)
+  expect figures[1].is_near(facts.sum(it => it.grown) / 1000.0, 0.051)
+  expect figures[2].is_near(model.ratio(facts), 0.0051)
+  expect figures[3].is_near(facts.sum(it => it.lost) / 1000.0, 0.051)
+}
+
+test "the headline adds up just the cages that are 5% over" {
+  facts = model.facts_of(invent.cages(1))
+  var count = 0, kilos = 0.0, euros = 0.0
+  for name, own in facts.group_by(it => it.cage) {
+    if model.cage_gap(facts, name) is some(gap) and gap.percent >= 5.0 {
+      count += 1
+      kilos += own.sum(it => it.eaten - gap.others_ratio * it.grown)
+      euros += gap.euros
+    }
+  }
+
+  cost = ((euros / 100.0).round().to_int_clamped() * 100).with_commas()
+  expect open_tab("/").texts(css(".headline"))
+    == ["{count} cages used {(kilos / 1000.0).to_fixed(1)} t of extra feed, worth about €{cost}."]
+}
+
+test "the headline doesn't clear cages that it couldn't judge" {
+  tab = open_tab("/")
+  tab.type("Largest fish", "0")
+  expect tab.texts(css(".headline")) == ["These days are too few to compare the cages."]
+  expect tab.texts(css(".totals dd")) == ["0 kg", "0 kg", "–", "0 kg"]
+}
+
+test "the headline says so when no cage is wasteful" {
+  even = Standing {
+    tally: tally.Tally { feed: 100, growth: 100 },
+    expected_feed: 100,
+    compared_days: 30,
+  }
+
+  expect headline([even]) == "No cage stands out as wasteful on these days."
+}
+
+test "a pen shows its cage's gap, and opens its sheet" {
+  tab = open_tab("/")
+  expect tab.texts(css(".pen small"))[8] == tab.texts(css(".league td.gap"))[1]
+  tab.click("Cage B3: Poor growth")
+  expect tab.texts(css(".cage-sheet h2")) == ["Cage B3"]
+}
