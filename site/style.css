@@ -55,6 +55,7 @@ html, body { background: var(--paper) }
 .sea { color-scheme: dark; padding: 0.9rem max(1.5rem, 50% - 43.5rem) 1.25rem; background: linear-gradient(165deg, #062b40, #08496a 60%, #0a6480); color: #f2fafc }
 .masthead { display: flex; flex-wrap: wrap; gap: 0.25rem 1rem; align-items: center }
 .masthead h1 { display: flex; gap: 0.5rem; align-items: center; margin: 0; font-size: 1.3rem }
+.masthead a { margin-left: auto; border-color: #ffffff40; background: #ffffff1a; color: inherit }
 .masthead p, .totals dt { color: #b5d6e3; font-size: 0.85rem }
 .overview { display: grid; grid-template-columns: minmax(0, 1fr) auto; gap: 1rem 2.5rem; align-items: center; margin-top: 0.5rem }
 
@@ -165,6 +166,14 @@ html, body { background: var(--paper) }
 .cage-chips { display: flex; flex-wrap: wrap; gap: 0.3rem; justify-content: center; margin-top: 0.6rem }
 .cage-chips button { width: auto; padding: 0.25rem 0.7rem; border: 1px solid var(--tone); border-radius: 1rem; color: var(--tone-text); font-size: 0.8rem; font-weight: 600 }
 .cage-chips [aria-pressed="true"] { background: var(--tone-text); color: var(--card) }
+
+/* The notes at the foot */
+.method dl { display: grid; grid-template-columns: repeat(auto-fit, minmax(15rem, 1fr)); gap: 1rem 2rem; margin: 0.5rem 0 0 }
+.method dt { color: var(--foreground); font-weight: 700 }
+.method dd { margin: 0.2rem 0 0; color: var(--muted-foreground); font-size: 0.85rem }
+.answers .hint { margin-bottom: 0 }
+.answers ul { margin: 0.75rem 0 0; padding: 0; list-style: none }
+.answers li b { display: inline-block; width: 1.75rem }
 
 /* A cage's sheet */
 dialog.cage-sheet { display: block; width: min(60rem, 100vw); max-width: none; padding: 1.25rem clamp(1rem, 3vw, 2rem) 2rem }

@@ -2,6 +2,8 @@ import icons { Icon }
 import ./farm
 import ./overview { Overview }
 import ./words
+import ./about { Answers, Method }
+import ./books
 import ./cage_sheet { CageSheet }
 import ./choices
 import ./filters { Filters }
@@ -12,7 +14,12 @@ view Page() {
   <header class="sea">
     <div class="masthead">
       <h1><Icon name={icons.fish}/>"Feed Into Fish"</h1>
-      <p>"An invented sea bass farm in Greece, on {words.date(farm.date_of(farm.today))}"</p>
+      <p>
+        "Invented Greek sea bass farm no. {books.farm_number}, on {words.date(farm.date_of(farm.today))}"
+      </p>
+      <a class="button small" href="?farm={books.farm_number + 1}">
+        <Icon name={icons.dices}/>"Invent another farm"
+      </a>
     </div>
     <Overview/>
   </header>
@@ -21,6 +28,8 @@ view Page() {
     <div class="results">
       <League/>
       <GrowthChart/>
+      <Answers key={books.farm_number}/>
+      <Method/>
     </div>
   </main>
   if choices.opened is some(cage) { <CageSheet key={cage} number={cage}/> }

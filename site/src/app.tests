@@ -23,3 +23,30 @@ test "the cages can be sorted by their plain ratio, and keep their ranks" {
   expect tab.texts(css(".league td.ratio")).map(text => number_in(text)).is_sorted()
   expect ranked_names(tab)[11] == "A1" and tab.texts(css(".league td.rank"))[11] == "1"
 }
+
+test "another farm starts with no weighings or answers, and Back returns to the first" {
+  tab = open_tab("/")
+  tab.click("Open cage A4")
+  tab.click("Weigh a sample today")
+  tab.click("Close")
+  tab.click("Show the answers")
+  expect tab.count(css(".answers li")) == 5
+  expect tab.texts(css(".answers li"))[0]
+    == "A1 An outbreak of vibriosis killed about a quarter of its fish."
+  first = ranked_names(tab)
+
+  tab.click("Invent another farm")
+  expect tab.address() == "/?farm=2" and tab.count(css(".answers li")) == 0
+  expect_league(tab, model.facts_of(invent.cages(2)))
+  tab.back()
+  expect ranked_names(tab) == first
+}
+
+test "a link opens its own farm" {
+  expect_league(open_tab("/?farm=31"), model.facts_of(invent.cages(31)))
+}
+
+test "a link that names no farm opens the first" {
+  tab = open_tab("/?farm={each("", "bass", "-4", "9223372036854775807")}")
+  expect tab.has_text(css(".masthead"), "no. 1,")
+}

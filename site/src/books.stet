@@ -1,15 +1,19 @@
 // The farm that the page is showing, with any samples that the reader has weighed.
+import router
 import ./farm { Cage }
 import ./invent
 import ./ledger
 
-pub live invented = invent.cages(1)
+// The number is in the address, so a link shows a friend the same farm. Anything else there is
+// farm 1.
+pub live farm_number = Int(u32.of(router.query("farm")?.to_int() else 1) else 1)
+pub live invented = invent.cages(@farm_number)
 
-// The cages that have been weighed today.
-var weighed = Set<Int>()
+// The cages that have been weighed today, each with its farm's number.
+var weighed = Set<(Int, Int)>()
 
 pub live cages = List.filled_by(@invented.size, i => {
-  if @weighed.has(i) { with_todays_sample(@invented[i]) } else { @invented[i] }
+  if @weighed.has((@farm_number, i)) { with_todays_sample(@invented[i]) } else { @invented[i] }
 })
 
 // Each cage's days, in the order of `cages`.
@@ -21,6 +25,6 @@ fn with_todays_sample(take cage: Cage) -> Cage {
   cage
 }
 
-pub fn weigh(cage: Int) { _ = @weighed.add(cage) }
+pub fn weigh(cage: Int) { _ = @weighed.add((@farm_number, cage)) }
 
-pub fn undo_weighing(cage: Int) { _ = @weighed.swap_remove(cage) }
+pub fn undo_weighing(cage: Int) { _ = @weighed.swap_remove((@farm_number, cage)) }
