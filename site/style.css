@@ -45,6 +45,7 @@ html, body { background: var(--paper) }
 }
 
 .panel > header { display: flex; flex-wrap: wrap; gap: 0.25rem 1rem; align-items: center; justify-content: space-between }
+.panel > header > *, .masthead p, .slider p, .sampling p { margin-block: 0 }
 .panel h2 { font: 700 1.3rem var(--font-heading) }
 .chosen { color: var(--primary-text); font-size: 0.85rem; font-weight: 600 }
 .hint { margin: 0.25rem 0 0.75rem; color: var(--muted-foreground); font-size: 0.85rem }
@@ -127,15 +128,20 @@ html, body { background: var(--paper) }
 .pellet { display: inline-block; width: 0.8rem; height: 0.55rem; border-radius: 0.2rem; background: var(--feed); rotate: -25deg }
 
 /* The ranking */
-.league td { padding-block: 0.35rem }
+.league td { height: 2.2rem; padding-block: 0.2rem }
+.league :is(th, td) { padding-inline: 0.4rem }
+.league th:nth-child(5) { text-align: center }
+.league th:is(:nth-child(6), :nth-child(7)) button { white-space: normal; line-height: 1.15 }
+.league :is(tr, th) { --row-background: var(--card) }
+.league th { background: var(--card) }
 .league td.rank, .league td.others { color: var(--muted-foreground) }
 .league td.ratio, .league td.gap { font-weight: 700 }
-.league td.bars { width: 30% }
+.league td.bars { width: 34% }
 .league .finding { margin-left: 0.6rem; font-size: 0.8rem }
 
 .league .projected-note, .league .too-few { margin: 0.6rem 0 0 }
 
-.gap-bars { position: relative; min-width: 8rem; height: 1.4rem }
+.gap-bars { position: relative; min-width: 4.5rem; height: 1.4rem }
 .gap-bars::after { content: ""; position: absolute; inset: -0.4rem auto -0.4rem 50%; border-left: 1px solid var(--neutral) }
 .gap-bars i { position: absolute; inset-block: 0.25rem; background: var(--tone) }
 .gap-bars .saving { opacity: 0.35 }
@@ -214,11 +220,10 @@ dialog.cage-sheet { display: block; width: min(60rem, 100vw); max-width: none; p
 .weighings tr:has(.badge) td { color: var(--muted-foreground); font-style: italic }
 
 .readout { min-height: 1.5em; color: var(--muted-foreground); font-size: 0.85rem; font-variant-numeric: tabular-nums }
-.cage-sheet .timeline { position: relative; margin: 0.5rem 0.5rem 2.5rem 2.4rem; touch-action: pan-y }
+.cage-sheet .timeline { position: relative; margin: 1.9rem 0.9rem 2.5rem 2.4rem; touch-action: pan-y }
 .timeline .plot { height: 12rem; margin: 0; border-bottom: 1px solid var(--border) }
 .timeline .strip { height: 2.6rem; margin-top: 1.4rem }
-.plot-title { position: absolute; top: 0; left: 0.4rem; font-size: 0.78rem }
-.strip .plot-title { top: -1.1rem }
+.plot-title { position: absolute; bottom: 100%; left: 0; margin: 0 0 0.1rem; font-size: 0.78rem }
 .plot .area { fill: var(--tone); fill-opacity: 0.55 }
 .sea-strip { --tone: #3aa9c9 }
 .feed-strip { --tone: var(--growth) }
@@ -239,6 +244,41 @@ dialog.cage-sheet { display: block; width: min(60rem, 100vw); max-width: none; p
 
 .projected-days span { position: absolute; top: 10.6rem; right: calc(100% + 0.3rem); color: var(--muted-foreground); font-size: 0.75rem; white-space: nowrap }
 .projected-days span::after { content: " →" }
+
+/* With less room, the bars alone show how a gap divides. */
+@media (max-width: 1240px) {
+  .league tr > :is(:nth-child(6), :nth-child(7)) { display: none }
+}
+
+@media (max-width: 1000px) {
+  .dashboard, .overview { grid-template-columns: minmax(0, 1fr) }
+  .pens { grid-template-columns: repeat(12, minmax(0, 1fr)); gap: 0.25rem }
+  .pen { border-width: 2px; font-size: 0.8rem }
+  .pen small { font-size: 0.6rem }
+  .filters { position: static; max-height: none }
+  .controls { display: grid; grid-template-columns: repeat(auto-fit, minmax(min(19rem, 100%), 1fr)); gap: 0 2rem }
+}
+
+@media (max-width: 640px) {
+  .sea { padding-inline: 1rem }
+  .masthead p { order: 1; width: 100% }
+  .totals { grid-template-columns: repeat(4, minmax(0, 1fr)) }
+  .totals dd { font-size: 1.1rem }
+  .totals dt { font-size: 0.72rem; line-height: 1.25 }
+  .pens { grid-template-columns: repeat(6, minmax(0, 1fr)) }
+  .pen svg { opacity: 0.35 }
+  .dashboard { padding: 0.75rem 0.6rem 2rem }
+  .dashboard, .results { gap: 0.75rem }
+  .panel { padding: 0.9rem 0.8rem }
+  .league tr > :is(:nth-child(1), :nth-child(4), :nth-child(9)) { display: none }
+  .league :is(th, td) { padding-inline: 0.2rem }
+  .league .finding { display: block; margin-left: 0; font-size: 0.72rem }
+  .plot { height: 17rem; margin-inline: 1.9rem 1.3rem; font-size: 0.68rem }
+  .legend:not(.plot-title) b { width: 100% }
+  .x-tick:nth-of-type(2n) { display: none }
+  .pin.name:not(.poor_growth, .deaths, .pointed) { display: none }
+  .readout { min-height: 4.5em }
+}
 
 @media (prefers-reduced-motion: no-preference) {
   .pen svg { animation: circle 50s linear infinite }

@@ -50,3 +50,25 @@ test "a link that names no farm opens the first" {
   tab = open_tab("/?farm={each("", "bass", "-4", "9223372036854775807")}")
   expect tab.has_text(css(".masthead"), "no. 1,")
 }
+
+test "the page and a cage's sheet fit the window" {
+  tab = open_tab("/")
+  tab.resize(each(360, 700, 1024, 1280), 800)
+  expect not tab.overflows_horizontally(css("html"))
+  expect tab.bounding_box(css(".league table")).width < tab.bounding_box(css(".league")).width
+  tab.click("Open cage A1")
+  expect not tab.overflows_horizontally(css(".cage-sheet"))
+}
+
+test "the map stays still while the headline changes" {
+  tab = open_tab("/")
+  tab.resize(each(360, 1280), 1400)
+  before = tab.bounding_box(css(".heat-map"))
+  tab.type("Largest fish", "0")
+  expect tab.bounding_box(css(".heat-map")) == before
+}
+
+test "the page survives being used at random" {
+  set_time_limit(120s)
+  open_tab("/").run_random_steps(60)
+}

@@ -22,15 +22,23 @@ pub view Filters() {
     <p class="hint">
       "Kg of feed per kg grown, across the farm. Drag over the squares, or along either axis."
     </p>
-    <HeatMap/>
-    <choices.Sliders/>
-    <div class="feeds" role="group" aria-label="Feed type">
-      <p><b>"Feed"</b><span>"per kg grown, against the other feeds"</span></p>
-      for i, feed in Feed.all key i {
-        <FeedButton feed={feed} standing={findings.feeds[i]}/>
-      }
+    <div class="controls">
+      <HeatMap/>
+      <div>
+        <choices.Sliders/>
+        <Feeds/>
+      </div>
     </div>
   </section>
+}
+
+view Feeds() {
+  <div class="feeds" role="group" aria-label="Feed type">
+    <p><b>"Feed"</b><span>"per kg grown, and against the other feeds"</span></p>
+    for i, feed in Feed.all key i {
+      <FeedButton feed={feed} standing={findings.feeds[i]}/>
+    }
+  </div>
 }
 
 view FeedButton(feed: Feed, standing: Standing) {

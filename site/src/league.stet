@@ -76,7 +76,7 @@ pub view League() {
       <span class="key deaths">"feed spent on fish that later died"</span>
       ". Click a cage for its logbook."
     </p>
-    <data_table.Table table={@table} label="Cage ranking" cell={Cell}/>
+    <data_table.Table table={@table} label="Cage ranking" cards={false} cell={Cell}/>
     if @lines.any(line => line.rank is none) {
       <p class="hint too-few">
         "A cage is ranked once {comparison.min_compared_days} of its measured days can be matched in other cages. Choose more days to rank the rest."

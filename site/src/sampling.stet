@@ -15,7 +15,7 @@ pub view ProjectedNote() {
     if @projected == 0 {
       "Every cage was weighed today, so no days are projected."
     } else {
-      "The {@projected} days since the cages' latest weighings are projected, and aren't ranked."
+      "In all, {@projected} days since the cages' latest weighings are projected, and aren't ranked."
     }
     for i, cage in books.cages if cage.book.projected_days() >= overdue_days key i {
       " "

@@ -12,7 +12,7 @@ test "weighing the neglected cage brings its projected days into the ranking, an
   cages[3].book.weigh(cages[3].todays_sample)
 
   tab = open_tab("/")
-  expect tab.has_text(css(".projected-note"), "The {projected} days since")
+  expect tab.has_text(css(".projected-note"), "In all, {projected} days since")
   tab.click("A4 hasn't been weighed for 128 days.")
   expect tab.has_text(css(".sampling"), "last weighed 128 days ago")
   expect tab.texts(css(".cage-sheet .finding")) == ["Thrifty"]
@@ -29,7 +29,7 @@ test "weighing the neglected cage brings its projected days into the ranking, an
   expect tab.count(css(".cage-sheet :is(.projected, .projected-days, .badge)")) == 0
   tab.click("Close")
   expect_league(tab, model.facts_of(cages))
-  expect tab.has_text(css(".projected-note"), "The {projected - 128} days since")
+  expect tab.has_text(css(".projected-note"), "In all, {projected - 128} days since")
   expect tab.count(css(".projected-note button")) == 0
 
   tab.click("Open cage A4")
