@@ -13,6 +13,10 @@ pub fn stretches_of(days: [Day]) -> List<Stretch> {
 
   var stretches = List<Stretch>(), start = 0
   for i, last in days {
+    invariant start <= i and (i < days.size or start == i)
+    invariant stretches.sum(it => it.tally.feed) == days[..start].sum(day => day.tally.feed)
+    invariant stretches.sum(it => it.tally.growth) == days[..start].sum(day => day.tally.growth)
+
     if last.entry.sample is none and i < days.size - 1 { continue }
     run = days[start..i + 1]
     stretches.push(Stretch {
