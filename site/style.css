@@ -250,6 +250,10 @@ dialog.cage-sheet { display: block; width: min(60rem, 100vw); max-width: none; p
   .league tr > :is(:nth-child(6), :nth-child(7)) { display: none }
 }
 
+@media (max-width: 640px), (1000px < width < 1120px) {
+  .league .finding { display: block; margin-left: 0; font-size: 0.72rem }
+}
+
 @media (max-width: 1000px) {
   .dashboard, .overview { grid-template-columns: minmax(0, 1fr) }
   .pens { grid-template-columns: repeat(12, minmax(0, 1fr)); gap: 0.25rem }
@@ -272,7 +276,9 @@ dialog.cage-sheet { display: block; width: min(60rem, 100vw); max-width: none; p
   .panel { padding: 0.9rem 0.8rem }
   .league tr > :is(:nth-child(1), :nth-child(4), :nth-child(9)) { display: none }
   .league :is(th, td) { padding-inline: 0.2rem }
-  .league .finding { display: block; margin-left: 0; font-size: 0.72rem }
+  .league th, .league th button { height: auto; white-space: normal; line-height: 1.15 }
+  .league td.bars { width: 40% }
+  .league th:nth-child(3) { min-width: 5rem }
   .plot { height: 17rem; margin-inline: 1.9rem 1.3rem; font-size: 0.68rem }
   .legend:not(.plot-title) b { width: 100% }
   .x-tick:nth-of-type(2n) { display: none }

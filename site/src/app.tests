@@ -55,7 +55,8 @@ test "the page and a cage's sheet fit the window" {
   tab = open_tab("/")
   tab.resize(each(360, 700, 1024, 1280), 800)
   expect not tab.overflows_horizontally(css("html"))
-  expect tab.bounding_box(css(".league table")).width < tab.bounding_box(css(".league")).width
+  expect tab.bounding_box(css(".league table")).width
+    <= tab.bounding_box(css(".league > header")).width
   tab.click("Open cage A1")
   expect not tab.overflows_horizontally(css(".cage-sheet"))
 }
