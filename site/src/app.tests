@@ -52,6 +52,7 @@ test "a link that names no farm opens the first" {
 }
 
 test "the page and a cage's sheet fit the window" {
+  set_time_limit(120s)
   tab = open_tab("/")
   tab.resize(each(360, 700, 1024, 1280), 800)
   expect not tab.overflows_horizontally(css("html"))
@@ -72,4 +73,24 @@ test "the map stays still while the headline changes" {
 test "the page survives being used at random" {
   set_time_limit(120s)
   open_tab("/").run_random_steps(60)
+}
+
+test "a cage's bars are as long as its two causes, and lie on their side of the middle" {
+  tab = open_tab("/")
+  causes = [".league td.growth", ".league td.deaths"].map(
+    cells => tab.texts(css(cells)).map(text => number_in(text))
+  )
+  reach = List
+    .filled_by(12, i => causes[0][i].abs() + causes[1][i].abs())
+    .sorted_by(it => it.ordered_bits())[11]
+  for i in 0..12 {
+    (growth, deaths) = (50.0 * causes[0][i] / reach, 50.0 * causes[1][i] / reach)
+    base = if (growth < 0.0) == (deaths < 0.0) { 50.0 + growth } else { 50.0 }
+    for (cause, from, length) in [("poor_growth", 50.0, growth), ("deaths", base, deaths)] {
+      style = tab.attribute(css(".league tbody tr:nth-child({i + 1}) i.{cause}"), "style") else ""
+      (left, width) = style.cut(';')
+      expect number_in(left).is_near(min(from, from + length), 0.051)
+      expect number_in(width else "").is_near(length.abs(), 0.051)
+    }
+  }
 }

@@ -13,6 +13,10 @@ test "a cage's sheet accounts for every fish, and closes again" {
   counts = [book.stocked, book.stocked - harvested - dead, harvested, dead]
   expect harvested > 0
     and tab.texts(css(".equation.fish b")) == counts.map(count => count.with_commas())
+  for i, part in ["alive", "harvested", "dead"] {
+    expect tab.attribute(css(".head-count .{part}"), "style")?.contains(" {counts[i + 1]};") == true
+  }
+
   tab.click("Close")
   expect not tab.is_visible(css(".cage-sheet"))
   tab.click("Open cage B6")
