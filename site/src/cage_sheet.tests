@@ -77,6 +77,9 @@ test "the diagnosis names the cause, for the days that are selected" {
     "It used 2.17 kg of feed for each kg grown, where the others needed 1.77. That's 9.7 t more, worth €15,300, and most of it went to fish that later died.",
   ]
   tab.click("Close")
+  tab.click("Open cage A4")
+  expect tab.has_text(css(".diagnosis"), "t less, worth")
+  tab.click("Close")
   tab.click("Open cage B2")
   expect tab.has_text(css(".diagnosis"), "too small a gap")
   tab.click("Close")

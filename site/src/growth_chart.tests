@@ -1,7 +1,7 @@
 import test_tabs { BrowserTab, css, open_tab }
 import ./invent
 import ./model
-import ./reading { points_of, value_on_axis }
+import ./reading { place_of, points_of, value_on_axis }
 
 with test_tabs
 
@@ -60,4 +60,13 @@ test "with no days chosen, the chart says so" {
   tab = open_tab("/")
   tab.type("Largest fish", "0")
   expect tab.is_visible("No cage has had a day like that. Choose more days.")
+}
+
+test "a curve has its cage's color, and its name at its end" {
+  tab = open_tab("/")
+  expect tab.attribute(css(".series.deaths"), "data-cage") == "0"
+  expect tab.texts(css(".pin.poor_growth")) == ["B3", "B6"]
+  end = points_of(tab, "[data-cage='0'] .projected").last() else panic("no points")
+  (x, y) = place_of(tab, css(".pin.name", text: "A1"))
+  expect x.is_near(end.0, 0.011) and y.is_near(end.1, 0.011)
 }

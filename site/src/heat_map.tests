@@ -1,6 +1,6 @@
 import test_tabs { BrowserTab, css, open_blank_tab, open_tab }
 import ./invent
-import ./model { number_in }
+import ./model { Fact, number_in }
 import ./reading { expect_league }
 
 with test_tabs
@@ -26,15 +26,40 @@ fn sweep(tab: BrowserTab, from: (F64, F64), to: (F64, F64)) {
 
 fn chosen(tab: BrowserTab) -> List<Text> { tab.texts(css(".slider output")) }
 
-test "a square has the farm's ratio for its conditions, on the chosen feed" {
+// Each square is found by where it's drawn, and an empty one has no figure.
+fn expect_squares(tab: BrowserTab, facts: [Fact]) {
+  for row in 0..10 {
+    for column in 0..8 {
+      figures = tab.texts(css(".square text[x='{56 + column * 33}'][y='{211 - row * 21}']"))
+      days = facts.filter(it => model.conditions(it) == (6 + column, row))
+      if days.is_empty() {
+        expect figures.is_empty()
+      } else {
+        expect number_in(figures[0]).is_near(model.ratio(days), 0.0051)
+      }
+    }
+  }
+}
+
+test "each square has the farm's measured ratio for its conditions, on the chosen feed" {
   facts = model.facts_of(invent.cages(1))
-    .filter(it => 100.0 <= it.grams < 150.0 and 22.0 <= it.celsius < 24.0)
-  square = css("[data-place='21'] text")
   tab = open_tab("/")
-  expect number_in(tab.texts(square)[0]).is_near(model.ratio(facts), 0.0051)
+  expect_squares(tab, facts)
+  expect tab.attribute(css(".labels text", text: "100 g"), "y") == "179"
+  expect tab.attribute(css(".labels text", text: "18°"), "x") == "139"
   tab.click(css(".feed-plant"))
-  expect number_in(tab.texts(square)[0])
-    .is_near(model.ratio(facts.filter(it => it.feed is :plant)), 0.0051)
+  expect_squares(tab, facts.filter(it => it.feed is :plant))
+}
+
+test "a click selects one square, and a right click selects nothing" {
+  tab = open_tab("/")
+  point_at(tab, 25.0, 75.0)
+  tab.right_click(map)
+  expect chosen(tab) == ["of any temperature", "of any size"]
+  point_at(tab, 25.0, 75.0)
+  tab.pointer_down()
+  tab.pointer_up()
+  expect chosen(tab) == ["of 24 to 26 °C", "of 50 to 100 g"]
 }
 
 test "a drag selects the squares that it covers, until the button is let go" {

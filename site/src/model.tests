@@ -68,7 +68,7 @@ fn weighed_after(cage: Cage, days: Int) -> F64 {
 
 pub fn ratio(facts: [Fact]) -> F64 { facts.sum(it => it.eaten) / facts.sum(it => it.grown) }
 
-fn conditions(fact: Fact) -> (Int, Int) {
+pub fn conditions(fact: Fact) -> (Int, Int) {
   (
     (fact.celsius / 2.0).floor().to_int_clamped(6, 13),
     (fact.grams / 50.0).floor().to_int_clamped(0, 9),

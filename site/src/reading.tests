@@ -55,3 +55,10 @@ pub fn points_of(tab: BrowserTab, line: Str) -> List<(F64, F64)> {
     (number_in(x), 100.0 - number_in(y else ""))
   })
 }
+
+// Where a pin is, in the same terms.
+pub fn place_of(tab: BrowserTab, pin: Str) -> (F64, F64) {
+  style = tab.attribute(pin, "style") else ""
+  (left, bottom) = style.cut(';')
+  (number_in(left), number_in(bottom else ""))
+}

@@ -1,7 +1,8 @@
 import test_tabs { css, open_tab }
+import ./examples
 import ./invent
 import ./model { number_in }
-import ./reading { points_of }
+import ./reading { place_of, points_of, value_on_axis }
 
 with test_tabs
 
@@ -51,4 +52,21 @@ test "the readout is of today, or of the day under the pointer" {
   expect parts[4] == "{entry.deaths} died"
   tab.hover(css(".diagnosis"))
   expect tab.has_text(css(".readout"), "7 Jan 2027")
+}
+
+test "a weighing's dot is at its day and its weight" {
+  entries = invent.cages(1)[0].book.entries
+  day = entries.find_where(it => it.sample is not none) else panic("A1 has been weighed")
+  tab = open_tab("/")
+  tab.click("Open cage A1")
+  (x, y) = place_of(tab, css(".weights .legend + .pin"))
+  expect x.is_near(100.0 * F64(day + 1) / F64(entries.size), 0.01)
+  expect value_on_axis(tab, ".weights", "y", y)
+    .is_near(F64(entries[day].sample else 0) / 1000.0, 0.05)
+}
+
+test "the readout of a day with a harvest and a weighing" {
+  book = examples.book_of(5000, 300, [examples.day(deaths: 3, harvested: 1200, weighed: 310)])
+  expect describe(ledger.days_of(book)[0], 30)
+    == "1 May 2025 · 310.0 g, weighed · 20.0 °C · 10 kg of Aegean Standard · 3 died · 1,200 harvested"
 }
