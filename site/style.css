@@ -44,7 +44,14 @@ html, body { background: var(--paper) }
   background: var(--card);
 }
 
-.panel > header { display: flex; flex-wrap: wrap; gap: 0.25rem 1rem; align-items: center; justify-content: space-between }
+.panel > header {
+  display: flex;
+  flex-wrap: wrap;
+  gap: 0.25rem 1rem;
+  align-items: center;
+  justify-content: space-between;
+}
+
 .panel > header > *, .masthead p, .slider p, .sampling p { margin-block: 0 }
 .panel h2 { font: 700 1.3rem var(--font-heading) }
 .chosen { color: var(--primary-text); font-size: 0.85rem; font-weight: 600 }
@@ -53,18 +60,52 @@ html, body { background: var(--paper) }
 .key { font-weight: 600 }
 
 /* The top of the page */
-.sea { color-scheme: dark; padding: 0.9rem max(1.5rem, 50% - 43.5rem) 1.25rem; background: linear-gradient(165deg, #062b40, #08496a 60%, #0a6480); color: #f2fafc }
+.sea {
+  color-scheme: dark;
+  padding: 0.9rem max(1.5rem, 50% - 43.5rem) 1.25rem;
+  background: linear-gradient(165deg, #062b40, #08496a 60%, #0a6480);
+  color: #f2fafc;
+}
+
 .masthead { display: flex; flex-wrap: wrap; gap: 0.25rem 1rem; align-items: center }
 .masthead h1 { display: flex; gap: 0.5rem; align-items: center; margin: 0; font-size: 1.3rem }
 .masthead a { margin-left: auto; border-color: #ffffff40; background: #ffffff1a; color: inherit }
 .masthead p, .totals dt { color: #b5d6e3; font-size: 0.85rem }
-.overview { display: grid; grid-template-columns: minmax(0, 1fr) auto; gap: 1rem 2.5rem; align-items: center; margin-top: 0.5rem }
+
+.overview {
+  display: grid;
+  grid-template-columns: minmax(0, 1fr) auto;
+  gap: 1rem 2.5rem;
+  align-items: center;
+  margin-top: 0.5rem;
+}
 
 /* Its height doesn't follow its words, or the map below would move while it's being brushed. */
-.headline { display: flex; align-items: center; max-width: 34rem; height: 2.4em; font: 700 clamp(1.3rem, 2.6vw, 2.2rem) / 1.15 var(--font-heading) }
-.totals { display: grid; grid-template-columns: repeat(4, minmax(0, 9rem)); gap: 0.5rem; margin: 0.75rem 0 0 }
+.headline {
+  display: flex;
+  align-items: center;
+  max-width: 34rem;
+  height: 2.4em;
+  font: 700 clamp(1.3rem, 2.6vw, 2.2rem) / 1.15 var(--font-heading);
+}
+
+.totals {
+  display: grid;
+  grid-template-columns: repeat(4, minmax(0, 9rem));
+  gap: 0.5rem;
+  margin: 0.75rem 0 0;
+}
+
 .totals div { display: flex; flex-direction: column-reverse; justify-content: start }
-.totals dd { margin: 0; font-size: 1.35rem; font-weight: 700; line-height: 1.2; white-space: nowrap }
+
+.totals dd {
+  margin: 0;
+  font-size: 1.35rem;
+  font-weight: 700;
+  line-height: 1.2;
+  white-space: nowrap;
+}
+
 .totals dt { font-weight: 400 }
 
 .pens { display: grid; grid-template-columns: repeat(6, minmax(0, 5.1rem)); gap: 0.5rem }
@@ -97,7 +138,16 @@ html, body { background: var(--paper) }
 .slider p, .feeds p { display: flex; gap: 0.35rem; font-size: 0.85rem }
 .slider output, .feeds p span { color: var(--muted-foreground) }
 
-.heat-map { display: block; width: 100%; max-width: 26rem; outline: none; cursor: crosshair; touch-action: none; user-select: none }
+.heat-map {
+  display: block;
+  width: 100%;
+  max-width: 26rem;
+  outline: none;
+  cursor: crosshair;
+  touch-action: none;
+  user-select: none;
+}
+
 .heat-map text { font-size: 10px; font-variant-numeric: tabular-nums }
 .labels text { fill: var(--muted-foreground) }
 .square rect { rx: 3px }
@@ -122,10 +172,24 @@ html, body { background: var(--paper) }
 }
 
 .feed:hover { background: var(--muted) }
-.feed[aria-pressed="true"] { border-color: var(--primary); background: var(--selected); box-shadow: 0 0 0 1px var(--primary) }
+
+.feed[aria-pressed="true"] {
+  border-color: var(--primary);
+  background: var(--selected);
+  box-shadow: 0 0 0 1px var(--primary);
+}
+
 .feed small { color: var(--muted-foreground) }
 .feed .finding { text-align: right }
-.pellet { display: inline-block; width: 0.8rem; height: 0.55rem; border-radius: 0.2rem; background: var(--feed); rotate: -25deg }
+
+.pellet {
+  display: inline-block;
+  width: 0.8rem;
+  height: 0.55rem;
+  border-radius: 0.2rem;
+  background: var(--feed);
+  rotate: -25deg;
+}
 
 /* The ranking */
 .league td { height: 2.2rem; padding-block: 0.2rem }
@@ -142,13 +206,34 @@ html, body { background: var(--paper) }
 .league .projected-note, .league .too-few { margin: 0.6rem 0 0 }
 
 .gap-bars { position: relative; min-width: 4.5rem; height: 1.4rem }
-.gap-bars::after { content: ""; position: absolute; inset: -0.4rem auto -0.4rem 50%; border-left: 1px solid var(--neutral) }
+
+.gap-bars::after {
+  content: "";
+  position: absolute;
+  inset: -0.4rem auto -0.4rem 50%;
+  border-left: 1px solid var(--neutral);
+}
+
 .gap-bars i { position: absolute; inset-block: 0.25rem; background: var(--tone) }
 .gap-bars .saving { opacity: 0.35 }
 
 /* Charts */
-.plot { position: relative; height: 24rem; margin: 0.75rem 1.75rem 1.6rem 2.4rem; font-size: 0.75rem }
-.plot > svg { position: absolute; inset: 0; width: 100%; height: 100%; overflow: visible; clip-path: inset(-2px) }
+.plot {
+  position: relative;
+  height: 24rem;
+  margin: 0.75rem 1.75rem 1.6rem 2.4rem;
+  font-size: 0.75rem;
+}
+
+.plot > svg {
+  position: absolute;
+  inset: 0;
+  width: 100%;
+  height: 100%;
+  overflow: visible;
+  clip-path: inset(-2px);
+}
+
 .plot line, .plot polyline { fill: none; stroke-linejoin: round; vector-effect: non-scaling-stroke }
 .grid-line { stroke: var(--border) }
 .x-tick, .y-tick, .pin { position: absolute; line-height: 1; white-space: nowrap }
@@ -162,19 +247,65 @@ html, body { background: var(--paper) }
 .stroke.faint { stroke-width: 1; opacity: 0.3 }
 .series:not(.poor_growth, .deaths, .pointed) .stroke { stroke-width: 1.25 }
 .plot:has(.series.pointed) :is(.series, .pin):not(.pointed) { opacity: 0.2 }
-.pin.name { translate: 0.2rem 50%; padding: 0.1rem; border-radius: 3px; background: color-mix(in srgb, var(--card) 80%, transparent); color: var(--tone-text); font-weight: 700 }
 
-.legend { display: flex; flex-wrap: wrap; gap: 0.2rem 1.1rem; color: var(--muted-foreground); font-size: 0.78rem }
+.pin.name {
+  translate: 0.2rem 50%;
+  padding: 0.1rem;
+  border-radius: 3px;
+  background: color-mix(in srgb, var(--card) 80%, transparent);
+  color: var(--tone-text);
+  font-weight: 700;
+}
+
+.legend {
+  display: flex;
+  flex-wrap: wrap;
+  gap: 0.2rem 1.1rem;
+  color: var(--muted-foreground);
+  font-size: 0.78rem;
+}
+
 .legend b { margin-right: auto; color: var(--foreground) }
-.swatch::before { content: ""; display: inline-block; width: 1.3rem; margin-right: 0.35rem; border-top: 2px solid; vertical-align: middle }
+
+.swatch::before {
+  content: "";
+  display: inline-block;
+  width: 1.3rem;
+  margin-right: 0.35rem;
+  border-top: 2px solid;
+  vertical-align: middle;
+}
+
 .swatch.projected::before { border-top-style: dashed }
 
-.cage-chips { display: flex; flex-wrap: wrap; gap: 0.3rem; justify-content: center; margin-top: 0.6rem }
-.cage-chips button { width: auto; padding: 0.25rem 0.7rem; border: 1px solid var(--tone); border-radius: 1rem; color: var(--tone-text); font-size: 0.8rem; font-weight: 600 }
+.cage-chips {
+  display: flex;
+  flex-wrap: wrap;
+  gap: 0.3rem;
+  justify-content: center;
+  margin-top: 0.6rem;
+}
+
+.cage-chips button {
+  width: auto;
+  padding: 0.25rem 0.7rem;
+  border: 1px solid var(--tone);
+  border-radius: 1rem;
+  color: var(--tone-text);
+  font-size: 0.8rem;
+  font-weight: 600;
+}
+
 .cage-chips [aria-pressed="true"] { background: var(--tone-text); color: var(--card) }
 
 /* The notes at the foot */
-.method dl { display: grid; grid-template-columns: repeat(auto-fit, minmax(15rem, 1fr)); gap: 1rem 2rem; margin: 0.5rem 0 0 }
+.method dl {
+  display: grid;
+  grid-template-columns: repeat(auto-fit, minmax(15rem, 1fr));
+  gap: 1rem 2rem;
+  margin: 0.5rem 0 0;
+}
+
 .method dt { color: var(--foreground); font-weight: 700 }
 .method dd { margin: 0.2rem 0 0; color: var(--muted-foreground); font-size: 0.85rem }
 .answers .hint { margin-bottom: 0 }
@@ -182,7 +313,13 @@ html, body { background: var(--paper) }
 .answers li b { display: inline-block; width: 1.75rem }
 
 /* A cage's sheet */
-dialog.cage-sheet { display: block; width: min(60rem, 100vw); max-width: none; padding: 1.25rem clamp(1rem, 3vw, 2rem) 2rem }
+dialog.cage-sheet {
+  display: block;
+  width: min(60rem, 100vw);
+  max-width: none;
+  padding: 1.25rem clamp(1rem, 3vw, 2rem) 2rem;
+}
+
 .cage-sheet > * { margin-block: 0 }
 .cage-sheet > header { display: flex; gap: 0.75rem; align-items: baseline }
 .cage-sheet > header h2 { flex: none; margin-right: 0 }
@@ -219,8 +356,19 @@ dialog.cage-sheet { display: block; width: min(60rem, 100vw); max-width: none; p
 .weighings td.ratio { font-weight: 700 }
 .weighings tr:has(.badge) td { color: var(--muted-foreground); font-style: italic }
 
-.readout { min-height: 1.5em; color: var(--muted-foreground); font-size: 0.85rem; font-variant-numeric: tabular-nums }
-.cage-sheet .timeline { position: relative; margin: 1.9rem 0.9rem 2.5rem 2.4rem; touch-action: pan-y }
+.readout {
+  min-height: 1.5em;
+  color: var(--muted-foreground);
+  font-size: 0.85rem;
+  font-variant-numeric: tabular-nums;
+}
+
+.cage-sheet .timeline {
+  position: relative;
+  margin: 1.9rem 0.9rem 2.5rem 2.4rem;
+  touch-action: pan-y;
+}
+
 .timeline .plot { height: 12rem; margin: 0; border-bottom: 1px solid var(--border) }
 .timeline .strip { height: 2.6rem; margin-top: 1.4rem }
 .plot-title { position: absolute; bottom: 100%; left: 0; margin: 0 0 0.1rem; font-size: 0.78rem }
@@ -242,7 +390,15 @@ dialog.cage-sheet { display: block; width: min(60rem, 100vw); max-width: none; p
   background: repeating-linear-gradient(135deg, var(--border) 0 1px, transparent 1px 6px);
 }
 
-.projected-days span { position: absolute; top: 10.6rem; right: calc(100% + 0.3rem); color: var(--muted-foreground); font-size: 0.75rem; white-space: nowrap }
+.projected-days span {
+  position: absolute;
+  top: 10.6rem;
+  right: calc(100% + 0.3rem);
+  color: var(--muted-foreground);
+  font-size: 0.75rem;
+  white-space: nowrap;
+}
+
 .projected-days span::after { content: " →" }
 
 /* With less room, the bars alone show how a gap divides. */
@@ -260,7 +416,12 @@ dialog.cage-sheet { display: block; width: min(60rem, 100vw); max-width: none; p
   .pen { border-width: 2px; font-size: 0.8rem }
   .pen small { font-size: 0.6rem }
   .filters { position: static; max-height: none }
-  .controls { display: grid; grid-template-columns: repeat(auto-fit, minmax(min(19rem, 100%), 1fr)); gap: 0 2rem }
+
+  .controls {
+    display: grid;
+    grid-template-columns: repeat(auto-fit, minmax(min(19rem, 100%), 1fr));
+    gap: 0 2rem;
+  }
 }
 
 @media (max-width: 640px) {
