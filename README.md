@@ -16,13 +16,13 @@ A dashboard for an invented Greek sea bass farm, which asks which cages waste fe
 | Rule | Proved | Only tested |
 |-|-|-|
 | Fish stocked equal those alive, dead and harvested. | It holds for every logbook, whose totals are those of its days. A day is refused just when it would overdraw the cage. | |
-| A combined ratio is total feed over total growth. | A cage's totals are the sums over its selected measured days, and a ratio is their quotient, rounded down. A combined ratio lies between those of its two parts. | Which days a brush or a feed selects. |
+| A combined ratio is total feed over total growth. | A cage's totals are the sums over its selected measured days, and a ratio is their quotient, rounded down. A combined ratio lies between those of its two parts, if both grew. | Which days a brush or a feed selects. |
 | Harvested fish count as growth. | A cage's measured growth is what its live fish had gained by the latest weighing, plus what each harvested fish had gained when it left. | How that growth is shared among the days. |
 | Days after the latest weighing are projected, and aren't ranked. | A day is marked as projected just when no weighing is on or after it, and no such day reaches either side of a comparison. | That what's written on a projected day changes no measured one. |
 | Growth between weighings follows warmth. | On the day of a weighing, the estimate is the sample's weight. | The curve between weighings, and the projection. |
 | Cages are ranked like for like. | Each cage is listed once, in order of its gap, and the gap's two causes add up to it. No cage is blamed unless it used more than the expected feed. | The expected feed, the share of feed that went to fish that died, and the costs. |
 
-The proofs say nothing about numbers too large for 64 bits, and nothing about what the page draws. Page tests read back its figures, bars and curves, and compare them with a separate, plain model in site/src/model.tests. Other tests check, on twenty farms, that the ranking finds each planted trouble and doesn't blame a well-run cage.
+The proofs say nothing about numbers too large for 64 bits, and nothing about what the page draws. Page tests read back its figures, bars and curves, and compare them with a separate, plain model in site/src/model.tests. Other tests check, on twenty farms, that the ranking finds each planted trouble and, with nothing brushed, blames no well-run cage.
 
 ## What the brief left open
 

@@ -14,7 +14,7 @@ pub fn date_of(farm_day: Int) -> time.Date {
 // What was planted in a cage when it was invented. The rankings never see this.
 pub table Trouble | story: Str {
   overfed         | "Its feeder throws a fifth too much, all year round."
-  winter_overfed  | "Its ration isn't cut when the sea is below 18 °C."
+  winter_overfed  | "Its ration isn't cut enough when the sea is below 18 °C."
   stifled         | "It lies in slack water, and its fish grow badly above 23 °C."
   outbreak        | "An outbreak of vibriosis killed about a quarter of its fish."
   unnoticed       | "Gill parasites have more than halved its growth since its last routine weighing."
