@@ -109,6 +109,8 @@ pub fn by_cell(days: [Day]) -> List<Tally> {
 
 // A group's standing within one cell. With no yardstick, its feed is taken to be just right.
 fn standing_in_cell(own: Tally, others: Tally) -> Standing {
+  proved require own.feed >= 0 and others.feed >= 0
+
   // Whoever feeds at the others' own ratio has no extra feed, whatever that ratio is.
   claim if own.feed * others.growth == others.feed * own.growth { result.expected_feed == own.feed }
 
@@ -116,10 +118,13 @@ fn standing_in_cell(own: Tally, others: Tally) -> Standing {
     return Standing { tally: own, expected_feed: own.feed, expected_lost_feed: own.lost_feed }
   }
 
+  // Lost weight earns no feed, and takes none away from the other cells. So a lighter sample can't
+  // make more feed look wasted than was given.
+  grown = max(own.growth, 0)
   Standing {
     tally: own,
-    expected_feed: scaled(own.growth, others.feed, others.growth),
-    expected_lost_feed: scaled(own.growth, others.lost_feed, others.growth),
+    expected_feed: scaled(grown, others.feed, others.growth),
+    expected_lost_feed: scaled(grown, others.lost_feed, others.growth),
     compared_days: own.days,
   }
 }

@@ -90,7 +90,7 @@ pub fn gap(own: [Fact], others: [Fact]) -> Gap? {
   var expected = 0.0, expected_lost = 0.0, compared = 0
   for key, days in own.group_by(conditions) {
     if alike.get(key) is some(peers) and peers.size >= 7 and peers.sum(it => it.grown) > 0.0 {
-      share = days.sum(it => it.grown) / peers.sum(it => it.grown)
+      share = max(days.sum(it => it.grown), 0.0) / peers.sum(it => it.grown)
       expected += share * peers.sum(it => it.eaten)
       expected_lost += share * peers.sum(it => it.lost)
       compared += days.size

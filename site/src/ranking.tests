@@ -79,6 +79,29 @@ test "brushing the temperature can turn the ranking round" {
   expect excesses(ranked(books, warm)) == [(1, some(500)), (0, some(-333))]
 }
 
+// 1,000 fish grow from 110 g to 140 g in a warm month, and are weighed again after a cold one.
+fn wintered(grams: Int) -> Logbook {
+  warm = List.filled(29, day(kilos: 2)) + [day(kilos: 2, weighed: 140)]
+  cold = List.filled(29, day(celsius: 13, kilos: 1)) + [day(celsius: 13, kilos: 1, weighed: grams)]
+  book_of(1000, 110, warm + cold)
+}
+
+test "a cage whose sample came out lighter has nothing to show for that feed, and is ranked" {
+  rows = ranked([wintered(135), wintered(141)])
+  expect excesses(rows) == [(0, some(500)), (1, some(0))]
+  expect rows[0].standing.expected_feed == 60_000 and rows[0].standing.extra_feed() == 30_000
+  expect rows[0].standing.tally.ratio() == 3600
+    and rows[0].standing.verdict() == Verdict.poor_growth
+}
+
+test "growing less on the same feed never makes a cage look better" {
+  gaps = [143, 142, 141, 140, 139, 135, 111].map(grams => {
+    ranked([wintered(grams), wintered(141)]).filter(row => row.cage == 0)[0].standing.excess()
+  })
+
+  expect gaps == [some(-400), some(-250), some(0), some(500), some(500), some(500), some(500)]
+}
+
 test "no projected day moves the ranking" (later: List<(u8, u8, u8)>) {
   var books = [month(100, 20, 2), month(100, 20, 3)]
   before = ranked(books)

@@ -49,3 +49,20 @@ test "once every cage is weighed, nothing is projected" {
   expect tab.is_visible("Every cage was weighed today, so no days are projected.")
   expect tab.count(css(".series .projected")) == 0
 }
+
+test "a sample that's lighter than the one before is ranked with the rest" {
+  var cages = invent.cages(64)
+  book = cages[8].book
+  expect cages[8].todays_sample < (book.entries[book.measured_days() - 1].sample else 0)
+
+  // The other cages are weighed too, so that B3's last days have a yardstick.
+  tab = open_tab("/?farm=64")
+  for edit cage in cages {
+    cage.book.weigh(cage.todays_sample)
+    tab.click("Open cage {cage.name}")
+    tab.click("Weigh a sample today")
+    tab.click("Close")
+  }
+
+  expect_league(tab, model.facts_of(cages))
+}
