@@ -30,7 +30,7 @@ The proofs say nothing about numbers too large for 64 bits, and nothing about wh
 - **Growth leaves out fish that died** by the latest weighing. They're taken to have eaten an equal share each day until then. A later death counts once the cage is next weighed.
 - **Similar** means the same 2 °C band and the same 50 g band, and the outer bands are open. A brush snaps to those bands.
 - **The yardstick** is the other cages' total feed over their total growth in each such square, where they have at least 7 days. Elsewhere a cage's feed is taken to be just right, and its sheet says for how many days. It needs 21 matched days to be ranked, and a gap under 5% is "in line".
-- **A lighter sample is believed,** and the loss counts in the cage's ratio. In a square where a cage lost weight and the others grew, its expected feed is nothing, so all that it ate there is extra.
+- **A lighter sample is believed,** and the loss counts in the cage's ratio. In a square where a cage lost weight and the others grew, its expected feed is nothing, so all that it ate there is extra. A cage that was fed and has no expected feed at all, as when every fish died, comes first with a gap of +∞.
 - **A gap is a lead, and not a verdict.** A narrow selection rests on few samples. A wasteful cage flatters those that are compared with it, and an older cage has had longer to lose fish.
 
 ## The code

@@ -34,7 +34,7 @@ pub view CageSheet(number: Int) {
     </header>
     <p class="chosen">{words.selection(choices.selection)}</p>
     <p class="diagnosis">{diagnosis(@standing)}</p>
-    if @standing.excess() is not none and @unmatched > 0 {
+    if @standing.is_judged() and @unmatched > 0 {
       <p class="hint unmatched">
         "No other cage was enough like it on {@unmatched} of these {@standing.tally.days} days, so that feed is taken to be just right."
       </p>
@@ -54,20 +54,29 @@ pub view CageSheet(number: Int) {
 }
 
 fn diagnosis(standing: Standing) -> Text {
-  if standing.excess() is none {
+  if not standing.is_judged() {
     return "Too few of these days can be matched in other cages to judge this one."
   }
 
-  (own, others) = (words.ratio(standing.tally.ratio()), words.ratio(standing.expected_ratio()))
-  ratios = "It used {own} kg of feed for each kg grown, where the others needed {others}."
+  usage = usage_of(standing)
   (extra, cost) = (words.tonnes(standing.extra_feed().abs()), words.euros(standing.extra_cents()))
   match standing.verdict() {
     :deaths =>
-      "{ratios} That's {extra} more, worth {cost}, and most of it went to fish that later died."
-    :poor_growth => "{ratios} That's {extra} more, worth {cost}, mostly because the fish that lived grew too little for their feed."
-    :thrifty => "{ratios} That's {extra} less, worth {cost}."
-    else => "{ratios} That's too small a gap to act on."
+      "{usage} That's {extra} more, worth {cost}, and most of it went to fish that later died."
+    :poor_growth => "{usage} That's {extra} more, worth {cost}, mostly because the fish that lived grew too little for their feed."
+    :thrifty => "{usage} That's {extra} less, worth {cost}."
+    else => "{usage} That's too small a gap to act on."
   }
+}
+
+fn usage_of(standing: Standing) -> Text {
+  if standing.tally.ratio() is none {
+    (given, earned) = (words.tonnes(standing.tally.feed), words.tonnes(standing.expected_feed))
+    return "It used {given} of feed and grew nothing overall, where the others needed {earned}."
+  }
+
+  (own, others) = (words.ratio(standing.tally.ratio()), words.ratio(standing.expected_ratio()))
+  "It used {own} kg of feed for each kg grown, where the others needed {others}."
 }
 
 view HeadCount(book: Logbook) {

@@ -2,6 +2,7 @@ import test_tabs { css, open_tab }
 import ./farm
 import ./invent
 import ./model { number_in }
+import ./tally { Tally }
 
 with test_tabs
 
@@ -100,4 +101,10 @@ test "a sheet says how many of its days had no match in another cage" {
   tab.click(css(".feed-rich"))
   tab.click("Open cage B1")
   expect tab.has_text(css(".unmatched"), "on {days - gap.compared} of these {days} days")
+}
+
+test "a cage that grew nothing is told so, in place of a ratio" {
+  starved = Standing { tally: Tally { feed: 2_500_000, cost: 370_000_000 }, compared_days: 21 }
+  expect diagnosis(starved)
+    == "It used 2.5 t of feed and grew nothing overall, where the others needed 0 kg. That's 2.5 t more, worth €3,700, mostly because the fish that lived grew too little for their feed."
 }

@@ -5,6 +5,7 @@
 // the other groups needed for the same growth at that size and temperature.
 import ./conditions { cell_count, cell_of }
 import ./ledger { Day }
+import ./logbook { Grams }
 import ./tally { Tally }
 
 // The others need this many days in a cell before they're a yardstick for it.
@@ -19,7 +20,7 @@ pub const tolerance = 50
 pub data Standing {
   tally: Tally,
   // The grams of feed that the others would have used for this growth.
-  expected_feed: Int = 0,
+  expected_feed: Grams = 0,
   // The part of that which would have gone to fish that later died.
   expected_lost_feed: Int = 0,
   compared_days: Int = 0,
@@ -39,10 +40,23 @@ pub fn Standing.extra_from_growth(self) -> Int {
 // How much more feed than usual went to fish that later died.
 pub fn Standing.extra_from_deaths(self) -> Int { @tally.lost_feed - @expected_lost_feed }
 
-// The extra feed in thousandths of the expected feed, or none if there's too little to go on.
+pub fn Standing.is_judged(self) -> Bool { @compared_days >= min_compared_days }
+
+// It was fed and earned none of it, as when every fish died. No percentage is that large.
+pub fn Standing.is_off_the_scale(self) -> Bool {
+  @is_judged() and @expected_feed == 0 and @tally.feed > 0
+}
+
+// The extra feed in thousandths of the expected feed. It's none if there's too little to go on, or
+// if it's off the scale.
 pub fn Standing.excess(self) -> Int? {
-  if @compared_days < min_compared_days or @tally.growth <= 0 or @expected_feed <= 0 { return none }
-  @extra_feed() * 1000 / @expected_feed
+  if not @is_judged() or @is_off_the_scale() { return none }
+  @in_thousandths(@extra_feed())
+}
+
+// A group that neither ate nor earned any feed has no gap.
+fn Standing.in_thousandths(self, feed: Int) -> Int {
+  if @expected_feed == 0 { 0 } else { feed * 1000 / @expected_feed }
 }
 
 // The excess, as the part that's down to growth and the part that's down to deaths.
@@ -54,7 +68,7 @@ pub fn Standing.excess_by_cause(self) -> (Int, Int)? {
   }
 
   excess = try @excess()
-  deaths = @extra_from_deaths() * 1000 / @expected_feed
+  deaths = @in_thousandths(@extra_from_deaths())
   (excess - deaths, deaths)
 }
 
@@ -73,9 +87,12 @@ pub fn Standing.verdict(self) -> Verdict {
   claim if result is :poor_growth { @tally.feed > @expected_feed and @extra_from_growth() > 0 }
   claim if result is :deaths { @tally.feed > @expected_feed and @extra_from_deaths() > 0 }
 
-  excess = @excess() else return :unjudged
-  if excess <= -tolerance { return :thrifty }
-  if excess < tolerance { return :in_line }
+  if not @is_judged() { return :unjudged }
+  if @excess() is some(excess) {
+    if excess <= -tolerance { return :thrifty }
+    if excess < tolerance { return :in_line }
+  }
+
   if @extra_from_deaths() > @extra_from_growth() { :deaths } else { :poor_growth }
 }
 

@@ -50,6 +50,6 @@ view FeedButton(feed: Feed, standing: Standing) {
     <span class="pellet"></span>
     <span class="name">"{feed.label} " <small>{words.price(feed.cents_a_kilo)}</small></span>
     <b>{words.ratio(standing.tally.ratio())}</b>
-    <span class="finding {standing.verdict().name}">{words.signed_percent(standing.excess())}</span>
+    <span class="finding {standing.verdict().name}">{words.gap(standing)}</span>
   </button>
 }

@@ -14,11 +14,13 @@ data Line {
   name: Text,
   verdict: Verdict,
   ratio: Int?,
+  gap: Text,
   // A cage that can't be judged has none of the rest.
   rank: Int? = none,
   expected_ratio: Int? = none,
   growth: Int? = none,
   deaths: Int? = none,
+  // What the gaps are sorted by.
   excess: Int? = none,
   cents: Int? = none,
 }
@@ -27,15 +29,23 @@ Line is fields.Fields
 
 fn line_of(row: Ranked, rank: Int, name: Str) -> Line {
   standing = row.standing
-  line = Line { cage: row.cage, name, verdict: standing.verdict(), ratio: standing.tally.ratio() }
-  (growth, deaths) = standing.excess_by_cause() else return line
+  line = Line {
+    cage: row.cage,
+    name,
+    verdict: standing.verdict(),
+    ratio: standing.tally.ratio(),
+    gap: words.gap(standing),
+  }
+
+  if not standing.is_judged() { return line }
+  causes = standing.excess_by_cause()
   Line {
     ..line,
     rank,
     expected_ratio: standing.expected_ratio(),
-    growth,
-    deaths,
-    excess: standing.excess(),
+    growth: causes.map(both => both.0),
+    deaths: causes.map(both => both.1),
+    excess: if standing.is_off_the_scale() { Int.max_value() } else { standing.excess() },
     cents: standing.extra_cents(),
   }
 }
@@ -104,7 +114,7 @@ view Cell(line: Line, field: Text) {
     "bars" => <Bars growth={line.growth else 0} deaths={line.deaths else 0}/>
     "growth" => "{words.signed_percent(line.growth)}"
     "deaths" => "{words.signed_percent(line.deaths)}"
-    "excess" => "{words.signed_percent(line.excess)}"
+    "excess" => "{line.gap}"
     else => "{words.signed_euros(line.cents)}"
   }
 }

@@ -52,7 +52,7 @@ view Pen(number: Int) {
   >
     <Shoal length={grams(@weight).cbrt() / 7.0} turn={number * 47}/>
     <b>{@name}</b>
-    <small>{words.signed_percent(@standing.excess())}</small>
+    <small>{words.gap(@standing)}</small>
   </button>
 }
 

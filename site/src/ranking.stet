@@ -16,11 +16,7 @@ pub fn rank_cages(cages: [List<Day>], selection: Selection) -> List<Ranked> {
     tally.is_total(row.standing.tally, days.map(day => day.tally))
   }
 
-  claim every i in 1..result.size {
-    if result[i].standing.excess() is some(lower) {
-      result[i - 1].standing.excess() is some(higher) and higher >= lower
-    }
-  }
+  claim every i in 1..result.size { may_precede(result[i - 1].standing, result[i].standing) }
 
   standings = compare(cages.map(days => selection.counted(days)))
   var rows = List.filled_by(cages.size, cage => Ranked { cage, standing: standings[cage] })
@@ -28,8 +24,19 @@ pub fn rank_cages(cages: [List<Day>], selection: Selection) -> List<Ranked> {
   rows
 }
 
-fn order_of(standing: Standing) -> (Bool, Int) {
-  if standing.excess() is some(excess) { (false, -excess) } else { (true, 0) }
+spec fn may_precede(upper: Standing, lower: Standing) -> Bool {
+  if lower.is_off_the_scale() {
+    upper.is_off_the_scale() and upper.tally.feed >= lower.tally.feed
+  } else if lower.excess() is some(gap) {
+    upper.is_off_the_scale() or (upper.excess() is some(higher) and higher >= gap)
+  } else {
+    true
+  }
+}
+
+fn order_of(standing: Standing) -> (Int, Int) {
+  if standing.is_off_the_scale() { return (0, -standing.tally.feed) }
+  if standing.excess() is some(excess) { (1, -excess) } else { (2, 0) }
 }
 
 // Each feed against the other feeds, in the order of `Feed.all`. The selection's own feed is

@@ -102,6 +102,34 @@ test "growing less on the same feed never makes a cage look better" {
   expect gaps == [some(-400), some(-250), some(0), some(500), some(500), some(500), some(500)]
 }
 
+test "cages that lose weight alike aren't blamed for it" {
+  expect excesses(ranked([wintered(105), wintered(105)])) == [(0, some(0)), (1, some(0))]
+}
+
+test "a cage that ate and grew nothing comes first, even when the brush leaves only its loss" {
+  cold = Selection { temperatures: Span { from: 12, to: 14 } }
+  rows = ranked([wintered(143), wintered(139)], cold)
+  expect rows.map(row => (row.cage, row.standing.verdict()))
+    == [(1, Verdict.poor_growth), (0, :unjudged)]
+  expect rows[0].standing.is_off_the_scale() and rows[0].standing.extra_feed() == 30_000
+}
+
+test "cages in which every fish died come first, by the feed that they were given" {
+  dead = [2, 3].map(kilos => {
+    steady_cage(100, [(29, day(kilos: Size(kilos))), (1, day(kilos: 0, deaths: 1000))])
+  })
+
+  rows = ranked([month(400, 20, 9), month(100, 20, 2), month(100, 20, 90), dead[0], dead[1]])
+  expect rows.map(row => (row.cage, row.standing.verdict()))
+    == [(4, Verdict.deaths), (3, :deaths), (2, :poor_growth), (1, :thrifty), (0, :unjudged)]
+}
+
+test "a cage that neither ate nor grew has wasted nothing" {
+  idle = book_of(1000, 100, List.filled(21, day(kilos: 0, weighed: 100)))
+  standing = ranked([idle, month(100, 20, 2)])[0].standing
+  expect standing.excess_by_cause() == (0, 0) and standing.verdict() == Verdict.in_line
+}
+
 test "no projected day moves the ranking" (later: List<(u8, u8, u8)>) {
   var books = [month(100, 20, 2), month(100, 20, 3)]
   before = ranked(books)

@@ -1,6 +1,6 @@
 // How the page writes its numbers and findings.
 import time
-import ./comparison { Verdict }
+import ./comparison { Standing, Verdict }
 import ./conditions { Axis, Selection, Span }
 
 pub const blank = "–"
@@ -16,6 +16,10 @@ pub fn percent(thousandths: Int) -> Text { "{thousandths.abs() / 10}.{thousandth
 pub fn signed_percent(thousandths: Int?) -> Text {
   amount = thousandths else return blank
   "{sign(amount)}{percent(amount)}"
+}
+
+pub fn gap(standing: Standing) -> Text {
+  if standing.is_off_the_scale() { "+∞" } else { signed_percent(standing.excess()) }
 }
 
 // Costs are estimates, so they're rounded to €100.
