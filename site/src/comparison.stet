@@ -7,6 +7,7 @@ import ./conditions { cell_count, cell_of }
 import ./ledger { Day }
 import ./logbook { Grams }
 import ./tally { Tally }
+import ./yardstick { all_but, days_in, feed_in, growth_in, is_standing, lost_feed_in }
 
 // The others need this many days in a cell before they're a yardstick for it.
 const min_peer_days = 7
@@ -107,13 +108,10 @@ pub fn total_of(days: [Day]) -> Tally {
 // The days' totals in each cell, by the cell's place.
 pub fn by_cell(days: [Day]) -> List<Tally> {
   claim result.size == cell_count
-  claim every place, cell in result {
-    cell.feed == days.sum(day => if cell_of(day).place() == place { day.tally.feed } else { 0 })
-  }
-
-  claim every place, cell in result {
-    cell.growth == days.sum(day => if cell_of(day).place() == place { day.tally.growth } else { 0 })
-  }
+  claim every place, cell in result { cell.days == days_in(days, place) }
+  claim every place, cell in result { cell.feed == feed_in(days, place) }
+  claim every place, cell in result { cell.lost_feed == lost_feed_in(days, place) }
+  claim every place, cell in result { cell.growth == growth_in(days, place) }
 
   var cells = List.filled(cell_count, Tally {})
   for day in days {
@@ -146,13 +144,34 @@ fn standing_in_cell(own: Tally, others: Tally) -> Standing {
   }
 }
 
-// `everyone` has the totals by cell of all the groups, including this one.
-fn standing_of(days: [Day], everyone: [Tally]) -> Standing {
-  claim tally.is_total(result.tally, days.map(day => day.tally))
+// How one of the groups stands. `everyone` has the totals by cell of them all, including that one.
+fn standing_of(groups: [List<Day>], index: Int, everyone: [Tally]) -> Standing {
+  proved require 0 <= index < groups.size and everyone.size == cell_count
+  proved require every place, cell in everyone {
+    is_square_total(cell, groups.flat_map(group => group), place)
+  }
 
+  claim tally.is_total(result.tally, groups[index].map(day => day.tally))
+  claim is_standing(result, groups[index], all_but(groups, index))
+
+  days = groups[index]
+  spec others = all_but(groups, index)
   var standing = Standing { tally: total_of(days) }
   for place, own in by_cell(days) {
-    part = standing_in_cell(own, everyone[place].minus(own))
+    invariant standing.expected_feed
+      == range_list(0, place).sum(square => yardstick.expected_feed_in(days, others, square))
+    invariant standing.expected_lost_feed
+      == range_list(0, place).sum(square => yardstick.expected_lost_feed_in(days, others, square))
+    invariant standing.compared_days
+      == range_list(0, place).sum(square => yardstick.compared_days_in(days, others, square))
+
+    peers = everyone[place].minus(own)
+    proof others_are_the_rest(groups, index, place)
+    prove is_square_total(peers, others, place)
+    part = standing_in_cell(own, peers)
+    prove part.expected_feed == yardstick.expected_feed_in(days, others, place)
+    prove part.expected_lost_feed == yardstick.expected_lost_feed_in(days, others, place)
+    prove part.compared_days == yardstick.compared_days_in(days, others, place)
     standing.expected_feed += part.expected_feed
     standing.expected_lost_feed += part.expected_lost_feed
     standing.compared_days += part.compared_days
@@ -173,6 +192,38 @@ pub fn compare(groups: [List<Day>]) -> List<Standing> {
     tally.is_total(standing.tally, groups[i].map(day => day.tally))
   }
 
+  // Each is priced square by square, at what the others used there, and is never among them.
+  claim every i, standing in result { is_standing(standing, groups[i], all_but(groups, i)) }
+
   everyone = by_cell(groups.flatten())
-  groups.map(days => standing_of(days, everyone))
+  List.filled_by(groups.size, i => standing_of(groups, i, everyone))
+}
+
+spec fn is_square_total(cell: Tally, days: [Day], square: Int) -> Bool {
+  cell.days == days_in(days, square)
+    and cell.feed == feed_in(days, square)
+    and cell.lost_feed == lost_feed_in(days, square)
+    and cell.growth == growth_in(days, square)
+}
+
+// Taking a group's totals from everyone's leaves those of the others.
+proof fn others_are_the_rest(groups: [List<Day>], index: Int, square: Int) {
+  require 0 <= index < groups.size
+
+  spec everyone = groups.flat_map(group => group)
+  spec own = groups[index]
+  spec others = all_but(groups, index)
+  claim days_in(everyone, square) == days_in(own, square) + days_in(others, square)
+  claim feed_in(everyone, square) == feed_in(own, square) + feed_in(others, square)
+  claim lost_feed_in(everyone, square) == lost_feed_in(own, square) + lost_feed_in(others, square)
+  claim growth_in(everyone, square) == growth_in(own, square) + growth_in(others, square)
+
+  prove identical(
+    everyone,
+    groups[..index].flat_map(group => group) + own + groups[index + 1..].flat_map(group => group),
+  )
+  prove identical(
+    others,
+    groups[..index].flat_map(group => group) + groups[index + 1..].flat_map(group => group),
+  )
 }

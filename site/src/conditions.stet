@@ -2,6 +2,7 @@
 // that the page is looking at.
 import ./feeds { Feed }
 import ./ledger { Day }
+import ./yardstick
 
 // An axis's first and last bands are open, and take whatever lies beyond them.
 pub table Axis | start: Int | step: Int | bands: Int | unit: Str {
@@ -35,6 +36,8 @@ pub data Cell { temperature: Int, size: Int }
 pub const cell_count = Axis.temperature.bands * Axis.size.bands
 
 pub fn cell_of(day: Day) -> Cell {
+  claim result.temperature == yardstick.water_band(day) and result.size == yardstick.size_band(day)
+
   Cell {
     temperature: Axis.temperature.band_of(day.entry.tenths_celsius.floor_div(10)),
     size: Axis.size.band_of(day.morning_weight / 1000),

@@ -1,9 +1,10 @@
 // Puts the cages in order, and compares the feeds, over the days that are selected.
 import ./comparison { Standing, compare }
-import ./conditions { Selection }
+import ./conditions { Selection, cell_of }
 import ./feeds { Feed }
 import ./ledger { Day }
 import ./tally
+import ./yardstick { all_but, is_standing }
 
 // `cage` is the cage's place in the list that was ranked.
 pub data Ranked { cage: Int, standing: Standing }
@@ -14,6 +15,12 @@ pub fn rank_cages(cages: [List<Day>], selection: Selection) -> List<Ranked> {
   claim every row in result {
     days = cages[row.cage].filter(day => selection.has(day) and not day.is_projected)
     tally.is_total(row.standing.tally, days.map(day => day.tally))
+  }
+
+  // Each cage is priced against the same choice of days in all the other cages.
+  spec chosen = cages.map(days => days.filter(day => selection.has(day) and not day.is_projected))
+  claim every row in result {
+    is_standing(row.standing, chosen[row.cage], all_but(chosen, row.cage))
   }
 
   claim every i in 1..result.size { may_precede(result[i - 1].standing, result[i].standing) }
@@ -42,5 +49,28 @@ fn order_of(standing: Standing) -> (Int, Int) {
 // Each feed against the other feeds, in the order of `Feed.all`. The selection's own feed is
 // ignored, since there would be nothing left to compare it with.
 pub fn compare_feeds(days: [Day], selection: Selection) -> List<Standing> {
-  compare(Feed.all.map(feed => Selection { ..selection, feed }.counted(days)))
+  spec chosen = Feed.all.map(
+    feed => days.filter(
+      day => day.entry.feed == feed and selection.has_cell(cell_of(day)) and not day.is_projected
+    )
+  )
+  claim result.size == Feed.all.size
+  claim every i, standing in result {
+    tally.is_total(standing.tally, chosen[i].map(day => day.tally))
+      and is_standing(standing, chosen[i], all_but(chosen, i))
+  }
+
+  groups = Feed.all.map(feed => Selection { ..selection, feed }.counted(days))
+  prove every i in 0..Feed.all.size { identical(groups[i], chosen[i]) } by {
+    filter_same(
+      days,
+      day => Selection { ..selection, feed: Feed.all[i] }.has(day) and not day.is_projected,
+      day => day.entry.feed == Feed.all[i]
+        and selection.has_cell(cell_of(day))
+        and not day.is_projected,
+    )
+  }
+
+  prove identical(groups, chosen)
+  compare(groups)
 }

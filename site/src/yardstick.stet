@@ -1,0 +1,134 @@
+// What "like for like" means, in the README's words. The claims on `compare` and on the rankings
+// say that the code gives these answers. Nothing here is built, and it calls none of that code.
+import ./comparison { Standing }
+import ./ledger { Day }
+
+// Eight bands of 2 °C, whose inner edges are 14 °C to 26 °C.
+pub spec fn water_band(day: Day) -> Int {
+  tenths = day.entry.tenths_celsius
+  if tenths < 140 { 0 } else if tenths >= 260 { 7 } else { (tenths - 120) / 20 }
+}
+
+// Ten bands of 50 g, by the morning's weight.
+pub spec fn size_band(day: Day) -> Int { min(day.morning_weight / 50_000, 9) }
+
+// Two days are alike just when they're in the same one of 80 squares.
+pub spec fn square_of(day: Day) -> Int { size_band(day) * 8 + water_band(day) }
+
+pub spec fn days_in(days: [Day], square: Int) -> Int {
+  days.sum(day => if square_of(day) == square { 1 } else { 0 })
+}
+
+pub spec fn feed_in(days: [Day], square: Int) -> Int {
+  claim result >= 0
+
+  days.sum(day => if square_of(day) == square { day.tally.feed } else { 0 })
+}
+
+pub spec fn lost_feed_in(days: [Day], square: Int) -> Int {
+  days.sum(day => if square_of(day) == square { day.tally.lost_feed } else { 0 })
+}
+
+pub spec fn growth_in(days: [Day], square: Int) -> Int {
+  days.sum(day => if square_of(day) == square { day.tally.growth } else { 0 })
+}
+
+// The others are a yardstick where they have 7 days, and grew.
+pub spec fn is_matched(others: [Day], square: Int) -> Bool {
+  days_in(others, square) >= 7 and growth_in(others, square) > 0
+}
+
+pub spec fn expected_feed_in(own: [Day], others: [Day], square: Int) -> Int {
+  if not is_matched(others, square) { return feed_in(own, square) }
+  max(growth_in(own, square), 0) * feed_in(others, square) / growth_in(others, square)
+}
+
+pub spec fn expected_lost_feed_in(own: [Day], others: [Day], square: Int) -> Int {
+  if not is_matched(others, square) { return lost_feed_in(own, square) }
+  max(growth_in(own, square), 0) * lost_feed_in(others, square) / growth_in(others, square)
+}
+
+pub spec fn compared_days_in(own: [Day], others: [Day], square: Int) -> Int {
+  if is_matched(others, square) { days_in(own, square) } else { 0 }
+}
+
+pub spec fn expected_feed(own: [Day], others: [Day]) -> Int {
+  range_list(0, 80).sum(square => expected_feed_in(own, others, square))
+}
+
+// Says that this is how the days in `own` stand against those in `others`.
+pub spec fn is_standing(standing: Standing, own: [Day], others: [Day]) -> Bool {
+  squares = range_list(0, 80)
+  standing.expected_feed == expected_feed(own, others)
+    and standing.expected_lost_feed
+      == squares.sum(square => expected_lost_feed_in(own, others, square))
+    and standing.compared_days == squares.sum(square => compared_days_in(own, others, square))
+}
+
+// The days of every group but one.
+pub spec fn all_but(groups: [List<Day>], left_out: Int) -> [Day] {
+  if 0 <= left_out < groups.size { groups.without(left_out).flat_map(group => group) } else { [] }
+}
+
+// Growing less on the same feed never makes less of that feed extra, and no more of it is extra
+// than was given.
+pub proof fn poor_growth_is_never_rewarded(worse: [Day], better: [Day], others: [Day]) {
+  require every square in 0..80 {
+    feed_in(worse, square) == feed_in(better, square)
+      and growth_in(worse, square) <= growth_in(better, square)
+  }
+
+  claim 0 <= expected_feed(worse, others) <= expected_feed(better, others)
+
+  prove every square in 0..80 {
+    0 <= expected_feed_in(worse, others, square) <= expected_feed_in(better, others, square)
+  }
+}
+
+// A cage that feeds at the others' ratio or better wherever it's matched has no extra feed, however
+// cold its water or large its fish.
+pub proof fn conditions_are_never_blamed(own: [Day], others: [Day]) {
+  require every square in 0..80 {
+    if is_matched(others, square) {
+      feed_in(own, square) * growth_in(others, square)
+        <= feed_in(others, square) * growth_in(own, square)
+    }
+  }
+
+  claim own.sum(day => day.tally.feed) <= expected_feed(own, others)
+
+  squares_hold_all_feed(own)
+  prove every square in 0..80 {
+    feed_in(own, square) <= expected_feed_in(own, others, square)
+  }
+
+  sum_le(
+    range_list(0, 80),
+    square => feed_in(own, square),
+    square => expected_feed_in(own, others, square),
+  )
+}
+
+proof fn squares_hold_all_feed(days: [Day]) {
+  claim days.sum(day => day.tally.feed) == range_list(0, 80).sum(square => feed_in(days, square))
+
+  prove every day in days {
+    day.tally.feed
+      == range_list(0, 80).sum(square => if square_of(day) == square { day.tally.feed } else { 0 })
+  } by {
+    sum_differs_at(
+      range_list(0, 80),
+      square_of(day),
+      square => if square_of(day) == square { day.tally.feed } else { 0 },
+      square => 0,
+    )
+  }
+
+  sum_by_rows_or_columns(
+    days,
+    range_list(0, 80),
+    (day, square) => if square_of(day) == square { day.tally.feed } else { 0 },
+    day => day.tally.feed,
+    square => feed_in(days, square),
+  )
+}
