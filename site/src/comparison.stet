@@ -45,14 +45,26 @@ pub fn Standing.is_judged(self) -> Bool { @compared_days >= min_compared_days }
 
 // It was fed and earned none of it, as when every fish died. No percentage is that large.
 pub fn Standing.is_off_the_scale(self) -> Bool {
+  claim result == (@compared_days >= 21 and @expected_feed == 0 and @tally.feed > 0)
+
   @is_judged() and @expected_feed == 0 and @tally.feed > 0
 }
 
 // The extra feed in thousandths of the expected feed. It's none if there's too little to go on, or
 // if it's off the scale.
 pub fn Standing.excess(self) -> Int? {
+  claim (result is none) == (@compared_days < 21 or (@expected_feed == 0 and @tally.feed > 0))
+  claim if result is some(gap) { is_share(gap, @tally.feed - @expected_feed, @expected_feed) }
+
   if not @is_judged() or @is_off_the_scale() { return none }
   @in_thousandths(@extra_feed())
+}
+
+// Says that `part` is this many thousandths of `whole`, rounded toward 0.
+spec fn is_share(thousandths: Int, part: Int, whole: Int) -> Bool {
+  if whole == 0 { return thousandths == 0 }
+  size = if part < 0 { -thousandths } else { thousandths }
+  size * whole <= max(part, -part) * 1000 < (size + 1) * whole
 }
 
 // A group that neither ate nor earned any feed has no gap.
@@ -64,6 +76,7 @@ fn Standing.in_thousandths(self, feed: Int) -> Int {
 pub fn Standing.excess_by_cause(self) -> (Int, Int)? {
   claim if result is some((growth, deaths)) {
     @excess() == growth + deaths
+      and is_share(deaths, @tally.lost_feed - @expected_lost_feed, @expected_feed)
   } else {
     @excess() is none
   }
@@ -87,6 +100,20 @@ pub fn Standing.verdict(self) -> Verdict {
   // nothing.
   claim if result is :poor_growth { @tally.feed > @expected_feed and @extra_from_growth() > 0 }
   claim if result is :deaths { @tally.feed > @expected_feed and @extra_from_deaths() > 0 }
+
+  // Whoever has 21 matched days is judged, and is blamed or praised just when the gap is 5% or
+  // more.
+  spec is_over = @tally.feed > @expected_feed and 100 * @tally.feed >= 105 * @expected_feed
+  spec is_under = @expected_feed > 0 and 100 * @tally.feed <= 95 * @expected_feed
+  claim (result is :unjudged) == (@compared_days < 21)
+  claim (result is :thrifty) == (@compared_days >= 21 and is_under)
+  claim (result is :poor_growth | :deaths) == (@compared_days >= 21 and is_over)
+
+  // Deaths are named just when they account for more than half of the extra feed.
+  claim if result is :poor_growth | :deaths {
+    (result is :deaths)
+      == (2 * (@tally.lost_feed - @expected_lost_feed) > @tally.feed - @expected_feed)
+  }
 
   if not @is_judged() { return :unjudged }
   if @excess() is some(excess) {

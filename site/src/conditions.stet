@@ -62,6 +62,12 @@ pub fn Selection.has(self, day: Day) -> Bool {
   // With nothing brushed or clicked, no day is left out, however odd its readings are.
   claim if self == Selection {} { result }
 
+  // A day is chosen just when it's on the chosen feed, and both of its bands begin in the spans.
+  claim result
+    == ((@feed is none or @feed == day.entry.feed)
+      and @temperatures.from <= 12 + 2 * yardstick.water_band(day) < @temperatures.to
+      and @sizes.from <= 50 * yardstick.size_band(day) < @sizes.to)
+
   (@feed is none or @feed == day.entry.feed) and @has_cell(cell_of(day))
 }
 

@@ -68,6 +68,15 @@ test "a gap is called a difference from 5%" {
   expect verdicts == [Verdict.thrifty, :thrifty, :in_line, :in_line, :poor_growth]
 }
 
+test "it takes 21 matched days to be judged" {
+  verdicts = [20, 21].map(days => {
+    rows = ranked([steady_cage(100, [(days, day(kilos: 3))]), month(100, 20, 2)])
+    rows.filter(row => row.cage == 0)[0].standing.verdict()
+  })
+
+  expect verdicts == [Verdict.unjudged, :poor_growth]
+}
+
 test "brushing the temperature can turn the ranking round" {
   books = [
     steady_cage(100, [(24, day(celsius: 14, kilos: 4)), (24, day(celsius: 24, kilos: 2))]),
