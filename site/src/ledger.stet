@@ -21,12 +21,14 @@ pub type Day {
   // All of the day's feed is counted, and no more of it is put down to deaths than was given.
   claim @tally.days == 1 and @tally.feed == @entry.feed_given
   claim 0 <= @tally.lost_feed <= @tally.feed
+  claim @tally.cost == @entry.feed_given * @entry.feed.cents_a_kilo
 
 // A day's feed and growth, where each of `fish` eats alike and only `survivors` of them will last.
 fn tally_of(entry: Entry, fish: Int, survivors: Int, gain: Int) -> Tally {
   proved require 0 <= survivors <= fish
   claim result.days == 1 and result.feed == entry.feed_given and result.growth == survivors * gain
   claim 0 <= result.lost_feed <= result.feed
+  claim is_nearest(result.lost_feed, entry.feed_given * (fish - survivors), fish)
   claim if survivors == fish { result.lost_feed == 0 }
 
   Tally {
@@ -62,6 +64,28 @@ pub fn days_of(book: Logbook) -> List<Day> {
           + harvested_growth(measured, book.stocking_weight)
   }
 
+  // Fish start at their stocking weight, weigh each morning what they did the evening before, and
+  // weigh what the scales said at every weighing.
+  claim every i, day in result {
+    day.morning_weight == if i == 0 { book.stocking_weight } else { result[i - 1].evening_weight }
+  }
+
+  claim every day in result {
+    if day.entry.sample is some(sample) { day.evening_weight == sample }
+  }
+
+  // The fish that are fed are those that haven't yet died or been harvested.
+  claim every i, day in result { day.fish == book.stocked - taken_out(book.entries[..i]) }
+
+  // A measured day loses the share of the fish that die from then until the latest weighing. All
+  // the others count as growth, whether they stay or are harvested.
+  claim every i, day in measured { is_shared(day, deaths_in(book.entries[i..measured.size])) }
+
+  // So no feed is put down to deaths unless a fish died later, however many were harvested.
+  claim every i, day in result {
+    if book.entries[i..].all(entry => entry.deaths == 0) { day.tally.lost_feed == 0 }
+  }
+
   weights = growth.daily_weights(book)
   count = book.measured_days()
   (weighed, since) = (book.entries[..count], book.entries[count..])
@@ -74,6 +98,25 @@ pub fn days_of(book: Logbook) -> List<Day> {
 
   follow(start, weighed, weights[..count], is_projected: false)
     + follow(latest_weighing, since, weights[count..], is_projected: true)
+}
+
+spec fn deaths_in(entries: [Entry]) -> Int { entries.sum(entry => entry.deaths) }
+
+// Says that the day's feed and growth are shared out equally, and that `doomed` of its fish will
+// die.
+spec fn is_shared(day: Day, doomed: Int) -> Bool {
+  0 <= doomed <= day.fish
+    and day.tally.growth == (day.fish - doomed) * (day.evening_weight - day.morning_weight)
+    and is_nearest(day.tally.lost_feed, day.entry.feed_given * doomed, day.fish)
+}
+
+// Says that `grams` is `amount` over `fish`, to the nearest gram, with a half rounded up.
+spec fn is_nearest(grams: Int, amount: Int, fish: Int) -> Bool {
+  if fish == 0 {
+    grams == 0
+  } else {
+    (2 * grams - 1) * fish <= 2 * amount < (2 * grams + 1) * fish
+  }
 }
 
 spec fn taken_out(entries: [Entry]) -> Int {
@@ -100,6 +143,13 @@ fn follow(
       and day.is_projected == is_projected
   }
 
+  claim every i, day in result {
+    day.morning_weight == if i == 0 { start.weight } else { weights[i - 1] }
+  }
+
+  claim every i, day in result { day.fish == start.fish - taken_out(entries[..i]) }
+  claim every i, day in result { is_shared(day, deaths_in(entries[i..])) }
+
   claim if weights.last() is some(weight) {
     result.sum(day => day.tally.growth)
       == (start.fish - taken_out(entries)) * (weight - start.weight)
@@ -113,7 +163,8 @@ fn follow(
     invariant survivors == start.fish - taken_out(entries) + entries[i..].sum(it => it.harvested)
     invariant days.sum(day => day.tally.growth)
       == survivors * (morning_weight - start.weight) + harvested_growth(days, start.weight)
-    invariant i == 0 or morning_weight == weights[i - 1]
+    invariant morning_weight == if i == 0 { start.weight } else { weights[i - 1] }
+    invariant fish == start.fish - taken_out(entries[..i])
 
     evening_weight = weights[i]
     tally = tally_of(entry, fish, survivors, evening_weight - morning_weight)

@@ -53,11 +53,17 @@ pub fn Logbook.record(edit self, entry: Entry) {
   @harvested += entry.harvested
 }
 
-// Adds a weighing to the latest day.
+// Adds a weighing to the latest day, in place of any that it had.
 pub fn Logbook.weigh(edit self, sample: Weight) {
   require @entries.size > 0
   claim @measured_days() == @entries.size and @entries.size == old @entries.size
-  claim @alive == old @alive and @stocked == old @stocked
+
+  // The latest day gets this sample, and nothing else in the book changes.
+  spec latest = (old @entries).size - 1
+  claim @entries[latest] == Entry { ..(old @entries)[latest], sample }
+  claim @entries[..latest] == (old @entries)[..latest]
+  claim @stocked == old @stocked and @stocking_weight == old @stocking_weight
+  claim @alive == old @alive and @dead == old @dead and @harvested == old @harvested
 
   @entries[@entries.size - 1].sample = sample
 }
