@@ -57,6 +57,32 @@ fn projected(trend: Trend, entries: [Entry]) -> List<Weight> {
   weights
 }
 
+// The weight at the end of each day up to the last sample in `entries`, and the trend that led to
+// it.
+fn measured(stocking_weight: Weight, entries: [Entry]) -> (List<Weight>, Trend) {
+  proved require entries.is_empty() or entries[entries.size - 1].sample is not none
+  claim result.0.size == entries.size
+  claim every i, entry in entries {
+    if entry.sample is some(sample) { result.0[i] == sample }
+  }
+
+  var weights = List<Weight>()
+  var trend = Trend { from: stocking_weight, to: stocking_weight, warmth: 1 }
+  for i, entry in entries {
+    invariant weights.size <= i and every j in weights.size..i { entries[j].sample is none }
+    invariant every j, weight in weights {
+      if entries[j].sample is some(sample) { weight == sample }
+    }
+
+    sample = entry.sample else continue
+    stretch = entries[weights.size..i + 1]
+    weights.extend(between_weighings(trend.to, sample, stretch))
+    trend = Trend { from: trend.to, to: sample, warmth: stretch.sum(warmth) }
+  }
+
+  (weights, trend)
+}
+
 // The weight at the end of each day in the logbook.
 pub fn daily_weights(book: Logbook) -> List<Weight> {
   claim result.size == book.entries.size
@@ -66,15 +92,12 @@ pub fn daily_weights(book: Logbook) -> List<Weight> {
     if entry.sample is some(sample) { result[i] == sample }
   }
 
-  var weights = List<Weight>()
-  var trend = Trend { from: book.stocking_weight, to: book.stocking_weight, warmth: 1 }
-  for i, entry in book.entries {
-    sample = entry.sample else continue
-    stretch = book.entries[weights.size..i + 1]
-    weights.extend(between_weighings(trend.to, sample, stretch))
-    trend = Trend { from: trend.to, to: sample, warmth: stretch.sum(warmth) }
-  }
+  count = book.measured_days()
+  (weights, trend) = measured(book.stocking_weight, book.entries[..count])
+  weights + projected(trend, book.entries[count..])
+}
 
-  weights.extend(projected(trend, book.entries[weights.size..]))
-  weights
+pub proof fn later_entries_change_no_measured_weight(a: Logbook, b: Logbook) {
+  require logbook.agree_until_weighed(a, b)
+  claim identical(daily_weights(a)[..a.measured_days()], daily_weights(b)[..b.measured_days()])
 }

@@ -100,6 +100,20 @@ pub fn days_of(book: Logbook) -> List<Day> {
     + follow(latest_weighing, since, weights[count..], is_projected: true)
 }
 
+// Nothing that's written after the latest weighing changes a measured day.
+pub proof fn later_entries_change_no_measured_day(a: Logbook, b: Logbook) {
+  require logbook.agree_until_weighed(a, b)
+  claim identical(
+    days_of(a).filter(day => not day.is_projected),
+    days_of(b).filter(day => not day.is_projected),
+  )
+
+  growth.later_entries_change_no_measured_weight(a, b)
+  prove identical(days_of(a)[..a.measured_days()], days_of(b)[..b.measured_days()])
+  prove identical(days_of(a).filter(day => not day.is_projected), days_of(a)[..a.measured_days()])
+  prove identical(days_of(b).filter(day => not day.is_projected), days_of(b)[..b.measured_days()])
+}
+
 spec fn deaths_in(entries: [Entry]) -> Int { entries.sum(entry => entry.deaths) }
 
 // Says that the day's feed and growth are shared out equally, and that `doomed` of its fish will

@@ -45,6 +45,7 @@ pub fn Logbook.record(edit self, entry: Entry) {
   claim fails == (entry.deaths + entry.harvested > old @alive)
   claim if fails { identical(self, old self) } else { @entries == old @entries + [entry] }
   claim @stocked == old @stocked and @stocking_weight == old @stocking_weight
+  claim if entry.sample is none { agree_until_weighed(self, old self) }
 
   if entry.harvested > @alive - entry.deaths { fail TooFewFish { alive: @alive } }
   @entries.push(entry)
@@ -79,3 +80,10 @@ pub fn Logbook.measured_days(self) -> Size {
 }
 
 pub fn Logbook.projected_days(self) -> Int { @entries.size - @measured_days() }
+
+// Says that two books differ only in what was written after their latest weighing.
+pub spec fn agree_until_weighed(a: Logbook, b: Logbook) -> Bool {
+  a.stocked == b.stocked
+    and a.stocking_weight == b.stocking_weight
+    and identical(a.entries[..a.measured_days()], b.entries[..b.measured_days()])
+}

@@ -3,6 +3,7 @@ import ./comparison { Standing, compare }
 import ./conditions { Selection, cell_of }
 import ./feeds { Feed }
 import ./ledger { Day }
+import ./logbook { Logbook }
 import ./tally
 import ./yardstick { all_but, is_standing }
 
@@ -73,4 +74,80 @@ pub fn compare_feeds(days: [Day], selection: Selection) -> List<Standing> {
 
   prove identical(groups, chosen)
   compare(groups)
+}
+
+// Nothing that's written after a cage's latest weighing changes the ranking or the feeds' figures,
+// whatever is selected. `days` and `other_days` are what the page makes of two sets of books.
+pub proof fn later_entries_change_no_ranking(
+  books: [Logbook],
+  days: [List<Day>],
+  other_books: [Logbook],
+  other_days: [List<Day>],
+  selection: Selection,
+) {
+  require books.size == days.size == other_books.size == other_days.size
+  require every i, book in books {
+    ledger.days_of(book) returns _ and identical(days[i], ledger.days_of(book))
+  }
+
+  require every i, book in other_books {
+    ledger.days_of(book) returns _ and identical(other_days[i], ledger.days_of(book))
+  }
+
+  require every i, book in books { logbook.agree_until_weighed(book, other_books[i]) }
+  claim rank_cages(days, selection) == rank_cages(other_days, selection)
+  claim compare_feeds(days.flatten(), selection) == compare_feeds(other_days.flatten(), selection)
+
+  prove every i in 0..days.size {
+    identical(
+      days[i].filter(day => not day.is_projected),
+      other_days[i].filter(day => not day.is_projected),
+    )
+  } by {
+    ledger.later_entries_change_no_measured_day(books[i], other_books[i])
+  }
+
+  prove every i in 0..days.size {
+    identical(selection.counted(days[i]), selection.counted(other_days[i]))
+  } by {
+    counted_days_are_measured(days[i], other_days[i], selection)
+  }
+
+  farms_days_are_measured(days, other_days)
+  if days.flatten() returns all and other_days.flatten() returns other_all {
+    projected_days_change_no_feed(all, other_all, selection)
+  }
+}
+
+proof fn projected_days_change_no_feed(a: [Day], b: [Day], selection: Selection) {
+  require identical(a.filter(day => not day.is_projected), b.filter(day => not day.is_projected))
+  claim compare_feeds(a, selection) == compare_feeds(b, selection)
+
+  prove every feed in Feed.all {
+    identical(
+      Selection { ..selection, feed }.counted(a),
+      Selection { ..selection, feed }.counted(b),
+    )
+  } by {
+    counted_days_are_measured(a, b, Selection { ..selection, feed })
+  }
+}
+
+proof fn farms_days_are_measured(a: [List<Day>], b: [List<Day>]) {
+  require a.size == b.size
+  require every i in 0..a.size {
+    identical(a[i].filter(day => not day.is_projected), b[i].filter(day => not day.is_projected))
+  }
+
+  claim identical(
+    a.flat_map(days => days).filter(day => not day.is_projected),
+    b.flat_map(days => days).filter(day => not day.is_projected),
+  )
+
+  if a.size > 0 { farms_days_are_measured(a[1..], b[1..]) }
+}
+
+proof fn counted_days_are_measured(a: [Day], b: [Day], selection: Selection) {
+  require identical(a.filter(day => not day.is_projected), b.filter(day => not day.is_projected))
+  claim identical(selection.counted(a), selection.counted(b))
 }
