@@ -37,7 +37,7 @@ pub fn facts_of(cages: [Cage]) -> List<Fact> {
         gain,
         fish,
         eaten,
-        lost: eaten * doomed / fish,
+        lost: if doomed == 0.0 { 0.0 } else { eaten * doomed / fish },
         euros: eaten * F64(entry.feed.cents_a_kilo) / 100.0,
         grown: (fish - doomed) * gain / 1000.0,
       })
@@ -56,8 +56,8 @@ pub fn grams_after(cage: Cage, days: Int) -> F64 {
   (from, to) = (weighed_after(cage, before), weighed_after(cage, after))
   if before == after { return from }
 
-  so_far = F64(entries[before..days].sum(it => it.tenths_celsius - 100))
-  in_all = F64(entries[before..after].sum(it => it.tenths_celsius - 100))
+  so_far = F64(entries[before..days].sum(it => max(it.tenths_celsius - 100, 1)))
+  in_all = F64(entries[before..after].sum(it => max(it.tenths_celsius - 100, 1)))
   (from.cbrt() + (to.cbrt() - from.cbrt()) * so_far / in_all).powi(3).round_to(3)
 }
 
@@ -76,6 +76,7 @@ pub fn conditions(fact: Fact) -> (Int, Int) {
 }
 
 pub data Gap {
+  expected: F64,
   others_ratio: F64,
   growth: F64,
   deaths: F64,
@@ -84,12 +85,17 @@ pub data Gap {
   compared: Int,
 }
 
+// Gains and losses that cancel out can leave a float just above 0.
+const half_a_milligram = 0.0000005
+
 // How `own` compares with `others`, or none if under 21 of its days can be compared.
 pub fn gap(own: [Fact], others: [Fact]) -> Gap? {
   alike = others.group_by(conditions)
   var expected = 0.0, expected_lost = 0.0, compared = 0
   for key, days in own.group_by(conditions) {
-    if alike.get(key) is some(peers) and peers.size >= 7 and peers.sum(it => it.grown) > 0.0 {
+    if alike.get(key) is some(peers)
+        and peers.size >= 7
+        and peers.sum(it => it.grown) > half_a_milligram {
       share = max(days.sum(it => it.grown), 0.0) / peers.sum(it => it.grown)
       expected += share * peers.sum(it => it.eaten)
       expected_lost += share * peers.sum(it => it.lost)
@@ -105,6 +111,7 @@ pub fn gap(own: [Fact], others: [Fact]) -> Gap? {
   percent = 100.0 * (eaten / expected - 1.0)
   deaths = 100.0 * (own.sum(it => it.lost) - expected_lost) / expected
   Gap {
+    expected,
     others_ratio: expected / own.sum(it => it.grown),
     growth: percent - deaths,
     deaths,

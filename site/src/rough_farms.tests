@@ -1,0 +1,102 @@
+// Compares the rules with the plain model, on books that are rougher than any invented farm's. They
+// have lighter samples, water under 10 °C, days with no feed, and cages that are emptied.
+import random { Rng }
+import ./comparison { Verdict }
+import ./conditions { Selection, Span }
+import ./farm { Cage }
+import ./feeds { Feed }
+import ./ledger
+import ./logbook { Entry, Logbook, Weight }
+import ./model
+import ./ranking { Ranked }
+
+// The fish stay near 100 g and the water has a few temperatures, so that the cages often meet.
+fn rough_cage(edit rng: Rng, name: Text) -> Cage {
+  var weight = rng.between(80_000, 110_000)
+  var book = Logbook(rng.between(100, 1000), weight)
+  for _ in 0..rng.between(0, 6) {
+    (days, feed, is_fed) = (rng.between(1, 40), Feed.all[rng.below(2)], rng.chance(0.9))
+    weight = max(weight + rng.between(-12_000, 24_000), 1)
+    for day in 1..=days {
+      deaths = some_of(edit rng, book.alive)
+      entry = Entry {
+        tenths_celsius: [60, 139, 140, 159, 275][rng.below(5)],
+        feed,
+        feed_given: if is_fed { rng.between(1, 3000) } else { 0 },
+        deaths,
+        harvested: some_of(edit rng, book.alive - deaths),
+        sample: if day == days and rng.chance(0.8) { Weight(weight) } else { none },
+      }
+
+      book.record(entry) catch _ { panic("a day only takes fish that are left") }
+    }
+  }
+
+  Cage { name, stocked_on: 0, book, todays_sample: Weight(weight) }
+}
+
+fn some_of(edit rng: Rng, fish: Int) -> Int {
+  if rng.chance(0.002) { fish } else if rng.chance(0.1) { rng.below(fish / 10 + 1) } else { 0 }
+}
+
+fn rough_farm(seed: Int) -> List<Cage> {
+  var rng = random.new(seed), cages = List<Cage>()
+  for i in 0..4 { cages.push(rough_cage(edit rng, "{i}")) }
+
+  cages
+}
+
+fn ranked(cages: [Cage], selection: Selection = Selection {}) -> List<Ranked> {
+  ranking.rank_cages(cages.map(cage => ledger.days_of(cage.book)), selection)
+}
+
+fn expect_model(cages: [Cage], selection: Selection, facts: [model.Fact]) {
+  for row in ranked(cages, selection) {
+    (standing, name) = (row.standing, cages[row.cage].name)
+    own = facts.filter(it => it.cage == name)
+    expect standing.tally.days == own.size
+    expect F64(standing.tally.feed).is_near(own.sum(it => it.eaten) * 1e3, 0.01)
+    expect F64(standing.tally.growth).is_near(own.sum(it => it.grown) * 1e6, 0.01)
+
+    // The rules round each day's lost feed to a gram, and each square's expected feed down to one.
+    expect F64(standing.tally.lost_feed)
+      .is_near(own.sum(it => it.lost) * 1e3, 0.501 * F64(own.size))
+    gap = model.cage_gap(facts, name)
+    expect standing.is_judged() == (gap is not none)
+    if gap is some(found) {
+      squares = own.group_by(model.conditions).size
+      expect standing.compared_days == found.compared
+      expect F64(standing.expected_feed).is_near(found.expected * 1e3, 1.01 * F64(squares))
+    }
+  }
+}
+
+test "the ranking of a rough farm is that of the plain model" (seed: u32) {
+  cages = rough_farm(Int(seed))
+  facts = model.facts_of(cages)
+  expect_model(cages, Selection {}, facts)
+  expect_model(
+    cages,
+    Selection {
+      temperatures: Span { from: 12, to: 16 },
+      sizes: Span { from: 100, to: 500 },
+      feed: :rich,
+    },
+    facts.filter(it => it.celsius < 16.0 and it.grams >= 100.0 and it.feed is :rich),
+  )
+}
+
+test "rough farms reach every verdict, and the cases that invented farms don't" {
+  standings =
+    List.filled_by(60, seed => ranked(rough_farm(seed))).flatten().map(row => row.standing)
+  for verdict in Verdict.all { expect standings.any(it => it.verdict() == verdict) }
+  expect standings.any(it => it.is_off_the_scale())
+  expect standings.any(it => it.excess() is not none and it.tally.growth < 0)
+}
+
+test "the order in which the cages are listed changes no cage's standing" (seed: u32) {
+  cages = rough_farm(Int(seed))
+  forward = ranked(cages).sorted_by(row => row.cage)
+  backward = ranked(cages.reversed()).sorted_by(row => -row.cage)
+  expect forward.map(row => row.standing) == backward.map(row => row.standing)
+}
