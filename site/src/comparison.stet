@@ -193,6 +193,8 @@ fn standing_of(groups: [List<Day>], index: Int, everyone: [Tally]) -> Standing {
       == range_list(0, place).sum(square => yardstick.compared_days_in(days, others, square))
 
     peers = everyone[place].minus(own)
+
+    // The subtraction leaves just the other groups' days in this square.
     proof others_are_the_rest(groups, index, place)
     prove is_square_total(peers, others, place)
     part = standing_in_cell(own, peers)

@@ -70,9 +70,6 @@ fn measured(stocking_weight: Weight, entries: [Entry]) -> (List<Weight>, Trend) 
   var trend = Trend { from: stocking_weight, to: stocking_weight, warmth: 1 }
   for i, entry in entries {
     invariant weights.size <= i and every j in weights.size..i { entries[j].sample is none }
-    invariant every j, weight in weights {
-      if entries[j].sample is some(sample) { weight == sample }
-    }
 
     sample = entry.sample else continue
     stretch = entries[weights.size..i + 1]

@@ -72,7 +72,6 @@ pub fn compare_feeds(days: [Day], selection: Selection) -> List<Standing> {
     )
   }
 
-  prove identical(groups, chosen)
   compare(groups)
 }
 

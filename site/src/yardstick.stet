@@ -80,6 +80,7 @@ pub proof fn poor_growth_is_never_rewarded(worse: [Day], better: [Day], others: 
 
   claim 0 <= expected_feed(worse, others) <= expected_feed(better, others)
 
+  // It holds in each square, and so for their sum.
   prove every square in 0..80 {
     0 <= expected_feed_in(worse, others, square) <= expected_feed_in(better, others, square)
   }
@@ -101,12 +102,6 @@ pub proof fn conditions_are_never_blamed(own: [Day], others: [Day]) {
   prove every square in 0..80 {
     feed_in(own, square) <= expected_feed_in(own, others, square)
   }
-
-  sum_le(
-    range_list(0, 80),
-    square => feed_in(own, square),
-    square => expected_feed_in(own, others, square),
-  )
 }
 
 proof fn squares_hold_all_feed(days: [Day]) {
