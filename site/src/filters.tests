@@ -61,3 +61,11 @@ test "with a slider's thumbs together there's nothing to rank" {
   expect tab.is_visible(css(".too-few"))
   expect_league(tab, [])
 }
+
+test "the overfed cage is blamed on a feed that few of its peers were given" {
+  expect invent.cages(9)[11].trouble is some(:overfed)
+  tab = open_tab("/?farm=9")
+  tab.click(css(".feed-rich"))
+  tab.click("Open cage B6")
+  expect tab.texts(css(".cage-sheet .finding")) == ["Poor growth"]
+}

@@ -40,6 +40,13 @@ test "a cage with nobody like it, or too few days, goes last and isn't judged" {
   expect rows[1].standing.verdict() == Verdict.unjudged
 }
 
+test "days that nobody can match don't hide the waste on those that somebody can" {
+  wasteful = steady_cage(100, [(24, day(kilos: 3)), (24, day(celsius: 27, kilos: 60))])
+  standing = ranked([wasteful, month(100, 20, 2)])[0].standing
+  expect standing.excess() == 500 and standing.verdict() == Verdict.poor_growth
+  expect standing.expected_ratio() == 2000 and standing.tally.ratio() == 31_500
+}
+
 test "six days of another cage are no yardstick, and seven are" {
   expect ranked([month(100, 20, 3), steady_cage(100, [(6, day(kilos: 2))])])[0].standing.excess()
     is none
