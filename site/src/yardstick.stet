@@ -2,6 +2,7 @@
 // say that the code gives these answers. Nothing here is built, and it calls none of that code.
 import ./comparison { Standing }
 import ./ledger { Day }
+import ./tally
 
 // Eight bands of 2 °C, whose inner edges are 14 °C to 26 °C.
 pub spec fn water_band(day: Day) -> Int {
@@ -102,6 +103,29 @@ pub proof fn conditions_are_never_blamed(own: [Day], others: [Day]) {
   prove every square in 0..80 {
     feed_in(own, square) <= expected_feed_in(own, others, square)
   }
+}
+
+// What a cage did where nobody can match it neither hides its waste nor adds to it.
+pub proof fn unmatched_days_change_no_verdict(
+  a: Standing,
+  a_days: [Day],
+  b: Standing,
+  b_days: [Day],
+  others: [Day],
+) {
+  require tally.is_total(a.tally, a_days.map(day => day.tally)) and is_standing(a, a_days, others)
+  require tally.is_total(b.tally, b_days.map(day => day.tally)) and is_standing(b, b_days, others)
+  require every square in 0..80 {
+    if is_matched(others, square) {
+      days_in(a_days, square) == days_in(b_days, square)
+        and feed_in(a_days, square) == feed_in(b_days, square)
+        and lost_feed_in(a_days, square) == lost_feed_in(b_days, square)
+        and growth_in(a_days, square) == growth_in(b_days, square)
+    }
+  }
+
+  claim a.excess_by_cause() == b.excess_by_cause() and a.verdict() == b.verdict()
+  claim a.expected_ratio() == b.expected_ratio()
 }
 
 proof fn squares_hold_all_feed(days: [Day]) {
