@@ -194,11 +194,16 @@ html, body { background: var(--paper) }
 /* The ranking */
 .league td { height: 2.2rem; padding-block: 0.2rem }
 .league :is(th, td) { padding-inline: 0.4rem }
-.league th:nth-child(5) { text-align: center }
-.league th:is(:nth-child(6), :nth-child(7)) button { white-space: normal; line-height: 1.15 }
+.league th:nth-child(6) { text-align: center }
+
+.league th:is(:nth-child(4), :nth-child(7), :nth-child(8)) button {
+  white-space: normal;
+  line-height: 1.15;
+}
+
 .league :is(tr, th) { --row-background: var(--card) }
 .league th { background: var(--card) }
-.league td.rank, .league td.others { color: var(--muted-foreground) }
+.league td:is(.rank, .matched, .others) { color: var(--muted-foreground) }
 .league td.ratio, .league td.gap { font-weight: 700 }
 .league td.bars { width: 34% }
 .league .finding { margin-left: 0.6rem; font-size: 0.8rem }
@@ -403,11 +408,13 @@ dialog.cage-sheet {
 
 /* With less room, the bars alone show how a gap divides. */
 @media (max-width: 1240px) {
-  .league tr > :is(:nth-child(6), :nth-child(7)) { display: none }
+  .league tr > :is(:nth-child(7), :nth-child(8)) { display: none }
 }
 
-@media (max-width: 640px), (1000px < width < 1120px) {
+@media (max-width: 800px), (1000px < width < 1340px) {
   .league .finding { display: block; margin-left: 0; font-size: 0.72rem }
+  .league th, .league th button { height: auto; white-space: normal; line-height: 1.15 }
+  .league :is(th, td) { padding-inline: 0.2rem }
 }
 
 @media (max-width: 1000px) {
@@ -435,9 +442,7 @@ dialog.cage-sheet {
   .dashboard { padding: 0.75rem 0.6rem 2rem }
   .dashboard, .results { gap: 0.75rem }
   .panel { padding: 0.9rem 0.8rem }
-  .league tr > :is(:nth-child(1), :nth-child(4), :nth-child(9)) { display: none }
-  .league :is(th, td) { padding-inline: 0.2rem }
-  .league th, .league th button { height: auto; white-space: normal; line-height: 1.15 }
+  .league tr > :is(:nth-child(1), :nth-child(4), :nth-child(5), :nth-child(10)) { display: none }
   .league td.bars { width: 40% }
   .league th:nth-child(3) { min-width: 5rem }
   .plot { height: 17rem; margin-inline: 1.9rem 1.3rem; font-size: 0.68rem }

@@ -21,7 +21,7 @@ pub view Method() {
       <div>
         <dt>"Like for like"</dt>
         <dd>
-          "In each square of the map, a cage's growth is priced at the feed that the other cages needed there. It takes {min_compared_days} such days to be ranked, and a gap under {tolerance / 10}% is in line. A wasteful cage flatters those that are compared with it, and the feeds that it didn't eat."
+          "In each square of the map, a cage's growth is priced at the feed that the other cages needed there. Days with no match are left out, it takes {min_compared_days} matched days to be ranked, and a gap under {tolerance / 10}% is in line. A wasteful cage flatters those that are compared with it, and the feeds that it didn't eat."
         </dd>
       </div>
     </dl>

@@ -11,7 +11,7 @@ test "the ranking's figures are those of the plain model" {
 
 test "each cage is given its finding" {
   tab = open_tab("/")
-  expect ranked_names(tab)[..4] == ["A1", "B3", "B6", "A5"]
+  expect ranked_names(tab)[..4] == ["A1", "B3", "B6", "B2"]
   findings = tab.texts(css(".league .finding"))
   expect findings[..4] == ["Fed fish that died", "Poor growth", "Poor growth", "In line"]
   expect findings[11] == "Thrifty"

@@ -17,7 +17,7 @@ pub view CageSheet(number: Int) {
   live cage = books.cages[number]
   live days = books.days[number]
   live standing = findings.standing_of(number)
-  live unmatched = @standing.tally.days - @standing.compared_days
+  live unmatched = @standing.tally.days - @standing.matched.days
 
   <dialog.Sheet
     side={:right}
@@ -36,7 +36,7 @@ pub view CageSheet(number: Int) {
     <p class="diagnosis">{diagnosis(@standing)}</p>
     if @standing.is_judged() and @unmatched > 0 {
       <p class="hint unmatched">
-        "No other cage was enough like it on {@unmatched} of these {@standing.tally.days} days, so that feed is taken to be just right."
+        "No other cage was enough like it on {@unmatched} of these {@standing.tally.days} days, so this comparison leaves those out."
       </p>
     }
     <Sampling number={number}/>
@@ -70,12 +70,12 @@ fn diagnosis(standing: Standing) -> Text {
 }
 
 fn usage_of(standing: Standing) -> Text {
-  if standing.tally.ratio() is none {
-    (given, earned) = (words.tonnes(standing.tally.feed), words.tonnes(standing.expected_feed))
+  if standing.matched.ratio() is none {
+    (given, earned) = (words.tonnes(standing.matched.feed), words.tonnes(standing.expected_feed))
     return "It used {given} of feed and grew nothing overall, where the others needed {earned}."
   }
 
-  (own, others) = (words.ratio(standing.tally.ratio()), words.ratio(standing.expected_ratio()))
+  (own, others) = (words.ratio(standing.matched.ratio()), words.ratio(standing.expected_ratio()))
   "It used {own} kg of feed for each kg grown, where the others needed {others}."
 }
 

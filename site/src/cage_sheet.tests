@@ -101,10 +101,14 @@ test "a sheet says how many of its days had no match in another cage" {
   tab.click(css(".feed-rich"))
   tab.click("Open cage B1")
   expect tab.has_text(css(".unmatched"), "on {days - gap.compared} of these {days} days")
+  expect tab.has_text(
+    css(".diagnosis"),
+    "It used {gap.own_ratio.to_fixed(2)} kg of feed for each kg grown, where the others needed {gap.others_ratio.to_fixed(2)}.",
+  )
 }
 
 test "a cage that grew nothing is told so, in place of a ratio" {
-  starved = Standing { tally: Tally { feed: 2_500_000, cost: 370_000_000 }, compared_days: 21 }
+  starved = Standing { matched: Tally { days: 21, feed: 2_500_000, cost: 370_000_000 } }
   expect diagnosis(starved)
     == "It used 2.5 t of feed and grew nothing overall, where the others needed 0 kg. That's 2.5 t more, worth €3,700, mostly because the fish that lived grew too little for their feed."
 }

@@ -7,7 +7,7 @@ import ./conditions { cell_count, cell_of }
 import ./ledger { Day }
 import ./logbook { Grams }
 import ./tally { Tally }
-import ./yardstick { all_but, days_in, feed_in, growth_in, is_standing, lost_feed_in }
+import ./yardstick { all_but, cost_in, days_in, feed_in, growth_in, is_standing, lost_feed_in }
 
 // The others need this many days in a cell before they're a yardstick for it.
 const min_peer_days = 7
@@ -19,42 +19,46 @@ pub const min_compared_days = 21
 pub const tolerance = 50
 
 pub data Standing {
-  tally: Tally,
-  // The grams of feed that the others would have used for this growth.
+  // All of the group's days.
+  tally: Tally = Tally {},
+  // Those of them for which the others are a yardstick. Only these are judged.
+  matched: Tally = Tally {},
+  // The grams of feed that the others would have used for the matched days' growth.
   expected_feed: Grams = 0,
   // The part of that which would have gone to fish that later died.
   expected_lost_feed: Int = 0,
-  compared_days: Int = 0,
 }
 
 pub fn Standing.extra_feed(self) -> Int {
   claim result == @extra_from_growth() + @extra_from_deaths()
 
-  @tally.feed - @expected_feed
+  @matched.feed - @expected_feed
 }
 
 // How much more the survivors ate than other survivors did, to grow as much.
 pub fn Standing.extra_from_growth(self) -> Int {
-  (@tally.feed - @tally.lost_feed) - (@expected_feed - @expected_lost_feed)
+  (@matched.feed - @matched.lost_feed) - (@expected_feed - @expected_lost_feed)
 }
 
 // How much more feed than usual went to fish that later died.
-pub fn Standing.extra_from_deaths(self) -> Int { @tally.lost_feed - @expected_lost_feed }
+pub fn Standing.extra_from_deaths(self) -> Int { @matched.lost_feed - @expected_lost_feed }
 
-pub fn Standing.is_judged(self) -> Bool { @compared_days >= min_compared_days }
+pub fn Standing.is_judged(self) -> Bool { @matched.days >= min_compared_days }
 
 // It was fed and earned none of it, as when every fish died. No percentage is that large.
 pub fn Standing.is_off_the_scale(self) -> Bool {
-  claim result == (@compared_days >= 21 and @expected_feed == 0 and @tally.feed > 0)
+  claim result == (@matched.days >= 21 and @expected_feed == 0 and @matched.feed > 0)
 
-  @is_judged() and @expected_feed == 0 and @tally.feed > 0
+  @is_judged() and @expected_feed == 0 and @matched.feed > 0
 }
 
 // The extra feed in thousandths of the expected feed. It's none if there's too little to go on, or
 // if it's off the scale.
 pub fn Standing.excess(self) -> Int? {
-  claim (result is none) == (@compared_days < 21 or (@expected_feed == 0 and @tally.feed > 0))
-  claim if result is some(gap) { is_share(gap, @tally.feed - @expected_feed, @expected_feed) }
+  claim (result is none) == (@matched.days < 21 or (@expected_feed == 0 and @matched.feed > 0))
+  claim if result is some(gap) {
+    is_share(gap, @matched.feed - @expected_feed, @expected_feed)
+  }
 
   if not @is_judged() or @is_off_the_scale() { return none }
   @in_thousandths(@extra_feed())
@@ -76,7 +80,7 @@ fn Standing.in_thousandths(self, feed: Int) -> Int {
 pub fn Standing.excess_by_cause(self) -> (Int, Int)? {
   claim if result is some((growth, deaths)) {
     @excess() == growth + deaths
-      and is_share(deaths, @tally.lost_feed - @expected_lost_feed, @expected_feed)
+      and is_share(deaths, @matched.lost_feed - @expected_lost_feed, @expected_feed)
   } else {
     @excess() is none
   }
@@ -86,11 +90,11 @@ pub fn Standing.excess_by_cause(self) -> (Int, Int)? {
   (excess - deaths, deaths)
 }
 
-pub fn Standing.expected_ratio(self) -> Int? { Tally { ..@tally, feed: @expected_feed }.ratio() }
+pub fn Standing.expected_ratio(self) -> Int? { Tally { ..@matched, feed: @expected_feed }.ratio() }
 
-// What the extra feed cost, at the mean price of what this group was given.
+// What the extra feed cost, at the mean price of what this group was given on the matched days.
 pub fn Standing.extra_cents(self) -> Int {
-  if @tally.feed == 0 { 0 } else { scaled(@extra_feed(), @tally.cost, @tally.feed) / 1000 }
+  if @matched.feed == 0 { 0 } else { scaled(@extra_feed(), @matched.cost, @matched.feed) / 1000 }
 }
 
 pub type Verdict = unjudged | thrifty | in_line | poor_growth | deaths
@@ -98,21 +102,21 @@ pub type Verdict = unjudged | thrifty | in_line | poor_growth | deaths
 pub fn Standing.verdict(self) -> Verdict {
   // Nobody is blamed who used no more feed than the others would have, or for a cause that cost
   // nothing.
-  claim if result is :poor_growth { @tally.feed > @expected_feed and @extra_from_growth() > 0 }
-  claim if result is :deaths { @tally.feed > @expected_feed and @extra_from_deaths() > 0 }
+  claim if result is :poor_growth { @matched.feed > @expected_feed and @extra_from_growth() > 0 }
+  claim if result is :deaths { @matched.feed > @expected_feed and @extra_from_deaths() > 0 }
 
   // Whoever has 21 matched days is judged, and is blamed or praised just when the gap is 5% or
   // more.
-  spec is_over = @tally.feed > @expected_feed and 100 * @tally.feed >= 105 * @expected_feed
-  spec is_under = @expected_feed > 0 and 100 * @tally.feed <= 95 * @expected_feed
-  claim (result is :unjudged) == (@compared_days < 21)
-  claim (result is :thrifty) == (@compared_days >= 21 and is_under)
-  claim (result is :poor_growth | :deaths) == (@compared_days >= 21 and is_over)
+  spec is_over = @matched.feed > @expected_feed and 100 * @matched.feed >= 105 * @expected_feed
+  spec is_under = @expected_feed > 0 and 100 * @matched.feed <= 95 * @expected_feed
+  claim (result is :unjudged) == (@matched.days < 21)
+  claim (result is :thrifty) == (@matched.days >= 21 and is_under)
+  claim (result is :poor_growth | :deaths) == (@matched.days >= 21 and is_over)
 
   // Deaths are named just when they account for more than half of the extra feed.
   claim if result is :poor_growth | :deaths {
     (result is :deaths)
-      == (2 * (@tally.lost_feed - @expected_lost_feed) > @tally.feed - @expected_feed)
+      == (2 * (@matched.lost_feed - @expected_lost_feed) > @matched.feed - @expected_feed)
   }
 
   if not @is_judged() { return :unjudged }
@@ -138,6 +142,7 @@ pub fn by_cell(days: [Day]) -> List<Tally> {
   claim every place, cell in result { cell.days == days_in(days, place) }
   claim every place, cell in result { cell.feed == feed_in(days, place) }
   claim every place, cell in result { cell.lost_feed == lost_feed_in(days, place) }
+  claim every place, cell in result { cell.cost == cost_in(days, place) }
   claim every place, cell in result { cell.growth == growth_in(days, place) }
 
   var cells = List.filled(cell_count, Tally {})
@@ -149,25 +154,25 @@ pub fn by_cell(days: [Day]) -> List<Tally> {
   cells
 }
 
-// A group's standing within one cell. With no yardstick, its feed is taken to be just right.
+// A group's standing within one cell. With no yardstick, nothing there is matched.
 fn standing_in_cell(own: Tally, others: Tally) -> Standing {
   proved require own.feed >= 0 and others.feed >= 0
 
   // Whoever feeds at the others' own ratio has no extra feed, whatever that ratio is.
-  claim if own.feed * others.growth == others.feed * own.growth { result.expected_feed == own.feed }
-
-  if others.days < min_peer_days or others.growth <= 0 {
-    return Standing { tally: own, expected_feed: own.feed, expected_lost_feed: own.lost_feed }
+  claim if own.feed * others.growth == others.feed * own.growth {
+    result.expected_feed == result.matched.feed
   }
+
+  if others.days < min_peer_days or others.growth <= 0 { return Standing { tally: own } }
 
   // Lost weight earns no feed, and takes none away from the other cells. So a lighter sample can't
   // make more feed look wasted than was given.
   grown = max(own.growth, 0)
   Standing {
     tally: own,
+    matched: own,
     expected_feed: scaled(grown, others.feed, others.growth),
     expected_lost_feed: scaled(grown, others.lost_feed, others.growth),
-    compared_days: own.days,
   }
 }
 
@@ -189,8 +194,7 @@ fn standing_of(groups: [List<Day>], index: Int, everyone: [Tally]) -> Standing {
       == range_list(0, place).sum(square => yardstick.expected_feed_in(days, others, square))
     invariant standing.expected_lost_feed
       == range_list(0, place).sum(square => yardstick.expected_lost_feed_in(days, others, square))
-    invariant standing.compared_days
-      == range_list(0, place).sum(square => yardstick.compared_days_in(days, others, square))
+    invariant yardstick.is_matched_total(standing.matched, days, others, range_list(0, place))
 
     peers = everyone[place].minus(own)
 
@@ -200,10 +204,10 @@ fn standing_of(groups: [List<Day>], index: Int, everyone: [Tally]) -> Standing {
     part = standing_in_cell(own, peers)
     prove part.expected_feed == yardstick.expected_feed_in(days, others, place)
     prove part.expected_lost_feed == yardstick.expected_lost_feed_in(days, others, place)
-    prove part.compared_days == yardstick.compared_days_in(days, others, place)
+    prove identical(part.matched, if yardstick.is_matched(others, place) { own } else { Tally {} })
     standing.expected_feed += part.expected_feed
     standing.expected_lost_feed += part.expected_lost_feed
-    standing.compared_days += part.compared_days
+    standing.matched = standing.matched.plus(part.matched)
   }
 
   standing

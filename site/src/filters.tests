@@ -66,6 +66,7 @@ test "the overfed cage is blamed on a feed that few of its peers were given" {
   expect invent.cages(9)[11].trouble is some(:overfed)
   tab = open_tab("/?farm=9")
   tab.click(css(".feed-rich"))
+  expect_league(tab, model.facts_of(invent.cages(9)).filter(it => it.feed is :rich))
   tab.click("Open cage B6")
   expect tab.texts(css(".cage-sheet .finding")) == ["Poor growth"]
 }

@@ -17,6 +17,7 @@ data Line {
   gap: Text,
   // A cage that can't be judged has none of the rest.
   rank: Int? = none,
+  matched_ratio: Int? = none,
   expected_ratio: Int? = none,
   growth: Int? = none,
   deaths: Int? = none,
@@ -42,6 +43,7 @@ fn line_of(row: Ranked, rank: Int, name: Str) -> Line {
   Line {
     ..line,
     rank,
+    matched_ratio: standing.matched.ratio(),
     expected_ratio: standing.expected_ratio(),
     growth: causes.map(both => both.0),
     deaths: causes.map(both => both.1),
@@ -65,6 +67,7 @@ pub view League() {
     column("rank", "#", cell_class: "rank card-top"),
     column("name", "Cage", cell_class: "cage card-top"),
     column("ratio", "Feed per kg", cell_class: "ratio"),
+    column("matched_ratio", "Where matched", cell_class: "matched"),
     column("expected_ratio", "Others", cell_class: "others"),
     column("bars", "Less or more feed", cell_class: "bars", has_data: false),
     column("growth", "From growth", cell_class: "growth"),
@@ -80,7 +83,7 @@ pub view League() {
       <p class="chosen">{words.selection(choices.selection)}</p>
     </header>
     <p class="hint">
-      "Each cage's feed per kg grown, beside what the others needed at the same fish size and temperature. The gap comes from "
+      "Each cage's feed per kg grown. Where other cages match its fish size and temperature, it's compared with what they needed. The gap comes from "
       <span class="key poor_growth">"poor growth"</span>
       " or from "
       <span class="key deaths">"feed spent on fish that later died"</span>
@@ -110,6 +113,7 @@ view Cell(line: Line, field: Text) {
       <span class="finding {line.verdict.name}">{words.finding(line.verdict)}</span>
     }
     "ratio" => "{words.ratio(line.ratio)}"
+    "matched_ratio" => "{words.ratio(line.matched_ratio)}"
     "expected_ratio" => "{words.ratio(line.expected_ratio)}"
     "bars" => <Bars growth={line.growth else 0} deaths={line.deaths else 0}/>
     "growth" => "{words.signed_percent(line.growth)}"

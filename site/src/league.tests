@@ -3,7 +3,8 @@ import ./tally { Tally }
 
 // No invented farm is known to have such a cage, so its line is made by hand.
 test "a cage that's off the scale has a rank and a cost, and sorts above any gap" {
-  starved = Standing { tally: Tally { feed: 30_000, cost: 4_440_000 }, compared_days: 21 }
+  days = Tally { days: 21, feed: 30_000, cost: 4_440_000 }
+  starved = Standing { tally: days, matched: days }
   expect line_of(Ranked { cage: 4, standing: starved }, 1, "A5") == Line {
     cage: 4,
     name: "A5",

@@ -77,7 +77,9 @@ pub fn conditions(fact: Fact) -> (Int, Int) {
 
 pub data Gap {
   expected: F64,
+  own_ratio: F64,
   others_ratio: F64,
+  extra: F64,
   growth: F64,
   deaths: F64,
   percent: F64,
@@ -88,10 +90,10 @@ pub data Gap {
 // Gains and losses that cancel out can leave a float just above 0.
 const half_a_milligram = 0.0000005
 
-// How `own` compares with `others`, or none if under 21 of its days can be compared.
+// How the days in `own` that can be compared with `others` do, or none if there are under 21.
 pub fn gap(own: [Fact], others: [Fact]) -> Gap? {
   alike = others.group_by(conditions)
-  var expected = 0.0, expected_lost = 0.0, compared = 0
+  var expected = 0.0, expected_lost = 0.0, matched = List<Fact>()
   for key, days in own.group_by(conditions) {
     if alike.get(key) is some(peers)
         and peers.size >= 7
@@ -99,25 +101,24 @@ pub fn gap(own: [Fact], others: [Fact]) -> Gap? {
       share = max(days.sum(it => it.grown), 0.0) / peers.sum(it => it.grown)
       expected += share * peers.sum(it => it.eaten)
       expected_lost += share * peers.sum(it => it.lost)
-      compared += days.size
-    } else {
-      expected += days.sum(it => it.eaten)
-      expected_lost += days.sum(it => it.lost)
+      matched.extend(days)
     }
   }
 
-  if compared < 21 { return none }
-  eaten = own.sum(it => it.eaten)
+  if matched.size < 21 { return none }
+  eaten = matched.sum(it => it.eaten)
   percent = 100.0 * (eaten / expected - 1.0)
-  deaths = 100.0 * (own.sum(it => it.lost) - expected_lost) / expected
+  deaths = 100.0 * (matched.sum(it => it.lost) - expected_lost) / expected
   Gap {
     expected,
-    others_ratio: expected / own.sum(it => it.grown),
+    own_ratio: ratio(matched),
+    extra: eaten - expected,
+    others_ratio: expected / matched.sum(it => it.grown),
     growth: percent - deaths,
     deaths,
     percent,
-    euros: (eaten - expected) * own.sum(it => it.euros) / eaten,
-    compared,
+    euros: (eaten - expected) * matched.sum(it => it.euros) / eaten,
+    compared: matched.size,
   }
 }
 

@@ -18,10 +18,10 @@ test "the totals are those of the selected measured days" {
 test "the headline adds up just the cages that are 5% over" {
   facts = model.facts_of(invent.cages(1))
   var count = 0, kilos = 0.0, euros = 0.0
-  for name, own in facts.group_by(it => it.cage) {
+  for name, _ in facts.group_by(it => it.cage) {
     if model.cage_gap(facts, name) is some(gap) and gap.percent >= 5.0 {
       count += 1
-      kilos += own.sum(it => it.eaten - gap.others_ratio * it.grown)
+      kilos += gap.extra
       euros += gap.euros
     }
   }
@@ -39,11 +39,7 @@ test "the headline doesn't clear cages that it couldn't judge" {
 }
 
 test "the headline says so when no cage is wasteful" {
-  even = Standing {
-    tally: tally.Tally { feed: 100, growth: 100 },
-    expected_feed: 100,
-    compared_days: 30,
-  }
+  even = Standing { matched: tally.Tally { days: 30, feed: 100, growth: 100 }, expected_feed: 100 }
 
   expect headline([even]) == "No cage stands out as wasteful on these days."
 }

@@ -19,17 +19,18 @@ pub fn expect_league(tab: BrowserTab, facts: [Fact]) {
     }
 
     gap = model.cage_gap(facts, name) else {
-      expect [cells[0], cells[3], cells[5], cells[6], cells[7], cells[8]].all(cell => cell == "–")
+      expect [0, 3, 4, 6, 7, 8, 9].all(column => cells[column] == "–")
       previous = -F64.infinity()
       continue
     }
 
     expect cells[0] == "{i + 1}" and gap.percent <= previous + 0.2
-    expect number_in(cells[3]).is_near(gap.others_ratio, 0.0051)
-    expect number_in(cells[5]).is_near(gap.growth, 0.2)
-    expect number_in(cells[6]).is_near(gap.deaths, 0.101)
-    expect number_in(cells[7]).is_near(gap.percent, 0.101)
-    expect number_in(cells[8]).is_near(gap.euros, 51.0)
+    expect number_in(cells[3]).is_near(gap.own_ratio, 0.0051)
+    expect number_in(cells[4]).is_near(gap.others_ratio, 0.0051)
+    expect number_in(cells[6]).is_near(gap.growth, 0.2)
+    expect number_in(cells[7]).is_near(gap.deaths, 0.101)
+    expect number_in(cells[8]).is_near(gap.percent, 0.101)
+    expect number_in(cells[9]).is_near(gap.euros, 51.0)
     previous = gap.percent
   }
 }

@@ -65,7 +65,8 @@ fn expect_model(cages: [Cage], selection: Selection, facts: [model.Fact]) {
     expect standing.is_judged() == (gap is not none)
     if gap is some(found) {
       squares = own.group_by(model.conditions).size
-      expect standing.compared_days == found.compared
+      expect standing.matched.days == found.compared
+      expect F64(standing.extra_feed()).is_near(found.extra * 1e3, 1.01 * F64(squares))
       expect F64(standing.expected_feed).is_near(found.expected * 1e3, 1.01 * F64(squares))
     }
   }

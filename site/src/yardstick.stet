@@ -2,7 +2,7 @@
 // say that the code gives these answers. Nothing here is built, and it calls none of that code.
 import ./comparison { Standing }
 import ./ledger { Day }
-import ./tally
+import ./tally { Tally }
 
 // Eight bands of 2 °C, whose inner edges are 14 °C to 26 °C.
 pub spec fn water_band(day: Day) -> Int {
@@ -30,6 +30,10 @@ pub spec fn lost_feed_in(days: [Day], square: Int) -> Int {
   days.sum(day => if square_of(day) == square { day.tally.lost_feed } else { 0 })
 }
 
+pub spec fn cost_in(days: [Day], square: Int) -> Int {
+  days.sum(day => if square_of(day) == square { day.tally.cost } else { 0 })
+}
+
 pub spec fn growth_in(days: [Day], square: Int) -> Int {
   days.sum(day => if square_of(day) == square { day.tally.growth } else { 0 })
 }
@@ -40,17 +44,24 @@ pub spec fn is_matched(others: [Day], square: Int) -> Bool {
 }
 
 pub spec fn expected_feed_in(own: [Day], others: [Day], square: Int) -> Int {
-  if not is_matched(others, square) { return feed_in(own, square) }
+  if not is_matched(others, square) { return 0 }
   max(growth_in(own, square), 0) * feed_in(others, square) / growth_in(others, square)
 }
 
 pub spec fn expected_lost_feed_in(own: [Day], others: [Day], square: Int) -> Int {
-  if not is_matched(others, square) { return lost_feed_in(own, square) }
+  if not is_matched(others, square) { return 0 }
   max(growth_in(own, square), 0) * lost_feed_in(others, square) / growth_in(others, square)
 }
 
-pub spec fn compared_days_in(own: [Day], others: [Day], square: Int) -> Int {
-  if is_matched(others, square) { days_in(own, square) } else { 0 }
+// Says that `total` adds up the days in `own` that are in one of these squares, and are matched.
+pub spec fn is_matched_total(total: Tally, own: [Day], others: [Day], squares: [Int]) -> Bool {
+  total.days == squares.sum(it => if is_matched(others, it) { days_in(own, it) } else { 0 })
+    and total.feed == squares.sum(it => if is_matched(others, it) { feed_in(own, it) } else { 0 })
+    and total.lost_feed
+      == squares.sum(it => if is_matched(others, it) { lost_feed_in(own, it) } else { 0 })
+    and total.cost == squares.sum(it => if is_matched(others, it) { cost_in(own, it) } else { 0 })
+    and total.growth
+      == squares.sum(it => if is_matched(others, it) { growth_in(own, it) } else { 0 })
 }
 
 pub spec fn expected_feed(own: [Day], others: [Day]) -> Int {
@@ -63,7 +74,7 @@ pub spec fn is_standing(standing: Standing, own: [Day], others: [Day]) -> Bool {
   standing.expected_feed == expected_feed(own, others)
     and standing.expected_lost_feed
       == squares.sum(square => expected_lost_feed_in(own, others, square))
-    and standing.compared_days == squares.sum(square => compared_days_in(own, others, square))
+    and is_matched_total(standing.matched, own, others, squares)
 }
 
 // The days of every group but one.
@@ -89,7 +100,8 @@ pub proof fn poor_growth_is_never_rewarded(worse: [Day], better: [Day], others: 
 
 // A cage that feeds at the others' ratio or better wherever it's matched has no extra feed, however
 // cold its water or large its fish.
-pub proof fn conditions_are_never_blamed(own: [Day], others: [Day]) {
+pub proof fn conditions_are_never_blamed(standing: Standing, own: [Day], others: [Day]) {
+  require is_standing(standing, own, others)
   require every square in 0..80 {
     if is_matched(others, square) {
       feed_in(own, square) * growth_in(others, square)
@@ -97,11 +109,12 @@ pub proof fn conditions_are_never_blamed(own: [Day], others: [Day]) {
     }
   }
 
-  claim own.sum(day => day.tally.feed) <= expected_feed(own, others)
+  claim standing.extra_feed() <= 0
 
-  squares_hold_all_feed(own)
   prove every square in 0..80 {
-    feed_in(own, square) <= expected_feed_in(own, others, square)
+    if is_matched(others, square) {
+      feed_in(own, square) <= expected_feed_in(own, others, square)
+    }
   }
 }
 
@@ -126,28 +139,15 @@ pub proof fn unmatched_days_change_no_verdict(
 
   claim a.excess_by_cause() == b.excess_by_cause() and a.verdict() == b.verdict()
   claim a.expected_ratio() == b.expected_ratio()
-}
 
-proof fn squares_hold_all_feed(days: [Day]) {
-  claim days.sum(day => day.tally.feed) == range_list(0, 80).sum(square => feed_in(days, square))
-
-  prove every day in days {
-    day.tally.feed
-      == range_list(0, 80).sum(square => if square_of(day) == square { day.tally.feed } else { 0 })
-  } by {
-    sum_differs_at(
-      range_list(0, 80),
-      square_of(day),
-      square => if square_of(day) == square { day.tally.feed } else { 0 },
-      square => 0,
-    )
+  // The figures that those come from agree in each square, and so in all.
+  prove every square in 0..80 {
+    expected_feed_in(a_days, others, square) == expected_feed_in(b_days, others, square)
+      and expected_lost_feed_in(a_days, others, square)
+        == expected_lost_feed_in(b_days, others, square)
   }
 
-  sum_by_rows_or_columns(
-    days,
-    range_list(0, 80),
-    (day, square) => if square_of(day) == square { day.tally.feed } else { 0 },
-    day => day.tally.feed,
-    square => feed_in(days, square),
-  )
+  prove a.expected_feed == b.expected_feed and a.expected_lost_feed == b.expected_lost_feed
+  prove a.matched.days == b.matched.days and a.matched.feed == b.matched.feed
+  prove a.matched.lost_feed == b.matched.lost_feed and a.matched.growth == b.matched.growth
 }
