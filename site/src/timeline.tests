@@ -70,3 +70,13 @@ test "the readout of a day with a harvest and a weighing" {
   expect describe(ledger.days_of(book)[0], 30)
     == "1 May 2025 · 310.0 g, weighed · 20.0 °C · 10 kg of Aegean Standard · 3 died · 1,200 harvested"
 }
+
+test "Back, with the pointer on a day that the other farm's cage doesn't have" {
+  expect invent.cages(1)[1].book.entries.size < invent.cages(2)[1].book.entries.size - 10
+  tab = open_tab("/")
+  tab.click("Invent another farm")
+  tab.click("Open cage A2")
+  tab.point_at(css(".timeline"), tab.bounding_box(css(".timeline")).width - 2.0, 50.0)
+  tab.back()
+  expect tab.has_text(css(".masthead"), "no. 1,") and not tab.is_visible(css(".cage-sheet"))
+}
