@@ -94,3 +94,22 @@ test "a cage's bars are as long as its two causes, and lie on their side of the 
     }
   }
 }
+
+test "nothing that's done to one farm's cage shows on another farm" {
+  fresh = open_tab("/", browser: "other")
+  tab = open_tab("/")
+  tab.click("Invent another farm")
+  match each("hover", "pin", "open", "weigh") {
+    "hover" => tab.hover("Pick out A3")
+    "pin" => tab.click("Pick out A3")
+    "open" => tab.click("Open cage A3")
+    else => {
+      tab.click("Open cage A3")
+      tab.click("Weigh a sample today")
+    }
+  }
+
+  expect tab.count(css(".pointed, .cage-sheet")) > 0
+  tab.back()
+  expect tab.count(css(".pointed, .cage-sheet")) == 0 and tab.screen() == fresh.screen()
+}
