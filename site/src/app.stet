@@ -32,5 +32,7 @@ view Page() {
       <Method/>
     </div>
   </main>
-  if choices.opened is some(cage) { <CageSheet key={cage} number={cage}/> }
+  if choices.opened is some(cage) {
+    <CageSheet key={(books.farm_number, cage)} number={cage}/>
+  }
 }

@@ -1,6 +1,7 @@
 // What the reader has brushed and clicked. The sliders are here too, since they're tied to its
 // vars.
 import widgets/range_slider { Range }
+import ./books
 import ./conditions { Axis, Selection, Span }
 import ./feeds { Feed }
 import ./words
@@ -16,6 +17,13 @@ pub live pointed = if @hovered is none { @pinned } else { @hovered }
 
 // The cage whose sheet is open.
 pub var opened: Int? = none
+
+// Another farm's cages have the same names, but aren't the same cages.
+task forget_cages {
+  restart on books.farm_number
+
+  (@hovered, @pinned, @opened) = (none, none, none)
+}
 
 pub live selection = Selection {
   temperatures: span_of(@temperatures),
