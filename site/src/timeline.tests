@@ -80,3 +80,15 @@ test "Back, with the pointer on a day that the other farm's cage doesn't have" {
   tab.back()
   expect tab.has_text(css(".masthead"), "no. 1,") and not tab.is_visible(css(".cage-sheet"))
 }
+
+test "an earlier day can be read with the keyboard" {
+  tab = open_tab("/")
+  tab.press_in("Open cage A1", "enter")
+  for _ in 0..5 {
+    tab.press("tab")
+    tab.press("left")
+    if tab.has_text(css(".readout"), "6 Jan 2027") { break }
+  }
+
+  expect tab.has_text(css(".readout"), "6 Jan 2027")
+}
