@@ -1,0 +1,53 @@
+// Whatever the pointer can choose or find out, the keyboard can too.
+import test_tabs { BrowserTab, css, open_tab }
+import ./invent
+
+with test_tabs
+
+fn move_slider(tab: BrowserTab, label: Str, steps: Int) {
+  tab.press_in(label, "home")
+  for _ in 0..steps { tab.press("right") }
+}
+
+test "the keys read the same day of a timeline as the pointer does" {
+  days = invent.cages(1)[1].book.entries.size
+  day = each(0, 1, 29, days - 1)
+  tab = open_tab("/")
+  tab.press_in("Open cage A2", "enter")
+  width = tab.bounding_box(css(".timeline")).width
+  tab.point_at(css(".timeline"), width * (F64(day) + 0.5) / F64(days), 50.0)
+  (readout, cursor) = (tab.texts(css(".readout")), tab.attribute(css(".cursor"), "style"))
+
+  // The pointer is left resting on another day.
+  tab.point_at(css(".timeline"), width / 2.0, 50.0)
+  if day == days - 1 {
+    move_slider(tab, "Day", 0)
+    tab.press("end")
+  } else {
+    move_slider(tab, "Day", day)
+  }
+
+  expect tab.texts(css(".readout")) == readout and tab.attribute(css(".cursor"), "style") == cursor
+}
+
+test "the keys choose the same square of the map as a click does" {
+  (column, row) = each((0, 0), (3, 2), (7, 9))
+  tab = open_tab("/")
+  tab.click(css(".square[data-place='{row * 8 + column}']"))
+  clicked = tab.screen()
+  tab.press_in("Show all", "enter")
+  move_slider(tab, "Warmest water", column + 1)
+  move_slider(tab, "Coldest water", column)
+  move_slider(tab, "Largest fish", row + 1)
+  move_slider(tab, "Smallest fish", row)
+  expect tab.count(css(".square:not(.left-out)")) == 1 and tab.screen() == clicked
+}
+
+test "the keys pick out the same curve as the pointer does" {
+  tab = open_tab("/")
+  tab.hover("Pick out A3")
+  expect tab.texts(css(".pin.pointed")) == ["A3"]
+  tab.hover(css("h1"))
+  tab.press_in("Pick out A3", "enter")
+  expect tab.texts(css(".pin.pointed")) == ["A3"]
+}
