@@ -368,6 +368,13 @@ dialog.cage-sheet {
   font-variant-numeric: tabular-nums;
 }
 
+/* The middle of its thumb lines up with the timeline's days. */
+.cage-sheet input.day {
+  display: block;
+  width: calc(100% - 3.3rem + 16px);
+  margin: 0.25rem 0 0 calc(2.4rem - 8px);
+}
+
 .cage-sheet .timeline {
   position: relative;
   margin: 1.9rem 0.9rem 2.5rem 2.4rem;

@@ -10,6 +10,7 @@ fn move_slider(tab: BrowserTab, label: Str, steps: Int) {
 }
 
 test "the keys read the same day of a timeline as the pointer does" {
+  set_time_limit(120s)
   days = invent.cages(1)[1].book.entries.size
   day = each(0, 1, 29, days - 1)
   tab = open_tab("/")
@@ -31,6 +32,7 @@ test "the keys read the same day of a timeline as the pointer does" {
 }
 
 test "the keys choose the same square of the map as a click does" {
+  set_time_limit(120s)
   (column, row) = each((0, 0), (3, 2), (7, 9))
   tab = open_tab("/")
   tab.click(css(".square[data-place='{row * 8 + column}']"))

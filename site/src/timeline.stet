@@ -9,16 +9,29 @@ import ./scales { Scale }
 import ./words
 
 pub view Timeline(cage: Cage, days: [Day]) {
-  // The day under the pointer, by its place in the logbook.
+  // The day under the pointer and the day that the slider was moved to, by their places in the
+  // logbook.
   var pointed: Int? = none
+  var chosen: Int? = none
   live dates = scales.calendar([F64(cage.stocked_on), F64(farm.today + 1)])
-  live shown = @pointed else days.size - 1
+  live shown = @pointed else @chosen else days.size - 1
+  live readout = describe(days[@shown], cage.stocked_on)
 
   fn point(event: PointerEvent) {
     @pointed = (F64(days.size) * event.x / event.width).floor().to_int_clamped(0, days.size - 1)
   }
 
-  <p class="readout">{describe(days[@shown], cage.stocked_on)}</p>
+  <p class="readout">{@readout}</p>
+  <input
+    type="range"
+    class="day"
+    aria-label="Day"
+    aria-valuetext={@readout}
+    min="0"
+    max={days.size - 1}
+    value={@shown}
+    on.input={(@chosen, @pointed) = (value, none)}
+  />
   <div
     class="timeline"
     on.pointerdown={point(event)}
@@ -52,7 +65,7 @@ pub view Timeline(cage: Cage, days: [Day]) {
       dates={@dates}
       values={days.map(day => F64(day.entry.deaths))}
     />
-    if @pointed is not none {
+    if @pointed is not none or @chosen is not none {
       <div class="cursor" style.left="{@dates.percent(F64(cage.stocked_on + @shown) + 0.5)}%"></div>
     }
   </div>
