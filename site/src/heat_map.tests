@@ -110,3 +110,15 @@ test "a second finger doesn't disturb a drag, and an interrupted touch is taken 
   tab.cancel_touch()
   expect chosen(tab) == ["of any temperature", "of any size"]
 }
+
+test "a square that was fed and lost weight is the darkest, and isn't left empty" {
+  tab = open_tab("/?farm=64")
+  tab.click("Open cage B3")
+  tab.click("Weigh a sample today")
+  row = tab.texts(css(".weighings tbody tr:first-child td"))
+  tab.click("Close")
+  tab.click(css(".feed-rich"))
+  expect tab.texts(css("[data-place='73'] text")) == ["∞"]
+  expect tab.attribute(css("[data-place='73'] rect:not(.bed)"), "fill") == "hsl(215 58% 22%)"
+  expect row[7].starts_with("-") and row[8] == "∞"
+}
