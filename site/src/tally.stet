@@ -56,6 +56,9 @@ pub fn Tally.ratio(self) -> Int? {
   claim (result is none) == (@growth <= 0)
   claim if result is some(ratio) { ratio * @growth <= @feed * 1_000_000 < (ratio + 1) * @growth }
 
+  // Feed that was given never passes for having no figures.
+  claim if @feed > 0 { result is not none }
+
   if @growth <= 0 { return none }
   (@feed * 1_000_000).floor_div(@growth)
 }
