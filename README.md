@@ -16,7 +16,7 @@ A dashboard for an invented Greek sea bass farm, which asks which cages waste fe
 | Rule | Proved | Only tested |
 |-|-|-|
 | Fish stocked equal those alive, dead and harvested. | It holds for every logbook, whose totals are those of its days. A day is refused just when it would overdraw the cage. Each day's feed goes to the fish that haven't yet died or been harvested. | |
-| A combined ratio is total feed over total growth. | A cage's or a feed's totals are the sums over its selected measured days, and a ratio is their quotient, rounded down. A combined ratio lies between those of its two parts, if both grew. A selection has just the days in its bands and on its feed. | Which selection a drag, a slider or a click makes. |
+| A combined ratio is total feed over total growth. | A cage's or a feed's totals are the sums over its selected measured days, and a ratio is their quotient, rounded down, or ∞ if the feed grew nothing. A combined ratio lies between those of its two parts, if both grew. A selection has just the days in its bands and on its feed. | Which selection a drag, a slider or a click makes. |
 | Harvested fish count as growth. | A cage's measured growth is what its live fish had gained by the latest weighing, plus what each harvested fish had gained when it left. A measured day's growth is one fish's gain, times the fish that don't die by that weighing. | |
 | Feed spent on fish that died is kept apart. | A measured day's lost feed is the share of the fish that die between then and the latest weighing, to the nearest gram. It's nothing if none died, however many were harvested. | |
 | Days after the latest weighing are projected, and aren't ranked. | A day is marked as projected just when no weighing is on or after it, and no such day reaches either side of a comparison. Nothing that's written on one changes a measured day, the ranking or the feeds' figures. | That the map and a sheet's total leave them out, and that the charts mark them. |

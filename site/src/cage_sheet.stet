@@ -70,7 +70,7 @@ fn diagnosis(standing: Standing) -> Text {
 }
 
 fn usage_of(standing: Standing) -> Text {
-  if standing.matched.ratio() is none {
+  if standing.matched.growth <= 0 {
     (given, earned) = (words.tonnes(standing.matched.feed), words.tonnes(standing.expected_feed))
     return "It used {given} of feed and grew nothing overall, where the others needed {earned}."
   }

@@ -90,7 +90,11 @@ pub fn Standing.excess_by_cause(self) -> (Int, Int)? {
   (excess - deaths, deaths)
 }
 
-pub fn Standing.expected_ratio(self) -> Int? { Tally { ..@matched, feed: @expected_feed }.ratio() }
+// What the others needed for each kilogram of this growth, if there was any.
+pub fn Standing.expected_ratio(self) -> Int? {
+  if @matched.growth <= 0 { return none }
+  Tally { ..@matched, feed: @expected_feed }.ratio()
+}
 
 // What the extra feed cost, at the mean price of what this group was given on the matched days.
 pub fn Standing.extra_cents(self) -> Int {

@@ -82,7 +82,7 @@ view Square(cell: Cell) {
   <g class="square" class.left-out={not choices.selection.has_cell(cell)} data-place={cell.place()}>
     <rect class="bed" x={x + 1} y={y + 1} width={cell_width - 2} height={cell_height - 2}/>
     if @ratio is some(ratio) {
-      depth = ((ratio - palest) * 100 / (darkest - palest)).clamp(0, 100)
+      depth = (ratio.clamp(palest, darkest) - palest) * 100 / (darkest - palest)
       <rect
         x={x + 1}
         y={y + 1}

@@ -9,9 +9,10 @@ test "a cage that's off the scale has a rank and a cost, and sorts above any gap
     cage: 4,
     name: "A5",
     verdict: :poor_growth,
-    ratio: none,
+    ratio: tally.infinite,
     gap: "+∞",
     rank: 1,
+    matched_ratio: tally.infinite,
     excess: Int.max_value(),
     cents: 4440,
   }

@@ -51,21 +51,35 @@ pub fn total(parts: [Tally]) -> Tally {
   whole
 }
 
-// Grams of feed for each kilogram grown, rounded down. There's no ratio unless something grew.
+// The ratio of feed that grew nothing. It sorts above any other.
+pub const infinite = Int.max_value()
+
+// Grams of feed for each kilogram grown, rounded down.
 pub fn Tally.ratio(self) -> Int? {
-  claim (result is none) == (@growth <= 0)
-  claim if result is some(ratio) { ratio * @growth <= @feed * 1_000_000 < (ratio + 1) * @growth }
+  claim if @growth > 0 {
+    result is some(ratio) and ratio * @growth <= @feed * 1_000_000 < (ratio + 1) * @growth
+  }
+
+  claim if @growth <= 0 {
+    if @feed > 0 { result == infinite } else { result is none }
+  }
 
   // Feed that was given never passes for having no figures.
   claim if @feed > 0 { result is not none }
 
-  if @growth <= 0 { return none }
+  if @growth <= 0 {
+    return if @feed > 0 { infinite } else { none }
+  }
+
   (@feed * 1_000_000).floor_div(@growth)
 }
 
 // Combining two sets of days never makes them look better, or worse, than both of them were.
 pub proof fn combined_ratio_is_between(a: Tally, b: Tally) {
-  claim if a.ratio() is some(first) and b.ratio() is some(second) {
+  claim if a.growth > 0
+      and b.growth > 0
+      and a.ratio() is some(first)
+      and b.ratio() is some(second) {
     a.plus(b).ratio() is some(both) and min(first, second) <= both <= max(first, second)
   }
 }

@@ -11,7 +11,8 @@ test "feed on a day with no growth still counts" {
   expect total([kilos(10, 10), kilos(5, 0)]).ratio() == 1500
 }
 
-test "there's no ratio without growth" {
-  expect kilos(10, 0).ratio() is none and kilos(10, -1).ratio() is none
+test "feed with no growth has an infinite ratio, and there's no ratio without either" {
+  expect kilos(10, 0).ratio() == infinite and kilos(10, -1).ratio() == infinite
+  expect kilos(0, -1).ratio() is none
   expect total([]).ratio() is none
 }

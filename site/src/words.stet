@@ -2,11 +2,13 @@
 import time
 import ./comparison { Standing, Verdict }
 import ./conditions { Axis, Selection, Span }
+import ./tally
 
 pub const blank = "–"
 
 // Grams of feed for each kilogram, written as kilograms for each kilogram.
 pub fn ratio(grams: Int?) -> Text {
+  if grams == tally.infinite { return "∞" }
   hundredths = ((grams else return blank) + 5) / 10
   "{hundredths / 100}.{(hundredths % 100).zero_pad(2)}"
 }
