@@ -70,3 +70,12 @@ test "a curve has its cage's color, and its name at its end" {
   (x, y) = place_of(tab, css(".pin.name", text: "A1"))
   expect x.is_near(end.0, 0.011) and y.is_near(end.1, 0.011)
 }
+
+test "a choice of days within one month still has dates under it" {
+  tab = open_tab("/")
+  tab.click(css(".feed-standard"))
+  tab.type("Coldest water", "22")
+  tab.type("Warmest water", "24")
+  tab.type("Smallest fish", "450")
+  expect tab.count(css(".series")) > 0 and tab.count(css(".growth-chart .x-tick")) > 0
+}
