@@ -36,17 +36,26 @@ fn round_step(length: F64) -> Int {
   }
 }
 
-// A scale that has room for all of these farm days, with ticks at the starts of months.
+// A scale that has room for all of these farm days, with ticks at the starts of months. If fewer
+// than two months start there, the ticks are at days.
 pub fn calendar(days: [F64]) -> Scale {
   var low = days.first() else 0.0, high = low + 1.0
   for day in days { (low, high) = (min(low, day), max(high, day)) }
 
   months_apart = if high - low > 360.0 { 3 } else if high - low > 180.0 { 2 } else { 1 }
   var ticks = List<Tick>()
-  for day in low.to_int_clamped()..=high.to_int_clamped() {
+  (first, last) = (low.to_int_clamped(), high.to_int_clamped())
+  for day in first..=last {
     date = farm.date_of(day)
     if date.day == 1 and (date.month - 1) % months_apart == 0 {
       ticks.push(Tick { value: F64(day), label: words.month(date) })
+    }
+  }
+
+  if ticks.size < 2 {
+    ticks.clear()
+    for day in first..=last by (last - first).ceil_div(3) {
+      ticks.push(Tick { value: F64(day), label: words.date(farm.date_of(day)) })
     }
   }
 
