@@ -422,6 +422,7 @@ dialog.cage-sheet {
   .league .finding { display: block; margin-left: 0; font-size: 0.72rem }
   .league th, .league th button { height: auto; white-space: normal; line-height: 1.15 }
   .league :is(th, td) { padding-inline: 0.2rem }
+  .league th:nth-child(3) { min-width: 4.75rem }
 }
 
 @media (max-width: 1000px) {
@@ -451,7 +452,6 @@ dialog.cage-sheet {
   .panel { padding: 0.9rem 0.8rem }
   .league tr > :is(:nth-child(1), :nth-child(4), :nth-child(5), :nth-child(10)) { display: none }
   .league td.bars { width: 40% }
-  .league th:nth-child(3) { min-width: 5rem }
   .plot { height: 17rem; margin-inline: 1.9rem 1.3rem; font-size: 0.68rem }
   .legend:not(.plot-title) b { width: 100% }
   .x-tick:nth-of-type(2n) { display: none }
