@@ -66,3 +66,11 @@ test "a sample that's lighter than the one before is ranked with the rest" {
 
   expect_league(tab, model.facts_of(cages))
 }
+
+test "a sample outlasts a reload" {
+  tab = open_tab("/")
+  tab.click("Open cage A4")
+  tab.click("Weigh a sample today")
+  tab.reload()
+  expect tab.is_visible("Cage A4: Poor growth")
+}
