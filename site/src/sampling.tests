@@ -1,3 +1,4 @@
+import random
 import test_tabs { css, open_tab }
 import ./invent
 import ./model
@@ -73,4 +74,26 @@ test "a sample outlasts a reload" {
   tab.click("Weigh a sample today")
   tab.reload()
   expect tab.is_visible("Cage A4: Poor growth")
+}
+
+test "samples stay until they're undone, whichever tab, farm or reload comes between" {
+  set_time_limit(120s)
+  var rng = random.new(each(1..=3)), weighed = Set<(Int, Text)>()
+  tabs = [open_tab("/"), open_tab("/")]
+  for _ in 0..12 {
+    tab = tabs[rng.below(2)]
+    (farm, name) = (rng.between(1, 2), ["A1", "B6"][rng.below(2)])
+    if tab.address() != "/?farm={farm}" { tab.visit("/?farm={farm}") }
+    if rng.chance(0.3) { tab.reload() }
+    tab.click("Open cage {name}")
+    expect tab.is_visible("Undo") == weighed.has((farm, name))
+    if weighed.add((farm, name)) {
+      tab.click("Weigh a sample today")
+    } else {
+      tab.click("Undo")
+      _ = weighed.swap_remove((farm, name))
+    }
+
+    tab.click("Close")
+  }
 }
