@@ -1,5 +1,7 @@
 // The farm that the page is showing, with any samples that the reader has weighed.
+import json { Json }
 import router
+import storage
 import ./farm { Cage }
 import ./invent
 import ./ledger
@@ -9,11 +11,15 @@ import ./ledger
 pub live farm_number = Int(u32.of(router.query("farm")?.to_int() else 1) else 1)
 pub live invented = invent.cages(@farm_number)
 
-// The cages that have been weighed today, each with its farm's number.
-var weighed = Set<(Int, Int)>()
+// A cage that the reader has weighed. The sample's weight is invented along with the farm.
+data Weighed { farm: Int, cage: Int }
+Weighed is Json
+
+live weighed = storage.slot("weighed", List<Weighed>())
 
 pub live cages = List.filled_by(@invented.size, i => {
-  if @weighed.has((@farm_number, i)) { with_todays_sample(@invented[i]) } else { @invented[i] }
+  is_weighed = @weighed.value.has(Weighed { farm: @farm_number, cage: i })
+  if is_weighed { with_todays_sample(@invented[i]) } else { @invented[i] }
 })
 
 // Each cage's days, in the order of `cages`.
@@ -25,6 +31,12 @@ fn with_todays_sample(take cage: Cage) -> Cage {
   cage
 }
 
-pub fn weigh(cage: Int) { _ = @weighed.add((@farm_number, cage)) }
+pub fn weigh(cage: Int) {
+  sample = Weighed { farm: @farm_number, cage }
+  @weighed.change(all => if not all.has(sample) { all.push(sample) })
+}
 
-pub fn undo_weighing(cage: Int) { _ = @weighed.swap_remove((@farm_number, cage)) }
+pub fn undo_weighing(cage: Int) {
+  sample = Weighed { farm: @farm_number, cage }
+  @weighed.change(all => all.retain(other => other != sample))
+}

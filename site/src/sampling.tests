@@ -97,3 +97,17 @@ test "samples stay until they're undone, whichever tab, farm or reload comes bet
     tab.click("Close")
   }
 }
+
+test "a sample is still taken if what's saved can't be read, or there's no room to save it" {
+  tab = open_tab("/")
+  match each("damaged", "unknown cage", "full") {
+    "damaged" => tab.store(:local, "weighed", "[\{")
+    "unknown cage" => tab.store(:local, "weighed", `[{"farm":1,"cage":99}]`)
+    else => tab.set_storage_full(true)
+  }
+
+  tab.reload()
+  tab.click("Open cage A4")
+  tab.click("Weigh a sample today")
+  expect tab.texts(css(".cage-sheet .finding")) == ["Poor growth"]
+}
