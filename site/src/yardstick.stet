@@ -118,7 +118,7 @@ pub proof fn conditions_are_never_blamed(standing: Standing, own: [Day], others:
   }
 }
 
-// What a cage did where nobody can match it neither hides its waste nor adds to it.
+// What a cage ate and grew where nobody can match it neither hides its waste nor adds to it.
 pub proof fn unmatched_days_change_no_verdict(
   a: Standing,
   a_days: [Day],
