@@ -11,13 +11,21 @@ A dashboard for an invented Greek sea bass farm, which asks which cages waste fe
 - **Open a cage** for its head count, its logbook and its ratio at each weighing. Point at its timeline, or move the slider above it, to read one day. "Weigh a sample today" turns its projected days into measured ones. The browser keeps those samples until you undo them.
 - **Check yourself.** Five cages have a planted trouble, which the foot of the page reveals. `?farm=7` in the address is always the same farm, but a link doesn't carry your samples.
 
-## Questions for the owner
+## How a cage is judged
 
-The brief settles none of these, and every claim holds in each of them.
+**Only new growth earns feed,** on both sides of every comparison. That's a day's gain above the heaviest that the cage's fish have yet been, on any earlier day, chosen or not, times the fish that count as growth. A loss takes nothing away. The totals, the curves, the map, "Feed per kg" and "Where matched" still believe a lighter sample, and "Others" divides by the growth behind "Where matched". A sample that's heavy by chance still flatters its cage.
 
-1. **Should weight that's lost and regained earn feed twice?** It does now, if it's regained in another square. Take a cage that goes from 120 g to 140 g on 90 kg of feed, beside one that reaches 149 g. If its sample halfway is 120 g, it has "Poor growth" at +42.5%. If that sample is 101 g, it's "Thrifty" at −26.9%. The other way is to set a loss against the growth that follows it. Farms 1 to 3,000 have no lighter sample before today's, so this matters only for real records, and should be settled before any are used.
-2. **Should wasteful cages be part of the yardstick?** They are now, and they flatter the rest. On farms 1 to 1,000, 59% of the well-run cages are called "Thrifty". They skew the feeds too: on a tenth of those farms, including farm 1, Aegean Standard looks worse than Elia Plant, though it's invented to be 5% better. The other way is to use the median cage in each square.
-3. **Is 5% over, on 21 matched days, enough to blame a cage?** With nothing brushed, it blames a well-run cage on about one farm in a hundred. Over a range of brushes and feeds, it blames 9% of the well-run cages that it judges. The other way is to ask for a wider gap when there are few weighings.
+**Wasteful cages are set aside from the yardstick.** To judge a cage:
+
+1. The other cages are ranked among themselves on the chosen days, each against all the rest of them. The cage being judged takes no part.
+2. If the first of them is 10% or more over, or at +∞, it's set aside, and those that remain are ranked again, until that isn't so. Ties go as in the ranking. A cage that can't be ranked stays.
+3. In each square, the yardstick is the remaining cages' total feed over their total new growth, and the part for deaths comes from the same cages. Where they have under 7 days or no new growth, all the other cages serve, on those same terms. So setting aside costs no cage a matched day, but a wasteful cage can still flatter others in such a square.
+
+A judged cage's sheet names those that were set aside for it.
+
+**For the feeds,** steps 1 and 2 are done once, with all twelve cages, at the chosen sizes and temperatures and on any feed. The feeds are compared on the remaining cages' days alone, with no falling back. The ratio on a feed's button counts every cage.
+
+**A short record needs a wider gap.** It takes 21 matched days to be ranked. With under 180, a cage or a feed is blamed from 10% over, and is thrifty from 10% under. With 180 or more, it's 5%. The order goes by gap either way. Where a gap of 5% or more is "In line", the sheet says that its days are too few to be sure.
 
 ## The rules
 
@@ -41,8 +49,9 @@ Page tests read back the figures, bars and curves, and compare them with a separ
 - **Warmth** is degrees above 10 °C, added up by day, and the cube root of a fish's weight rises in step with it. A projection carries on the latest stretch's rate, and never falls.
 - **Growth leaves out fish that died** by the latest weighing. They're taken to have eaten an equal share each day until then. A later death counts once the cage is next weighed.
 - **Similar** means the same 2 °C band and the same 50 g band, and the outer bands are open. A brush snaps to those bands.
-- **The yardstick** is the other cages' total feed over their total growth in each such square, where they have at least 7 days and grew. A cage's other days count in its plain ratio, but not in its gap, and its sheet says how many there are. It needs 21 matched days to be ranked, and a gap under 5% is "in line".
-- **A lighter sample is believed,** and the loss counts in the cage's ratio. In a square where a cage lost weight and the others grew, its expected feed is nothing, so all that it ate there is extra. A cage that was fed on its matched days and has no expected feed at all, as when every fish died, comes first with a gap of +∞.
+- **A day with no yardstick** counts in its cage's plain ratio, but not in its gap, and the sheet says how many there are.
+- **Feed that bought no new growth is all extra,** in a square that has a yardstick. A cage that was fed on its matched days and has no expected feed at all, as when every fish died, comes first with a gap of +∞.
+- **Ties** in the ranking go by name, except that at +∞ the cage that was given more feed on the chosen days comes first.
 - **A gap is a lead, and not a verdict.** A narrow selection rests on few samples. An older cage has had longer to lose fish.
 
 ## The code
