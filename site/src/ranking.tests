@@ -118,6 +118,22 @@ test "growing less on the same feed never makes a cage look better" {
   expect gaps == [some(-400), some(-250), some(0), some(500), some(500), some(500), some(500)]
 }
 
+// 1,000 fish start at 120 g, and are weighed after a cold month and again after a warm one.
+fn thawed(halfway: Int, last: Int) -> Logbook {
+  cold =
+    List.filled(29, day(celsius: 13, kilos: 1)) + [day(celsius: 13, kilos: 1, weighed: halfway)]
+  book_of(1000, 120, cold + List.filled(29, day(kilos: 2)) + [day(kilos: 2, weighed: last)])
+}
+
+test "a light sample halfway doesn't clear a wasteful cage, or get its neighbor blamed" {
+  rows = ranked([thawed(125, 145), thawed(each(120, 101), 140)])
+  expect excesses(rows) == [(1, some(500)), (0, some(0))]
+  (wasteful, neighbor) = (rows[0].standing, rows[1].standing)
+  expect wasteful.verdict() == Verdict.poor_growth and wasteful.tally.ratio() == 4500
+  expect wasteful.matched.ratio() == 4500 and wasteful.expected_ratio() == 3000
+  expect neighbor.matched.days == 30
+}
+
 test "cages that lose weight alike aren't blamed for it" {
   expect excesses(ranked([wintered(105), wintered(105)])) == [(0, some(0)), (1, some(0))]
 }
