@@ -12,6 +12,10 @@ fn excesses(rows: [Ranked]) -> List<(Int, Int?)> {
   rows.map(row => (row.cage, row.standing.excess()))
 }
 
+fn standing_in(rows: [Ranked], cage: Int) -> Standing {
+  rows.filter(row => row.cage == cage)[0].standing
+}
+
 fn month(grams: Int, celsius: Int, kilos: Size) -> Logbook {
   steady_cage(grams, [(30, day(celsius: celsius, kilos: kilos))])
 }
@@ -132,6 +136,34 @@ test "a light sample halfway doesn't clear a wasteful cage, or get its neighbor 
   expect wasteful.verdict() == Verdict.poor_growth and wasteful.tally.ratio() == 4500
   expect wasteful.matched.ratio() == 4500 and wasteful.expected_ratio() == 3000
   expect neighbor.matched.days == 30
+}
+
+// One cage's samples wander from week to week, in four waters and one band of size. The other puts
+// on 7 kg in each of those waters, on 14 kg of feed.
+test "each gram earns feed once, in the water where it was first put on" (weeks: List<(u8, u8)>) {
+  waters = [13, 17, 21, 25]
+  var entries = List<logbook.Entry>(), heaviest = 120
+  var kilos_given = [0; 4], kilos_new = [0; 4]
+  for (water, sample) in weeks {
+    (at, grams) = (Int(water) % 4, 100 + Int(sample) % 50)
+    entries.extend(List.filled(6, day(celsius: waters[at], kilos: 1)))
+    entries.push(day(celsius: waters[at], kilos: 1, weighed: grams))
+    kilos_given[at] += 7
+    kilos_new[at] += max(grams - heaviest, 0)
+    heaviest = max(heaviest, grams)
+  }
+
+  steady = steady_cage(100, waters.map(celsius => (7, day(celsius: celsius, kilos: 2))))
+  books = [book_of(1000, 120, entries), steady]
+  expect standing_in(ranked(books), 0).expected_feed == 2000 * (heaviest - 120)
+
+  // It's so on either side of the comparison, and whichever days are left out.
+  for at, celsius in waters {
+    rows = ranked(books, Selection { temperatures: Span { from: celsius - 1, to: celsius + 1 } })
+    expect standing_in(rows, 0).expected_feed == 2000 * kilos_new[at]
+    expect standing_in(rows, 1).expected_feed
+      == if kilos_new[at] == 0 { 0 } else { 7000 * kilos_given[at] / kilos_new[at] }
+  }
 }
 
 test "cages that lose weight alike aren't blamed for it" {
