@@ -1,13 +1,15 @@
 // Compares groups of days, such as cages or feeds, like for like.
 //
 // Big fish and cold water need more feed for each kilogram, so a plain ratio blames whichever cage
-// has had more of those. Here each group's growth is instead priced, cell by cell, at the feed that
-// the other groups needed for the same growth at that size and temperature.
+// has had more of those. Here each group's new growth is instead priced, cell by cell, at the feed
+// that the other groups needed for the same growth at that size and temperature.
 import ./conditions { cell_count, cell_of }
 import ./ledger { Day }
 import ./logbook { Grams }
 import ./tally { Tally }
-import ./yardstick { all_but, cost_in, days_in, feed_in, growth_in, is_standing, lost_feed_in }
+import ./yardstick {
+  all_but, cost_in, days_in, feed_in, growth_in, is_standing, lost_feed_in, new_growth_in,
+}
 
 // The others need this many days in a cell before they're a yardstick for it.
 const min_peer_days = 7
@@ -23,7 +25,7 @@ pub data Standing {
   tally: Tally = Tally {},
   // Those of them for which the others are a yardstick. Only these are judged.
   matched: Tally = Tally {},
-  // The grams of feed that the others would have used for the matched days' growth.
+  // The grams of feed that the others would have used for the matched days' new growth.
   expected_feed: Grams = 0,
   // The part of that which would have gone to fish that later died.
   expected_lost_feed: Int = 0,
@@ -90,7 +92,8 @@ pub fn Standing.excess_by_cause(self) -> (Int, Int)? {
   (excess - deaths, deaths)
 }
 
-// What the others needed for each kilogram of this growth, if there was any.
+// The expected feed for each kilogram of the matched days' growth, net of any loss, so that it can
+// stand beside their own ratio.
 pub fn Standing.expected_ratio(self) -> Int? {
   if @matched.growth <= 0 { return none }
   Tally { ..@matched, feed: @expected_feed }.ratio()
@@ -148,6 +151,7 @@ pub fn by_cell(days: [Day]) -> List<Tally> {
   claim every place, cell in result { cell.lost_feed == lost_feed_in(days, place) }
   claim every place, cell in result { cell.cost == cost_in(days, place) }
   claim every place, cell in result { cell.growth == growth_in(days, place) }
+  claim every place, cell in result { cell.new_growth == new_growth_in(days, place) }
 
   var cells = List.filled(cell_count, Tally {})
   for day in days {
@@ -160,23 +164,20 @@ pub fn by_cell(days: [Day]) -> List<Tally> {
 
 // A group's standing within one cell. With no yardstick, nothing there is matched.
 fn standing_in_cell(own: Tally, others: Tally) -> Standing {
-  proved require own.feed >= 0 and others.feed >= 0
+  proved require own.feed >= 0 and own.new_growth >= 0 and others.feed >= 0
 
   // Whoever feeds at the others' own ratio has no extra feed, whatever that ratio is.
-  claim if own.feed * others.growth == others.feed * own.growth {
+  claim if own.feed * others.new_growth == others.feed * own.new_growth {
     result.expected_feed == result.matched.feed
   }
 
-  if others.days < min_peer_days or others.growth <= 0 { return Standing { tally: own } }
+  if others.days < min_peer_days or others.new_growth <= 0 { return Standing { tally: own } }
 
-  // Lost weight earns no feed, and takes none away from the other cells. So a lighter sample can't
-  // make more feed look wasted than was given.
-  grown = max(own.growth, 0)
   Standing {
     tally: own,
     matched: own,
-    expected_feed: scaled(grown, others.feed, others.growth),
-    expected_lost_feed: scaled(grown, others.lost_feed, others.growth),
+    expected_feed: scaled(own.new_growth, others.feed, others.new_growth),
+    expected_lost_feed: scaled(own.new_growth, others.lost_feed, others.new_growth),
   }
 }
 
@@ -240,7 +241,7 @@ spec fn is_square_total(cell: Tally, days: [Day], square: Int) -> Bool {
   cell.days == days_in(days, square)
     and cell.feed == feed_in(days, square)
     and cell.lost_feed == lost_feed_in(days, square)
-    and cell.growth == growth_in(days, square)
+    and cell.new_growth == new_growth_in(days, square)
 }
 
 // Taking a group's totals from everyone's leaves those of the others.
@@ -253,7 +254,8 @@ proof fn others_are_the_rest(groups: [List<Day>], index: Int, square: Int) {
   claim days_in(everyone, square) == days_in(own, square) + days_in(others, square)
   claim feed_in(everyone, square) == feed_in(own, square) + feed_in(others, square)
   claim lost_feed_in(everyone, square) == lost_feed_in(own, square) + lost_feed_in(others, square)
-  claim growth_in(everyone, square) == growth_in(own, square) + growth_in(others, square)
+  claim new_growth_in(everyone, square)
+    == new_growth_in(own, square) + new_growth_in(others, square)
 
   prove identical(
     everyone,

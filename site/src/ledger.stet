@@ -22,10 +22,12 @@ pub type Day {
   claim @tally.days == 1 and @tally.feed == @entry.feed_given
   claim 0 <= @tally.lost_feed <= @tally.feed
   claim @tally.cost == @entry.feed_given * @entry.feed.cents_a_kilo
+  claim @tally.new_growth >= 0
 
 // A day's feed and growth, where each of `fish` eats alike and only `survivors` of them will last.
-fn tally_of(entry: Entry, fish: Int, survivors: Int, gain: Int) -> Tally {
+fn tally_of(entry: Entry, fish: Int, survivors: Int, gain: Int, new_gain: Int) -> Tally {
   proved require 0 <= survivors <= fish
+  claim result.new_growth == survivors * new_gain
   claim result.days == 1 and result.feed == entry.feed_given and result.growth == survivors * gain
   claim 0 <= result.lost_feed <= result.feed
   claim is_nearest(result.lost_feed, entry.feed_given * (fish - survivors), fish)
@@ -41,6 +43,7 @@ fn tally_of(entry: Entry, fish: Int, survivors: Int, gain: Int) -> Tally {
     },
     cost: entry.feed_given * entry.feed.cents_a_kilo,
     growth: survivors * gain,
+    new_growth: survivors * new_gain,
   }
 }
 
@@ -81,7 +84,20 @@ pub fn days_of(book: Logbook) -> List<Day> {
   // the others count as growth, whether they stay or are harvested.
   claim every i, day in measured { is_shared(day, deaths_in(book.entries[i..measured.size])) }
 
-  // So no feed is put down to deaths unless a fish died later, however many were harvested.
+  // Its new growth is what those fish gained above the heaviest that they had yet been.
+  claim every i, day in measured {
+    day.tally.new_growth
+      == (day.fish - deaths_in(book.entries[i..measured.size]))
+        * max(day.evening_weight - heaviest_in(measured[..i], book.stocking_weight), 0)
+  }
+
+  // No gram earns feed twice: a day earns nothing for weight that the fish had on an earlier one.
+  claim every i, day in measured {
+    earns_only_above(day, book.stocking_weight)
+      and every earlier in measured[..i] { earns_only_above(day, earlier.evening_weight) }
+  }
+
+  // No feed is put down to deaths unless a fish died later, however many were harvested.
   claim every i, day in result {
     if book.entries[i..].all(entry => entry.deaths == 0) { day.tally.lost_feed == 0 }
   }
@@ -89,11 +105,18 @@ pub fn days_of(book: Logbook) -> List<Day> {
   weights = growth.daily_weights(book)
   count = book.measured_days()
   (weighed, since) = (book.entries[..count], book.entries[count..])
-  start = Start { number: 0, fish: book.stocked, weight: book.stocking_weight }
+  start = Start {
+    number: 0,
+    fish: book.stocked,
+    weight: book.stocking_weight,
+    heaviest: book.stocking_weight,
+  }
+
   latest_weighing = Start {
     number: count,
     fish: book.stocked - weighed.sum(entry => entry.deaths) - weighed.sum(entry => entry.harvested),
     weight: weights[..count].last() else book.stocking_weight,
+    heaviest: max(weights[..count].max() else 0, book.stocking_weight),
   }
 
   follow(start, weighed, weights[..count], is_projected: false)
@@ -115,6 +138,18 @@ pub proof fn later_entries_change_no_measured_day(a: Logbook, b: Logbook) {
 }
 
 spec fn deaths_in(entries: [Entry]) -> Int { entries.sum(entry => entry.deaths) }
+
+// The most that a fish has weighed by the end of these days.
+spec fn heaviest_in(days: [Day], first_weight: Int) -> Int {
+  claim result >= first_weight and every day in days { result >= day.evening_weight }
+
+  latest = days.last() else return first_weight
+  max(heaviest_in(days[..days.size - 1], first_weight), Int(latest.evening_weight))
+}
+
+spec fn earns_only_above(day: Day, weight: Int) -> Bool {
+  day.tally.new_growth <= day.fish * max(day.evening_weight - weight, 0)
+}
 
 // Says that the day's feed and growth are shared out equally, and that `doomed` of its fish will
 // die.
@@ -138,7 +173,7 @@ spec fn taken_out(entries: [Entry]) -> Int {
 }
 
 // How a cage stood on the morning of a day.
-data Start { number: Int, fish: Int, weight: Weight }
+data Start { number: Int, fish: Int, weight: Weight, heaviest: Weight }
 
 // Follows the fish through a run of days. The measured days are one run and the projected days
 // another, so that nothing which happened after the latest weighing can reach back before it.
@@ -163,6 +198,15 @@ fn follow(
 
   claim every i, day in result { day.fish == start.fish - taken_out(entries[..i]) }
   claim every i, day in result { is_shared(day, deaths_in(entries[i..])) }
+  claim every i, day in result {
+    if entries[i..].all(entry => entry.deaths == 0) { day.tally.lost_feed == 0 }
+  }
+
+  claim every i, day in result {
+    day.tally.new_growth
+      == (day.fish - deaths_in(entries[i..]))
+        * max(day.evening_weight - heaviest_in(result[..i], start.heaviest), 0)
+  }
 
   claim if weights.last() is some(weight) {
     result.sum(day => day.tally.growth)
@@ -171,7 +215,7 @@ fn follow(
   }
 
   var days = List<Day>(), fish = start.fish, morning_weight = start.weight
-  var survivors = fish - entries.sum(entry => entry.deaths)
+  var survivors = fish - entries.sum(entry => entry.deaths), heaviest = start.heaviest
   for i, entry in entries {
     invariant fish == survivors + entries[i..].sum(it => it.deaths)
     invariant survivors == start.fish - taken_out(entries) + entries[i..].sum(it => it.harvested)
@@ -179,9 +223,11 @@ fn follow(
       == survivors * (morning_weight - start.weight) + harvested_growth(days, start.weight)
     invariant morning_weight == if i == 0 { start.weight } else { weights[i - 1] }
     invariant fish == start.fish - taken_out(entries[..i])
+    invariant heaviest == heaviest_in(days, start.heaviest)
 
     evening_weight = weights[i]
-    tally = tally_of(entry, fish, survivors, evening_weight - morning_weight)
+    new_gain = max(evening_weight - heaviest, 0)
+    tally = tally_of(entry, fish, survivors, evening_weight - morning_weight, new_gain)
     days.push(Day {
       number: start.number + i,
       entry,
@@ -195,6 +241,7 @@ fn follow(
     fish -= entry.deaths + entry.harvested
     survivors -= entry.harvested
     morning_weight = evening_weight
+    heaviest = max(heaviest, evening_weight)
   }
 
   days

@@ -20,6 +20,18 @@ test "fish that die take their share of all the earlier feed with them" {
   expect kilos(book) == [(9, 2), (4, 6), (4, 0)]
 }
 
+test "new growth starts above the heaviest yet, and counts the same fish as growth" {
+  book = book_of(1000, 100, [
+    day(weighed: 90),
+    day(harvested: 400, weighed: 110),
+    day(weighed: 104),
+    day(deaths: 100, weighed: 130),
+  ])
+
+  expect days_of(book).map(day => day.tally.new_growth / 1_000_000) == [0, 9, 0, 10]
+  expect kilos(book).map(day => day.0) == [-9, 18, -3, 13]
+}
+
 test "a cage in which every fish died grew nothing" {
   book = book_of(1000, 100, [day(deaths: 1000), day(kilos: 0, weighed: 120)])
   expect kilos(book) == [(0, 10), (0, 0)]

@@ -15,6 +15,7 @@ pub data Fact {
   lost: F64,
   euros: F64,
   grown: F64,
+  newly_grown: F64,
 }
 
 pub fn facts_of(cages: [Cage]) -> List<Fact> {
@@ -22,13 +23,16 @@ pub fn facts_of(cages: [Cage]) -> List<Fact> {
   for cage in cages {
     entries = cage.book.entries
     latest = entries.find_last_where(entry => entry.sample is not none) else continue
+    var heaviest = 0.0
     for i in 0..=latest {
       entry = entries[i]
       fish = F64(cage.book.stocked - entries[..i].sum(it => it.deaths + it.harvested))
       doomed = F64(entries[i..latest + 1].sum(it => it.deaths))
       eaten = F64(entry.feed_given) / 1000.0
       grams = grams_after(cage, i)
-      gain = grams_after(cage, i + 1) - grams
+      evening = grams_after(cage, i + 1)
+      gain = evening - grams
+      heaviest = max(heaviest, grams)
       facts.push(Fact {
         cage: cage.name,
         feed: entry.feed,
@@ -40,6 +44,11 @@ pub fn facts_of(cages: [Cage]) -> List<Fact> {
         lost: if doomed == 0.0 { 0.0 } else { eaten * doomed / fish },
         euros: eaten * F64(entry.feed.cents_a_kilo) / 100.0,
         grown: (fish - doomed) * gain / 1000.0,
+        newly_grown: if evening > heaviest {
+          (fish - doomed) * (evening - heaviest) / 1000.0
+        } else {
+          0.0
+        },
       })
     }
   }
@@ -87,18 +96,13 @@ pub data Gap {
   compared: Int,
 }
 
-// Gains and losses that cancel out can leave a float just above 0.
-const half_a_milligram = 0.0000005
-
 // How the days in `own` that can be compared with `others` do, or none if there are under 21.
 pub fn gap(own: [Fact], others: [Fact]) -> Gap? {
   alike = others.group_by(conditions)
   var expected = 0.0, expected_lost = 0.0, matched = List<Fact>()
   for key, days in own.group_by(conditions) {
-    if alike.get(key) is some(peers)
-        and peers.size >= 7
-        and peers.sum(it => it.grown) > half_a_milligram {
-      share = max(days.sum(it => it.grown), 0.0) / peers.sum(it => it.grown)
+    if alike.get(key) is some(peers) and peers.size >= 7 and peers.any(it => it.newly_grown > 0.0) {
+      share = days.sum(it => it.newly_grown) / peers.sum(it => it.newly_grown)
       expected += share * peers.sum(it => it.eaten)
       expected_lost += share * peers.sum(it => it.lost)
       matched.extend(days)

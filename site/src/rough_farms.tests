@@ -57,6 +57,7 @@ fn expect_model(cages: [Cage], selection: Selection, facts: [model.Fact]) {
     expect standing.tally.days == own.size
     expect F64(standing.tally.feed).is_near(own.sum(it => it.eaten) * 1e3, 0.01)
     expect F64(standing.tally.growth).is_near(own.sum(it => it.grown) * 1e6, 0.01)
+    expect F64(standing.tally.new_growth).is_near(own.sum(it => it.newly_grown) * 1e6, 0.01)
 
     // The rules round each day's lost feed to a gram, and each square's expected feed down to one.
     expect F64(standing.tally.lost_feed)

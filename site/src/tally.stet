@@ -10,6 +10,8 @@ pub data Tally {
   cost: Int = 0,
   // The milligrams put on by fish that are still alive or were harvested.
   growth: Int = 0,
+  // The milligrams by which those fish passed the heaviest that they'd been. Only this earns feed.
+  new_growth: Int = 0,
 }
 
 pub fn Tally.plus(self, other: Tally) -> Tally {
@@ -19,6 +21,7 @@ pub fn Tally.plus(self, other: Tally) -> Tally {
     lost_feed: @lost_feed + other.lost_feed,
     cost: @cost + other.cost,
     growth: @growth + other.growth,
+    new_growth: @new_growth + other.new_growth,
   }
 }
 
@@ -31,6 +34,7 @@ pub fn Tally.minus(self, other: Tally) -> Tally {
     lost_feed: @lost_feed - other.lost_feed,
     cost: @cost - other.cost,
     growth: @growth - other.growth,
+    new_growth: @new_growth - other.new_growth,
   }
 }
 
@@ -40,6 +44,7 @@ pub spec fn is_total(whole: Tally, parts: [Tally]) -> Bool {
     and whole.lost_feed == parts.sum(part => part.lost_feed)
     and whole.cost == parts.sum(part => part.cost)
     and whole.growth == parts.sum(part => part.growth)
+    and whole.new_growth == parts.sum(part => part.new_growth)
 }
 
 pub fn total(parts: [Tally]) -> Tally {

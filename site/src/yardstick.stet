@@ -38,19 +38,25 @@ pub spec fn growth_in(days: [Day], square: Int) -> Int {
   days.sum(day => if square_of(day) == square { day.tally.growth } else { 0 })
 }
 
-// The others are a yardstick where they have 7 days, and grew.
+pub spec fn new_growth_in(days: [Day], square: Int) -> Int {
+  claim result >= 0
+
+  days.sum(day => if square_of(day) == square { day.tally.new_growth } else { 0 })
+}
+
+// The others are a yardstick where they have 7 days, and some new growth.
 pub spec fn is_matched(others: [Day], square: Int) -> Bool {
-  days_in(others, square) >= 7 and growth_in(others, square) > 0
+  days_in(others, square) >= 7 and new_growth_in(others, square) > 0
 }
 
 pub spec fn expected_feed_in(own: [Day], others: [Day], square: Int) -> Int {
   if not is_matched(others, square) { return 0 }
-  max(growth_in(own, square), 0) * feed_in(others, square) / growth_in(others, square)
+  new_growth_in(own, square) * feed_in(others, square) / new_growth_in(others, square)
 }
 
 pub spec fn expected_lost_feed_in(own: [Day], others: [Day], square: Int) -> Int {
   if not is_matched(others, square) { return 0 }
-  max(growth_in(own, square), 0) * lost_feed_in(others, square) / growth_in(others, square)
+  new_growth_in(own, square) * lost_feed_in(others, square) / new_growth_in(others, square)
 }
 
 // Says that `total` adds up the days in `own` that are in one of these squares, and are matched.
@@ -62,6 +68,8 @@ pub spec fn is_matched_total(total: Tally, own: [Day], others: [Day], squares: [
     and total.cost == squares.sum(it => if is_matched(others, it) { cost_in(own, it) } else { 0 })
     and total.growth
       == squares.sum(it => if is_matched(others, it) { growth_in(own, it) } else { 0 })
+    and total.new_growth
+      == squares.sum(it => if is_matched(others, it) { new_growth_in(own, it) } else { 0 })
 }
 
 pub spec fn expected_feed(own: [Day], others: [Day]) -> Int {
@@ -82,12 +90,12 @@ pub spec fn all_but(groups: [List<Day>], left_out: Int) -> [Day] {
   if 0 <= left_out < groups.size { groups.without(left_out).flat_map(group => group) } else { [] }
 }
 
-// Growing less on the same feed never makes less of that feed extra, and no more of it is extra
+// Less new growth on the same feed never makes less of that feed extra, and no more of it is extra
 // than was given.
 pub proof fn poor_growth_is_never_rewarded(worse: [Day], better: [Day], others: [Day]) {
   require every square in 0..80 {
     feed_in(worse, square) == feed_in(better, square)
-      and growth_in(worse, square) <= growth_in(better, square)
+      and new_growth_in(worse, square) <= new_growth_in(better, square)
   }
 
   claim 0 <= expected_feed(worse, others) <= expected_feed(better, others)
@@ -104,8 +112,8 @@ pub proof fn conditions_are_never_blamed(standing: Standing, own: [Day], others:
   require is_standing(standing, own, others)
   require every square in 0..80 {
     if is_matched(others, square) {
-      feed_in(own, square) * growth_in(others, square)
-        <= feed_in(others, square) * growth_in(own, square)
+      feed_in(own, square) * new_growth_in(others, square)
+        <= feed_in(others, square) * new_growth_in(own, square)
     }
   }
 
@@ -134,6 +142,7 @@ pub proof fn unmatched_days_change_no_verdict(
         and feed_in(a_days, square) == feed_in(b_days, square)
         and lost_feed_in(a_days, square) == lost_feed_in(b_days, square)
         and growth_in(a_days, square) == growth_in(b_days, square)
+        and new_growth_in(a_days, square) == new_growth_in(b_days, square)
     }
   }
 
