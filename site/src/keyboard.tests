@@ -53,3 +53,19 @@ test "the keys pick out the same curve as the pointer does" {
   tab.press_in("Pick out A3", "enter")
   expect tab.texts(css(".pin.pointed")) == ["A3"]
 }
+
+test "weighing and Undo hand each other the focus, and closing gives it to the cage's name" {
+  tab = open_tab("/")
+  tab.press_in("A4 hasn't been weighed for 128 days.", "enter")
+  tab.press_in("Weigh a sample today", "enter")
+  expect tab.is_focused("Undo")
+  tab.press("enter")
+  expect tab.is_focused("Weigh a sample today")
+  tab.press("enter")
+  match each("escape", "button") {
+    "escape" => tab.press("escape")
+    else => tab.press_in("Close", "enter")
+  }
+
+  expect tab.is_focused("Open cage A4")
+}
