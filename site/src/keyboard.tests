@@ -69,3 +69,45 @@ test "weighing and Undo hand each other the focus, and closing gives it to the c
 
   expect tab.is_focused("Open cage A4")
 }
+
+// Presses Tab until the next button has the focus, and then Enter.
+fn press_next_button(tab: BrowserTab) {
+  tab.press("tab")
+  while tab.count(css("button:focus")) == 0 { tab.press("tab") }
+  tab.press("enter")
+  expect tab.count(css(":focus")) == 1
+}
+
+const tab_stops = "button:enabled:not([tabindex='-1'])"
+
+test "Enter on any of the page's buttons leaves the focus somewhere" {
+  set_time_limit(120s)
+  tab = open_tab("/")
+  tab.click(css(".feed-rich"))
+  tab.focus("Invent another farm")
+  for _ in 0..tab.count(css(tab_stops)) {
+    press_next_button(tab)
+    if tab.is_visible(css(".cage-sheet")) { tab.press("escape") }
+  }
+
+  expect tab.is_focused("Hide the answers")
+}
+
+test "Enter on any of a sheet's buttons leaves the focus somewhere" {
+  set_time_limit(120s)
+  tab = open_tab("/")
+  tab.press_in("Open cage A4", "enter")
+  for _ in 0..tab.count(css(".cage-sheet {tab_stops}")) { press_next_button(tab) }
+  expect not tab.is_visible(css(".cage-sheet"))
+}
+
+test "closing a sheet focuses what opened it, or the cage's name if that has gone" {
+  set_time_limit(120s)
+  opener =
+    each(".pen:nth-child(4)", ".league [aria-label='Open cage A4']", ".projected-note button")
+  tab = open_tab("/")
+  tab.press_in(css(opener), "enter")
+  for label in ["Weigh a sample today", "Undo"][..each(0..=2)] { tab.press_in(label, "enter") }
+  tab.press("escape")
+  expect tab.is_focused(if tab.count(css(opener)) == 1 { css(opener) } else { "Open cage A4" })
+}
