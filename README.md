@@ -9,6 +9,7 @@ A dashboard for an invented Greek sea bass farm, which asks which cages waste fe
 - **Choose the days.** Drag over the map of temperature and size, or along one of its axes, or use the sliders. Click a feed to see only its days. The ranking and the growth curves follow.
 - **Read the ranking.** Each cage is compared with the others on the days that can be matched, and its gap is split into poor growth and feed spent on fish that later died.
 - **Open a cage** for its head count, its logbook and its ratio at each weighing. Point at its timeline, or move the slider above it, to read one day. "Weigh a sample today" turns its projected days into measured ones. The browser keeps those samples until you undo them.
+- **Use the keyboard** for any of it. "Weigh a sample today" and Undo hand each other the focus, and "Show all" hands it to its panel's heading. Closing a sheet focuses what opened it, or that cage in the ranking if that has gone.
 - **Check yourself.** Five cages have a planted trouble, which the foot of the page reveals. `?farm=7` in the address is always the same farm, but a link doesn't carry your samples.
 
 ## How a cage is judged

@@ -23,12 +23,12 @@ pub view CageSheet(number: Int) {
     side={:right}
     class="cage-sheet"
     aria-label="Cage {@cage.name}"
-    on.close={choices.open(none)}
+    on.close={choices.close(number)}
   >
     <header>
       <h2>"Cage {@cage.name}"</h2>
       <span class="finding {@standing.verdict().name}">{words.finding(@standing.verdict())}</span>
-      <button class="icon ghost" aria-label="Close" on.click={choices.open(none)}>
+      <button class="icon ghost" aria-label="Close" on.click={choices.close(number)}>
         <Icon name={icons.x}/>
       </button>
     </header>

@@ -18,6 +18,9 @@ pub live pointed = if @hovered is none { @pinned } else { @hovered }
 // The cage whose sheet is open.
 pub var opened: Int? = none
 
+// The id of the button that opened it.
+var opener = ""
+
 // Another farm's cages have the same names, but aren't the same cages.
 task forget_cages {
   restart on books.farm_number
@@ -44,7 +47,17 @@ pub fn toggle_feed(clicked: Feed) {
   @feed = if @feed == clicked { none } else { clicked }
 }
 
-pub fn open(cage: Int?) { @opened = cage }
+pub fn open(cage: Int, button_id: Str) { (@opened, @opener) = (cage, button_id) }
+
+// The focus goes back to what opened the sheet, or to the cage's name if that has gone.
+pub fn close(cage: Int) {
+  @opened = none
+  has_gone = Window.find("#{@opener}", "id").is_empty()
+  Window.focus(if has_gone { name_id(cage) } else { @opener })
+}
+
+// The id of a cage's name in the ranking.
+pub fn name_id(cage: Int) -> HtmlName { "ranked-{cage}" }
 
 pub fn hover(cage: Int?) { @hovered = cage }
 

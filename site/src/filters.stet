@@ -8,13 +8,19 @@ import ./heat_map { HeatMap }
 import ./words
 
 pub view Filters() {
+  // The button is disabled once it's pressed, so the heading beside it takes the focus.
+  fn show_all() {
+    choices.select(Selection {})
+    Window.focus("filters-heading")
+  }
+
   <section class="panel filters">
     <header>
-      <h2>"Choose the days"</h2>
+      <h2 id="filters-heading" tabindex="-1">"Choose the days"</h2>
       <button
         class="small"
         disabled={choices.selection == Selection {}}
-        on.click={choices.select(Selection {})}
+        on.click={show_all()}
       >
         "Show all"
       </button>

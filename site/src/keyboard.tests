@@ -78,26 +78,26 @@ fn press_next_button(tab: BrowserTab) {
   expect tab.count(css(":focus")) == 1
 }
 
-const tab_stops = "button:enabled:not([tabindex='-1'])"
-
 test "Enter on any of the page's buttons leaves the focus somewhere" {
   set_time_limit(120s)
   tab = open_tab("/")
   tab.click(css(".feed-rich"))
   tab.focus("Invent another farm")
-  for _ in 0..tab.count(css(tab_stops)) {
+
+  // The last button is the one that shows the answers.
+  while not tab.is_visible("Hide the answers") {
     press_next_button(tab)
     if tab.is_visible(css(".cage-sheet")) { tab.press("escape") }
   }
-
-  expect tab.is_focused("Hide the answers")
 }
 
 test "Enter on any of a sheet's buttons leaves the focus somewhere" {
   set_time_limit(120s)
   tab = open_tab("/")
   tab.press_in("Open cage A4", "enter")
-  for _ in 0..tab.count(css(".cage-sheet {tab_stops}")) { press_next_button(tab) }
+
+  // The focus starts on Close, and so comes round to it last.
+  for _ in 0..tab.count(css(".cage-sheet button:enabled")) { press_next_button(tab) }
   expect not tab.is_visible(css(".cage-sheet"))
 }
 

@@ -104,9 +104,10 @@ view Cell(line: Line, field: Text) {
     "rank" => if line.rank is some(rank) { "{rank}" } else { {words.blank} }
     "name" => {
       <button
+        id={choices.name_id(line.cage)}
         class="link row-link"
         aria-label="Open cage {line.name}"
-        on.click={choices.open(line.cage)}
+        on.click={choices.open(line.cage, choices.name_id(line.cage))}
       >
         <b>{line.name}</b>
       </button>

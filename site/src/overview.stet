@@ -44,11 +44,13 @@ view Pen(number: Int) {
   live name = books.cages[number].name
   live standing = findings.standing_of(number)
   live weight = books.days[number].last()?.evening_weight else 0
+  id: HtmlName = "pen-{number}"
 
   <button
+    id={id}
     class="plain pen {@standing.verdict().name}"
     aria-label="Cage {@name}: {words.finding(@standing.verdict())}"
-    on.click={choices.open(number)}
+    on.click={choices.open(number, id)}
   >
     <Shoal length={grams(@weight).cbrt() / 7.0} turn={number * 47}/>
     <b>{@name}</b>

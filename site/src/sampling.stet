@@ -18,8 +18,9 @@ pub view ProjectedNote() {
       "In all, {@projected} days since the cages' latest weighings are projected, and aren't ranked."
     }
     for i, cage in books.cages if cage.book.projected_days() >= overdue_days key i {
+      id: HtmlName = "overdue-{i}"
       " "
-      <button class="link" on.click={choices.open(i)}>
+      <button id={id} class="link" on.click={choices.open(i, id)}>
         "{cage.name} hasn't been weighed for {cage.book.projected_days()} days."
       </button>
     }
@@ -32,16 +33,27 @@ pub view Sampling(number: Int) {
   live projection =
     growth.daily_weights(books.invented[number].book).last() else @cage.book.stocking_weight
 
+  // Each button is gone or disabled once it's pressed, so it hands the focus to the other.
+  fn weigh() {
+    books.weigh(number)
+    Window.focus("undo-weighing")
+  }
+
+  fn undo() {
+    books.undo_weighing(number)
+    Window.focus("weigh")
+  }
+
   <div class="sampling" class.overdue={@waiting >= overdue_days}>
     <p role="status">
       if @waiting > 0 {
         "It was last weighed {@waiting} days ago. Those days are projected, and aren't ranked."
       } else {
         "Today's sample averaged {words.fish_weight(@cage.todays_sample)}, against a projection of {words.fish_weight(@projection)}. "
-        <button class="link" on.click={books.undo_weighing(number)}>"Undo"</button>
+        <button id="undo-weighing" class="link" on.click={undo()}>"Undo"</button>
       }
     </p>
-    <button class="primary" disabled={@waiting == 0} on.click={books.weigh(number)}>
+    <button id="weigh" class="primary" disabled={@waiting == 0} on.click={weigh()}>
       <Icon name={icons.scale}/>
       "Weigh a sample today"
     </button>
