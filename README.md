@@ -40,7 +40,7 @@ A judged cage's sheet names those that were set aside for it.
 | Days after the latest weighing are projected, and aren't ranked. | A day is marked as projected just when no weighing is on or after it, and no such day reaches either side of a comparison. Nothing that's written on one changes a measured day, the ranking or the feeds' figures. | That the map and a sheet's total leave them out, and that the charts mark them. |
 | Growth between weighings follows warmth. | At every weighing, the estimate is the sample's weight. Fish start at their stocking weight, and weigh each morning what they did the evening before. A new weighing records its sample on the latest day, and changes nothing else in the logbook. | The curve between weighings, and the projection. Every day's gain and size band rest on that curve. |
 | Cages and feeds are compared like for like. | The expected feed, the part of it for deaths and the matched days' totals are just as the yardstick below says, and nobody is among its own peers. Cages with the same totals in every matched square get the same gap and verdict, whatever they ate elsewhere. Less new growth on the same feed, in the same squares, never raises the expected feed. Whoever feeds at the others' ratio or better in every matched square has no extra feed. | The costs, and the others' ratio that's shown beside a cage's. |
-| The most wasteful cage comes first. | Each cage is listed once: those at +∞, then the rest in order of their gaps, and last those with under 21 matched days. A gap is the extra feed over the expected feed, and its two causes add up to it. With 21 matched days, a cage is blamed just when it's 5% or more over, and is thrifty just when it's 5% or more under. The blame goes to deaths just when they account for over half of the extra feed. | The headline, and the words for each verdict. |
+| The most wasteful cage comes first. | Each cage is listed once: those at +∞, then the rest in order of their gaps, and last those with under 21 matched days. A gap is the extra feed over the expected feed, and its two causes add up to it. With 21 matched days, a cage or a feed is blamed just when it's 10% or more over, and is thrifty just when it's 10% or more under. From 180 days, both are 5%. The blame goes to deaths just when they account for over half of the extra feed. | The headline, the words for each verdict, and when a sheet says that its days are too few to be sure. |
 
 The proofs begin at a logbook and end at a standing. They say nothing about the invented records, which books the page passes to the rules, or what it draws. Nor do they cover numbers too large for 64 bits, which stop the calculation. That a count, a feed or a weight is in range, and that a cage being weighed has a day to write on, is checked at run time wherever it isn't proved.
 

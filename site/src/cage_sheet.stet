@@ -59,6 +59,10 @@ fn diagnosis(standing: Standing) -> Text {
   }
 
   usage = usage_of(standing)
+  if standing.is_unsure() {
+    return "{usage} Its {standing.matched.days} matched days are too few to be sure of that gap."
+  }
+
   (extra, cost) = (words.tonnes(standing.extra_feed().abs()), words.euros(standing.extra_cents()))
   match standing.verdict() {
     :deaths =>

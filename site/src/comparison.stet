@@ -20,6 +20,10 @@ pub const min_compared_days = 21
 // Samples are only good to a percent or two, so a gap of under 5% isn't called a difference.
 pub const tolerance = 50
 
+// A record of fewer matched days than this rests on few samples, and needs a gap of 10%.
+pub const long_record_days = 180
+pub const short_record_tolerance = 100
+
 pub data Standing {
   // All of the group's days.
   tally: Tally = Tally {},
@@ -112,10 +116,12 @@ pub fn Standing.verdict(self) -> Verdict {
   claim if result is :poor_growth { @matched.feed > @expected_feed and @extra_from_growth() > 0 }
   claim if result is :deaths { @matched.feed > @expected_feed and @extra_from_deaths() > 0 }
 
-  // Whoever has 21 matched days is judged, and is blamed or praised just when the gap is 5% or
-  // more.
-  spec is_over = @matched.feed > @expected_feed and 100 * @matched.feed >= 105 * @expected_feed
-  spec is_under = @expected_feed > 0 and 100 * @matched.feed <= 95 * @expected_feed
+  // Whoever has 21 matched days is judged, and is blamed or praised just when the gap is 10% or
+  // more. From 180 days, 5% is enough.
+  spec percent = if @matched.days < 180 { 10 } else { 5 }
+  spec is_over =
+    @matched.feed > @expected_feed and 100 * @matched.feed >= (100 + percent) * @expected_feed
+  spec is_under = @expected_feed > 0 and 100 * @matched.feed <= (100 - percent) * @expected_feed
   claim (result is :unjudged) == (@matched.days < 21)
   claim (result is :thrifty) == (@matched.days >= 21 and is_under)
   claim (result is :poor_growth | :deaths) == (@matched.days >= 21 and is_over)
@@ -128,11 +134,19 @@ pub fn Standing.verdict(self) -> Verdict {
 
   if not @is_judged() { return :unjudged }
   if @excess() is some(excess) {
-    if excess <= -tolerance { return :thrifty }
-    if excess < tolerance { return :in_line }
+    needed = if @matched.days < long_record_days { short_record_tolerance } else { tolerance }
+    if excess <= -needed { return :thrifty }
+    if excess < needed { return :in_line }
   }
 
   if @extra_from_deaths() > @extra_from_growth() { :deaths } else { :poor_growth }
+}
+
+// It's in line only because its record is short.
+pub fn Standing.is_unsure(self) -> Bool {
+  claim if result { 21 <= @matched.days < 180 }
+
+  @verdict() is :in_line and @excess() is some(excess) and excess.abs() >= tolerance
 }
 
 fn scaled(amount: Int, times: Int, over: Int) -> Int { Int(i128(amount) * times / over) }

@@ -126,6 +126,8 @@ pub fn gap(own: [Fact], others: [Fact]) -> Gap? {
   }
 }
 
+pub fn is_blamed(found: Gap) -> Bool { found.percent >= if found.compared < 180 { 10.0 } else { 5.0 } }
+
 pub fn cage_gap(facts: [Fact], name: Str) -> Gap? {
   gap(facts.filter(it => it.cage == name), facts.filter(it => it.cage != name))
 }

@@ -15,11 +15,12 @@ test "the totals are those of the selected measured days" {
   expect figures[3].is_near(facts.sum(it => it.lost) / 1000.0, 0.051)
 }
 
-test "the headline adds up just the cages that are 5% over" {
-  facts = model.facts_of(invent.cages(1))
+test "the headline adds up just the cages that are 5% over, or 10% on a short record" {
+  warmest = each(28, 20)
+  facts = model.facts_of(invent.cages(1)).filter(it => warmest == 28 or it.celsius < F64(warmest))
   var count = 0, kilos = 0.0, euros = 0.0
   for name, _ in facts.group_by(it => it.cage) {
-    if model.cage_gap(facts, name) is some(gap) and gap.percent >= 5.0 {
+    if model.cage_gap(facts, name) is some(gap) and model.is_blamed(gap) {
       count += 1
       kilos += gap.extra
       euros += gap.euros
@@ -27,7 +28,9 @@ test "the headline adds up just the cages that are 5% over" {
   }
 
   cost = ((euros / 100.0).round().to_int_clamped() * 100).with_commas()
-  expect open_tab("/").texts(css(".headline"))
+  tab = open_tab("/")
+  tab.type("Warmest water", "{warmest}")
+  expect tab.texts(css(".headline"))
     == ["{count} cages used {(kilos / 1000.0).to_fixed(1)} t of extra feed, worth about €{cost}."]
 }
 

@@ -70,13 +70,41 @@ test "deaths are told apart from poor growth" {
   expect overfed.verdict() == Verdict.poor_growth
 }
 
-test "a gap is called a difference from 5%" {
-  verdicts = [94, 95, 96, 104, 105].map(kilos => {
-    rows = ranked([month(100, 20, Size(kilos)), month(100, 20, 100)])
-    rows.filter(row => row.cage == 0)[0].standing.verdict()
-  })
+// How a cage stands that's given `kilos` a day, against one that grows alike on 100.
+fn against_a_hundred(days: Int, kilos: Int) -> Standing {
+  books = [kilos, 100].map(given => steady_cage(100, [(days, day(kilos: Size(given)))]))
+  standing_in(ranked(books), 0)
+}
 
-  expect verdicts == [Verdict.thrifty, :thrifty, :in_line, :in_line, :poor_growth]
+test "with 180 matched days, a gap is called a difference from 5%" {
+  verdicts = [94, 95, 96, 104, 105, 107].map(kilos => against_a_hundred(180, kilos).verdict())
+  expect verdicts == [Verdict.thrifty, :thrifty, :in_line, :in_line, :poor_growth, :poor_growth]
+}
+
+test "with fewer, it takes 10%, and a gap of 5% is unsure" {
+  days = each(21, 179)
+  standings =
+    [89, 90, 91, 95, 96, 104, 105, 107, 109, 110].map(kilos => against_a_hundred(days, kilos))
+  expect standings.all(it => it.matched.days == days)
+  expect standings.map(it => it.verdict())
+    == List.filled(2, Verdict.thrifty) + List.filled(7, Verdict.in_line) + [Verdict.poor_growth]
+  expect standings.filter(it => it.is_unsure()).map(it => it.excess() else 0)
+    == [-90, -50, 50, 70, 90]
+}
+
+test "only matched days make a record long" {
+  own = steady_cage(100, [(179, day(kilos: 107)), (30, day(celsius: 27))])
+  expect standing_in(ranked([own, steady_cage(100, [(179, day(kilos: 100))])]), 0).is_unsure()
+}
+
+test "a short record's wider gap comes first, though only the long one is blamed" {
+  books = [(180, 20, 106), (180, 20, 100), (30, 14, 109), (30, 14, 100)].map(
+    ((days, celsius, kilos)) => steady_cage(100, [
+      (days, day(celsius: celsius, kilos: Size(kilos))),
+    ])
+  )
+  expect ranked(books)[..2].map(row => (row.cage, row.standing.verdict()))
+    == [(2, Verdict.in_line), (0, :poor_growth)]
 }
 
 test "it takes 21 matched days to be judged" {
@@ -213,4 +241,10 @@ test "feeds are compared with each other, even while one is chosen" {
   book = steady_cage(100, [(24, day(kilos: 3, feed: :plant)), (24, day(kilos: 2, feed: :rich))])
   standings = compare_feeds(ledger.days_of(book), Selection { feed: :rich })
   expect standings.map(standing => standing.excess()) == [none, some(-333), some(500)]
+}
+
+test "a feed with a short record needs 10% too" {
+  (kilos, verdict) = each((107, Verdict.in_line), (110, Verdict.poor_growth))
+  book = steady_cage(100, [(24, day(kilos: Size(kilos))), (24, day(kilos: 100, feed: :rich))])
+  expect compare_feeds(ledger.days_of(book), Selection {})[0].verdict() == verdict
 }
