@@ -8,7 +8,7 @@ import ./ledger { Day }
 import ./logbook { Grams }
 import ./tally { Tally }
 import ./yardstick {
-  all_but, cost_in, days_in, feed_in, growth_in, is_standing, lost_feed_in, new_growth_in,
+  cost_in, days_in, feed_in, growth_in, is_standing, lost_feed_in, new_growth_in, pooled,
 }
 
 // The others need this many days in a cell before they're a yardstick for it.
@@ -159,13 +159,7 @@ pub fn total_of(days: [Day]) -> Tally {
 
 // The days' totals in each cell, by the cell's place.
 pub fn by_cell(days: [Day]) -> List<Tally> {
-  claim result.size == cell_count
-  claim every place, cell in result { cell.days == days_in(days, place) }
-  claim every place, cell in result { cell.feed == feed_in(days, place) }
-  claim every place, cell in result { cell.lost_feed == lost_feed_in(days, place) }
-  claim every place, cell in result { cell.cost == cost_in(days, place) }
-  claim every place, cell in result { cell.growth == growth_in(days, place) }
-  claim every place, cell in result { cell.new_growth == new_growth_in(days, place) }
+  claim is_by_cell(result, days)
 
   var cells = List.filled(cell_count, Tally {})
   for day in days {
@@ -174,6 +168,38 @@ pub fn by_cell(days: [Day]) -> List<Tally> {
   }
 
   cells
+}
+
+spec fn is_by_cell(cells: [Tally], days: [Day]) -> Bool {
+  cells.size == cell_count
+    and every place, cell in cells {
+      is_square_total(cell, days, place)
+        and cell.cost == cost_in(days, place)
+        and cell.growth == growth_in(days, place)
+    }
+}
+
+// The days of a cage or a feed, added up once so that they can be compared over and over.
+pub type Group { pub readonly days: List<Day>, total: Tally, cells: List<Tally> }
+  // No caller can get a projected day into a comparison, on either side of it.
+  claim every day in @days { not day.is_projected }
+  claim tally.is_total(@total, @days.map(day => day.tally)) and is_by_cell(@cells, @days)
+
+pub fn Group.new(take days: List<Day>) -> Group {
+  proved require every day in days { not day.is_projected }
+  claim identical(result.days, days)
+
+  Group { total: total_of(days), cells: by_cell(days), days }
+}
+
+pub spec fn days_by_group(groups: [Group]) -> [List<Day>] { groups.map(group => group.days) }
+
+// The totals by cell of the groups with these numbers.
+fn pool(groups: [Group], numbers: [Int]) -> List<Tally> {
+  proved require every number in numbers { 0 <= number < groups.size }
+  claim is_pool(result, pooled(days_by_group(groups), numbers))
+
+  List.filled_by(cell_count, place => tally.total(numbers.map(it => groups[it].cells[place])))
 }
 
 // A group's standing within one cell. With no yardstick, nothing there is matched.
@@ -195,32 +221,22 @@ fn standing_in_cell(own: Tally, others: Tally) -> Standing {
   }
 }
 
-// How one of the groups stands. `everyone` has the totals by cell of them all, including that one.
-fn standing_of(groups: [List<Day>], index: Int, everyone: [Tally]) -> Standing {
-  proved require 0 <= index < groups.size and everyone.size == cell_count
-  proved require every place, cell in everyone {
-    is_square_total(cell, groups.flat_map(group => group), place)
-  }
+// How a group stands against the days in `others`, whose totals by cell are `peers`.
+fn standing_of(group: Group, peers: [Tally], others: ProofOnly<[Day]>) -> Standing {
+  proved require is_pool(peers, others)
+  claim tally.is_total(result.tally, group.days.map(day => day.tally))
+  claim is_standing(result, group.days, others)
 
-  claim tally.is_total(result.tally, groups[index].map(day => day.tally))
-  claim is_standing(result, groups[index], all_but(groups, index))
-
-  days = groups[index]
-  spec others = all_but(groups, index)
-  var standing = Standing { tally: total_of(days) }
-  for place, own in by_cell(days) {
+  spec days = group.days
+  var standing = Standing { tally: group.total }
+  for place, own in group.cells {
     invariant standing.expected_feed
       == range_list(0, place).sum(square => yardstick.expected_feed_in(days, others, square))
     invariant standing.expected_lost_feed
       == range_list(0, place).sum(square => yardstick.expected_lost_feed_in(days, others, square))
     invariant yardstick.is_matched_total(standing.matched, days, others, range_list(0, place))
 
-    peers = everyone[place].minus(own)
-
-    // The subtraction leaves just the other groups' days in this square.
-    proof others_are_the_rest(groups, index, place)
-    prove is_square_total(peers, others, place)
-    part = standing_in_cell(own, peers)
+    part = standing_in_cell(own, peers[place])
     prove part.expected_feed == yardstick.expected_feed_in(days, others, place)
     prove part.expected_lost_feed == yardstick.expected_lost_feed_in(days, others, place)
     prove identical(part.matched, if yardstick.is_matched(others, place) { own } else { Tally {} })
@@ -232,23 +248,40 @@ fn standing_of(groups: [List<Day>], index: Int, everyone: [Tally]) -> Standing {
   standing
 }
 
-// Each group's standing against all the others.
-pub fn compare(groups: [List<Day>]) -> List<Standing> {
-  // No caller can get a projected day into a comparison, on either side of it.
-  proved require every group in groups {
-    every day in group { not day.is_projected }
-  }
-
-  claim result.size == groups.size
-  claim every i, standing in result {
-    tally.is_total(standing.tally, groups[i].map(day => day.tally))
+// How each of the groups with these numbers stands against the rest of them.
+pub fn compare(groups: [Group], numbers: [Int]) -> List<Standing> {
+  proved require every number in numbers { 0 <= number < groups.size }
+  claim result.size == numbers.size
+  claim every at, standing in result {
+    tally.is_total(standing.tally, groups[numbers[at]].days.map(day => day.tally))
   }
 
   // Each is priced square by square, at what the others used there, and is never among them.
-  claim every i, standing in result { is_standing(standing, groups[i], all_but(groups, i)) }
+  spec days = days_by_group(groups)
+  claim every at, standing in result {
+    is_standing(standing, days[numbers[at]], pooled(days, numbers.without(at)))
+  }
 
-  everyone = by_cell(groups.flatten())
-  List.filled_by(groups.size, i => standing_of(groups, i, everyone))
+  everyone = pool(groups, numbers)
+  var standings = List<Standing>()
+  for at, number in numbers {
+    group = groups[number]
+    peers = List.filled_by(cell_count, place => everyone[place].minus(group.cells[place]))
+
+    // The subtraction leaves just the other groups' days in each square.
+    spec others = pooled(days, numbers.without(at))
+    prove every place in 0..cell_count { is_square_total(peers[place], others, place) } by {
+      others_are_the_rest(days, numbers, at, place)
+    }
+
+    standings.push(standing_of(group, peers, proof_only(others)))
+  }
+
+  standings
+}
+
+spec fn is_pool(cells: [Tally], days: [Day]) -> Bool {
+  cells.size == cell_count and every place, cell in cells { is_square_total(cell, days, place) }
 }
 
 spec fn is_square_total(cell: Tally, days: [Day], square: Int) -> Bool {
@@ -259,24 +292,18 @@ spec fn is_square_total(cell: Tally, days: [Day], square: Int) -> Bool {
 }
 
 // Taking a group's totals from everyone's leaves those of the others.
-proof fn others_are_the_rest(groups: [List<Day>], index: Int, square: Int) {
-  require 0 <= index < groups.size
+proof fn others_are_the_rest(groups: [List<Day>], numbers: [Int], at: Int, square: Int) {
+  require 0 <= at < numbers.size and 0 <= numbers[at] < groups.size
 
-  spec everyone = groups.flat_map(group => group)
-  spec own = groups[index]
-  spec others = all_but(groups, index)
+  spec everyone = pooled(groups, numbers)
+  spec own = groups[numbers[at]]
+  spec others = pooled(groups, numbers.without(at))
   claim days_in(everyone, square) == days_in(own, square) + days_in(others, square)
   claim feed_in(everyone, square) == feed_in(own, square) + feed_in(others, square)
   claim lost_feed_in(everyone, square) == lost_feed_in(own, square) + lost_feed_in(others, square)
   claim new_growth_in(everyone, square)
     == new_growth_in(own, square) + new_growth_in(others, square)
 
-  prove identical(
-    everyone,
-    groups[..index].flat_map(group => group) + own + groups[index + 1..].flat_map(group => group),
-  )
-  prove identical(
-    others,
-    groups[..index].flat_map(group => group) + groups[index + 1..].flat_map(group => group),
-  )
+  prove identical(everyone, pooled(groups, numbers[..at]) + own + pooled(groups, numbers[at + 1..]))
+  prove identical(others, pooled(groups, numbers[..at]) + pooled(groups, numbers[at + 1..]))
 }

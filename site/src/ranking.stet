@@ -1,11 +1,11 @@
 // Puts the cages in order, and compares the feeds, over the days that are selected.
-import ./comparison { Standing, compare }
+import ./comparison { Group, Standing, compare }
 import ./conditions { Selection, cell_of }
 import ./feeds { Feed }
 import ./ledger { Day }
 import ./logbook { Logbook }
 import ./tally
-import ./yardstick { all_but, is_standing }
+import ./yardstick { all_but, is_standing, pooled }
 
 // `cage` is the cage's place in the list that was ranked.
 pub data Ranked { cage: Int, standing: Standing }
@@ -21,16 +21,18 @@ pub fn rank_cages(cages: [List<Day>], selection: Selection) -> List<Ranked> {
   // Each cage is priced against the same choice of days in all the other cages.
   spec chosen = cages.map(days => days.filter(day => selection.has(day) and not day.is_projected))
   claim every row in result {
-    is_standing(row.standing, chosen[row.cage], all_but(chosen, row.cage))
+    is_standing(row.standing, chosen[row.cage], pooled(chosen, all_but(cages.size, row.cage)))
   }
 
   claim every i in 1..result.size { may_precede(result[i - 1].standing, result[i].standing) }
 
-  standings = compare(cages.map(days => selection.counted(days)))
+  standings = compare(cages.map(days => Group(selection.counted(days))), numbers_below(cages.size))
   var rows = List.filled_by(cages.size, cage => Ranked { cage, standing: standings[cage] })
   rows.sort_by(row => order_of(row.standing))
   rows
 }
+
+fn numbers_below(count: Size) -> List<Int> { List.filled_by(count, number => number) }
 
 spec fn may_precede(upper: Standing, lower: Standing) -> Bool {
   if lower.is_off_the_scale() {
@@ -58,7 +60,7 @@ pub fn compare_feeds(days: [Day], selection: Selection) -> List<Standing> {
   claim result.size == Feed.all.size
   claim every i, standing in result {
     tally.is_total(standing.tally, chosen[i].map(day => day.tally))
-      and is_standing(standing, chosen[i], all_but(chosen, i))
+      and is_standing(standing, chosen[i], pooled(chosen, all_but(chosen.size, i)))
   }
 
   groups = Feed.all.map(feed => Selection { ..selection, feed }.counted(days))
@@ -72,7 +74,7 @@ pub fn compare_feeds(days: [Day], selection: Selection) -> List<Standing> {
     )
   }
 
-  compare(groups)
+  compare(groups.map(group => Group(group)), numbers_below(groups.size))
 }
 
 // Nothing that's written after a cage's latest weighing changes the ranking or the feeds' figures,

@@ -85,9 +85,18 @@ pub spec fn is_standing(standing: Standing, own: [Day], others: [Day]) -> Bool {
     and is_matched_total(standing.matched, own, others, squares)
 }
 
-// The days of every group but one.
-pub spec fn all_but(groups: [List<Day>], left_out: Int) -> [Day] {
-  if 0 <= left_out < groups.size { groups.without(left_out).flat_map(group => group) } else { [] }
+pub spec fn nth(groups: [List<Day>], number: Int) -> [Day] {
+  if 0 <= number < groups.size { groups[number] } else { [] }
+}
+
+// The days of the groups with these numbers.
+pub spec fn pooled(groups: [List<Day>], numbers: [Int]) -> [Day] {
+  numbers.flat_map(number => nth(groups, number))
+}
+
+// The numbers of every group but one.
+pub spec fn all_but(count: Int, left_out: Int) -> [Int] {
+  range_list(0, left_out) + range_list(left_out + 1, count)
 }
 
 // Less new growth on the same feed never makes less of that feed extra, and no more of it is extra
