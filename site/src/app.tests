@@ -11,10 +11,13 @@ test "the ranking's figures are those of the plain model" {
 
 test "each cage is given its finding" {
   tab = open_tab("/")
-  expect ranked_names(tab)[..4] == ["A1", "B3", "B6", "B2"]
-  findings = tab.texts(css(".league .finding"))
-  expect findings[..4] == ["Fed fish that died", "Poor growth", "Poor growth", "In line"]
-  expect findings[11] == "Thrifty"
+  (names, findings) = (ranked_names(tab), tab.texts(css(".league .finding")))
+  expect names[..5] == ["A1", "B3", "B6", "B2", "A5"]
+  expect tab.texts(css(".league td.gap"))[..5] == ["+25.7%", "+22.3%", "+18.8%", "+9.9%", "+4.8%"]
+  expect findings[..4] == ["Fed fish that died", "Poor growth", "Poor growth", "Poor growth"]
+  expect findings[4..11].all(it => it == "In line")
+    and (names[11], findings[11]) == ("A6", "Thrifty")
+  expect tab.texts(css(".totals dd"))[..2] == ["591.2 t", "330.5 t"]
 }
 
 test "the cages can be sorted by their plain ratio, and keep their ranks" {

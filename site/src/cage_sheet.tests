@@ -75,13 +75,13 @@ test "the diagnosis names the cause, for the days that are selected" {
   tab = open_tab("/")
   tab.click("Open cage A1")
   expect tab.texts(css(".diagnosis")) == [
-    "It used 2.17 kg of feed for each kg grown, where the others needed 1.77. That's 9.7 t more, worth €15,300, and most of it went to fish that later died.",
+    "It used 2.17 kg of feed for each kg grown, where the others needed 1.73. That's 10.6 t more, worth €16,700, and most of it went to fish that later died.",
   ]
   tab.click("Close")
-  tab.click("Open cage A4")
+  tab.click("Open cage A6")
   expect tab.has_text(css(".diagnosis"), "t less, worth")
   tab.click("Close")
-  tab.click("Open cage B2")
+  tab.click("Open cage A5")
   expect tab.has_text(css(".diagnosis"), "too small a gap")
   tab.click("Close")
   tab.type("Warmest water", "18")

@@ -171,12 +171,11 @@ pub fn by_cell(days: [Day]) -> List<Tally> {
 }
 
 spec fn is_by_cell(cells: [Tally], days: [Day]) -> Bool {
-  cells.size == cell_count
-    and every place, cell in cells {
-      is_square_total(cell, days, place)
-        and cell.cost == cost_in(days, place)
-        and cell.growth == growth_in(days, place)
-    }
+  cells.size == cell_count and every place, cell in cells {
+    is_square_total(cell, days, place)
+      and cell.cost == cost_in(days, place)
+      and cell.growth == growth_in(days, place)
+  }
 }
 
 // The days of a cage or a feed, added up once so that they can be compared over and over.
@@ -202,6 +201,8 @@ fn pool(groups: [Group], numbers: [Int]) -> List<Tally> {
   List.filled_by(cell_count, place => tally.total(numbers.map(it => groups[it].cells[place])))
 }
 
+fn is_yardstick(cell: Tally) -> Bool { cell.days >= min_peer_days and cell.new_growth > 0 }
+
 // A group's standing within one cell. With no yardstick, nothing there is matched.
 fn standing_in_cell(own: Tally, others: Tally) -> Standing {
   proved require own.feed >= 0 and own.new_growth >= 0 and others.feed >= 0
@@ -211,7 +212,7 @@ fn standing_in_cell(own: Tally, others: Tally) -> Standing {
     result.expected_feed == result.matched.feed
   }
 
-  if others.days < min_peer_days or others.new_growth <= 0 { return Standing { tally: own } }
+  if not is_yardstick(others) { return Standing { tally: own } }
 
   Standing {
     tally: own,
@@ -278,6 +279,26 @@ pub fn compare(groups: [Group], numbers: [Int]) -> List<Standing> {
   }
 
   standings
+}
+
+// How one group stands against the `preferred` ones, and against the `fallback` ones in any cell
+// where those are no yardstick.
+pub fn judge(groups: [Group], number: Int, preferred: [Int], fallback: [Int]) -> Standing {
+  proved require 0 <= number < groups.size
+  proved require every it in preferred { 0 <= it < groups.size }
+  proved require every it in fallback { 0 <= it < groups.size }
+
+  spec days = days_by_group(groups)
+  spec others = yardstick.falling_back(pooled(days, preferred), pooled(days, fallback))
+  claim tally.is_total(result.tally, days[number].map(day => day.tally))
+  claim is_standing(result, days[number], others)
+
+  (first, second) = (pool(groups, preferred), pool(groups, fallback))
+  peers = List.filled_by(cell_count, place => {
+    if is_yardstick(first[place]) { first[place] } else { second[place] }
+  })
+
+  standing_of(groups[number], peers, proof_only(others))
 }
 
 spec fn is_pool(cells: [Tally], days: [Day]) -> Bool {

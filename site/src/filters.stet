@@ -17,11 +17,7 @@ pub view Filters() {
   <section class="panel filters">
     <header>
       <h2 id="filters-heading" tabindex="-1">"Choose the days"</h2>
-      <button
-        class="small"
-        disabled={choices.selection == Selection {}}
-        on.click={show_all()}
-      >
+      <button class="small" disabled={choices.selection == Selection {}} on.click={show_all()}>
         "Show all"
       </button>
     </header>

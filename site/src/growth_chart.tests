@@ -65,7 +65,7 @@ test "with no days chosen, the chart says so" {
 test "a curve has its cage's color, and its name at its end" {
   tab = open_tab("/")
   expect tab.attribute(css(".series.deaths"), "data-cage") == "0"
-  expect tab.texts(css(".pin.poor_growth")) == ["B3", "B6"]
+  expect tab.texts(css(".pin.poor_growth")) == ["B3", "B6", "B2"]
   end = points_of(tab, "[data-cage='0'] .projected").last() else panic("no points")
   (x, y) = place_of(tab, css(".pin.name", text: "A1"))
   expect x.is_near(end.0, 0.011) and y.is_near(end.1, 0.011)

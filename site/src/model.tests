@@ -96,14 +96,23 @@ pub data Gap {
   compared: Int,
 }
 
-// How the days in `own` that can be compared with `others` do, or none if there are under 21.
-pub fn gap(own: [Fact], others: [Fact]) -> Gap? {
-  alike = others.group_by(conditions)
+// The rules round to whole grams and tenths of a percent, which can decide who's set aside. A float
+// may fall a hair short of the whole number that it stands for.
+fn rounded_down(number: F64) -> F64 { (number + 1e-6).floor() }
+
+fn is_yardstick(peers: [Fact]) -> Bool { peers.size >= 7 and peers.any(it => it.newly_grown > 0.0) }
+
+// How the days in `own` that can be compared do, or none if there are under 21. They're compared
+// with `others`, or with `fallback` where those are no yardstick.
+pub fn gap(own: [Fact], others: [Fact], fallback: [Fact] = []) -> Gap? {
+  (alike, spare) = (others.group_by(conditions), fallback.group_by(conditions))
   var expected = 0.0, expected_lost = 0.0, matched = List<Fact>()
   for key, days in own.group_by(conditions) {
-    if alike.get(key) is some(peers) and peers.size >= 7 and peers.any(it => it.newly_grown > 0.0) {
+    var peers: List<Fact> = alike.get(key) else []
+    if not is_yardstick(peers) { peers = spare.get(key) else [] }
+    if is_yardstick(peers) {
       share = days.sum(it => it.newly_grown) / peers.sum(it => it.newly_grown)
-      expected += share * peers.sum(it => it.eaten)
+      expected += rounded_down(share * peers.sum(it => it.eaten) * 1000.0) / 1000.0
       expected_lost += share * peers.sum(it => it.lost)
       matched.extend(days)
     }
@@ -126,10 +135,33 @@ pub fn gap(own: [Fact], others: [Fact]) -> Gap? {
   }
 }
 
-pub fn is_blamed(found: Gap) -> Bool { found.percent >= if found.compared < 180 { 10.0 } else { 5.0 } }
+pub fn is_blamed(found: Gap) -> Bool {
+  found.percent >= if found.compared < 180 { 10.0 } else { 5.0 }
+}
+
+// The cages that are set aside when those in `facts` are ranked among themselves, in name order.
+pub fn set_aside(facts: [Fact]) -> List<Text> {
+  var worst: Text? = none, worst_score = (0.0, 0.0)
+  for name, own in facts.group_by(it => it.cage) {
+    found = gap(own, facts.filter(it => it.cage != name)) else continue
+
+    // Gaps are ranked by whole tenths of a percent, and those at +∞ by their feed.
+    tenths = rounded_down(found.percent * 10.0)
+    score = (tenths, if tenths == F64.infinity() { own.sum(it => it.eaten) } else { 0.0 })
+    if tenths >= 100.0 and score > worst_score { (worst, worst_score) = (name, score) }
+  }
+
+  first = worst else return []
+  (set_aside(facts.filter(it => it.cage != first)) + [first]).sorted()
+}
+
+pub fn set_aside_for(facts: [Fact], name: Str) -> List<Text> {
+  set_aside(facts.filter(it => it.cage != name))
+}
 
 pub fn cage_gap(facts: [Fact], name: Str) -> Gap? {
-  gap(facts.filter(it => it.cage == name), facts.filter(it => it.cage != name))
+  (others, aside) = (facts.filter(it => it.cage != name), set_aside_for(facts, name))
+  gap(facts.filter(it => it.cage == name), others.filter(it => not aside.has(it.cage)), others)
 }
 
 // The number in a text such as "−€1,200" or "+4.5%".

@@ -1,5 +1,5 @@
 // Puts the cages in order, and compares the feeds, over the days that are selected.
-import ./comparison { Group, Standing, compare }
+import ./comparison { Group, Standing, compare, days_by_group }
 import ./conditions { Selection, cell_of }
 import ./feeds { Feed }
 import ./ledger { Day }
@@ -7,8 +7,12 @@ import ./logbook { Logbook }
 import ./tally
 import ./yardstick { all_but, is_standing, pooled }
 
-// `cage` is the cage's place in the list that was ranked.
-pub data Ranked { cage: Int, standing: Standing }
+// A cage that's this many thousandths over is no yardstick for the rest.
+pub const set_aside_from = 100
+
+// A cage is known by its place in the list that was ranked. `set_aside` has the cages that were too
+// wasteful to be this one's yardstick.
+pub data Ranked { cage: Int, standing: Standing, set_aside: List<Int> = [] }
 
 // The most wasteful cage comes first, and those that can't be judged come last.
 pub fn rank_cages(cages: [List<Day>], selection: Selection) -> List<Ranked> {
@@ -18,18 +22,62 @@ pub fn rank_cages(cages: [List<Day>], selection: Selection) -> List<Ranked> {
     tally.is_total(row.standing.tally, days.map(day => day.tally))
   }
 
-  // Each cage is priced against the same choice of days in all the other cages.
+  // Each cage is priced against the same choice of days in the other cages, less the wasteful.
   spec chosen = cages.map(days => days.filter(day => selection.has(day) and not day.is_projected))
   claim every row in result {
-    is_standing(row.standing, chosen[row.cage], pooled(chosen, all_but(cages.size, row.cage)))
+    is_standing(row.standing, chosen[row.cage], yardstick.days_for(chosen, row.cage))
+      and row.set_aside == yardstick.set_aside_for(chosen, row.cage)
   }
 
   claim every i in 1..result.size { may_precede(result[i - 1].standing, result[i].standing) }
 
-  standings = compare(cages.map(days => Group(selection.counted(days))), numbers_below(cages.size))
-  var rows = List.filled_by(cages.size, cage => Ranked { cage, standing: standings[cage] })
+  groups = cages.map(days => Group(selection.counted(days)))
+  var rows = List.filled_by(cages.size, cage => row_of(groups, cage))
   rows.sort_by(row => order_of(row.standing))
   rows
+}
+
+fn row_of(groups: [Group], cage: Int) -> Ranked {
+  proved require 0 <= cage < groups.size
+
+  spec days = days_by_group(groups)
+  claim result.cage == cage and result.set_aside == yardstick.set_aside_for(days, cage)
+  claim tally.is_total(result.standing.tally, days[cage].map(day => day.tally))
+  claim is_standing(result.standing, days[cage], yardstick.days_for(days, cage))
+
+  var others = numbers_below(groups.size)
+  others.remove(cage)
+  remaining = without_the_wasteful(groups, others)
+  Ranked {
+    cage,
+    standing: comparison.judge(groups, cage, remaining, others),
+    set_aside: others.filter(other => not remaining.has(other)),
+  }
+}
+
+// Ranks the entrants among themselves, and again without the first for as long as that's wasteful.
+fn without_the_wasteful(groups: [Group], entrants: [Int]) -> List<Int> {
+  proved require every number in entrants { 0 <= number < groups.size }
+  claim identical(result, yardstick.remaining(days_by_group(groups), entrants))
+  claim every number in result { 0 <= number < groups.size }
+
+  var remaining: List<Int> = entrants
+  while first_if_wasteful(groups, remaining) is some(first) { remaining.remove(first) }
+
+  remaining
+}
+
+fn first_if_wasteful(groups: [Group], entrants: [Int]) -> Int? {
+  proved require every number in entrants { 0 <= number < groups.size }
+  claim result == yardstick.first_if_wasteful(days_by_group(groups), entrants)
+
+  standings = compare(groups, entrants)
+  first = try standings.find_min_by(order_of)
+  if is_wasteful(standings[first]) { first } else { none }
+}
+
+fn is_wasteful(standing: Standing) -> Bool {
+  standing.is_off_the_scale() or (standing.excess() is some(excess) and excess >= set_aside_from)
 }
 
 fn numbers_below(count: Size) -> List<Int> { List.filled_by(count, number => number) }

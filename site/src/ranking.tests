@@ -16,13 +16,17 @@ fn standing_in(rows: [Ranked], cage: Int) -> Standing {
   rows.filter(row => row.cage == cage)[0].standing
 }
 
+fn set_aside_in(rows: [Ranked]) -> List<List<Int>> {
+  rows.sorted_by(row => row.cage).map(row => row.set_aside)
+}
+
 fn month(grams: Int, celsius: Int, kilos: Size) -> Logbook {
   steady_cage(grams, [(30, day(celsius: celsius, kilos: kilos))])
 }
 
 test "a cage is judged against the others, and not against itself" {
   rows = ranked([month(100, 20, 2), month(100, 20, 3), month(100, 20, 2)])
-  expect excesses(rows) == [(1, some(500)), (0, some(-200)), (2, some(-200))]
+  expect excesses(rows) == [(1, some(500)), (0, some(0)), (2, some(0))]
   expect rows[0].standing.extra_feed() == 30_000 and rows[0].standing.extra_cents() == 4440
   expect rows[0].standing.tally.ratio() == 3000 and rows[0].standing.expected_ratio() == 2000
 }
@@ -105,6 +109,69 @@ test "a short record's wider gap comes first, though only the long one is blamed
   )
   expect ranked(books)[..2].map(row => (row.cage, row.standing.verdict()))
     == [(2, Verdict.in_line), (0, :poor_growth)]
+}
+
+// 1,000 fish grow from 110 g to 140 g in 30 days, on this much feed in all.
+fn fed(kilos: Int) -> Logbook {
+  entry = logbook.Entry { ..day(), feed_given: Size(kilos * 1000 / 30) }
+  book_of(1000, 110, List.filled(29, entry) + [logbook.Entry { ..entry, sample: 140_000 }])
+}
+
+test "a wasteful cage is set aside, and flatters nobody" {
+  rows = ranked([fed(60), fed(60), fed(63), fed(90)])
+  expect excesses(rows) == [(3, some(475)), (2, some(50)), (0, some(-24)), (1, some(-24))]
+  expect rows.map(row => row.standing.verdict())
+    == [Verdict.poor_growth, :in_line, :in_line, :in_line]
+  expect set_aside_in(rows) == [[3], [3], [3], []] and rows[1].standing.is_unsure()
+}
+
+// Which cages are set aside for a first one, when the rest are given these kilograms a day.
+fn set_aside_among(kilos: [Int]) -> List<Int> {
+  set_aside_in(ranked([month(100, 20, 1)] + kilos.map(it => month(100, 20, Size(it)))))[0]
+}
+
+test "a cage is set aside from 10% over, and the rest are then ranked again" {
+  expect set_aside_among([1000, 1099]) == [] and set_aside_among([1000, 1100]) == [2]
+  expect set_aside_among([100, 112, 100, 300]) == [2, 4]
+  expect set_aside_among([400, 200, 100]) == [1, 2]
+}
+
+test "a tie for first sets aside the cage that's listed first" {
+  // The two odd cages are equally far over. Once one has gone, the other has no match.
+  (odd, plain) =
+    (steady_cage(100, [(21, day(kilos: 140))]), steady_cage(100, [(4, day(kilos: 35))]))
+  expect set_aside_in(ranked([month(100, 20, 1), odd, odd, plain]))[0] == [1]
+}
+
+test "a cage at +∞ is set aside, and one that can't be ranked stays" {
+  dead = steady_cage(100, [(29, day(kilos: 2)), (1, day(kilos: 2, deaths: 1000))])
+  brief = steady_cage(100, [(20, day(kilos: 7))])
+  rows = ranked([month(100, 20, 4), dead, brief, month(100, 20, 2)])
+  expect set_aside_in(rows)[0] == [1]
+
+  // The dead fish's feed is in neither part of the yardstick.
+  expect standing_in(rows, 0).excess_by_cause() == (0, 0)
+}
+
+test "where the rest have under 7 days, a cage that's set aside still serves" {
+  (days, expected) = each((6, 60_000 + 32_500), (7, 60_000 + 20_000))
+  books = [(10, 2), (10, 9), (days, 2)].map(((cold_days, kilos)) => {
+    given = Size(kilos)
+    warm = (30, day(kilos: given))
+    steady_cage(100, [warm, (cold_days, day(celsius: 13, kilos: min(given, 4)))])
+  })
+
+  rows = ranked(books)
+  expect set_aside_in(rows)[0] == [1] and standing_in(rows, 0).matched.days == 40
+  expect standing_in(rows, 0).expected_feed == expected
+}
+
+test "and so it does where the rest have no new growth" {
+  wasteful =
+    book_of(1000, 110, wintered(150).entries.map(it => logbook.Entry { ..it, feed_given: 9000 }))
+  rows = ranked([wintered(141), wasteful, wintered(140)])
+  expect set_aside_in(rows)[0] == [1] and standing_in(rows, 0).matched.days == 60
+  expect standing_in(rows, 0).expected_feed == 60_000 + (270_000 + 30_000) / 10
 }
 
 test "it takes 21 matched days to be judged" {

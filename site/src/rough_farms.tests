@@ -62,6 +62,7 @@ fn expect_model(cages: [Cage], selection: Selection, facts: [model.Fact]) {
     // The rules round each day's lost feed to a gram, and each square's expected feed down to one.
     expect F64(standing.tally.lost_feed)
       .is_near(own.sum(it => it.lost) * 1e3, 0.501 * F64(own.size))
+    expect row.set_aside.map(it => cages[it].name).sorted() == model.set_aside_for(facts, name)
     gap = model.cage_gap(facts, name)
     expect standing.is_judged() == (gap is not none)
     if gap is some(found) {
@@ -89,16 +90,35 @@ test "the ranking of a rough farm is that of the plain model" (seed: u32) {
 }
 
 test "rough farms reach every verdict, and the cases that invented farms don't" {
-  standings =
-    List.filled_by(60, seed => ranked(rough_farm(seed))).flatten().map(row => row.standing)
+  rows = List.filled_by(60, seed => ranked(rough_farm(seed))).flatten()
+  for count in 0..=2 { expect rows.any(row => row.set_aside.size == count) }
+  standings = rows.map(row => row.standing)
   for verdict in Verdict.all { expect standings.any(it => it.verdict() == verdict) }
   expect standings.any(it => it.is_off_the_scale())
   expect standings.any(it => it.excess() is not none and it.tally.growth < 0)
 }
 
+// An exact tie for first place goes by that order, but no rough farm is known to have one that
+// counts.
 test "the order in which the cages are listed changes no cage's standing" (seed: u32) {
   cages = rough_farm(Int(seed))
   forward = ranked(cages).sorted_by(row => row.cage)
   backward = ranked(cages.reversed()).sorted_by(row => -row.cage)
   expect forward.map(row => row.standing) == backward.map(row => row.standing)
+}
+
+test "a cage's own records don't change who is set aside for it" (seed: u32, other_seed: u32) {
+  cages = rough_farm(Int(seed))
+  for row in ranked(cages) {
+    var changed = copy cages
+    changed[row.cage] = rough_farm(Int(other_seed))[0]
+    expect ranked(changed).filter(it => it.cage == row.cage)[0].set_aside == row.set_aside
+  }
+}
+
+test "setting aside costs no cage a matched day" (seed: u32) {
+  cages = rough_farm(Int(seed))
+  groups = cages.map(cage => comparison.Group(Selection {}.counted(ledger.days_of(cage.book))))
+  against_all = comparison.compare(groups, [0, 1, 2, 3])
+  expect ranked(cages).all(row => row.standing.matched == against_all[row.cage].matched)
 }

@@ -16,7 +16,7 @@ test "weighing the neglected cage brings its projected days into the ranking, an
   expect tab.has_text(css(".projected-note"), "In all, {projected} days since")
   tab.click("A4 hasn't been weighed for 128 days.")
   expect tab.has_text(css(".sampling"), "last weighed 128 days ago")
-  expect tab.texts(css(".cage-sheet .finding")) == ["Thrifty"]
+  expect tab.texts(css(".cage-sheet .finding")) == ["In line"]
   projection = tab.texts(css(".weighings tbody tr:first-child td"))[3].replace("≈ ", "")
 
   tab.double_click("Weigh a sample today")

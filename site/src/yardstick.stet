@@ -99,6 +99,70 @@ pub spec fn all_but(count: Int, left_out: Int) -> [Int] {
   range_list(0, left_out) + range_list(left_out + 1, count)
 }
 
+pub spec fn matched_days(own: [Day], others: [Day]) -> Int {
+  range_list(0, 80).sum(it => if is_matched(others, it) { days_in(own, it) } else { 0 })
+}
+
+pub spec fn matched_feed(own: [Day], others: [Day]) -> Int {
+  range_list(0, 80).sum(it => if is_matched(others, it) { feed_in(own, it) } else { 0 })
+}
+
+// Where a cage goes in a ranking, lowest first. Those at +∞ go by their feed, the rest by their
+// gaps in thousandths, and those with under 21 matched days go last.
+pub spec fn place_of(own: [Day], others: [Day]) -> (Int, Int) {
+  (used, expected) = (matched_feed(own, others), expected_feed(own, others))
+  if matched_days(own, others) < 21 { return (2, 0) }
+  if expected != 0 { return (1, -((used - expected) * 1000 / expected)) }
+  if used > 0 { (0, -own.sum(day => day.tally.feed)) } else { (1, 0) }
+}
+
+// It can be ranked, and is 10% or more over, or at +∞.
+pub spec fn is_wasteful(own: [Day], others: [Day]) -> Bool {
+  (used, expected) = (matched_feed(own, others), expected_feed(own, others))
+  matched_days(own, others) >= 21 and used > expected and 100 * used >= 110 * expected
+}
+
+// Which of the entrants comes first when each is ranked against the rest, if that one is wasteful.
+// A tie goes to the one that's listed first.
+pub spec fn first_if_wasteful(cages: [List<Day>], entrants: [Int]) -> Int? {
+  claim if result is some(at) { 0 <= at < entrants.size }
+
+  first = try places_of(cages, entrants).find_min_by(place => place)
+  own = nth(cages, entrants[first])
+  if is_wasteful(own, pooled(cages, entrants.without(first))) { first } else { none }
+}
+
+pub spec fn places_of(cages: [List<Day>], entrants: [Int]) -> [(Int, Int)] {
+  range_list(0, entrants.size)
+    .map(at => place_of(nth(cages, entrants[at]), pooled(cages, entrants.without(at))))
+}
+
+// The entrants that remain once the wasteful have been set aside, one at a time.
+pub spec fn remaining(cages: [List<Day>], entrants: [Int]) -> [Int] {
+  decreases entrants.size
+
+  first = first_if_wasteful(cages, entrants) else return entrants
+  remaining(cages, entrants.without(first))
+}
+
+// The `preferred` days in each square where they're a yardstick, and the `fallback` ones elsewhere.
+pub spec fn falling_back(preferred: [Day], fallback: [Day]) -> [Day] {
+  preferred.filter(day => is_matched(preferred, square_of(day)))
+    + fallback.filter(day => not is_matched(preferred, square_of(day)))
+}
+
+// The cages that are set aside for one that's being judged.
+pub spec fn set_aside_for(cages: [List<Day>], judged: Int) -> [Int] {
+  others = all_but(cages.size, judged)
+  others.filter(other => not remaining(cages, others).has(other))
+}
+
+// The days that it's held to.
+pub spec fn days_for(cages: [List<Day>], judged: Int) -> [Day] {
+  others = all_but(cages.size, judged)
+  falling_back(pooled(cages, remaining(cages, others)), pooled(cages, others))
+}
+
 // Less new growth on the same feed never makes less of that feed extra, and no more of it is extra
 // than was given.
 pub proof fn poor_growth_is_never_rewarded(worse: [Day], better: [Day], others: [Day]) {
