@@ -18,6 +18,7 @@ pub view CageSheet(number: Int) {
   live days = books.days[number]
   live standing = findings.standing_of(number)
   live unmatched = @standing.tally.days - @standing.matched.days
+  live set_aside = findings.names_set_aside_for(number)
 
   <dialog.Sheet
     side={:right}
@@ -34,6 +35,11 @@ pub view CageSheet(number: Int) {
     </header>
     <p class="chosen">{words.selection(choices.selection)}</p>
     <p class="diagnosis">{diagnosis(@standing)}</p>
+    if @standing.is_judged() and not @set_aside.is_empty() {
+      <p class="hint set-aside">
+        "Set aside from its yardstick as wasteful: {@set_aside.join(", ")}."
+      </p>
+    }
     if @standing.is_judged() and @unmatched > 0 {
       <p class="hint unmatched">
         "No other cage was enough like it on {@unmatched} of these {@standing.tally.days} days, so this comparison leaves those out."

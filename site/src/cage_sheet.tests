@@ -1,7 +1,8 @@
-import test_tabs { css, open_tab }
+import test_tabs { BrowserTab, css, open_tab }
 import ./farm
 import ./invent
 import ./model { number_in }
+import ./reading { ranked_names }
 import ./tally { Tally }
 
 with test_tabs
@@ -119,4 +120,51 @@ test "a gap that's in line only for want of days says how many there are" {
     == "It used 2.14 kg of feed for each kg grown, where the others needed 2.00. Its 150 matched days are too few to be sure of that gap."
   expect diagnosis(Standing { matched, expected_feed: 210_000 })
     .ends_with("too small a gap to act on.")
+}
+
+fn expect_set_aside(tab: BrowserTab, names: Str) {
+  expect tab.texts(css(".set-aside")) == ["Set aside from its yardstick as wasteful: {names}."]
+}
+
+test "a sheet names the cages that were set aside for it" {
+  (name, aside) = each(("A5", "A1, B2, B3, B6"), ("B2", "A1, B3, B6"))
+  tab = open_tab("/")
+  tab.click("Open cage {name}")
+  expect_set_aside(tab, aside)
+}
+
+test "in cold water, other cages are set aside, and a short record is unsure" {
+  tab = open_tab("/")
+  tab.type("Warmest water", "18")
+  (names, gaps) = (ranked_names(tab), tab.texts(css(".league td.gap")))
+  expect (names[0], gaps[0]) == ("B2", "+72.1%") and gaps[names.find("A6") else 0] == "−6.7%"
+  tab.click("Open cage B2")
+  expect_set_aside(tab, "A1, B3")
+  tab.click("Close")
+  tab.click("Open cage A6")
+  expect tab.texts(css(".cage-sheet .finding")) == ["In line"]
+  expect tab.has_text(css(".diagnosis"), "Its 150 matched days are too few to be sure")
+}
+
+test "weighing a cage doesn't change who is set aside for it" {
+  tab = open_tab("/")
+  tab.click("Open cage A4")
+  expect_set_aside(tab, "A1, B2, B3, B6")
+  tab.click("Weigh a sample today")
+  expect_set_aside(tab, "A1, B2, B3, B6")
+  tab.click("Close")
+  expect (ranked_names(tab)[0], tab.texts(css(".league td.gap"))[0]) == ("A4", "+30.4%")
+}
+
+test "a sheet names nobody if its cage isn't judged, or none were set aside" {
+  (name, is_judged) = each(("A1", false), ("B3", true))
+  facts = model.facts_of(invent.cages(1)).filter(it => it.celsius < 16.0 and it.grams < 50.0)
+  expect (model.cage_gap(facts, name) is not none) == is_judged
+  expect model.set_aside_for(facts, name).is_empty() == is_judged
+
+  tab = open_tab("/")
+  tab.type("Warmest water", "16")
+  tab.type("Largest fish", "50")
+  tab.click("Open cage {name}")
+  expect tab.is_visible(css(".diagnosis")) and not tab.is_visible(css(".set-aside"))
 }

@@ -3,12 +3,18 @@ import ./books
 import ./choices
 import ./comparison { Standing }
 import ./conditions { Selection }
-import ./ranking
+import ./ranking { Ranked }
 
 pub live ranked = ranking.rank_cages(books.days, choices.selection)
 
-pub fn standing_of(cage: Int) -> Standing {
-  (@ranked.first_where(row => row.cage == cage) else panic("every cage is in the ranking")).standing
+fn row_of(cage: Int) -> Ranked {
+  @ranked.first_where(row => row.cage == cage) else panic("every cage is in the ranking")
+}
+
+pub fn standing_of(cage: Int) -> Standing { row_of(cage).standing }
+
+pub fn names_set_aside_for(cage: Int) -> List<Text> {
+  row_of(cage).set_aside.map(other => books.cages[other].name).sorted()
 }
 
 pub live feeds = ranking.compare_feeds(books.all_days, choices.selection)
