@@ -42,6 +42,12 @@ test "one feed is chosen at a time, and a second click lets it go" {
   expect tab.count(css(".feed[aria-pressed=true]")) == 0 and tab.is_disabled("Show all")
 }
 
+test "each feed's button has its ratio in every cage, and its gap in those that remain" {
+  tab = open_tab("/")
+  expect tab.texts(css(".feed b")) == ["1.81", "1.75", "1.82"]
+  expect tab.texts(css(".feed .finding")) == ["+2.1%", "−7.4%", "+5.8%"]
+}
+
 test "each feed's figures follow the sliders" {
   facts = model.facts_of(invent.cages(1)).filter(it => it.grams >= 100.0)
   tab = open_tab("/")
@@ -49,7 +55,7 @@ test "each feed's figures follow the sliders" {
   tab.click(css(".feed-rich"))
   for i, feed in Feed.all {
     own = facts.filter(it => it.feed == feed)
-    gap = model.gap(own, facts.filter(it => it.feed != feed)) else panic("every feed has peers")
+    gap = model.feed_gap(facts, feed) else panic("every feed has peers")
     expect number_in(tab.texts(css(".feed b"))[i]).is_near(model.ratio(own), 0.0051)
     expect number_in(tab.texts(css(".feed .finding"))[i]).is_near(gap.percent, 0.101)
   }

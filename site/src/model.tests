@@ -164,6 +164,12 @@ pub fn cage_gap(facts: [Fact], name: Str) -> Gap? {
   gap(facts.filter(it => it.cage == name), others.filter(it => not aside.has(it.cage)), others)
 }
 
+pub fn feed_gap(facts: [Fact], feed: Feed) -> Gap? {
+  aside = set_aside(facts)
+  kept = facts.filter(it => not aside.has(it.cage))
+  gap(kept.filter(it => it.feed == feed), kept.filter(it => it.feed != feed))
+}
+
 // The number in a text such as "−€1,200" or "+4.5%".
 pub fn number_in(text: Str) -> F64 {
   var digits = ""

@@ -5,7 +5,7 @@ import ./feeds { Feed }
 import ./ledger { Day }
 import ./logbook { Logbook }
 import ./tally
-import ./yardstick { all_but, is_standing, pooled }
+import ./yardstick { all_but, by_feed, is_standing, pooled }
 
 // A cage that's this many thousandths over is no yardstick for the rest.
 pub const set_aside_from = 100
@@ -31,10 +31,14 @@ pub fn rank_cages(cages: [List<Day>], selection: Selection) -> List<Ranked> {
 
   claim every i in 1..result.size { may_precede(result[i - 1].standing, result[i].standing) }
 
-  groups = cages.map(days => Group(selection.counted(days)))
+  groups = groups_of(cages, selection)
   var rows = List.filled_by(cages.size, cage => row_of(groups, cage))
   rows.sort_by(row => order_of(row.standing))
   rows
+}
+
+fn groups_of(cages: [List<Day>], selection: Selection) -> List<Group> {
+  cages.map(days => Group(selection.counted(days)))
 }
 
 fn row_of(groups: [Group], cage: Int) -> Ranked {
@@ -98,31 +102,41 @@ fn order_of(standing: Standing) -> (Int, Int) {
 }
 
 // Each feed against the other feeds, in the order of `Feed.all`. The selection's own feed is
-// ignored, since there would be nothing left to compare it with.
-pub fn compare_feeds(days: [Day], selection: Selection) -> List<Standing> {
-  spec chosen = Feed.all.map(
-    feed => days.filter(
-      day => day.entry.feed == feed and selection.has_cell(cell_of(day)) and not day.is_projected
-    )
-  )
+// ignored, since there would be nothing left to compare it with. A standing's `tally` counts every
+// cage, but only the cages that aren't set aside are compared.
+pub fn compare_feeds(cages: [List<Day>], selection: Selection) -> List<Standing> {
+  spec chosen =
+    cages.map(days => days.filter(day => selection.has_cell(cell_of(day)) and not day.is_projected))
+  spec everyone = range_list(0, cages.size)
   claim result.size == Feed.all.size
   claim every i, standing in result {
-    tally.is_total(standing.tally, chosen[i].map(day => day.tally))
-      and is_standing(standing, chosen[i], pooled(chosen, all_but(chosen.size, i)))
+    tally.is_total(standing.tally, by_feed(pooled(chosen, everyone))[i].map(day => day.tally))
   }
 
-  groups = Feed.all.map(feed => Selection { ..selection, feed }.counted(days))
-  prove every i in 0..Feed.all.size { identical(groups[i], chosen[i]) } by {
-    filter_same(
-      days,
-      day => Selection { ..selection, feed: Feed.all[i] }.has(day) and not day.is_projected,
-      day => day.entry.feed == Feed.all[i]
-        and selection.has_cell(cell_of(day))
-        and not day.is_projected,
-    )
+  spec kept = by_feed(pooled(chosen, yardstick.remaining(chosen, everyone)))
+  claim every i, standing in result {
+    is_standing(standing, kept[i], pooled(kept, all_but(Feed.all.size, i)))
   }
 
-  compare(groups.map(group => Group(group)), numbers_below(groups.size))
+  groups = groups_of(cages, Selection { ..selection, feed: none })
+  all = numbers_below(cages.size)
+  remaining = without_the_wasteful(groups, all)
+  feeds = Feed.all.map(feed => Group(days_on(feed, groups, remaining)))
+  standings = compare(feeds, numbers_below(feeds.size))
+  List.filled_by(feeds.size, i => {
+    Standing { ..standings[i], tally: comparison.total_of(days_on(Feed.all[i], groups, all)) }
+  })
+}
+
+// The days that the cages with these numbers spent on a feed.
+fn days_on(feed: Feed, groups: [Group], numbers: [Int]) -> List<Day> {
+  proved require every number in numbers { 0 <= number < groups.size }
+  claim identical(
+    result,
+    pooled(days_by_group(groups), numbers).filter(day => day.entry.feed == feed),
+  )
+
+  numbers.flat_map(number => groups[number].days.filter(day => day.entry.feed == feed))
 }
 
 // Nothing that's written after a cage's latest weighing changes the ranking or the feeds' figures,
@@ -145,7 +159,7 @@ pub proof fn later_entries_change_no_ranking(
 
   require every i, book in books { logbook.agree_until_weighed(book, other_books[i]) }
   claim rank_cages(days, selection) == rank_cages(other_days, selection)
-  claim compare_feeds(days.flatten(), selection) == compare_feeds(other_days.flatten(), selection)
+  claim compare_feeds(days, selection) == compare_feeds(other_days, selection)
 
   prove every i in 0..days.size {
     identical(
@@ -156,44 +170,21 @@ pub proof fn later_entries_change_no_ranking(
     ledger.later_entries_change_no_measured_day(books[i], other_books[i])
   }
 
-  prove every i in 0..days.size {
-    identical(selection.counted(days[i]), selection.counted(other_days[i]))
-  } by {
-    counted_days_are_measured(days[i], other_days[i], selection)
-  }
-
-  farms_days_are_measured(days, other_days)
-  if days.flatten() returns all and other_days.flatten() returns other_all {
-    projected_days_change_no_feed(all, other_all, selection)
-  }
+  groups_are_measured(days, other_days, selection)
+  groups_are_measured(days, other_days, Selection { ..selection, feed: none })
 }
 
-proof fn projected_days_change_no_feed(a: [Day], b: [Day], selection: Selection) {
-  require identical(a.filter(day => not day.is_projected), b.filter(day => not day.is_projected))
-  claim compare_feeds(a, selection) == compare_feeds(b, selection)
-
-  prove every feed in Feed.all {
-    identical(
-      Selection { ..selection, feed }.counted(a),
-      Selection { ..selection, feed }.counted(b),
-    )
-  } by {
-    counted_days_are_measured(a, b, Selection { ..selection, feed })
-  }
-}
-
-proof fn farms_days_are_measured(a: [List<Day>], b: [List<Day>]) {
+proof fn groups_are_measured(a: [List<Day>], b: [List<Day>], selection: Selection) {
   require a.size == b.size
   require every i in 0..a.size {
     identical(a[i].filter(day => not day.is_projected), b[i].filter(day => not day.is_projected))
   }
 
-  claim identical(
-    a.flat_map(days => days).filter(day => not day.is_projected),
-    b.flat_map(days => days).filter(day => not day.is_projected),
-  )
+  claim identical(groups_of(a, selection), groups_of(b, selection))
 
-  if a.size > 0 { farms_days_are_measured(a[1..], b[1..]) }
+  prove every i in 0..a.size { identical(selection.counted(a[i]), selection.counted(b[i])) } by {
+    counted_days_are_measured(a[i], b[i], selection)
+  }
 }
 
 proof fn counted_days_are_measured(a: [Day], b: [Day], selection: Selection) {

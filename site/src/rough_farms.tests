@@ -1,7 +1,7 @@
 // Compares the rules with the plain model, on books that are rougher than any invented farm's. They
 // have lighter samples, water under 10 °C, days with no feed, and cages that are emptied.
 import random { Rng }
-import ./comparison { Verdict }
+import ./comparison { Standing, Verdict }
 import ./conditions { Selection, Span }
 import ./farm { Cage }
 import ./feeds { Feed }
@@ -50,27 +50,28 @@ fn ranked(cages: [Cage], selection: Selection = Selection {}) -> List<Ranked> {
   ranking.rank_cages(cages.map(cage => ledger.days_of(cage.book)), selection)
 }
 
+fn expect_standing(standing: Standing, own: [model.Fact], gap: model.Gap?) {
+  expect standing.tally.days == own.size
+  expect F64(standing.tally.feed).is_near(own.sum(it => it.eaten) * 1e3, 0.01)
+  expect F64(standing.tally.growth).is_near(own.sum(it => it.grown) * 1e6, 0.01)
+  expect F64(standing.tally.new_growth).is_near(own.sum(it => it.newly_grown) * 1e6, 0.01)
+
+  // The rules round each day's lost feed to a gram, and each square's expected feed down to one.
+  expect F64(standing.tally.lost_feed).is_near(own.sum(it => it.lost) * 1e3, 0.501 * F64(own.size))
+  expect standing.is_judged() == (gap is not none)
+  if gap is some(found) {
+    squares = own.group_by(model.conditions).size
+    expect standing.matched.days == found.compared
+    expect F64(standing.extra_feed()).is_near(found.extra * 1e3, 1.01 * F64(squares))
+    expect F64(standing.expected_feed).is_near(found.expected * 1e3, 1.01 * F64(squares))
+  }
+}
+
 fn expect_model(cages: [Cage], selection: Selection, facts: [model.Fact]) {
   for row in ranked(cages, selection) {
-    (standing, name) = (row.standing, cages[row.cage].name)
-    own = facts.filter(it => it.cage == name)
-    expect standing.tally.days == own.size
-    expect F64(standing.tally.feed).is_near(own.sum(it => it.eaten) * 1e3, 0.01)
-    expect F64(standing.tally.growth).is_near(own.sum(it => it.grown) * 1e6, 0.01)
-    expect F64(standing.tally.new_growth).is_near(own.sum(it => it.newly_grown) * 1e6, 0.01)
-
-    // The rules round each day's lost feed to a gram, and each square's expected feed down to one.
-    expect F64(standing.tally.lost_feed)
-      .is_near(own.sum(it => it.lost) * 1e3, 0.501 * F64(own.size))
+    name = cages[row.cage].name
     expect row.set_aside.map(it => cages[it].name).sorted() == model.set_aside_for(facts, name)
-    gap = model.cage_gap(facts, name)
-    expect standing.is_judged() == (gap is not none)
-    if gap is some(found) {
-      squares = own.group_by(model.conditions).size
-      expect standing.matched.days == found.compared
-      expect F64(standing.extra_feed()).is_near(found.extra * 1e3, 1.01 * F64(squares))
-      expect F64(standing.expected_feed).is_near(found.expected * 1e3, 1.01 * F64(squares))
-    }
+    expect_standing(row.standing, facts.filter(it => it.cage == name), model.cage_gap(facts, name))
   }
 }
 
@@ -87,6 +88,19 @@ test "the ranking of a rough farm is that of the plain model" (seed: u32) {
     },
     facts.filter(it => it.celsius < 16.0 and it.grams >= 100.0 and it.feed is :rich),
   )
+}
+
+test "a rough farm's feeds stand as in the plain model" (seed: u32) {
+  cages = rough_farm(Int(seed))
+  facts = model.facts_of(cages).filter(it => it.celsius < 16.0)
+  selection = Selection { temperatures: Span { from: 12, to: 16 }, feed: :rich }
+  for i, standing in ranking.compare_feeds(cages.map(it => ledger.days_of(it.book)), selection) {
+    expect_standing(
+      standing,
+      facts.filter(it => it.feed == Feed.all[i]),
+      model.feed_gap(facts, Feed.all[i]),
+    )
+  }
 }
 
 test "rough farms reach every verdict, and the cases that invented farms don't" {

@@ -1,6 +1,7 @@
 // What "like for like" means, in the README's words. The claims on `compare` and on the rankings
 // say that the code gives these answers. Nothing here is built, and it calls none of that code.
 import ./comparison { Standing }
+import ./feeds { Feed }
 import ./ledger { Day }
 import ./tally { Tally }
 
@@ -161,6 +162,10 @@ pub spec fn set_aside_for(cages: [List<Day>], judged: Int) -> [Int] {
 pub spec fn days_for(cages: [List<Day>], judged: Int) -> [Day] {
   others = all_but(cages.size, judged)
   falling_back(pooled(cages, remaining(cages, others)), pooled(cages, others))
+}
+
+pub spec fn by_feed(days: [Day]) -> [List<Day>] {
+  Feed.all.map(feed => days.filter(day => day.entry.feed == feed))
 }
 
 // Less new growth on the same feed never makes less of that feed extra, and no more of it is extra
