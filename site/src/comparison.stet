@@ -160,6 +160,7 @@ pub fn total_of(days: [Day]) -> Tally {
 // The days' totals in each cell, by the cell's place.
 pub fn by_cell(days: [Day]) -> List<Tally> {
   claim is_by_cell(result, days)
+  claim every cell in result { cell.days > 0 or cell == Tally {} }
 
   var cells = List.filled(cell_count, Tally {})
   for day in days {
@@ -183,6 +184,8 @@ pub type Group { pub readonly days: List<Day>, total: Tally, cells: List<Tally> 
   // No caller can get a projected day into a comparison, on either side of it.
   claim every day in @days { not day.is_projected }
   claim tally.is_total(@total, @days.map(day => day.tally)) and is_by_cell(@cells, @days)
+  // Most cells have no days. Skipping those keeps the brush smooth, and loses nothing.
+  claim every cell in @cells { cell.days > 0 or cell == Tally {} }
 
 pub fn Group.new(take days: List<Day>) -> Group {
   proved require every day in days { not day.is_projected }
@@ -198,7 +201,23 @@ fn pool(groups: [Group], numbers: [Int]) -> List<Tally> {
   proved require every number in numbers { 0 <= number < groups.size }
   claim is_pool(result, pooled(days_by_group(groups), numbers))
 
-  List.filled_by(cell_count, place => tally.total(numbers.map(it => groups[it].cells[place])))
+  List.filled_by(cell_count, place => pool_in_cell(groups, numbers, place))
+}
+
+fn pool_in_cell(groups: [Group], numbers: [Int], place: Int) -> Tally {
+  proved require 0 <= place < cell_count
+  proved require every number in numbers { 0 <= number < groups.size }
+  claim is_square_total(result, pooled(days_by_group(groups), numbers), place)
+
+  var whole = Tally {}
+  for at, number in numbers {
+    invariant is_square_total(whole, pooled(days_by_group(groups), numbers[..at]), place)
+
+    cell = groups[number].cells[place]
+    if cell.days > 0 { whole = whole.plus(cell) }
+  }
+
+  whole
 }
 
 fn is_yardstick(cell: Tally) -> Bool { cell.days >= min_peer_days and cell.new_growth > 0 }
@@ -237,6 +256,8 @@ fn standing_of(group: Group, peers: [Tally], others: ProofOnly<[Day]>) -> Standi
       == range_list(0, place).sum(square => yardstick.expected_lost_feed_in(days, others, square))
     invariant yardstick.is_matched_total(standing.matched, days, others, range_list(0, place))
 
+    if own.days == 0 { continue }
+
     part = standing_in_cell(own, peers[place])
     prove part.expected_feed == yardstick.expected_feed_in(days, others, place)
     prove part.expected_lost_feed == yardstick.expected_lost_feed_in(days, others, place)
@@ -267,7 +288,10 @@ pub fn compare(groups: [Group], numbers: [Int]) -> List<Standing> {
   var standings = List<Standing>()
   for at, number in numbers {
     group = groups[number]
-    peers = List.filled_by(cell_count, place => everyone[place].minus(group.cells[place]))
+    peers = List.filled_by(cell_count, place => {
+      own = group.cells[place]
+      if own.days > 0 { everyone[place].minus(own) } else { everyone[place] }
+    })
 
     // The subtraction leaves just the other groups' days in each square.
     spec others = pooled(days, numbers.without(at))
