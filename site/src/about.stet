@@ -1,6 +1,7 @@
 // How the figures are made, and what was planted in this farm for them to find.
 import ./books
-import ./comparison { min_compared_days, tolerance }
+import ./comparison { long_record_days, min_compared_days, min_peer_days, short_record_tolerance, tolerance }
+import ./ranking { set_aside_from }
 
 pub view Method() {
   <section class="panel method">
@@ -21,7 +22,25 @@ pub view Method() {
       <div>
         <dt>"Like for like"</dt>
         <dd>
-          "In each square of the map, a cage's growth is priced at the feed that the other cages needed there. Days with no match are left out, it takes {min_compared_days} matched days to be ranked, and a gap under {tolerance / 10}% is in line. A wasteful cage flatters those that are compared with it, and the feeds that it didn't eat."
+          "In each square of the map, a cage's new growth is priced at the feed that other cages needed there. Days with no match are left out."
+        </dd>
+      </div>
+      <div>
+        <dt>"Only new growth earns feed"</dt>
+        <dd>
+          "That's weight above the heaviest that a cage's fish have yet been, so regained weight doesn't earn feed twice. The plain ratios still believe a lighter sample. A sample that's heavy by chance still flatters its cage."
+        </dd>
+      </div>
+      <div>
+        <dt>"Wasteful cages are set aside"</dt>
+        <dd>
+          "To judge a cage, the others are ranked without it. While the first is {set_aside_from / 10}% or more over, it's set aside and the rest are ranked again. Where those that remain have under {min_peer_days} days or no new growth, all the others serve, so a wasteful cage can still flatter there. For the feeds, cages are set aside once for the whole farm, and never serve."
+        </dd>
+      </div>
+      <div>
+        <dt>"A short record needs a wider gap"</dt>
+        <dd>
+          "It takes {min_compared_days} matched days to be ranked. With under {long_record_days}, a cage or a feed is in line unless its gap is {short_record_tolerance / 10}% or more. With {long_record_days} or more, {tolerance / 10}% is enough."
         </dd>
       </div>
     </dl>

@@ -20,6 +20,19 @@ test "each cage is given its finding" {
   expect tab.texts(css(".totals dd"))[..2] == ["591.2 t", "330.5 t"]
 }
 
+test "the method gives the rules' own numbers" {
+  tab = open_tab("/")
+  for rule in [
+    "Only new growth earns feed",
+    "While the first is 10% or more over, it's set aside",
+    "under 7 days or no new growth",
+    "It takes 21 matched days to be ranked. With under 180,",
+    "its gap is 10% or more. With 180 or more, 5% is enough.",
+  ] {
+    expect tab.has_text(css(".method"), rule)
+  }
+}
+
 test "the cages can be sorted by their plain ratio, and keep their ranks" {
   tab = open_tab("/")
   tab.click("Feed per kg")

@@ -12,7 +12,7 @@ import ./yardstick {
 }
 
 // The others need this many days in a cell before they're a yardstick for it.
-const min_peer_days = 7
+pub const min_peer_days = 7
 
 // A group needs this many days with a yardstick before it's judged.
 pub const min_compared_days = 21
