@@ -413,6 +413,11 @@ dialog.cage-sheet {
 
 .projected-days span::after { content: " →" }
 
+/* The figures at the end of a row fill their columns, so the bars give up some room to part them. */
+@media (min-width: 1100px) {
+  .league tr > :is(th, td):nth-child(n + 8) { padding-left: 1.1rem }
+}
+
 /* With less room, the bars alone show how a gap divides. */
 @media (max-width: 1240px) {
   .league tr > :is(:nth-child(7), :nth-child(8)) { display: none }

@@ -70,12 +70,27 @@ test "a link that names no farm opens the first" {
 test "the page and a cage's sheet fit the window" {
   set_time_limit(120s)
   tab = open_tab("/")
-  tab.resize(each(360, 700, 1024, 1280), 800)
+  tab.resize(each(360, 700, 1024, 1100, 1280), 800)
   expect not tab.overflows_horizontally(css("html"))
   expect tab.bounding_box(css(".league table")).width
     <= tab.bounding_box(css(".league > header")).width
   tab.click("Open cage A1")
   expect not tab.overflows_horizontally(css(".cage-sheet"))
+}
+
+test "there's room between the figures in the ranking's last three columns" {
+  set_time_limit(120s)
+  tab = open_tab("/")
+  tab.resize(each(1241, 1280, 1340), 800)
+  tab.type("Warmest water", each("28", "14"))
+  figures = tab.bounding_boxes(css(".league td:is(.deaths, .gap, .cost) span"))
+  expect figures.size == 12 * 3
+  for row in figures.chunks(3) {
+    for i in 1..3 { expect row[i].x - (row[i - 1].x + row[i - 1].width) >= 16.0 }
+  }
+
+  expect tab.bounding_box(css(".league table")).width
+    <= tab.bounding_box(css(".league > header")).width
 }
 
 test "the map stays still while the headline changes" {

@@ -118,9 +118,9 @@ view Cell(line: Line, field: Text) {
     "expected_ratio" => "{words.ratio(line.expected_ratio)}"
     "bars" => <Bars growth={line.growth else 0} deaths={line.deaths else 0}/>
     "growth" => "{words.signed_percent(line.growth)}"
-    "deaths" => "{words.signed_percent(line.deaths)}"
-    "excess" => "{line.gap}"
-    else => "{words.signed_euros(line.cents)}"
+    "deaths" => <span>{words.signed_percent(line.deaths)}</span>
+    "excess" => <span>{line.gap}</span>
+    else => <span>{words.signed_euros(line.cents)}</span>
   }
 }
 
