@@ -39,12 +39,13 @@ A judged cage's sheet names those that were set aside for it.
 | Feed spent on fish that died is kept apart. | A measured day's lost feed is the share of the fish that die between then and the latest weighing, to the nearest gram. It's nothing if none died, however many were harvested. | |
 | Days after the latest weighing are projected, and aren't ranked. | A day is marked as projected just when no weighing is on or after it, and no such day reaches either side of a comparison. Nothing that's written on one changes a measured day, the ranking or the feeds' figures. | That the map and a sheet's total leave them out, and that the charts mark them. |
 | Growth between weighings follows warmth. | At every weighing, the estimate is the sample's weight. Fish start at their stocking weight, and weigh each morning what they did the evening before. A new weighing records its sample on the latest day, and changes nothing else in the logbook. | The curve between weighings, and the projection. Every day's gain and size band rest on that curve. |
-| Cages and feeds are compared like for like. | The expected feed, the part of it for deaths and the matched days' totals are just as the yardstick below says, and nobody is among its own peers. Cages with the same totals in every matched square get the same gap and verdict, whatever they ate elsewhere. Less new growth on the same feed, in the same squares, never raises the expected feed. Whoever feeds at the others' ratio or better in every matched square has no extra feed. | The costs, and the others' ratio that's shown beside a cage's. |
+| Cages and feeds are compared like for like. | The expected feed, the part of it for deaths and the matched days' totals are just as "How a cage is judged" says, and nobody is among its own peers. Against the same yardstick, the same totals in every matched square get the same gap and verdict, whatever was eaten elsewhere. Less new growth on the same feed, in the same squares, never raises the expected feed. Whoever feeds at the yardstick's ratio or better in every matched square has no extra feed. | The costs, and the others' ratio that's shown beside a cage's. That nobody is set aside where the ratios differ only by size and temperature. |
+| Wasteful cages are set aside. | Those set aside for a cage, and for the feeds, are just those that steps 1 and 2 give. Nothing in a cage's own days changes which are set aside for it, or the days that it's held to in any square. Setting aside costs no cage a matched day. A feed's totals still count every cage. | The names on a sheet. |
 | The most wasteful cage comes first. | Each cage is listed once: those at +∞, then the rest in order of their gaps, and last those with under 21 matched days. A gap is the extra feed over the expected feed, and its two causes add up to it. With 21 matched days, a cage or a feed is blamed just when it's 10% or more over, and is thrifty just when it's 10% or more under. From 180 days, both are 5%. The blame goes to deaths just when they account for over half of the extra feed. | The headline, the words for each verdict, and when a sheet says that its days are too few to be sure. |
 
 The proofs begin at a logbook and end at a standing. They say nothing about the invented records, which books the page passes to the rules, or what it draws. Nor do they cover numbers too large for 64 bits, which stop the calculation. That a count, a feed or a weight is in range, and that a cage being weighed has a day to write on, is checked at run time wherever it isn't proved.
 
-Page tests read back the figures, bars and curves, and compare them with a separate, plain model in site/src/model.tests. The ranking is also compared with that model on generated farms, which have lighter samples, unfed days and emptied cages. Other tests check, on twenty invented farms, that the ranking finds each planted trouble and, with nothing brushed, blames no well-run cage. No invented farm is known to have a cage at +∞, so its row and its diagnosis are tested as values, and not on the page.
+Page tests read back the figures, bars and curves, and compare them with a separate, plain model in site/src/model.tests. The ranking, the cages set aside and the feeds are also compared with that model on generated farms, which have lighter samples, unfed days and emptied cages. Other tests check, on twenty invented farms, that the ranking finds each planted trouble and, with nothing brushed, blames no well-run cage. No invented farm is known to have a cage at +∞, so its row and its diagnosis are tested as values, and not on the page.
 
 ## What the brief left open
 
@@ -58,6 +59,6 @@ Page tests read back the figures, bars and curves, and compare them with a separ
 
 ## The code
 
-In site/src, the rules have no vars or views. They run from `logbook` through `growth`, `ledger`, `conditions` and `comparison` to `ranking`, and `invent` makes the records. `yardstick` isn't built: it says what like for like means, for the claims to hold that code to. The page's state is in `books`, `choices` and `findings`, and `app` puts the views together.
+In site/src, the rules have no vars or views. They run from `logbook` through `growth`, `ledger`, `conditions` and `comparison` to `ranking`, and `invent` makes the records. `yardstick` isn't built: it says what like for like and setting aside mean, for the claims to hold that code to. The page's state is in `books`, `choices` and `findings`, and `app` puts the views together.
 
 The page uses Stet's look, data tables, range sliders, tabs, sheet and icons. Stet has no chart part here, so the charts are drawn by hand. It leaves out the tooltips, which belong to an element and so can't follow the pointer along a timeline, and shows a line of text above that chart instead.

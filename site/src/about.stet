@@ -1,6 +1,8 @@
 // How the figures are made, and what was planted in this farm for them to find.
 import ./books
-import ./comparison { long_record_days, min_compared_days, min_peer_days, short_record_tolerance, tolerance }
+import ./comparison {
+  long_record_days, min_compared_days, min_peer_days, short_record_tolerance, tolerance,
+}
 import ./ranking { set_aside_from }
 
 pub view Method() {

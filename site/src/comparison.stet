@@ -322,6 +322,10 @@ pub fn judge(groups: [Group], number: Int, preferred: [Int], fallback: [Int]) ->
     if is_yardstick(first[place]) { first[place] } else { second[place] }
   })
 
+  prove every place in 0..cell_count { is_square_total(peers[place], others, place) } by {
+    yardstick.falls_back_by_square(pooled(days, preferred), pooled(days, fallback), place)
+  }
+
   standing_of(groups[number], peers, proof_only(others))
 }
 

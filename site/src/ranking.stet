@@ -31,14 +31,25 @@ pub fn rank_cages(cages: [List<Day>], selection: Selection) -> List<Ranked> {
 
   claim every i in 1..result.size { may_precede(result[i - 1].standing, result[i].standing) }
 
-  groups = groups_of(cages, selection)
+  groups = groups_of(cages.map(days => selection.counted(days)))
+  prove identical(days_by_group(groups), chosen)
   var rows = List.filled_by(cages.size, cage => row_of(groups, cage))
   rows.sort_by(row => order_of(row.standing))
+  prove every i in 1..rows.size { may_precede(rows[i - 1].standing, rows[i].standing) } by {
+    sorts_by_gap(rows[i - 1].standing, rows[i].standing)
+  }
+
   rows
 }
 
-fn groups_of(cages: [List<Day>], selection: Selection) -> List<Group> {
-  cages.map(days => Group(selection.counted(days)))
+fn groups_of(lists: [List<Day>]) -> List<Group> {
+  proved require every days in lists {
+    every day in days { not day.is_projected }
+  }
+
+  claim identical(days_by_group(result), lists)
+
+  lists.map(days => Group(days))
 }
 
 fn row_of(groups: [Group], cage: Int) -> Ranked {
@@ -76,12 +87,29 @@ fn first_if_wasteful(groups: [Group], entrants: [Int]) -> Int? {
   claim result == yardstick.first_if_wasteful(days_by_group(groups), entrants)
 
   standings = compare(groups, entrants)
-  first = try standings.find_min_by(order_of)
+  spec places = yardstick.places_of(days_by_group(groups), entrants)
+  keys = standings.map(order_of)
+  prove every at in 0..entrants.size { keys[at] == places[at] }
+  first = try keys.find_min_by(key => key)
+  prove yardstick.is_lowest(places, first)
+  prove first == yardstick.lowest(places)
+  spec own = yardstick.nth(days_by_group(groups), entrants[first])
+  spec others = pooled(days_by_group(groups), entrants.without(first))
+  prove is_standing(standings[first], own, others)
+  proof is_wasteful_as_specified(standings[first], own, others)
   if is_wasteful(standings[first]) { first } else { none }
 }
 
 fn is_wasteful(standing: Standing) -> Bool {
   standing.is_off_the_scale() or (standing.excess() is some(excess) and excess >= set_aside_from)
+}
+
+proof fn is_wasteful_as_specified(standing: Standing, own: [Day], others: [Day]) {
+  require is_standing(standing, own, others)
+  claim if is_wasteful(standing) returns answer { answer == yardstick.is_wasteful(own, others) }
+
+  prove standing.matched.days == yardstick.matched_days(own, others)
+  prove standing.matched.feed == yardstick.matched_feed(own, others)
 }
 
 fn numbers_below(count: Size) -> List<Int> { List.filled_by(count, number => number) }
@@ -101,6 +129,12 @@ fn order_of(standing: Standing) -> (Int, Int) {
   if standing.excess() is some(excess) { (1, -excess) } else { (2, 0) }
 }
 
+proof fn sorts_by_gap(upper: Standing, lower: Standing) {
+  require order_of(upper) returns _ and order_of(lower) returns _
+  require order_of(upper) <= order_of(lower)
+  claim may_precede(upper, lower)
+}
+
 // Each feed against the other feeds, in the order of `Feed.all`. The selection's own feed is
 // ignored, since there would be nothing left to compare it with. A standing's `tally` counts every
 // cage, but only the cages that aren't set aside are compared.
@@ -118,11 +152,25 @@ pub fn compare_feeds(cages: [List<Day>], selection: Selection) -> List<Standing>
     is_standing(standing, kept[i], pooled(kept, all_but(Feed.all.size, i)))
   }
 
-  groups = groups_of(cages, Selection { ..selection, feed: none })
+  any_feed = Selection { ..selection, feed: none }
+  groups = groups_of(cages.map(days => any_feed.counted(days)))
+  prove every i in 0..cages.size { identical(days_by_group(groups)[i], chosen[i]) } by {
+    filter_same(
+      cages[i],
+      day => any_feed.has(day) and not day.is_projected,
+      day => selection.has_cell(cell_of(day)) and not day.is_projected,
+    )
+  }
+
+  prove identical(days_by_group(groups), chosen)
   all = numbers_below(cages.size)
+  prove identical(all, everyone)
   remaining = without_the_wasteful(groups, all)
-  feeds = Feed.all.map(feed => Group(days_on(feed, groups, remaining)))
-  standings = compare(feeds, numbers_below(feeds.size))
+  feeds = groups_of(Feed.all.map(feed => days_on(feed, groups, remaining)))
+  prove identical(days_by_group(feeds), kept)
+  numbers = numbers_below(feeds.size)
+  prove every i in 0..feeds.size { identical(numbers.without(i), all_but(feeds.size, i)) }
+  standings = compare(feeds, numbers)
   List.filled_by(feeds.size, i => {
     Standing { ..standings[i], tally: comparison.total_of(days_on(Feed.all[i], groups, all)) }
   })
@@ -135,6 +183,7 @@ fn days_on(feed: Feed, groups: [Group], numbers: [Int]) -> List<Day> {
     result,
     pooled(days_by_group(groups), numbers).filter(day => day.entry.feed == feed),
   )
+  claim every day in result { not day.is_projected }
 
   numbers.flat_map(number => groups[number].days.filter(day => day.entry.feed == feed))
 }
@@ -180,7 +229,7 @@ proof fn groups_are_measured(a: [List<Day>], b: [List<Day>], selection: Selectio
     identical(a[i].filter(day => not day.is_projected), b[i].filter(day => not day.is_projected))
   }
 
-  claim identical(groups_of(a, selection), groups_of(b, selection))
+  claim identical(a.map(days => selection.counted(days)), b.map(days => selection.counted(days)))
 
   prove every i in 0..a.size { identical(selection.counted(a[i]), selection.counted(b[i])) } by {
     counted_days_are_measured(a[i], b[i], selection)

@@ -41,6 +41,23 @@ test "cold water isn't blamed either" {
   expect excesses(rows) == [(3, some(500)), (0, some(0)), (1, some(0)), (2, some(-333))]
 }
 
+// Each cage has three spells of 25 days, and its ratio depends only on the square that it's in.
+test "cold water and big fish alone get no cage blamed or set aside" (
+  cages: List<(u8, u8, u8, u8)>,
+) {
+  books = cages[..min(cages.size, 12)].map(((size, first, second, third)) => {
+    grams = 100 + 50 * (Int(size) % 3)
+    spells = List.filled_by(3, i => {
+      celsius = 13 + 6 * (Int([first, second, third][i]) % 3)
+      (25, day(celsius: celsius, kilos: Size((grams + 25 * i) / 50 + 26 - celsius)))
+    })
+
+    steady_cage(grams, spells)
+  })
+
+  expect ranked(books).all(row => row.standing.extra_feed() == 0 and row.set_aside.is_empty())
+}
+
 test "a cage with nobody like it, or too few days, goes last and isn't judged" {
   brief = steady_cage(100, [(20, day(kilos: 2))])
   rows = ranked([month(400, 20, 9), brief, month(100, 20, 2)])

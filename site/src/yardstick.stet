@@ -124,13 +124,29 @@ pub spec fn is_wasteful(own: [Day], others: [Day]) -> Bool {
 }
 
 // Which of the entrants comes first when each is ranked against the rest, if that one is wasteful.
-// A tie goes to the one that's listed first.
 pub spec fn first_if_wasteful(cages: [List<Day>], entrants: [Int]) -> Int? {
   claim if result is some(at) { 0 <= at < entrants.size }
 
-  first = try places_of(cages, entrants).find_min_by(place => place)
+  if entrants.is_empty() { return none }
+  first = lowest(places_of(cages, entrants))
   own = nth(cages, entrants[first])
   if is_wasteful(own, pooled(cages, entrants.without(first))) { first } else { none }
+}
+
+// Where the lowest place is in the list. A tie goes to the one that's listed first.
+pub spec fn lowest(places: [(Int, Int)]) -> Int {
+  claim if places.size > 0 { is_lowest(places, result) }
+
+  last = places.size - 1
+  if last <= 0 { return 0 }
+  earlier = lowest(places[..last])
+  if places[last] < places[earlier] { last } else { earlier }
+}
+
+pub spec fn is_lowest(places: [(Int, Int)], at: Int) -> Bool {
+  0 <= at < places.size and every i, place in places {
+    if i < at { places[at] < place } else { places[at] <= place }
+  }
 }
 
 pub spec fn places_of(cages: [List<Day>], entrants: [Int]) -> [(Int, Int)] {
@@ -237,4 +253,70 @@ pub proof fn unmatched_days_change_no_verdict(
   prove a.expected_feed == b.expected_feed and a.expected_lost_feed == b.expected_lost_feed
   prove a.matched.days == b.matched.days and a.matched.feed == b.matched.feed
   prove a.matched.lost_feed == b.matched.lost_feed and a.matched.growth == b.matched.growth
+}
+
+// Setting aside costs no cage a matched day.
+pub proof fn no_matched_day_is_lost(cages: [List<Day>], judged: Int) {
+  spec own = nth(cages, judged)
+  spec others = pooled(cages, all_but(cages.size, judged))
+  claim matched_days(own, days_for(cages, judged)) >= matched_days(own, others)
+
+  spec kept = pooled(cages, remaining(cages, all_but(cages.size, judged)))
+  prove every square in 0..80 {
+    if is_matched(others, square) { is_matched(days_for(cages, judged), square) }
+  } by {
+    falls_back_by_square(kept, others, square)
+  }
+}
+
+pub proof fn falls_back_by_square(preferred: [Day], fallback: [Day], square: Int) {
+  spec days = falling_back(preferred, fallback)
+  spec source = if is_matched(preferred, square) { preferred } else { fallback }
+  claim days_in(days, square) == days_in(source, square)
+  claim feed_in(days, square) == feed_in(source, square)
+  claim lost_feed_in(days, square) == lost_feed_in(source, square)
+  claim new_growth_in(days, square) == new_growth_in(source, square)
+}
+
+// Nothing in a cage's own records changes which cages are set aside for it, or the days that it's
+// held to, and so the ratio in any square.
+pub proof fn own_records_change_no_yardstick(a: [List<Day>], b: [List<Day>], judged: Int) {
+  require a.size == b.size
+  require every i in 0..a.size { i == judged or identical(a[i], b[i]) }
+  claim set_aside_for(a, judged) == set_aside_for(b, judged)
+  claim identical(days_for(a, judged), days_for(b, judged))
+
+  spec others = all_but(a.size, judged)
+  only_entrants_count(a, b, others)
+  only_entrants_are_pooled(a, b, others)
+  filter_same(
+    others,
+    other => not remaining(a, others).has(other),
+    other => not remaining(b, others).has(other),
+  )
+}
+
+proof fn only_entrants_count(a: [List<Day>], b: [List<Day>], entrants: [Int]) {
+  require every number in entrants { identical(nth(a, number), nth(b, number)) }
+  decreases entrants.size
+  claim identical(remaining(a, entrants), remaining(b, entrants))
+  claim identical(pooled(a, remaining(a, entrants)), pooled(b, remaining(b, entrants)))
+
+  only_entrants_are_pooled(a, b, entrants)
+  prove every at in 0..entrants.size {
+    identical(pooled(a, entrants.without(at)), pooled(b, entrants.without(at)))
+  } by {
+    only_entrants_are_pooled(a, b, entrants.without(at))
+  }
+
+  prove identical(places_of(a, entrants), places_of(b, entrants))
+  prove first_if_wasteful(a, entrants) == first_if_wasteful(b, entrants)
+  if first_if_wasteful(a, entrants) is some(first) {
+    only_entrants_count(a, b, entrants.without(first))
+  }
+}
+
+proof fn only_entrants_are_pooled(a: [List<Day>], b: [List<Day>], entrants: [Int]) {
+  require every number in entrants { identical(nth(a, number), nth(b, number)) }
+  claim identical(pooled(a, entrants), pooled(b, entrants))
 }
