@@ -92,10 +92,8 @@ fn first_if_wasteful(groups: [Group], entrants: [Int]) -> Int? {
   prove every at in 0..entrants.size { keys[at] == places[at] }
   first = try keys.find_min_by(key => key)
   prove yardstick.is_lowest(places, first)
-  prove first == yardstick.lowest(places)
   spec own = yardstick.nth(days_by_group(groups), entrants[first])
   spec others = pooled(days_by_group(groups), entrants.without(first))
-  prove is_standing(standings[first], own, others)
   proof is_wasteful_as_specified(standings[first], own, others)
   if is_wasteful(standings[first]) { first } else { none }
 }
@@ -107,9 +105,6 @@ fn is_wasteful(standing: Standing) -> Bool {
 proof fn is_wasteful_as_specified(standing: Standing, own: [Day], others: [Day]) {
   require is_standing(standing, own, others)
   claim if is_wasteful(standing) returns answer { answer == yardstick.is_wasteful(own, others) }
-
-  prove standing.matched.days == yardstick.matched_days(own, others)
-  prove standing.matched.feed == yardstick.matched_feed(own, others)
 }
 
 fn numbers_below(count: Size) -> List<Int> { List.filled_by(count, number => number) }

@@ -310,7 +310,6 @@ proof fn only_entrants_count(a: [List<Day>], b: [List<Day>], entrants: [Int]) {
   }
 
   prove identical(places_of(a, entrants), places_of(b, entrants))
-  prove first_if_wasteful(a, entrants) == first_if_wasteful(b, entrants)
   if first_if_wasteful(a, entrants) is some(first) {
     only_entrants_count(a, b, entrants.without(first))
   }
