@@ -132,6 +132,7 @@ pub proof fn later_entries_change_no_measured_day(a: Logbook, b: Logbook) {
   )
 
   growth.later_entries_change_no_measured_weight(a, b)
+  prove every i in 0..a.measured_days() { identical(days_of(a)[i], days_of(b)[i]) }
   prove identical(days_of(a)[..a.measured_days()], days_of(b)[..b.measured_days()])
   prove identical(days_of(a).filter(day => not day.is_projected), days_of(a)[..a.measured_days()])
   prove identical(days_of(b).filter(day => not day.is_projected), days_of(b)[..b.measured_days()])
@@ -206,6 +207,11 @@ fn follow(
     day.tally.new_growth
       == (day.fish - deaths_in(entries[i..]))
         * max(day.evening_weight - heaviest_in(result[..i], start.heaviest), 0)
+  }
+
+  claim every i, day in result {
+    earns_only_above(day, start.heaviest)
+      and every earlier in result[..i] { earns_only_above(day, earlier.evening_weight) }
   }
 
   claim if weights.last() is some(weight) {

@@ -87,14 +87,17 @@ fn first_if_wasteful(groups: [Group], entrants: [Int]) -> Int? {
   claim result == yardstick.first_if_wasteful(days_by_group(groups), entrants)
 
   standings = compare(groups, entrants)
-  spec places = yardstick.places_of(days_by_group(groups), entrants)
+  spec days = days_by_group(groups)
+  spec places = yardstick.places_of(days, entrants)
   keys = standings.map(order_of)
   prove every at in 0..entrants.size { keys[at] == places[at] }
   first = try keys.find_min_by(key => key)
   prove yardstick.is_lowest(places, first)
-  spec own = yardstick.nth(days_by_group(groups), entrants[first])
-  spec others = pooled(days_by_group(groups), entrants.without(first))
-  proof is_wasteful_as_specified(standings[first], own, others)
+  proof is_wasteful_as_specified(
+    standings[first],
+    yardstick.nth(days, entrants[first]),
+    pooled(days, entrants.without(first)),
+  )
   if is_wasteful(standings[first]) { first } else { none }
 }
 
