@@ -6,11 +6,43 @@ A dashboard for an invented Greek sea bass farm, which asks which cages waste fe
     stet test           # some of the tests need Chromium
     stet prove
 
-- **Choose the days.** Drag over the map of temperature and size, or along one of its axes, or use the sliders. Click a feed to see only its days. The ranking and the growth curves follow.
+- **Choose the days.** Drag over the map of temperature and size, or along one of its axes, or use the sliders. Click a feed to see only its days. The ranking and the growth curves follow, and a blamed cage's curve always has its name.
 - **Read the ranking.** Each cage is compared with the others on the days that can be matched, and its gap is split into poor growth and feed spent on fish that later died.
 - **Open a cage** for its head count, its logbook and its ratio at each weighing. Point at its timeline, or move the slider above it, to read one day. "Weigh a sample today" turns its projected days into measured ones. The browser keeps those samples until you undo them.
 - **Use the keyboard** for any of it. "Weigh a sample today" and Undo hand each other the focus, and "Show all" hands it to its panel's heading. Closing a sheet focuses what opened it, or that cage in the ranking if that has gone.
 - **Check yourself.** Five cages have a planted trouble, which the foot of the page reveals. `?farm=7` in the address is always the same farm, but a link doesn't carry your samples.
+
+## Your own records
+
+"Open records" reads a CSV file in the browser, and sends it nowhere. "Save records" downloads the farm on show, with any samples weighed today and every day whatever is chosen, so an invented farm gives you a file to copy.
+
+The file is UTF-8, with a header and then one row for each cage and day. Rows and columns come in any order. Other columns, blank rows and spaces around a cell are ignored.
+
+| Column | Holds |
+|-|-|
+| date | 2026-06-30 or 30/6/2026 |
+| cage, feed | A name of 1 to 20 characters |
+| stocked | Fish put in that morning, 1 to 2,000,000 |
+| stocked_g | Their mean weight, 0.1 to 5,000 |
+| celsius | 0 to 40, rounded to one decimal |
+| feed_kg | 0 to 20,000 |
+| eur_per_kg | That day's price, 0 to 20, rounded to two decimals |
+| died, harvested | Whole fish. Blank is 0. |
+| sample_g | That evening's mean weight, 0.1 to 5,000, or blank |
+
+Weights and feed are rounded to three decimals, and a half always goes up. If semicolons split the header, they split every row, and decimals take a comma. Thousands separators are never allowed.
+
+**The limits.** A file has 1 to 24 cages and at most 6 feeds, and spans at most 1,100 days. Both stocking cells are filled on a cage's first day, and on no other. So **a restocked cage needs a new name, and fish can't move between cages.**
+
+**A file is opened whole, or is refused and changes nothing.** It's refused if it breaks any of that, skips or repeats one of a cage's days, takes out more fish than a cage has, or goes on after a cage is empty. The message gives the line, or a skipped day's cage and date.
+
+**Your farm** starts with nothing chosen, and every rule below holds for it.
+
+- Cages and feeds go in name order, with K2 before K10, and so do ties.
+- Costs use each day's price. A feed's button shows its mean price by weight over the whole file, or a dash if none of it was given.
+- Nothing is projected past a cage's last row, but days since a weighing run to the file's latest date. An empty cage is never overdue.
+- It has no planted troubles, and no "Weigh a sample today".
+- The browser keeps it, or the page says that it couldn't. Opening another file replaces it. The invented farms link to it by "My farm". "Forget my records" asks first, removes it, and shows farm 1.
 
 ## How a cage is judged
 
@@ -24,7 +56,7 @@ A dashboard for an invented Greek sea bass farm, which asks which cages waste fe
 
 A judged cage's sheet names those that were set aside for it.
 
-**For the feeds,** steps 1 and 2 are done once, with all twelve cages, at the chosen sizes and temperatures and on any feed. The feeds are compared on the remaining cages' days alone, with no falling back. The ratio on a feed's button counts every cage.
+**For the feeds,** steps 1 and 2 are done once, with all the cages, at the chosen sizes and temperatures and on any feed. The feeds are compared on the remaining cages' days alone, with no falling back. The ratio on a feed's button counts every cage.
 
 **A short record needs a wider gap.** It takes 21 matched days to be ranked. With under 180, a cage or a feed is blamed from 10% over, and is thrifty from 10% under. With 180 or more, it's 5%. The order goes by gap either way. Where a gap of 5% or more is "In line", the sheet says that its days are too few to be sure.
 
@@ -53,7 +85,7 @@ Page tests read back the figures, bars and curves, and compare them with a separ
 - **Growth leaves out fish that died** by the latest weighing. They're taken to have eaten an equal share each day until then. A later death counts once the cage is next weighed.
 - **Similar** means the same 2 °C band and the same 50 g band, and the outer bands are open. A brush snaps to those bands.
 - **A day with no yardstick** counts in its cage's plain ratio, but not in its gap, and the sheet says how many there are.
-- **Feed that bought no new growth is all extra,** in a square that has a yardstick. A cage that was fed on its matched days and has no expected feed at all, as when every fish died, comes first with a gap of +∞.
+- **Feed that bought no new growth is all extra,** in a square that has a yardstick. A cage that was fed on its matched days and has no expected feed at all, as when every fish died, comes first with a gap of +∞ and a full bar.
 - **Ties** in the ranking go by name, except that at +∞ the cage that was given more feed on the chosen days comes first.
 - **A gap is a lead, and not a verdict.** A narrow selection rests on few samples. An older cage has had longer to lose fish.
 
