@@ -21,9 +21,12 @@ html, body { background: var(--paper) }
 .thrifty { --tone: var(--thrifty); --tone-text: var(--thrifty) }
 .in_line, .unjudged { --tone: var(--neutral); --tone-text: var(--muted-foreground) }
 
-.feed-standard { --feed: light-dark(#4a7fb5, #6fa3d8) }
-.feed-rich { --feed: light-dark(#7a4a2b, #c08a63) }
-.feed-plant { --feed: light-dark(#8aa62f, #a9c455) }
+.feed-0 { --feed: light-dark(#4a7fb5, #6fa3d8) }
+.feed-1 { --feed: light-dark(#7a4a2b, #c08a63) }
+.feed-2 { --feed: light-dark(#8aa62f, #a9c455) }
+.feed-3 { --feed: light-dark(#c2453a, #ee8378) }
+.feed-4 { --feed: light-dark(#6f55b8, #a994e6) }
+.feed-5 { --feed: light-dark(#d1a400, #ecc94b) }
 
 .dashboard {
   display: grid;

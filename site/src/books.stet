@@ -2,7 +2,7 @@
 import json { Json }
 import router
 import storage
-import ./farm { Cage }
+import ./farm { Cage, Farm }
 import ./invent
 import ./ledger
 
@@ -17,10 +17,16 @@ Weighed is Json
 
 live weighed = storage.slot("weighed", List<Weighed>())
 
-pub live cages = List.filled_by(@invented.size, i => {
-  is_weighed = @weighed.value.has(Weighed { farm: @farm_number, cage: i })
-  if is_weighed { with_todays_sample(@invented[i]) } else { @invented[i] }
-})
+pub live shown = Farm {
+  cages: List.filled_by(@invented.size, i => {
+    is_weighed = @weighed.value.has(Weighed { farm: @farm_number, cage: i })
+    if is_weighed { with_todays_sample(@invented[i]) } else { @invented[i] }
+  }),
+  feeds: invent.feed_names,
+}
+
+pub live cages = @shown.cages
+pub live feeds = @shown.feeds
 
 // Each cage's days, in the order of `cages`.
 pub live days = @cages.map(cage => ledger.days_of(cage.book))

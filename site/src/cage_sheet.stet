@@ -33,7 +33,7 @@ pub view CageSheet(number: Int) {
         <Icon name={icons.x}/>
       </button>
     </header>
-    <p class="chosen">{words.selection(choices.selection)}</p>
+    <p class="chosen">{words.selection(choices.selection, books.feeds)}</p>
     <p class="diagnosis">{diagnosis(@standing)}</p>
     if @standing.is_judged() and not @set_aside.is_empty() {
       <p class="hint set-aside">

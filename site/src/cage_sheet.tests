@@ -1,5 +1,6 @@
 import test_tabs { BrowserTab, css, open_tab }
 import ./farm
+import ./feeds { Brand }
 import ./invent
 import ./model { number_in }
 import ./reading { ranked_names }
@@ -30,7 +31,7 @@ test "a cage's sheet accounts for every fish, and closes again" {
 test "the total is all the measured feed over all the measured growth, whatever is selected" {
   facts = model.facts_of(invent.cages(1)).filter(it => it.cage == "A1")
   tab = open_tab("/")
-  tab.click(css(".feed-rich"))
+  tab.click(css(".feed-1"))
   tab.click("Open cage A1")
   figures = tab.texts(css(".equation.total b")).map(text => number_in(text))
   expect figures[0].is_near(facts.sum(it => it.eaten), 0.51)
@@ -59,7 +60,7 @@ test "each weighing has a row, newest first, below the projected days" {
     cells = tab.texts(css(".weighings tbody tr:nth-child({row}) td"))
     (run, days) = (entries[start..end], facts[start..end])
     expect cells[0].starts_with("{farm.date_of(cage.stocked_on + end - 1).day} ")
-    expect cells[1] == "{run.size}" and run.all(it => it.feed.label == cells[2])
+    expect cells[1] == "{run.size}" and run.all(it => invent.feed_names[it.feed] == cells[2])
     expect number_in(cells[3]).is_near(model.grams_after(cage, end), 0.051)
     expect cells[4..6]
       == [run.sum(it => it.deaths).with_commas(), run.sum(it => it.harvested).with_commas()]
@@ -95,11 +96,11 @@ test "the diagnosis names the cause, for the days that are selected" {
 }
 
 test "a sheet says how many of its days had no match in another cage" {
-  facts = model.facts_of(invent.cages(1)).filter(it => it.feed is :rich)
+  facts = model.facts_of(invent.cages(1)).filter(it => it.feed == Brand.rich.feed())
   days = facts.count(it => it.cage == "B1")
   gap = model.cage_gap(facts, "B1") else panic("B1 has had this feed")
   tab = open_tab("/")
-  tab.click(css(".feed-rich"))
+  tab.click(css(".feed-1"))
   tab.click("Open cage B1")
   expect tab.has_text(css(".unmatched"), "on {days - gap.compared} of these {days} days")
   expect tab.has_text(

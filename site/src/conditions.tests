@@ -1,4 +1,5 @@
 import ./examples { book_of, day }
+import ./feeds { Brand }
 import ./ledger
 
 fn counted_numbers(selection: Selection) -> List<Int> {
@@ -27,6 +28,7 @@ test "a day's fish size is the morning's" {
 }
 
 test "a feed narrows the spans further" {
-  expect counted_numbers(Selection { feed: :rich }) == [1, 3]
-  expect counted_numbers(Selection { sizes: Span { from: 0, to: 150 }, feed: :rich }) == [1]
+  expect counted_numbers(Selection { feed: Brand.rich.feed() }) == [1, 3]
+  expect counted_numbers(Selection { sizes: Span { from: 0, to: 150 }, feed: Brand.rich.feed() })
+    == [1]
 }

@@ -1,18 +1,19 @@
 // Short ways to write a logbook in a test.
-import ./feeds { Feed }
+import ./feeds { Brand }
 import ./logbook { Count, Entry, Logbook, Weight }
 
 pub fn day(
   celsius: Int = 20,
   kilos: Count = 10,
-  feed: Feed = :standard,
+  feed: Brand = :standard,
   deaths: Count = 0,
   harvested: Count = 0,
   weighed: Int? = none,
 ) -> Entry {
   Entry {
     tenths_celsius: celsius * 10,
-    feed,
+    feed: feed.feed(),
+    cents_a_kilo: feed.cents_a_kilo,
     feed_given: kilos * 1000,
     deaths,
     harvested,

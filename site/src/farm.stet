@@ -1,5 +1,6 @@
-// A farm is its cages. Days are numbered from the day that its books begin.
+// A farm is its cages and its feeds. Days are numbered from the day that its books begin.
 import time
+import ./feeds { Feed }
 import ./logbook { Logbook, Weight }
 
 const opening_date = time.Date { year: 2025, month: 4, day: 1 }
@@ -27,4 +28,15 @@ pub data Cage {
   trouble: Trouble? = none,
   // What the scales would say if someone took a sample today.
   todays_sample: Weight,
+}
+
+// `feeds` has the name of each Feed.
+pub data Farm { cages: List<Cage>, feeds: List<Text> }
+
+// A feed's mean price by weight on all the farm's days, to the nearest cent.
+pub fn Farm.cents_a_kilo(self, feed: Feed) -> Int? {
+  given = @cages.flat_map(cage => cage.book.entries.filter(entry => entry.feed == feed))
+  grams = given.sum(entry => entry.feed_given)
+  if grams == 0 { return none }
+  (2 * given.sum(entry => entry.feed_given * entry.cents_a_kilo) + grams) / (2 * grams)
 }

@@ -1,4 +1,5 @@
 // The panel in which the reader chooses which days to compare.
+import ./books
 import ./choices
 import ./comparison { Standing }
 import ./conditions { Selection }
@@ -37,20 +38,22 @@ pub view Filters() {
 view Feeds() {
   <div class="feeds" role="group" aria-label="Feed type">
     <p><b>"Feed"</b><span>"per kg grown, and against the other feeds"</span></p>
-    for i, feed in Feed.all key i {
-      <FeedButton feed={feed} standing={findings.feeds[i]}/>
+    for feed, standing in findings.feeds key feed {
+      <FeedButton feed={feed} standing={standing}/>
     }
   </div>
 }
 
 view FeedButton(feed: Feed, standing: Standing) {
+  live price = words.price(books.shown.cents_a_kilo(feed))
+
   <button
-    class="plain feed feed-{feed.name}"
+    class="plain feed feed-{feed}"
     aria-pressed={choices.selection.feed == feed}
     on.click={choices.toggle_feed(feed)}
   >
     <span class="pellet"></span>
-    <span class="name">"{feed.label} " <small>{words.price(feed.cents_a_kilo)}</small></span>
+    <span class="name">"{books.feeds[feed]} " <small>{@price}</small></span>
     <b>{words.ratio(standing.tally.ratio())}</b>
     <span class="finding {standing.verdict().name}">{words.gap(standing)}</span>
   </button>

@@ -17,7 +17,7 @@ pub fn names_set_aside_for(cage: Int) -> List<Text> {
   row_of(cage).set_aside.map(other => books.cages[other].name).sorted()
 }
 
-pub live feeds = ranking.compare_feeds(books.days, choices.selection)
+pub live feeds = ranking.compare_feeds(books.days, books.feeds.size, choices.selection)
 
 // The whole farm's totals in each cell. The brush doesn't narrow these, since it's drawn over them.
 live feed = choices.selection.feed

@@ -31,7 +31,7 @@ test "by date, a curve turns from measured to projected at the latest weighing" 
   expect x.is_near(100.0 * F64(cage.stocked_on + days) / 647.0, 0.01)
   expect value_on_axis(tab, ".growth-chart", "y", y).is_near(model.grams_after(cage, days), 0.2)
   expect tab.count(css(".series .projected")) == 12 and tab.count(css(".series .faint")) == 0
-  tab.click(css(".feed-rich"))
+  tab.click(css(".feed-1"))
   expect tab.count(css(".series .faint")) > 0
 }
 
@@ -73,7 +73,7 @@ test "a curve has its cage's color, and its name at its end" {
 
 test "a choice of days within one month still has dates under it" {
   tab = open_tab("/")
-  tab.click(css(".feed-standard"))
+  tab.click(css(".feed-0"))
   tab.type("Coldest water", "22")
   tab.type("Warmest water", "24")
   tab.type("Smallest fish", "450")

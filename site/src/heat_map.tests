@@ -1,4 +1,5 @@
 import test_tabs { BrowserTab, css, open_blank_tab, open_tab }
+import ./feeds { Brand }
 import ./invent
 import ./model { Fact, number_in }
 import ./reading { expect_league }
@@ -47,8 +48,8 @@ test "each square has the farm's measured ratio for its conditions, on the chose
   expect_squares(tab, facts)
   expect tab.attribute(css(".labels text", text: "100 g"), "y") == "179"
   expect tab.attribute(css(".labels text", text: "18°"), "x") == "139"
-  tab.click(css(".feed-plant"))
-  expect_squares(tab, facts.filter(it => it.feed is :plant))
+  tab.click(css(".feed-2"))
+  expect_squares(tab, facts.filter(it => it.feed == Brand.plant.feed()))
 }
 
 test "a click selects one square, and a right click selects nothing" {
@@ -77,7 +78,7 @@ test "a drag selects the squares that it covers, until the button is let go" {
 
 test "a drag along an axis leaves the other axis and the feed alone, and stops at the edge" {
   tab = open_tab("/")
-  tab.click(css(".feed-rich"))
+  tab.click(css(".feed-1"))
   sweep(tab, (10.5, 125.0), (10.5, 175.0))
   tab.pointer_up()
   expect chosen(tab) == ["of any temperature", "of 100 to 200 g"]
@@ -117,7 +118,7 @@ test "a square that was fed and lost weight is the darkest, and isn't left empty
   tab.click("Weigh a sample today")
   row = tab.texts(css(".weighings tbody tr:first-child td"))
   tab.click("Close")
-  tab.click(css(".feed-rich"))
+  tab.click(css(".feed-1"))
   expect tab.texts(css("[data-place='73'] text")) == ["∞"]
   expect tab.attribute(css("[data-place='73'] rect:not(.bed)"), "fill") == "hsl(215 58% 22%)"
   expect row[7].starts_with("-") and row[8] == "∞"

@@ -1,7 +1,7 @@
 // Invents a farm's records. The fish here have true weights, which the logbooks only sample.
 import random { Rng }
 import ./farm { Cage, Trouble, today }
-import ./feeds { Feed }
+import ./feeds { Brand }
 import ./logbook { Entry, Logbook, Weight }
 
 const cage_count = 12
@@ -9,6 +9,8 @@ const tau = 6.283185307179586
 
 // Nobody has weighed the cage with the unnoticed trouble for this many days.
 const days_neglected = 128
+
+pub const feed_names: List<Text> = Brand.all.map(brand => Text(brand.label))
 
 // The same number always gives the same farm.
 pub fn cages(farm_number: Int) -> List<Cage> {
@@ -45,7 +47,7 @@ fn sea_temperatures(edit rng: Rng) -> List<F64> {
 type Pen {
   trouble: Trouble?,
   grams: F64,
-  feed: Feed,
+  feed: Brand,
   // Even well-run cages differ a little in the feed that they need.
   appetite: F64,
   outbreak_day: Int,
@@ -83,7 +85,8 @@ fn Pen.live_a_day(edit self, edit rng: Rng, day: Int, celsius: F64, fish: Int) -
   deaths = share_of(fish, @death_rate(day) * 2.0 * rng.float())
   var entry = Entry {
     tenths_celsius: (celsius * 10.0).round().to_int_clamped(),
-    feed: @feed,
+    feed: @feed.feed(),
+    cents_a_kilo: @feed.cents_a_kilo,
     feed_given: share_of(fish, ration * (0.92 + 0.16 * rng.float())),
     deaths,
     harvested: @harvest(edit rng, day, fish - deaths),
@@ -100,11 +103,11 @@ fn healthy_gain(grams: F64, celsius: F64) -> F64 {
 }
 
 // Big fish need more feed for each kilogram, and so do fish in water that's far from 22 °C.
-fn healthy_ratio(grams: F64, celsius: F64, feed: Feed) -> F64 {
+fn healthy_ratio(grams: F64, celsius: F64, feed: Brand) -> F64 {
   (1.2 + 0.0021 * grams) * (1.0 + 0.005 * (celsius - 22.0).powi(2)) * feed_needed(feed)
 }
 
-table feed_needed(feed: Feed) -> F64 {
+table feed_needed(feed: Brand) -> F64 {
   :standard => 1.0
   :rich     => 0.95
   :plant    => 1.05
@@ -154,7 +157,7 @@ fn Pen.weigh(edit self, edit rng: Rng, day: Int) -> Weight {
 
 fn Pen.sample(self, edit rng: Rng) -> Weight { milligrams(@grams * (1.0 + 0.008 * rng.normal())) }
 
-fn any_feed(edit rng: Rng) -> Feed { Feed.all[rng.below(Feed.all.size)] }
+fn any_feed(edit rng: Rng) -> Brand { Brand.all[rng.below(Brand.all.size)] }
 
 fn milligrams(grams: F64) -> Weight { (grams * 1000.0).round().to_int_clamped() }
 

@@ -81,7 +81,7 @@ fn press_next_button(tab: BrowserTab) {
 test "Enter on any of the page's buttons leaves the focus somewhere" {
   set_time_limit(120s)
   tab = open_tab("/")
-  tab.click(css(".feed-rich"))
+  tab.click(css(".feed-1"))
   tab.focus("Invent another farm")
 
   // The last button is the one that shows the answers.

@@ -80,7 +80,7 @@ pub view League() {
   <section class="panel league">
     <header>
       <h2>"Which cages waste feed?"</h2>
-      <p class="chosen">{words.selection(choices.selection)}</p>
+      <p class="chosen">{words.selection(choices.selection, books.feeds)}</p>
     </header>
     <p class="hint">
       "Each cage's feed per kg grown. Where other cages match its fish size and temperature, it's compared with what they needed. The gap comes from "

@@ -21,7 +21,7 @@ pub type Day {
   // All of the day's feed is counted, and no more of it is put down to deaths than was given.
   claim @tally.days == 1 and @tally.feed == @entry.feed_given
   claim 0 <= @tally.lost_feed <= @tally.feed
-  claim @tally.cost == @entry.feed_given * @entry.feed.cents_a_kilo
+  claim @tally.cost == @entry.feed_given * @entry.cents_a_kilo
   claim @tally.new_growth >= 0
 
 // A day's feed and growth, where each of `fish` eats alike and only `survivors` of them will last.
@@ -41,7 +41,7 @@ fn tally_of(entry: Entry, fish: Int, survivors: Int, gain: Int, new_gain: Int) -
     } else {
       (entry.feed_given * (fish - survivors) + fish / 2) / fish
     },
-    cost: entry.feed_given * entry.feed.cents_a_kilo,
+    cost: entry.feed_given * entry.cents_a_kilo,
     growth: survivors * gain,
     new_growth: survivors * new_gain,
   }

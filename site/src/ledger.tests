@@ -42,9 +42,10 @@ test "the days after the latest weighing are projected" {
   expect days_of(book).map(day => day.is_projected) == [false, false, true, true]
 }
 
-test "feed is priced by its type" {
-  book = book_of(1000, 100, [day(kilos: 2, feed: :rich), day(kilos: 1, feed: :plant)])
-  expect days_of(book).map(day => day.tally.cost) == [344_000, 139_000]
+test "feed is priced at its own day's price" {
+  dearer = Entry { ..day(kilos: 2, feed: :rich), cents_a_kilo: 200 }
+  book = book_of(1000, 100, [day(kilos: 2, feed: :rich), day(kilos: 1, feed: :plant), dearer])
+  expect days_of(book).map(day => day.tally.cost) == [344_000, 139_000, 400_000]
 }
 
 test "nothing after the latest weighing changes a measured day" (later: List<(u8, u8, u8)>) {

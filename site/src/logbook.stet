@@ -13,6 +13,7 @@ pub data Entry {
   tenths_celsius: Int,
   feed: Feed,
   feed_given: Grams,
+  cents_a_kilo: Int,
   deaths: Count = 0,
   harvested: Count = 0,
   sample: Weight? = none,

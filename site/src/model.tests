@@ -42,7 +42,7 @@ pub fn facts_of(cages: [Cage]) -> List<Fact> {
         fish,
         eaten,
         lost: if doomed == 0.0 { 0.0 } else { eaten * doomed / fish },
-        euros: eaten * F64(entry.feed.cents_a_kilo) / 100.0,
+        euros: eaten * F64(entry.cents_a_kilo) / 100.0,
         grown: (fish - doomed) * gain / 1000.0,
         newly_grown: if evening > heaviest {
           (fish - doomed) * (evening - heaviest) / 1000.0

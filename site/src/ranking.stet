@@ -133,21 +133,24 @@ proof fn sorts_by_gap(upper: Standing, lower: Standing) {
   claim may_precede(upper, lower)
 }
 
-// Each feed against the other feeds, in the order of `Feed.all`. The selection's own feed is
+// Each feed against the other feeds, in the farm's order. The selection's own feed is
 // ignored, since there would be nothing left to compare it with. A standing's `tally` counts every
 // cage, but only the cages that aren't set aside are compared.
-pub fn compare_feeds(cages: [List<Day>], selection: Selection) -> List<Standing> {
+pub fn compare_feeds(cages: [List<Day>], feed_count: Size, selection: Selection) -> List<Standing> {
   spec chosen =
     cages.map(days => days.filter(day => selection.has_cell(cell_of(day)) and not day.is_projected))
   spec everyone = range_list(0, cages.size)
-  claim result.size == Feed.all.size
+  claim result.size == feed_count
   claim every i, standing in result {
-    tally.is_total(standing.tally, by_feed(pooled(chosen, everyone))[i].map(day => day.tally))
+    tally.is_total(
+      standing.tally,
+      by_feed(pooled(chosen, everyone), feed_count)[i].map(day => day.tally),
+    )
   }
 
-  spec kept = by_feed(pooled(chosen, yardstick.remaining(chosen, everyone)))
+  spec kept = by_feed(pooled(chosen, yardstick.remaining(chosen, everyone)), feed_count)
   claim every i, standing in result {
-    is_standing(standing, kept[i], pooled(kept, all_but(Feed.all.size, i)))
+    is_standing(standing, kept[i], pooled(kept, all_but(feed_count, i)))
   }
 
   any_feed = Selection { ..selection, feed: none }
@@ -164,13 +167,13 @@ pub fn compare_feeds(cages: [List<Day>], selection: Selection) -> List<Standing>
   all = numbers_below(cages.size)
   prove identical(all, everyone)
   remaining = without_the_wasteful(groups, all)
-  feeds = groups_of(Feed.all.map(feed => days_on(feed, groups, remaining)))
+  feeds = groups_of(List.filled_by(feed_count, feed => days_on(feed, groups, remaining)))
   prove identical(days_by_group(feeds), kept)
   numbers = numbers_below(feeds.size)
   prove every i in 0..feeds.size { identical(numbers.without(i), all_but(feeds.size, i)) }
   standings = compare(feeds, numbers)
   List.filled_by(feeds.size, i => {
-    Standing { ..standings[i], tally: comparison.total_of(days_on(Feed.all[i], groups, all)) }
+    Standing { ..standings[i], tally: comparison.total_of(days_on(i, groups, all)) }
   })
 }
 
@@ -193,6 +196,7 @@ pub proof fn later_entries_change_no_ranking(
   days: [List<Day>],
   other_books: [Logbook],
   other_days: [List<Day>],
+  feed_count: Size,
   selection: Selection,
 ) {
   require books.size == days.size == other_books.size == other_days.size
@@ -206,7 +210,8 @@ pub proof fn later_entries_change_no_ranking(
 
   require every i, book in books { logbook.agree_until_weighed(book, other_books[i]) }
   claim rank_cages(days, selection) == rank_cages(other_days, selection)
-  claim compare_feeds(days, selection) == compare_feeds(other_days, selection)
+  claim compare_feeds(days, feed_count, selection)
+    == compare_feeds(other_days, feed_count, selection)
 
   prove every i in 0..days.size {
     identical(

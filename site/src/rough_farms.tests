@@ -4,7 +4,7 @@ import random { Rng }
 import ./comparison { Standing, Verdict }
 import ./conditions { Selection, Span }
 import ./farm { Cage }
-import ./feeds { Feed }
+import ./feeds { Brand }
 import ./ledger
 import ./logbook { Entry, Logbook, Weight }
 import ./model
@@ -15,7 +15,7 @@ fn rough_cage(edit rng: Rng, name: Text) -> Cage {
   var weight = rng.between(80_000, 110_000)
   var book = Logbook(rng.between(100, 1000), weight)
   for _ in 0..rng.between(0, 6) {
-    (days, feed, is_fed) = (rng.between(1, 40), Feed.all[rng.below(2)], rng.chance(0.9))
+    (days, feed, is_fed) = (rng.between(1, 40), rng.below(2), rng.chance(0.9))
     weight = max(weight + rng.between(-12_000, 24_000), 1)
     for day in 1..=days {
       deaths = some_of(edit rng, book.alive)
@@ -23,6 +23,7 @@ fn rough_cage(edit rng: Rng, name: Text) -> Cage {
         tenths_celsius: [60, 139, 140, 159, 275][rng.below(5)],
         feed,
         feed_given: if is_fed { rng.between(1, 3000) } else { 0 },
+        cents_a_kilo: 100 + day,
         deaths,
         harvested: some_of(edit rng, book.alive - deaths),
         sample: if day == days and rng.chance(0.8) { Weight(weight) } else { none },
@@ -84,22 +85,18 @@ test "the ranking of a rough farm is that of the plain model" (seed: u32) {
     Selection {
       temperatures: Span { from: 12, to: 16 },
       sizes: Span { from: 100, to: 500 },
-      feed: :rich,
+      feed: Brand.rich.feed(),
     },
-    facts.filter(it => it.celsius < 16.0 and it.grams >= 100.0 and it.feed is :rich),
+    facts.filter(it => it.celsius < 16.0 and it.grams >= 100.0 and it.feed == Brand.rich.feed()),
   )
 }
 
 test "a rough farm's feeds stand as in the plain model" (seed: u32) {
   cages = rough_farm(Int(seed))
   facts = model.facts_of(cages).filter(it => it.celsius < 16.0)
-  selection = Selection { temperatures: Span { from: 12, to: 16 }, feed: :rich }
-  for i, standing in ranking.compare_feeds(cages.map(it => ledger.days_of(it.book)), selection) {
-    expect_standing(
-      standing,
-      facts.filter(it => it.feed == Feed.all[i]),
-      model.feed_gap(facts, Feed.all[i]),
-    )
+  selection = Selection { temperatures: Span { from: 12, to: 16 }, feed: Brand.rich.feed() }
+  for i, standing in ranking.compare_feeds(cages.map(it => ledger.days_of(it.book)), 3, selection) {
+    expect_standing(standing, facts.filter(it => it.feed == i), model.feed_gap(facts, i))
   }
 }
 

@@ -1,5 +1,6 @@
 // A cage's logbook, drawn day by day: the fish's weight, and under it the sea, the feed and the
 // deaths.
+import ./books
 import ./choices
 import ./curves { Point, grams }
 import ./farm { Cage }
@@ -15,7 +16,7 @@ pub view Timeline(cage: Cage, days: [Day]) {
   var chosen: Int? = none
   live dates = scales.calendar([F64(cage.stocked_on), F64(farm.today + 1)])
   live shown = @pointed else @chosen else days.size - 1
-  live readout = describe(days[@shown], cage.stocked_on)
+  live readout = describe(days[@shown], cage.stocked_on, books.feeds)
 
   fn point(event: PointerEvent) {
     @pointed = (F64(days.size) * event.x / event.width).floor().to_int_clamped(0, days.size - 1)
@@ -71,7 +72,7 @@ pub view Timeline(cage: Cage, days: [Day]) {
   </div>
 }
 
-fn describe(day: Day, stocked_on: Int) -> Text {
+fn describe(day: Day, stocked_on: Int, feeds: [Text]) -> Text {
   entry = day.entry
   source = if entry.sample is not none {
     "weighed"
@@ -85,7 +86,7 @@ fn describe(day: Day, stocked_on: Int) -> Text {
     words.date(farm.date_of(stocked_on + day.number)),
     "{words.fish_weight(day.evening_weight)}, {source}",
     "{(F64(entry.tenths_celsius) / 10.0).to_fixed(1)} °C",
-    "{words.kilos(entry.feed_given)} of {entry.feed.label}",
+    "{words.kilos(entry.feed_given)} of {feeds[entry.feed]}",
     "{entry.deaths.with_commas()} died",
   ]
 

@@ -48,7 +48,7 @@ test "the readout is of today, or of the day under the pointer" {
   parts = tab.texts(css(".readout"))[0].split_text(" · ").list()
   expect parts[1] == "{model.grams_after(cage, 101).to_fixed(1)} g, estimated"
   expect parts[2] == "{entry.tenths_celsius / 10}.{entry.tenths_celsius % 10} °C"
-  expect parts[3] == "{(entry.feed_given + 500) / 1000} kg of {entry.feed.label}"
+  expect parts[3] == "{(entry.feed_given + 500) / 1000} kg of {invent.feed_names[entry.feed]}"
   expect parts[4] == "{entry.deaths} died"
   tab.hover(css(".diagnosis"))
   expect tab.has_text(css(".readout"), "7 Jan 2027")
@@ -67,7 +67,7 @@ test "a weighing's dot is at its day and its weight" {
 
 test "the readout of a day with a harvest and a weighing" {
   book = examples.book_of(5000, 300, [examples.day(deaths: 3, harvested: 1200, weighed: 310)])
-  expect describe(ledger.days_of(book)[0], 30)
+  expect describe(ledger.days_of(book)[0], 30, invent.feed_names)
     == "1 May 2025 · 310.0 g, weighed · 20.0 °C · 10 kg of Aegean Standard · 3 died · 1,200 harvested"
 }
 

@@ -2,6 +2,7 @@
 import fields
 import time
 import extra/data_table { column }
+import ./books
 import ./farm { Cage }
 import ./feeds { Feed }
 import ./ledger { Day }
@@ -64,8 +65,8 @@ view Cell(line: Line, field: Text) {
   match field {
     "until" => "{words.date(line.until)}"
     "days" => "{line.days}"
-    "feed_type" => <span class="feed-{line.feed_type.name}">
-      <span class="pellet"></span>" {line.feed_type.label}"
+    "feed_type" => <span class="feed-{line.feed_type}">
+      <span class="pellet"></span>" {books.feeds[line.feed_type]}"
     </span>
     "weight" => "{about}{words.fish_weight(line.weight)}"
     "deaths" => "{line.deaths.with_commas()}"

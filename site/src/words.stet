@@ -54,8 +54,9 @@ pub fn tonnes(grams: Int) -> Text {
   if grams < 1_000_000 { kilos(grams) } else { "{(F64(grams) / 1e6).to_fixed(1)} t" }
 }
 
-pub fn price(cents_a_kilo: Int) -> Text {
-  "€{cents_a_kilo / 100}.{(cents_a_kilo % 100).zero_pad(2)}/kg"
+pub fn price(cents_a_kilo: Int?) -> Text {
+  cents = cents_a_kilo else return blank
+  "€{cents / 100}.{(cents % 100).zero_pad(2)}/kg"
 }
 
 // The outer bands are open, so a span that reaches one has no limit on that side.
@@ -69,9 +70,10 @@ pub fn span(axis: Axis, bands: Span) -> Text {
   }
 }
 
-pub fn selection(chosen: Selection) -> Text {
+pub fn selection(chosen: Selection, feeds: [Text]) -> Text {
   water = span(:temperature, chosen.temperatures)
-  "Fish {span(:size, chosen.sizes)}, in water {water}, on {chosen.feed?.label else "any feed"}"
+  feed = if chosen.feed is some(number) { feeds[number][..] } else { "any feed" }
+  "Fish {span(:size, chosen.sizes)}, in water {water}, on {feed}"
 }
 
 pub table finding(verdict: Verdict) -> Str {

@@ -1,7 +1,6 @@
 // What "like for like" means, in the README's words. The claims on `compare` and on the rankings
 // say that the code gives these answers. Nothing here is built, and it calls none of that code.
 import ./comparison { Standing }
-import ./feeds { Feed }
 import ./ledger { Day }
 import ./tally { Tally }
 
@@ -180,8 +179,8 @@ pub spec fn days_for(cages: [List<Day>], judged: Int) -> [Day] {
   falling_back(pooled(cages, remaining(cages, others)), pooled(cages, others))
 }
 
-pub spec fn by_feed(days: [Day]) -> [List<Day>] {
-  Feed.all.map(feed => days.filter(day => day.entry.feed == feed))
+pub spec fn by_feed(days: [Day], feed_count: Int) -> [List<Day>] {
+  range_list(0, feed_count).map(feed => days.filter(day => day.entry.feed == feed))
 }
 
 // Less new growth on the same feed never makes less of that feed extra, and no more of it is extra
