@@ -8,14 +8,14 @@ pub table Column | holds: Str {
   date           | "a real date, written as 2026-06-30 or 30/6/2026"
   cage           | "a name of 1 to 20 characters"
   feed           | "a name of 1 to 20 characters"
-  stocked        | "a whole number from 1 to two million"
-  stocked_g      | "a number from a tenth to five thousand"
+  stocked        | "a whole number from 1 to 2000000"
+  stocked_g      | "a number from a tenth to 5000"
   celsius        | "a number from 0 to 40"
-  feed_kg        | "a number from 0 to twenty thousand"
+  feed_kg        | "a number from 0 to 20000"
   eur_per_kg     | "a number from 0 to 20"
   died           | "a whole number, or blank"
   harvested      | "a whole number, or blank"
-  sample_g       | "a number from a tenth to five thousand, or blank"
+  sample_g       | "a number from a tenth to 5000, or blank"
 }
 
 // What a number is counted in, with the decimals that it's written to, and its limits.

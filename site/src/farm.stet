@@ -1,4 +1,4 @@
-// A farm is its cages and its feeds. Days are numbered from the day that its books begin.
+// A farm is its cages and its feeds. Days are numbered from the day that the invented farms open.
 import time
 import ./feeds { Feed }
 import ./logbook { Logbook, Weight }
@@ -9,8 +9,10 @@ const opening_date = time.Date { year: 2025, month: 4, day: 1 }
 pub const today = 646
 
 pub fn date_of(farm_day: Int) -> time.Date {
-  opening_date.plus_days(farm_day) else panic("the farm's days are all in this century")
+  opening_date.plus_days(farm_day) else panic("every day in the books has a date")
 }
+
+pub fn day_of(date: time.Date) -> Int { time.days_between(opening_date, date) }
 
 // What was planted in a cage when it was invented. The rankings never see this.
 pub table Trouble | story: Str {
