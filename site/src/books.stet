@@ -33,7 +33,7 @@ pub live days = @cages.map(cage => ledger.days_of(cage.book))
 pub live all_days = @days.flatten()
 
 fn with_todays_sample(take cage: Cage) -> Cage {
-  cage.book.weigh(cage.todays_sample)
+  cage.weigh_today()
   cage
 }
 

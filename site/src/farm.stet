@@ -28,8 +28,12 @@ pub data Cage {
   stocked_on: Int,
   book: Logbook,
   trouble: Trouble? = none,
-  // What the scales would say if someone took a sample today.
-  todays_sample: Weight,
+  // What the scales would say if someone took a sample today. Only an invented cage has that.
+  todays_sample: Weight? = none,
+}
+
+pub fn Cage.weigh_today(edit self) {
+  @book.weigh(@todays_sample else panic("only an invented cage is weighed on the page"))
 }
 
 // `feeds` has the name of each Feed.

@@ -2,7 +2,7 @@ import ./examples { book_of, day }
 import ./logbook { Entry }
 
 fn cage_of(entries: [Entry]) -> Cage {
-  Cage { name: "K1", stocked_on: 0, book: book_of(1000, 100, entries), todays_sample: 1 }
+  Cage { name: "K1", stocked_on: 0, book: book_of(1000, 100, entries) }
 }
 
 test "a feed's price is its mean by weight in every cage, projected days and all" {

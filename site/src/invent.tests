@@ -41,6 +41,6 @@ test "the unnoticed trouble shows only once its cage is weighed" {
   number = each(1..=20)
   var all = cages(number)
   expect standing_of(all, :unnoticed).verdict() is :in_line | :thrifty
-  for edit cage in all { cage.book.weigh(cage.todays_sample) }
+  for edit cage in all { cage.weigh_today() }
   expect standing_of(all, :unnoticed).verdict() == Verdict.poor_growth
 }

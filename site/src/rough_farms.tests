@@ -33,7 +33,7 @@ fn rough_cage(edit rng: Rng, name: Text) -> Cage {
     }
   }
 
-  Cage { name, stocked_on: 0, book, todays_sample: Weight(weight) }
+  Cage { name, stocked_on: 0, book }
 }
 
 fn some_of(edit rng: Rng, fish: Int) -> Int {

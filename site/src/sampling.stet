@@ -48,8 +48,8 @@ pub view Sampling(number: Int) {
     <p role="status">
       if @waiting > 0 {
         "It was last weighed {@waiting} days ago. Those days are projected, and aren't ranked."
-      } else {
-        "Today's sample averaged {words.fish_weight(@cage.todays_sample)}, against a projection of {words.fish_weight(@projection)}. "
+      } else if @cage.todays_sample is some(sample) {
+        "Today's sample averaged {words.fish_weight(sample)}, against a projection of {words.fish_weight(@projection)}. "
         <button id="undo-weighing" class="link" on.click={undo()}>"Undo"</button>
       }
     </p>

@@ -10,7 +10,7 @@ test "weighing the neglected cage brings its projected days into the ranking, an
   var cages = invent.cages(1)
   before = model.facts_of(cages)
   projected = cages.sum(cage => cage.book.entries.size) - before.size
-  cages[3].book.weigh(cages[3].todays_sample)
+  cages[3].weigh_today()
 
   tab = open_tab("/")
   expect tab.has_text(css(".projected-note"), "In all, {projected} days since")
@@ -54,12 +54,13 @@ test "once every cage is weighed, nothing is projected" {
 test "a sample that's lighter than the one before is ranked with the rest" {
   var cages = invent.cages(64)
   book = cages[8].book
-  expect cages[8].todays_sample < (book.entries[book.measured_days() - 1].sample else 0)
+  sample = cages[8].todays_sample else panic("an invented cage has one")
+  expect sample < (book.entries[book.measured_days() - 1].sample else 0)
 
   // The other cages are weighed too, so that B3's last days have a yardstick.
   tab = open_tab("/?farm=64")
   for edit cage in cages {
-    cage.book.weigh(cage.todays_sample)
+    cage.weigh_today()
     tab.click("Open cage {cage.name}")
     tab.click("Weigh a sample today")
     tab.click("Close")

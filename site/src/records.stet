@@ -1,0 +1,122 @@
+// Turns a file of records into a farm, or refuses the whole of it.
+import extra/text_order
+import ./farm { Cage, Farm }
+import ./logbook { Logbook, TooFewFish }
+import ./rows { Refusal, Row, refusal_at }
+import ./words
+
+const max_cages = 24
+const max_feeds = 6
+const max_days = 1100
+
+pub fn read(text: Str) -> Farm fails Refusal {
+  var gathered = Gathered {}
+  rows.read(text, row => gathered.add(row))
+  if gathered.cages.is_empty() {
+    fail Refusal { reason: "The file has no rows under its header." }
+  }
+
+  feeds = in_name_order(gathered.feeds)
+  cages = in_name_order(gathered.cages.keys()).map(name => {
+    by_day = gathered.cages.get(name) else panic("the names are those of the cages")
+    cage_of(by_day.values().sorted_by(row => row.day), feeds)
+  })
+
+  Farm { cages, feeds }
+}
+
+// Names that differ only in case or accents have an order too, so that the rows' own can't matter.
+fn in_name_order(names: [Text]) -> List<Text> {
+  names.sorted_by(name => (text_order.sort_key(name), name))
+}
+
+// The rows so far. The limits are tested as each is added, so an endless file is soon refused.
+type Gathered {
+  // Each cage's rows, by their days.
+  cages: Map<Text, Map<Int, Row>> = Map(),
+  feeds: List<Text> = [],
+  earliest: Row? = none,
+  latest: Row? = none,
+}
+
+fn Gathered.add(edit self, take row: Row) fails Refusal {
+  if not @cages.has(row.cage) and @cages.size == max_cages {
+    fail refusal_at(
+      row.line,
+      "{row.cage} is a cage too many, as a file has at most {max_cages} cages",
+    )
+  }
+
+  if not @feeds.has(row.feed) {
+    if @feeds.size == max_feeds {
+      fail refusal_at(
+        row.line,
+        "{row.feed} is a feed too many, as a file has at most {max_feeds} feeds",
+      )
+    }
+
+    @feeds.push(row.feed)
+  }
+
+  if @earliest is some(other) and row.day - other.day >= max_days { fail too_far(row, other) }
+  if @latest is some(other) and other.day - row.day >= max_days { fail too_far(row, other) }
+  if row.day <= (@earliest?.day else row.day) { @earliest = row }
+  if row.day >= (@latest?.day else row.day) { @latest = row }
+
+  edit by_day = @cages.get_or_insert(row.cage, Map())
+  if by_day.get(row.day) is some(other) {
+    fail refusal_at(
+      row.line,
+      "{row.cage} already has a row for {date(row.day)}, on line {other.line}",
+    )
+  }
+
+  by_day[row.day] = row
+}
+
+// Either date may be the wrong one, so both are given.
+fn too_far(row: Row, other: Row) -> Refusal {
+  refusal_at(
+    row.line,
+    "{date(row.day)} is too far from {date(other.day)}, on line {other.line}, as a file spans at most {max_days.with_commas()} days",
+  )
+}
+
+// `own` has one cage's rows, in order of their days.
+fn cage_of(own: [Row], feeds: [Text]) -> Cage fails Refusal {
+  first = own[0]
+  name = first.cage
+  stocking = first.stocking else fail refusal_at(
+    first.line,
+    "this is {name}'s first day, so it needs stocked and stocked_g",
+  )
+
+  var book = Logbook(stocking.fish, stocking.weight)
+  for i, row in own {
+    if book.alive == 0 {
+      fail refusal_at(row.line, "{name} has been empty since {date(own[i - 1].day)}. {new_name}")
+    }
+
+    if row.day != first.day + i {
+      fail Refusal { reason: "{name} has no row for {date(first.day + i)}." }
+    }
+
+    if i > 0 and row.stocking is not none {
+      fail refusal_at(row.line, "{name} was already stocked on {date(first.day)}. {new_name}")
+    }
+
+    feed = feeds.find(row.feed) else panic("every row's feed was gathered")
+    book.record(row.entry(feed)) catch TooFewFish(left) {
+      fail refusal_at(
+        row.line,
+        "{row.deaths.with_commas()} died and {row.harvested.with_commas()} were harvested, but {name} had only {left.alive.with_commas()} fish",
+      )
+    }
+  }
+
+  Cage { name, stocked_on: first.day, book }
+}
+
+const new_name = "A restocked cage needs a new name"
+
+fn date(day: Int) -> Text { words.date(farm.date_of(day)) }
