@@ -72,7 +72,8 @@ html, body { background: var(--paper) }
 
 .masthead { display: flex; flex-wrap: wrap; gap: 0.25rem 1rem; align-items: center }
 .masthead h1 { display: flex; gap: 0.5rem; align-items: center; margin: 0; font-size: 1.3rem }
-.masthead a { margin-left: auto; border-color: #ffffff40; background: #ffffff1a; color: inherit }
+.actions { display: flex; flex-wrap: wrap; gap: 0.35rem; margin-left: auto }
+.actions :is(a, button) { border-color: #ffffff40; background: #ffffff1a; color: inherit }
 .masthead p, .totals dt { color: #b5d6e3; font-size: 0.85rem }
 
 .overview {

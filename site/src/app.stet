@@ -1,7 +1,5 @@
-import icons { Icon }
-import ./farm
 import ./overview { Overview }
-import ./words
+import ./masthead { Masthead }
 import ./about { Answers, Method }
 import ./books
 import ./cage_sheet { CageSheet }
@@ -12,15 +10,7 @@ import ./league { League }
 
 view Page() {
   <header class="sea">
-    <div class="masthead">
-      <h1><Icon name={icons.fish}/>"Feed Into Fish"</h1>
-      <p>
-        "Invented Greek sea bass farm no. {books.farm_number}, on {words.date(farm.date_of(farm.today))}"
-      </p>
-      <a class="button small" href="?farm={books.farm_number + 1}">
-        <Icon name={icons.dices}/>"Invent another farm"
-      </a>
-    </div>
+    <Masthead/>
     <Overview/>
   </header>
   <main class="dashboard">

@@ -1,5 +1,7 @@
-// Turns a file of records into a farm, or refuses the whole of it.
+// Turns a file of records into a farm, or refuses the whole of it, and turns a farm into a file.
+import csv
 import extra/text_order
+import ./cells { Column, Unit }
 import ./farm { Cage, Farm }
 import ./logbook { Logbook, TooFewFish }
 import ./rows { Refusal, Row, refusal_at }
@@ -120,3 +122,33 @@ fn cage_of(own: [Row], feeds: [Text]) -> Cage fails Refusal {
 const new_name = "A restocked cage needs a new name"
 
 fn date(day: Int) -> Text { words.date(farm.date_of(day)) }
+
+// The mark at the start is how a spreadsheet knows to show Greek names.
+pub fn write(saved: Farm) -> Text {
+  var writer = csv.Writer.for_people(',')
+  writer.write_row(Column.all.map(column => Text(column.name)))
+  for cage in saved.cages {
+    for i in 0..cage.book.entries.size {
+      writer.write_row(Column.all.map(column => cell_of(column, cage, i, saved.feeds)))
+    }
+  }
+
+  "\u{feff}{writer.take_text()}"
+}
+
+fn cell_of(column: Column, cage: Cage, day: Int, feeds: [Text]) -> Text {
+  entry = cage.book.entries[day]
+  match column {
+    :date => "{farm.date_of(cage.stocked_on + day)}"
+    :cage => cage.name
+    :feed => feeds[entry.feed]
+    :stocked => if day == 0 { Unit.fish_stocked.write(cage.book.stocked) } else { "" }
+    :stocked_g => if day == 0 { Unit.milligrams.write(cage.book.stocking_weight) } else { "" }
+    :celsius => Unit.tenths.write(entry.tenths_celsius)
+    :feed_kg => Unit.grams_of_feed.write(entry.feed_given)
+    :eur_per_kg => Unit.cents.write(entry.cents_a_kilo)
+    :died => Unit.fish.write(entry.deaths)
+    :harvested => Unit.fish.write(entry.harvested)
+    :sample_g => if entry.sample is some(sample) { Unit.milligrams.write(sample) } else { "" }
+  }
+}

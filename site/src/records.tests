@@ -1,4 +1,5 @@
 import random
+import ./invent
 import ./june { Table, june, plain_farm }
 
 fn reason(file: Table) -> Text {
@@ -91,4 +92,64 @@ test "a damaged file is opened or refused, and never panics" (edits: List<(Place
   }
 
   expect opened.cages.sum(it => it.book.entries.size) == 90
+}
+
+test "a saved file has the ticket's columns, and its rows by cage and then date" {
+  text = write(read(june().changed(3, :died, "1200").greek_text()))
+  lines = text.lines()
+  expect lines.size == 91 and text.starts_with("\u{feff}{june.header}\r\n")
+  expect lines[1] == "2026-06-01,K2,Alfa,100000,110,20,200,1.5,0,0,"
+  expect lines[2] == "2026-06-02,K2,Alfa,,,20,200,1.5,1200,0,"
+  expect lines[60] == "2026-06-30,K10,Beta,,,20,200,2,0,0,140"
+}
+
+test "an invented farm that's saved and opened has the same books" {
+  var cages = invent.cages(each(1..=8))
+  cages[3].weigh_today()
+  opened = read(write(Farm { cages, feeds: invent.feed_names }))
+  expect opened.feeds == ["Aegean Standard", "Elia Plant", "Kyma Rich"] and opened.cages.size == 12
+  for i, cage in opened.cages {
+    (book, before) = (cage.book, cages[i].book)
+    expect (cage.name, cage.stocked_on) == (cages[i].name, cages[i].stocked_on)
+    expect (book.stocked, book.stocking_weight) == (before.stocked, before.stocking_weight)
+    expect book.entries.map(it => logbook.Entry { ..it, feed: [0, 2, 1][it.feed] })
+      == before.entries
+  }
+}
+
+const awkward: List<Text> = [
+  "=",
+  "+",
+  "-",
+  "@",
+  "'",
+  "\"",
+  ",",
+  ";",
+  "\n",
+  "\r",
+  "\t",
+  " ",
+  "1",
+  "e",
+  "Ω",
+  "\u{301}",
+  "\u{feff}",
+]
+
+test "whatever its name, a cage is saved so that it opens the same" (picks: List<u8>) {
+  name = picks[..min(picks.size, 8)].map(it => awkward[Int(it) % awkward.size]).join("")
+  quoted = "\"{name.replace("\"", "\"\"")}\""
+  var file = Table {}
+  file.add_cage(quoted, quoted, "0.001", "0.01", days: 2)
+  opened = read(file.text()) catch refusal {
+    expect refusal.reason.contains("a name of 1 to 20 characters")
+    return
+  }
+
+  expect read(write(opened)) == opened
+}
+
+test "a spreadsheet won't run a saved name" {
+  expect write(read(plain_farm(1, 1, 1).changed(2, :cage, "=1+1").text())).contains("'=1+1")
 }
