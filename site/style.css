@@ -75,6 +75,9 @@ html, body { background: var(--paper) }
 .actions { display: flex; flex-wrap: wrap; gap: 0.35rem; margin-left: auto }
 .actions :is(a, button) { border-color: #ffffff40; background: #ffffff1a; color: inherit }
 .masthead p, .totals dt { color: #b5d6e3; font-size: 0.85rem }
+.masthead p { min-width: 0; overflow-wrap: anywhere }
+.sea .alert { display: flex; gap: 1rem; align-items: center; margin: 0.75rem 0; color: inherit }
+.alert p { flex: 1; min-width: 0; margin: 0; overflow-wrap: anywhere }
 
 .overview {
   display: grid;

@@ -16,13 +16,13 @@ view Page() {
   <main class="dashboard">
     <Filters/>
     <div class="results">
-      <League/>
+      <League key={books.mine?.edition}/>
       <GrowthChart/>
-      <Answers key={books.farm_number}/>
+      if books.mine is none { <Answers key={books.farm_number}/> }
       <Method/>
     </div>
   </main>
   if choices.opened is some(cage) {
-    <CageSheet key={(books.farm_number, cage)} number={cage}/>
+    <CageSheet key={(books.identity, cage)} number={cage}/>
   }
 }

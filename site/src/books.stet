@@ -5,9 +5,10 @@ import storage
 import ./farm { Cage, Farm }
 import ./invent
 import ./ledger
+import ./my_farm
 
 // The number is in the address, so a link shows a friend the same farm. Anything else there is
-// farm 1.
+// farm 1, and so is "mine" while there are no records.
 pub live farm_number = Int(u32.of(router.query("farm")?.to_int() else 1) else 1)
 pub live invented = invent.cages(@farm_number)
 
@@ -17,7 +18,15 @@ Weighed is Json
 
 live weighed = storage.slot("weighed", List<Weighed>())
 
-pub live shown = Farm {
+// The reader's own records, if it's those that are on show.
+pub live mine = if my_farm.is_asked_for { my_farm.opened } else { none }
+
+// It changes whenever another farm is shown.
+pub live identity = (@farm_number, @mine?.edition)
+
+pub live shown = @mine?.farm else @invented_farm
+
+live invented_farm = Farm {
   cages: List.filled_by(@invented.size, i => {
     is_weighed = @weighed.value.has(Weighed { farm: @farm_number, cage: i })
     if is_weighed { with_todays_sample(@invented[i]) } else { @invented[i] }
@@ -27,6 +36,7 @@ pub live shown = Farm {
 
 pub live cages = @shown.cages
 pub live feeds = @shown.feeds
+pub live latest_day = @shown.latest_day()
 
 // Each cage's days, in the order of `cages`.
 pub live days = @cages.map(cage => ledger.days_of(cage.book))

@@ -45,7 +45,7 @@ pub view CageSheet(number: Int) {
         "No other cage was enough like it on {@unmatched} of these {@standing.tally.days} days, so this comparison leaves those out."
       </p>
     }
-    <Sampling number={number}/>
+    if books.mine is none { <Sampling number={number}/> }
 
     <h3>"Where the fish are"</h3>
     <HeadCount book={@cage.book}/>

@@ -23,9 +23,16 @@ var opener = ""
 
 // Another farm's cages have the same names, but aren't the same cages.
 task forget_cages {
-  restart on books.farm_number
+  restart on books.identity
 
   (@hovered, @pinned, @opened) = (none, none, none)
+}
+
+// The invented farms share their feeds, and so a selection. The reader's own starts with none.
+task forget_selection {
+  restart on books.mine?.edition
+
+  select(Selection {})
 }
 
 pub live selection = Selection {

@@ -5,7 +5,7 @@ import ./logbook { Logbook, Weight }
 
 const opening_date = time.Date { year: 2025, month: 4, day: 1 }
 
-// The last day in the books, which is January 7, 2027.
+// The last day in the invented books, which is January 7, 2027.
 pub const today = 646
 
 pub fn date_of(farm_day: Int) -> time.Date {
@@ -32,12 +32,18 @@ pub data Cage {
   todays_sample: Weight? = none,
 }
 
+pub fn Cage.last_day(self) -> Int { @stocked_on + @book.entries.size - 1 }
+
 pub fn Cage.weigh_today(edit self) {
   @book.weigh(@todays_sample else panic("only an invented cage is weighed on the page"))
 }
 
 // `feeds` has the name of each Feed.
 pub data Farm { cages: List<Cage>, feeds: List<Text> }
+
+pub fn Farm.latest_day(self) -> Int {
+  @cages.map(cage => cage.last_day()).max() else panic("a farm has a cage")
+}
 
 // A feed's mean price by weight on all the farm's days, to the nearest cent.
 pub fn Farm.cents_a_kilo(self, feed: Feed) -> Int? {

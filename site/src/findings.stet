@@ -14,7 +14,7 @@ fn row_of(cage: Int) -> Ranked {
 pub fn standing_of(cage: Int) -> Standing { row_of(cage).standing }
 
 pub fn names_set_aside_for(cage: Int) -> List<Text> {
-  row_of(cage).set_aside.map(other => books.cages[other].name).sorted()
+  row_of(cage).set_aside.map(other => books.cages[other].name)
 }
 
 pub live feeds = ranking.compare_feeds(books.days, books.feeds.size, choices.selection)

@@ -1,26 +1,68 @@
 // Says which farm is on show, and has the buttons for its records.
 import icons { Icon }
+import uploads
 import ./books
 import ./farm
+import ./my_farm
 import ./records
 import ./words
 
 fn save() {
-  name = "farm-{books.farm_number}.csv"
+  name = books.mine?.file_name else "farm-{books.farm_number}.csv"
   Files.download(Files.from_bytes(name, "text/csv", records.write(books.shown)))
 }
 
+// Some of the buttons go once they're pressed, and hand the focus to the farm's name.
+fn focus_name() { Window.focus("farm-name") }
+
 pub view Masthead() {
+  live date = words.date(farm.date_of(books.latest_day))
+
   <div class="masthead">
     <h1><Icon name={icons.fish}/>"Feed Into Fish"</h1>
-    <p>
-      "Invented Greek sea bass farm no. {books.farm_number}, on {words.date(farm.date_of(farm.today))}"
+    <p id="farm-name" tabindex="-1">
+      if books.mine is some(mine) {
+        <b>{mine.file_name}</b>", on {@date}"
+      } else {
+        "Invented Greek sea bass farm no. {books.farm_number}, on {@date}"
+      }
     </p>
     <div class="actions">
+      <uploads.FileButton
+        class="small"
+        accept=".csv,text/csv"
+        multiple={false}
+        on.files={for file in value { my_farm.open(file) }}
+      >
+        <Icon name={icons.folder_open}/>"Open records"
+      </uploads.FileButton>
       <button class="small" on.click={save()}><Icon name={icons.download}/>"Save records"</button>
-      <a class="button small" href="?farm={books.farm_number + 1}">
-        <Icon name={icons.dices}/>"Invent another farm"
+      if books.mine is none and my_farm.opened is not none {
+        <a class="button small" href="?farm=mine" on.click={focus_name()}>
+          <Icon name={icons.house}/>"My farm"
+        </a>
+      }
+      <a
+        class="button small"
+        href="?farm={if books.mine is none { books.farm_number + 1 } else { 1 }}"
+      >
+        <Icon name={icons.dices}/>
+        if books.mine is none { "Invent another farm" } else { "Invent a farm" }
       </a>
     </div>
   </div>
+  if my_farm.problem is some(problem) {
+    <div class="alert danger problem">
+      <p role="alert">{problem}</p>
+      <button
+        class="small"
+        on.click={
+          my_farm.dismiss_problem()
+          focus_name()
+        }
+      >
+        "Dismiss"
+      </button>
+    </div>
+  }
 }

@@ -4,6 +4,11 @@ import ./model { Fact, number_in }
 
 pub fn ranked_names(tab: BrowserTab) -> List<Text> { tab.texts(css(".league td.cage b")) }
 
+pub fn open_records(tab: BrowserTab, text: Str, name: Str = "june.csv") {
+  tab.add_file(name, "text/csv", text.bytes)
+  tab.type(css("input[type=file]"), name)
+}
+
 // Each tolerance is what the page's own rounding can come to.
 pub fn expect_league(tab: BrowserTab, facts: [Fact]) {
   names = ranked_names(tab)

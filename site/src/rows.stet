@@ -41,6 +41,18 @@ pub fn Row.entry(self, feed: Feed) -> Entry {
   }
 }
 
+pub fn text_of(bytes: [u8]) -> Text fails Refusal {
+  bytes.utf8() else {
+    var line = 1
+    for part in bytes.split('\n') {
+      if part.utf8() is none { break }
+      line += 1
+    }
+
+    fail refusal_at(line, "it isn't UTF-8 text. In a spreadsheet, save the file as “CSV UTF-8”")
+  }
+}
+
 // No spreadsheet has more columns, and a row of millions could use up the page's memory.
 const max_cells = 16_384
 

@@ -14,7 +14,7 @@ pub view Timeline(cage: Cage, days: [Day]) {
   // logbook.
   var pointed: Int? = none
   var chosen: Int? = none
-  live dates = scales.calendar([F64(cage.stocked_on), F64(farm.today + 1)])
+  live dates = scales.calendar([F64(cage.stocked_on), F64(cage.last_day() + 1)])
   live shown = @pointed else @chosen else days.size - 1
   live readout = describe(days[@shown], cage.stocked_on, books.feeds)
 

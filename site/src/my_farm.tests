@@ -1,0 +1,157 @@
+import random
+import test_tabs { BrowserTab, css, open_tab }
+import ./invent
+import ./june { Table, june, plain_farm }
+import ./model
+import ./reading { expect_league, open_records, ranked_names }
+
+with test_tabs
+
+fn tab_with(text: Str) -> BrowserTab {
+  tab = open_tab("/")
+  open_records(tab, text)
+  tab
+}
+
+fn column(tab: BrowserTab, class: Str) -> List<Text> { tab.texts(css(".league td.{class}")) }
+
+fn expect_june(tab: BrowserTab, date: Str = "30 Jun 2026") {
+  expect tab.texts(css(".masthead p")) == ["june.csv, on {date}"]
+  expect tab.texts(css(".totals dd")) == ["21.0 t", "9.0 t", "2.33", "0 kg"]
+  expect ranked_names(tab) == ["Νότος", "K2", "K10"]
+  expect column(tab, "ratio") == ["3.00", "2.00", "2.00"]
+  expect column(tab, "gap") == ["+50.0%", "0.0%", "0.0%"]
+  expect column(tab, "cost") == ["+€4,800", "€0", "€0"]
+  expect tab.texts(css(".league .finding")) == ["Poor growth", "In line", "In line"]
+  expect tab.texts(css(".feed .name")) == ["Alfa €1.56/kg", "Beta €2.00/kg"]
+  expect tab.texts(css(".feed b")) == ["2.50", "2.00"]
+  expect tab.texts(css(".feed .finding")) == ["0.0%", "0.0%"]
+}
+
+fn expect_set_aside(tab: BrowserTab, cage: Str, names: Str) {
+  tab.click("Open cage {cage}")
+  expect tab.texts(css(".set-aside")) == ["Set aside from its yardstick as wasteful: {names}."]
+  tab.click("Close")
+}
+
+test "the June file gets the whole page, as it's written here or in Greece" {
+  tab = tab_with(if each(false, true) { june().greek_text() } else { june().text() })
+  expect_june(tab)
+  expect tab.texts(css(".pen b")) == ["K2", "K10", "Νότος"]
+  for cage in ["K2", "K10"] { expect_set_aside(tab, cage, "Νότος") }
+}
+
+test "nothing is invented for my farm" {
+  tab = tab_with(june(k2_days: 40).text())
+  expect not tab.is_visible("Show the answers")
+  tab.click("Open cage K2")
+  expect tab.is_visible(css(".diagnosis")) and not tab.is_visible("Weigh a sample today")
+}
+
+test "my cage's deaths and harvests are counted" {
+  tab = tab_with(june().changed(41, :died, "10000").changed(51, :harvested, "30000").text())
+  expect ranked_names(tab) == ["Νότος", "K10", "K2"] and column(tab, "ratio")[1] == "2.52"
+  expect column(tab, "gap")[..2] == ["+50.0%", "+25.8%"]
+  expect tab.texts(css(".league .finding"))[1] == "Poor growth"
+  expect_set_aside(tab, "Νότος", "K10")
+  tab.click("Open cage K10")
+  expect tab.texts(css(".equation.fish"))
+    == ["100,000 stocked = 60,000 alive + 30,000 harvested + 10,000 dead"]
+}
+
+test "those set aside are named in name order, and a feed that wasn't given has no price" {
+  var file = Table {}
+  for (name, kilos) in [("K10", "400"), ("K2", "300"), ("A", "200"), ("B", "200")] {
+    file.add_cage(name, "F2", kilos, "1")
+  }
+
+  tab = tab_with(file.changed(2, :feed, "F10").changed(2, :feed_kg, "0").text())
+  expect_set_aside(tab, "A", "K2, K10")
+  expect tab.texts(css(".feed .name")) == ["F2 €1.00/kg", "F10 –"]
+  tab.click("Cage")
+  expect ranked_names(tab) == ["A", "B", "K2", "K10"]
+}
+
+test "a file that's refused says why, and leaves the page as it was" {
+  stricken = june().changed(11, :died, "40000")
+  tab = tab_with(june().text())
+  tab.click(css(".feed-1"))
+  before = tab.screen()
+  for (text, reason) in [
+    (june().without(16).text(), "K2 has no row for 15 Jun 2026."),
+    (june().changed(6, :date, "31/6/2026").text(), "Line 6: "),
+    (stricken.changed(21, :harvested, "60001").text(), "Line 21: "),
+    (stricken.changed(21, :harvested, "60000").text(), "Line 22: "),
+    (june().text().replace("celsius,", "").replace(",20,", ","), "no column named celsius"),
+    (Table {}.text(), "no rows"),
+    (june().greek_text().replace(";300;1,70;;;140", ";1.200;1,70;;;140"), "Line 2: feed_kg"),
+    (plain_farm(25, 1, 1).text(), "at most 24 cages"),
+    (plain_farm(7, 7, 1).text(), "at most 6 feeds"),
+    (plain_farm(1, 1, 1101).text(), "at most 1,100 days"),
+  ] {
+    open_records(tab, text, name: "bad.csv")
+    [said] = tab.texts(css(".problem p")) else panic("one problem is shown")
+    expect said.starts_with("bad.csv wasn't opened. ") and said.contains(reason)
+    tab.press_in("Dismiss", "enter")
+    expect tab.screen() == before and tab.is_focused(css("#farm-name"))
+  }
+}
+
+test "a file that isn't UTF-8 is refused at its line, until the same file is mended" {
+  tab = open_tab("/")
+  tab.add_file("june.csv", "text/csv", june().text().bytes.replace("Νότος", [0xcd, 0xfc]))
+  tab.type(css("input[type=file]"), "june.csv")
+  expect tab.has_text(css(".problem"), "Line 62: it isn't UTF-8") and tab.address() == "/"
+  open_records(tab, june().text())
+  expect_june(tab)
+  expect not tab.is_visible(css(".problem"))
+}
+
+test "farm 1, saved and opened in any order of rows, has the same figures and nothing chosen" {
+  var cages = invent.cages(1), rng = random.new(1)
+  cages[3].weigh_today()
+  tab = open_tab("/")
+  tab.click("Open cage A4")
+  tab.click("Weigh a sample today")
+  tab.click("Close")
+  before = tab.texts(css(".league td, .square, .totals"))
+  tab.type("Warmest water", "18")
+  tab.click("Save records")
+
+  var lines = tab.downloads()[0].text().lines().map(line => Text(line))
+  rng.shuffle(edit lines[1..])
+  open_records(tab, lines.join("\n"))
+  expect tab.is_disabled("Show all") and tab.texts(css(".totals dd"))[..2] == ["616.0 t", "336.5 t"]
+  expect ranked_names(tab)[..5] == ["A4", "A1", "B6", "B3", "B2"]
+  expect column(tab, "gap")[..5] == ["+30.4%", "+25.9%", "+18.8%", "+12.2%", "+10.1%"]
+  expect tab.texts(css(".league td, .square, .totals")) == before
+  expect_league(tab, model.facts_of(cages))
+}
+
+test "my farm is saved under its own name, and opens the same" {
+  tab = tab_with(june().greek_text())
+  tab.click(css(".feed-1"))
+  tab.click("Save records")
+  saved = tab.downloads()[0]
+  open_records(tab, saved.text(), name: saved.name)
+  expect_june(tab)
+}
+
+test "nothing that's chosen on a larger farm is left over for a smaller one" {
+  tab = tab_with(plain_farm(24, 6, 30).text())
+  expect ranked_names(tab).size == 24
+  tab.click(css(".feed-5"))
+  tab.click("Pick out K24")
+  if each(true, false) {
+    tab.click("Open cage K24")
+    tab.back()
+    expect tab.screen()
+      == open_tab("/", browser: "other").screen().replace("[Invent", "[My farm] [Invent")
+  } else {
+    tab.click("Feed per kg")
+    open_records(tab, june().text())
+    expect_june(tab)
+  }
+
+  expect tab.is_disabled("Show all") and tab.count(css(".pointed, .cage-sheet")) == 0
+}
