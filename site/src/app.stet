@@ -1,5 +1,7 @@
+import widgets/dialog
 import ./overview { Overview }
 import ./masthead { Masthead }
+import ./my_farm
 import ./about { Answers, Method }
 import ./books
 import ./cage_sheet { CageSheet }
@@ -8,7 +10,19 @@ import ./filters { Filters }
 import ./growth_chart { GrowthChart }
 import ./league { League }
 
+// The records are forgotten only once the reader has said yes.
+claim before my_farm.forget() { dialog.confirm returned true }
+
 view Page() {
+  if my_farm.is_asked_for and my_farm.is_loading {
+    <main class="dashboard"><p role="status">"Opening your records…"</p></main>
+  } else {
+    <Dashboard/>
+  }
+  <dialog.ConfirmDialog/>
+}
+
+view Dashboard() {
   <header class="sea">
     <Masthead/>
     <Overview/>

@@ -37,6 +37,11 @@ pub view Masthead() {
         <Icon name={icons.folder_open}/>"Open records"
       </uploads.FileButton>
       <button class="small" on.click={save()}><Icon name={icons.download}/>"Save records"</button>
+      if my_farm.can_forget {
+        <button class="small" on.click={my_farm.ask_to_forget()}>
+          <Icon name={icons.trash}/>"Forget my records"
+        </button>
+      }
       if books.mine is none and my_farm.opened is not none {
         <a class="button small" href="?farm=mine" on.click={focus_name()}>
           <Icon name={icons.house}/>"My farm"
@@ -51,6 +56,13 @@ pub view Masthead() {
       </a>
     </div>
   </div>
+  if books.mine?.is_kept == false {
+    <div class="alert warning not-kept">
+      <p role="alert">
+        "This browser couldn't keep these records, so you'll have to open them again after a reload."
+      </p>
+    </div>
+  }
   if my_farm.problem is some(problem) {
     <div class="alert danger problem">
       <p role="alert">{problem}</p>

@@ -1,19 +1,29 @@
-// The reader's own records, once they've been opened.
+// The reader's own records. The browser keeps the file just as it was opened.
 import router
+import storage
+import widgets/dialog
 import ./farm { Farm }
 import ./records
 import ./rows { Refusal }
 
 // `edition` tells one file that's opened from the next, even if they're alike.
-pub data Opened { file_name: Text, farm: Farm, edition: Int }
+pub data Opened { file_name: Text, farm: Farm, is_kept: Bool, edition: Int }
 
 pub var opened: Opened? = none
 var editions = 0
 
-// Why the latest file wasn't opened.
+// What went wrong with the latest thing that was tried.
 pub var problem: Text? = none
 
+pub var is_loading = true
+
+// The browser has kept something that can't be opened.
+var is_damaged = false
+
 pub live is_asked_for = router.query("farm") == "mine"
+pub live can_forget = @is_asked_for and (@opened is not none or @is_damaged)
+
+const storage_key = "records"
 
 // The largest farm takes about 3 MB, and a file of gigabytes would stop the page.
 const max_megabytes = 50
@@ -22,23 +32,91 @@ pub action open(file: File) {
   queue if running
 
   name = Files.name(file)
-  read = records.read(await text_of(file)) catch refusal {
+  (text, read) = await contents_of(file) catch refusal {
     @problem = "{name} wasn't opened. {refusal.reason}"
     return
   }
 
-  @editions += 1
-  (@opened, @problem) = (Opened { file_name: name, farm: read, edition: @editions }, none)
+  load.stop()
+  is_kept = await Storage.set_file(storage_key, Files.from_bytes(name, "text/csv", text))
+
+  // Otherwise a reload would bring back the file that this one replaced.
+  if not is_kept { _ = await Storage.set_file(storage_key, none) }
+  show(name, read, is_kept)
+  @problem = none
   if not @is_asked_for { router.push("?farm=mine") }
 }
 
-fn text_of(file: File) -> Text fails Refusal {
+fn contents_of(file: File) -> (Text, Farm) fails Refusal {
   if Files.size(file) > max_megabytes * 1_000_000 {
     fail Refusal { reason: "It's over {max_megabytes} MB." }
   }
 
   bytes = await Files.read_bytes(file) else fail Refusal { reason: "It couldn't be read." }
-  rows.text_of(bytes)
+  text = rows.text_of(bytes)
+  (text, records.read(text))
+}
+
+fn show(take file_name: Text, take farm: Farm, is_kept: Bool) {
+  @editions += 1
+  @opened = Opened { file_name, farm, is_kept, edition: @editions }
+  (@is_loading, @is_damaged) = (false, false)
+}
+
+fn show_none(is_damaged: Bool) {
+  (@opened, @is_loading, @is_damaged) = (none, false, is_damaged)
+}
+
+task load_at_first { load() }
+
+live other_tabs = storage.watch(storage_key, on.outside_change: load())
+
+action load() {
+  restart if running
+
+  match await Storage.get_file(storage_key) {
+    :missing => show_none(false)
+    :failed(_) => give_up("This browser wouldn't let the page look for your records.", false)
+    :found(file) => {
+      (_, read) = await contents_of(file) catch refusal {
+        return give_up("Your kept records couldn't be opened. {refusal.reason}", true)
+      }
+
+      show(Files.name(file), read, true)
+    }
+  }
+}
+
+fn give_up(reason: Str, is_damaged: Bool) {
+  show_none(is_damaged)
+  if @is_asked_for { @problem = reason }
+}
+
+pub action ask_to_forget() {
+  skip if running
+
+  is_sure = await dialog.confirm(
+    "Forget your records?",
+    detail: "They'll be removed from this browser. Your own file won't be touched.",
+    accept: "Forget",
+    is_destructive: true,
+  )
+
+  if is_sure { await forget() }
+}
+
+pub fn forget() {
+  load.stop()
+  is_removed = await Storage.set_file(storage_key, none)
+  if not is_removed and @opened?.is_kept != false {
+    @problem = "The browser wouldn't remove your records, so it still has them."
+    return
+  }
+
+  show_none(false)
+  @problem = none
+  router.replace("?farm=1")
+  Window.focus("farm-name")
 }
 
 pub fn dismiss_problem() { @problem = none }

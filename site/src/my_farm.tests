@@ -155,3 +155,91 @@ test "nothing that's chosen on a larger farm is left over for a smaller one" {
 
   expect tab.is_disabled("Show all") and tab.count(css(".pointed, .cage-sheet")) == 0
 }
+
+fn expect_farm_1(tab: BrowserTab) {
+  expect tab.has_text(css(".masthead"), "no. 1,") and not tab.is_visible("My farm")
+}
+
+fn forget_records(tab: BrowserTab) {
+  tab.press_in("Forget my records", "enter")
+  tab.press_in("Forget", "enter")
+}
+
+test "my farm outlasts a reload and a visit to an invented one, until it's forgotten" {
+  seventh = open_tab("/?farm=7", browser: "other")
+  tab = tab_with(june().text())
+  tab.reload()
+  expect_june(tab)
+  tab.visit("/?farm=7")
+  expect tab.screen().replace("[My farm] ", "") == seventh.screen()
+  tab.click(css(".feed-2"))
+  tab.press_in("My farm", "enter")
+  expect_june(tab)
+  expect tab.count(css(":focus")) == 1
+
+  tab.click("Forget my records")
+  tab.click("Cancel")
+  tab.reload()
+  expect_june(tab)
+  forget_records(tab)
+  expect_farm_1(tab)
+  expect tab.is_focused(css("#farm-name")) and tab.stored_file(storage_key) is none
+  tab.reload()
+  expect_farm_1(tab)
+  tab.visit("/?farm=mine")
+  expect_farm_1(tab)
+}
+
+test "an invented farm keeps its address and its samples" {
+  tab = open_tab("/")
+  tab.click("Open cage A4")
+  tab.click("Weigh a sample today")
+  tab.click("Close")
+  open_records(tab, june().text())
+  if each(true, false) { forget_records(tab) }
+  tab.visit("/")
+  expect tab.is_visible("Cage A4: Poor growth")
+}
+
+test "a file that's opened replaces the kept one, and one that's refused doesn't" {
+  tab = tab_with(plain_farm(1, 1, 1).text())
+  open_records(tab, june().text())
+  open_records(tab, june().without(16).text(), name: "bad.csv")
+  tab.reload()
+  expect_june(tab)
+}
+
+test "a file that can't be kept is shown anyway, and the one before doesn't come back" {
+  tab = tab_with(plain_farm(1, 1, 1).text())
+  expect not tab.is_visible(css(".not-kept"))
+  tab.set_storage_full(true)
+  open_records(tab, june().text())
+  tab.click("Invent a farm")
+  tab.click("My farm")
+  expect_june(tab)
+  expect tab.has_text(css(".not-kept"), "couldn't keep these records")
+  if each(true, false) { tab.reload() } else { forget_records(tab) }
+  expect_farm_1(tab)
+}
+
+test "kept records that are damaged are reported, and can be forgotten" {
+  tab = tab_with(june().text())
+  tab.store_file(storage_key, june().without(16).text().bytes)
+  tab.reload()
+  expect_farm_1(tab)
+  expect tab.has_text(css(".problem"), "Your kept records couldn't be opened. K2 has no row")
+  forget_records(tab)
+  expect tab.stored_file(storage_key) is none and not tab.is_visible(css(".problem"))
+}
+
+test "two tabs show the same records, whichever opens or forgets them" {
+  (first, second) = (tab_with(plain_farm(24, 6, 30).text()), open_tab("/?farm=mine"))
+  second.click(css(".feed-5"))
+  second.click("Open cage K24")
+  open_records(first, june().text())
+  expect_june(second)
+  first.click("Open cage K2")
+  forget_records(second)
+  expect_farm_1(first)
+  expect not first.is_visible(css(".cage-sheet"))
+}
