@@ -8,7 +8,7 @@ import ./conditions { Selection }
 import ./findings
 import ./ledger { Day }
 import ./logbook { Logbook }
-import ./sampling { Sampling }
+import ./sampling { LatestWeighing, Sampling }
 import ./timeline { Timeline }
 import ./weighings { Weighings }
 import ./words
@@ -45,7 +45,7 @@ pub view CageSheet(number: Int) {
         "No other cage was enough like it on {@unmatched} of these {@standing.tally.days} days, so this comparison leaves those out."
       </p>
     }
-    if books.mine is none { <Sampling number={number}/> }
+    if books.mine is none { <Sampling number={number}/> } else { <LatestWeighing cage={@cage}/> }
 
     <h3>"Where the fish are"</h3>
     <HeadCount book={@cage.book}/>

@@ -34,6 +34,26 @@ pub data Cage {
 
 pub fn Cage.last_day(self) -> Int { @stocked_on + @book.entries.size - 1 }
 
+// The days from its latest weighing, or else its stocking, to the end of `day`. Its own records
+// may have ended sooner.
+pub fn Cage.days_unweighed(self, day: Int) -> Int {
+  day + 1 - (@stocked_on + @book.measured_days())
+}
+
+// Routine weighings are never this many days apart.
+const overdue_days = 60
+
+pub fn Cage.is_overdue(self, day: Int) -> Bool {
+  // A cage is overdue just when it has fish, and the last 60 days had no sample and no stocking,
+  // unless on the first morning.
+  claim result
+    == (@book.alive > 0
+      and @stocked_on <= day - 59
+      and every i, entry in @book.entries { entry.sample is none or @stocked_on + i <= day - 60 })
+
+  @book.alive > 0 and @days_unweighed(day) >= overdue_days
+}
+
 pub fn Cage.weigh_today(edit self) {
   @book.weigh(@todays_sample else panic("only an invented cage is weighed on the page"))
 }

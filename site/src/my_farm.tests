@@ -3,7 +3,7 @@ import test_tabs { BrowserTab, css, open_tab }
 import ./invent
 import ./june { Table, june, plain_farm }
 import ./model
-import ./reading { expect_league, open_records, ranked_names }
+import ./reading { expect_league, open_records, points_of, ranked_names }
 
 with test_tabs
 
@@ -15,7 +15,7 @@ fn tab_with(text: Str) -> BrowserTab {
 
 fn column(tab: BrowserTab, class: Str) -> List<Text> { tab.texts(css(".league td.{class}")) }
 
-fn expect_june(tab: BrowserTab, date: Str = "30 Jun 2026") {
+fn expect_june(tab: BrowserTab, date: Str = "30 Jun 2026", alfa: Str = "€1.56") {
   expect tab.texts(css(".masthead p")) == ["june.csv, on {date}"]
   expect tab.texts(css(".totals dd")) == ["21.0 t", "9.0 t", "2.33", "0 kg"]
   expect ranked_names(tab) == ["Νότος", "K2", "K10"]
@@ -23,7 +23,7 @@ fn expect_june(tab: BrowserTab, date: Str = "30 Jun 2026") {
   expect column(tab, "gap") == ["+50.0%", "0.0%", "0.0%"]
   expect column(tab, "cost") == ["+€4,800", "€0", "€0"]
   expect tab.texts(css(".league .finding")) == ["Poor growth", "In line", "In line"]
-  expect tab.texts(css(".feed .name")) == ["Alfa €1.56/kg", "Beta €2.00/kg"]
+  expect tab.texts(css(".feed .name")) == ["Alfa {alfa}/kg", "Beta €2.00/kg"]
   expect tab.texts(css(".feed b")) == ["2.50", "2.00"]
   expect tab.texts(css(".feed .finding")) == ["0.0%", "0.0%"]
 }
@@ -242,4 +242,24 @@ test "two tabs show the same records, whichever opens or forgets them" {
   forget_records(second)
   expect_farm_1(first)
   expect not first.is_visible(css(".cage-sheet"))
+}
+
+test "cages may end on different days, and an empty one is never overdue" {
+  tab = tab_with(june(k2_days: 90).changed(151, :harvested, "100000").text())
+
+  // K2's projected days count in its feed's price.
+  expect_june(tab, date: "29 Aug 2026", alfa: "€1.53")
+  expect tab.has_text(css(".projected-note"), "In all, 60 days since")
+  expect tab.texts(css(".projected-note button"))
+    == ["K2 hasn't been weighed for 60 days.", "K10 hasn't been weighed for 60 days."]
+  expect tab.count(css(".series .projected")) == 1
+
+  tab.click("K10 hasn't been weighed for 60 days.")
+  expect tab.texts(css(".sampling.overdue"))
+    == ["It was last weighed 60 days ago. Its records end on 30 Jun 2026."]
+  expect tab.has_text(css(".readout"), "30 Jun 2026") and not tab.is_visible(css(".projected-days"))
+  expect points_of(tab, ".weights .stroke").last()?.0 == 100.0
+  tab.click("Close")
+  tab.click("Open cage Νότος")
+  expect tab.texts(css(".sampling:not(.overdue)")) == ["It has been empty since 30 Jun 2026."]
 }

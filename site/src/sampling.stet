@@ -2,29 +2,65 @@
 import icons { Icon }
 import ./books
 import ./choices
+import ./farm { Cage }
 import ./growth
 import ./words
-
-// Routine weighings are never this many days apart.
-const overdue_days = 60
 
 pub view ProjectedNote() {
   live projected = books.cages.sum(cage => cage.book.projected_days())
 
   <p class="hint projected-note">
-    if @projected == 0 {
+    if @projected == 0 and books.mine is not none {
+      "Every cage's records end with a weighing, so no days are projected."
+    } else if @projected == 0 {
       "Every cage was weighed today, so no days are projected."
+    } else if @projected == 1 {
+      "One day since a cage's latest weighing is projected, and isn't ranked."
     } else {
       "In all, {@projected} days since the cages' latest weighings are projected, and aren't ranked."
     }
-    for i, cage in books.cages if cage.book.projected_days() >= overdue_days key i {
+    for i, cage in books.cages if cage.is_overdue(books.latest_day) key i {
       id: HtmlName = "overdue-{i}"
       " "
       <button id={id} class="link" on.click={choices.open(i, id)}>
-        "{cage.name} hasn't been weighed for {cage.book.projected_days()} days."
+        "{cage.name} hasn't been weighed for {cage.days_unweighed(books.latest_day)} days."
       </button>
     }
   </p>
+}
+
+// Nothing can be weighed on the reader's own farm, so its sheets only say how things stand.
+pub view LatestWeighing(cage: Cage) {
+  <div class="sampling" class.overdue={cage.is_overdue(books.latest_day)}>
+    <p>{weighing_note(cage, books.latest_day)}</p>
+  </div>
+}
+
+fn weighing_note(cage: Cage, latest_day: Int) -> Text {
+  waiting = cage.days_unweighed(latest_day)
+  (days, ended) = (waiting.with_noun("day", "days"), words.date(farm.date_of(cage.last_day())))
+  var note = if cage.book.alive == 0 {
+    "It has been empty since {ended}."
+  } else if waiting == 0 {
+    "It was last weighed on {ended}."
+  } else if cage.book.measured_days() == 0 {
+    "It hasn't been weighed in the {days} since it was stocked."
+  } else {
+    "It was last weighed {days} ago."
+  }
+
+  if cage.book.alive > 0 and cage.last_day() < latest_day {
+    note.add(" Its records end on {ended}.")
+  }
+
+  projected = cage.book.projected_days()
+  if projected > 0 {
+    note.add(
+      " It has {projected.with_noun("projected day", "projected days")}, left out of the ranking."
+    )
+  }
+
+  note
 }
 
 pub view Sampling(number: Int) {
@@ -44,7 +80,7 @@ pub view Sampling(number: Int) {
     Window.focus("weigh")
   }
 
-  <div class="sampling" class.overdue={@waiting >= overdue_days}>
+  <div class="sampling" class.overdue={@cage.is_overdue(books.latest_day)}>
     <p role="status">
       if @waiting > 0 {
         "It was last weighed {@waiting} days ago. Those days are projected, and aren't ranked."

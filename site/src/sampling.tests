@@ -1,8 +1,10 @@
 import random
 import test_tabs { css, open_tab }
 import ./invent
+import ./june { june }
 import ./model
-import ./reading { expect_league }
+import ./reading { expect_league, open_records }
+import ./records
 
 with test_tabs
 
@@ -111,4 +113,23 @@ test "a sample is still taken if what's saved can't be read, or there's no room 
   tab.click("Open cage A4")
   tab.click("Weigh a sample today")
   expect tab.texts(css(".cage-sheet .finding")) == ["Poor growth"]
+}
+
+test "a sheet of my own says when its cage was weighed, and what's projected" {
+  file = june(k2_days: 31).changed(62, :sample_g, "").changed(92, :died, "100000")
+  cages = records.read(file.text()).cages
+  latest = cages[0].last_day()
+  expect cages.map(cage => weighing_note(cage, latest)) == [
+    "It was last weighed 1 day ago. It has 1 projected day, left out of the ranking.",
+    "It hasn't been weighed in the 31 days since it was stocked. Its records end on 30 Jun 2026. It has 30 projected days, left out of the ranking.",
+    "It has been empty since 30 Jun 2026.",
+  ]
+}
+
+test "a cage whose records have ended is overdue from 60 days, with none projected" {
+  days = each(89, 90)
+  tab = open_tab("/")
+  open_records(tab, june(k2_days: days).changed(days + 1, :sample_g, "200").text())
+  expect tab.has_text(css(".projected-note"), "Every cage's records end with a weighing")
+  expect tab.count(css(".projected-note button")) == if days == 90 { 2 } else { 0 }
 }
