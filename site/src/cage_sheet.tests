@@ -2,8 +2,9 @@ import test_tabs { BrowserTab, css, open_tab }
 import ./farm
 import ./feeds { Brand }
 import ./invent
+import ./june { june }
 import ./model { number_in }
-import ./reading { ranked_names }
+import ./reading { open_records, ranked_names }
 import ./tally { Tally }
 
 with test_tabs
@@ -168,4 +169,24 @@ test "a sheet names nobody if its cage isn't judged, or none were set aside" {
   tab.type("Largest fish", "50")
   tab.click("Open cage {name}")
   expect tab.is_visible(css(".diagnosis")) and not tab.is_visible(css(".set-aside"))
+}
+
+test "a weighing's row names each feed that led up to it" {
+  tab = open_tab("/")
+  open_records(tab, june().changed(31, :feed, "Beta").text())
+  tab.click("Open cage K2")
+  expect tab.texts(css(".weighings td div:has(> .pellet)")) == ["Alfa", "Beta"]
+}
+
+test "every weighing can be reached, in a cage that's weighed daily" {
+  var file = june()
+  for line in 2..31 { file = file.changed(line, :sample_g, "{109 + line}") }
+  tab = open_tab("/")
+  open_records(tab, file.text())
+  tab.click("Open cage K2")
+  until = css(".weighings tbody td:first-child")
+  newest = tab.texts(until)
+  tab.press_in("Next page", "enter")
+  expect newest + tab.texts(until) == List.filled_by(30, i => "{30 - i} Jun 2026")
+  expect tab.count(css(":focus")) == 1
 }

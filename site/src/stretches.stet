@@ -1,10 +1,12 @@
 // Divides a cage's days at its weighings.
 import ./comparison
+import ./feeds { Feed }
 import ./ledger { Day }
 import ./tally { Tally }
 
-// The days that lead up to a weighing, or else the projected days after the latest one.
-pub data Stretch { last: Day, deaths: Int, harvested: Int, tally: Tally }
+// The days that lead up to a weighing, or else the projected days after the latest one. `feeds`
+// has each feed that they were on, from the first.
+pub data Stretch { last: Day, feeds: List<Feed>, deaths: Int, harvested: Int, tally: Tally }
 
 pub fn stretches_of(days: [Day]) -> List<Stretch> {
   // No feed and no growth is dropped or counted twice.
@@ -21,6 +23,7 @@ pub fn stretches_of(days: [Day]) -> List<Stretch> {
     run = days[start..i + 1]
     stretches.push(Stretch {
       last,
+      feeds: feeds_in(run),
       deaths: run.sum(day => day.entry.deaths),
       harvested: run.sum(day => day.entry.harvested),
       tally: comparison.total_of(run),
@@ -30,4 +33,13 @@ pub fn stretches_of(days: [Day]) -> List<Stretch> {
   }
 
   stretches
+}
+
+fn feeds_in(days: [Day]) -> List<Feed> {
+  var feeds = List<Feed>()
+  for day in days {
+    if not feeds.has(day.entry.feed) { feeds.push(day.entry.feed) }
+  }
+
+  feeds
 }

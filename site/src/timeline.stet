@@ -95,7 +95,8 @@ fn describe(day: Day, stocked_on: Int, feeds: [Text]) -> Text {
 }
 
 view Weights(cage: Cage, days: [Day], dates: Scale) {
-  live frame = Frame { x: dates, y: scales.around(days.map(day => grams(day.evening_weight))) }
+  live weights = [grams(cage.book.stocking_weight)] + days.map(day => grams(day.evening_weight))
+  live frame = Frame { x: dates, y: scales.around(@weights) }
 
   <Plot frame={@frame} label="Grams per fish" class="weights">
     view pins() {

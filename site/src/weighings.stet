@@ -13,7 +13,9 @@ data Line {
   until: time.Date,
   is_projected: Bool,
   days: Int,
+  // The first of the feeds, which is what they're sorted by.
   feed_type: Feed,
+  feeds: List<Feed>,
   weight: Int,
   deaths: Int,
   harvested: Int,
@@ -30,7 +32,8 @@ fn line_of(stretch: Stretch, stocked_on: Int) -> Line {
     until: farm.date_of(stocked_on + last.number),
     is_projected: last.is_projected,
     days: tally.days,
-    feed_type: last.entry.feed,
+    feed_type: stretch.feeds[0],
+    feeds: stretch.feeds,
     weight: last.evening_weight,
     deaths: stretch.deaths,
     harvested: stretch.harvested,
@@ -57,6 +60,7 @@ pub view Weighings(cage: Cage, days: [Day]) {
   live table = data_table.table(@lines, line => "{line.until}", @columns, default_sort: "-until")
 
   <data_table.Table table={@table} label="Weighings" class="weighings" cell={Cell}/>
+  if @table.page_count > 1 { <data_table.Footer table={@table}/> }
 }
 
 view Cell(line: Line, field: Text) {
@@ -65,9 +69,11 @@ view Cell(line: Line, field: Text) {
   match field {
     "until" => "{words.date(line.until)}"
     "days" => "{line.days}"
-    "feed_type" => <span class="feed-{line.feed_type}">
-      <span class="pellet"></span>" {books.feeds[line.feed_type]}"
-    </span>
+    "feed_type" => <div>
+      for feed in line.feeds {
+        <div class="feed-{feed}"><span class="pellet"></span>" {books.feeds[feed]}"</div>
+      }
+    </div>
     "weight" => "{about}{words.fish_weight(line.weight)}"
     "deaths" => "{line.deaths.with_commas()}"
     "harvested" => "{line.harvested.with_commas()}"
