@@ -5,7 +5,6 @@
 // that the other groups needed for the same growth at that size and temperature.
 import ./conditions { cell_count, cell_of }
 import ./ledger { Day }
-import ./logbook { Grams }
 import ./tally { Tally }
 import ./yardstick {
   cost_in, days_in, feed_in, growth_in, is_standing, lost_feed_in, new_growth_in, pooled,
@@ -24,30 +23,33 @@ pub const tolerance = 50
 pub const long_record_days = 180
 pub const short_record_tolerance = 100
 
+// A yardstick that hardly grew can price a large cage's growth beyond any Int.
+type ManyGrams = i128 where it >= 0
+
 pub data Standing {
   // All of the group's days.
   tally: Tally = Tally {},
   // Those of them for which the others are a yardstick. Only these are judged.
   matched: Tally = Tally {},
   // The grams of feed that the others would have used for the matched days' new growth.
-  expected_feed: Grams = 0,
+  expected_feed: ManyGrams = 0,
   // The part of that which would have gone to fish that later died.
-  expected_lost_feed: Int = 0,
+  expected_lost_feed: i128 = 0,
 }
 
-pub fn Standing.extra_feed(self) -> Int {
+pub fn Standing.extra_feed(self) -> i128 {
   claim result == @extra_from_growth() + @extra_from_deaths()
 
   @matched.feed - @expected_feed
 }
 
 // How much more the survivors ate than other survivors did, to grow as much.
-pub fn Standing.extra_from_growth(self) -> Int {
+pub fn Standing.extra_from_growth(self) -> i128 {
   (@matched.feed - @matched.lost_feed) - (@expected_feed - @expected_lost_feed)
 }
 
 // How much more feed than usual went to fish that later died.
-pub fn Standing.extra_from_deaths(self) -> Int { @matched.lost_feed - @expected_lost_feed }
+pub fn Standing.extra_from_deaths(self) -> i128 { @matched.lost_feed - @expected_lost_feed }
 
 pub fn Standing.is_judged(self) -> Bool { @matched.days >= min_compared_days }
 
@@ -78,8 +80,8 @@ spec fn is_share(thousandths: Int, part: Int, whole: Int) -> Bool {
 }
 
 // A group that neither ate nor earned any feed has no gap.
-fn Standing.in_thousandths(self, feed: Int) -> Int {
-  if @expected_feed == 0 { 0 } else { feed * 1000 / @expected_feed }
+fn Standing.in_thousandths(self, feed: i128) -> Int {
+  if @expected_feed == 0 { 0 } else { Int(feed * 1000 / @expected_feed) }
 }
 
 // The excess, as the part that's down to growth and the part that's down to deaths.
@@ -98,14 +100,17 @@ pub fn Standing.excess_by_cause(self) -> (Int, Int)? {
 
 // The expected feed for each kilogram of the matched days' growth, net of any loss, so that it can
 // stand beside their own ratio.
-pub fn Standing.expected_ratio(self) -> Int? {
+pub fn Standing.expected_ratio(self) -> i128? {
   if @matched.growth <= 0 { return none }
-  Tally { ..@matched, feed: @expected_feed }.ratio()
+  @expected_feed * 1_000_000 / @matched.growth
 }
 
 // What the extra feed cost, at the mean price of what this group was given on the matched days.
-pub fn Standing.extra_cents(self) -> Int {
-  if @matched.feed == 0 { 0 } else { scaled(@extra_feed(), @matched.cost, @matched.feed) / 1000 }
+pub fn Standing.extra_cents(self) -> i128 {
+  if @matched.feed == 0 { return 0 }
+  cost = @extra_feed().mul_div(@matched.cost, @matched.feed, :down)
+    else panic("no feed costs more than €20 a kilogram")
+  cost / 1000
 }
 
 pub type Verdict = unjudged | thrifty | in_line | poor_growth | deaths
@@ -149,7 +154,7 @@ pub fn Standing.is_unsure(self) -> Bool {
   @verdict() is :in_line and @excess() is some(excess) and excess.abs() >= tolerance
 }
 
-fn scaled(amount: Int, times: Int, over: Int) -> Int { Int(i128(amount) * times / over) }
+fn scaled(amount: Int, times: Int, over: Int) -> i128 { i128(amount) * times / over }
 
 pub fn total_of(days: [Day]) -> Tally {
   claim tally.is_total(result, days.map(day => day.tally))

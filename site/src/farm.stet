@@ -12,6 +12,9 @@ pub fn date_of(farm_day: Int) -> time.Date {
   opening_date.plus_days(farm_day) else panic("every day in the books has a date")
 }
 
+// The last day that has a date, which is December 31, 9999.
+pub const last_dated_day = day_of(time.Date { year: 9999, month: 12, day: 31 })
+
 pub fn day_of(date: time.Date) -> Int { time.days_between(opening_date, date) }
 
 // What was planted in a cage when it was invented. The rankings never see this.

@@ -43,15 +43,20 @@ fn between_weighings(from: Weight, to: Weight, entries: [Entry]) -> List<Weight>
   weights
 }
 
+// No sample may be heavier. A sharp rise over a few cold days, carried on through years of warm
+// ones, would otherwise run to any weight at all.
+const heaviest_projection = 5_000_000
+
 // Carries the latest trend forward. If the latest sample was lighter than the one before it, that
 // is more likely chance than fish that are shrinking, so the projection stays level.
 fn projected(trend: Trend, entries: [Entry]) -> List<Weight> {
   claim result.size == entries.size
+  claim every weight in result { trend.to <= weight <= max(trend.to, 5_000_000) }
 
   var weights = List<Weight>(), warmth_so_far = trend.warmth
   for entry in entries {
     warmth_so_far += warmth(entry)
-    weights.push(max(trend.weight_after(warmth_so_far), trend.to))
+    weights.push(max(min(trend.weight_after(warmth_so_far), heaviest_projection), trend.to))
   }
 
   weights

@@ -18,12 +18,12 @@ data Line {
   // A cage that can't be judged has none of the rest.
   rank: Int? = none,
   matched_ratio: Int? = none,
-  expected_ratio: Int? = none,
+  expected_ratio: i128? = none,
   growth: Int? = none,
   deaths: Int? = none,
   // What the gaps are sorted by.
   excess: Int? = none,
-  cents: Int? = none,
+  cents: i128? = none,
 }
 
 Line is fields.Fields

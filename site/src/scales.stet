@@ -42,10 +42,22 @@ pub fn calendar(days: [F64]) -> Scale {
   var low = days.first() else 0.0, high = low + 1.0
   for day in days { (low, high) = (min(low, day), max(high, day)) }
 
-  months_apart = if high - low > 360.0 { 3 } else if high - low > 180.0 { 2 } else { 1 }
+  months_apart = if high - low > 720.0 {
+    6
+  } else if high - low > 360.0 {
+    3
+  } else if high - low > 180.0 {
+    2
+  } else {
+    1
+  }
+
   var ticks = List<Tick>()
   (first, last) = (low.to_int_clamped(), high.to_int_clamped())
-  for day in first..=last {
+
+  // The axis ends on the morning after the books do, which may be past the end of the calendar.
+  dated = min(last, farm.last_dated_day)
+  for day in first..=dated {
     date = farm.date_of(day)
     if date.day == 1 and (date.month - 1) % months_apart == 0 {
       ticks.push(Tick { value: F64(day), label: words.month(date) })
@@ -54,7 +66,7 @@ pub fn calendar(days: [F64]) -> Scale {
 
   if ticks.size < 2 {
     ticks.clear()
-    for day in first..=last by (last - first).ceil_div(3) {
+    for day in first..=dated by (last - first).ceil_div(3) {
       ticks.push(Tick { value: F64(day), label: words.date(farm.date_of(day)) })
     }
   }

@@ -1,4 +1,5 @@
-type FarmDay = Int where 0 <= it <= farm.today + 1
+// A file may span 1,100 days, and begin before the invented farms did.
+type FarmDay = Int where -400 <= it <= 700
 
 // A phone hides every second tick, so it takes two to be sure of one.
 test "any run of days has from two to eight dates, each at its own day" (a: FarmDay, b: FarmDay) {

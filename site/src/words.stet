@@ -7,10 +7,10 @@ import ./tally
 pub const blank = "–"
 
 // Grams of feed for each kilogram, written as kilograms for each kilogram.
-pub fn ratio(grams: Int?) -> Text {
+pub fn ratio(grams: i128?) -> Text {
   if grams == tally.infinite { return "∞" }
   hundredths = ((grams else return blank) + 5) / 10
-  "{hundredths / 100}.{(hundredths % 100).zero_pad(2)}"
+  "{hundredths / 100}.{Int(hundredths % 100).zero_pad(2)}"
 }
 
 pub fn percent(thousandths: Int) -> Text { "{thousandths.abs() / 10}.{thousandths.abs() % 10}%" }
@@ -25,16 +25,21 @@ pub fn gap(standing: Standing) -> Text {
 }
 
 // Costs are estimates, so they're rounded to €100.
-pub fn euros(cents: Int) -> Text { "€{(hundreds_of_euros(cents).abs() * 100).with_commas()}" }
+pub fn euros(cents: i128) -> Text { "€{with_commas(hundreds_of_euros(cents).abs() * 100)}" }
 
-pub fn signed_euros(cents: Int?) -> Text {
+fn with_commas(amount: i128) -> Text {
+  if amount < 1000 { return "{amount}" }
+  "{with_commas(amount / 1000)},{Int(amount % 1000).zero_pad(3)}"
+}
+
+pub fn signed_euros(cents: i128?) -> Text {
   amount = cents else return blank
   "{sign(hundreds_of_euros(amount))}{euros(amount)}"
 }
 
-fn hundreds_of_euros(cents: Int) -> Int { (cents + 5000).floor_div(10_000) }
+fn hundreds_of_euros(cents: i128) -> i128 { (cents + 5000).floor_div(10_000) }
 
-fn sign(amount: Int) -> Str {
+fn sign(amount: i128) -> Str {
   if amount > 0 { "+" } else if amount < 0 { "−" } else { "" }
 }
 
@@ -42,7 +47,9 @@ const months: List<Text> = [
   "Jan", "Feb", "Mar", "Apr", "May", "Jun", "Jul", "Aug", "Sep", "Oct", "Nov", "Dec",
 ]
 
-pub fn month(date: time.Date) -> Text { "{months[date.month - 1]} ’{date.year % 100}" }
+pub fn month(date: time.Date) -> Text {
+  "{months[date.month - 1]} ’{(date.year % 100).zero_pad(2)}"
+}
 
 pub fn date(day: time.Date) -> Text { "{day.day} {months[day.month - 1]} {day.year}" }
 
@@ -50,8 +57,8 @@ pub fn fish_weight(milligrams: Int) -> Text { "{(F64(milligrams) / 1000.0).to_fi
 
 pub fn kilos(grams: Int) -> Text { "{(grams + 500).floor_div(1000).with_commas()} kg" }
 
-pub fn tonnes(grams: Int) -> Text {
-  if grams < 1_000_000 { kilos(grams) } else { "{(F64(grams) / 1e6).to_fixed(1)} t" }
+pub fn tonnes(grams: i128) -> Text {
+  if grams < 1_000_000 { kilos(Int(grams)) } else { "{(F64(grams) / 1e6).to_fixed(1)} t" }
 }
 
 pub fn price(cents_a_kilo: Int?) -> Text {
