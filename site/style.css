@@ -246,7 +246,7 @@ html, body { background: var(--paper) }
   clip-path: inset(-2px);
 }
 
-.plot line, .plot polyline { fill: none; stroke-linejoin: round; vector-effect: non-scaling-stroke }
+.plot line, .plot path { fill: none; stroke-linejoin: round; vector-effect: non-scaling-stroke }
 .grid-line { stroke: var(--border) }
 .x-tick, .y-tick, .pin { position: absolute; line-height: 1; white-space: nowrap }
 .x-tick, .y-tick, .x-title { color: var(--muted-foreground); font-size: 0.75rem }

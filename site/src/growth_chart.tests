@@ -1,7 +1,8 @@
 import test_tabs { BrowserTab, css, open_tab }
 import ./invent
+import ./june { june }
 import ./model
-import ./reading { place_of, points_of, value_on_axis }
+import ./reading { open_records, place_of, points_of, value_on_axis }
 
 with test_tabs
 
@@ -78,4 +79,16 @@ test "a choice of days within one month still has dates under it" {
   tab.type("Warmest water", "24")
   tab.type("Smallest fish", "450")
   expect tab.count(css(".series")) > 0 and tab.count(css(".growth-chart .x-tick")) > 0
+}
+
+test "a curve that's cut into runs has a gap between them, where it's faint" {
+  tab = open_tab("/")
+  open_records(tab, june().changed(11, :feed, "Beta").changed(21, :feed, "Beta").text())
+  tab.click(css(".feed-0"))
+  lengths = [":not(.faint)", ".faint"].map(look => {
+    line = tab.attribute(css("[data-cage='0'] .stroke{look}"), "d") else ""
+    line.split('M').list()[1..].map(run => run.bytes.count(it => it == ' '))
+  })
+
+  expect lengths == [[9, 9, 10], [1, 1]]
 }

@@ -69,3 +69,20 @@ pub fn plain_farm(cages: Int, feeds: Int, days: Int) -> Table {
 
   file
 }
+
+// The largest file, and about the hardest to rank. Its fish pass through every square of the map,
+// and each cage is given 12% more feed than the one before, so nearly all of them are set aside.
+pub fn largest_farm() -> Table {
+  var file = plain_farm(24, 6, 1100)
+  for i, edit line in file.lines {
+    (cage, day) = (i / 1100, i % 1100)
+    if day == 0 { line[4] = "10" }
+    line[2] = "F{(day / 35 + cage) % 6 + 1}"
+    line[5] = "{12 + (day + cage) % 16}.5"
+    line[6] = (100.0 * 1.12.powi(cage) + F64(day % 7)).to_fixed(3)
+    line[8] = "{(day + cage) % 9}"
+    line[10] = if day % 30 == 29 { "{10 + day / 2}" } else { "" }
+  }
+
+  file
+}

@@ -25,22 +25,26 @@ pub view Plot(frame: Frame, label: Str, children: view(), pins: view() = view() 
   </div>
 }
 
-pub view Line(frame: Frame, points: [Point], ...polyline) {
-  live text = points
-    .map(at => "{frame.x.percent(at.x)},{(100.0 - frame.y.percent(at.y)).round_to(2)}")
-    .join(" ")
+// One path, with a part for each run of points.
+pub view Line(frame: Frame, runs: [List<Point>], ...path) {
+  live text = runs.map(points => "M{points.map(at => place_of(at, frame)).join(" ")}").join("")
 
-  <polyline points={@text} .../>
+  <path d={@text} .../>
 }
 
+fn place_of(at: Point, frame: Frame) -> Text {
+  "{frame.x.percent(at.x)},{(100.0 - frame.y.percent(at.y)).round_to(2)}"
+}
+
+// Strokes that look alike share a line, since a brush can cut a long curve into hundreds.
 pub view Curve(frame: Frame, strokes: [Stroke]) {
-  for i, stroke in strokes key i {
+  for look, alike in strokes.group_by(stroke => (stroke.is_selected, stroke.is_projected)) {
     <Line
       frame={frame}
-      points={stroke.points}
+      runs={alike.map(stroke => stroke.points)}
       class="stroke"
-      class.projected={stroke.is_projected}
-      class.faint={not stroke.is_selected}
+      class.projected={look.1}
+      class.faint={not look.0}
     />
   }
 }

@@ -55,8 +55,8 @@ fn offset_of(tab: BrowserTab, target: Str) -> F64 {
 
 // A line's points, in percent from the chart's left and from its bottom.
 pub fn points_of(tab: BrowserTab, line: Str) -> List<(F64, F64)> {
-  text = tab.attribute(css(line), "points") else ""
-  text.split(' ').list().map(pair => {
+  text = (tab.attribute(css(line), "d") else "").replace("M", " ")
+  text.trim().split(' ').list().map(pair => {
     (x, y) = pair.cut(',')
     (number_in(x), 100.0 - number_in(y else ""))
   })

@@ -126,7 +126,7 @@ view Strip(title: Str, dates: Scale, values: [F64], ...div) {
       view pins() { <b class="plot-title">{title}</b> }
       <Line
         frame={@frame}
-        points={[Point { x: dates.low }] + @tops + [Point { x: dates.high }]}
+        runs={[[Point { x: dates.low }] + @tops + [Point { x: dates.high }]]}
         class="area"
       />
     </Plot>
