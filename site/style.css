@@ -258,7 +258,7 @@ html, body { background: var(--paper) }
 .stroke.projected { stroke-dasharray: 3 4 }
 .stroke.faint { stroke-width: 1; opacity: 0.3 }
 .series:not(.poor_growth, .deaths, .pointed) .stroke { stroke-width: 1.25 }
-.plot:has(.series.pointed) :is(.series, .pin):not(.pointed) { opacity: 0.2 }
+.plot:has(.series.pointed) :is(.series, .pin, .leader):not(.pointed) { opacity: 0.2 }
 
 .pin.name {
   translate: 0.2rem 50%;
@@ -267,6 +267,23 @@ html, body { background: var(--paper) }
   background: color-mix(in srgb, var(--card) 80%, transparent);
   color: var(--tone-text);
   font-weight: 700;
+}
+
+.pin.name.moved { translate: 0.8rem 50% }
+.pin.name.pointed { z-index: 1 }
+.leader { position: absolute; width: 0.8rem }
+.leader svg { display: block; width: 100%; height: 100%; overflow: visible; stroke: var(--tone) }
+
+.named-plot { display: flex }
+.named-plot .plot { container-type: inline-size; flex: 1; margin-right: 0.5rem }
+.name-room { height: 0; visibility: hidden; font-size: 0.75rem; font-weight: 700 }
+.name-room, .pin.name { overflow: hidden; white-space: nowrap; text-overflow: ellipsis }
+.name-room, .pin.name { max-width: 42vw }
+
+/* Long names leave a phone room for only a few dates. */
+@container (width < 14rem) {
+  .named-plot .x-tick { display: none }
+  .named-plot .x-tick:nth-child(4n + 1 of .x-tick) { display: block }
 }
 
 .legend {
@@ -465,6 +482,8 @@ dialog.cage-sheet {
   .league tr > :is(:nth-child(1), :nth-child(4), :nth-child(5), :nth-child(10)) { display: none }
   .league td.bars { width: 40% }
   .plot { height: 17rem; margin-inline: 1.9rem 1.3rem; font-size: 0.68rem }
+  .named-plot .plot { height: calc(var(--rows) * 0.9rem) }
+  .name-room { font-size: 0.68rem }
   .legend:not(.plot-title) b { width: 100% }
   .x-tick:nth-of-type(2n) { display: none }
   .pin.name:not(.poor_growth, .deaths, .pointed) { display: none }

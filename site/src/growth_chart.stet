@@ -5,7 +5,8 @@ import ./choices
 import ./comparison { Verdict }
 import ./curves { Against, Point, Stroke }
 import ./findings
-import ./plot { Curve, Frame, Pin, Plot }
+import ./labels { End }
+import ./plot { Curve, Frame, Plot }
 import ./scales
 
 data Series { key cage: Int, name: Text, verdict: Verdict, strokes: List<Stroke>, end: Point }
@@ -21,7 +22,8 @@ live all_series = findings.ranked.filter_map(row => {
 })
 
 live frame = frame_for(@all_series, @against)
-live named = with_room_for_a_name(@all_series, @frame)
+live ends = @all_series.map(series => end_of(series, @frame))
+live heights = labels.heights(@ends)
 
 // The axes close in on the selected days.
 fn frame_for(all: [Series], across: Against) -> Frame {
@@ -32,19 +34,13 @@ fn frame_for(all: [Series], across: Against) -> Frame {
   Frame { x, y: scales.around(points.map(at => at.y)) }
 }
 
-// Where two names would overlap, the more wasteful cage keeps its own.
-fn with_room_for_a_name(all: [Series], within: Frame) -> List<Int> {
-  var kept = List<Series>()
-  for series in all {
-    is_crowded = kept.any(other => {
-      (within.x.percent(series.end.x) - within.x.percent(other.end.x)).abs() < 4.0
-        and (within.y.percent(series.end.y) - within.y.percent(other.end.y)).abs() < 3.5
-    })
-
-    if not is_crowded { kept.push(series) }
+fn end_of(series: Series, within: Frame) -> End {
+  End {
+    x: within.x.percent(series.end.x),
+    y: within.y.percent(series.end.y),
+    letters: series.name.char_count(),
+    is_blamed: series.verdict is :poor_growth | :deaths,
   }
-
-  kept.map(series => series.cage)
 }
 
 table explanation(across: Against) -> Str {
@@ -84,30 +80,29 @@ view Chart() {
     <span class="swatch">"Measured"</span>
     <span class="swatch projected">"Projected, and not ranked"</span>
   </p>
-  <Plot frame={@frame} label="{@against.y_title} in each cage. {@against.label}.">
-    view pins() {
-      for series in @all_series if @named.has(series.cage) or choices.pointed == series.cage {
-        <Pin
-          frame={@frame}
-          at={series.end}
-          class="name {series.verdict.name}"
-          class.pointed={choices.pointed == series.cage}
-        >
-          {series.name}
-        </Pin>
+  <div class="named-plot" style.--rows={labels.rows_for(books.cages.size)}>
+    <Plot frame={@frame} label="{@against.y_title} in each cage. {@against.label}.">
+      view pins() {
+        for i, series in @all_series if @heights[i] is not none or choices.pointed == series.cage {
+          <Name series={series} end={@ends[i]} height={@heights[i] else @ends[i].y}/>
+        }
       }
-    }
-    // The most wasteful cages are drawn last, on top of the others.
-    for series in @all_series.reversed() {
-      <g
-        class="series {series.verdict.name}"
-        class.pointed={choices.pointed == series.cage}
-        data-cage={series.cage}
-      >
-        <Curve frame={@frame} strokes={series.strokes}/>
-      </g>
-    }
-  </Plot>
+      // The most wasteful cages are drawn last, on top of the others.
+      for series in @all_series.reversed() {
+        <g
+          class="series {series.verdict.name}"
+          class.pointed={choices.pointed == series.cage}
+          data-cage={series.cage}
+        >
+          <Curve frame={@frame} strokes={series.strokes}/>
+        </g>
+      }
+    </Plot>
+    // These aren't seen. They make the margin as wide as the longest name.
+    <div class="name-room" aria-hidden="true">
+      for cage in books.cages key cage.name { <div>{cage.name}</div> }
+    </div>
+  </div>
   <p class="x-title">{@against.x_title}</p>
   <div class="cage-chips" role="group" aria-label="Pick out a cage">
     for series in @all_series.sorted_by(it => it.cage) {
@@ -123,4 +118,33 @@ view Chart() {
       </button>
     }
   </div>
+}
+
+// A name that has had to move is joined to its curve by a line.
+view Name(series: Series, end: End, height: F64) {
+  is_moved = (height - end.y).abs() > 1.5
+  is_pointed = choices.pointed == series.cage
+
+  if is_moved {
+    <span
+      class="leader {series.verdict.name}"
+      class.pointed={is_pointed}
+      style.left="{end.x}%"
+      style.bottom="{min(end.y, height)}%"
+      style.height="{(height - end.y).abs().round_to(2)}%"
+    >
+      <svg viewBox="0 0 1 1" preserveAspectRatio="none" aria-hidden="true">
+        <path d={if height > end.y { "M0 1L1 0" } else { "M0 0L1 1" }}/>
+      </svg>
+    </span>
+  }
+  <span
+    class="pin name {series.verdict.name}"
+    class.pointed={is_pointed}
+    class.moved={is_moved}
+    style.left="{end.x}%"
+    style.bottom="{height}%"
+  >
+    {series.name}
+  </span>
 }

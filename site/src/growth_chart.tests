@@ -92,3 +92,36 @@ test "a curve that's cut into runs has a gap between them, where it's faint" {
 
   expect lengths == [[9, 9, 10], [1, 1]]
 }
+
+// The names that show are inside the panel, and clear of each other.
+fn expect_readable_names(tab: BrowserTab) {
+  panel = tab.bounding_box(css(".growth-chart"))
+  boxes = tab.bounding_boxes(css(".pin.name:is(.poor_growth, .deaths)"))
+  for i, box in boxes {
+    expect box.width > 0.0 and box.x + box.width <= panel.x + panel.width
+    expect boxes[..i].all(other => not other.overlaps(box))
+  }
+}
+
+test "every blamed cage's curve has its name, even where two end together" {
+  set_time_limit(120s)
+  tab = open_tab("/")
+  tab.resize(each(360, 1280), 800)
+  tab.click("Open cage A4")
+  tab.click("Weigh a sample today")
+  tab.click("Close")
+  for chart in ["By date", "By feed", "By warmth"] {
+    tab.click(chart)
+    expect tab.texts(css(".pin:is(.poor_growth, .deaths)")) == ["A4", "A1", "B6", "B3", "B2"]
+    expect_readable_names(tab)
+  }
+}
+
+test "and so it has where 23 with long names end at one point" {
+  set_time_limit(120s)
+  tab = open_tab("/")
+  tab.resize(each(360, 700, 1280), 800)
+  open_records(tab, june.crowded_farm().text())
+  expect tab.texts(css(".pin.poor_growth")).size == 23 and tab.count(css(".leader")) > 0
+  expect_readable_names(tab)
+}

@@ -86,3 +86,15 @@ pub fn largest_farm() -> Table {
 
   file
 }
+
+// 24 cages and 6 feeds with the longest names. All the fish grow alike, and all but one are blamed.
+pub fn crowded_farm() -> Table {
+  var file = Table {}
+  for i in 0..24 {
+    name = "{if i % 2 == 0 { "Νότιος κλωβός αρ. " } else { "NORTHERNMOST_CAGE_" }}{i + 10}"
+    kilos = (200.0 * 1.12.powi(i)).to_fixed(0)
+    file.add_cage(name, "ΕΛΛΗΝΙΚΗ_ΙΧΘΥΟΤΡΟΦΗ{i % 6}", kilos, "1.50", days: 100)
+  }
+
+  file
+}

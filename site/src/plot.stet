@@ -50,13 +50,11 @@ pub view Curve(frame: Frame, strokes: [Stroke]) {
 }
 
 // Something of a fixed size, at a point of the chart.
-pub view Pin(frame: Frame, at: Point, children: view() = view() {}, ...span) {
+pub view Pin(frame: Frame, at: Point, ...span) {
   <span
     class="pin"
     style.left="{frame.x.percent(at.x)}%"
     style.bottom="{frame.y.percent(at.y)}%"
     ...
-  >
-    children()
-  </span>
+  ></span>
 }
