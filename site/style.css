@@ -124,16 +124,25 @@ html, body { background: var(--paper) }
   gap: 0;
   aspect-ratio: 1;
   padding: 0;
-  overflow: hidden;
-  border: 3px solid var(--tone);
+  border: 0;
   border-radius: 50%;
-  background: radial-gradient(#04202f 35%, color-mix(in srgb, var(--tone) 25%, #04202f));
+  background: none;
   color: inherit;
   line-height: 1.1;
   text-align: center;
 }
 
-.pen:hover { border-color: white }
+.net {
+  position: absolute;
+  inset: 0;
+  overflow: hidden;
+  border: 3px solid var(--tone);
+  border-radius: 50%;
+  background: radial-gradient(#04202f 35%, color-mix(in srgb, var(--tone) 25%, #04202f));
+}
+
+.pen:hover .net { border-color: white }
+.pen :is(b, small) { position: relative }
 .pen small { color: var(--tone-text); font-size: 0.68rem }
 .pen svg { position: absolute; inset: 0; width: 100%; height: 100%; fill: #cfe6ef; opacity: 0.6 }
 
@@ -457,8 +466,14 @@ dialog.cage-sheet {
 @media (max-width: 1000px) {
   .dashboard, .overview { grid-template-columns: minmax(0, 1fr) }
   .pens { grid-template-columns: repeat(12, minmax(0, 1fr)); gap: 0.25rem }
-  .pen { border-width: 2px; font-size: 0.8rem }
-  .pen small { font-size: 0.6rem }
+
+  /* A small net has no room for the gap among its fish, so that goes underneath. */
+  .pen { grid-template-columns: 100%; gap: 0.15rem; aspect-ratio: auto; border-radius: var(--radius) }
+  .net { position: relative; aspect-ratio: 1; border-width: 2px }
+  .net, .pen b { grid-area: 1 / 1 }
+  .pen b { align-self: center; font-size: 0.8rem }
+  .pen:is(.in_line, .unjudged) small { color: #b5d6e3 }
+
   .filters { position: static; max-height: none }
 
   .controls {
@@ -475,7 +490,6 @@ dialog.cage-sheet {
   .totals dd { font-size: 1.1rem }
   .totals dt { font-size: 0.72rem; line-height: 1.25 }
   .pens { grid-template-columns: repeat(6, minmax(0, 1fr)) }
-  .pen svg { opacity: 0.35 }
   .dashboard { padding: 0.75rem 0.6rem 2rem }
   .dashboard, .results { gap: 0.75rem }
   .panel { padding: 0.9rem 0.8rem }

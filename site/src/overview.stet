@@ -52,7 +52,7 @@ view Pen(number: Int) {
     aria-label="Cage {@name}: {words.finding(@standing.verdict())}"
     on.click={choices.open(number, id)}
   >
-    <Shoal length={grams(@weight).cbrt() / 7.0} turn={number * 47}/>
+    <span class="net"><Shoal length={grams(@weight).cbrt() / 7.0} turn={number * 47}/></span>
     <b>{@name}</b>
     <small>{words.gap(@standing)}</small>
   </button>

@@ -53,3 +53,14 @@ test "a pen shows its cage's gap, and opens its sheet" {
   tab.click("Cage B3: Poor growth")
   expect tab.texts(css(".cage-sheet h2")) == ["Cage B3"]
 }
+
+test "on a phone, no fish can reach a pen's percentage" {
+  set_time_limit(120s)
+  tab = open_tab("/")
+  tab.resize(each(320, 390, 700), 800)
+  (nets, gaps) = (tab.bounding_boxes(css(".net")), tab.bounding_boxes(css(".pen small")))
+  expect nets.size == 12 and gaps.size == 12
+  for gap in gaps {
+    expect gap.height > 0.0 and nets.all(net => not net.overlaps(gap))
+  }
+}
