@@ -28,6 +28,9 @@ data Line {
 
 Line is fields.Fields
 
+// The gap of a cage at +∞.
+const off_the_scale = Int.max_value()
+
 fn line_of(row: Ranked, rank: Int, name: Str) -> Line {
   standing = row.standing
   line = Line {
@@ -47,7 +50,7 @@ fn line_of(row: Ranked, rank: Int, name: Str) -> Line {
     expected_ratio: standing.expected_ratio(),
     growth: causes.map(both => both.0),
     deaths: causes.map(both => both.1),
-    excess: if standing.is_off_the_scale() { Int.max_value() } else { standing.excess() },
+    excess: if standing.is_off_the_scale() { off_the_scale } else { standing.excess() },
     cents: standing.extra_cents(),
   }
 }
@@ -116,6 +119,7 @@ view Cell(line: Line, field: Text) {
     "ratio" => "{words.ratio(line.ratio)}"
     "matched_ratio" => "{words.ratio(line.matched_ratio)}"
     "expected_ratio" => "{words.ratio(line.expected_ratio)}"
+    "bars" if line.excess == off_the_scale => <FullBar cause={line.verdict}/>
     "bars" => <Bars growth={line.growth else 0} deaths={line.deaths else 0}/>
     "growth" => "{words.signed_percent(line.growth)}"
     "deaths" => <span>{words.signed_percent(line.deaths)}</span>
@@ -134,6 +138,10 @@ view Bars(growth: Int, deaths: Int) {
       length={deaths}
     />
   </div>
+}
+
+view FullBar(cause: Verdict) {
+  <div class="gap-bars" aria-hidden="true"><Bar cause={cause} from={0} length={@reach}/></div>
 }
 
 view Bar(cause: Verdict, from: Int, length: Int) {

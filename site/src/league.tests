@@ -1,4 +1,9 @@
+import test_tabs { css, open_tab }
+import ./cells { Column }
 import ./comparison { Standing }
+import ./june { june }
+import ./model
+import ./reading { open_records, ranked_names }
 import ./tally { Tally }
 
 // No invented farm is known to have such a cage, so its line is made by hand.
@@ -16,4 +21,14 @@ test "a cage that's off the scale has a rank and a cost, and sorts above any gap
     excess: Int.max_value(),
     cents: 4440,
   }
+}
+
+test "a row at +∞ has a full bar, in the color of its cause" with test_tabs {
+  (column, cell, cause) =
+    each((Column.sample_g, "110", "poor_growth"), (Column.died, "100000", "deaths"))
+  tab = open_tab("/")
+  open_records(tab, june().changed(61, column, cell).text())
+  expect ranked_names(tab)[0] == "K10" and tab.texts(css(".league td.gap"))[0] == "+∞"
+  bar = tab.attribute(css(".league tbody tr:first-child i.{cause}"), "style") else ""
+  expect bar.split(';').list()[..2].map(it => model.number_in(it)) == [50.0, 50.0]
 }
