@@ -146,6 +146,40 @@ html, body { background: var(--paper) }
 .pen small { color: var(--tone-text); font-size: 0.68rem }
 .pen svg { position: absolute; inset: 0; width: 100%; height: 100%; fill: #cfe6ef; opacity: 0.6 }
 
+/* My own cages may be many and have long names, so each has its words beside its net. */
+.overview:has(.own-pens) { grid-template-columns: minmax(0, 1fr) minmax(0, 1fr) }
+.overview:has(.own-pens > :nth-child(13)) { grid-template-columns: minmax(0, 1fr) }
+
+.own-pens {
+  --width: max(var(--letters) * 0.55rem + 3.3rem, 6.5rem);
+  display: grid;
+  grid-template-columns: repeat(auto-fill, minmax(min(var(--width), 45%), 1fr));
+  gap: 0.35rem;
+}
+
+.own-pens .pen {
+  grid-template-columns: 2.4rem minmax(0, 1fr);
+  gap: 0 0.4rem;
+  aspect-ratio: auto;
+  height: auto;
+  padding: 0.2rem;
+  border-radius: var(--radius);
+  background: #04202f66;
+  text-align: left;
+  white-space: normal;
+}
+
+.own-pens .net {
+  position: relative;
+  grid-area: 1 / 1 / 3;
+  align-self: center;
+  aspect-ratio: 1;
+  border-width: 2px;
+}
+
+.own-pens .pen b { grid-area: 1 / 2; align-self: end; font-size: 0.8rem; overflow-wrap: anywhere }
+.own-pens .pen small { overflow: hidden; text-overflow: ellipsis }
+
 @keyframes circle { to { rotate: 1turn } }
 
 /* The filters */
@@ -175,7 +209,7 @@ html, body { background: var(--paper) }
 
 .feed {
   display: grid;
-  grid-template-columns: auto 1fr auto 3.2rem;
+  grid-template-columns: auto minmax(0, 1fr) auto minmax(3.2rem, auto);
   gap: 0.5rem;
   align-items: center;
   width: 100%;
@@ -195,7 +229,8 @@ html, body { background: var(--paper) }
   box-shadow: 0 0 0 1px var(--primary);
 }
 
-.feed small { color: var(--muted-foreground) }
+.feed .name { white-space: normal; overflow-wrap: anywhere }
+.feed small { color: var(--muted-foreground); white-space: nowrap }
 .feed .finding { text-align: right }
 
 .pellet {
@@ -224,6 +259,13 @@ html, body { background: var(--paper) }
 .league td.bars { width: 34% }
 .league .finding { margin-left: 0.6rem; font-size: 0.8rem }
 
+/* A long name has a line to itself, and wraps only when the row has no other room. */
+.long-names td.cage { width: calc(var(--letters) * 0.65rem + 1rem) }
+.long-names td.cage button { white-space: normal; overflow-wrap: anywhere; text-align: left }
+.league.long-names .finding { display: block; margin-left: 0; font-size: 0.72rem }
+.league.long-names td.bars { width: auto }
+
+.projected-note button { white-space: normal; text-align: left }
 .league .projected-note, .league .too-few { margin: 0.6rem 0 0 }
 
 .gap-bars { position: relative; min-width: 4.5rem; height: 1.4rem }
@@ -292,7 +334,7 @@ html, body { background: var(--paper) }
 /* Long names leave a phone room for only a few dates. */
 @container (width < 14rem) {
   .named-plot .x-tick { display: none }
-  .named-plot .x-tick:nth-child(4n + 1 of .x-tick) { display: block }
+  .named-plot .x-tick:nth-child(3n + 1 of .x-tick) { display: block }
 }
 
 .legend {
@@ -359,9 +401,11 @@ dialog.cage-sheet {
 }
 
 .cage-sheet > * { margin-block: 0 }
-.cage-sheet > header { display: flex; gap: 0.75rem; align-items: baseline }
-.cage-sheet > header h2 { flex: none; margin-right: 0 }
-.cage-sheet > header button { margin-left: auto; align-self: start }
+.cage-sheet > header { display: flex; flex-wrap: nowrap; gap: 0.75rem; align-items: baseline }
+.cage-sheet > header h2 { flex: 0 1 auto; margin-right: 0; overflow-wrap: anywhere }
+.chosen, .set-aside { overflow-wrap: anywhere }
+.cage-sheet > header .finding { flex: none }
+.cage-sheet > header button { flex: none; margin-left: auto; align-self: start }
 .cage-sheet h2 { font: 700 1.8rem var(--font-heading) }
 .cage-sheet h3 { margin: 1.6rem 0 0.5rem; font: 700 1.1rem var(--font-heading) }
 .cage-sheet .finding { font-weight: 600 }
@@ -464,7 +508,7 @@ dialog.cage-sheet {
 }
 
 @media (max-width: 1000px) {
-  .dashboard, .overview { grid-template-columns: minmax(0, 1fr) }
+  .dashboard, .overview, .overview:has(.own-pens) { grid-template-columns: minmax(0, 1fr) }
   .pens { grid-template-columns: repeat(12, minmax(0, 1fr)); gap: 0.25rem }
 
   /* A small net has no room for the gap among its fish, so that goes underneath. */
@@ -489,18 +533,21 @@ dialog.cage-sheet {
   .totals { grid-template-columns: repeat(4, minmax(0, 1fr)) }
   .totals dd { font-size: 1.1rem }
   .totals dt { font-size: 0.72rem; line-height: 1.25 }
-  .pens { grid-template-columns: repeat(6, minmax(0, 1fr)) }
+  .pens { grid-template-columns: repeat(6, minmax(0, 1fr)); row-gap: 0.6rem }
   .dashboard { padding: 0.75rem 0.6rem 2rem }
   .dashboard, .results { gap: 0.75rem }
   .panel { padding: 0.9rem 0.8rem }
   .league tr > :is(:nth-child(1), :nth-child(4), :nth-child(5), :nth-child(10)) { display: none }
   .league td.bars { width: 40% }
+  .long-names .gap-bars { min-width: 3rem }
+  .league.long-names .finding { white-space: normal }
   .plot { height: 17rem; margin-inline: 1.9rem 1.3rem; font-size: 0.68rem }
   .named-plot .plot { height: calc(var(--rows) * 0.9rem) }
   .name-room { font-size: 0.68rem }
   .legend:not(.plot-title) b { width: 100% }
   .x-tick:nth-of-type(2n) { display: none }
   .pin.name:not(.poor_growth, .deaths, .pointed) { display: none }
+  .cage-sheet h2 { font-size: 1.4rem }
   .readout { min-height: 4.5em }
 }
 

@@ -1,7 +1,8 @@
 import test_tabs { css, open_tab }
 import ./invent
+import ./june
 import ./model { number_in }
-import ./reading { expect_league, ranked_names }
+import ./reading { expect_league, open_records, ranked_names }
 
 with test_tabs
 
@@ -76,6 +77,23 @@ test "the page and a cage's sheet fit the window" {
     <= tab.bounding_box(css(".league > header")).width
   tab.click("Open cage A1")
   expect not tab.overflows_horizontally(css(".cage-sheet"))
+}
+
+test "my farm fits the window too, with one cage or with 24 long names" {
+  set_time_limit(120s)
+  file = if each(true, false) { june.crowded_farm() } else { june.plain_farm(1, 1, 40) }
+  tab = open_tab("/")
+  open_records(tab, file.text(), name: "{"records_".repeat(12)}.csv")
+  for width in [360, 700, 1024, 1100, 1280, 1400] {
+    tab.resize(width, 800)
+    expect not tab.overflows_horizontally(css("html"))
+    expect not tab.overflows_horizontally(css(".filters"))
+    expect tab.bounding_box(css(".league table")).width
+      <= tab.bounding_box(css(".league > header")).width
+    tab.click(css(".pen:first-child"))
+    expect not tab.overflows_horizontally(css(".cage-sheet"))
+    tab.click("Close")
+  }
 }
 
 test "there's room between the figures in the ranking's last three columns" {

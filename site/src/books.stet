@@ -35,6 +35,7 @@ live invented_farm = Farm {
 }
 
 pub live cages = @shown.cages
+pub live longest_name = @cages.map(cage => cage.name.char_count()).max() else 0
 pub live feeds = @shown.feeds
 pub live latest_day = @shown.latest_day()
 

@@ -18,12 +18,14 @@ data Line {
   // A cage that can't be judged has none of the rest.
   rank: Int? = none,
   matched_ratio: Int? = none,
-  expected_ratio: i128? = none,
+  others: Text = words.blank,
   growth: Int? = none,
   deaths: Int? = none,
-  // What the gaps are sorted by.
+  cost: Text = words.blank,
+  // What the gaps, the others' ratios and the costs are sorted by.
   excess: Int? = none,
-  cents: i128? = none,
+  expected_ratio: F64? = none,
+  cents: F64? = none,
 }
 
 Line is fields.Fields
@@ -47,11 +49,13 @@ fn line_of(row: Ranked, rank: Int, name: Str) -> Line {
     ..line,
     rank,
     matched_ratio: standing.matched.ratio(),
-    expected_ratio: standing.expected_ratio(),
+    others: words.ratio(standing.expected_ratio()),
+    expected_ratio: standing.expected_ratio().map(ratio => F64(ratio)),
     growth: causes.map(both => both.0),
     deaths: causes.map(both => both.1),
     excess: if standing.is_off_the_scale() { off_the_scale } else { standing.excess() },
-    cents: standing.extra_cents(),
+    cost: words.signed_euros(standing.extra_cents()),
+    cents: F64(standing.extra_cents()),
   }
 }
 
@@ -80,7 +84,11 @@ pub view League() {
   ]
   live table = data_table.table(@lines, line => line.name, @columns, default_sort: "rank")
 
-  <section class="panel league">
+  <section
+    class="panel league"
+    class.long-names={books.longest_name > 3}
+    style.--letters={books.longest_name}
+  >
     <header>
       <h2>"Which cages waste feed?"</h2>
       <p class="chosen">{words.selection(choices.selection, books.feeds)}</p>
@@ -93,7 +101,7 @@ pub view League() {
       ". Click a cage for its logbook."
     </p>
     <data_table.Table table={@table} label="Cage ranking" cards={false} cell={Cell}/>
-    if @lines.any(line => line.rank is none) {
+    if @lines.size > 1 and @lines.any(line => line.rank is none) {
       <p class="hint too-few">
         "A cage is ranked once {comparison.min_compared_days} of its measured days can be matched in other cages. Choose more days to rank the rest."
       </p>
@@ -118,13 +126,13 @@ view Cell(line: Line, field: Text) {
     }
     "ratio" => "{words.ratio(line.ratio)}"
     "matched_ratio" => "{words.ratio(line.matched_ratio)}"
-    "expected_ratio" => "{words.ratio(line.expected_ratio)}"
+    "expected_ratio" => "{line.others}"
     "bars" if line.excess == off_the_scale => <FullBar cause={line.verdict}/>
     "bars" => <Bars growth={line.growth else 0} deaths={line.deaths else 0}/>
     "growth" => "{words.signed_percent(line.growth)}"
     "deaths" => <span>{words.signed_percent(line.deaths)}</span>
     "excess" => <span>{line.gap}</span>
-    else => <span>{words.signed_euros(line.cents)}</span>
+    else => <span>{line.cost}</span>
   }
 }
 

@@ -19,7 +19,8 @@ test "a cage that's off the scale has a rank and a cost, and sorts above any gap
     rank: 1,
     matched_ratio: tally.infinite,
     excess: Int.max_value(),
-    cents: 4440,
+    cost: "€0",
+    cents: 4440.0,
   }
 }
 
@@ -31,4 +32,11 @@ test "a row at +∞ has a full bar, in the color of its cause" with test_tabs {
   expect ranked_names(tab)[0] == "K10" and tab.texts(css(".league td.gap"))[0] == "+∞"
   bar = tab.attribute(css(".league tbody tr:first-child i.{cause}"), "style") else ""
   expect bar.split(';').list()[..2].map(it => model.number_in(it)) == [50.0, 50.0]
+}
+
+test "the costs and the others' ratios are sorted as numbers" with test_tabs {
+  (heading, cells) = each(("Cost", ".league td.cost"), ("Others", ".league td.others"))
+  tab = open_tab("/")
+  tab.click(heading)
+  expect tab.texts(css(cells)).map(text => model.number_in(text)).is_sorted()
 }

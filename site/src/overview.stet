@@ -11,6 +11,7 @@ live standings = findings.ranked.map(row => row.standing)
 live total = tally.total(@standings.map(standing => standing.tally))
 
 fn headline(all: [Standing]) -> Text {
+  if all.size == 1 { return "It takes a second cage to compare this one with." }
   if all.all(it => it.verdict() is :unjudged) {
     return "These days are too few to compare the cages."
   }
@@ -34,11 +35,19 @@ pub view Overview() {
         <div><dt>"fed to fish that died"</dt><dd>{words.tonnes(@total.lost_feed)}</dd></div>
       </dl>
     </div>
-    <div class="pens" role="group" aria-label="The cages">
+    <div
+      class={if books.mine is none { "pens" } else { "own-pens" }}
+      style.--letters={books.longest_name}
+      role="group"
+      aria-label="The cages"
+    >
       for number in 0..books.cages.size { <Pen number={number}/> }
     </div>
   </div>
 }
+
+// Any longer, and seven fish would fill their net.
+const longest_fish = 1.4
 
 view Pen(number: Int) {
   live name = books.cages[number].name
@@ -52,7 +61,11 @@ view Pen(number: Int) {
     aria-label="Cage {@name}: {words.finding(@standing.verdict())}"
     on.click={choices.open(number, id)}
   >
-    <span class="net"><Shoal length={grams(@weight).cbrt() / 7.0} turn={number * 47}/></span>
+    <span class="net">
+      if books.cages[number].book.alive > 0 {
+        <Shoal length={min(grams(@weight).cbrt() / 7.0, longest_fish)} turn={number * 47}/>
+      }
+    </span>
     <b>{@name}</b>
     <small>{words.gap(@standing)}</small>
   </button>

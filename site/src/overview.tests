@@ -1,6 +1,8 @@
 import test_tabs { css, open_tab }
 import ./invent
+import ./june
 import ./model { number_in }
+import ./reading { open_records }
 
 with test_tabs
 
@@ -44,7 +46,7 @@ test "the headline doesn't clear cages that it couldn't judge" {
 test "the headline says so when no cage is wasteful" {
   even = Standing { matched: tally.Tally { days: 30, feed: 100, growth: 100 }, expected_feed: 100 }
 
-  expect headline([even]) == "No cage stands out as wasteful on these days."
+  expect headline([even, even]) == "No cage stands out as wasteful on these days."
 }
 
 test "a pen shows its cage's gap, and opens its sheet" {
@@ -63,4 +65,17 @@ test "on a phone, no fish can reach a pen's percentage" {
   for gap in gaps {
     expect gap.height > 0.0 and nets.all(net => not net.overlaps(gap))
   }
+}
+
+test "a single cage isn't told to choose more days" {
+  tab = open_tab("/")
+  open_records(tab, june.plain_farm(1, 1, 30).text())
+  expect tab.texts(css(".headline")) == ["It takes a second cage to compare this one with."]
+  expect not tab.is_visible(css(".too-few")) and tab.texts(css(".league td.ratio")) == ["2.00"]
+}
+
+test "an empty cage has no fish in its net" {
+  tab = open_tab("/")
+  open_records(tab, june.june().changed(91, :harvested, "100000").text())
+  expect [1, 2, 3].map(pen => tab.count(css(".pen:nth-child({pen}) path"))) == [7, 7, 0]
 }

@@ -32,10 +32,7 @@ fn with_commas(amount: i128) -> Text {
   "{with_commas(amount / 1000)},{Int(amount % 1000).zero_pad(3)}"
 }
 
-pub fn signed_euros(cents: i128?) -> Text {
-  amount = cents else return blank
-  "{sign(hundreds_of_euros(amount))}{euros(amount)}"
-}
+pub fn signed_euros(cents: i128) -> Text { "{sign(hundreds_of_euros(cents))}{euros(cents)}" }
 
 fn hundreds_of_euros(cents: i128) -> i128 { (cents + 5000).floor_div(10_000) }
 
