@@ -70,8 +70,16 @@ pub fn Farm.latest_day(self) -> Int {
 
 // A feed's mean price by weight on all the farm's days, to the nearest cent.
 pub fn Farm.cents_a_kilo(self, feed: Feed) -> Int? {
+  spec days = @cages.flat_map(cage => cage.book.entries.filter(entry => entry.feed == feed))
+  spec weight = days.sum(entry => entry.feed_given)
+  spec cost = days.sum(entry => entry.feed_given * entry.cents_a_kilo)
+  claim (result is none) == (weight == 0)
+  claim if result is some(cents) {
+    (2 * cents - 1) * weight <= 2 * cost < (2 * cents + 1) * weight
+  }
+
   given = @cages.flat_map(cage => cage.book.entries.filter(entry => entry.feed == feed))
   grams = given.sum(entry => entry.feed_given)
   if grams == 0 { return none }
-  (2 * given.sum(entry => entry.feed_given * entry.cents_a_kilo) + grams) / (2 * grams)
+  (2 * given.sum(entry => entry.feed_given * entry.cents_a_kilo) + grams).floor_div(2 * grams)
 }

@@ -4,7 +4,7 @@ import extra/text_order
 import ./cells { Column, Unit }
 import ./farm { Cage, Farm }
 import ./logbook { Logbook, TooFewFish }
-import ./rows { Refusal, Row, refusal_at }
+import ./rows { Refusal, Row, Stocking, refusal_at }
 import ./words
 
 const max_cages = 24
@@ -12,6 +12,8 @@ const max_feeds = 6
 const max_days = 1100
 
 pub fn read(text: Str) -> Farm fails Refusal {
+  claim if succeeds { 1 <= result.cages.size <= 24 and result.feeds.size <= 6 }
+
   var gathered = Gathered {}
   rows.read(text, row => gathered.add(row))
   if gathered.cages.is_empty() {
@@ -40,8 +42,27 @@ type Gathered {
   earliest: Row? = none,
   latest: Row? = none,
 }
+  claim @cages.size <= 24 and @feeds.size <= 6
+  claim (@earliest is none) == (@latest is none)
+  claim if @earliest is some(first) and @latest is some(last) { 0 <= last.day - first.day < 1100 }
+  // Each row is filed under its own cage and day, and lies between those two.
+  claim every name, by_day in @cages {
+    every day, row in by_day {
+      row.cage == name and row.day == day and is_between(day, @earliest, @latest)
+    }
+  }
+
+spec fn is_between(day: Int, earliest: Row?, latest: Row?) -> Bool {
+  earliest is some(first) and latest is some(last) and first.day <= day <= last.day
+}
 
 fn Gathered.add(edit self, take row: Row) fails Refusal {
+  // A row is filed, and never in place of another.
+  claim if succeeds { @cages.get(row.cage)?.get(row.day) == row }
+  claim every name, by_day in old @cages {
+    every day, other in by_day { @cages.get(name)?.get(day) == other }
+  }
+
   if not @cages.has(row.cage) and @cages.size == max_cages {
     fail refusal_at(
       row.line,
@@ -86,6 +107,22 @@ fn too_far(row: Row, other: Row) -> Refusal {
 
 // `own` has one cage's rows, in order of their days.
 fn cage_of(own: [Row], feeds: [Text]) -> Cage fails Refusal {
+  require own.size > 0
+  claim succeeds == is_whole_record(own)
+
+  // Every row is in the book, on its own day and its own feed, and nothing else is.
+  claim if succeeds {
+    result.name == own[0].cage
+      and own[0].stocking
+        == Stocking { fish: result.book.stocked, weight: result.book.stocking_weight }
+      and result.book.entries.size == own.size
+      and every i, entry in result.book.entries {
+        own[i].day == result.stocked_on + i
+          and entry == own[i].entry(entry.feed)
+          and feeds.get(entry.feed) == own[i].feed
+      }
+  }
+
   first = own[0]
   name = first.cage
   stocking = first.stocking else fail refusal_at(
@@ -95,6 +132,9 @@ fn cage_of(own: [Row], feeds: [Text]) -> Cage fails Refusal {
 
   var book = Logbook(stocking.fish, stocking.weight)
   for i, row in own {
+    invariant book.stocked == stocking.fish and book.stocking_weight == stocking.weight
+    invariant book.alive == stocking.fish - taken_out(own[..i]) and book.entries.size == i
+
     if book.alive == 0 {
       fail refusal_at(row.line, "{name} has been empty since {date(own[i - 1].day)}. {new_name}")
     }
@@ -118,6 +158,20 @@ fn cage_of(own: [Row], feeds: [Text]) -> Cage fails Refusal {
 
   Cage { name, stocked_on: first.day, book }
 }
+
+// The cage is stocked on its first day and no other, skips and repeats no day, has fish every
+// morning, and never gives up more than it has.
+spec fn is_whole_record(own: [Row]) -> Bool {
+  stocking = own.first()?.stocking else return false
+  every i, row in own {
+    row.day == own[0].day + i
+      and (i == 0 or row.stocking is none)
+      and taken_out(own[..i]) < stocking.fish
+      and taken_out(own[..i]) + row.deaths + row.harvested <= stocking.fish
+  }
+}
+
+spec fn taken_out(own: [Row]) -> Int { own.sum(row => row.deaths + row.harvested) }
 
 const new_name = "A restocked cage needs a new name"
 
