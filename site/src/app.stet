@@ -28,7 +28,7 @@ view Dashboard() {
     <Overview/>
   </header>
   <main class="dashboard">
-    <Filters/>
+    <Filters key={books.mine?.edition}/>
     <div class="results">
       <League key={books.mine?.edition}/>
       <GrowthChart/>

@@ -31,6 +31,7 @@ const max_megabytes = 50
 pub action open(file: File) {
   queue if running
 
+  @problem = none
   name = Files.name(file)
   (text, read) = await contents_of(file) catch refusal {
     @problem = "{name} wasn't opened. {refusal.reason}"
@@ -43,7 +44,6 @@ pub action open(file: File) {
   // Otherwise a reload would bring back the file that this one replaced.
   if not is_kept { _ = await Storage.set_file(storage_key, none) }
   show(name, read, is_kept)
-  @problem = none
   if not @is_asked_for { router.push("?farm=mine") }
 }
 

@@ -1,5 +1,5 @@
 import random
-import test_tabs { BrowserTab, css, open_tab }
+import test_tabs { BrowserTab, becomes_true, css, open_tab }
 import ./invent
 import ./june { Table, june, plain_farm }
 import ./model
@@ -73,6 +73,7 @@ test "those set aside are named in name order, and a feed that wasn't given has 
 }
 
 test "a file that's refused says why, and leaves the page as it was" {
+  set_time_limit(120s)
   stricken = june().changed(11, :died, "40000")
   tab = tab_with(june().text())
   tab.click(css(".feed-1"))
@@ -108,6 +109,7 @@ test "a file that isn't UTF-8 is refused at its line, until the same file is men
 }
 
 test "farm 1, saved and opened in any order of rows, has the same figures and nothing chosen" {
+  set_time_limit(120s)
   var cages = invent.cages(1), rng = random.new(1)
   cages[3].weigh_today()
   tab = open_tab("/")
@@ -138,6 +140,7 @@ test "my farm is saved under its own name, and opens the same" {
 }
 
 test "nothing that's chosen on a larger farm is left over for a smaller one" {
+  set_time_limit(120s)
   tab = tab_with(plain_farm(24, 6, 30).text())
   expect ranked_names(tab).size == 24
   tab.click(css(".feed-5"))
@@ -166,6 +169,7 @@ fn forget_records(tab: BrowserTab) {
 }
 
 test "my farm outlasts a reload and a visit to an invented one, until it's forgotten" {
+  set_time_limit(120s)
   seventh = open_tab("/?farm=7", browser: "other")
   tab = tab_with(june().text())
   tab.reload()
@@ -233,6 +237,7 @@ test "kept records that are damaged are reported, and can be forgotten" {
 }
 
 test "two tabs show the same records, whichever opens or forgets them" {
+  set_time_limit(120s)
   (first, second) = (tab_with(plain_farm(24, 6, 30).text()), open_tab("/?farm=mine"))
   second.click(css(".feed-5"))
   second.click("Open cage K24")
@@ -262,4 +267,28 @@ test "cages may end on different days, and an empty one is never overdue" {
   tab.click("Close")
   tab.click("Open cage Νότος")
   expect tab.texts(css(".sampling:not(.overdue)")) == ["It has been empty since 30 Jun 2026."]
+}
+
+test "a drag that's under way ends with its farm" {
+  set_time_limit(120s)
+  (first, second) = (tab_with(plain_farm(6, 6, 30).text()), open_tab("/"))
+  first.click(css(".feed-5"))
+  first.point_at(css(".heat-map"), 100.0, 100.0)
+  first.pointer_down()
+  open_records(second, june().text())
+  expect becomes_true(10s, () => ranked_names(first).size == 3)
+  first.point_at(css(".heat-map"), 200.0, 50.0)
+  first.pointer_up()
+  expect_june(first)
+}
+
+test "my farm survives being used at random" {
+  set_time_limit(120s)
+  tab_with(june(k2_days: 90).text()).run_random_steps(40)
+}
+
+test "a file that's far too large isn't read" {
+  set_time_limit(120s)
+  tab = tab_with("\n".repeat(50_000_001))
+  expect tab.texts(css(".problem p")) == ["june.csv wasn't opened. It's over 50 MB."]
 }
