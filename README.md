@@ -1,6 +1,6 @@
 # Feed Into Fish
 
-A dashboard for an invented Greek sea bass farm, which asks which cages waste feed. It works out the feed used for each kilogram grown between sample weighings, and compares each cage with the others at the same fish size and water temperature. It's a web page with no server, written in Stet. Stet's pages are experimental.
+A dashboard for a Greek sea bass farm, which asks which cages waste feed. It invents farms, and opens your own records. It works out the feed used for each kilogram grown between sample weighings, and compares each cage with the others at the same fish size and water temperature. It's a web page with no server, written in Stet. Stet's pages are experimental.
 
     stet run --watch    # serves it at http://127.0.0.1:8080, with Node 22.15 or later
     stet test           # some of the tests need Chromium
@@ -8,9 +8,9 @@ A dashboard for an invented Greek sea bass farm, which asks which cages waste fe
 
 - **Choose the days.** Drag over the map of temperature and size, or along one of its axes, or use the sliders. Click a feed to see only its days. The ranking and the growth curves follow, and a blamed cage's curve always has its name.
 - **Read the ranking.** Each cage is compared with the others on the days that can be matched, and its gap is split into poor growth and feed spent on fish that later died.
-- **Open a cage** for its head count, its logbook and its ratio at each weighing. Point at its timeline, or move the slider above it, to read one day. "Weigh a sample today" turns its projected days into measured ones. The browser keeps those samples until you undo them.
-- **Use the keyboard** for any of it. "Weigh a sample today" and Undo hand each other the focus, and "Show all" hands it to its panel's heading. Closing a sheet focuses what opened it, or that cage in the ranking if that has gone.
-- **Check yourself.** Five cages have a planted trouble, which the foot of the page reveals. `?farm=7` in the address is always the same farm, but a link doesn't carry your samples.
+- **Open a cage** for its head count, its logbook and its ratio at each weighing. Point at its timeline, or move the slider above it, to read one day. On an invented farm, "Weigh a sample today" turns its projected days into measured ones. The browser keeps those samples until you undo them.
+- **Use the keyboard** for any of it. "Weigh a sample today" and Undo hand each other the focus, and "Show all" hands it to its panel's heading. Closing a sheet focuses what opened it, or that cage in the ranking if that has gone. "My farm", "Forget my records" and "Dismiss" hand it to the farm's name.
+- **Check yourself.** Five of an invented farm's cages have a planted trouble, which the foot of the page reveals. `?farm=7` in the address is always the same farm, but a link doesn't carry your samples.
 
 ## Your own records
 
@@ -73,15 +73,21 @@ A judged cage's sheet names those that were set aside for it.
 | Growth between weighings follows warmth. | At every weighing, the estimate is the sample's weight. Fish start at their stocking weight, and weigh each morning what they did the evening before. A new weighing records its sample on the latest day, and changes nothing else in the logbook. | The curve between weighings, and the projection. Every day's gain and size band rest on that curve. |
 | Cages and feeds are compared like for like. | The expected feed, the part of it for deaths and the matched days' totals are just as "How a cage is judged" says, and nobody is among its own peers. Against the same yardstick, the same totals in every matched square get the same gap and verdict, whatever was eaten elsewhere. Less new growth on the same feed, in the same squares, never raises the expected feed. Whoever feeds at the yardstick's ratio or better in every matched square has no extra feed. | The costs, and the others' ratio that's shown beside a cage's. That nobody is set aside where the ratios differ only by size and temperature. |
 | Wasteful cages are set aside. | Those set aside for a cage, and for the feeds, are just those that steps 1 and 2 give. Nothing in a cage's own days changes which are set aside for it, or the days that it's held to in any square. Setting aside costs no cage a matched day. A feed's totals still count every cage. | The names on a sheet. |
-| The most wasteful cage comes first. | Each cage is listed once: those at +∞, then the rest in order of their gaps, and last those with under 21 matched days. A gap is the extra feed over the expected feed, and its two causes add up to it. With 21 matched days, a cage or a feed is blamed just when it's 10% or more over, and is thrifty just when it's 10% or more under. From 180 days, both are 5%. The blame goes to deaths just when they account for over half of the extra feed. | The headline, the words for each verdict, and when a sheet says that its days are too few to be sure. |
+| The most wasteful cage comes first. | Each cage is listed once: those at +∞, then the rest in order of their gaps, and last those with under 21 matched days. A gap is the extra feed over the expected feed, and its two causes add up to it. With 21 matched days, a cage or a feed is blamed just when it's 10% or more over, and is thrifty just when it's 10% or more under. From 180 days, both are 5%. The blame goes to deaths just when they account for over half of the extra feed. | The headline, the words for each verdict, and when a sheet says that its days are too few to be sure. That ties go by name. |
+| A file is opened whole, or is refused. | A cage's rows are accepted just when it's stocked on its first day and no other, skips and repeats no day, has fish every morning, and never gives up more than it has. Its logbook then has those rows and nothing else. No row is filed over another. A farm that's opened has 1 to 24 cages and at most 6 feeds, and the rows that are filed span at most 1,100 days. | Reading the cells and rounding them, that every row reaches its cage, that a file within the limits isn't refused, the messages, and that a refusal leaves the page as it was. That no file stops the page. |
+| Saved records open with the same figures. | | All of it, in any order of rows and with awkward names. |
+| Prices are each day's own. | A day's cost is its feed times its price. A feed's mean price is its total cost over its total weight, to the nearest cent, or none if it has no weight. | |
+| An empty cage is never overdue. | A cage is overdue just when it has fish, and has gone 60 days since its latest sample, or since it was stocked. | That those days run to the file's latest date. |
+| A blamed cage's curve has its name. | Each blamed curve is given a place for its name. | That the names are drawn, and don't overlap. |
+| Your records stay with you. | "Forget my records" removes them only after a yes. The build also checks that the page makes no HTTP requests of its own. | Keeping them, replacing them, and what two tabs show. |
 
-The proofs begin at a logbook and end at a standing. They say nothing about the invented records, which books the page passes to the rules, or what it draws. Nor do they cover numbers too large for 64 bits, which stop the calculation. That a count, a feed or a weight is in range, and that a cage being weighed has a day to write on, is checked at run time wherever it isn't proved.
+The proofs of the figures begin at a logbook and end at a standing. They say nothing about the invented records, which books the page passes to the rules, or what it draws. Nor do they cover numbers too large for their 64 or 128 bits, which would stop the calculation. Tests open files with the most extreme numbers and dates that the limits allow. That a count, a feed or a weight is in range, and that a cage being weighed has a day to write on, is checked at run time wherever it isn't proved.
 
-Page tests read back the figures, bars and curves, and compare them with a separate, plain model in site/src/model.tests. The ranking, the cages set aside and the feeds are also compared with that model on generated farms, which have lighter samples, unfed days and emptied cages. Other tests check, on twenty invented farms, that the ranking finds each planted trouble and, with nothing brushed, blames no well-run cage. No invented farm is known to have a cage at +∞, so its row and its diagnosis are tested as values, and not on the page.
+Page tests read back the figures, bars and curves, and compare them with a separate, plain model in site/src/model.tests. The ranking, the cages set aside and the feeds are also compared with that model on generated farms, which have lighter samples, unfed days and emptied cages. Other tests check, on twenty invented farms, that the ranking finds each planted trouble and, with nothing brushed, blames no well-run cage. The diagnosis of a cage at +∞ is tested as a value, and not on the page.
 
 ## What the brief left open
 
-- **Warmth** is degrees above 10 °C, added up by day, and the cube root of a fish's weight rises in step with it. A projection carries on the latest stretch's rate, and never falls.
+- **Warmth** is degrees above 10 °C, added up by day, and the cube root of a fish's weight rises in step with it. A projection carries on the latest stretch's rate, and never falls. It stops at 5,000 g, the heaviest that a sample may be, since a sharp rise in a few cold days would otherwise run away. A cage with no sample stays at its stocking weight.
 - **Growth leaves out fish that died** by the latest weighing. They're taken to have eaten an equal share each day until then. A later death counts once the cage is next weighed.
 - **Similar** means the same 2 °C band and the same 50 g band, and the outer bands are open. A brush snaps to those bands.
 - **A day with no yardstick** counts in its cage's plain ratio, but not in its gap, and the sheet says how many there are.
@@ -89,8 +95,17 @@ Page tests read back the figures, bars and curves, and compare them with a separ
 - **Ties** in the ranking go by name, except that at +∞ the cage that was given more feed on the chosen days comes first.
 - **A gap is a lead, and not a verdict.** A narrow selection rests on few samples. An older cage has had longer to lose fish.
 
+## What the ticket on records left open
+
+- **Your farm is at `?farm=mine`,** and the plain address is still farm 1. The browser keeps one file for all its tabs. If a new one can't be kept, the old one is removed too, so that a reload doesn't bring it back. Going to your farm or away from it clears what's chosen.
+- **A number** is digits, with at most one decimal mark between them, and its limits apply once it's rounded. A count of fish has no mark. Every row needs a price and a feed's name, even with no feed given.
+- **A row has as many cells as the header,** since a stray separator would shift the rest. Columns' names are in lower case, and each comes once. Lines are counted as in a text editor, blank ones and all.
+- **Names** that differ in case or accents are different names. A saved name that a spreadsheet would run, such as =A1, gets a ' before it, which is dropped when it's opened. A saved file begins with a byte order mark, for Excel.
+- **A file over 50 MB, or a row of over 16,384 cells, is refused,** so that it can't stop the page. The largest farm takes about 3 MB.
+- **A cage is overdue** from 60 days. With no sample, those count from the morning that it was stocked.
+
 ## The code
 
-In site/src, the rules have no vars or views. They run from `logbook` through `growth`, `ledger`, `conditions` and `comparison` to `ranking`, and `invent` makes the records. `yardstick` isn't built: it says what like for like and setting aside mean, for the claims to hold that code to. The page's state is in `books`, `choices` and `findings`, and `app` puts the views together.
+In site/src, the rules have no vars or views. They run from `logbook` through `growth`, `ledger`, `conditions` and `comparison` to `ranking`, and `invent` makes the invented records. A file goes through `cells`, `rows` and `records`. `yardstick` isn't built: it says what like for like and setting aside mean, for the claims to hold that code to. The page's state is in `my_farm`, `books`, `choices` and `findings`, and `app` puts the views together.
 
-The page uses Stet's look, data tables, range sliders, tabs, sheet and icons. Stet has no chart part here, so the charts are drawn by hand. It leaves out the tooltips, which belong to an element and so can't follow the pointer along a timeline, and shows a line of text above that chart instead.
+The page uses Stet's look, data tables, range sliders, tabs, sheet, confirm dialog, file button and icons. Stet has no chart part here, so the charts are drawn by hand. It leaves out the tooltips, which belong to an element and so can't follow the pointer along a timeline, and shows a line of text above that chart instead. It also leaves out the toasts: why a file was refused has to stay while the file is mended, and go when it opens, so that's an alert at the top.
