@@ -228,6 +228,8 @@ fn follow(
     invariant days.sum(day => day.tally.growth)
       == survivors * (morning_weight - start.weight) + harvested_growth(days, start.weight)
     invariant morning_weight == if i == 0 { start.weight } else { weights[i - 1] }
+
+    // These are the fish that the day feeds. Saying so keeps the proof quick.
     invariant fish == start.fish - taken_out(entries[..i])
     invariant heaviest == heaviest_in(days, start.heaviest)
 

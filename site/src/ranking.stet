@@ -34,6 +34,9 @@ pub fn rank_cages(cages: [List<Day>], selection: Selection) -> List<Ranked> {
   groups = groups_of(cages.map(days => selection.counted(days)))
   prove identical(days_by_group(groups), chosen)
   var rows = List.filled_by(cages.size, cage => row_of(groups, cage))
+
+  // Each cage has one row before the sort, and so after it.
+  prove identical(rows.map(row => row.cage), range_list(0, cages.size))
   rows.sort_by(row => order_of(row.standing))
   prove every i in 1..rows.size { may_precede(rows[i - 1].standing, rows[i].standing) } by {
     sorts_by_gap(rows[i - 1].standing, rows[i].standing)

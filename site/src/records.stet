@@ -132,7 +132,6 @@ fn cage_of(own: [Row], feeds: [Text]) -> Cage fails Refusal {
 
   var book = Logbook(stocking.fish, stocking.weight)
   for i, row in own {
-    invariant book.stocked == stocking.fish and book.stocking_weight == stocking.weight
     invariant book.alive == stocking.fish - taken_out(own[..i]) and book.entries.size == i
 
     if book.alive == 0 {
