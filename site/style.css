@@ -260,10 +260,10 @@ html, body { background: var(--paper) }
 .league .finding { margin-left: 0.6rem; font-size: 0.8rem }
 
 /* A long name has a line to itself, and wraps only when the row has no other room. */
-.long-names td.cage { width: calc(var(--letters) * 0.65rem + 1rem) }
+.long-names td.cage { width: max(var(--letters) * 0.65rem + 1rem, 6.5rem) }
 .long-names td.cage button { white-space: normal; overflow-wrap: anywhere; text-align: left }
 .league.long-names .finding { display: block; margin-left: 0; font-size: 0.72rem }
-.league.long-names td.bars { width: auto }
+.league.long-names td.bars { width: calc(34% - var(--letters) * 1.6%) }
 
 .projected-note button { white-space: normal; text-align: left }
 .league .projected-note, .league .too-few { margin: 0.6rem 0 0 }

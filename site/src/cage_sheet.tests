@@ -190,3 +190,10 @@ test "every weighing can be reached, in a cage that's weighed daily" {
   expect newest + tab.texts(until) == List.filled_by(30, i => "{30 - i} Jun 2026")
   expect tab.count(css(":focus")) == 1
 }
+
+test "the feeds' names line up on the left" {
+  tab = open_tab("/")
+  tab.click("Open cage A1")
+  pellets = tab.bounding_boxes(css(".weighings .pellet"))
+  expect pellets.size > 1 and pellets.all(it => it.x == pellets[0].x)
+}

@@ -13,8 +13,8 @@ data Line {
   until: time.Date,
   is_projected: Bool,
   days: Int,
-  // The first of the feeds, which is what they're sorted by.
-  feed_type: Feed,
+  // The feeds are sorted by the first one's number. It's text, so that they line up as words do.
+  feed_type: Text,
   feeds: List<Feed>,
   weight: Int,
   deaths: Int,
@@ -32,7 +32,7 @@ fn line_of(stretch: Stretch, stocked_on: Int) -> Line {
     until: farm.date_of(stocked_on + last.number),
     is_projected: last.is_projected,
     days: tally.days,
-    feed_type: stretch.feeds[0],
+    feed_type: "{stretch.feeds[0]}",
     feeds: stretch.feeds,
     weight: last.evening_weight,
     deaths: stretch.deaths,
