@@ -44,6 +44,16 @@ Weights and feed are rounded to three decimals, and a half always goes up. If se
 - It has no planted troubles, and no "Weigh a sample today".
 - The browser keeps it, or the page says that it couldn't. Opening another file replaces it. The invented farms link to it by "My farm". "Forget my records" asks first, removes it, and shows farm 1.
 
+## Striking out a sample
+
+Each sample in a sheet's table of weighings has a "Strike out" button, on your farm and on invented ones. The stocking weight has none.
+
+- **A struck-out sample no longer steers the fish's weight.** The cage's other weighings do, by warmth. Its row joins the next one, its dot leaves the timeline, and every figure follows at once. What's chosen stays chosen, and the sheet stays open.
+- **It changes no day's feed, price, temperature, deaths or harvest,** and putting back every sample gives exactly the figures from before.
+- The sheet lists its struck-out samples, oldest first, each with "Put back". Any number can be struck out, and put back in any order. A sample's two buttons hand each other the focus, and the table turns to the page that has its row.
+- A line under the ranking counts the farm's struck-out samples, if it has any, and names their cages in name order. Each name opens its sheet.
+- The browser keeps them for each farm separately. Opening a file, or forgetting your records, clears those of your farm alone. A refused file clears nothing.
+
 ## How a cage is judged
 
 **Only new growth earns feed,** on both sides of every comparison. That's a day's gain above the heaviest that the cage's fish have yet been, on any earlier day, chosen or not, times the fish that count as growth. A loss takes nothing away. The totals, the curves, the map, "Feed per kg" and "Where matched" still believe a lighter sample, and "Others" divides by the growth behind "Where matched". A sample that's heavy by chance still flatters its cage.
@@ -103,6 +113,12 @@ Page tests read back the figures, bars and curves, and compare them with a separ
 - **Names** that differ in case or accents are different names. A saved name that a spreadsheet would run, such as =A1, gets a ' before it, which is dropped when it's opened. A saved file begins with a byte order mark, for Excel.
 - **A file over 50 MB, or a row of over 16,384 cells, is refused,** so that it can't stop the page. The largest farm takes about 3 MB.
 - **A cage is overdue** from 60 days. With no sample, those count from the morning that it was stocked.
+
+## What the ticket on striking out left open
+
+- **"Save records" leaves a struck-out sample's cell blank,** since saved records must open with the same figures. So it can't be put back from that file. The sheet says that saving leaves it out.
+- **A struck-out sample counts as never taken.** If it was the cage's latest, the days since the one before are projected and aren't ranked, and the cage may be overdue.
+- **A sample weighed today can be struck out too.** The cage can't then be weighed again until Undo, which removes the sample and forgets that it was struck out. The projection that today's sample is compared with leaves out struck-out samples.
 
 ## The code
 
