@@ -1,4 +1,5 @@
 // What the farm hands write down about a cage. Everything else on the page is worked out from this.
+import json { Json }
 import ./feeds { Feed }
 
 pub type Count = Int where it >= 0
@@ -18,6 +19,10 @@ pub data Entry {
   harvested: Count = 0,
   sample: Weight? = none,
 }
+
+// `day` is its place in its logbook, from 0.
+pub data Sample { day: Int, weight: Weight }
+Sample is Json
 
 pub data TooFewFish { alive: Count }
 
@@ -68,6 +73,55 @@ pub fn Logbook.weigh(edit self, sample: Weight) {
   claim @alive == old @alive and @dead == old @dead and @harvested == old @harvested
 
   @entries[@entries.size - 1].sample = sample
+}
+
+// The book as it would be if these samples had never been taken.
+pub fn Logbook.without(self, struck: Set<Sample>) -> Logbook {
+  // No day's feed, price, temperature, deaths or harvest changes, and nor does the stocking.
+  claim result.entries.size == @entries.size
+  claim every i, entry in result.entries { entry == Entry { ..@entries[i], sample: entry.sample } }
+  claim result.stocked == @stocked and result.stocking_weight == @stocking_weight
+  claim result.alive == @alive and result.dead == @dead and result.harvested == @harvested
+
+  // Those samples go, and all the others stay as they were.
+  claim every day, entry in @entries {
+    if entry.sample is some(weight) and struck.has(Sample { day, weight }) {
+      result.entries[day].sample is none
+    } else {
+      result.entries[day].sample == entry.sample
+    }
+  }
+
+  var book = self
+  for day, entry in @entries {
+    weight = entry.sample else continue
+    if struck.has(Sample { day, weight }) { book.entries[day].sample = none }
+  }
+
+  book
+}
+
+// The samples that `without` leaves out, oldest first.
+pub fn Logbook.samples_among(self, struck: Set<Sample>) -> List<Sample> {
+  claim every sample in result {
+    struck.has(sample) and @entries.get(sample.day)?.sample == sample.weight
+  }
+
+  claim every day, entry in @entries {
+    if entry.sample is some(weight) and struck.has(Sample { day, weight }) {
+      result.has(Sample { day, weight })
+    }
+  }
+
+  claim every i in 1..result.size { result[i - 1].day < result[i].day }
+
+  var found = List<Sample>()
+  for day, entry in @entries {
+    weight = entry.sample else continue
+    if struck.has(Sample { day, weight }) { found.push(Sample { day, weight }) }
+  }
+
+  found
 }
 
 // How many days there are up to and including the latest weighing. The rest are projected.

@@ -23,3 +23,20 @@ test "a weighing today makes every day a measured one" {
   book.weigh(53_000)
   expect book.entries == [day(weighed: 51), day(), day(deaths: 1, weighed: 53)]
 }
+
+test "a struck-out sample leaves the book, and the rest of its day stays" {
+  book =
+    book_of(10, 50, [day(weighed: 51), day(deaths: 1, harvested: 2, weighed: 99), day(weighed: 53)])
+  (first, second) = (Sample { day: 0, weight: 51_000 }, Sample { day: 1, weight: 99_000 })
+  struck = Set.of([second, first])
+  expect book.without(struck)
+    == book_of(10, 50, [day(), day(deaths: 1, harvested: 2), day(weighed: 53)])
+  expect book.samples_among(struck) == [first, second]
+}
+
+test "a sample that the book doesn't have strikes out nothing" {
+  book = book_of(10, 50, [day(), day(weighed: 52)])
+  (place, grams) = each((-1, 50), (0, 50), (1, 53), (2, 52))
+  struck = Set.of([Sample { day: place, weight: grams * 1000 }])
+  expect book.without(struck) == book and book.samples_among(struck).is_empty()
+}
