@@ -438,6 +438,19 @@ dialog.cage-sheet {
 .weighings td.ratio { font-weight: 700 }
 .weighings tr:has(.badge) td { color: var(--muted-foreground); font-style: italic }
 
+.cage-sheet .struck-out {
+  margin-bottom: 0.75rem;
+  padding: 0.6rem 0.9rem;
+  border-radius: var(--radius);
+  background: var(--muted);
+}
+
+.struck-out h4 { margin: 0; font-size: 1rem }
+.struck-out ul { display: grid; gap: 0.35rem; margin: 0; padding: 0; list-style: none }
+.struck-out li { display: flex; gap: 1rem; align-items: center; max-width: 22rem; margin: 0 }
+.struck-out li b { margin-left: auto }
+.struck-out button { border-color: var(--border); background: var(--card) }
+
 .readout {
   min-height: 1.5em;
   color: var(--muted-foreground);
@@ -493,6 +506,17 @@ dialog.cage-sheet {
 /* The figures at the end of a row fill their columns, so the bars give up some room to part them. */
 @media (min-width: 1100px) {
   .league tr > :is(th, td):nth-child(n + 8) { padding-left: 1.1rem }
+}
+
+/* The weighings sit close together, to leave each row room for its button. */
+@media (width > 48rem) {
+  .weighings tr > :not(:first-child, :last-child) { padding-inline: 0.3rem }
+  .weighings tr > :is(th, td):nth-child(3) { padding-left: 0.9rem }
+}
+
+@media (48rem < width < 60rem) {
+  .weighings :is(th, td, button) { font-size: 0.75rem }
+  .weighings div:has(> .pellet) { max-width: 6rem; white-space: normal; overflow-wrap: anywhere }
 }
 
 /* With less room, the bars alone show how a gap divides. */

@@ -1,11 +1,15 @@
-// The farm that the page is showing, with any samples that the reader has weighed.
+// The farm that the page is showing, with any samples that the reader has weighed, and without
+// those that are struck out.
 import json { Json }
 import router
 import storage
 import ./farm { Cage, Farm }
 import ./invent
+import ./kept_strikes
 import ./ledger
+import ./logbook { Sample }
 import ./my_farm
+import ./strikes { FarmId, Strike }
 
 // The number is in the address, so a link shows a friend the same farm. Anything else there is
 // farm 1, and so is "mine" while there are no records.
@@ -24,7 +28,14 @@ pub live mine = if my_farm.is_asked_for { my_farm.opened } else { none }
 // It changes whenever another farm is shown.
 pub live identity = (@farm_number, @mine?.edition)
 
-pub live shown = @mine?.farm else @invented_farm
+live farm_id = if @mine is none { FarmId.invented(@farm_number) } else { FarmId.mine }
+live recorded = @mine?.farm else @invented_farm
+pub live shown = kept_strikes.current.applied_to(@recorded, @farm_id)
+
+// Each cage's struck-out samples, oldest first.
+pub live struck_out = List.filled_by(@recorded.cages.size, i => {
+  @recorded.cages[i].book.samples_among(kept_strikes.current.in_cage(@farm_id, i))
+})
 
 live invented_farm = Farm {
   cages: List.filled_by(@invented.size, i => {
@@ -56,4 +67,12 @@ pub fn weigh(cage: Int) {
 pub fn undo_weighing(cage: Int) {
   sample = Weighed { farm: @farm_number, cage }
   @weighed.change(all => all.retain(other => other != sample))
+}
+
+pub fn strike_out(cage: Int, sample: Sample) {
+  kept_strikes.add(Strike { farm: @farm_id, cage, sample })
+}
+
+pub fn put_back(cage: Int, sample: Sample) {
+  kept_strikes.put_back(Strike { farm: @farm_id, cage, sample })
 }

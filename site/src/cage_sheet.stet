@@ -55,7 +55,7 @@ pub view CageSheet(number: Int) {
 
     <h3>"From weighing to weighing"</h3>
     <Total days={@days}/>
-    <Weighings cage={@cage} days={@days}/>
+    <Weighings number={number}/>
   </dialog.Sheet>
 }
 

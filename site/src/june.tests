@@ -28,6 +28,9 @@ pub fn june(k2_days: Int = 30) -> Table {
   file
 }
 
+// The June file, but Νότος also has a sample of 210 g on 10 June.
+pub fn mistyped() -> Table { june().changed(71, :sample_g, "210") }
+
 // The header is line 1.
 pub fn Table.changed(take self, line: Int, column: Column, cell: Str) -> Table {
   @lines[line - 2][Int(column)] = cell

@@ -96,8 +96,15 @@ test "Enter on any of a sheet's buttons leaves the focus somewhere" {
   tab = open_tab("/")
   tab.press_in("Open cage A4", "enter")
 
-  // The focus starts on Close, and so comes round to it last.
-  for _ in 0..tab.count(css(".cage-sheet button:enabled")) { press_next_button(tab) }
+  // The focus starts on Close, and so comes round to it last. Weighing adds a "Strike out".
+  for _ in 0..tab.count(css(".cage-sheet button:enabled")) + 1 {
+    expect tab.is_visible(css(".cage-sheet"))
+    press_next_button(tab)
+
+    // A sample that's struck out is put back, which returns the focus to its place in the round.
+    if tab.count(css(".struck-out :focus")) == 1 { tab.press("enter") }
+  }
+
   expect not tab.is_visible(css(".cage-sheet"))
 }
 

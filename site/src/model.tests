@@ -2,6 +2,7 @@
 // the logbooks, uses floats, and shares no code with the rules.
 import ./farm { Cage }
 import ./feeds { Feed }
+import ./logbook { Entry, Logbook }
 
 // One measured day, in kilograms and euros. `grams` and `gain` are one fish's.
 pub data Fact {
@@ -16,6 +17,19 @@ pub data Fact {
   euros: F64,
   grown: F64,
   newly_grown: F64,
+}
+
+// The cage's book written out again, with no sample on these dates, such as "2026-10-15".
+pub fn without_samples(cage: Cage, dates: [Text]) -> Cage {
+  var book = Logbook(cage.book.stocked, cage.book.stocking_weight)
+  for i, entry in cage.book.entries {
+    is_struck = dates.has("{farm.date_of(cage.stocked_on + i)}")
+    book.record(if is_struck { Entry { ..entry, sample: none } } else { entry }) catch _ {
+      panic("the same fish were taken out before")
+    }
+  }
+
+  Cage { ..cage, book }
 }
 
 pub fn facts_of(cages: [Cage]) -> List<Fact> {

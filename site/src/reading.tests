@@ -9,6 +9,13 @@ pub fn open_records(tab: BrowserTab, text: Str, name: Str = "june.csv") {
   tab.type(css("input[type=file]"), name)
 }
 
+pub fn strike_out(tab: BrowserTab, date: Str) { tab.click("Strike out the sample of {date}") }
+
+pub fn put_back(tab: BrowserTab, date: Str) { tab.click("Put back the sample of {date}") }
+
+// Each cage's name and gap, in the ranking's order.
+pub fn gaps(tab: BrowserTab) -> Text { tab.texts(css(".league :is(td.cage b, td.gap)")).join(" ") }
+
 // Each tolerance is what the page's own rounding can come to.
 pub fn expect_league(tab: BrowserTab, facts: [Fact]) {
   names = ranked_names(tab)

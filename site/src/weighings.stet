@@ -1,22 +1,26 @@
-// The table of a cage's feed and growth from each weighing to the next.
+// The table of a cage's feed and growth from each weighing to the next, where a sample can be
+// struck out.
 import fields
 import time
 import extra/data_table { column }
 import ./books
-import ./farm { Cage }
+import ./farm
 import ./feeds { Feed }
-import ./ledger { Day }
+import ./logbook { Sample, Weight }
 import ./stretches { Stretch }
+import ./struck_out { StruckOutList }
 import ./words
 
 data Line {
+  cage: Int,
+  last_day: Int,
   until: time.Date,
   is_projected: Bool,
   days: Int,
   // The feeds are sorted by the first one's number. It's text, so that they line up as words do.
   feed_type: Text,
   feeds: List<Feed>,
-  weight: Int,
+  weight: Weight,
   deaths: Int,
   harvested: Int,
   feed: Int,
@@ -26,9 +30,11 @@ data Line {
 
 Line is fields.Fields
 
-fn line_of(stretch: Stretch, stocked_on: Int) -> Line {
+fn line_of(stretch: Stretch, cage: Int, stocked_on: Int) -> Line {
   (last, tally) = (stretch.last, stretch.tally)
   Line {
+    cage,
+    last_day: last.number,
     until: farm.date_of(stocked_on + last.number),
     is_projected: last.is_projected,
     days: tally.days,
@@ -44,8 +50,18 @@ fn line_of(stretch: Stretch, stocked_on: Int) -> Line {
   }
 }
 
-pub view Weighings(cage: Cage, days: [Day]) {
-  live lines = stretches.stretches_of(days).map(stretch => line_of(stretch, cage.stocked_on))
+fn strike_out_id(day: Int) -> HtmlName { "strike-out-{day}" }
+
+// A sample's button is gone once it's pressed, so it hands the focus to the sample's other one.
+fn strike_out(line: Line) {
+  books.strike_out(line.cage, Sample { day: line.last_day, weight: line.weight })
+  Window.focus(struck_out.put_back_id(line.last_day))
+}
+
+pub view Weighings(number: Int) {
+  live stocked_on = books.cages[number].stocked_on
+  live lines =
+    stretches.stretches_of(books.days[number]).map(stretch => line_of(stretch, number, @stocked_on))
   live columns = [
     column("until", "Until", cell_class: "card-top"),
     column("days", "Days"),
@@ -56,9 +72,16 @@ pub view Weighings(cage: Cage, days: [Day]) {
     column("feed", "Feed"),
     column("growth", "Growth"),
     column("ratio", "Feed per kg", cell_class: "ratio"),
+    data_table.actions_column("Sample", width: 96),
   ]
   live table = data_table.table(@lines, line => "{line.until}", @columns, default_sort: "-until")
 
+  fn put_back(sample: Sample) {
+    books.put_back(number, sample)
+    Window.focus(strike_out_id(sample.day))
+  }
+
+  <StruckOutList number={number} on.put_back={put_back(value)}/>
   <data_table.Table table={@table} label="Weighings" class="weighings" cell={Cell}/>
   if @table.page_count > 1 { <data_table.Footer table={@table}/> }
 }
@@ -79,6 +102,16 @@ view Cell(line: Line, field: Text) {
     "harvested" => "{line.harvested.with_commas()}"
     "feed" => "{words.kilos(line.feed)}"
     "growth" => "{about}{words.kilos(line.growth / 1000)}"
+    "actions" => if not line.is_projected {
+      <button
+        id={strike_out_id(line.last_day)}
+        class="small"
+        aria-label="Strike out the sample of {words.date(line.until)}"
+        on.click={strike_out(line)}
+      >
+        "Strike out"
+      </button>
+    }
     else => if line.is_projected {
       <span class="badge">"Projected"</span>
     } else {
