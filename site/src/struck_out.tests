@@ -1,5 +1,5 @@
 import random
-import test_tabs { BrowserTab, css, open_tab }
+import test_tabs { BrowserTab, css, open_tab, wait }
 import time
 import ./invent
 import ./june { Table, mistyped }
@@ -177,4 +177,56 @@ test "the buttons are in sight with no scrolling sideways, even beside long name
     expect table.x >= 0.0 and table.x + table.width <= F64(width)
     expect buttons.size >= 2 and buttons.all(it => it.x + it.width <= table.x + table.width)
   }
+}
+
+fn expect_focus_in_sight(tab: BrowserTab, label: Str) {
+  box = tab.bounding_box(label)
+  expect tab.is_focused(label) and 0.0 <= box.y + box.height / 2.0 <= 800.0
+}
+
+test "the focus follows a sample to whichever page of the table has its row" {
+  set_time_limit(120s)
+  var file = june.june()
+  for day in 1..=25 { file = file.changed(61 + day, :sample_g, "{110 + day}") }
+  tab = sheet_of_notos(file)
+  is_sorted_by_weight = each(false, true)
+  if is_sorted_by_weight { tab.click(css(".weighings th button", text: "Fish")) }
+  tab.resize(each(390, 1280), 800)
+
+  // The 26th row has the second page to itself.
+  (first, last) = if is_sorted_by_weight { ("1", "30") } else { ("30", "1") }
+  tab.press_in("Next page", "enter")
+  expect row_dates(tab) == ["{last} Jun 2026"]
+  tab.press_in("Strike out the sample of {last} Jun 2026", "enter")
+  expect_focus_in_sight(tab, "Put back the sample of {last} Jun 2026")
+  expect row_dates(tab)[0] == "30 Jun 2026"
+  tab.press("enter")
+  expect_focus_in_sight(tab, "Strike out the sample of {last} Jun 2026")
+  expect row_dates(tab) == ["{last} Jun 2026"]
+
+  tab.press_in("Previous page", "enter")
+  tab.press_in("Strike out the sample of {first} Jun 2026", "enter")
+  if not is_sorted_by_weight { tab.press_in("Next page", "enter") }
+  tab.press_in("Put back the sample of {first} Jun 2026", "enter")
+  expect_focus_in_sight(tab, "Strike out the sample of {first} Jun 2026")
+}
+
+test "a finger can strike out a sample and put it back" {
+  tab = test_tabs.open_blank_tab()
+  tab.add_touch_screen()
+  tab.resize(390, 800)
+  tab.visit("/")
+  tab.tap("Open cage A6")
+  tab.tap("Strike out the sample of 17 Jun 2025")
+  expect_focus_in_sight(tab, "Put back the sample of 17 Jun 2025")
+  wait(1s)
+  tab.tap("Put back the sample of 17 Jun 2025")
+  expect_focus_in_sight(tab, "Strike out the sample of 17 Jun 2025")
+}
+
+test "a double click strikes out just one sample" {
+  tab = open_tab("/")
+  tab.click("Open cage A6")
+  tab.double_click("Strike out the sample of 15 Oct 2026")
+  expect listed(tab) == ["15 Oct 2026", "352.5 g"]
 }

@@ -78,6 +78,13 @@ pub view Weighings(number: Int) {
 
   fn put_back(sample: Sample) {
     books.put_back(number, sample)
+
+    // Its row may be on another of the table's pages.
+    place = @table.matching_rows().find_where(line => line.last_day == sample.day)
+    if place is some(row) and @table.page_size is some(size) {
+      @table.show(@table.shown_query.with_page(row / size + 1))
+    }
+
     Window.focus(strike_out_id(sample.day))
   }
 
