@@ -266,7 +266,7 @@ html, body { background: var(--paper) }
 .league.long-names td.bars { width: calc(34% - var(--letters) * 1.6%) }
 
 .projected-note button { white-space: normal; text-align: left }
-.league .projected-note, .league .too-few { margin: 0.6rem 0 0 }
+.league :is(.projected-note, .too-few, .struck-out-note) { margin: 0.6rem 0 0 }
 
 .gap-bars { position: relative; min-width: 4.5rem; height: 1.4rem }
 

@@ -7,6 +7,7 @@ import ./comparison { Verdict }
 import ./findings
 import ./ranking { Ranked }
 import ./sampling { ProjectedNote }
+import ./struck_out { StruckOutNote }
 import ./words
 
 data Line {
@@ -101,6 +102,7 @@ pub view League() {
       ". Click a cage for its logbook."
     </p>
     <data_table.Table table={@table} label="Cage ranking" cards={false} cell={Cell}/>
+    <StruckOutNote/>
     if @lines.size > 1 and @lines.any(line => line.rank is none) {
       <p class="hint too-few">
         "A cage is ranked once {comparison.min_compared_days} of its measured days can be matched in other cages. Choose more days to rank the rest."

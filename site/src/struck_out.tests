@@ -20,6 +20,8 @@ fn sheet_of_notos(file: Table) -> BrowserTab {
 
 fn listed(tab: BrowserTab) -> List<Text> { tab.texts(css(".struck-out li > :not(button)")) }
 
+fn note(tab: BrowserTab) -> List<Text> { tab.texts(css(".league .struck-out-note")) }
+
 fn row_dates(tab: BrowserTab) -> List<Text> { tab.texts(css(".weighings tbody td:first-child")) }
 
 fn row(tab: BrowserTab, date: Str) -> List<Text> {
@@ -42,10 +44,12 @@ test "striking out a mistyped sample mends the ranking, and putting it back undo
     "30 Jun 2026", "30", "Alfa", "140.0 g", "0", "0", "9,000 kg", "3,000 kg", "3.00", "Strike out",
   ]
   expect listed(tab) == ["10 Jun 2026", "210.0 g"] and tab.count(css(".pin.weighing")) == 1
+  expect note(tab) == ["1 sample is struck out, in Νότος."]
   expect tab.is_focused("Put back the sample of 10 Jun 2026")
 
   tab.press("enter")
   expect gaps(tab) == upset and row_dates(tab) == ["30 Jun 2026", "10 Jun 2026"]
+  expect note(tab).is_empty()
   expect tab.is_focused("Strike out the sample of 10 Jun 2026") and tab.screen() == before
 }
 
@@ -55,7 +59,7 @@ test "several samples are listed oldest first, and can be put back in any order"
   expect gaps(tab).starts_with("Νότος +15.3%") and tab.texts(css(".league td.cost"))[0] == "+€1,900"
   expect row(tab, "20 Jun 2026")[1] == "20" and row(tab, "20 Jun 2026")[8] == "1.54"
   strike_out(tab, "20 Jun 2026")
-  expect gaps(tab) == mended
+  expect gaps(tab) == mended and note(tab) == ["2 samples are struck out, in Νότος."]
   put_back(tab, "10 Jun 2026")
   expect gaps(tab) == upset and listed(tab) == ["20 Jun 2026", "149.0 g"]
   strike_out(tab, "10 Jun 2026")
@@ -82,6 +86,32 @@ test "an invented farm's sample stays struck out through a reload, on that farm 
   expect tab.texts(css(".equation.fish")) == head_count
   tab.visit("/?farm=7")
   expect tab.screen() == open_tab("/?farm=7", browser: "other").screen()
+}
+
+test "the line under the ranking names the cages in name order, and each name opens its sheet" {
+  set_time_limit(120s)
+  tab = sheet_of_notos(mistyped())
+  strike_out(tab, "10 Jun 2026")
+  for name in ["K10", "Νότος", "K2"] {
+    tab.click("Close")
+    tab.click("Open cage {name}")
+    strike_out(tab, "30 Jun 2026")
+  }
+
+  tab.click("Close")
+  expect note(tab) == ["4 samples are struck out, in K2, K10, Νότος."]
+  k10 = css(".struck-out-note button", text: "K10")
+  tab.press_in(k10, "enter")
+  expect tab.texts(css(".cage-sheet h2")) == ["Cage K10"]
+  tab.press("escape")
+  expect tab.is_focused(k10)
+
+  // With its last sample put back, the name that opened the sheet has gone.
+  tab.press("enter")
+  put_back(tab, "30 Jun 2026")
+  tab.press("escape")
+  expect note(tab) == ["3 samples are struck out, in K2, Νότος."]
+    and tab.is_focused("Open cage K10")
 }
 
 test "what's chosen stays chosen, and the sheet stays open" {
