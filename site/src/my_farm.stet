@@ -3,6 +3,7 @@ import router
 import storage
 import widgets/dialog
 import ./farm { Farm }
+import ./kept_strikes
 import ./records
 import ./rows { Refusal }
 
@@ -43,6 +44,7 @@ pub action open(file: File) {
 
   // Otherwise a reload would bring back the file that this one replaced.
   if not is_kept { _ = await Storage.set_file(storage_key, none) }
+  kept_strikes.clear_mine()
   show(name, read, is_kept)
   if not @is_asked_for { router.push("?farm=mine") }
 }
@@ -113,6 +115,7 @@ pub fn forget() {
     return
   }
 
+  kept_strikes.clear_mine()
   show_none(false)
   @problem = none
   router.replace("?farm=1")

@@ -30,6 +30,15 @@ pub fn Strikes.put_back(edit self, strike: Strike) {
   @all.retain(other => other != strike)
 }
 
+pub fn Strikes.clear_mine(edit self) {
+  // An invented farm loses none.
+  claim every other: Strike {
+    @all.has(other) == (other.farm is :invented(_) and (old @all).has(other))
+  }
+
+  @all.retain(other => other.farm != :mine)
+}
+
 pub fn Strikes.in_cage(self, id: FarmId, cage: Int) -> Set<Sample> {
   claim every sample: Sample {
     result.has(sample) == @all.has(Strike { farm: id, cage, sample })
