@@ -4,17 +4,18 @@ import json { Json }
 import router
 import storage
 import ./farm { Cage, Farm }
+import ./growth
 import ./invent
 import ./kept_strikes
 import ./ledger
-import ./logbook { Sample }
+import ./logbook { Sample, Weight }
 import ./my_farm
 import ./strikes { FarmId, Strike }
 
 // The number is in the address, so a link shows a friend the same farm. Anything else there is
 // farm 1, and so is "mine" while there are no records.
 pub live farm_number = Int(u32.of(router.query("farm")?.to_int() else 1) else 1)
-pub live invented = invent.cages(@farm_number)
+live invented = invent.cages(@farm_number)
 
 // A cage that the reader has weighed. The sample's weight is invented along with the farm.
 data Weighed { farm: Int, cage: Int }
@@ -39,8 +40,7 @@ pub live struck_out = List.filled_by(@recorded.cages.size, i => {
 
 live invented_farm = Farm {
   cages: List.filled_by(@invented.size, i => {
-    is_weighed = @weighed.value.has(Weighed { farm: @farm_number, cage: i })
-    if is_weighed { with_todays_sample(@invented[i]) } else { @invented[i] }
+    if is_weighed_today(i) { with_todays_sample(@invented[i]) } else { @invented[i] }
   }),
   feeds: invent.feed_names,
 }
@@ -59,12 +59,29 @@ fn with_todays_sample(take cage: Cage) -> Cage {
   cage
 }
 
+// This is so even while that sample is struck out.
+pub fn is_weighed_today(cage: Int) -> Bool {
+  @weighed.value.has(Weighed { farm: @farm_number, cage })
+}
+
+// What an invented cage's fish would be thought to weigh, without today's sample.
+pub fn projection(cage: Int) -> Weight {
+  book = @invented[cage].book.without(kept_strikes.current.in_cage(@farm_id, cage))
+  growth.daily_weights(book).last() else book.stocking_weight
+}
+
 pub fn weigh(cage: Int) {
   sample = Weighed { farm: @farm_number, cage }
   @weighed.change(all => if not all.has(sample) { all.push(sample) })
 }
 
 pub fn undo_weighing(cage: Int) {
+  // Otherwise the next sample would be struck out as soon as it was weighed.
+  if @struck_out[cage].last() is some(latest)
+      and @cages[cage].stocked_on + latest.day == farm.today {
+    put_back(cage, latest)
+  }
+
   sample = Weighed { farm: @farm_number, cage }
   @weighed.change(all => all.retain(other => other != sample))
 }

@@ -3,7 +3,6 @@ import icons { Icon }
 import ./books
 import ./choices
 import ./farm { Cage }
-import ./growth
 import ./words
 
 pub view ProjectedNote() {
@@ -66,8 +65,8 @@ fn weighing_note(cage: Cage, latest_day: Int) -> Text {
 pub view Sampling(number: Int) {
   live cage = books.cages[number]
   live waiting = @cage.book.projected_days()
-  live projection =
-    growth.daily_weights(books.invented[number].book).last() else @cage.book.stocking_weight
+  live is_weighed = books.is_weighed_today(number)
+  live projection = books.projection(number)
 
   // Each button is gone or disabled once it's pressed, so it hands the focus to the other.
   fn weigh() {
@@ -82,14 +81,21 @@ pub view Sampling(number: Int) {
 
   <div class="sampling" class.overdue={@cage.is_overdue(books.latest_day)}>
     <p role="status">
-      if @waiting > 0 {
+      if @cage.book.measured_days() == 0 {
+        "It hasn't been weighed in the {@waiting} days since it was stocked. Those days are projected, and aren't ranked."
+      } else if @waiting > 0 {
         "It was last weighed {@waiting} days ago. Those days are projected, and aren't ranked."
       } else if @cage.todays_sample is some(sample) {
-        "Today's sample averaged {words.fish_weight(sample)}, against a projection of {words.fish_weight(@projection)}. "
-        <button id="undo-weighing" class="link" on.click={undo()}>"Undo"</button>
+        "Today's sample averaged {words.fish_weight(sample)}, against a projection of {words.fish_weight(@projection)}."
+      }
+      if @is_weighed {
+        if @waiting > 0 { " Today's sample is struck out. " } else { " " }
+        <button id="undo-weighing" class="link" on.click={undo()}>
+          if @waiting > 0 { "Undo the weighing" } else { "Undo" }
+        </button>
       }
     </p>
-    <button id="weigh" class="primary" disabled={@waiting == 0} on.click={weigh()}>
+    <button id="weigh" class="primary" disabled={@is_weighed} on.click={weigh()}>
       <Icon name={icons.scale}/>
       "Weigh a sample today"
     </button>

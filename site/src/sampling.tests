@@ -3,7 +3,7 @@ import test_tabs { css, open_tab }
 import ./invent
 import ./june { june }
 import ./model
-import ./reading { expect_league, open_records }
+import ./reading { expect_league, open_records, put_back, strike_out }
 import ./records
 
 with test_tabs
@@ -132,4 +132,51 @@ test "a cage whose records have ended is overdue from 60 days, with none project
   open_records(tab, june(k2_days: days).changed(days + 1, :sample_g, "200").text())
   expect tab.has_text(css(".projected-note"), "Every cage's records end with a weighing")
   expect tab.count(css(".projected-note button")) == if days == 90 { 2 } else { 0 }
+}
+
+test "today's sample can be struck out, and then put back, or undone and weighed afresh" {
+  set_time_limit(120s)
+  tab = open_tab("/")
+  tab.click("Open cage A4")
+  (unweighed, ranking) = (tab.screen(), tab.texts(css(".league td, .projected-note")))
+  tab.press_in("Weigh a sample today", "enter")
+  weighed = tab.screen()
+  strike_out(tab, "7 Jan 2027")
+  expect tab.texts(css(".league td, .projected-note")) == ranking
+  expect tab.has_text(css(".sampling.overdue"), "aren't ranked. Today's sample is struck out.")
+  expect tab.is_disabled("Weigh a sample today")
+  if each(true, false) {
+    put_back(tab, "7 Jan 2027")
+  } else {
+    tab.press_in("Undo the weighing", "enter")
+    expect tab.screen() == unweighed and tab.is_focused("Weigh a sample today")
+    tab.press("enter")
+  }
+
+  expect tab.screen() == weighed
+}
+
+test "a struck-out sample doesn't steer the projection for today's, and outlasts Undo" {
+  tab = open_tab("/")
+  tab.click("Open cage A6")
+  strike_out(tab, "13 Dec 2026")
+  expect tab.has_text(css(".sampling"), "last weighed 55 days ago")
+  projection = tab.texts(css(".weighings tbody tr:first-child td"))[3].replace("≈ ", "")
+  tab.press_in("Weigh a sample today", "enter")
+  expect tab.has_text(css(".sampling"), "against a projection of {projection}. Undo")
+  tab.press_in("Undo", "enter")
+  expect tab.is_visible("Put back the sample of 13 Dec 2026")
+}
+
+test "every sample of an invented cage can be struck out" {
+  set_time_limit(120s)
+  book = invent.cages(1)[3].book
+  tab = open_tab("/")
+  tab.click("Open cage A4")
+  for _ in 0..book.entries.count(entry => entry.sample is not none) {
+    tab.press_in(css(".weighings tbody tr:last-child button"), "enter")
+  }
+
+  expect tab.has_text(css(".sampling"), "hasn't been weighed in the {book.entries.size} days since")
+  expect tab.texts(css(".cage-sheet .finding")) == ["Too little to compare"]
 }
