@@ -8,10 +8,15 @@ import ./cage_sheet { CageSheet }
 import ./choices
 import ./filters { Filters }
 import ./growth_chart { GrowthChart }
+import ./kept_strikes
 import ./league { League }
+import ./records
 
 // The records are forgotten only once the reader has said yes.
 claim before my_farm.forget() { dialog.confirm returned true }
+
+// My farm's strikes are cleared only after that yes, or a file that wasn't refused.
+claim before kept_strikes.clear_mine() { dialog.confirm returned true or records.read returned _ }
 
 view Page() {
   if my_farm.is_asked_for and my_farm.is_loading {

@@ -4,7 +4,7 @@
 // still alive at the latest weighing, or it dies before then. The first two are the survivors,
 // whose growth counts. The others ate their share of the feed, and the farm has nothing for it.
 import ./growth
-import ./logbook { Entry, Logbook, Weight }
+import ./logbook { Entry, Logbook, Sample, Weight }
 import ./tally { Tally }
 
 pub type Day {
@@ -136,6 +136,18 @@ pub proof fn later_entries_change_no_measured_day(a: Logbook, b: Logbook) {
   prove identical(days_of(a)[..a.measured_days()], days_of(b)[..b.measured_days()])
   prove identical(days_of(a).filter(day => not day.is_projected), days_of(a)[..a.measured_days()])
   prove identical(days_of(b).filter(day => not day.is_projected), days_of(b)[..b.measured_days()])
+}
+
+// Striking out samples hides no feed, money or fish from the figures.
+pub proof fn striking_out_hides_nothing(book: Logbook, struck: Set<Sample>) {
+  spec before = days_of(book)
+  spec after = days_of(book.without(struck))
+  claim after.size == before.size
+  claim every i, day in after {
+    day.tally.feed == before[i].tally.feed
+      and day.tally.cost == before[i].tally.cost
+      and day.fish == before[i].fish
+  }
 }
 
 spec fn deaths_in(entries: [Entry]) -> Int { entries.sum(entry => entry.deaths) }

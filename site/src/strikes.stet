@@ -70,3 +70,13 @@ pub fn Strikes.applied_to(self, recorded: Farm, id: FarmId) -> Farm {
 
   Farm { cages, feeds: recorded.feeds }
 }
+
+// A farm depends only on which of its own samples are struck out, and not on the order in which any
+// were struck out or put back.
+pub proof fn same_strikes_give_the_same_farm(a: Strikes, b: Strikes, recorded: Farm, id: FarmId) {
+  require every strike: Strike {
+    if strike.farm == id { a.all.has(strike) == b.all.has(strike) }
+  }
+
+  claim a.applied_to(recorded, id) == b.applied_to(recorded, id)
+}
