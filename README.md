@@ -10,11 +10,11 @@ A dashboard for a Greek sea bass farm, which asks which cages waste feed. It inv
 - **Read the ranking.** Each cage is compared with the others on the days that can be matched, and its gap is split into poor growth and feed spent on fish that later died.
 - **Open a cage** for its head count, its logbook and its ratio at each weighing. Point at its timeline, or move the slider above it, to read one day. On an invented farm, "Weigh a sample today" turns its projected days into measured ones. The browser keeps those samples until you undo them.
 - **Use the keyboard** for any of it. "Weigh a sample today" and Undo hand each other the focus, and "Show all" hands it to its panel's heading. Closing a sheet focuses what opened it, or that cage in the ranking if that has gone. "My farm", "Forget my records" and "Dismiss" hand it to the farm's name.
-- **Check yourself.** Five of an invented farm's cages have a planted trouble, which the foot of the page reveals. `?farm=7` in the address is always the same farm, but a link doesn't carry your samples.
+- **Check yourself.** Five of an invented farm's cages have a planted trouble, which the foot of the page reveals. `?farm=7` in the address is always the same farm, but a link doesn't carry the samples that you've weighed or struck out.
 
 ## Your own records
 
-"Open records" reads a CSV file in the browser, and sends it nowhere. "Save records" downloads the farm on show, with any samples weighed today and every day whatever is chosen, so an invented farm gives you a file to copy.
+"Open records" reads a CSV file in the browser, and sends it nowhere. "Save records" downloads the farm on show, with any samples weighed today, none that are struck out, and every day whatever is chosen, so an invented farm gives you a file to copy.
 
 The file is UTF-8, with a header and then one row for each cage and day. Rows and columns come in any order. Other columns, blank rows and spaces around a cell are ignored.
 
@@ -88,6 +88,9 @@ A judged cage's sheet names those that were set aside for it.
 | Saved records open with the same figures. | | All of it, in any order of rows and with awkward names. |
 | Prices are each day's own. | A day's cost is its feed times its price. A feed's mean price is its total cost over its total weight, to the nearest cent, or none if it has no weight. | |
 | An empty cage is never overdue. | A cage is overdue just when it has fish, and has gone 60 days since its latest sample, or since it was stocked. | That those days run to the file's latest date. |
+| Striking out changes nothing but samples. | A cage loses just the samples that are struck out for it on that farm. No day's feed, price, temperature, deaths or harvest changes, and nor does the stocking, the head count, or a day's cost or fish fed. A cage's list has just the samples that it lost, oldest first. | That a button strikes out its own row's sample, and that the page follows. The line under the ranking, the focus, today's sample, and what's saved. |
+| Putting back every sample gives the figures from before. | Striking out adds just that sample to those struck out, and putting back removes just that one. A farm depends only on which of its own are struck out, in whatever order. With none, its logbooks are exactly as recorded. | That the page then shows what it did before. |
+| Each farm has its own struck-out samples. | Clearing your farm's removes all of those, and none of an invented farm's. That's done only after a file that wasn't refused, or a yes to forgetting. | That opening and forgetting do clear them. Keeping them through a reload, and in two tabs. |
 | A blamed cage's curve has its name. | Each blamed curve is given a place for its name. | That the names are drawn, and don't overlap. |
 | Your records stay with you. | "Forget my records" removes them only after a yes. The build also checks that the page makes no HTTP requests of its own. | Keeping them, replacing them, and what two tabs show. |
 
@@ -118,10 +121,10 @@ Page tests read back the figures, bars and curves, and compare them with a separ
 
 - **"Save records" leaves a struck-out sample's cell blank,** since saved records must open with the same figures. So it can't be put back from that file. The sheet says that saving leaves it out.
 - **A struck-out sample counts as never taken.** If it was the cage's latest, the days since the one before are projected and aren't ranked, and the cage may be overdue.
-- **A sample weighed today can be struck out too.** The cage can't then be weighed again until Undo, which removes the sample and forgets that it was struck out. The projection that today's sample is compared with leaves out struck-out samples.
+- **A sample weighed today can be struck out too.** The cage can't then be weighed again until "Undo the weighing", which removes the sample and forgets that it was struck out. The projection that today's sample is compared with leaves out struck-out samples.
 
 ## The code
 
-In site/src, the rules have no vars or views. They run from `logbook` through `growth`, `ledger`, `conditions` and `comparison` to `ranking`, and `invent` makes the invented records. A file goes through `cells`, `rows` and `records`. `yardstick` isn't built: it says what like for like and setting aside mean, for the claims to hold that code to. The page's state is in `my_farm`, `books`, `choices` and `findings`, and `app` puts the views together.
+In site/src, the rules have no vars or views. They run from `logbook` through `growth`, `ledger`, `conditions` and `comparison` to `ranking`, and `invent` makes the invented records. A file goes through `cells`, `rows` and `records`, and `strikes` takes the struck-out samples out of a farm. `yardstick` isn't built: it says what like for like and setting aside mean, for the claims to hold that code to. The page's state is in `my_farm`, `kept_strikes`, `books`, `choices` and `findings`, and `app` puts the views together.
 
 The page uses Stet's look, data tables, range sliders, tabs, sheet, confirm dialog, file button and icons. Stet has no chart part here, so the charts are drawn by hand. It leaves out the tooltips, which belong to an element and so can't follow the pointer along a timeline, and shows a line of text above that chart instead. It also leaves out the toasts: why a file was refused has to stay while the file is mended, and go when it opens, so that's an alert at the top.
