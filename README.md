@@ -72,39 +72,45 @@ A judged cage's sheet names those that were set aside for it.
 
 ## The rules
 
+A *logbook* is one cage's records. Its days are *measured* up to its latest weighing, and *projected* after that. A *square* is one band of temperature and one of size on the map, and a day is *matched* if its square has a yardstick. A cage's *expected feed* is what the yardstick would have used for the same new growth, and its *extra feed* is what it used beyond that on its matched days.
+
+**The proofs cover the calculations, and not the page.** That the page hands them the right records, and shows their answers correctly, is only tested. So are the invented records.
+
 | Rule | Proved | Only tested |
 |-|-|-|
-| Fish stocked equal those alive, dead and harvested. | It holds for every logbook, whose totals are those of its days. A day is refused just when it would overdraw the cage. Each day's feed goes to the fish that haven't yet died or been harvested. | |
-| A combined ratio is total feed over total growth. | A cage's or a feed's totals are the sums over its selected measured days, and a ratio is their quotient, rounded down, or ∞ if the feed grew nothing. A combined ratio lies between those of its two parts, if both grew. A selection has just the days in its bands and on its feed. | Which selection a drag, a slider or a click makes. |
-| Harvested fish count as growth. | A cage's measured growth is what its live fish had gained by the latest weighing, plus what each harvested fish had gained when it left. A measured day's growth is one fish's gain, times the fish that don't die by that weighing. | |
-| No gram of a fish's weight earns feed twice. | A measured day's new growth is one fish's gain above its heaviest yet, times those same fish, so a day has none for weight that the fish had on an earlier one. Both sides of a comparison are priced on new growth alone. | |
-| Feed spent on fish that died is kept apart. | A measured day's lost feed is the share of the fish that die between then and the latest weighing, to the nearest gram. It's nothing if none died, however many were harvested. | |
-| Days after the latest weighing are projected, and aren't ranked. | A day is marked as projected just when no weighing is on or after it, and no such day reaches either side of a comparison. Nothing that's written on one changes a measured day, the ranking or the feeds' figures. | That the map and a sheet's total leave them out, and that the charts mark them. |
-| Growth between weighings follows warmth. | At every weighing, the estimate is the sample's weight. Fish start at their stocking weight, and weigh each morning what they did the evening before. A new weighing records its sample on the latest day, and changes nothing else in the logbook. | The curve between weighings, and the projection. Every day's gain and size band rest on that curve. |
-| Cages and feeds are compared like for like. | The expected feed, the part of it for deaths and the matched days' totals are just as "How a cage is judged" says, and nobody is among its own peers. Against the same yardstick, the same totals in every matched square get the same gap and verdict, whatever was eaten elsewhere. Less new growth on the same feed, in the same squares, never raises the expected feed. Whoever feeds at the yardstick's ratio or better in every matched square has no extra feed. | The costs, and the others' ratio that's shown beside a cage's. That nobody is set aside where the ratios differ only by size and temperature. |
-| Wasteful cages are set aside. | Those set aside for a cage, and for the feeds, are just those that steps 1 and 2 give. Nothing in a cage's own days changes which are set aside for it, or the days that it's held to in any square. Setting aside costs no cage a matched day. A feed's totals still count every cage. | The names on a sheet. |
-| The most wasteful cage comes first. | Each cage is listed once: those at +∞, then the rest in order of their gaps, and last those with under 21 matched days. A gap is the extra feed over the expected feed, and its two causes add up to it. With 21 matched days, a cage or a feed is blamed just when it's 10% or more over, and is thrifty just when it's 10% or more under. From 180 days, both are 5%. The blame goes to deaths just when they account for over half of the extra feed. | The headline, the words for each verdict, and when a sheet says that its days are too few to be sure. That ties go by name. |
-| A file is opened whole, or is refused. | A cage's rows are accepted just when it's stocked on its first day and no other, skips and repeats no day, has fish every morning, and never gives up more than it has. Its logbook then has those rows and nothing else. No row is filed over another. A farm that's opened has 1 to 24 cages and at most 6 feeds, and the rows that are filed span at most 1,100 days. | Reading the cells and rounding them, that every row reaches its cage, that a file within the limits isn't refused, the messages, and that a refusal leaves the page as it was. That no file stops the page. |
+| Fish stocked equal those alive, dead and harvested. | It holds for every logbook, whose totals are those of its days. A day is refused just when it takes out more fish than the cage has. Each day's feed goes to the fish that haven't yet died or been harvested. | |
+| A combined ratio is total feed over total growth. | The chosen days are just those at the chosen sizes and temperatures, and on the chosen feed. A cage's or a feed's totals add up its chosen, measured days. A ratio is feed over growth, rounded down, or ∞ if the feed grew nothing. A combined ratio lies between those of its two parts, if both grew. | What a drag, a slider or a click chooses. |
+| Harvested fish count as growth. | A cage's measured growth is what its live fish had gained by the latest weighing, plus what each fish harvested by then had gained when it left. A measured day's growth is one fish's gain, times the fish that don't die by that weighing. | |
+| No gram of a fish's weight earns feed twice. | A measured day's new growth counts only weight that the fish had on no earlier day. Both sides of a comparison earn feed on new growth alone. | |
+| Feed spent on fish that died is kept apart. | Fish that die by the latest weighing are charged their share of each day's feed, to the nearest gram. Harvested fish never are. Later deaths aren't counted, even if they empty the cage. | |
+| Days after the latest weighing are projected, and aren't ranked. | A day is projected just when there's no weighing on or after it. No projected day reaches either side of a comparison. Nothing that's written on one changes a measured day, the ranking, or a feed's ratio or gap. It does count in a feed's mean price. | That the map and a sheet's total leave them out, and that the charts mark them. |
+| Growth between weighings follows warmth. | Only the ends: fish start at their stocking weight, and the estimate is the sample's weight at every weighing. They weigh each morning what they did the evening before. Weighing today adds that sample, and changes nothing else in the logbook. | That the curve between weighings follows warmth, and the projection. Every day's gain and size band rest on that curve. |
+| Cages and feeds are compared like for like. | The matched days, the expected feed and its part for deaths are just as "How a cage is judged" says. No cage or feed is part of its own yardstick. Against a given yardstick: unmatched days change no gap or verdict; less new growth in the same squares never earns more feed; and feeding at the yardstick's ratio or better in every matched square leaves no extra feed. | The ratio under "Others". That nobody is set aside where the ratios differ only by size and temperature. |
+| Wasteful cages are set aside. | The cages set aside are just those that steps 1 and 2 give, both for a cage and for the feeds. Nothing in a cage's own records changes its yardstick. Setting aside costs no cage a matched day. A feed's ratio still counts every cage. | The names on a sheet. |
+| The most wasteful cage comes first. | Each cage is listed once: those at +∞, then the rest by their gaps, and last those with under 21 matched days. A gap is the extra feed over the expected feed, and its two causes add up to it. From 21 matched days, a cage or a feed is blamed just when it's 10% or more over, and is thrifty just when it's 10% or more under. From 180 days, both are 5%. The blame goes to deaths just when they account for over half of the extra feed. | The headline, the words for each verdict, and when a sheet says that its days are too few to be sure. That ties go by name. |
+| A file is opened whole, or is refused. | Once a cage's rows have been read and sorted, they're accepted just when it's stocked on its first day and no other, skips and repeats no day, has fish every morning, and never gives up more than it has. Its logbook then has that stocking, and one day for each row, with the row's date and feed type. No row replaces another. The limits of 1 to 24 cages, 6 feeds and 1,100 days are never passed. | Reading and rounding the cells, and that every row and each of its numbers reaches the logbook. That a good file isn't refused, the messages, and that a refusal leaves the page as it was. That no file stops the page. |
 | Saved records open with the same figures. | | All of it, in any order of rows and with awkward names. |
-| Prices are each day's own. | A day's cost is its feed times its price. A feed's mean price is its total cost over its total weight, to the nearest cent, or none if it has no weight. | |
+| Prices are each day's own. | A day's cost is its feed times its price. A feed's mean price is its total cost over its total weight, to the nearest cent, or none if none of it was given. | What extra feed costs, which is every amount in euros in the headline, the ranking and a sheet. |
 | An empty cage is never overdue. | A cage is overdue just when it has fish, and has gone 60 days since its latest sample, or since it was stocked. | That those days run to the file's latest date. |
-| Striking out changes nothing but samples. | A cage loses just the samples that are struck out for it on that farm. No day's feed, price, temperature, deaths or harvest changes, and nor does the stocking, the head count, or a day's cost or fish fed. A cage's list has just the samples that it lost, oldest first. | That a button strikes out its own row's sample, and that the page follows. The line under the ranking, the focus, today's sample, and what's saved. |
-| Putting back every sample gives the figures from before. | Striking out adds just that sample to those struck out, and putting back removes just that one. A farm depends only on which of its own are struck out, in whatever order. With none, its logbooks are exactly as recorded. | That the page then shows what it did before. |
-| Each farm has its own struck-out samples. | Clearing your farm's removes all of those, and none of an invented farm's. That's done only after a file that wasn't refused, or a yes to forgetting. | That opening and forgetting do clear them. Keeping them through a reload, and in two tabs. |
+| Striking out changes nothing in the records but samples. | A cage loses just the samples that are struck out for it on that farm, and its list has just those, oldest first. No day's feed, price, temperature, deaths or harvest changes, and nor does the stocking or the head count. But without a cage's latest sample, its last days are projected, so their feed leaves the totals. | That a button strikes out its own row's sample. The line under the ranking, the focus, today's sample, and what's saved. |
+| Putting back every sample gives the figures from before. | Striking out and putting back each affect just that sample, and their order makes no difference. With none struck out, a farm's logbooks are exactly as recorded. | That the page then shows what it did before. |
+| Each farm has its own struck-out samples. | Clearing your farm's clears all of them, and none of an invented farm's. They're never cleared unless a file has been read without being refused, or you've said yes to forgetting. | That opening and forgetting do clear them, and that a reload doesn't. What two tabs show. |
 | A blamed cage's curve has its name. | Each blamed curve is given a place for its name. | That the names are drawn, and don't overlap. |
-| Your records stay with you. | "Forget my records" removes them only after a yes. The build also checks that the page makes no HTTP requests of its own. | Keeping them, replacing them, and what two tabs show. |
+| Your records stay with you. | "Forget my records" removes them only after a yes. The build also checks that the page makes no HTTP requests of its own. | Keeping them, and what two tabs show. Replacing them with another file, which doesn't ask first. |
 
-The proofs of the figures begin at a logbook and end at a standing. They say nothing about the invented records, which books the page passes to the rules, or what it draws. Nor do they cover numbers too large for their 64 or 128 bits, which would stop the calculation. Tests open files with the most extreme numbers and dates that the limits allow. That a count, a feed or a weight is in range, and that a cage being weighed has a day to write on, is checked at run time wherever it isn't proved.
+It isn't proved that every number stays small enough to calculate with, or that every count, feed and weight is in range. Where there's no proof, that's checked as the page runs, and a bad number stops the calculation. Tests open files with the most extreme numbers and dates that the limits allow.
 
-Page tests read back the figures, bars and curves, and compare them with a separate, plain model in site/src/model.tests. The ranking, the cages set aside and the feeds are also compared with that model on generated farms, which have lighter samples, unfed days and emptied cages. Other tests check, on twenty invented farms, that the ranking finds each planted trouble and, with nothing brushed, blames no well-run cage. The diagnosis of a cage at +∞ is tested as a value, and not on the page.
+Page tests read back the figures, bars and curves, and compare them with a separate, plain model in site/src/model.tests. The ranking, the cages set aside and the feeds are also compared with that model on generated farms, which have lighter samples, unfed days and emptied cages. The diagnosis of a cage at +∞ is tested as a value, and not on the page.
+
+**A blamed cage may be innocent.** Tests check that on farms 1 to 20 the ranking finds each planted trouble and, with nothing brushed, blames no well-run cage. But 27 of the first 200 farms do blame one, at up to +7.8%. REVIEWS.md lists other cases where the rules can mislead.
 
 ## What the brief left open
 
 - **Warmth** is degrees above 10 °C, added up by day, and the cube root of a fish's weight rises in step with it. A projection carries on the latest stretch's rate, and never falls. It stops at 5,000 g, the heaviest that a sample may be, since a sharp rise in a few cold days would otherwise run away. A cage with no sample stays at its stocking weight.
-- **Growth leaves out fish that died** by the latest weighing. They're taken to have eaten an equal share each day until then. A later death counts once the cage is next weighed.
+- **Growth leaves out fish that died** by the latest weighing. They're taken to have eaten an equal share each day until then. A later death counts once the cage is next weighed, so it never counts in a cage that's emptied first.
 - **Similar** means the same 2 °C band and the same 50 g band, and the outer bands are open. A brush snaps to those bands.
 - **A day with no yardstick** counts in its cage's plain ratio, but not in its gap, and the sheet says how many there are.
-- **Feed that bought no new growth is all extra,** in a square that has a yardstick. A cage that was fed on its matched days and has no expected feed at all, as when every fish died, comes first with a gap of +∞ and a full bar.
+- **Feed that bought no new growth is all extra,** in a square that has a yardstick. A cage that was fed on its matched days and has no expected feed at all, as when every fish died by its latest weighing, comes first with a gap of +∞ and a full bar.
 - **Ties** in the ranking go by name, except that at +∞ the cage that was given more feed on the chosen days comes first.
 - **A gap is a lead, and not a verdict.** A narrow selection rests on few samples. An older cage has had longer to lose fish.
 
