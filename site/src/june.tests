@@ -37,6 +37,14 @@ pub fn Table.changed(take self, line: Int, column: Column, cell: Str) -> Table {
   self
 }
 
+// Fills a column on some of a cage's days, which count from 1.
+pub fn Table.filled(take self, cage: Str, days: [Int], column: Column, cell: Str) -> Table {
+  first = @lines.find_where(line => line[1] == cage) else panic("there's no cage {cage}")
+  for day in days { @lines[first + day - 1][Int(column)] = cell }
+
+  self
+}
+
 pub fn Table.without(take self, line: Int) -> Table {
   @lines.remove(line - 2)
   self

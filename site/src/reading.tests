@@ -1,5 +1,6 @@
 // Reads the page back, and compares it with the plain model.
-import test_tabs { BrowserTab, css }
+import test_tabs { BrowserTab, css, open_tab }
+import ./june { Table }
 import ./model { Fact, number_in }
 
 pub fn ranked_names(tab: BrowserTab) -> List<Text> { tab.texts(css(".league td.cage b")) }
@@ -9,12 +10,20 @@ pub fn open_records(tab: BrowserTab, text: Str, name: Str = "june.csv") {
   tab.type(css("input[type=file]"), name)
 }
 
+pub fn tab_of(file: Table) -> BrowserTab {
+  tab = open_tab("/")
+  open_records(tab, file.text())
+  tab
+}
+
 pub fn strike_out(tab: BrowserTab, date: Str) { tab.click("Strike out the sample of {date}") }
 
 pub fn put_back(tab: BrowserTab, date: Str) { tab.click("Put back the sample of {date}") }
 
 // Each cage's name and gap, in the ranking's order.
 pub fn gaps(tab: BrowserTab) -> Text { tab.texts(css(".league :is(td.cage b, td.gap)")).join(" ") }
+
+pub fn feed_gaps(tab: BrowserTab) -> List<Text> { tab.texts(css(".feed .finding")) }
 
 // Each tolerance is what the page's own rounding can come to.
 pub fn expect_league(tab: BrowserTab, facts: [Fact]) {
