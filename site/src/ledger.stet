@@ -3,6 +3,7 @@
 // Every fish that's in the cage on a measured day goes one of three ways. It's harvested, it's
 // still alive at the latest weighing, or it dies before then. The first two are the survivors,
 // whose growth counts. The others ate their share of the feed, and the farm has nothing for it.
+import ./diets { Diet }
 import ./growth
 import ./logbook { Entry, Logbook, Sample, Weight }
 import ./tally { Tally }
@@ -16,6 +17,8 @@ pub type Day {
   pub readonly morning_weight: Weight,
   pub readonly evening_weight: Weight,
   pub readonly is_projected: Bool,
+  // What was given from the weighing before this day to the one that ends or follows it.
+  pub readonly diet: Diet,
   pub readonly tally: Tally,
 }
   // All of the day's feed is counted, and no more of it is put down to deaths than was given.
@@ -95,6 +98,15 @@ pub fn days_of(book: Logbook) -> List<Day> {
   claim every i, day in measured {
     earns_only_above(day, book.stocking_weight)
       and every earlier in measured[..i] { earns_only_above(day, earlier.evening_weight) }
+  }
+
+  // A measured day's diet is that of the whole stretch between its two weighings.
+  claim every from in 0..book.entries.size {
+    every to in from + 1..=book.entries.size {
+      if diets.is_stretch(book.entries, from, to) {
+        every i in from..to { diets.is_diet(result[i].diet, book.entries[from..to]) }
+      }
+    }
   }
 
   // No feed is put down to deaths unless a fish died later, however many were harvested.
@@ -203,6 +215,7 @@ fn follow(
       and day.entry == entries[i]
       and day.evening_weight == weights[i]
       and day.is_projected == is_projected
+      and day.diet == diets.by_day(entries)[i]
   }
 
   claim every i, day in result {
@@ -232,6 +245,7 @@ fn follow(
         + harvested_growth(result, start.weight)
   }
 
+  diet_by_day = diets.by_day(entries)
   var days = List<Day>(), fish = start.fish, morning_weight = start.weight
   var survivors = fish - entries.sum(entry => entry.deaths), heaviest = start.heaviest
   for i, entry in entries {
@@ -255,6 +269,7 @@ fn follow(
       morning_weight,
       evening_weight,
       is_projected,
+      diet: diet_by_day[i],
       tally,
     })
 
