@@ -8,6 +8,8 @@ import ./logbook { Entry, Logbook }
 pub data Fact {
   cage: Text,
   feed: Feed,
+  // The feeds that were given between the weighings on either side of it.
+  stretch_feeds: Set<Feed>,
   celsius: F64,
   grams: F64,
   gain: F64,
@@ -50,6 +52,7 @@ pub fn facts_of(cages: [Cage]) -> List<Fact> {
       facts.push(Fact {
         cage: cage.name,
         feed: entry.feed,
+        stretch_feeds: feeds_around(entries, i),
         celsius: F64(entry.tenths_celsius) / 10.0,
         grams,
         gain,
@@ -68,6 +71,14 @@ pub fn facts_of(cages: [Cage]) -> List<Fact> {
   }
 
   facts
+}
+
+fn feeds_around(entries: [Entry], day: Int) -> Set<Feed> {
+  var first = day, last = day
+  while first > 0 and entries[first - 1].sample is none { first -= 1 }
+  while entries[last].sample is none { last += 1 }
+
+  Set.of(entries[first..last + 1].filter(it => it.feed_given > 0).map(it => it.feed))
 }
 
 // A fish's weight after some days, which must not go past the latest weighing.
@@ -180,8 +191,11 @@ pub fn cage_gap(facts: [Fact], name: Str) -> Gap? {
 
 pub fn feed_gap(facts: [Fact], feed: Feed) -> Gap? {
   aside = set_aside(facts)
-  kept = facts.filter(it => not aside.has(it.cage))
-  gap(kept.filter(it => it.feed == feed), kept.filter(it => it.feed != feed))
+  kept = facts.filter(it => not aside.has(it.cage) and it.stretch_feeds.size == 1)
+  gap(
+    kept.filter(it => it.stretch_feeds.has(feed)),
+    kept.filter(it => not it.stretch_feeds.has(feed)),
+  )
 }
 
 // The number in a text such as "−€1,200" or "+4.5%".

@@ -5,7 +5,7 @@ import ./feeds { Feed }
 import ./ledger { Day }
 import ./logbook { Logbook }
 import ./tally
-import ./yardstick { all_but, by_feed, is_standing, pooled }
+import ./yardstick { all_but, by_diet, by_feed, is_standing, pooled }
 
 // A cage that's this many thousandths over is no yardstick for the rest.
 pub const set_aside_from = 100
@@ -151,7 +151,8 @@ pub fn compare_feeds(cages: [List<Day>], feed_count: Size, selection: Selection)
     )
   }
 
-  spec kept = by_feed(pooled(chosen, yardstick.remaining(chosen, everyone)), feed_count)
+  // No feed is compared on growth that it shared with another, on either side.
+  spec kept = by_diet(pooled(chosen, yardstick.remaining(chosen, everyone)), feed_count)
   claim every i, standing in result {
     is_standing(standing, kept[i], pooled(kept, all_but(feed_count, i)))
   }

@@ -1,5 +1,6 @@
 // Compares the rules with the plain model, on books that are rougher than any invented farm's. They
-// have lighter samples, water under 10 °C, days with no feed, and cages that are emptied.
+// have lighter samples, water under 10 °C, days with no feed, feeds that change between weighings,
+// and cages that are emptied.
 import random { Rng }
 import ./comparison { Standing, Verdict }
 import ./conditions { Selection, Span }
@@ -9,6 +10,7 @@ import ./ledger
 import ./logbook { Entry, Logbook, Weight }
 import ./model
 import ./ranking { Ranked }
+import ./tally { Tally }
 
 // The fish stay near 100 g and the water has a few temperatures, so that the cages often meet.
 fn rough_cage(edit rng: Rng, name: Text) -> Cage {
@@ -19,10 +21,11 @@ fn rough_cage(edit rng: Rng, name: Text) -> Cage {
     weight = max(weight + rng.between(-12_000, 24_000), 1)
     for day in 1..=days {
       deaths = some_of(edit rng, book.alive)
+      is_skipped = rng.chance(0.1)
       entry = Entry {
         tenths_celsius: [60, 139, 140, 159, 275][rng.below(5)],
-        feed,
-        feed_given: if is_fed { rng.between(1, 3000) } else { 0 },
+        feed: if is_skipped or rng.chance(0.01) { rng.below(3) } else { feed },
+        feed_given: if is_fed and not is_skipped { rng.between(1, 3000) } else { 0 },
         cents_a_kilo: 100 + day,
         deaths,
         harvested: some_of(edit rng, book.alive - deaths),
@@ -100,12 +103,41 @@ test "a rough farm's feeds stand as in the plain model" (seed: u32) {
   }
 }
 
+fn feed_gaps(cages: [Cage]) -> List<(Tally, i128)> {
+  standings = ranking.compare_feeds(cages.map(it => ledger.days_of(it.book)), 3, Selection {})
+  standings.map(it => (it.matched, i128(it.expected_feed)))
+}
+
+// Names other feeds wherever no sample can tell: on unfed days, and in stretches with several.
+fn renamed(cage: Cage) -> Cage {
+  var book = Logbook(cage.book.stocked, cage.book.stocking_weight)
+  facts = model.facts_of([cage])
+  for i, entry in cage.book.entries {
+    is_sure = entry.feed_given > 0 and facts.get(i)?.stretch_feeds.size == 1
+    book.record(
+      if is_sure { entry } else { Entry { ..entry, feed: (entry.feed + 1) % 3 } }
+    ) catch _ {
+      panic("the same fish were taken out before")
+    }
+  }
+
+  Cage { ..cage, book }
+}
+
+test "no feed's gap depends on which feeds shared a stretch, or on an unfed day's name" (
+  seed: u32,
+) {
+  cages = rough_farm(Int(seed))
+  expect feed_gaps(cages.map(renamed)) == feed_gaps(cages)
+}
+
 test "rough farms reach every verdict, and the cases that invented farms don't" {
   rows = List.filled_by(60, seed => ranked(rough_farm(seed))).flatten()
   for count in 0..=2 { expect rows.any(row => row.set_aside.size == count) }
   standings = rows.map(row => row.standing)
   for verdict in Verdict.all { expect standings.any(it => it.verdict() == verdict) }
   expect standings.any(it => it.is_off_the_scale())
+  expect any seed in 0..60 { feed_gaps(rough_farm(seed))[0].0.days >= 21 }
   expect standings.any(it => it.excess() is not none and it.tally.growth < 0)
 }
 

@@ -1,6 +1,7 @@
 // What "like for like" means, in the README's words. The claims on `compare` and on the rankings
 // say that the code gives these answers. Nothing here is built, and it calls none of that code.
 import ./comparison { Standing }
+import ./diets { Diet }
 import ./ledger { Day }
 import ./tally { Tally }
 
@@ -181,6 +182,11 @@ pub spec fn days_for(cages: [List<Day>], judged: Int) -> [Day] {
 
 pub spec fn by_feed(days: [Day], feed_count: Int) -> [List<Day>] {
   range_list(0, feed_count).map(feed => days.filter(day => day.entry.feed == feed))
+}
+
+// The days on which each feed is compared, which are those of the stretches that it had to itself.
+pub spec fn by_diet(days: [Day], feed_count: Int) -> [List<Day>] {
+  range_list(0, feed_count).map(feed => days.filter(day => day.diet == Diet.only(feed)))
 }
 
 // Less new growth on the same feed never makes less of that feed extra, and no more of it is extra
