@@ -68,6 +68,8 @@ A judged cage's sheet names those that were set aside for it.
 
 **For the feeds,** steps 1 and 2 are done once, with all the cages, at the chosen sizes and temperatures and on any feed. The feeds are compared on the remaining cages' days alone, with no falling back. The ratio on a feed's button counts every cage.
 
+**A feed is compared only where it was given alone.** A *stretch* runs from one weighing to the next, and stocking counts as a weighing. A feed's gap, and its part in the other feeds' yardstick, come from the stretches in which it was the only feed given. Their unfed days count for it, whatever their rows name. A stretch with several feeds counts for none, even if just one feed's days are chosen, and so does a stretch with no feed given. If any have several, a line under the feeds counts their measured days across the farm, whatever is chosen. A feed's ratio and price, and what clicking it chooses, go by the name in each row.
+
 **A short record needs a wider gap.** It takes 21 matched days to be ranked. With under 180, a cage or a feed is blamed from 10% over, and is thrifty from 10% under. With 180 or more, it's 5%. The order goes by gap either way. Where a gap of 5% or more is "In line", the sheet says that its days are too few to be sure.
 
 ## The rules
@@ -86,6 +88,7 @@ A *logbook* is one cage's records. Its days are *measured* up to its latest weig
 | Days after the latest weighing are projected, and aren't ranked. | A day is projected just when there's no weighing on or after it. No projected day reaches either side of a comparison. Nothing that's written on one changes a measured day, the ranking, or a feed's ratio or gap. It does count in a feed's mean price. | That the map and a sheet's total leave them out, and that the charts mark them. |
 | Growth between weighings follows warmth. | Only the ends: fish start at their stocking weight, and the estimate is the sample's weight at every weighing. They weigh each morning what they did the evening before. Weighing today adds that sample, and changes nothing else in the logbook. | That the curve between weighings follows warmth, and the projection. Every day's gain and size band rest on that curve. |
 | Cages and feeds are compared like for like. | The matched days, the expected feed and its part for deaths are just as "How a cage is judged" says. No cage or feed is part of its own yardstick. Against a given yardstick: unmatched days change no gap or verdict; less new growth in the same squares never earns more feed; and feeding at the yardstick's ratio or better in every matched square leaves no extra feed. | The ratio under "Others". That nobody is set aside where the ratios differ only by size and temperature. |
+| No feed's gap rests on growth that it shared with another. | Each day of a stretch is marked with the one feed that was given in it, or as having had several or none. On both sides, the feeds are compared on just the days that are marked with one feed. Shared stretches do still count towards which cages are set aside. | The line under the feeds. |
 | Wasteful cages are set aside. | The cages set aside are just those that steps 1 and 2 give, both for a cage and for the feeds. Nothing in a cage's own records changes its yardstick. Setting aside costs no cage a matched day. A feed's ratio still counts every cage. | The names on a sheet. |
 | The most wasteful cage comes first. | Each cage is listed once: those at +∞, then the rest by their gaps, and last those with under 21 matched days. A gap is the extra feed over the expected feed, and its two causes add up to it. From 21 matched days, a cage or a feed is blamed just when it's 10% or more over, and is thrifty just when it's 10% or more under. From 180 days, both are 5%. The blame goes to deaths just when they account for over half of the extra feed. | The headline, the words for each verdict, and when a sheet says that its days are too few to be sure. That ties go by name. |
 | A file is opened whole, or is refused. | Once a cage's rows have been read and sorted, they're accepted just when it's stocked on its first day and no other, skips and repeats no day, has fish every morning, and never gives up more than it has. Its logbook then has that stocking, and one day for each row, with the row's date and feed type. No row replaces another. The limits of 1 to 24 cages, 6 feeds and 1,100 days are never passed. | Reading and rounding the cells, and that every row and each of its numbers reaches the logbook. That a good file isn't refused, the messages, and that a refusal leaves the page as it was. That no file stops the page. |
@@ -100,7 +103,7 @@ A *logbook* is one cage's records. Its days are *measured* up to its latest weig
 
 It isn't proved that every number stays small enough to calculate with, or that every count, feed and weight is in range. Where there's no proof, that's checked as the page runs, and a bad number stops the calculation. Tests open files with the most extreme numbers and dates that the limits allow.
 
-Page tests read back the figures, bars and curves, and compare them with a separate, plain model in site/src/model.tests. The ranking, the cages set aside and the feeds are also compared with that model on generated farms, which have lighter samples, unfed days and emptied cages. The diagnosis of a cage at +∞ is tested as a value, and not on the page.
+Page tests read back the figures, bars and curves, and compare them with a separate, plain model in site/src/model.tests. The ranking, the cages set aside and the feeds are also compared with that model on generated farms, which have lighter samples, unfed days, feeds that change between weighings and emptied cages. The diagnosis of a cage at +∞ is tested as a value, and not on the page.
 
 **A blamed cage may be innocent.** Tests check that on farms 1 to 20 the ranking finds each planted trouble and, with nothing brushed, blames no well-run cage. But 27 of the first 200 farms do blame one, at up to +7.8%. REVIEWS.md lists other cases where the rules can mislead.
 
@@ -131,6 +134,6 @@ Page tests read back the figures, bars and curves, and compare them with a separ
 
 ## The code
 
-In site/src, the rules have no vars or views. They run from `logbook` through `growth`, `ledger`, `conditions` and `comparison` to `ranking`, and `invent` makes the invented records. A file goes through `cells`, `rows` and `records`, and `strikes` takes the struck-out samples out of a farm. `yardstick` isn't built: it says what like for like and setting aside mean, for the claims to hold that code to. The page's state is in `my_farm`, `kept_strikes`, `books`, `choices` and `findings`, and `app` puts the views together.
+In site/src, the rules have no vars or views. They run from `logbook` through `growth`, `diets`, `ledger`, `conditions` and `comparison` to `ranking`, and `invent` makes the invented records. A file goes through `cells`, `rows` and `records`, and `strikes` takes the struck-out samples out of a farm. `yardstick` isn't built: it says what like for like and setting aside mean, for the claims to hold that code to. The page's state is in `my_farm`, `kept_strikes`, `books`, `choices` and `findings`, and `app` puts the views together.
 
 The page uses Stet's look, data tables, range sliders, tabs, sheet, confirm dialog, file button and icons. Stet has no chart part here, so the charts are drawn by hand. It leaves out the tooltips, which belong to an element and so can't follow the pointer along a timeline, and shows a line of text above that chart instead. It also leaves out the toasts: why a file was refused has to stay while the file is mended, and go when it opens, so that's an alert at the top.

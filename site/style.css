@@ -187,6 +187,7 @@ html, body { background: var(--paper) }
 .slider, .feeds { margin-top: 0.6rem }
 .slider p, .feeds p { display: flex; gap: 0.35rem; font-size: 0.85rem }
 .slider output, .feeds p span { color: var(--muted-foreground) }
+.several-feeds { margin: 0.6rem 0 0 }
 
 .heat-map {
   display: block;

@@ -40,6 +40,12 @@ pub view Method() {
         </dd>
       </div>
       <div>
+        <dt>"A feed is compared only where it was given alone"</dt>
+        <dd>
+          "A feed's gap counts only the stretches, from stocking or one weighing to the next, in which it was the only feed given. Their unfed days count for it too. A stretch with several feeds, or none, counts for no feed. A feed's ratio still counts every measured day that names it."
+        </dd>
+      </div>
+      <div>
         <dt>"A short record needs a wider gap"</dt>
         <dd>
           "It takes {min_compared_days} matched days to be ranked. With under {long_record_days}, a cage or a feed is in line unless its gap is {short_record_tolerance / 10}% or more. With {long_record_days} or more, {tolerance / 10}% is enough."

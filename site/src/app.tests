@@ -26,6 +26,7 @@ test "the method gives the rules' own numbers" {
   for rule in [
     "Only new growth earns feed",
     "While the first is 10% or more over, it's set aside",
+    "in which it was the only feed given",
     "under 7 days or no new growth",
     "It takes 21 matched days to be ranked. With under 180,",
     "its gap is 10% or more. With 180 or more, 5% is enough.",

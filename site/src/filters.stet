@@ -42,6 +42,11 @@ view Feeds() {
       <FeedButton feed={feed} standing={standing}/>
     }
   </div>
+  if findings.days_on_several_feeds > 0 {
+    <p class="hint several-feeds">
+      "The feeds' gaps leave out {findings.days_on_several_feeds.with_commas()} of the farm's measured days. Several feeds were given between the same two weighings, so nothing shows which grew the fish."
+    </p>
+  }
 }
 
 view FeedButton(feed: Feed, standing: Standing) {

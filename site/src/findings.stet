@@ -19,6 +19,10 @@ pub fn names_set_aside_for(cage: Int) -> List<Text> {
 
 pub live feeds = ranking.compare_feeds(books.days, books.feeds.size, choices.selection)
 
+// The farm's measured days that count in no feed's gap for having had several, whatever is chosen.
+pub live days_on_several_feeds =
+  books.all_days.count(day => not day.is_projected and day.diet is :several)
+
 // The whole farm's totals in each cell. The brush doesn't narrow these, since it's drawn over them.
 live feed = choices.selection.feed
 pub live cells = comparison.by_cell(Selection { feed: @feed }.counted(books.all_days))

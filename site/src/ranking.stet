@@ -1,6 +1,7 @@
 // Puts the cages in order, and compares the feeds, over the days that are selected.
 import ./comparison { Group, Standing, compare, days_by_group }
 import ./conditions { Selection, cell_of }
+import ./diets { Diet }
 import ./feeds { Feed }
 import ./ledger { Day }
 import ./logbook { Logbook }
@@ -138,7 +139,8 @@ proof fn sorts_by_gap(upper: Standing, lower: Standing) {
 
 // Each feed against the other feeds, in the farm's order. The selection's own feed is
 // ignored, since there would be nothing left to compare it with. A standing's `tally` counts every
-// cage, but only the cages that aren't set aside are compared.
+// day that names the feed, but only the cages that aren't set aside are compared, and only on the
+// stretches in which they had one feed.
 pub fn compare_feeds(cages: [List<Day>], feed_count: Size, selection: Selection) -> List<Standing> {
   spec chosen =
     cages.map(days => days.filter(day => selection.has_cell(cell_of(day)) and not day.is_projected))
@@ -171,7 +173,7 @@ pub fn compare_feeds(cages: [List<Day>], feed_count: Size, selection: Selection)
   all = numbers_below(cages.size)
   prove identical(all, everyone)
   remaining = without_the_wasteful(groups, all)
-  feeds = groups_of(List.filled_by(feed_count, feed => days_on(feed, groups, remaining)))
+  feeds = groups_of(List.filled_by(feed_count, feed => days_only_on(feed, groups, remaining)))
   prove identical(days_by_group(feeds), kept)
   numbers = numbers_below(feeds.size)
   prove every i in 0..feeds.size { identical(numbers.without(i), all_but(feeds.size, i)) }
@@ -188,9 +190,20 @@ fn days_on(feed: Feed, groups: [Group], numbers: [Int]) -> List<Day> {
     result,
     pooled(days_by_group(groups), numbers).filter(day => day.entry.feed == feed),
   )
-  claim every day in result { not day.is_projected }
 
   numbers.flat_map(number => groups[number].days.filter(day => day.entry.feed == feed))
+}
+
+// Their days in the stretches where it was the only feed given.
+fn days_only_on(feed: Feed, groups: [Group], numbers: [Int]) -> List<Day> {
+  proved require every number in numbers { 0 <= number < groups.size }
+  claim identical(
+    result,
+    pooled(days_by_group(groups), numbers).filter(day => day.diet == Diet.only(feed)),
+  )
+  claim every day in result { not day.is_projected }
+
+  numbers.flat_map(number => groups[number].days.filter(day => day.diet == Diet.only(feed)))
 }
 
 // Nothing that's written after a cage's latest weighing changes the ranking or the feeds' figures,

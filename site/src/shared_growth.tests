@@ -1,9 +1,11 @@
 // A feed is compared only from one weighing to the next, where it was the only feed given.
-import test_tabs { css }
+import test_tabs { BrowserTab, css, open_tab }
 import ./june { Table, june }
-import ./reading { feed_gaps, gaps, tab_of }
+import ./reading { feed_gaps, gaps, strike_out, tab_of }
 
 with test_tabs
+
+fn note(tab: BrowserTab) -> List<Text> { tab.texts(css(".filters .several-feeds")) }
 
 // Three cages get 110 kg of Alfa a day in June and 150 kg of Beta in July, and end at 149 g.
 fn changed_feed(sample_in_june: Str) -> Table {
@@ -25,8 +27,41 @@ test "feeds that were changed between weighings keep their ratios, and have no g
   expect gaps(tab) == "K1 0.0% K2 0.0% K3 0.0%"
 }
 
-test "a weighing at the change gives them gaps" {
-  expect feed_gaps(tab_of(changed_feed("130"))) == ["−30.3%", "+43.5%"]
+test "a line counts the measured days that had several feeds, whatever is chosen" {
+  tab = tab_of(changed_feed(""))
+  line = "The feeds' gaps leave out 180 of the farm's measured days. Several feeds were given between the same two weighings, so nothing shows which grew the fish."
+  expect note(tab) == [line]
+  tab.click(css(".feed-1"))
+  expect tab.texts(css(".totals dd"))[0] == "13.5 t" and note(tab) == [line]
+  tab.type("Warmest water", "18")
+  expect note(tab) == [line]
+}
+
+test "a stretch is still shared when only one feed's days are chosen" {
+  var file = changed_feed("")
+  file.add_cage("K4", "Beta", "200", "1.50")
+  for cage in ["K1", "K2", "K3"] {
+    file = file.filled(cage, List.filled_by(30, i => 31 + i), :celsius, "14")
+  }
+
+  tab = tab_of(file)
+  tab.type("Coldest water", "20")
+  expect feed_gaps(tab) == ["–", "–"]
+}
+
+test "a change of feed on projected days isn't counted, and nor is any on farm 1" {
+  tab = tab_of(june(k2_days: 40).filled("K2", [35], :feed, "Beta"))
+  expect note(tab).is_empty() and feed_gaps(tab) == ["0.0%", "0.0%"]
+  tab.visit("/?farm=1")
+  expect note(tab).is_empty()
+}
+
+test "a weighing at the change gives them gaps, but not in a cage where it's struck out" {
+  tab = tab_of(changed_feed("130"))
+  expect feed_gaps(tab) == ["−30.3%", "+43.5%"] and note(tab).is_empty()
+  tab.click("Open cage K1")
+  strike_out(tab, "30 Jun 2026")
+  expect feed_gaps(tab) == ["−30.3%", "+43.5%"] and note(tab)[0].contains("leave out 60 of")
 }
 
 fn unfed_on_sundays() -> Table {
@@ -41,6 +76,12 @@ fn unfed_on_sundays() -> Table {
 
 test "unfed days count for their stretch's feed, whatever their rows name" {
   tab = tab_of(unfed_on_sundays())
-  expect feed_gaps(tab) == ["0.0%", "0.0%", "–"]
+  expect feed_gaps(tab) == ["0.0%", "0.0%", "–"] and note(tab).is_empty()
   expect gaps(tab).starts_with("Νότος +50.0%")
+}
+
+test "a stretch with no feed given counts for no feed" {
+  file = june(k2_days: 45).filled("K2", List.filled_by(15, i => 31 + i), :feed_kg, "0")
+  tab = tab_of(file.filled("K2", [45], :sample_g, "141"))
+  expect feed_gaps(tab) == ["0.0%", "0.0%"] and note(tab).is_empty()
 }
