@@ -36,7 +36,7 @@ pub data Cell { temperature: Int, size: Int }
 pub const cell_count = Axis.temperature.bands * Axis.size.bands
 
 pub fn cell_of(day: Day) -> Cell {
-  claim result.temperature == yardstick.water_band(day) and result.size == yardstick.size_band(day)
+  claim result.temperature == yardstick.water_band(day) and result.size == yardstick.map_band(day)
 
   Cell {
     temperature: Axis.temperature.band_of(day.entry.tenths_celsius.floor_div(10)),
@@ -66,7 +66,7 @@ pub fn Selection.has(self, day: Day) -> Bool {
   claim result
     == ((@feed is none or @feed == day.entry.feed)
       and @temperatures.from <= 12 + 2 * yardstick.water_band(day) < @temperatures.to
-      and @sizes.from <= 50 * yardstick.size_band(day) < @sizes.to)
+      and @sizes.from <= 50 * yardstick.map_band(day) < @sizes.to)
 
   (@feed is none or @feed == day.entry.feed) and @has_cell(cell_of(day))
 }

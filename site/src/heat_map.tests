@@ -32,7 +32,7 @@ fn expect_squares(tab: BrowserTab, facts: [Fact]) {
   for row in 0..10 {
     for column in 0..8 {
       figures = tab.texts(css(".square text[x='{56 + column * 33}'][y='{211 - row * 21}']"))
-      days = facts.filter(it => model.conditions(it) == (6 + column, row))
+      days = facts.filter(it => model.place_on_map(it) == (6 + column, row))
       if days.is_empty() {
         expect figures.is_empty()
       } else {

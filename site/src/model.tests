@@ -102,11 +102,20 @@ fn weighed_after(cage: Cage, days: Int) -> F64 {
 
 pub fn ratio(facts: [Fact]) -> F64 { facts.sum(it => it.eaten) / facts.sum(it => it.grown) }
 
-pub fn conditions(fact: Fact) -> (Int, Int) {
+pub fn place_on_map(fact: Fact) -> (Int, Int) {
   (
     (fact.celsius / 2.0).floor().to_int_clamped(6, 13),
     (fact.grams / 50.0).floor().to_int_clamped(0, 9),
   )
+}
+
+const size_edges: List<Int> = [
+  50, 100, 150, 200, 250, 300, 350, 400, 450, 600, 700, 800, 900, 1000, 1100, 1200, 1300, 1400, 1500,
+]
+
+// Days are matched with those that have the same.
+pub fn conditions(fact: Fact) -> (Int, Int) {
+  (place_on_map(fact).0, size_edges.count(edge => fact.grams >= F64(edge)))
 }
 
 pub data Gap {

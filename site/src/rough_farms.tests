@@ -12,9 +12,9 @@ import ./model
 import ./ranking { Ranked }
 import ./tally { Tally }
 
-// The fish stay near 100 g and the water has a few temperatures, so that the cages often meet.
-fn rough_cage(edit rng: Rng, name: Text) -> Cage {
-  var weight = rng.between(80_000, 110_000)
+// The fish stay near `grams` and the water has a few temperatures, so that the cages often meet.
+fn rough_cage(edit rng: Rng, name: Text, grams: Int) -> Cage {
+  var weight = grams * 1000 + rng.between(-20_000, 10_000)
   var book = Logbook(rng.between(100, 1000), weight)
   for _ in 0..rng.between(0, 6) {
     (days, feed, is_fed) = (rng.between(1, 40), rng.below(2), rng.chance(0.9))
@@ -43,9 +43,9 @@ fn some_of(edit rng: Rng, fish: Int) -> Int {
   if rng.chance(0.002) { fish } else if rng.chance(0.1) { rng.below(fish / 10 + 1) } else { 0 }
 }
 
-fn rough_farm(seed: Int) -> List<Cage> {
+fn rough_farm(seed: Int, grams: Int = 100) -> List<Cage> {
   var rng = random.new(seed), cages = List<Cage>()
-  for i in 0..4 { cages.push(rough_cage(edit rng, "{i}")) }
+  for i in 0..4 { cages.push(rough_cage(edit rng, "{i}", grams)) }
 
   cages
 }
@@ -92,6 +92,13 @@ test "the ranking of a rough farm is that of the plain model" (seed: u32) {
     },
     facts.filter(it => it.celsius < 16.0 and it.grams >= 100.0 and it.feed == Brand.rich.feed()),
   )
+}
+
+test "so it is with big fish, of two sizes" (seed: u32, first: u8, second: u8) {
+  smaller = rough_farm(Int(seed), grams: 400 + 50 * (Int(first) % 26))
+  larger = rough_farm(Int(seed) + 1, grams: 400 + 50 * ((Int(first) + Int(second) % 5) % 26))
+  cages = smaller[..2] + larger[2..]
+  expect_model(cages, Selection {}, model.facts_of(cages))
 }
 
 test "a rough farm's feeds stand as in the plain model" (seed: u32) {

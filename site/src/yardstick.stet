@@ -11,10 +11,16 @@ pub spec fn water_band(day: Day) -> Int {
   if tenths < 140 { 0 } else if tenths >= 260 { 7 } else { (tenths - 120) / 20 }
 }
 
-// Ten bands of 50 g, by the morning's weight.
-pub spec fn size_band(day: Day) -> Int { min(day.morning_weight / 50_000, 9) }
+// The map and the slider have ten bands of 50 g, by the morning's weight.
+pub spec fn map_band(day: Day) -> Int { min(day.morning_weight / 50_000, 9) }
 
-// Two days are alike just when they're in the same one of 80 squares.
+// For matching, the tenth ends at 600 g. Then come bands of 100 g, and an open one from 1,500 g.
+pub spec fn size_band(day: Day) -> Int {
+  weight = day.morning_weight
+  if weight < 600_000 { map_band(day) } else { min(10 + (weight - 600_000) / 100_000, 19) }
+}
+
+// Two days are alike just when they're in the same one of 160 squares.
 pub spec fn square_of(day: Day) -> Int { size_band(day) * 8 + water_band(day) }
 
 pub spec fn days_in(days: [Day], square: Int) -> Int {
@@ -74,12 +80,12 @@ pub spec fn is_matched_total(total: Tally, own: [Day], others: [Day], squares: [
 }
 
 pub spec fn expected_feed(own: [Day], others: [Day]) -> Int {
-  range_list(0, 80).sum(square => expected_feed_in(own, others, square))
+  range_list(0, 160).sum(square => expected_feed_in(own, others, square))
 }
 
 // Says that this is how the days in `own` stand against those in `others`.
 pub spec fn is_standing(standing: Standing, own: [Day], others: [Day]) -> Bool {
-  squares = range_list(0, 80)
+  squares = range_list(0, 160)
   standing.expected_feed == expected_feed(own, others)
     and standing.expected_lost_feed
       == squares.sum(square => expected_lost_feed_in(own, others, square))
@@ -101,11 +107,11 @@ pub spec fn all_but(count: Int, left_out: Int) -> [Int] {
 }
 
 pub spec fn matched_days(own: [Day], others: [Day]) -> Int {
-  range_list(0, 80).sum(it => if is_matched(others, it) { days_in(own, it) } else { 0 })
+  range_list(0, 160).sum(it => if is_matched(others, it) { days_in(own, it) } else { 0 })
 }
 
 pub spec fn matched_feed(own: [Day], others: [Day]) -> Int {
-  range_list(0, 80).sum(it => if is_matched(others, it) { feed_in(own, it) } else { 0 })
+  range_list(0, 160).sum(it => if is_matched(others, it) { feed_in(own, it) } else { 0 })
 }
 
 // Where a cage goes in a ranking, lowest first. Those at +∞ go by their feed, the rest by their
@@ -189,10 +195,17 @@ pub spec fn by_diet(days: [Day], feed_count: Int) -> [List<Day>] {
   range_list(0, feed_count).map(feed => days.filter(day => day.diet == Diet.only(feed)))
 }
 
+// Under 1,500 g, no fish is held to one that's 150 g heavier or lighter, or to any from 1,500 g up.
+pub proof fn only_like_sizes_are_matched(a: Day, b: Day) {
+  require square_of(a) == square_of(b) and a.morning_weight < 1_500_000
+  claim b.morning_weight < 1_500_000
+  claim -150_000 < a.morning_weight - b.morning_weight < 150_000
+}
+
 // Less new growth on the same feed never makes less of that feed extra, and no more of it is extra
 // than was given.
 pub proof fn poor_growth_is_never_rewarded(worse: [Day], better: [Day], others: [Day]) {
-  require every square in 0..80 {
+  require every square in 0..160 {
     feed_in(worse, square) == feed_in(better, square)
       and new_growth_in(worse, square) <= new_growth_in(better, square)
   }
@@ -200,7 +213,7 @@ pub proof fn poor_growth_is_never_rewarded(worse: [Day], better: [Day], others: 
   claim 0 <= expected_feed(worse, others) <= expected_feed(better, others)
 
   // It holds in each square, and so for their sum.
-  prove every square in 0..80 {
+  prove every square in 0..160 {
     0 <= expected_feed_in(worse, others, square) <= expected_feed_in(better, others, square)
   }
 }
@@ -209,7 +222,7 @@ pub proof fn poor_growth_is_never_rewarded(worse: [Day], better: [Day], others: 
 // cold its water or large its fish.
 pub proof fn conditions_are_never_blamed(standing: Standing, own: [Day], others: [Day]) {
   require is_standing(standing, own, others)
-  require every square in 0..80 {
+  require every square in 0..160 {
     if is_matched(others, square) {
       feed_in(own, square) * new_growth_in(others, square)
         <= feed_in(others, square) * new_growth_in(own, square)
@@ -218,7 +231,7 @@ pub proof fn conditions_are_never_blamed(standing: Standing, own: [Day], others:
 
   claim standing.extra_feed() <= 0
 
-  prove every square in 0..80 {
+  prove every square in 0..160 {
     if is_matched(others, square) {
       feed_in(own, square) <= expected_feed_in(own, others, square)
     }
@@ -235,7 +248,7 @@ pub proof fn unmatched_days_change_no_verdict(
 ) {
   require tally.is_total(a.tally, a_days.map(day => day.tally)) and is_standing(a, a_days, others)
   require tally.is_total(b.tally, b_days.map(day => day.tally)) and is_standing(b, b_days, others)
-  require every square in 0..80 {
+  require every square in 0..160 {
     if is_matched(others, square) {
       days_in(a_days, square) == days_in(b_days, square)
         and feed_in(a_days, square) == feed_in(b_days, square)
@@ -249,7 +262,7 @@ pub proof fn unmatched_days_change_no_verdict(
   claim a.expected_ratio() == b.expected_ratio()
 
   // The figures that those come from agree in each square, and so in all.
-  prove every square in 0..80 {
+  prove every square in 0..160 {
     expected_feed_in(a_days, others, square) == expected_feed_in(b_days, others, square)
       and expected_lost_feed_in(a_days, others, square)
         == expected_lost_feed_in(b_days, others, square)
@@ -267,7 +280,7 @@ pub proof fn no_matched_day_is_lost(cages: [List<Day>], judged: Int) {
   claim matched_days(own, days_for(cages, judged)) >= matched_days(own, others)
 
   spec kept = pooled(cages, remaining(cages, all_but(cages.size, judged)))
-  prove every square in 0..80 {
+  prove every square in 0..160 {
     if is_matched(others, square) { is_matched(days_for(cages, judged), square) }
   } by {
     falls_back_by_square(kept, others, square)
