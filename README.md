@@ -56,6 +56,8 @@ Each sample in a sheet's table of weighings has a "Strike out" button, on your f
 
 ## How a cage is judged
 
+**Days are matched by temperature and by the morning's weight.** The bands of temperature are 2 °C wide, and the outer ones are open. Those of size are 50 g wide up to 450 g, and the next ends at 600 g. From there they're 100 g wide, until an open one from 1,500 g. An edge belongs to the band above it. The map and the slider have one top band, for every fish from 450 g up.
+
 **Only new growth earns feed,** on both sides of every comparison. That's a day's gain above the heaviest that the cage's fish have yet been, on any earlier day, chosen or not, times the fish that count as growth. A loss takes nothing away. The totals, the curves, the map, "Feed per kg" and "Where matched" still believe a lighter sample, and "Others" divides by the growth behind "Where matched". A sample that's heavy by chance still flatters its cage.
 
 **Wasteful cages are set aside from the yardstick.** To judge a cage:
@@ -74,7 +76,7 @@ A judged cage's sheet names those that were set aside for it.
 
 ## The rules
 
-A *logbook* is one cage's records. Its days are *measured* up to its latest weighing, and *projected* after that. A *square* is one band of temperature and one of size on the map, and a day is *matched* if its square has a yardstick. A cage's *expected feed* is what the yardstick would have used for the same new growth, and its *extra feed* is what it used beyond that on its matched days.
+A *logbook* is one cage's records. Its days are *measured* up to its latest weighing, and *projected* after that. A *square* is one band of temperature and one of size, and a day is *matched* if its square has a yardstick. A cage's *expected feed* is what the yardstick would have used for the same new growth, and its *extra feed* is what it used beyond that on its matched days.
 
 **The proofs cover the calculations, and not the page.** That the page hands them the right records, and shows their answers correctly, is only tested. So are the invented records.
 
@@ -87,7 +89,7 @@ A *logbook* is one cage's records. Its days are *measured* up to its latest weig
 | Feed spent on fish that died is kept apart. | Fish that die by the latest weighing are charged their share of each day's feed, to the nearest gram. Harvested fish never are. Later deaths aren't counted, even if they empty the cage. | |
 | Days after the latest weighing are projected, and aren't ranked. | A day is projected just when there's no weighing on or after it. No projected day reaches either side of a comparison. Nothing that's written on one changes a measured day, the ranking, or a feed's ratio or gap. It does count in a feed's mean price. | That the map and a sheet's total leave them out, and that the charts mark them. |
 | Growth between weighings follows warmth. | Only the ends: fish start at their stocking weight, and the estimate is the sample's weight at every weighing. They weigh each morning what they did the evening before. Weighing today adds that sample, and changes nothing else in the logbook. | That the curve between weighings follows warmth, and the projection. Every day's gain and size band rest on that curve. |
-| Cages and feeds are compared like for like. | The matched days, the expected feed and its part for deaths are just as "How a cage is judged" says. No cage or feed is part of its own yardstick. Against a given yardstick: unmatched days change no gap or verdict; less new growth in the same squares never earns more feed; and feeding at the yardstick's ratio or better in every matched square leaves no extra feed. | The ratio under "Others". That nobody is set aside where the ratios differ only by size and temperature. |
+| Cages and feeds are compared like for like. | The matched days, the expected feed and its part for deaths are just as "How a cage is judged" says. No cage or feed is part of its own yardstick. Fish under 1,500 g are never matched with any that are 150 g or more heavier or lighter. Against a given yardstick: unmatched days change no gap or verdict; less new growth in the same squares never earns more feed; and feeding at the yardstick's ratio or better in every matched square leaves no extra feed. | The ratio under "Others". That nobody is set aside where the ratios differ only by size and temperature. |
 | No feed's gap rests on growth that it shared with another. | Each day of a stretch is marked with the one feed that was given in it, or as having had several or none. On both sides, the feeds are compared on just the days that are marked with one feed. Shared stretches do still count towards which cages are set aside. | The line under the feeds. |
 | Wasteful cages are set aside. | The cages set aside are just those that steps 1 and 2 give, both for a cage and for the feeds. Nothing in a cage's own records changes its yardstick. Setting aside costs no cage a matched day. A feed's ratio still counts every cage. | The names on a sheet. |
 | The most wasteful cage comes first. | Each cage is listed once: those at +∞, then the rest by their gaps, and last those with under 21 matched days. A gap is the extra feed over the expected feed, and its two causes add up to it. From 21 matched days, a cage or a feed is blamed just when it's 10% or more over, and is thrifty just when it's 10% or more under. From 180 days, both are 5%. The blame goes to deaths just when they account for over half of the extra feed. | The headline, the words for each verdict, and when a sheet says that its days are too few to be sure. That ties go by name. |
@@ -111,7 +113,7 @@ Page tests read back the figures, bars and curves, and compare them with a separ
 
 - **Warmth** is degrees above 10 °C, added up by day, and the cube root of a fish's weight rises in step with it. A projection carries on the latest stretch's rate, and never falls. It stops at 5,000 g, the heaviest that a sample may be, since a sharp rise in a few cold days would otherwise run away. A cage with no sample stays at its stocking weight.
 - **Growth leaves out fish that died** by the latest weighing. They're taken to have eaten an equal share each day until then. A later death counts once the cage is next weighed, so it never counts in a cage that's emptied first.
-- **Similar** means the same 2 °C band and the same 50 g band, and the outer bands are open. A brush snaps to those bands.
+- **Similar** means in the same square, as "How a cage is judged" says. A brush snaps to the map's bands.
 - **A day with no yardstick** counts in its cage's plain ratio, but not in its gap, and the sheet says how many there are.
 - **Feed that bought no new growth is all extra,** in a square that has a yardstick. A cage that was fed on its matched days and has no expected feed at all, as when every fish died by its latest weighing, comes first with a gap of +∞ and a full bar.
 - **Ties** in the ranking go by name, except that at +∞ the cage that was given more feed on the chosen days comes first.

@@ -3,6 +3,7 @@ import ./books
 import ./comparison {
   long_record_days, min_compared_days, min_peer_days, short_record_tolerance, tolerance,
 }
+import ./conditions { first_split, last_split, split_step }
 import ./ranking { set_aside_from }
 
 pub view Method() {
@@ -24,7 +25,7 @@ pub view Method() {
       <div>
         <dt>"Like for like"</dt>
         <dd>
-          "In each square of the map, a cage's new growth is priced at the feed that other cages needed there. Days with no match are left out."
+          "In each square of the map, a cage's new growth is priced at the feed that other cages needed there. For this, the map's top row is split at {first_split} g, and then at every {split_step} g up to {last_split.with_commas()} g. Days with no match are left out."
         </dd>
       </div>
       <div>

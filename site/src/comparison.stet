@@ -1,16 +1,17 @@
 // Compares groups of days, such as cages or feeds, like for like.
 //
 // Big fish and cold water need more feed for each kilogram, so a plain ratio blames whichever cage
-// has had more of those. Here each group's new growth is instead priced, cell by cell, at the feed
-// that the other groups needed for the same growth at that size and temperature.
-import ./conditions { cell_count, cell_of }
+// has had more of those. Here each group's new growth is instead priced, square by square, at the
+// feed that the other groups needed for the same growth at that size and temperature.
+import ./conditions { cell_count, cell_of, square_count, square_of }
 import ./ledger { Day }
 import ./tally { Tally }
 import ./yardstick {
-  cost_in, days_in, feed_in, growth_in, is_standing, lost_feed_in, new_growth_in, pooled,
+  cost_in, days_in, feed_in, growth_in, is_standing, lost_feed_in, new_growth_in, place_on_map,
+  pooled,
 }
 
-// The others need this many days in a cell before they're a yardstick for it.
+// The others need this many days in a square before they're a yardstick for it.
 pub const min_peer_days = 7
 
 // A group needs this many days with a yardstick before it's judged.
@@ -162,10 +163,10 @@ pub fn total_of(days: [Day]) -> Tally {
   tally.total(days.map(day => day.tally))
 }
 
-// The days' totals in each cell, by the cell's place.
+// The days' totals in each cell of the map, by the cell's place.
 pub fn by_cell(days: [Day]) -> List<Tally> {
-  claim is_by_cell(result, days)
-  claim every cell in result { cell.days > 0 or cell == Tally {} }
+  claim result.size == cell_count
+  claim every place, cell in result { is_cell_total(cell, days, place) }
 
   var cells = List.filled(cell_count, Tally {})
   for day in days {
@@ -176,41 +177,67 @@ pub fn by_cell(days: [Day]) -> List<Tally> {
   cells
 }
 
-spec fn is_by_cell(cells: [Tally], days: [Day]) -> Bool {
-  cells.size == cell_count and every place, cell in cells {
-    is_square_total(cell, days, place)
-      and cell.cost == cost_in(days, place)
-      and cell.growth == growth_in(days, place)
+spec fn is_cell_total(cell: Tally, days: [Day], place: Int) -> Bool {
+  cell.days == days.sum(day => if place_on_map(day) == place { 1 } else { 0 })
+    and cell.feed == days.sum(day => if place_on_map(day) == place { day.tally.feed } else { 0 })
+    and cell.lost_feed
+      == days.sum(day => if place_on_map(day) == place { day.tally.lost_feed } else { 0 })
+    and cell.cost == days.sum(day => if place_on_map(day) == place { day.tally.cost } else { 0 })
+    and cell.growth
+      == days.sum(day => if place_on_map(day) == place { day.tally.growth } else { 0 })
+    and cell.new_growth
+      == days.sum(day => if place_on_map(day) == place { day.tally.new_growth } else { 0 })
+}
+
+// The days' totals in each square.
+fn by_square(days: [Day]) -> List<Tally> {
+  claim is_by_square(result, days)
+  claim every square in result { square.days > 0 or square == Tally {} }
+
+  var squares = List.filled(square_count, Tally {})
+  for day in days {
+    edit square = squares[square_of(day)]
+    square = square.plus(day.tally)
+  }
+
+  squares
+}
+
+spec fn is_by_square(squares: [Tally], days: [Day]) -> Bool {
+  squares.size == square_count and every place, square in squares {
+    is_square_total(square, days, place)
+      and square.cost == cost_in(days, place)
+      and square.growth == growth_in(days, place)
   }
 }
 
 // The days of a cage or a feed, added up once so that they can be compared over and over.
-pub type Group { pub readonly days: List<Day>, total: Tally, cells: List<Tally> }
+pub type Group { pub readonly days: List<Day>, total: Tally, squares: List<Tally> }
   // No caller can get a projected day into a comparison, on either side of it.
   claim every day in @days { not day.is_projected }
-  claim tally.is_total(@total, @days.map(day => day.tally)) and is_by_cell(@cells, @days)
-  // Most cells have no days. Skipping those keeps the brush smooth, and loses nothing.
-  claim every cell in @cells { cell.days > 0 or cell == Tally {} }
+  claim tally.is_total(@total, @days.map(day => day.tally)) and is_by_square(@squares, @days)
+  // Most squares have no days. Skipping those keeps the brush smooth, and loses nothing.
+  claim every square in @squares { square.days > 0 or square == Tally {} }
 
 pub fn Group.new(take days: List<Day>) -> Group {
   proved require every day in days { not day.is_projected }
   claim identical(result.days, days)
 
-  Group { total: total_of(days), cells: by_cell(days), days }
+  Group { total: total_of(days), squares: by_square(days), days }
 }
 
 pub spec fn days_by_group(groups: [Group]) -> [List<Day>] { groups.map(group => group.days) }
 
-// The totals by cell of the groups with these numbers.
+// The totals by square of the groups with these numbers.
 fn pool(groups: [Group], numbers: [Int]) -> List<Tally> {
   proved require every number in numbers { 0 <= number < groups.size }
   claim is_pool(result, pooled(days_by_group(groups), numbers))
 
-  List.filled_by(cell_count, place => pool_in_cell(groups, numbers, place))
+  List.filled_by(square_count, place => pool_in_square(groups, numbers, place))
 }
 
-fn pool_in_cell(groups: [Group], numbers: [Int], place: Int) -> Tally {
-  proved require 0 <= place < cell_count
+fn pool_in_square(groups: [Group], numbers: [Int], place: Int) -> Tally {
+  proved require 0 <= place < square_count
   proved require every number in numbers { 0 <= number < groups.size }
   claim is_square_total(result, pooled(days_by_group(groups), numbers), place)
 
@@ -218,17 +245,17 @@ fn pool_in_cell(groups: [Group], numbers: [Int], place: Int) -> Tally {
   for at, number in numbers {
     invariant is_square_total(whole, pooled(days_by_group(groups), numbers[..at]), place)
 
-    cell = groups[number].cells[place]
-    if cell.days > 0 { whole = whole.plus(cell) }
+    square = groups[number].squares[place]
+    if square.days > 0 { whole = whole.plus(square) }
   }
 
   whole
 }
 
-fn is_yardstick(cell: Tally) -> Bool { cell.days >= min_peer_days and cell.new_growth > 0 }
+fn is_yardstick(square: Tally) -> Bool { square.days >= min_peer_days and square.new_growth > 0 }
 
-// A group's standing within one cell. With no yardstick, nothing there is matched.
-fn standing_in_cell(own: Tally, others: Tally) -> Standing {
+// A group's standing within one square. With no yardstick, nothing there is matched.
+fn standing_in_square(own: Tally, others: Tally) -> Standing {
   proved require own.feed >= 0 and own.new_growth >= 0 and others.feed >= 0
 
   // Whoever feeds at the others' own ratio has no extra feed, whatever that ratio is.
@@ -246,7 +273,7 @@ fn standing_in_cell(own: Tally, others: Tally) -> Standing {
   }
 }
 
-// How a group stands against the days in `others`, whose totals by cell are `peers`.
+// How a group stands against the days in `others`, whose totals by square are `peers`.
 fn standing_of(group: Group, peers: [Tally], others: ProofOnly<[Day]>) -> Standing {
   proved require is_pool(peers, others)
   claim tally.is_total(result.tally, group.days.map(day => day.tally))
@@ -254,7 +281,7 @@ fn standing_of(group: Group, peers: [Tally], others: ProofOnly<[Day]>) -> Standi
 
   spec days = group.days
   var standing = Standing { tally: group.total }
-  for place, own in group.cells {
+  for place, own in group.squares {
     invariant standing.expected_feed
       == range_list(0, place).sum(square => yardstick.expected_feed_in(days, others, square))
     invariant standing.expected_lost_feed
@@ -263,7 +290,7 @@ fn standing_of(group: Group, peers: [Tally], others: ProofOnly<[Day]>) -> Standi
 
     if own.days == 0 { continue }
 
-    part = standing_in_cell(own, peers[place])
+    part = standing_in_square(own, peers[place])
     prove part.expected_feed == yardstick.expected_feed_in(days, others, place)
     prove part.expected_lost_feed == yardstick.expected_lost_feed_in(days, others, place)
     prove identical(part.matched, if yardstick.is_matched(others, place) { own } else { Tally {} })
@@ -293,14 +320,14 @@ pub fn compare(groups: [Group], numbers: [Int]) -> List<Standing> {
   var standings = List<Standing>()
   for at, number in numbers {
     group = groups[number]
-    peers = List.filled_by(cell_count, place => {
-      own = group.cells[place]
+    peers = List.filled_by(square_count, place => {
+      own = group.squares[place]
       if own.days > 0 { everyone[place].minus(own) } else { everyone[place] }
     })
 
     // The subtraction leaves just the other groups' days in each square.
     spec others = pooled(days, numbers.without(at))
-    prove every place in 0..cell_count { is_square_total(peers[place], others, place) } by {
+    prove every place in 0..square_count { is_square_total(peers[place], others, place) } by {
       others_are_the_rest(days, numbers, at, place)
     }
 
@@ -310,7 +337,7 @@ pub fn compare(groups: [Group], numbers: [Int]) -> List<Standing> {
   standings
 }
 
-// How one group stands against the `preferred` ones, and against the `fallback` ones in any cell
+// How one group stands against the `preferred` ones, and against the `fallback` ones in any square
 // where those are no yardstick.
 pub fn judge(groups: [Group], number: Int, preferred: [Int], fallback: [Int]) -> Standing {
   proved require 0 <= number < groups.size
@@ -323,26 +350,27 @@ pub fn judge(groups: [Group], number: Int, preferred: [Int], fallback: [Int]) ->
   claim is_standing(result, days[number], others)
 
   (first, second) = (pool(groups, preferred), pool(groups, fallback))
-  peers = List.filled_by(cell_count, place => {
+  peers = List.filled_by(square_count, place => {
     if is_yardstick(first[place]) { first[place] } else { second[place] }
   })
 
-  prove every place in 0..cell_count { is_square_total(peers[place], others, place) } by {
+  prove every place in 0..square_count { is_square_total(peers[place], others, place) } by {
     yardstick.falls_back_by_square(pooled(days, preferred), pooled(days, fallback), place)
   }
 
   standing_of(groups[number], peers, proof_only(others))
 }
 
-spec fn is_pool(cells: [Tally], days: [Day]) -> Bool {
-  cells.size == cell_count and every place, cell in cells { is_square_total(cell, days, place) }
+spec fn is_pool(squares: [Tally], days: [Day]) -> Bool {
+  squares.size == square_count
+    and every place, square in squares { is_square_total(square, days, place) }
 }
 
-spec fn is_square_total(cell: Tally, days: [Day], square: Int) -> Bool {
-  cell.days == days_in(days, square)
-    and cell.feed == feed_in(days, square)
-    and cell.lost_feed == lost_feed_in(days, square)
-    and cell.new_growth == new_growth_in(days, square)
+spec fn is_square_total(square: Tally, days: [Day], place: Int) -> Bool {
+  square.days == days_in(days, place)
+    and square.feed == feed_in(days, place)
+    and square.lost_feed == lost_feed_in(days, place)
+    and square.new_growth == new_growth_in(days, place)
 }
 
 // Taking a group's totals from everyone's leaves those of the others.

@@ -30,7 +30,7 @@ pub fn Axis.whole(self) -> Span { Span { from: @start, to: @end() } }
 
 pub fn Axis.has_band(self, span: Span, band: Int) -> Bool { span.from <= @edge(band) < span.to }
 
-// One band of temperature and one of size.
+// One band of temperature and one of size, as the map has them.
 pub data Cell { temperature: Int, size: Int }
 
 pub const cell_count = Axis.temperature.bands * Axis.size.bands
@@ -46,6 +46,23 @@ pub fn cell_of(day: Day) -> Cell {
 
 // The cell's place in a list of all of them.
 pub fn Cell.place(self) -> Int { @size * Axis.temperature.bands + @temperature }
+
+// For matching, the map's top band of size is split at these weights, in grams.
+pub const first_split = 600
+pub const split_step = 100
+pub const last_split = 1500
+const split_count = (last_split - first_split) / split_step + 1
+
+pub const square_count = cell_count + split_count * Axis.temperature.bands
+
+// Days are matched only within a square. Under the first split, that's their cell's place.
+pub fn square_of(day: Day) -> Int {
+  claim result == yardstick.square_of(day)
+
+  grams = day.morning_weight / 1000
+  splits_passed = ((grams - first_split).floor_div(split_step) + 1).clamp(0, split_count)
+  cell_of(day).place() + splits_passed * Axis.temperature.bands
+}
 
 pub data Selection {
   temperatures: Span = Axis.temperature.whole(),

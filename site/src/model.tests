@@ -110,7 +110,8 @@ pub fn place_on_map(fact: Fact) -> (Int, Int) {
 }
 
 const size_edges: List<Int> = [
-  50, 100, 150, 200, 250, 300, 350, 400, 450, 600, 700, 800, 900, 1000, 1100, 1200, 1300, 1400, 1500,
+  50, 100, 150, 200, 250, 300, 350, 400, 450, 600, 700, 800, 900, 1000, 1100, 1200, 1300, 1400,
+  1500,
 ]
 
 // Days are matched with those that have the same.

@@ -14,6 +14,8 @@ pub spec fn water_band(day: Day) -> Int {
 // The map and the slider have ten bands of 50 g, by the morning's weight.
 pub spec fn map_band(day: Day) -> Int { min(day.morning_weight / 50_000, 9) }
 
+pub spec fn place_on_map(day: Day) -> Int { map_band(day) * 8 + water_band(day) }
+
 // For matching, the tenth ends at 600 g. Then come bands of 100 g, and an open one from 1,500 g.
 pub spec fn size_band(day: Day) -> Int {
   weight = day.morning_weight
