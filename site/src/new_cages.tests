@@ -1,0 +1,35 @@
+// A cage with under 21 measured days is listed and added up, but nobody is held to it.
+import test_tabs { css }
+import ./june { Table, june }
+import ./reading { feed_gaps, gaps, tab_of }
+
+with test_tabs
+
+// The June file, with a K3 that gets 200 kg of Alfa on each of its days, up to 30 June.
+fn with_k3(stocked_on: Int, grams: Str) -> Table {
+  var file = june()
+  file.add_cage("K3", "Alfa", "200", "1.50")
+  file.lines.remove_range(90, 90 + stocked_on - 1)
+  file = file.filled("K3", [1], :stocked, "100000").filled("K3", [1], :stocked_g, "110")
+  file.filled("K3", [31 - stocked_on], :sample_g, grams)
+}
+
+test "a cage that's too new to rank gets nobody blamed, and gives no feed a gap" {
+  (stocked_on, grams) = each((24, "120"), (11, "140"))
+  tab = tab_of(with_k3(stocked_on, grams))
+  expect gaps(tab) == "Νότος +50.0% K2 0.0% K10 0.0% K3 –" and feed_gaps(tab) == ["0.0%", "0.0%"]
+  expect tab.texts(css(".league .finding"))[3] == "Too little to compare"
+  tab.click("Open cage K2")
+  expect tab.texts(css(".set-aside")) == ["Set aside from its yardstick as wasteful: Νότος."]
+}
+
+test "it still counts in the totals, the map, the curves and its feed's ratio" {
+  tab = tab_of(with_k3(24, "120"))
+  expect tab.texts(css(".totals dd"))[..3] == ["22.4 t", "10.0 t", "2.24"]
+  expect tab.texts(css(".square text")) == ["2.24"] and tab.is_visible("Pick out K3")
+  expect tab.texts(css(".feed b")) == ["2.34", "2.00"]
+}
+
+test "with 21 measured days, it serves" {
+  expect gaps(tab_of(with_k3(10, "140"))).ends_with("K2 +42.8% K10 +42.8% K3 −30.0%")
+}
