@@ -7,6 +7,8 @@ import ./logbook { Entry, Logbook }
 // One measured day, in kilograms and euros. `grams` and `gain` are one fish's.
 pub data Fact {
   cage: Text,
+  // Its cage has under 21 measured days in all.
+  is_too_new: Bool,
   feed: Feed,
   // The feeds that were given between the weighings on either side of it.
   stretch_feeds: Set<Feed>,
@@ -51,6 +53,7 @@ pub fn facts_of(cages: [Cage]) -> List<Fact> {
       heaviest = max(heaviest, grams)
       facts.push(Fact {
         cage: cage.name,
+        is_too_new: latest + 1 < 21,
         feed: entry.feed,
         stretch_feeds: feeds_around(entries, i),
         celsius: F64(entry.tenths_celsius) / 10.0,
@@ -174,11 +177,15 @@ pub fn is_blamed(found: Gap) -> Bool {
   found.percent >= if found.compared < 180 { 10.0 } else { 5.0 }
 }
 
+fn peers_of(facts: [Fact], name: Str) -> List<Fact> {
+  facts.filter(it => it.cage != name and not it.is_too_new)
+}
+
 // The cages that are set aside when those in `facts` are ranked among themselves, in name order.
 pub fn set_aside(facts: [Fact]) -> List<Text> {
   var worst: Text? = none, worst_score = (0.0, 0.0)
-  for name, own in facts.group_by(it => it.cage) {
-    found = gap(own, facts.filter(it => it.cage != name)) else continue
+  for name, own in facts.filter(it => not it.is_too_new).group_by(it => it.cage) {
+    found = gap(own, peers_of(facts, name)) else continue
 
     // Gaps are ranked by whole tenths of a percent, and those at +∞ by their feed.
     tenths = rounded_down(found.percent * 10.0)
@@ -195,13 +202,14 @@ pub fn set_aside_for(facts: [Fact], name: Str) -> List<Text> {
 }
 
 pub fn cage_gap(facts: [Fact], name: Str) -> Gap? {
-  (others, aside) = (facts.filter(it => it.cage != name), set_aside_for(facts, name))
+  (others, aside) = (peers_of(facts, name), set_aside_for(facts, name))
   gap(facts.filter(it => it.cage == name), others.filter(it => not aside.has(it.cage)), others)
 }
 
 pub fn feed_gap(facts: [Fact], feed: Feed) -> Gap? {
   aside = set_aside(facts)
-  kept = facts.filter(it => not aside.has(it.cage) and it.stretch_feeds.size == 1)
+  kept =
+    facts.filter(it => not it.is_too_new and not aside.has(it.cage) and it.stretch_feeds.size == 1)
   gap(
     kept.filter(it => it.stretch_feeds.has(feed)),
     kept.filter(it => not it.stretch_feeds.has(feed)),

@@ -6,7 +6,9 @@ import ./feeds { Feed }
 import ./ledger { Day }
 import ./logbook { Logbook }
 import ./tally
-import ./yardstick { all_but, by_diet, by_feed, is_standing, pooled }
+import ./yardstick {
+  all_but, by_diet, by_feed, days_among, is_standing, is_too_new, others_for, pooled,
+}
 
 // A cage that's this many thousandths over is no yardstick for the rest.
 pub const set_aside_from = 100
@@ -23,11 +25,13 @@ pub fn rank_cages(cages: [List<Day>], selection: Selection) -> List<Ranked> {
     tally.is_total(row.standing.tally, days.map(day => day.tally))
   }
 
-  // Each cage is priced against the same choice of days in the other cages, less the wasteful.
-  spec chosen = cages.map(days => days.filter(day => selection.has(day) and not day.is_projected))
+  // Each cage is priced against the same choice of days in the other cages, less those that are too
+  // new and the wasteful.
+  spec chosen = chosen_in(cages, selection)
   claim every row in result {
-    is_standing(row.standing, chosen[row.cage], yardstick.days_for(chosen, row.cage))
-      and row.set_aside == yardstick.set_aside_for(chosen, row.cage)
+    others = others_for(cages, row.cage)
+    is_standing(row.standing, chosen[row.cage], days_among(chosen, others))
+      and row.set_aside == yardstick.set_aside_among(chosen, others)
   }
 
   claim every i in 1..result.size { may_precede(result[i - 1].standing, result[i].standing) }
@@ -46,6 +50,10 @@ pub fn rank_cages(cages: [List<Day>], selection: Selection) -> List<Ranked> {
   rows
 }
 
+spec fn chosen_in(cages: [List<Day>], selection: Selection) -> [List<Day>] {
+  cages.map(days => days.filter(day => selection.has(day) and not day.is_projected))
+}
+
 fn groups_of(lists: [List<Day>]) -> List<Group> {
   proved require every days in lists {
     every day in days { not day.is_projected }
@@ -60,9 +68,10 @@ fn row_of(groups: [Group], cage: Int) -> Ranked {
   proved require 0 <= cage < groups.size
 
   spec days = days_by_group(groups)
-  claim result.cage == cage and result.set_aside == yardstick.set_aside_for(days, cage)
+  claim result.cage == cage
+    and result.set_aside == yardstick.set_aside_among(days, all_but(days.size, cage))
   claim tally.is_total(result.standing.tally, days[cage].map(day => day.tally))
-  claim is_standing(result.standing, days[cage], yardstick.days_for(days, cage))
+  claim is_standing(result.standing, days[cage], days_among(days, all_but(days.size, cage)))
 
   var others = numbers_below(groups.size)
   others.remove(cage)
@@ -142,8 +151,7 @@ proof fn sorts_by_gap(upper: Standing, lower: Standing) {
 // day that names the feed, but only the cages that aren't set aside are compared, and only on the
 // stretches in which they had one feed.
 pub fn compare_feeds(cages: [List<Day>], feed_count: Size, selection: Selection) -> List<Standing> {
-  spec chosen =
-    cages.map(days => days.filter(day => selection.has_cell(cell_of(day)) and not day.is_projected))
+  spec chosen = on_any_feed(cages, selection)
   spec everyone = range_list(0, cages.size)
   claim result.size == feed_count
   claim every i, standing in result {
@@ -154,7 +162,8 @@ pub fn compare_feeds(cages: [List<Day>], feed_count: Size, selection: Selection)
   }
 
   // No feed is compared on growth that it shared with another, on either side.
-  spec kept = by_diet(pooled(chosen, yardstick.remaining(chosen, everyone)), feed_count)
+  spec serving = yardstick.remaining(chosen, yardstick.old_enough(cages))
+  spec kept = by_diet(pooled(chosen, serving), feed_count)
   claim every i, standing in result {
     is_standing(standing, kept[i], pooled(kept, all_but(feed_count, i)))
   }
@@ -183,6 +192,10 @@ pub fn compare_feeds(cages: [List<Day>], feed_count: Size, selection: Selection)
   })
 }
 
+spec fn on_any_feed(cages: [List<Day>], selection: Selection) -> [List<Day>] {
+  cages.map(days => days.filter(day => selection.has_cell(cell_of(day)) and not day.is_projected))
+}
+
 // The days that the cages with these numbers spent on a feed.
 fn days_on(feed: Feed, groups: [Group], numbers: [Int]) -> List<Day> {
   proved require every number in numbers { 0 <= number < groups.size }
@@ -204,6 +217,86 @@ fn days_only_on(feed: Feed, groups: [Group], numbers: [Int]) -> List<Day> {
   claim every day in result { not day.is_projected }
 
   numbers.flat_map(number => groups[number].days.filter(day => day.diet == Diet.only(feed)))
+}
+
+// Nothing in a cage's own records, or in those of a cage that's too new, changes which cages are
+// set aside for it, or the days that it's held to, and so the ratio in any square.
+pub proof fn own_and_new_records_change_no_yardstick(
+  a: [List<Day>],
+  b: [List<Day>],
+  judged: Int,
+  selection: Selection,
+) {
+  require a.size == b.size
+  require every i in 0..a.size {
+    i == judged or identical(a[i], b[i]) or (is_too_new(a[i]) and is_too_new(b[i]))
+  }
+
+  spec in_a = chosen_in(a, selection)
+  spec in_b = chosen_in(b, selection)
+  claim yardstick.set_aside_among(in_a, others_for(a, judged))
+    == yardstick.set_aside_among(in_b, others_for(b, judged))
+  claim identical(days_among(in_a, others_for(a, judged)), days_among(in_b, others_for(b, judged)))
+
+  filter_same(
+    range_list(0, a.size),
+    cage => cage != judged and not is_too_new(yardstick.nth(a, cage)),
+    cage => cage != judged and not is_too_new(yardstick.nth(b, cage)),
+  )
+  yardstick.only_the_others_count(in_a, in_b, others_for(a, judged))
+}
+
+// Whatever is in the cages that are too new, even no days at all, every other cage has the same
+// gap, and so does every feed.
+pub proof fn new_cages_change_no_gap(
+  a: [List<Day>],
+  b: [List<Day>],
+  feed_count: Size,
+  selection: Selection,
+) {
+  require a.size == b.size
+  require every i in 0..a.size {
+    identical(a[i], b[i]) or (is_too_new(a[i]) and is_too_new(b[i]))
+  }
+
+  claim every row in rank_cages(a, selection) {
+    every other in rank_cages(b, selection) {
+      if row.cage == other.cage and not is_too_new(yardstick.nth(a, row.cage)) {
+        has_same_gap(row.standing, other.standing)
+      }
+    }
+  }
+
+  claim every i, standing in compare_feeds(a, feed_count, selection) {
+    has_same_gap(standing, compare_feeds(b, feed_count, selection)[i])
+  }
+
+  prove every cage in 0..a.size {
+    identical(
+      days_among(chosen_in(a, selection), others_for(a, cage)),
+      days_among(chosen_in(b, selection), others_for(b, cage)),
+    )
+  } by {
+    own_and_new_records_change_no_yardstick(a, b, cage, selection)
+  }
+
+  filter_same(
+    range_list(0, a.size),
+    cage => not is_too_new(yardstick.nth(a, cage)),
+    cage => not is_too_new(yardstick.nth(b, cage)),
+  )
+  yardstick.only_entrants_count(
+    on_any_feed(a, selection),
+    on_any_feed(b, selection),
+    yardstick.old_enough(a),
+  )
+}
+
+// A gap, its causes, its cost and its verdict are worked out from just these.
+spec fn has_same_gap(a: Standing, b: Standing) -> Bool {
+  a.matched == b.matched
+    and a.expected_feed == b.expected_feed
+    and a.expected_lost_feed == b.expected_lost_feed
 }
 
 // Nothing that's written after a cage's latest weighing changes the ranking or the feeds' figures,

@@ -166,6 +166,39 @@ test "a cage's own records don't change who is set aside for it" (seed: u32, oth
   }
 }
 
+// A rough cage that's last weighed on one of its first 20 days, or never, however long it goes on.
+fn too_new_cage(seed: Int, days: Int) -> Cage {
+  cage = rough_farm(seed)[0]
+  var book = Logbook(cage.book.stocked, cage.book.stocking_weight)
+  for i, entry in cage.book.entries {
+    sample = if i + 1 == days { some(Weight(cage.book.stocking_weight + 9000)) } else { none }
+    book.record(Entry { ..entry, sample }) catch _ { panic("the same fish were taken out before") }
+  }
+
+  Cage { ..cage, name: "new", book }
+}
+
+fn findings(cages: [Cage], selection: Selection) -> List<(Text, Standing, List<Text>)> {
+  ranked(cages, selection)
+    .map(row => (cages[row.cage].name, row.standing, row.set_aside.map(it => cages[it].name)))
+}
+
+test "a cage that's too new changes nothing for the others, or any feed's gap" (
+  seed: u32,
+  other_seed: u32,
+  days: u8,
+  place: u8,
+) {
+  cages = rough_farm(Int(seed))
+  var more = copy cages
+  more.insert(Int(place) % 5, too_new_cage(Int(other_seed), 20 - Int(days) % 21))
+  expect feed_gaps(more) == feed_gaps(cages)
+  for selection in [Selection {}, Selection { temperatures: Span { from: 12, to: 16 } }] {
+    expect findings(more, selection).filter(it => it.0 != "new") == findings(cages, selection)
+    expect findings(more, selection).any(it => it.0 == "new" and not it.1.is_judged())
+  }
+}
+
 test "setting aside costs no cage a matched day" (seed: u32) {
   cages = rough_farm(Int(seed))
   groups = cages.map(cage => comparison.Group(Selection {}.counted(ledger.days_of(cage.book))))

@@ -176,15 +176,26 @@ pub spec fn falling_back(preferred: [Day], fallback: [Day]) -> [Day] {
     + fallback.filter(day => not is_matched(preferred, square_of(day)))
 }
 
-// The cages that are set aside for one that's being judged.
-pub spec fn set_aside_for(cages: [List<Day>], judged: Int) -> [Int] {
-  others = all_but(cages.size, judged)
+// This takes all of a cage's days, and not just those that are chosen.
+pub spec fn is_too_new(days: [Day]) -> Bool { days.count(day => not day.is_projected) < 21 }
+
+// The cages that may serve in a yardstick.
+pub spec fn old_enough(cages: [List<Day>]) -> [Int] {
+  range_list(0, cages.size).filter(cage => not is_too_new(nth(cages, cage)))
+}
+
+// Those of them that may serve for one that's being judged.
+pub spec fn others_for(cages: [List<Day>], judged: Int) -> [Int] {
+  range_list(0, cages.size).filter(cage => cage != judged and not is_too_new(nth(cages, cage)))
+}
+
+// Which of those others are set aside.
+pub spec fn set_aside_among(cages: [List<Day>], others: [Int]) -> [Int] {
   others.filter(other => not remaining(cages, others).has(other))
 }
 
-// The days that it's held to.
-pub spec fn days_for(cages: [List<Day>], judged: Int) -> [Day] {
-  others = all_but(cages.size, judged)
+// The days that the judged cage is held to.
+pub spec fn days_among(cages: [List<Day>], others: [Int]) -> [Day] {
   falling_back(pooled(cages, remaining(cages, others)), pooled(cages, others))
 }
 
@@ -276,16 +287,15 @@ pub proof fn unmatched_days_change_no_verdict(
 }
 
 // Setting aside costs no cage a matched day.
-pub proof fn no_matched_day_is_lost(cages: [List<Day>], judged: Int) {
-  spec own = nth(cages, judged)
-  spec others = pooled(cages, all_but(cages.size, judged))
-  claim matched_days(own, days_for(cages, judged)) >= matched_days(own, others)
+pub proof fn no_matched_day_is_lost(own: [Day], cages: [List<Day>], others: [Int]) {
+  spec all = pooled(cages, others)
+  claim matched_days(own, days_among(cages, others)) >= matched_days(own, all)
 
-  spec kept = pooled(cages, remaining(cages, all_but(cages.size, judged)))
+  spec kept = pooled(cages, remaining(cages, others))
   prove every square in 0..160 {
-    if is_matched(others, square) { is_matched(days_for(cages, judged), square) }
+    if is_matched(all, square) { is_matched(days_among(cages, others), square) }
   } by {
-    falls_back_by_square(kept, others, square)
+    falls_back_by_square(kept, all, square)
   }
 }
 
@@ -298,15 +308,11 @@ pub proof fn falls_back_by_square(preferred: [Day], fallback: [Day], square: Int
   claim new_growth_in(days, square) == new_growth_in(source, square)
 }
 
-// Nothing in a cage's own records changes which cages are set aside for it, or the days that it's
-// held to, and so the ratio in any square.
-pub proof fn own_records_change_no_yardstick(a: [List<Day>], b: [List<Day>], judged: Int) {
-  require a.size == b.size
-  require every i in 0..a.size { i == judged or identical(a[i], b[i]) }
-  claim set_aside_for(a, judged) == set_aside_for(b, judged)
-  claim identical(days_for(a, judged), days_for(b, judged))
+pub proof fn only_the_others_count(a: [List<Day>], b: [List<Day>], others: [Int]) {
+  require every number in others { identical(nth(a, number), nth(b, number)) }
+  claim set_aside_among(a, others) == set_aside_among(b, others)
+  claim identical(days_among(a, others), days_among(b, others))
 
-  spec others = all_but(a.size, judged)
   only_entrants_count(a, b, others)
   only_entrants_are_pooled(a, b, others)
   filter_same(
@@ -316,7 +322,7 @@ pub proof fn own_records_change_no_yardstick(a: [List<Day>], b: [List<Day>], jud
   )
 }
 
-proof fn only_entrants_count(a: [List<Day>], b: [List<Day>], entrants: [Int]) {
+pub proof fn only_entrants_count(a: [List<Day>], b: [List<Day>], entrants: [Int]) {
   require every number in entrants { identical(nth(a, number), nth(b, number)) }
   decreases entrants.size
   claim identical(remaining(a, entrants), remaining(b, entrants))
