@@ -60,6 +60,8 @@ Each sample in a sheet's table of weighings has a "Strike out" button, on your f
 
 **Only new growth earns feed,** on both sides of every comparison. That's a day's gain above the heaviest that the cage's fish have yet been, on any earlier day, chosen or not, times the fish that count as growth. A loss takes nothing away. The totals, the curves, the map, "Feed per kg" and "Where matched" still believe a lighter sample, and "Others" divides by the growth behind "Where matched". A sample that's heavy by chance still flatters its cage.
 
+**A cage with under 21 measured days in all is too new,** whatever is chosen. It serves in no yardstick, takes no part in setting aside, isn't named as wasteful, and counts in no feed's gap. So "the other cages" and "all the cages" below leave it out. It's still listed, and counts in the totals, the map, the curves and the feeds' ratios.
+
 **Wasteful cages are set aside from the yardstick.** To judge a cage:
 
 1. The other cages are ranked among themselves on the chosen days, each against all the rest of them. The cage being judged takes no part.
@@ -68,7 +70,7 @@ Each sample in a sheet's table of weighings has a "Strike out" button, on your f
 
 A judged cage's sheet names those that were set aside for it.
 
-**For the feeds,** steps 1 and 2 are done once, with all the cages, at the chosen sizes and temperatures and on any feed. The feeds are compared on the remaining cages' days alone, with no falling back. The ratio on a feed's button counts every cage.
+**For the feeds,** steps 1 and 2 are done once, with all the cages, at the chosen sizes and temperatures and on any feed. The feeds are compared on the remaining cages' days alone, with no falling back. The ratio on a feed's button counts every cage, even one that's too new.
 
 **A feed is compared only where it was given alone.** A *stretch* runs from one weighing to the next, and stocking counts as a weighing. A feed's gap, and its part in the other feeds' yardstick, come from the stretches in which it was the only feed given. Their unfed days count for it, whatever their rows name. A stretch with several feeds counts for none, even if just one feed's days are chosen, and so does a stretch with no feed given. If any have several, a line under the feeds counts their measured days across the farm, whatever is chosen. A feed's ratio and price, and what clicking it chooses, go by the name in each row.
 
@@ -91,6 +93,7 @@ A *logbook* is one cage's records. Its days are *measured* up to its latest weig
 | Growth between weighings follows warmth. | Only the ends: fish start at their stocking weight, and the estimate is the sample's weight at every weighing. They weigh each morning what they did the evening before. Weighing today adds that sample, and changes nothing else in the logbook. | That the curve between weighings follows warmth, and the projection. Every day's gain and size band rest on that curve. |
 | Cages and feeds are compared like for like. | The matched days, the expected feed and its part for deaths are just as "How a cage is judged" says. No cage or feed is part of its own yardstick. Fish under 1,500 g are never matched with any that are 150 g or more heavier or lighter. Against a given yardstick: unmatched days change no gap or verdict; less new growth in the same squares never earns more feed; and feeding at the yardstick's ratio or better in every matched square leaves no extra feed. | The ratio under "Others". That nobody is set aside where the ratios differ only by size and temperature. |
 | No feed's gap rests on growth that it shared with another. | Each day of a stretch is marked with the one feed that was given in it, or as having had several or none. On both sides, the feeds are compared on just the days that are marked with one feed. Shared stretches do still count towards which cages are set aside. | The line under the feeds. |
+| A cage that's too new changes no other cage's gap, and no feed's. | Whatever days it has, or none, the other cages and the feeds have the same matched days and expected feed, and the same cages are set aside. | That adding or removing such a cage, which renumbers the rest, changes nothing either. That it's never ranked itself. |
 | Wasteful cages are set aside. | The cages set aside are just those that steps 1 and 2 give, both for a cage and for the feeds. Nothing in a cage's own records changes its yardstick. Setting aside costs no cage a matched day. A feed's ratio still counts every cage. | The names on a sheet. |
 | The most wasteful cage comes first. | Each cage is listed once: those at +∞, then the rest by their gaps, and last those with under 21 matched days. A gap is the extra feed over the expected feed, and its two causes add up to it. From 21 matched days, a cage or a feed is blamed just when it's 10% or more over, and is thrifty just when it's 10% or more under. From 180 days, both are 5%. The blame goes to deaths just when they account for over half of the extra feed. | The headline, the words for each verdict, and when a sheet says that its days are too few to be sure. That ties go by name. |
 | A file is opened whole, or is refused. | Once a cage's rows have been read and sorted, they're accepted just when it's stocked on its first day and no other, skips and repeats no day, has fish every morning, and never gives up more than it has. Its logbook then has that stocking, and one day for each row, with the row's date and feed type. No row replaces another. The limits of 1 to 24 cages, 6 feeds and 1,100 days are never passed. | Reading and rounding the cells, and that every row and each of its numbers reaches the logbook. That a good file isn't refused, the messages, and that a refusal leaves the page as it was. That no file stops the page. |

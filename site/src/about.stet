@@ -37,7 +37,13 @@ pub view Method() {
       <div>
         <dt>"Wasteful cages are set aside"</dt>
         <dd>
-          "To judge a cage, the others are ranked without it. While the first is {set_aside_from / 10}% or more over, it's set aside and the rest are ranked again. Where those that remain have under {min_peer_days} days or no new growth, all the others serve, so a wasteful cage can still flatter there. For the feeds, cages are set aside once for the whole farm, and never serve."
+          "To judge a cage, the others are ranked without it. While the first is {set_aside_from / 10}% or more over, it's set aside and the rest are ranked again. Where those that remain have under {min_peer_days} days or no new growth, those set aside serve too, so a wasteful cage can still flatter there. For the feeds, cages are set aside once for the whole farm, and never serve."
+        </dd>
+      </div>
+      <div>
+        <dt>"A new cage is no yardstick"</dt>
+        <dd>
+          "A cage with under {min_compared_days} measured days in all, whatever is chosen, serves in no yardstick, takes no part in setting aside, and counts in no feed's gap. It still counts in the totals, the map, the curves and the feeds' ratios."
         </dd>
       </div>
       <div>

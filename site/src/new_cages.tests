@@ -1,7 +1,7 @@
 // A cage with under 21 measured days is listed and added up, but nobody is held to it.
 import test_tabs { css }
 import ./june { Table, june }
-import ./reading { feed_gaps, gaps, tab_of }
+import ./reading { feed_gaps, gaps, open_records, tab_of }
 
 with test_tabs
 
@@ -32,4 +32,20 @@ test "it still counts in the totals, the map, the curves and its feed's ratio" {
 
 test "with 21 measured days, it serves" {
   expect gaps(tab_of(with_k3(10, "140"))).ends_with("K2 +42.8% K10 +42.8% K3 −30.0%")
+}
+
+test "it's all of a cage's measured days that count, and not the chosen or the projected ones" {
+  // K3 has 21 measured days, of which only the last 7 are warm.
+  cold = with_k3(10, "140").filled("K3", List.filled_by(14, i => i + 1), :celsius, "14")
+  tab = tab_of(cold)
+  tab.type("Coldest water", "20")
+  expect tab.texts(css(".league .finding"))
+    == ["Poor growth", "Poor growth", "Poor growth", "Too little to compare"]
+
+  // With its sample a day earlier, it has 20 and a projected one.
+  open_records(
+    tab,
+    cold.filled("K3", [21], :sample_g, "").filled("K3", [20], :sample_g, "140").text(),
+  )
+  expect gaps(tab) == "Νότος +50.0% K2 0.0% K10 0.0% K3 –"
 }

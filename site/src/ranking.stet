@@ -38,7 +38,8 @@ pub fn rank_cages(cages: [List<Day>], selection: Selection) -> List<Ranked> {
 
   groups = groups_of(cages.map(days => selection.counted(days)))
   prove identical(days_by_group(groups), chosen)
-  var rows = List.filled_by(cages.size, cage => row_of(groups, cage))
+  entrants = old_enough(cages)
+  var rows = List.filled_by(cages.size, cage => row_of(groups, cage, entrants))
 
   // Each cage has one row before the sort, and so after it.
   prove identical(rows.map(row => row.cage), range_list(0, cages.size))
@@ -64,17 +65,26 @@ fn groups_of(lists: [List<Day>]) -> List<Group> {
   lists.map(days => Group(days))
 }
 
-fn row_of(groups: [Group], cage: Int) -> Ranked {
+// A cage with too few measured days to be ranked is no yardstick, whatever is chosen.
+fn old_enough(cages: [List<Day>]) -> List<Int> {
+  claim identical(result, yardstick.old_enough(cages))
+  claim every number in result { 0 <= number < cages.size }
+
+  numbers_below(cages.size)
+    .filter(cage => cages[cage].count(day => not day.is_projected) >= comparison.min_compared_days)
+}
+
+fn row_of(groups: [Group], cage: Int, entrants: [Int]) -> Ranked {
   proved require 0 <= cage < groups.size
+  proved require every number in entrants { 0 <= number < groups.size }
 
   spec days = days_by_group(groups)
-  claim result.cage == cage
-    and result.set_aside == yardstick.set_aside_among(days, all_but(days.size, cage))
+  spec peers = yardstick.other_than(entrants, cage)
+  claim result.cage == cage and result.set_aside == yardstick.set_aside_among(days, peers)
   claim tally.is_total(result.standing.tally, days[cage].map(day => day.tally))
-  claim is_standing(result.standing, days[cage], days_among(days, all_but(days.size, cage)))
+  claim is_standing(result.standing, days[cage], days_among(days, peers))
 
-  var others = numbers_below(groups.size)
-  others.remove(cage)
+  others = entrants.filter(other => other != cage)
   remaining = without_the_wasteful(groups, others)
   Ranked {
     cage,
@@ -148,8 +158,8 @@ proof fn sorts_by_gap(upper: Standing, lower: Standing) {
 
 // Each feed against the other feeds, in the farm's order. The selection's own feed is
 // ignored, since there would be nothing left to compare it with. A standing's `tally` counts every
-// day that names the feed, but only the cages that aren't set aside are compared, and only on the
-// stretches in which they had one feed.
+// day that names the feed, but only the cages that aren't too new or set aside are compared, and
+// only on the stretches in which they had one feed.
 pub fn compare_feeds(cages: [List<Day>], feed_count: Size, selection: Selection) -> List<Standing> {
   spec chosen = on_any_feed(cages, selection)
   spec everyone = range_list(0, cages.size)
@@ -181,7 +191,7 @@ pub fn compare_feeds(cages: [List<Day>], feed_count: Size, selection: Selection)
   prove identical(days_by_group(groups), chosen)
   all = numbers_below(cages.size)
   prove identical(all, everyone)
-  remaining = without_the_wasteful(groups, all)
+  remaining = without_the_wasteful(groups, old_enough(cages))
   feeds = groups_of(List.filled_by(feed_count, feed => days_only_on(feed, groups, remaining)))
   prove identical(days_by_group(feeds), kept)
   numbers = numbers_below(feeds.size)
@@ -238,37 +248,25 @@ pub proof fn own_and_new_records_change_no_yardstick(
     == yardstick.set_aside_among(in_b, others_for(b, judged))
   claim identical(days_among(in_a, others_for(a, judged)), days_among(in_b, others_for(b, judged)))
 
-  filter_same(
-    range_list(0, a.size),
-    cage => cage != judged and not is_too_new(yardstick.nth(a, cage)),
-    cage => cage != judged and not is_too_new(yardstick.nth(b, cage)),
-  )
+  yardstick.same_others_serve(a, b, judged)
   yardstick.only_the_others_count(in_a, in_b, others_for(a, judged))
 }
 
-// Whatever is in the cages that are too new, even no days at all, every other cage has the same
-// gap, and so does every feed.
-pub proof fn new_cages_change_no_gap(
-  a: [List<Day>],
-  b: [List<Day>],
-  feed_count: Size,
-  selection: Selection,
-) {
-  require a.size == b.size
-  require every i in 0..a.size {
+// Says that two farms differ only in cages that are too new, which may have no days at all.
+spec fn agree_but_for_new_cages(a: [List<Day>], b: [List<Day>]) -> Bool {
+  a.size == b.size and every i in 0..a.size {
     identical(a[i], b[i]) or (is_too_new(a[i]) and is_too_new(b[i]))
   }
+}
 
+pub proof fn new_cages_change_no_other_gap(a: [List<Day>], b: [List<Day>], selection: Selection) {
+  require agree_but_for_new_cages(a, b)
   claim every row in rank_cages(a, selection) {
     every other in rank_cages(b, selection) {
       if row.cage == other.cage and not is_too_new(yardstick.nth(a, row.cage)) {
         has_same_gap(row.standing, other.standing)
       }
     }
-  }
-
-  claim every i, standing in compare_feeds(a, feed_count, selection) {
-    has_same_gap(standing, compare_feeds(b, feed_count, selection)[i])
   }
 
   prove every cage in 0..a.size {
@@ -279,12 +277,21 @@ pub proof fn new_cages_change_no_gap(
   } by {
     own_and_new_records_change_no_yardstick(a, b, cage, selection)
   }
+}
 
-  filter_same(
-    range_list(0, a.size),
-    cage => not is_too_new(yardstick.nth(a, cage)),
-    cage => not is_too_new(yardstick.nth(b, cage)),
-  )
+pub proof fn new_cages_change_no_feeds_gap(
+  a: [List<Day>],
+  b: [List<Day>],
+  feed_count: Size,
+  selection: Selection,
+) {
+  require agree_but_for_new_cages(a, b)
+  claim if compare_feeds(a, feed_count, selection) returns in_a
+      and compare_feeds(b, feed_count, selection) returns in_b {
+    every feed in 0..feed_count { has_same_gap(in_a[feed], in_b[feed]) }
+  }
+
+  yardstick.same_cages_are_old_enough(a, b)
   yardstick.only_entrants_count(
     on_any_feed(a, selection),
     on_any_feed(b, selection),
@@ -332,6 +339,7 @@ pub proof fn later_entries_change_no_ranking(
     ledger.later_entries_change_no_measured_day(books[i], other_books[i])
   }
 
+  yardstick.same_cages_are_old_enough(days, other_days)
   groups_are_measured(days, other_days, selection)
   groups_are_measured(days, other_days, Selection { ..selection, feed: none })
 }

@@ -25,6 +25,11 @@ fn month(grams: Int, celsius: Int, kilos: Size) -> Logbook {
   steady_cage(grams, [(30, day(celsius: celsius, kilos: kilos))])
 }
 
+// A few days like a month's, and then enough in warmer water for the cage not to be too new.
+fn briefly(days: Int, kilos: Size) -> Logbook {
+  steady_cage(100, [(days, day(kilos: kilos)), (21, day(celsius: 27))])
+}
+
 test "a cage is judged against the others, and not against itself" {
   rows = ranked([month(100, 20, 2), month(100, 20, 3), month(100, 20, 2)])
   expect excesses(rows) == [(1, some(500)), (0, some(0)), (2, some(0))]
@@ -60,8 +65,7 @@ test "cold water and big fish alone get no cage blamed or set aside" (
 }
 
 test "a cage with nobody like it, or too few days, goes last and isn't judged" {
-  brief = steady_cage(100, [(20, day(kilos: 2))])
-  rows = ranked([month(400, 20, 9), brief, month(100, 20, 2)])
+  rows = ranked([month(400, 20, 9), briefly(20, 2), month(100, 20, 2)])
   expect excesses(rows) == [(2, some(0)), (0, none), (1, none)]
   expect rows[1].standing.verdict() == Verdict.unjudged
 }
@@ -74,10 +78,8 @@ test "days that nobody can match don't hide the waste on those that somebody can
 }
 
 test "six days of another cage are no yardstick, and seven are" {
-  expect ranked([month(100, 20, 3), steady_cage(100, [(6, day(kilos: 2))])])[0].standing.excess()
-    is none
-  expect ranked([month(100, 20, 3), steady_cage(100, [(7, day(kilos: 2))])])[0].standing.excess()
-    == 500
+  expect ranked([month(100, 20, 3), briefly(6, 2)])[0].standing.excess() is none
+  expect ranked([month(100, 20, 3), briefly(7, 2)])[0].standing.excess() == 500
 }
 
 test "deaths are told apart from poor growth" {
@@ -156,15 +158,13 @@ test "a cage is set aside from 10% over, and the rest are then ranked again" {
 
 test "a tie for first sets aside the cage that's listed first" {
   // The two odd cages are equally far over. Once one has gone, the other has no match.
-  (odd, plain) =
-    (steady_cage(100, [(21, day(kilos: 140))]), steady_cage(100, [(4, day(kilos: 35))]))
+  (odd, plain) = (steady_cage(100, [(21, day(kilos: 140))]), briefly(4, 35))
   expect set_aside_in(ranked([month(100, 20, 1), odd, odd, plain]))[0] == [1]
 }
 
 test "a cage at +∞ is set aside, and one that can't be ranked stays" {
   dead = steady_cage(100, [(29, day(kilos: 2)), (1, day(kilos: 2, deaths: 1000))])
-  brief = steady_cage(100, [(20, day(kilos: 7))])
-  rows = ranked([month(100, 20, 4), dead, brief, month(100, 20, 2)])
+  rows = ranked([month(100, 20, 4), dead, briefly(20, 7), month(100, 20, 2)])
   expect set_aside_in(rows)[0] == [1]
 
   // The dead fish's feed is in neither part of the yardstick.
@@ -255,7 +255,9 @@ test "a light sample halfway doesn't clear a wasteful cage, or get its neighbor 
 // on 7 kg in each of those waters, on 14 kg of feed.
 test "each gram earns feed once, in the water where it was first put on" (weeks: List<(u8, u8)>) {
   waters = [13, 17, 21, 25]
-  var entries = List<logbook.Entry>(), heaviest = 120
+
+  // It starts with three level weeks in a fifth water, so that it's never too new to serve.
+  var entries = List.filled(21, day(celsius: 27, weighed: 120)), heaviest = 120
   var kilos_given = [0; 4], kilos_new = [0; 4]
   for (water, sample) in weeks {
     (at, grams) = (Int(water) % 4, 100 + Int(sample) % 50)

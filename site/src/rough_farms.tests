@@ -202,6 +202,8 @@ test "a cage that's too new changes nothing for the others, or any feed's gap" (
 test "setting aside costs no cage a matched day" (seed: u32) {
   cages = rough_farm(Int(seed))
   groups = cages.map(cage => comparison.Group(Selection {}.counted(ledger.days_of(cage.book))))
-  against_all = comparison.compare(groups, [0, 1, 2, 3])
-  expect ranked(cages).all(row => row.standing.matched == against_all[row.cage].matched)
+  for row in ranked(cages) {
+    others = [0, 1, 2, 3].filter(it => it != row.cage and cages[it].book.measured_days() >= 21)
+    expect row.standing.matched == comparison.compare(groups, [row.cage] + others)[0].matched
+  }
 }

@@ -184,9 +184,13 @@ pub spec fn old_enough(cages: [List<Day>]) -> [Int] {
   range_list(0, cages.size).filter(cage => not is_too_new(nth(cages, cage)))
 }
 
-// Those of them that may serve for one that's being judged.
+pub spec fn other_than(numbers: [Int], judged: Int) -> [Int] {
+  numbers.filter(number => number != judged)
+}
+
+// The cages that may serve for one that's being judged.
 pub spec fn others_for(cages: [List<Day>], judged: Int) -> [Int] {
-  range_list(0, cages.size).filter(cage => cage != judged and not is_too_new(nth(cages, cage)))
+  other_than(old_enough(cages), judged)
 }
 
 // Which of those others are set aside.
@@ -306,6 +310,39 @@ pub proof fn falls_back_by_square(preferred: [Day], fallback: [Day], square: Int
   claim feed_in(days, square) == feed_in(source, square)
   claim lost_feed_in(days, square) == lost_feed_in(source, square)
   claim new_growth_in(days, square) == new_growth_in(source, square)
+}
+
+pub proof fn same_cages_are_old_enough(a: [List<Day>], b: [List<Day>]) {
+  require a.size == b.size and every i in 0..a.size { is_too_new(a[i]) == is_too_new(b[i]) }
+  claim identical(old_enough(a), old_enough(b))
+
+  filter_same(
+    range_list(0, a.size),
+    cage => not is_too_new(nth(a, cage)),
+    cage => not is_too_new(nth(b, cage)),
+  )
+}
+
+pub proof fn same_others_serve(a: [List<Day>], b: [List<Day>], judged: Int) {
+  require a.size == b.size
+  require every i in 0..a.size { i == judged or is_too_new(a[i]) == is_too_new(b[i]) }
+  claim identical(others_for(a, judged), others_for(b, judged))
+
+  same_others_among(a, b, judged, range_list(0, a.size))
+}
+
+proof fn same_others_among(a: [List<Day>], b: [List<Day>], judged: Int, numbers: [Int]) {
+  require every it in numbers {
+    it == judged or is_too_new(nth(a, it)) == is_too_new(nth(b, it))
+  }
+
+  decreases numbers.size
+  claim identical(
+    other_than(numbers.filter(cage => not is_too_new(nth(a, cage))), judged),
+    other_than(numbers.filter(cage => not is_too_new(nth(b, cage))), judged),
+  )
+
+  if numbers.size > 0 { same_others_among(a, b, judged, numbers[..numbers.size - 1]) }
 }
 
 pub proof fn only_the_others_count(a: [List<Day>], b: [List<Day>], others: [Int]) {
