@@ -1,4 +1,5 @@
 // Deaths since a cage's latest weighing stay out of its figures, and the page tells of them.
+import random { Rng }
 import test_tabs { BrowserTab, css }
 import ./june { Table }
 import ./reading { gaps, tab_of }
@@ -41,4 +42,44 @@ test "the line under the ranking takes 5% of the fish, and the sheet takes any" 
   expect note(tab).size == lines
   tab.click("Open cage K10")
   expect on_sheet(tab).size == 1 and on_sheet(tab)[0].starts_with("{told} of its fish died after")
+}
+
+// Adds a cage of 200 fish with random deaths, harvests and samples. Returns how many died since its
+// last sample, and how many it had after that day.
+fn add_random_cage(edit rng: Rng, name: Str, edit file: Table) -> (Int, Int) {
+  file.add_cage(name, "Alfa", "1", "1.50", days: 6)
+  file = file.filled(name, [1], :stocked, "200")
+  var alive = 200, died_since = 0, had = 200
+  for day in 1..=6 {
+    (died, harvested) = (rng.below(2) * rng.below(9), rng.below(2) * rng.below(25))
+    file = file.filled(name, [day], :died, "{died}").filled(name, [day], :harvested, "{harvested}")
+    alive -= died + harvested
+    died_since += died
+    if rng.chance(0.25) {
+      file = file.filled(name, [day], :sample_g, "{110 + day}")
+      (died_since, had) = (0, alive)
+    }
+  }
+
+  (died_since, had)
+}
+
+test "every death that the figures leave out is on its sheet, and from 5% under the ranking" {
+  set_time_limit(120s)
+  var rng = random.new(each(1..=3)), file = Table {}
+  var counts = List<Int>(), named = List<Text>()
+  for i in 1..=12 {
+    (died, had) = add_random_cage(edit rng, "K{i}", edit file)
+    counts.push(died)
+    if 100 * died >= 5 * had { named.push("K{i} ({died} fish)") }
+  }
+
+  tab = tab_of(file)
+  expect note(tab) == ["{note_start} {named.join(", ")}."]
+  for i, died in counts {
+    tab.click("Open cage K{i + 1}")
+    told = on_sheet(tab).map(text => text.cut(' ').0.to_int())
+    expect told.size == min(died, 1) and told.all(count => count == died)
+    tab.click("Close")
+  }
 }
