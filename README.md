@@ -76,6 +76,8 @@ A judged cage's sheet names those that were set aside for it.
 
 **A short record needs a wider gap.** It takes 21 matched days to be ranked. With under 180, a cage or a feed is blamed from 10% over, and is thrifty from 10% under. With 180 or more, it's 5%. The order goes by gap either way. Where a gap of 5% or more is "In line", the sheet says that its days are too few to be sure.
 
+**Deaths since a cage's latest weighing aren't counted, and the page says so.** Its sheet gives their number, and says that the feed that the dead ate covers only those that died by that weighing. If they're 5% or more of the fish that it had after that day, or of those stocked if it has no sample, a line under the ranking names it too, whatever is chosen. That line goes in name order, with each cage's number, and each name opens its sheet.
+
 ## The rules
 
 A *logbook* is one cage's records. Its days are *measured* up to its latest weighing, and *projected* after that. A *square* is one band of temperature and one of size, and a day is *matched* if its square has a yardstick. A cage's *expected feed* is what the yardstick would have used for the same new growth, and its *extra feed* is what it used beyond that on its matched days.
@@ -89,6 +91,7 @@ A *logbook* is one cage's records. Its days are *measured* up to its latest weig
 | Harvested fish count as growth. | A cage's measured growth is what its live fish had gained by the latest weighing, plus what each fish harvested by then had gained when it left. A measured day's growth is one fish's gain, times the fish that don't die by that weighing. | |
 | No gram of a fish's weight earns feed twice. | A measured day's new growth counts only weight that the fish had on no earlier day. Both sides of a comparison earn feed on new growth alone. | |
 | Feed spent on fish that died is kept apart. | Fish that die by the latest weighing are charged their share of each day's feed, to the nearest gram. Harvested fish never are. Later deaths aren't counted, even if they empty the cage. | |
+| Deaths that aren't counted are told of. | A cage's late deaths are all of its dead but those on measured days. It's picked for the line under the ranking just when it has some, and they're 5% or more of the fish that it had after its latest weighing. | That the line and the sheet show them. |
 | Days after the latest weighing are projected, and aren't ranked. | A day is projected just when there's no weighing on or after it. No projected day reaches either side of a comparison. Nothing that's written on one changes a measured day, the ranking, or a feed's ratio or gap. It does count in a feed's mean price. | That the map and a sheet's total leave them out, and that the charts mark them. |
 | Growth between weighings follows warmth. | Only the ends: fish start at their stocking weight, and the estimate is the sample's weight at every weighing. They weigh each morning what they did the evening before. Weighing today adds that sample, and changes nothing else in the logbook. | That the curve between weighings follows warmth, and the projection. Every day's gain and size band rest on that curve. |
 | Cages and feeds are compared like for like. | The matched days, the expected feed and its part for deaths are just as "How a cage is judged" says. No cage or feed is part of its own yardstick. Fish under 1,500 g are never matched with any that are 150 g or more heavier or lighter. Against a given yardstick: unmatched days change no gap or verdict; less new growth in the same squares never earns more feed; and feeding at the yardstick's ratio or better in every matched square leaves no extra feed. | The ratio under "Others". That nobody is set aside where the ratios differ only by size and temperature. |

@@ -267,7 +267,7 @@ html, body { background: var(--paper) }
 .league.long-names td.bars { width: calc(34% - var(--letters) * 1.6%) }
 
 .projected-note button { white-space: normal; text-align: left }
-.league :is(.projected-note, .too-few, .struck-out-note) { margin: 0.6rem 0 0 }
+.league :is(.projected-note, .too-few, .late-deaths-note, .struck-out-note) { margin: 0.6rem 0 0 }
 
 .gap-bars { position: relative; min-width: 4.5rem; height: 1.4rem }
 
@@ -411,6 +411,7 @@ dialog.cage-sheet {
 .cage-sheet h3 { margin: 1.6rem 0 0.5rem; font: 700 1.1rem var(--font-heading) }
 .cage-sheet .finding { font-weight: 600 }
 .cage-sheet .diagnosis { margin-top: 0.3rem; font-size: 1.05rem }
+.cage-sheet .late-deaths { margin-top: 0.5rem }
 
 .cage-sheet .sampling {
   display: flex;

@@ -4,6 +4,7 @@ import ./comparison {
   long_record_days, min_compared_days, min_peer_days, short_record_tolerance, tolerance,
 }
 import ./conditions { first_split, last_split, split_step }
+import ./logbook { many_deaths_percent }
 import ./ranking { set_aside_from }
 
 pub view Method() {
@@ -19,7 +20,7 @@ pub view Method() {
       <div>
         <dt>"Total feed over total growth"</dt>
         <dd>
-          "Ratios are never averaged. Harvested fish count as growth. A fish that died before the latest weighing doesn't, and its share of each earlier day's feed is put down to deaths."
+          "Ratios are never averaged. Harvested fish count as growth. A fish that died before the latest weighing doesn't, and its share of each earlier day's feed is put down to deaths. Later deaths aren't counted. A cage's sheet tells of them, and so does a line under the ranking once they're {many_deaths_percent}% of its fish."
         </dd>
       </div>
       <div>

@@ -28,6 +28,7 @@ test "the method gives the rules' own numbers" {
     "While the first is 10% or more over, it's set aside",
     "top row is split at 600 g, and then at every 100 g up to 1,500 g.",
     "A cage with under 21 measured days in all, whatever is chosen, serves in no yardstick",
+    "a line under the ranking once they're 5% of its fish",
     "in which it was the only feed given",
     "under 7 days or no new growth",
     "It takes 21 matched days to be ranked. With under 180,",

@@ -6,6 +6,7 @@ import ./choices
 import ./comparison { Standing }
 import ./conditions { Selection }
 import ./findings
+import ./late_deaths { LateDeaths }
 import ./ledger { Day }
 import ./logbook { Logbook }
 import ./sampling { LatestWeighing, Sampling }
@@ -45,6 +46,7 @@ pub view CageSheet(number: Int) {
         "No other cage was enough like it on {@unmatched} of these {@standing.tally.days} days, so this comparison leaves those out."
       </p>
     }
+    <LateDeaths book={@cage.book}/>
     if books.mine is none { <Sampling number={number}/> } else { <LatestWeighing cage={@cage}/> }
 
     <h3>"Where the fish are"</h3>
@@ -54,7 +56,7 @@ pub view CageSheet(number: Int) {
     <Timeline cage={@cage} days={@days}/>
 
     <h3>"From weighing to weighing"</h3>
-    <Total days={@days}/>
+    <Total book={@cage.book} days={@days}/>
     <Weighings number={number}/>
   </dialog.Sheet>
 }
@@ -106,7 +108,7 @@ view HeadCount(book: Logbook) {
   </p>
 }
 
-view Total(days: [Day]) {
+view Total(book: Logbook, days: [Day]) {
   live tally = comparison.total_of(Selection {}.counted(days))
 
   <p class="equation total">
@@ -118,5 +120,12 @@ view Total(days: [Day]) {
   </p>
   <p class="hint">
     "Growth counts the fish that were harvested, and not those that died, which ate {words.kilos(@tally.lost_feed)} of this feed."
+    if book.late_deaths() > 0 {
+      if book.measured_days() > 0 {
+        " That covers only those that died by its latest weighing."
+      } else {
+        " That covers only those that died by a weighing, and it has no sample."
+      }
+    }
   </p>
 }

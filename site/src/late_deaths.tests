@@ -1,8 +1,8 @@
 // Deaths since a cage's latest weighing stay out of its figures, and the page tells of them.
 import random { Rng }
-import test_tabs { BrowserTab, css }
+import test_tabs { BrowserTab, css, open_tab }
 import ./june { Table }
-import ./reading { gaps, tab_of }
+import ./reading { gaps, strike_out, tab_of }
 
 with test_tabs
 
@@ -42,6 +42,43 @@ test "the line under the ranking takes 5% of the fish, and the sheet takes any" 
   expect note(tab).size == lines
   tab.click("Open cage K10")
   expect on_sheet(tab).size == 1 and on_sheet(tab)[0].starts_with("{told} of its fish died after")
+}
+
+test "the line names its cages in name order, whatever is chosen, and each opens its sheet" {
+  tab = tab_of(
+    with_deaths("5000").filled("K2", [60], :sample_g, "").filled("K2", [31], :died, "7000")
+  )
+  tab.type("Warmest water", "14")
+  expect note(tab) == ["{note_start} K2 (7,000 fish), K10 (5,000 fish)."]
+  name = css(".late-deaths-note button", text: "K10")
+  tab.press_in(name, "enter")
+  expect tab.texts(css(".cage-sheet h2")) == ["Cage K10"]
+  tab.press("escape")
+  expect tab.is_focused(name)
+}
+
+test "deaths on the day of a weighing are counted, until its sample is struck out" {
+  tab = tab_of(with_deaths("").filled("K10", [30], :died, "5000"))
+  tab.click("Open cage K10")
+  expect note(tab).is_empty() and on_sheet(tab).is_empty()
+  expect not tab.has_text(css(".cage-sheet"), "That covers only")
+
+  strike_out(tab, "30 Jun 2026")
+  expect note(tab) == ["{note_start} K10 (5,000 fish)."]
+  expect on_sheet(tab)[0].starts_with("5,000 of its fish died after it was stocked.")
+  expect tab.has_text(css(".cage-sheet"), "died by a weighing, and it has no sample.")
+}
+
+test "a cage that was emptied by its latest weighing isn't named" {
+  expect note(tab_of(june.june().filled("K10", [30], :died, "100000"))).is_empty()
+}
+
+test "farm 1 has no such line, and weighing a cage today counts its deaths" {
+  tab = open_tab("/")
+  tab.click("Open cage A4")
+  expect note(tab).is_empty() and on_sheet(tab).size == 1
+  tab.click("Weigh a sample today")
+  expect on_sheet(tab).is_empty()
 }
 
 // Adds a cage of 200 fish with random deaths, harvests and samples. Returns how many died since its

@@ -5,6 +5,7 @@ import ./books
 import ./choices
 import ./comparison { Verdict }
 import ./findings
+import ./late_deaths { LateDeathsNote }
 import ./ranking { Ranked }
 import ./sampling { ProjectedNote }
 import ./struck_out { StruckOutNote }
@@ -102,6 +103,7 @@ pub view League() {
       ". Click a cage for its logbook."
     </p>
     <data_table.Table table={@table} label="Cage ranking" cards={false} cell={Cell}/>
+    <LateDeathsNote/>
     <StruckOutNote/>
     if @lines.size > 1 and @lines.any(line => line.rank is none) {
       <p class="hint too-few">

@@ -136,6 +136,31 @@ pub fn Logbook.measured_days(self) -> Size {
 
 pub fn Logbook.projected_days(self) -> Int { @entries.size - @measured_days() }
 
+// The fish that have died since the latest weighing, or since the stocking if there's no sample.
+pub fn Logbook.late_deaths(self) -> Int {
+  // Every death is either on a measured day, or among these.
+  claim result == @dead - @entries[..@measured_days()].sum(entry => entry.deaths)
+
+  @entries[@measured_days()..].sum(entry => entry.deaths)
+}
+
+pub const many_deaths_percent = 5
+
+pub fn Logbook.has_many_late_deaths(self) -> Bool {
+  // They're 5% or more of the fish that it had after the day of that weighing.
+  spec weighed = @entries[..@measured_days()]
+  spec had = @stocked - weighed.sum(entry => entry.deaths) - weighed.sum(entry => entry.harvested)
+  claim result == (@late_deaths() > 0 and 20 * @late_deaths() >= had)
+
+  // A cage that's emptied by deaths alone on projected days never goes unmentioned.
+  spec since = @entries[@measured_days()..]
+  claim if had > 0 and @alive == 0 and since.sum(entry => entry.harvested) == 0 { result }
+
+  died = @late_deaths()
+  harvested_since = @entries[@measured_days()..].sum(entry => entry.harvested)
+  died > 0 and 100 * died >= many_deaths_percent * (@alive + died + harvested_since)
+}
+
 // Says that two books differ only in what was written after their latest weighing.
 pub spec fn agree_until_weighed(a: Logbook, b: Logbook) -> Bool {
   a.stocked == b.stocked
