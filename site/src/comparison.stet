@@ -102,6 +102,11 @@ pub fn Standing.excess_by_cause(self) -> (Int, Int)? {
 // The expected feed for each kilogram of the matched days' growth, net of any loss, so that it can
 // stand beside their own ratio.
 pub fn Standing.expected_ratio(self) -> i128? {
+  claim (result is none) == (@matched.new_growth <= 0)
+  claim if result is some(ratio) {
+    ratio * @matched.new_growth <= @expected_feed * 1_000_000 < (ratio + 1) * @matched.new_growth
+  }
+
   if @matched.growth <= 0 { return none }
   @expected_feed * 1_000_000 / @matched.growth
 }

@@ -162,9 +162,9 @@ pub fn gap(own: [Fact], others: [Fact], fallback: [Fact] = []) -> Gap? {
   deaths = 100.0 * (matched.sum(it => it.lost) - expected_lost) / expected
   Gap {
     expected,
-    own_ratio: ratio(matched),
+    own_ratio: eaten / matched.sum(it => it.newly_grown),
     extra: eaten - expected,
-    others_ratio: expected / matched.sum(it => it.grown),
+    others_ratio: expected / matched.sum(it => it.newly_grown),
     growth: percent - deaths,
     deaths,
     percent,

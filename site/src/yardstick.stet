@@ -255,6 +255,48 @@ pub proof fn conditions_are_never_blamed(standing: Standing, own: [Day], others:
   }
 }
 
+// The ratio that's shown for the others lies among those that they had where they're matched, which
+// are from `low` to `high`. Rounding can take a gram of feed off each square.
+pub proof fn others_ratio_is_among_their_own(
+  standing: Standing,
+  own: [Day],
+  others: [Day],
+  low: Int,
+  high: Int,
+) {
+  require is_standing(standing, own, others)
+  require every square in 0..160 { has_ratio_between(own, others, square, low, high) }
+
+  spec grown = standing.matched.new_growth
+  claim if standing.expected_ratio() is some(ratio) {
+    ratio <= high and low * grown < (ratio + 1) * grown + 160 * 1_000_000
+  }
+
+  expected_feed_is_between(own, others, 160, low, high)
+}
+
+spec fn has_ratio_between(own: [Day], others: [Day], square: Int, low: Int, high: Int) -> Bool {
+  (feed, grown) = (feed_in(others, square), new_growth_in(others, square))
+  if is_matched(others, square) and new_growth_in(own, square) > 0 {
+    low * grown <= feed * 1_000_000 <= high * grown
+  } else {
+    true
+  }
+}
+
+proof fn expected_feed_is_between(own: [Day], others: [Day], count: Int, low: Int, high: Int) {
+  require count >= 0
+    and every square in 0..count { has_ratio_between(own, others, square, low, high) }
+  decreases count
+
+  spec squares = range_list(0, count)
+  spec feed = squares.sum(square => expected_feed_in(own, others, square))
+  spec grown = squares.sum(it => if is_matched(others, it) { new_growth_in(own, it) } else { 0 })
+  claim low * grown - count * 1_000_000 <= feed * 1_000_000 <= high * grown
+
+  if count > 0 { expected_feed_is_between(own, others, count - 1, low, high) }
+}
+
 // What a cage ate and grew where nobody can match it neither hides its waste nor adds to it.
 pub proof fn unmatched_days_change_no_verdict(
   a: Standing,
