@@ -42,6 +42,9 @@ test "two million fish can be held to a yardstick of one fish that put on a mill
   for name in ["Giant", "Tiny"] { file.add_cage(name, name, "20000", "20") }
   file = file.changed(2, :stocked, "2000000").changed(2, :stocked_g, "500")
   file = file.changed(32, :stocked, "1").changed(32, :stocked_g, "500")
+
+  // Giant does all its growing on the last day, so that every morning is in Tiny's band.
+  file = file.changed(30, :sample_g, "500")
   tab = explore(file.changed(31, :sample_g, "5000").changed(61, :sample_g, "500.001"))
 
   // Tiny needed 600 t for a milligram, and Giant grew 9,000 t.

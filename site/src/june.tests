@@ -81,7 +81,7 @@ pub fn plain_farm(cages: Int, feeds: Int, days: Int) -> Table {
   file
 }
 
-// The largest file, and about the hardest to rank. Its fish pass through every square of the map,
+// The largest file, and about the hardest to rank. Its fish pass through every band of size,
 // and each cage is given 12% more feed than the one before, so nearly all of them are set aside.
 pub fn largest_farm() -> Table {
   var file = plain_farm(24, 6, 1100)
@@ -92,7 +92,7 @@ pub fn largest_farm() -> Table {
     line[5] = "{12 + (day + cage) % 16}.5"
     line[6] = (100.0 * 1.12.powi(cage) + F64(day % 7)).to_fixed(3)
     line[8] = "{(day + cage) % 9}"
-    line[10] = if day % 30 == 29 { "{10 + day / 2}" } else { "" }
+    line[10] = if day % 30 == 29 { "{10 + day * 3 / 2}" } else { "" }
   }
 
   file
