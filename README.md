@@ -58,7 +58,9 @@ Each sample in a sheet's table of weighings has a "Strike out" button, on your f
 
 **Days are matched by temperature and by the morning's weight.** The bands of temperature are 2 °C wide, and the outer ones are open. Those of size are 50 g wide up to 450 g, and the next ends at 600 g. From there they're 100 g wide, until an open one from 1,500 g. An edge belongs to the band above it. The map and the slider have one top band, for every fish from 450 g up.
 
-**Only new growth earns feed,** on both sides of every comparison. That's a day's gain above the heaviest that the cage's fish have yet been, on any earlier day, chosen or not, times the fish that count as growth. A loss takes nothing away. The totals, the curves, the map, "Feed per kg" and "Where matched" still believe a lighter sample, and "Others" divides by the growth behind "Where matched". A sample that's heavy by chance still flatters its cage.
+**Only new growth earns feed,** on both sides of every comparison. That's a day's gain above the heaviest that the cage's fish have yet been, on any earlier day, chosen or not, times the fish that count as growth. A loss takes nothing away. The totals, the curves, the map and "Feed per kg" still believe a lighter sample. A sample that's heavy by chance still flatters its cage.
+
+**"Where matched", "Others" and the sheet's sentence that compares them divide by the matched days' new growth.** With none, "Where matched" is ∞ if the cage was fed, and "Others" is a dash. Where that growth differs from those days' plain growth, a judged cage's sheet says that a sample was lighter than an earlier weight, and that lost and regained weight are left out.
 
 **A cage with under 21 measured days in all is too new,** whatever is chosen. It serves in no yardstick, takes no part in setting aside, isn't named as wasteful, and counts in no feed's gap. So "the other cages" and "all the cages" below leave it out. It's still listed, and counts in the totals, the map, the curves and the feeds' ratios.
 
@@ -94,7 +96,8 @@ A *logbook* is one cage's records. Its days are *measured* up to its latest weig
 | Deaths that aren't counted are told of. | A cage's late deaths are all of its dead but those on measured days. It's picked for the line under the ranking just when it has some, and they're 5% or more of the fish that it had after its latest weighing. | That the line and the sheet show them. |
 | Days after the latest weighing are projected, and aren't ranked. | A day is projected just when there's no weighing on or after it. No projected day reaches either side of a comparison. Nothing that's written on one changes a measured day, the ranking, or a feed's ratio or gap. It does count in a feed's mean price. | That the map and a sheet's total leave them out, and that the charts mark them. |
 | Growth between weighings follows warmth. | Only the ends: fish start at their stocking weight, and the estimate is the sample's weight at every weighing. They weigh each morning what they did the evening before. Weighing today adds that sample, and changes nothing else in the logbook. | That the curve between weighings follows warmth, and the projection. Every day's gain and size band rest on that curve. |
-| Cages and feeds are compared like for like. | The matched days, the expected feed and its part for deaths are just as "How a cage is judged" says. No cage or feed is part of its own yardstick. Fish under 1,500 g are never matched with any that are 150 g or more heavier or lighter. Against a given yardstick: unmatched days change no gap or verdict; less new growth in the same squares never earns more feed; and feeding at the yardstick's ratio or better in every matched square leaves no extra feed. | The ratio under "Others". That nobody is set aside where the ratios differ only by size and temperature. |
+| Cages and feeds are compared like for like. | The matched days, the expected feed and its part for deaths are just as "How a cage is judged" says. No cage or feed is part of its own yardstick. Fish under 1,500 g are never matched with any that are 150 g or more heavier or lighter. Against a given yardstick: unmatched days change no gap or verdict; less new growth in the same squares never earns more feed; and feeding at the yardstick's ratio or better in every matched square leaves no extra feed. | That nobody is set aside where the ratios differ only by size and temperature. |
+| "Others" is a ratio that the others had. | It and "Where matched" are the expected feed and the cage's own, over the matched days' new growth. It lies between the yardstick's lowest and highest ratio in the squares where the cage had new growth, but for rounding, which can take a gram of feed off each square. | When a sheet tells of a lighter sample. |
 | No feed's gap rests on growth that it shared with another. | Each day of a stretch is marked with the one feed that was given in it, or as having had several or none. On both sides, the feeds are compared on just the days that are marked with one feed. Shared stretches do still count towards which cages are set aside. | The line under the feeds. |
 | A cage that's too new changes no other cage's gap, and no feed's. | Whatever days it has, or none, the other cages and the feeds have the same matched days and expected feed, and the same cages are set aside. | That adding or removing such a cage, which renumbers the rest, changes nothing either. That it's never ranked itself. |
 | Wasteful cages are set aside. | The cages set aside are just those that steps 1 and 2 give, both for a cage and for the feeds. Nothing in a cage's own records changes its yardstick. Setting aside costs no cage a matched day. A feed's ratio still counts every cage. | The names on a sheet. |

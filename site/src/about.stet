@@ -32,7 +32,7 @@ pub view Method() {
       <div>
         <dt>"Only new growth earns feed"</dt>
         <dd>
-          "That's weight above the heaviest that a cage's fish have yet been, so regained weight doesn't earn feed twice. The plain ratios still believe a lighter sample. A sample that's heavy by chance still flatters its cage."
+          "That's weight above the heaviest that a cage's fish have yet been, so regained weight doesn't earn feed twice. “Where matched” and “Others” are both per kg of new growth. “Feed per kg” and the other plain ratios still believe a lighter sample. A sample that's heavy by chance still flatters its cage."
         </dd>
       </div>
       <div>

@@ -29,6 +29,7 @@ test "the method gives the rules' own numbers" {
     "top row is split at 600 g, and then at every 100 g up to 1,500 g.",
     "A cage with under 21 measured days in all, whatever is chosen, serves in no yardstick",
     "a line under the ranking once they're 5% of its fish",
+    "“Where matched” and “Others” are both per kg of new growth.",
     "in which it was the only feed given",
     "under 7 days or no new growth",
     "It takes 21 matched days to be ranked. With under 180,",

@@ -36,6 +36,11 @@ pub view CageSheet(number: Int) {
     </header>
     <p class="chosen">{words.selection(choices.selection, books.feeds)}</p>
     <p class="diagnosis">{diagnosis(@standing)}</p>
+    if @standing.is_judged() and @standing.has_lost_or_regained() {
+      <p class="hint lighter-sample">
+        "A sample was lighter than an earlier weight. Lost and regained weight are left out of this comparison."
+      </p>
+    }
     if @standing.is_judged() and not @set_aside.is_empty() {
       <p class="hint set-aside">
         "Set aside from its yardstick as wasteful: {@set_aside.join(", ")}."
@@ -82,12 +87,12 @@ fn diagnosis(standing: Standing) -> Text {
 }
 
 fn usage_of(standing: Standing) -> Text {
-  if standing.matched.growth <= 0 {
-    (given, earned) = (words.tonnes(standing.matched.feed), words.tonnes(standing.expected_feed))
-    return "It used {given} of feed and grew nothing overall, where the others needed {earned}."
+  if standing.matched.new_growth <= 0 {
+    given = words.tonnes(standing.matched.feed)
+    return "It used {given} of feed and had no new growth, which is all that earns feed."
   }
 
-  (own, others) = (words.ratio(standing.matched.ratio()), words.ratio(standing.expected_ratio()))
+  (own, others) = (words.ratio(standing.matched_ratio()), words.ratio(standing.expected_ratio()))
   "It used {own} kg of feed for each kg grown, where the others needed {others}."
 }
 

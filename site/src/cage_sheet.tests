@@ -113,11 +113,11 @@ test "a sheet says how many of its days had no match in another cage" {
 test "a cage that grew nothing is told so, in place of a ratio" {
   starved = Standing { matched: Tally { days: 21, feed: 2_500_000, cost: 370_000_000 } }
   expect diagnosis(starved)
-    == "It used 2.5 t of feed and grew nothing overall, where the others needed 0 kg. That's 2.5 t more, worth €3,700, mostly because the fish that lived grew too little for their feed."
+    == "It used 2.5 t of feed and had no new growth, which is all that earns feed. That's 2.5 t more, worth €3,700, mostly because the fish that lived grew too little for their feed."
 }
 
 test "a gap that's in line only for want of days says how many there are" {
-  matched = Tally { days: 150, feed: 214_000, growth: 100_000_000 }
+  matched = Tally { days: 150, feed: 214_000, growth: 100_000_000, new_growth: 100_000_000 }
   expect diagnosis(Standing { matched, expected_feed: 200_000 })
     == "It used 2.14 kg of feed for each kg grown, where the others needed 2.00. Its 150 matched days are too few to be sure of that gap."
   expect diagnosis(Standing { matched, expected_feed: 210_000 })

@@ -99,17 +99,33 @@ pub fn Standing.excess_by_cause(self) -> (Int, Int)? {
   (excess - deaths, deaths)
 }
 
-// The expected feed for each kilogram of the matched days' growth, net of any loss, so that it can
-// stand beside their own ratio.
+// The matched days' feed for each kilogram of their new growth, which is what the gap goes by.
+pub fn Standing.matched_ratio(self) -> Int? {
+  claim if @matched.new_growth > 0 {
+    result is some(ratio)
+      and ratio * @matched.new_growth
+        <= @matched.feed * 1_000_000
+        < (ratio + 1) * @matched.new_growth
+  } else {
+    if @matched.feed > 0 { result == tally.infinite } else { result is none }
+  }
+
+  Tally { ..@matched, growth: @matched.new_growth }.ratio()
+}
+
+// The expected feed for each kilogram of that same growth.
 pub fn Standing.expected_ratio(self) -> i128? {
   claim (result is none) == (@matched.new_growth <= 0)
   claim if result is some(ratio) {
     ratio * @matched.new_growth <= @expected_feed * 1_000_000 < (ratio + 1) * @matched.new_growth
   }
 
-  if @matched.growth <= 0 { return none }
-  @expected_feed * 1_000_000 / @matched.growth
+  if @matched.new_growth <= 0 { return none }
+  @expected_feed * 1_000_000 / @matched.new_growth
 }
+
+// Some of the matched days' weight was lost or regained, so the comparison leaves it out.
+pub fn Standing.has_lost_or_regained(self) -> Bool { @matched.new_growth != @matched.growth }
 
 // What the extra feed cost, at the mean price of what this group was given on the matched days.
 pub fn Standing.extra_cents(self) -> i128 {

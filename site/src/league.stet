@@ -50,7 +50,7 @@ fn line_of(row: Ranked, rank: Int, name: Str) -> Line {
   Line {
     ..line,
     rank,
-    matched_ratio: standing.matched.ratio(),
+    matched_ratio: standing.matched_ratio(),
     others: words.ratio(standing.expected_ratio()),
     expected_ratio: standing.expected_ratio().map(ratio => F64(ratio)),
     growth: causes.map(both => both.0),

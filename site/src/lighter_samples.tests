@@ -44,3 +44,11 @@ test "a cage that only regained weight has no ratio to compare" {
   expect tab.has_text(css(".diagnosis"), "It used 5.0 t of feed and had no new growth")
   expect note(tab).size == 1
 }
+
+test "a cage with no feed and no new growth has a dash on both sides" {
+  file = june().filled("Νότος", List.filled_by(30, i => i + 1), :feed_kg, "0")
+  tab = tab_of(file.filled("Νότος", [30], :sample_g, "110"))
+  expect row_of_notos(tab) == ["–", "–", "–", "0.0%"]
+  tab.click("Open cage Νότος")
+  expect note(tab).is_empty()
+}

@@ -247,7 +247,7 @@ test "a light sample halfway doesn't clear a wasteful cage, or get its neighbor 
   expect excesses(rows) == [(1, some(500)), (0, some(0))]
   (wasteful, neighbor) = (rows[0].standing, rows[1].standing)
   expect wasteful.verdict() == Verdict.poor_growth and wasteful.tally.ratio() == 4500
-  expect wasteful.matched.ratio() == 4500 and wasteful.expected_ratio() == 3000
+  expect wasteful.matched_ratio() == 4500 and wasteful.expected_ratio() == 3000
   expect neighbor.matched.days == 30
 }
 

@@ -138,6 +138,15 @@ test "no feed's gap depends on which feeds shared a stretch, or on an unfed day'
   expect feed_gaps(cages.map(renamed)) == feed_gaps(cages)
 }
 
+test "a sheet tells of a lighter sample only where there's one" (seed: u32) {
+  cages = rough_farm(Int(seed))
+  for row in ranked(cages) {
+    book = cages[row.cage].book
+    weights = [book.stocking_weight] + book.entries.filter_map(entry => entry.sample)
+    expect not (row.standing.has_lost_or_regained() and weights.is_sorted())
+  }
+}
+
 test "rough farms reach every verdict, and the cases that invented farms don't" {
   rows = List.filled_by(60, seed => ranked(rough_farm(seed))).flatten()
   for count in 0..=2 { expect rows.any(row => row.set_aside.size == count) }

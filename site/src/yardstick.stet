@@ -294,7 +294,25 @@ proof fn expected_feed_is_between(own: [Day], others: [Day], count: Int, low: In
   spec grown = squares.sum(it => if is_matched(others, it) { new_growth_in(own, it) } else { 0 })
   claim low * grown - count * 1_000_000 <= feed * 1_000_000 <= high * grown
 
-  if count > 0 { expected_feed_is_between(own, others, count - 1, low, high) }
+  if count > 0 {
+    expected_feed_is_between(own, others, count - 1, low, high)
+    last = count - 1
+    if is_matched(others, last) and new_growth_in(own, last) > 0 {
+      priced_between(
+        new_growth_in(own, last),
+        feed_in(others, last),
+        new_growth_in(others, last),
+        low,
+        high,
+      )
+    }
+  }
+}
+
+proof fn priced_between(own_growth: Int, feed: Int, growth: Int, low: Int, high: Int) {
+  require own_growth >= 0 and feed >= 0 and growth > 0
+  require low * growth <= feed * 1_000_000 <= high * growth
+  claim low * own_growth - 1_000_000 <= own_growth * feed / growth * 1_000_000 <= high * own_growth
 }
 
 // What a cage ate and grew where nobody can match it neither hides its waste nor adds to it.
