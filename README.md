@@ -114,7 +114,7 @@ A *logbook* is one cage's records. Its days are *measured* up to its latest weig
 
 It isn't proved that every number stays small enough to calculate with, or that every count, feed and weight is in range. Where there's no proof, that's checked as the page runs, and a bad number stops the calculation. Tests open files with the most extreme numbers and dates that the limits allow.
 
-Page tests read back the figures, bars and curves, and compare them with a separate, plain model in site/src/model.tests. The ranking, the cages set aside and the feeds are also compared with that model on generated farms, which have lighter samples, unfed days, feeds that change between weighings and emptied cages. The diagnosis of a cage at +∞ is tested as a value, and not on the page.
+Page tests read back the figures, bars and curves, and compare them with a separate, plain model in site/src/model.tests. The ranking, the cages set aside and the feeds are also compared with that model on generated farms, which have lighter samples, unfed days, feeds that change between weighings and emptied cages.
 
 **A blamed cage may be innocent.** Tests check that on farms 1 to 20 the ranking finds each planted trouble and, with nothing brushed, blames no well-run cage. But 27 of the first 200 farms do blame one, at up to +7.8%. REVIEWS.md lists other cases where the rules can mislead.
 
@@ -142,6 +142,13 @@ Page tests read back the figures, bars and curves, and compare them with a separ
 - **"Save records" leaves a struck-out sample's cell blank,** since saved records must open with the same figures. So it can't be put back from that file. The sheet says that saving leaves it out.
 - **A struck-out sample counts as never taken.** If it was the cage's latest, the days since the one before are projected and aren't ranked, and the cage may be overdue.
 - **A sample weighed today can be struck out too.** The cage can't then be weighed again until "Undo the weighing", which removes the sample and forgets that it was struck out. The projection that today's sample is compared with leaves out struck-out samples.
+
+## What the ticket on unsupported answers left open
+
+- **Only a judged cage's sheet tells of a lighter sample,** since an unranked cage has no comparison to leave weight out of. Nor does a sheet tell of one whose loss was all regained on the matched days by the same fish, since the two kinds of growth are then equal.
+- **A cage with no new growth is told just that.** Its sheet gives no figure for the others, as "Others" has none.
+- **The line under the feeds counts every cage's days,** even those of one that's too new or set aside.
+- **A struck-out sample counts as never taken here too.** It can join two feeds' stretches into one, make its cage too new, or leave deaths uncounted.
 
 ## The code
 

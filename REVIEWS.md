@@ -1,5 +1,7 @@
 # Reviews
 
+The owner has since changed the rules behind the first review's question 1, the feeds in its question 2, and the second review's questions 1, 2, 5 and 6, as README.md says. The other rules that they question stand. The three bugs are still open.
+
 ## 9 January 2027, at 7502522
 
 I found one small bug, and no figure that breaks README.md's rules. "The June file" is the one in TICKET.md.

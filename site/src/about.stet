@@ -50,7 +50,7 @@ pub view Method() {
       <div>
         <dt>"A feed is compared only where it was given alone"</dt>
         <dd>
-          "A feed's gap counts only the stretches, from stocking or one weighing to the next, in which it was the only feed given. Their unfed days count for it too. A stretch with several feeds, or none, counts for no feed. A feed's ratio still counts every measured day that names it."
+          "A feed's gap counts only the stretches, from stocking or one weighing to the next, in which it was the only feed given. Their unfed days count for it too. A stretch with several feeds, or none, counts for no feed. A feed's ratio still goes by the feed that each day names."
         </dd>
       </div>
       <div>
