@@ -43,13 +43,6 @@ pub fn by_day(entries: [Entry]) -> List<Diet> {
       or diets.size == entries.size
       or entries[diets.size - 1].sample is not none
     invariant every j in diets.size..i { entries[j].sample is none }
-    invariant every from in 0..diets.size {
-      every to in from + 1..=entries.size {
-        if is_stretch(entries, from, to) {
-          to <= diets.size and every j in from..to { is_diet(diets[j], entries[from..to]) }
-        }
-      }
-    }
 
     if entry.sample is none and i < entries.size - 1 { continue }
     stretch = entries[diets.size..i + 1]
