@@ -1,7 +1,7 @@
 // Fish from 450 g up share the map's top band, but are matched only with fish of about their size.
 import test_tabs { css }
 import ./june { Table }
-import ./reading { gaps, tab_of }
+import ./reading { feed_gaps, gaps, tab_of }
 
 with test_tabs
 
@@ -40,4 +40,11 @@ test "the bands end at 600 g and at every 100 g to 1,500 g, and an edge is in th
     each((460, 540, true), (460, 600, false), (1500, 3000, true), (1400, 1500, false))
   expect gaps(tab_of(farm_of([("446", smaller), ("631", larger)])))
     == if is_matched { "K2 +41.4% K1 −29.3%" } else { "K1 – K2 –" }
+}
+
+test "feeds that were given to fish of 460 g and of 900 g share the map's figure, but have no gaps" {
+  file = farm_of([("446", 460), ("631", 900)])
+  tab = tab_of(file.filled("K2", List.filled_by(30, i => i + 1), :feed, "Beta"))
+  expect tab.texts(css(".square text")) == ["2.69"]
+  expect tab.texts(css(".feed b")) == ["2.23", "3.16"] and feed_gaps(tab) == ["–", "–"]
 }

@@ -5,10 +5,20 @@ import ./cells { Column }
 // A file's lines without its header, each as its cells.
 pub data Table { lines: List<List<Text>> = [] }
 
-// Adds a cage's days from 1 June 2026. It's stocked with 100,000 fish of 110 g, in water of 20 °C.
-pub fn Table.add_cage(edit self, name: Str, feed: Str, kilos: Str, price: Str, days: Int = 30) {
+// Adds a cage of 100,000 fish of 110 g, in water of 20 °C, that weigh 140 g on their 30th day. It's
+// stocked on 1 June 2026, or `days_later` than that.
+pub fn Table.add_cage(
+  edit self,
+  name: Str,
+  feed: Str,
+  kilos: Str,
+  price: Str,
+  days: Int = 30,
+  days_later: Int = 0,
+) {
+  first_of_june = time.Date { year: 2026, month: 6, day: 1 }
   for day in 0..days {
-    date = time.Date { year: 2026, month: 6, day: 1 }.plus_days(day) else panic("it's this century")
+    date = first_of_june.plus_days(days_later + day) else panic("it's this century")
     (fish, grams) = if day == 0 { ("100000", "110") } else { ("", "") }
     sample = if day == 29 { "140" } else { "" }
     @lines.push(["{date}", name, feed, fish, grams, "20", kilos, price, "", "", sample])

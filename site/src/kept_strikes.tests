@@ -101,3 +101,23 @@ test "what's saved strikes out nothing, unless it names a sample that the farm h
     expect gaps(tab) == upset and note(tab).is_empty()
   }
 }
+
+// The keys and the texts are just as the page of January 2027 wrote them.
+test "what a browser kept under an earlier version of the page still opens" {
+  set_time_limit(120s)
+  tab = open_tab("/")
+  tab.store(:local, "weighed", `[{"farm":1,"cage":3}]`)
+  tab.store(
+    :local,
+    "struck-out",
+    `{"all":[{"farm":"mine","cage":2,"sample":{"day":9,"weight":210000}}]}`,
+  )
+  tab.store_file("records", mistyped().text().bytes)
+  tab.reload()
+  expect gaps(tab).starts_with("A4 +30.4%")
+  tab.click("My farm")
+  expect gaps(tab) == mended
+  tab.click("Open cage Νότος")
+  reading.put_back(tab, "10 Jun 2026")
+  expect gaps(tab) == upset
+}

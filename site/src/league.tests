@@ -3,7 +3,7 @@ import ./cells { Column }
 import ./comparison { Standing }
 import ./june { june }
 import ./model
-import ./reading { open_records, ranked_names }
+import ./reading { open_records, ranked_names, strike_out, tab_of }
 import ./tally { Tally }
 
 // No invented farm is known to have such a cage, so its line is made by hand.
@@ -39,4 +39,35 @@ test "the costs and the others' ratios are sorted as numbers" with test_tabs {
   tab = open_tab("/")
   tab.click(heading)
   expect tab.texts(css(cells)).map(text => model.number_in(text)).is_sorted()
+}
+
+test "four lines follow the ranking, and a sheet gives the focus back to the one that opened it"
+    with test_tabs {
+  set_time_limit(120s)
+  var file =
+    june(k2_days: 90).filled("K2", [10], :sample_g, "120").filled("K2", [60], :died, "6000")
+  file.add_cage("K3", "Alfa", "200", "1.50", days: 7, days_later: 23)
+  tab = tab_of(file.filled("K3", [7], :sample_g, "120"))
+  tab.click("Open cage K2")
+  strike_out(tab, "10 Jun 2026")
+  tab.click("Close")
+
+  overdue = ["K2", "K3", "K10", "Νότος"].map(name => "{name} hasn't been weighed for 60 days.")
+  expect tab.texts(
+    css(".league p:is(.late-deaths-note, .struck-out-note, .too-few, .projected-note)")
+  )
+    == [
+      "The ranking doesn't count deaths since a cage's latest weighing, and they come to 5% or more in K2 (6,000 fish).",
+      "1 sample is struck out, in K2.",
+      "A cage is ranked once 21 of its measured days can be matched in other cages. Choose more days to rank the rest.",
+      "In all, 60 days since the cages' latest weighings are projected, and aren't ranked. {overdue.join(" ")}",
+    ]
+
+  for line in ["late-deaths-note", "struck-out-note", "projected-note"] {
+    button = css(".{line} button:first-of-type")
+    tab.press_in(button, "enter")
+    expect tab.texts(css(".cage-sheet h2")) == ["Cage K2"]
+    tab.press("escape")
+    expect tab.is_focused(button)
+  }
 }

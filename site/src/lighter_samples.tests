@@ -1,7 +1,7 @@
 // Both ratios in a comparison are over new growth, as the gap between them is.
 import test_tabs { BrowserTab, css }
 import ./june { Table, june }
-import ./reading { ranked_names, tab_of }
+import ./reading { ratios_and_gap, tab_of }
 
 with test_tabs
 
@@ -10,19 +10,13 @@ fn fed_alike() -> Table {
   june().filled("Νότος", List.filled_by(30, i => i + 1), :feed_kg, "200")
 }
 
-// "Feed per kg", "Where matched", "Others" and the gap.
-fn row_of_notos(tab: BrowserTab) -> List<Text> {
-  place = ranked_names(tab).find("Νότος") else panic("every cage is listed")
-  tab.texts(css(".league tbody tr:nth-child({place + 1}) td:is(.ratio, .matched, .others, .gap)"))
-}
-
 fn note(tab: BrowserTab) -> List<Text> { tab.texts(css(".cage-sheet .lighter-sample")) }
 
 test "after a light sample, the others' ratio is still their own, and the sheet says why" {
   tab = tab_of(
     fed_alike().filled("Νότος", [28], :sample_g, "140").filled("Νότος", [30], :sample_g, "114")
   )
-  expect row_of_notos(tab) == ["15.00", "2.00", "2.00", "0.0%"]
+  expect ratios_and_gap(tab, "Νότος") == ["15.00", "2.00", "2.00", "0.0%"]
   tab.click("Open cage Νότος")
   expect tab.has_text(
     css(".diagnosis"),
@@ -39,7 +33,7 @@ test "after a light sample, the others' ratio is still their own, and the sheet 
 test "a cage that only regained weight has no ratio to compare" {
   file = fed_alike().filled("Νότος", [1], :stocked_g, "140").filled("Νότος", [5], :sample_g, "110")
   tab = tab_of(file.filled("Νότος", [1, 2, 3, 4, 5], :celsius, "14"))
-  expect row_of_notos(tab) == ["∞", "∞", "–", "+∞"]
+  expect ratios_and_gap(tab, "Νότος") == ["∞", "∞", "–", "+∞"]
   tab.click("Open cage Νότος")
   expect tab.has_text(css(".diagnosis"), "It used 5.0 t of feed and had no new growth")
   expect note(tab).size == 1
@@ -48,7 +42,14 @@ test "a cage that only regained weight has no ratio to compare" {
 test "a cage with no feed and no new growth has a dash on both sides" {
   file = june().filled("Νότος", List.filled_by(30, i => i + 1), :feed_kg, "0")
   tab = tab_of(file.filled("Νότος", [30], :sample_g, "110"))
-  expect row_of_notos(tab) == ["–", "–", "–", "0.0%"]
+  expect ratios_and_gap(tab, "Νότος") == ["–", "–", "–", "0.0%"]
   tab.click("Open cage Νότος")
   expect note(tab).is_empty()
+}
+
+test "a loss that was all regained on the matched days isn't told of" {
+  tab = tab_of(fed_alike().filled("Νότος", [10], :sample_g, "101"))
+  expect ratios_and_gap(tab, "Νότος") == ["2.00", "2.00", "2.00", "0.0%"]
+  tab.click("Open cage Νότος")
+  expect tab.texts(css(".weighings td.ratio")) == ["1.03", "∞"] and note(tab).is_empty()
 }

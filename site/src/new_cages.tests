@@ -1,17 +1,16 @@
 // A cage with under 21 measured days is listed and added up, but nobody is held to it.
 import test_tabs { css }
 import ./june { Table, june }
-import ./reading { feed_gaps, gaps, open_records, tab_of }
+import ./reading { feed_gaps, gaps, open_records, ratios_and_gap, tab_of }
 
 with test_tabs
 
 // The June file, with a K3 that gets 200 kg of Alfa on each of its days, up to 30 June.
 fn with_k3(stocked_on: Int, grams: Str) -> Table {
   var file = june()
-  file.add_cage("K3", "Alfa", "200", "1.50")
-  file.lines.remove_range(90, 90 + stocked_on - 1)
-  file = file.filled("K3", [1], :stocked, "100000").filled("K3", [1], :stocked_g, "110")
-  file.filled("K3", [31 - stocked_on], :sample_g, grams)
+  days = 31 - stocked_on
+  file.add_cage("K3", "Alfa", "200", "1.50", days: days, days_later: stocked_on - 1)
+  file.filled("K3", [days], :sample_g, grams)
 }
 
 test "a cage that's too new to rank gets nobody blamed, and gives no feed a gap" {
@@ -48,4 +47,21 @@ test "it's all of a cage's measured days that count, and not the chosen or the p
     cold.filled("K3", [21], :sample_g, "").filled("K3", [20], :sample_g, "140").text(),
   )
   expect gaps(tab) == "Νότος +50.0% K2 0.0% K10 0.0% K3 –"
+}
+
+test "days that only a too-new cage shared are unmatched, and are still on the map" {
+  var file = june(k2_days: 37)
+  file.add_cage("K3", "Alfa", "200", "1.50", days: 7, days_later: 30)
+  file = file
+    .filled("K2", [31, 32, 33, 34, 35, 36, 37], :celsius, "14")
+    .filled("K2", [37], :sample_g, "142")
+  file =
+    file.filled("K3", [1, 2, 3, 4, 5, 6, 7], :celsius, "14").filled("K3", [7], :sample_g, "142")
+  tab = tab_of(file.filled("K3", [1], :stocked_g, "140"))
+  expect ratios_and_gap(tab, "K2") == ["2.31", "2.00", "2.00", "0.0%"]
+  expect tab.texts(css(".square text")) == ["7.00", "2.33"]
+  tab.click("Open cage K2")
+  expect tab.texts(css(".unmatched")) == [
+    "No other cage was enough like it on 7 of these 37 days, so this comparison leaves those out.",
+  ]
 }

@@ -23,6 +23,12 @@ pub fn put_back(tab: BrowserTab, date: Str) { tab.click("Put back the sample of 
 // Each cage's name and gap, in the ranking's order.
 pub fn gaps(tab: BrowserTab) -> Text { tab.texts(css(".league :is(td.cage b, td.gap)")).join(" ") }
 
+// A cage's "Feed per kg", "Where matched", "Others" and gap.
+pub fn ratios_and_gap(tab: BrowserTab, cage: Str) -> List<Text> {
+  place = ranked_names(tab).find(cage) else panic("every cage is listed")
+  tab.texts(css(".league tbody tr:nth-child({place + 1}) td:is(.ratio, .matched, .others, .gap)"))
+}
+
 pub fn feed_gaps(tab: BrowserTab) -> List<Text> { tab.texts(css(".feed .finding")) }
 
 // Each tolerance is what the page's own rounding can come to.

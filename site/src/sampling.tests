@@ -3,7 +3,7 @@ import test_tabs { css, open_tab }
 import ./invent
 import ./june { june }
 import ./model
-import ./reading { expect_league, open_records, put_back, strike_out }
+import ./reading { expect_league, open_records, put_back, strike_out, tab_of }
 import ./records
 
 with test_tabs
@@ -124,6 +124,25 @@ test "a sheet of my own says when its cage was weighed, and what's projected" {
     "It hasn't been weighed in the 31 days since it was stocked. Its records end on 30 Jun 2026. It has 30 projected days, left out of the ranking.",
     "It has been empty since 30 Jun 2026.",
   ]
+}
+
+test "one more day, and one death, are told of in the singular" {
+  tab = tab_of(june())
+  tab.click("Open cage K10")
+  expect tab.texts(css(".sampling")) == ["It was last weighed on 30 Jun 2026."]
+  tab.click("Close")
+
+  open_records(tab, june(k2_days: 31).filled("K2", [31], :died, "1").text())
+  expect tab.texts(css(".projected-note"))
+    == ["One day since a cage's latest weighing is projected, and isn't ranked."]
+  tab.click("Open cage K2")
+  expect tab.texts(css(".late-deaths")) == [
+    "1 of its fish died after its latest weighing. That death isn't counted in its gap or its ratios.",
+  ]
+  tab.click("Close")
+  tab.click("Open cage K10")
+  expect tab.texts(css(".sampling"))
+    == ["It was last weighed 1 day ago. Its records end on 30 Jun 2026."]
 }
 
 test "a cage whose records have ended is overdue from 60 days, with none projected" {

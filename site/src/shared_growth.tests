@@ -85,3 +85,14 @@ test "a stretch with no feed given counts for no feed" {
   tab = tab_of(file.filled("K2", [45], :sample_g, "141"))
   expect feed_gaps(tab) == ["0.0%", "0.0%"] and note(tab).is_empty()
 }
+
+test "a row of weighings has the feeds that were named, but only one that was given is shared" {
+  (kilos, expected_gaps, lines) = each(("0", "−3.3% +3.4%", 0), ("0.001", "– –", 1))
+  tab = tab_of(june().filled("K2", [10], :feed, "Beta").filled("K2", [10], :feed_kg, kilos))
+  expect tab.texts(css(".feed b")) == ["2.51", "1.94"] and feed_gaps(tab).join(" ") == expected_gaps
+  expect note(tab).size == lines and note(tab).all(it => it.contains("leave out 30 of"))
+  expect gaps(tab) == "Νότος +52.5% K10 +3.4% K2 −3.3%"
+  tab.click("Open cage K2")
+  expect tab.count(css(".weighings tbody tr")) == 1
+  expect tab.texts(css(".weighings td div:has(> .pellet)")) == ["Alfa", "Beta"]
+}
