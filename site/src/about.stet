@@ -1,11 +1,11 @@
 // How the figures are made, and what was planted in this farm for them to find.
 import ./books
 import ./comparison {
-  long_record_days, min_compared_days, min_peer_days, short_record_tolerance, tolerance,
+  long_record_days, min_matched_days, min_peer_days, short_record_tolerance, tolerance,
 }
 import ./conditions { first_split, last_split, split_step }
 import ./logbook { many_deaths_percent }
-import ./ranking { set_aside_from }
+import ./setting_aside { min_measured_days, set_aside_from }
 
 pub view Method() {
   <section class="panel method">
@@ -44,7 +44,7 @@ pub view Method() {
       <div>
         <dt>"A new cage is no yardstick"</dt>
         <dd>
-          "A cage with under {min_compared_days} measured days in all, whatever is chosen, serves in no yardstick, takes no part in setting aside, and counts in no feed's gap. It still counts in the totals, the map, the curves and the feeds' ratios."
+          "A cage with under {min_measured_days} measured days in all, whatever is chosen, serves in no yardstick, takes no part in setting aside, and counts in no feed's gap. It still counts in the totals, the map, the curves and the feeds' ratios."
         </dd>
       </div>
       <div>
@@ -56,7 +56,7 @@ pub view Method() {
       <div>
         <dt>"A short record needs a wider gap"</dt>
         <dd>
-          "It takes {min_compared_days} matched days to be ranked. With under {long_record_days}, a cage or a feed is in line unless its gap is {short_record_tolerance / 10}% or more. With {long_record_days} or more, {tolerance / 10}% is enough."
+          "It takes {min_matched_days} matched days to be ranked. With under {long_record_days}, a cage or a feed is in line unless its gap is {short_record_tolerance / 10}% or more. With {long_record_days} or more, {tolerance / 10}% is enough."
         </dd>
       </div>
     </dl>

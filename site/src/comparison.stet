@@ -14,8 +14,8 @@ import ./yardstick {
 // The others need this many days in a square before they're a yardstick for it.
 pub const min_peer_days = 7
 
-// A group needs this many days with a yardstick before it's judged.
-pub const min_compared_days = 21
+// A group needs this many matched days, which are those with a yardstick, before it's judged.
+pub const min_matched_days = 21
 
 // Samples are only good to a percent or two, so a gap of under 5% isn't called a difference.
 pub const tolerance = 50
@@ -52,7 +52,7 @@ pub fn Standing.extra_from_growth(self) -> i128 {
 // How much more feed than usual went to fish that later died.
 pub fn Standing.extra_from_deaths(self) -> i128 { @matched.lost_feed - @expected_lost_feed }
 
-pub fn Standing.is_judged(self) -> Bool { @matched.days >= min_compared_days }
+pub fn Standing.is_judged(self) -> Bool { @matched.days >= min_matched_days }
 
 // It was fed and earned none of it, as when every fish died. No percentage is that large.
 pub fn Standing.is_off_the_scale(self) -> Bool {
@@ -169,6 +169,13 @@ pub fn Standing.verdict(self) -> Verdict {
   if @extra_from_deaths() > @extra_from_growth() { :deaths } else { :poor_growth }
 }
 
+// A ranking goes by this, lowest first: those at +∞ by their feed, the rest by their gaps, and last
+// those that can't be judged.
+pub fn Standing.sort_key(self) -> (Int, Int) {
+  if @is_off_the_scale() { return (0, -@tally.feed) }
+  if @excess() is some(excess) { (1, -excess) } else { (2, 0) }
+}
+
 // It's in line only because its record is short.
 pub fn Standing.is_unsure(self) -> Bool {
   claim if result { 21 <= @matched.days < 180 }
@@ -248,6 +255,19 @@ pub fn Group.new(take days: List<Day>) -> Group {
 }
 
 pub spec fn days_by_group(groups: [Group]) -> [List<Day>] { groups.map(group => group.days) }
+
+pub fn groups_of(lists: [List<Day>]) -> List<Group> {
+  proved require every days in lists {
+    every day in days { not day.is_projected }
+  }
+
+  claim identical(days_by_group(result), lists)
+
+  lists.map(days => Group(days))
+}
+
+// A group is known by its number, which is its place in a list of them.
+pub fn numbers_below(count: Size) -> List<Int> { List.filled_by(count, number => number) }
 
 // The totals by square of the groups with these numbers.
 fn pool(groups: [Group], numbers: [Int]) -> List<Tally> {

@@ -107,7 +107,7 @@ pub view League() {
     <StruckOutNote/>
     if @lines.size > 1 and @lines.any(line => line.rank is none) {
       <p class="hint too-few">
-        "A cage is ranked once {comparison.min_compared_days} of its measured days can be matched in other cages. Choose more days to rank the rest."
+        "A cage is ranked once {comparison.min_matched_days} of its measured days can be matched in other cages. Choose more days to rank the rest."
       </p>
     }
     <ProjectedNote/>

@@ -1,14 +1,12 @@
 // Puts the cages in order, and compares the feeds, over the days that are selected.
-import ./comparison { Group, Standing, compare, days_by_group }
+import ./comparison { Group, Standing, compare, days_by_group, groups_of, numbers_below }
 import ./conditions { Selection, cell_of }
 import ./diets { Diet }
 import ./feeds { Feed }
 import ./ledger { Day }
+import ./setting_aside { old_enough, without_the_wasteful }
 import ./tally
 import ./yardstick { all_but, by_diet, by_feed, days_among, is_standing, others_for, pooled }
-
-// A cage that's this many thousandths over is no yardstick for the rest.
-pub const set_aside_from = 100
 
 // A cage is known by its place in the list that was ranked. `set_aside` has the cages that were too
 // wasteful to be this one's yardstick.
@@ -40,7 +38,7 @@ pub fn rank_cages(cages: [List<Day>], selection: Selection) -> List<Ranked> {
 
   // Each cage has one row before the sort, and so after it.
   prove identical(rows.map(row => row.cage), range_list(0, cages.size))
-  rows.sort_by(row => order_of(row.standing))
+  rows.sort_by(row => row.standing.sort_key())
   prove every i in 1..rows.size { may_precede(rows[i - 1].standing, rows[i].standing) } by {
     sorts_by_gap(rows[i - 1].standing, rows[i].standing)
   }
@@ -50,25 +48,6 @@ pub fn rank_cages(cages: [List<Day>], selection: Selection) -> List<Ranked> {
 
 pub spec fn chosen_in(cages: [List<Day>], selection: Selection) -> [List<Day>] {
   cages.map(days => days.filter(day => selection.has(day) and not day.is_projected))
-}
-
-fn groups_of(lists: [List<Day>]) -> List<Group> {
-  proved require every days in lists {
-    every day in days { not day.is_projected }
-  }
-
-  claim identical(days_by_group(result), lists)
-
-  lists.map(days => Group(days))
-}
-
-// A cage with too few measured days to be ranked is no yardstick, whatever is chosen.
-fn old_enough(cages: [List<Day>]) -> List<Int> {
-  claim identical(result, yardstick.old_enough(cages))
-  claim every number in result { 0 <= number < cages.size }
-
-  numbers_below(cages.size)
-    .filter(cage => cages[cage].count(day => not day.is_projected) >= comparison.min_compared_days)
 }
 
 fn row_of(groups: [Group], cage: Int, entrants: [Int]) -> Ranked {
@@ -90,48 +69,6 @@ fn row_of(groups: [Group], cage: Int, entrants: [Int]) -> Ranked {
   }
 }
 
-// Ranks the entrants among themselves, and again without the first for as long as that's wasteful.
-fn without_the_wasteful(groups: [Group], entrants: [Int]) -> List<Int> {
-  proved require every number in entrants { 0 <= number < groups.size }
-  claim identical(result, yardstick.remaining(days_by_group(groups), entrants))
-  claim every number in result { 0 <= number < groups.size }
-
-  var remaining: List<Int> = entrants
-  while first_if_wasteful(groups, remaining) is some(first) { remaining.remove(first) }
-
-  remaining
-}
-
-fn first_if_wasteful(groups: [Group], entrants: [Int]) -> Int? {
-  proved require every number in entrants { 0 <= number < groups.size }
-  claim result == yardstick.first_if_wasteful(days_by_group(groups), entrants)
-
-  standings = compare(groups, entrants)
-  spec days = days_by_group(groups)
-  spec places = yardstick.places_of(days, entrants)
-  keys = standings.map(order_of)
-  prove every at in 0..entrants.size { keys[at] == places[at] }
-  first = try keys.find_min_by(key => key)
-  prove yardstick.is_lowest(places, first)
-  proof is_wasteful_as_specified(
-    standings[first],
-    yardstick.nth(days, entrants[first]),
-    pooled(days, entrants.without(first)),
-  )
-  if is_wasteful(standings[first]) { first } else { none }
-}
-
-fn is_wasteful(standing: Standing) -> Bool {
-  standing.is_off_the_scale() or (standing.excess() is some(excess) and excess >= set_aside_from)
-}
-
-proof fn is_wasteful_as_specified(standing: Standing, own: [Day], others: [Day]) {
-  require is_standing(standing, own, others)
-  claim if is_wasteful(standing) returns answer { answer == yardstick.is_wasteful(own, others) }
-}
-
-fn numbers_below(count: Size) -> List<Int> { List.filled_by(count, number => number) }
-
 spec fn may_precede(upper: Standing, lower: Standing) -> Bool {
   if lower.is_off_the_scale() {
     upper.is_off_the_scale() and upper.tally.feed >= lower.tally.feed
@@ -142,14 +79,9 @@ spec fn may_precede(upper: Standing, lower: Standing) -> Bool {
   }
 }
 
-fn order_of(standing: Standing) -> (Int, Int) {
-  if standing.is_off_the_scale() { return (0, -standing.tally.feed) }
-  if standing.excess() is some(excess) { (1, -excess) } else { (2, 0) }
-}
-
 proof fn sorts_by_gap(upper: Standing, lower: Standing) {
-  require order_of(upper) returns _ and order_of(lower) returns _
-  require order_of(upper) <= order_of(lower)
+  require upper.sort_key() returns _ and lower.sort_key() returns _
+  require upper.sort_key() <= lower.sort_key()
   claim may_precede(upper, lower)
 }
 
