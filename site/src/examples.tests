@@ -43,3 +43,8 @@ pub fn steady_cage(grams: Int, runs: [(Int, Entry)]) -> Logbook {
 
   book_of(1000, grams, entries)
 }
+
+// A steady cage with 30 days that are all alike.
+pub fn month(grams: Int, celsius: Int, kilos: Size) -> Logbook {
+  steady_cage(grams, [(30, day(celsius: celsius, kilos: kilos))])
+}

@@ -3,6 +3,7 @@ import random { Rng }
 import test_tabs { BrowserTab, css, open_tab }
 import time
 import ./conditions { Selection }
+import ./feed_comparison
 import ./june { Table }
 import ./ledger
 import ./ranking
@@ -106,7 +107,7 @@ test "or any of its sums, and the farm is saved as it was" (seed: u32) {
   expect records.read(records.write(opened)) == opened
   days = opened.cages.map(cage => ledger.days_of(cage.book))
   cages = ranking.rank_cages(days, Selection {}).map(row => row.standing)
-  for standing in cages + ranking.compare_feeds(days, opened.feeds.size, Selection {}) {
+  for standing in cages + feed_comparison.compare_feeds(days, opened.feeds.size, Selection {}) {
     expect (standing.excess_by_cause() is none) == (words.gap(standing) is "–" | "+∞")
     expect words.ratio(standing.expected_ratio()) != "∞"
     expect words.euros(standing.extra_cents()).starts_with("€")

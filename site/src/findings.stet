@@ -3,6 +3,7 @@ import ./books
 import ./choices
 import ./comparison { Standing }
 import ./conditions { Selection }
+import ./feed_comparison
 import ./ranking { Ranked }
 
 pub live ranked = ranking.rank_cages(books.days, choices.selection)
@@ -17,7 +18,7 @@ pub fn names_set_aside_for(cage: Int) -> List<Text> {
   row_of(cage).set_aside.map(other => books.cages[other].name)
 }
 
-pub live feeds = ranking.compare_feeds(books.days, books.feeds.size, choices.selection)
+pub live feeds = feed_comparison.compare_feeds(books.days, books.feeds.size, choices.selection)
 
 // The farm's measured days that count in no feed's gap for having had several, whatever is chosen.
 pub live days_on_several_feeds =

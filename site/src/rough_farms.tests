@@ -5,6 +5,7 @@ import random { Rng }
 import ./comparison { Standing, Verdict }
 import ./conditions { Selection, Span }
 import ./farm { Cage }
+import ./feed_comparison
 import ./feeds { Brand }
 import ./ledger
 import ./logbook { Entry, Logbook, Weight }
@@ -105,13 +106,18 @@ test "a rough farm's feeds stand as in the plain model" (seed: u32) {
   cages = rough_farm(Int(seed))
   facts = model.facts_of(cages).filter(it => it.celsius < 16.0)
   selection = Selection { temperatures: Span { from: 12, to: 16 }, feed: Brand.rich.feed() }
-  for i, standing in ranking.compare_feeds(cages.map(it => ledger.days_of(it.book)), 3, selection) {
+  for i, standing in feed_comparison.compare_feeds(
+    cages.map(it => ledger.days_of(it.book)),
+    3,
+    selection,
+  ) {
     expect_standing(standing, facts.filter(it => it.feed == i), model.feed_gap(facts, i))
   }
 }
 
 fn feed_gaps(cages: [Cage]) -> List<(Tally, i128)> {
-  standings = ranking.compare_feeds(cages.map(it => ledger.days_of(it.book)), 3, Selection {})
+  standings =
+    feed_comparison.compare_feeds(cages.map(it => ledger.days_of(it.book)), 3, Selection {})
   standings.map(it => (it.matched, i128(it.expected_feed)))
 }
 

@@ -2,9 +2,10 @@
 // a cage that's too new on any other gap, and those of projected days on any gap at all.
 import ../comparison { Standing }
 import ../conditions { Selection }
+import ../feed_comparison { compare_feeds, on_any_feed }
 import ../ledger { Day }
 import ../logbook { Logbook }
-import ../ranking { chosen_in, compare_feeds, on_any_feed, rank_cages }
+import ../ranking { chosen_in, rank_cages }
 import ../yardstick { days_among, is_too_new, others_for }
 
 // Nothing in a cage's own records, or in those of a cage that's too new, changes which cages are
@@ -117,9 +118,19 @@ pub proof fn later_entries_change_no_ranking(
     ledger.later_entries_change_no_measured_day(books[i], other_books[i])
   }
 
+  // So the same cages are too new, and the same days are counted.
+  prove every i in 0..days.size { is_too_new(days[i]) == is_too_new(other_days[i]) } by {
+    projected_days_age_no_cage(days[i], other_days[i])
+  }
+
   yardstick.same_cages_are_old_enough(days, other_days)
   projected_days_count_in_no_cage(days, other_days, selection)
   projected_days_count_in_no_cage(days, other_days, Selection { ..selection, feed: none })
+}
+
+proof fn projected_days_age_no_cage(a: [Day], b: [Day]) {
+  require identical(a.filter(day => not day.is_projected), b.filter(day => not day.is_projected))
+  claim is_too_new(a) == is_too_new(b)
 }
 
 // Two farms with the same measured days count the same days, whatever is selected.
