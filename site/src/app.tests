@@ -1,8 +1,9 @@
 import test_tabs { css, open_tab }
 import ./invent
-import ./june
 import ./model { number_in }
-import ./reading { expect_league, open_records, ranked_names }
+import ./helpers/big_farms { crowded_farm }
+import ./helpers/csv_files { plain_farm }
+import ./helpers/pages { expect_league, open_records, ranked_names }
 
 with test_tabs
 
@@ -86,7 +87,7 @@ test "the page and a cage's sheet fit the window" {
 
 test "my farm fits the window too, with one cage or with 24 long names" {
   set_time_limit(120s)
-  file = if each(true, false) { june.crowded_farm() } else { june.plain_farm(1, 1, 40) }
+  file = if each(true, false) { crowded_farm() } else { plain_farm(1, 1, 40) }
   tab = open_tab("/")
   open_records(tab, file.text(), name: "{"records_".repeat(12)}.csv")
   for width in [360, 700, 1024, 1100, 1280, 1400] {

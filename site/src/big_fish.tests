@@ -1,7 +1,7 @@
 // Fish from 450 g up share the map's top band, but are matched only with fish of about their size.
 import test_tabs { css }
-import ./june { Table }
-import ./reading { feed_gaps, gaps, tab_of }
+import ./helpers/csv_files { Table }
+import ./helpers/pages { feed_gaps, gaps, tab_of }
 
 with test_tabs
 

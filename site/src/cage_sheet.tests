@@ -2,10 +2,10 @@ import test_tabs { BrowserTab, css, open_tab }
 import ./farm
 import ./feeds { Brand }
 import ./invent
-import ./june { june }
 import ./model { number_in }
-import ./reading { open_records, ranked_names }
 import ./tally { Tally }
+import ./helpers/june { june }
+import ./helpers/pages { open_records, ranked_names }
 
 with test_tabs
 

@@ -1,6 +1,6 @@
-import ./examples { book_of, day }
 import ./feeds { Brand }
 import ./ledger
+import ./helpers/logbooks { book_of, day }
 
 fn counted_numbers(selection: Selection) -> List<Int> {
   book = book_of(1000, 49, [

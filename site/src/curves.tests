@@ -1,6 +1,6 @@
 import ./conditions { Span }
-import ./examples { book_of, day }
 import ./ledger
+import ./helpers/logbooks { book_of, day }
 
 const warm = Selection { temperatures: Span { from: 20, to: 28 } }
 

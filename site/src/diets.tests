@@ -1,5 +1,5 @@
-import ./examples { day }
 import ./feeds { Brand }
+import ./helpers/logbooks { day }
 
 test "a day has the diet of its whole stretch, in which unfed days' names don't count" {
   rich = Diet.only(Brand.rich.feed())

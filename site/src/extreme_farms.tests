@@ -4,12 +4,12 @@ import test_tabs { BrowserTab, css, open_tab }
 import time
 import ./conditions { Selection }
 import ./feed_comparison
-import ./june { Table }
 import ./ledger
 import ./ranking
-import ./reading { open_records }
 import ./records
 import ./words
+import ./helpers/csv_files { Table }
+import ./helpers/pages { open_records }
 
 // Opens the file, and then draws all that can be drawn of it. A panic would fail the test.
 fn explore(file: Table) -> BrowserTab {

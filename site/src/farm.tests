@@ -1,5 +1,5 @@
-import ./examples { book_of, day }
 import ./logbook { Entry }
+import ./helpers/logbooks { book_of, day }
 
 fn cage_of(entries: [Entry]) -> Cage {
   Cage { name: "K1", stocked_on: 0, book: book_of(1000, 100, entries) }

@@ -1,7 +1,7 @@
 import ./comparison { Verdict }
-import ./examples { day, month, steady_cage }
 import ./feeds { Brand }
 import ./ledger
+import ./helpers/logbooks { day, month, steady_cage }
 
 test "feeds are compared with each other, even while one is chosen" {
   book = steady_cage(100, [(24, day(kilos: 3, feed: :plant)), (24, day(kilos: 2, feed: :rich))])

@@ -2,7 +2,7 @@ import test_tabs { css, open_tab }
 import ./feeds { Brand }
 import ./invent
 import ./model { number_in }
-import ./reading { expect_league, ranked_names }
+import ./helpers/pages { expect_league, ranked_names }
 
 with test_tabs
 

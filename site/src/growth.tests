@@ -1,4 +1,4 @@
-import ./examples { book_of, day }
+import ./helpers/logbooks { book_of, day }
 
 fn grams(book: Logbook) -> List<F64> { daily_weights(book).map(weight => F64(weight) / 1000.0) }
 

@@ -1,8 +1,9 @@
 import test_tabs { BrowserTab, css, open_tab }
 import ./invent
-import ./june { june }
 import ./model
-import ./reading { open_records, place_of, points_of, value_on_axis }
+import ./helpers/big_farms { crowded_farm }
+import ./helpers/june { june }
+import ./helpers/pages { open_records, place_of, points_of, value_on_axis }
 
 with test_tabs
 
@@ -121,7 +122,7 @@ test "and so it has where 23 with long names end at one point" {
   set_time_limit(120s)
   tab = open_tab("/")
   tab.resize(each(360, 700, 1280), 800)
-  open_records(tab, june.crowded_farm().text())
+  open_records(tab, crowded_farm().text())
   expect tab.texts(css(".pin.poor_growth")).size == 23 and tab.count(css(".leader")) > 0
   expect_readable_names(tab)
 }

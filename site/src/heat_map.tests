@@ -2,7 +2,7 @@ import test_tabs { BrowserTab, css, open_blank_tab, open_tab }
 import ./feeds { Brand }
 import ./invent
 import ./model { Fact, number_in }
-import ./reading { expect_league }
+import ./helpers/pages { expect_league }
 
 with test_tabs
 

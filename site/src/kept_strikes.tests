@@ -1,6 +1,7 @@
 import test_tabs { BrowserTab, becomes_true, css, open_tab, role }
-import ./june { Table, mistyped }
-import ./reading { gaps, open_records, strike_out }
+import ./helpers/csv_files { Table }
+import ./helpers/june { mistyped }
+import ./helpers/pages { gaps, open_records, strike_out }
 
 with test_tabs
 
@@ -60,7 +61,7 @@ test "two tabs share their strikes, and neither loses the other's" {
   strike_out(first, "10 Jun 2026")
   strike_out(second, "30 Jun 2026")
   expect becomes_true(10s, () => note(first) == ["2 samples are struck out, in K2, Νότος."])
-  reading.put_back(second, "30 Jun 2026")
+  pages.put_back(second, "30 Jun 2026")
   expect becomes_true(10s, () => gaps(first) == mended and gaps(second) == mended)
   second.click("Close")
   open_records(second, mistyped().text())
@@ -118,6 +119,6 @@ test "what a browser kept under an earlier version of the page still opens" {
   tab.click("My farm")
   expect gaps(tab) == mended
   tab.click("Open cage Νότος")
-  reading.put_back(tab, "10 Jun 2026")
+  pages.put_back(tab, "10 Jun 2026")
   expect gaps(tab) == upset
 }

@@ -1,16 +1,16 @@
 import json
 import test_tabs { css, open_tab }
-import ./june
 import ./logbook { Sample }
-import ./reading { open_records, ranked_names }
 import ./strikes { Strike, Strikes }
+import ./helpers/big_farms { largest_farm }
+import ./helpers/pages { open_records, ranked_names }
 
 with test_tabs
 
 test "the largest farm opens, can be brushed, and is there after a reload" {
   set_time_limit(180s)
   tab = open_tab("/")
-  open_records(tab, june.largest_farm().text())
+  open_records(tab, largest_farm().text())
   expect ranked_names(tab) == List.filled_by(24, i => "K{24 - i}")
   tab.reload()
   expect ranked_names(tab).size == 24 and tab.count(css(".feed")) == 6
@@ -24,7 +24,7 @@ test "the largest farm opens, can be brushed, and is there after a reload" {
 
 test "it can have a sample on every day, with nearly all of them struck out" {
   set_time_limit(180s)
-  var file = june.largest_farm(), struck = Strikes {}
+  var file = largest_farm(), struck = Strikes {}
   for i, edit line in file.lines {
     (cage, day) = (i / 1100, i % 1100)
     line[10] = "{10 + day / 2}"

@@ -1,8 +1,9 @@
 // Deaths since a cage's latest weighing stay out of its figures, and the page tells of them.
 import random { Rng }
 import test_tabs { BrowserTab, css, open_tab }
-import ./june { Table }
-import ./reading { gaps, strike_out, tab_of }
+import ./helpers/csv_files { Table }
+import ./helpers/june { june }
+import ./helpers/pages { gaps, strike_out, tab_of }
 
 with test_tabs
 
@@ -70,7 +71,7 @@ test "deaths on the day of a weighing are counted, until its sample is struck ou
 }
 
 test "a cage that was emptied by its latest weighing isn't named" {
-  expect note(tab_of(june.june().filled("K10", [30], :died, "100000"))).is_empty()
+  expect note(tab_of(june().filled("K10", [30], :died, "100000"))).is_empty()
 }
 
 test "farm 1 has no such line, and weighing a cage today counts its deaths" {

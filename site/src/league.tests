@@ -1,10 +1,10 @@
 import test_tabs { css, open_tab }
 import ./cells { Column }
 import ./comparison { Standing }
-import ./june { june }
 import ./model
-import ./reading { open_records, ranked_names, strike_out, tab_of }
 import ./tally { Tally }
+import ./helpers/june { june }
+import ./helpers/pages { open_records, ranked_names, strike_out, tab_of }
 
 // No invented farm is known to have such a cage, so its line is made by hand.
 test "a cage that's off the scale has a rank and a cost, and sorts above any gap" {

@@ -1,4 +1,4 @@
-import ./examples { book_of, day }
+import ./helpers/logbooks { book_of, day }
 
 // Each day's kilograms of growth, and of feed that went to fish which later died.
 fn kilos(book: Logbook) -> List<(Int, Int)> {

@@ -1,7 +1,8 @@
 // Both ratios in a comparison are over new growth, as the gap between them is.
 import test_tabs { BrowserTab, css }
-import ./june { Table, june }
-import ./reading { ratios_and_gap, tab_of }
+import ./helpers/csv_files { Table }
+import ./helpers/june { june }
+import ./helpers/pages { ratios_and_gap, tab_of }
 
 with test_tabs
 

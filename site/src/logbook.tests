@@ -1,4 +1,4 @@
-import ./examples { book_of, day }
+import ./helpers/logbooks { book_of, day }
 
 test "deaths and harvests come out of the fish that are alive" {
   book = book_of(100, 50, [day(deaths: 3), day(harvested: 40), day(deaths: 2, harvested: 5)])

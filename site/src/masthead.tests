@@ -1,5 +1,5 @@
 import test_tabs { open_tab }
-import ./june
+import ./helpers/csv_files { header }
 
 with test_tabs
 
@@ -13,7 +13,7 @@ test "Save records has every day whatever is chosen, and today's samples" {
   [saved] = tab.downloads() else panic("one file is saved")
   text = saved.text()
   lines = text.lines()
-  expect saved.name == "farm-1.csv" and lines.size == 1 + 6180 and lines[0].ends_with(june.header)
+  expect saved.name == "farm-1.csv" and lines.size == 1 + 6180 and lines[0].ends_with(header)
   expect lines[1] == "2025-07-06,A1,Aegean Standard,93000,12,25.8,29.578,1.48,5,0,"
   weighed_today = lines.filter(line => line.starts_with("2027-01-07,") and not line.ends_with(","))
   expect weighed_today.size == 1 and weighed_today[0].contains(",A4,")

@@ -1,9 +1,10 @@
 import random
 import test_tabs { BrowserTab, becomes_true, css, open_tab }
 import ./invent
-import ./june { Table, june, plain_farm }
 import ./model
-import ./reading { expect_league, open_records, points_of, ranked_names }
+import ./helpers/csv_files { Table, plain_farm }
+import ./helpers/june { june }
+import ./helpers/pages { expect_league, open_records, points_of, ranked_names }
 
 with test_tabs
 

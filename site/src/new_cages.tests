@@ -1,7 +1,8 @@
 // A cage with under 21 measured days is listed and added up, but nobody is held to it.
 import test_tabs { css }
-import ./june { Table, june }
-import ./reading { feed_gaps, gaps, open_records, ratios_and_gap, tab_of }
+import ./helpers/csv_files { Table }
+import ./helpers/june { june }
+import ./helpers/pages { feed_gaps, gaps, open_records, ratios_and_gap, tab_of }
 
 with test_tabs
 

@@ -1,8 +1,8 @@
 import ./comparison { Verdict }
 import ./conditions { Span }
-import ./examples { book_of, day, month, steady_cage }
 import ./ledger
 import ./logbook { Logbook }
+import ./helpers/logbooks { book_of, day, month, steady_cage }
 
 fn ranked(books: [Logbook], selection: Selection = Selection {}) -> List<Ranked> {
   rank_cages(books.map(book => ledger.days_of(book)), selection)

@@ -1,6 +1,7 @@
 import random
 import ./invent
-import ./june { Table, june, plain_farm }
+import ./helpers/csv_files { Table, header, plain_farm }
+import ./helpers/june { june }
 
 fn reason(file: Table) -> Text {
   _ = read(file.text()) catch refusal { return refusal.reason }
@@ -97,7 +98,7 @@ test "a damaged file is opened or refused, and never panics" (edits: List<(Place
 test "a saved file has the ticket's columns, and its rows by cage and then date" {
   text = write(read(june().changed(3, :died, "1200").greek_text()))
   lines = text.lines()
-  expect lines.size == 91 and text.starts_with("\u{feff}{june.header}\r\n")
+  expect lines.size == 91 and text.starts_with("\u{feff}{header}\r\n")
   expect lines[1] == "2026-06-01,K2,Alfa,100000,110,20,200,1.5,0,0,"
   expect lines[2] == "2026-06-02,K2,Alfa,,,20,200,1.5,1200,0,"
   expect lines[60] == "2026-06-30,K10,Beta,,,20,200,2,0,0,140"

@@ -1,10 +1,10 @@
 import random
 import test_tabs { css, open_tab }
 import ./invent
-import ./june { june }
 import ./model
-import ./reading { expect_league, open_records, put_back, strike_out, tab_of }
 import ./records
+import ./helpers/june { june }
+import ./helpers/pages { expect_league, open_records, put_back, strike_out, tab_of }
 
 with test_tabs
 

@@ -1,7 +1,8 @@
 // A feed is compared only from one weighing to the next, where it was the only feed given.
 import test_tabs { BrowserTab, css, open_tab }
-import ./june { Table, june }
-import ./reading { feed_gaps, gaps, strike_out, tab_of }
+import ./helpers/csv_files { Table }
+import ./helpers/june { june }
+import ./helpers/pages { feed_gaps, gaps, strike_out, tab_of }
 
 with test_tabs
 

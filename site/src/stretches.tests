@@ -1,5 +1,5 @@
-import ./examples { book_of, day }
 import ./ledger
+import ./helpers/logbooks { book_of, day }
 
 test "a stretch ends at each weighing, and the projected days make one more" {
   book = book_of(1000, 100, [

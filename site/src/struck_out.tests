@@ -2,9 +2,11 @@ import random
 import test_tabs { BrowserTab, css, open_tab, wait }
 import time
 import ./invent
-import ./june { Table, mistyped }
 import ./model
-import ./reading { expect_league, gaps, open_records, put_back, strike_out }
+import ./helpers/big_farms { crowded_farm }
+import ./helpers/csv_files { Table }
+import ./helpers/june { june, mistyped }
+import ./helpers/pages { expect_league, gaps, open_records, put_back, strike_out }
 
 with test_tabs
 
@@ -142,7 +144,7 @@ test "the map, the feeds and the curves follow, and saved records open with the 
   fresh = open_tab("/", browser: "other")
   open_records(
     fresh,
-    if each(true, false) { tab.downloads()[0].text() } else { june.june().text() },
+    if each(true, false) { tab.downloads()[0].text() } else { june().text() },
   )
   expect figures(fresh) == shown
 }
@@ -194,7 +196,7 @@ test "the buttons are in sight with no scrolling sideways, even beside long name
   set_time_limit(120s)
   tab = open_tab("/")
   if each(true, false) {
-    open_records(tab, june.crowded_farm().changed(111, :sample_g, "120").text())
+    open_records(tab, crowded_farm().changed(111, :sample_g, "120").text())
   }
 
   tab.click(css(".pen:first-child"))
@@ -216,7 +218,7 @@ fn expect_focus_in_sight(tab: BrowserTab, label: Str) {
 
 test "the focus follows a sample to whichever page of the table has its row" {
   set_time_limit(120s)
-  var file = june.june()
+  var file = june()
   for day in 1..=25 { file = file.changed(61 + day, :sample_g, "{110 + day}") }
   tab = sheet_of_notos(file)
   is_sorted_by_weight = each(false, true)

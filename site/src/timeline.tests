@@ -1,8 +1,8 @@
 import test_tabs { css, open_tab }
-import ./examples
 import ./invent
 import ./model { number_in }
-import ./reading { place_of, points_of, value_on_axis }
+import ./helpers/logbooks { book_of, day }
+import ./helpers/pages { place_of, points_of, value_on_axis }
 
 with test_tabs
 
@@ -66,7 +66,7 @@ test "a weighing's dot is at its day and its weight" {
 }
 
 test "the readout of a day with a harvest and a weighing" {
-  book = examples.book_of(5000, 300, [examples.day(deaths: 3, harvested: 1200, weighed: 310)])
+  book = book_of(5000, 300, [day(deaths: 3, harvested: 1200, weighed: 310)])
   expect describe(ledger.days_of(book)[0], 30, invent.feed_names)
     == "1 May 2025 · 310.0 g, weighed · 20.0 °C · 10 kg of Aegean Standard · 3 died · 1,200 harvested"
 }

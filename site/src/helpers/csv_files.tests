@@ -1,6 +1,6 @@
-// The ticket's June file, and other files for tests to open.
+// Builds and edits a file of records, for a test to open.
 import time
-import ./cells { Column }
+import ../cells { Column }
 
 // A file's lines without its header, each as its cells.
 pub data Table { lines: List<List<Text>> = [] }
@@ -24,22 +24,6 @@ pub fn Table.add_cage(
     @lines.push(["{date}", name, feed, fish, grams, "20", kilos, price, "", "", sample])
   }
 }
-
-// K2 has lines 2 to 31, K10 has 32 to 61, and Νότος has 62 to 91, unless K2 is given more days.
-pub fn june(k2_days: Int = 30) -> Table {
-  var file = Table {}
-  file.add_cage("K2", "Alfa", "200", "1.50", days: k2_days)
-  file.add_cage("K10", "Beta", "200", "2.00")
-  file.add_cage("Νότος", "Alfa", "300", "1.50")
-  for line in file.lines.size - 13..=file.lines.size + 1 {
-    file = file.changed(line, :eur_per_kg, "1.70")
-  }
-
-  file
-}
-
-// The June file, but Νότος also has a sample of 210 g on 10 June.
-pub fn mistyped() -> Table { june().changed(71, :sample_g, "210") }
 
 // The header is line 1.
 pub fn Table.changed(take self, line: Int, column: Column, cell: Str) -> Table {
@@ -67,7 +51,7 @@ pub fn Table.text(self) -> Text {
   "{header}\n{@lines.map(line => "{line.join(",")}\n").join("")}"
 }
 
-// The June file as a Greek spreadsheet would write it, with its rows reversed and some notes.
+// The file as a Greek spreadsheet would write it, with its rows reversed and some notes.
 pub fn Table.greek_text(self) -> Text {
   var text = "\u{feff}{header.replace(",", ";")};notes\r\n"
   for line in @lines.reversed() {
@@ -86,35 +70,6 @@ pub fn plain_farm(cages: Int, feeds: Int, days: Int) -> Table {
   var file = Table {}
   for i in 0..cages {
     file.add_cage("K{i + 1}", "F{i % feeds + 1}", "200", "1.50", days: days)
-  }
-
-  file
-}
-
-// The largest file, and about the hardest to rank. Its fish pass through every band of size,
-// and each cage is given 12% more feed than the one before, so nearly all of them are set aside.
-pub fn largest_farm() -> Table {
-  var file = plain_farm(24, 6, 1100)
-  for i, edit line in file.lines {
-    (cage, day) = (i / 1100, i % 1100)
-    if day == 0 { line[4] = "10" }
-    line[2] = "F{(day / 35 + cage) % 6 + 1}"
-    line[5] = "{12 + (day + cage) % 16}.5"
-    line[6] = (100.0 * 1.12.powi(cage) + F64(day % 7)).to_fixed(3)
-    line[8] = "{(day + cage) % 9}"
-    line[10] = if day % 30 == 29 { "{10 + day * 3 / 2}" } else { "" }
-  }
-
-  file
-}
-
-// 24 cages and 6 feeds with the longest names. All the fish grow alike, and all but one are blamed.
-pub fn crowded_farm() -> Table {
-  var file = Table {}
-  for i in 0..24 {
-    name = "{if i % 2 == 0 { "Νότιος κλωβός αρ. " } else { "NORTHERNMOST_CAGE_" }}{i + 10}"
-    kilos = (200.0 * 1.12.powi(i)).to_fixed(0)
-    file.add_cage(name, "ΕΛΛΗΝΙΚΗ_ΙΧΘΥΟΤΡΟΦΗ{i % 6}", kilos, "1.50", days: 100)
   }
 
   file

@@ -1,7 +1,7 @@
-// Reads the page back, and compares it with the plain model.
+// Opens the page and works it, reads it back, and compares it with the plain model.
 import test_tabs { BrowserTab, css, open_tab }
-import ./june { Table }
-import ./model { Fact, number_in }
+import ../model { Fact, number_in }
+import ./csv_files { Table }
 
 pub fn ranked_names(tab: BrowserTab) -> List<Text> { tab.texts(css(".league td.cage b")) }
 

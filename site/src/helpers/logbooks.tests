@@ -1,6 +1,6 @@
 // Short ways to write a logbook in a test.
-import ./feeds { Brand }
-import ./logbook { Count, Entry, Logbook, Weight }
+import ../feeds { Brand }
+import ../logbook { Count, Entry, Logbook, Weight }
 
 pub fn day(
   celsius: Int = 20,
