@@ -3,7 +3,7 @@ import ./invent
 import ./model { number_in }
 import ./helpers/big_farms { crowded_farm }
 import ./helpers/csv_files { plain_farm }
-import ./helpers/pages { expect_league, open_records, ranked_names }
+import ./helpers/pages { expect_league, ranked_names, tab_with }
 
 with test_tabs
 
@@ -88,8 +88,7 @@ test "the page and a cage's sheet fit the window" {
 test "my farm fits the window too, with one cage or with 24 long names" {
   set_time_limit(120s)
   file = if each(true, false) { crowded_farm() } else { plain_farm(1, 1, 40) }
-  tab = open_tab("/")
-  open_records(tab, file.text(), name: "{"records_".repeat(12)}.csv")
+  tab = tab_with(file.text(), name: "{"records_".repeat(12)}.csv")
   for width in [360, 700, 1024, 1100, 1280, 1400] {
     tab.resize(width, 800)
     expect not tab.overflows_horizontally(css("html"))

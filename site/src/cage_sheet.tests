@@ -5,7 +5,7 @@ import ./invent
 import ./model { number_in }
 import ./tally { Tally }
 import ./helpers/june { june }
-import ./helpers/pages { open_records, ranked_names }
+import ./helpers/pages { expect_set_aside, ranked_names, tab_with }
 
 with test_tabs
 
@@ -124,10 +124,6 @@ test "a gap that's in line only for want of days says how many there are" {
     .ends_with("too small a gap to act on.")
 }
 
-fn expect_set_aside(tab: BrowserTab, names: Str) {
-  expect tab.texts(css(".set-aside")) == ["Set aside from its yardstick as wasteful: {names}."]
-}
-
 test "a sheet names the cages that were set aside for it" {
   (name, aside) = each(("A5", "A1, B2, B3, B6"), ("B2", "A1, B3, B6"))
   tab = open_tab("/")
@@ -172,8 +168,7 @@ test "a sheet names nobody if its cage isn't judged, or none were set aside" {
 }
 
 test "a weighing's row names each feed that led up to it" {
-  tab = open_tab("/")
-  open_records(tab, june().changed(31, :feed, "Beta").text())
+  tab = tab_with(june().changed(31, :feed, "Beta").text())
   tab.click("Open cage K2")
   expect tab.texts(css(".weighings td div:has(> .pellet)")) == ["Alfa", "Beta"]
 }
@@ -181,8 +176,7 @@ test "a weighing's row names each feed that led up to it" {
 test "every weighing can be reached, in a cage that's weighed daily" {
   var file = june()
   for line in 2..31 { file = file.changed(line, :sample_g, "{109 + line}") }
-  tab = open_tab("/")
-  open_records(tab, file.text())
+  tab = tab_with(file.text())
   tab.click("Open cage K2")
   until = css(".weighings tbody td:first-child")
   newest = tab.texts(until)

@@ -9,12 +9,11 @@ import ./ranking
 import ./records
 import ./words
 import ./helpers/csv_files { Table }
-import ./helpers/pages { open_records }
+import ./helpers/pages { tab_with }
 
 // Opens the file, and then draws all that can be drawn of it. A panic would fail the test.
 fn explore(file: Table) -> BrowserTab {
-  tab = open_tab("/")
-  open_records(tab, file.text())
+  tab = tab_with(file.text())
   expect tab.has_text(css(".masthead"), "june.csv")
   for chart in ["By feed", "By warmth", "By date"] { tab.click(chart) }
   for i in 0..tab.count(css(".pen")) {

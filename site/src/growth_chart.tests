@@ -3,7 +3,7 @@ import ./invent
 import ./model
 import ./helpers/big_farms { crowded_farm }
 import ./helpers/june { june }
-import ./helpers/pages { open_records, place_of, points_of, value_on_axis }
+import ./helpers/pages { open_records, place_of, points_of, tab_with, value_on_axis }
 
 with test_tabs
 
@@ -83,8 +83,7 @@ test "a choice of days within one month still has dates under it" {
 }
 
 test "a curve that's cut into runs has a gap between them, where it's faint" {
-  tab = open_tab("/")
-  open_records(tab, june().changed(11, :feed, "Beta").changed(21, :feed, "Beta").text())
+  tab = tab_with(june().changed(11, :feed, "Beta").changed(21, :feed, "Beta").text())
   tab.click(css(".feed-0"))
   lengths = [":not(.faint)", ".faint"].map(look => {
     line = tab.attribute(css("[data-cage='0'] .stroke{look}"), "d") else ""

@@ -1,12 +1,9 @@
 import test_tabs { BrowserTab, becomes_true, css, open_tab, role }
 import ./helpers/csv_files { Table }
-import ./helpers/june { mistyped }
-import ./helpers/pages { gaps, open_records, strike_out }
+import ./helpers/june { mended, mistyped, upset }
+import ./helpers/pages { gaps, open_records, strike_out, struck_out_note, tab_with }
 
 with test_tabs
-
-const upset = "K2 +272.1% K10 +272.1% Νότος –"
-const mended = "Νότος +50.0% K2 0.0% K10 0.0%"
 
 fn strike_out_in(tab: BrowserTab, cage: Str, date: Str) {
   tab.click("Open cage {cage}")
@@ -20,8 +17,6 @@ fn open_and_mend(tab: BrowserTab) {
   expect gaps(tab) == mended
 }
 
-fn note(tab: BrowserTab) -> List<Text> { tab.texts(css(".struck-out-note")) }
-
 test "opening a file or forgetting it clears my farm's alone, and a refused file clears nothing" {
   set_time_limit(120s)
   tab = open_tab("/")
@@ -29,11 +24,11 @@ test "opening a file or forgetting it clears my farm's alone, and a refused file
   only_invented = tab.stored(:local, "struck-out")
   open_and_mend(tab)
   tab.reload()
-  expect gaps(tab) == mended and note(tab) == ["1 sample is struck out, in Νότος."]
+  expect gaps(tab) == mended and struck_out_note(tab) == ["1 sample is struck out, in Νότος."]
   open_records(tab, Table {}.text())
   expect tab.is_visible(css(".problem")) and gaps(tab) == mended
   open_records(tab, mistyped().text())
-  expect gaps(tab) == upset and note(tab).is_empty()
+  expect gaps(tab) == upset and struck_out_note(tab).is_empty()
   tab.click("Invent a farm")
   expect gaps(tab).contains("A6 −4.6%")
 
@@ -48,19 +43,21 @@ test "opening a file or forgetting it clears my farm's alone, and a refused file
 
   // With no records, this address shows farm 1.
   tab.visit("/?farm=mine")
-  expect note(tab) == ["1 sample is struck out, in A6."]
+  expect struck_out_note(tab) == ["1 sample is struck out, in A6."]
 }
 
 test "two tabs share their strikes, and neither loses the other's" {
   set_time_limit(120s)
-  first = open_tab("/")
-  open_records(first, mistyped().text())
+  first = tab_with(mistyped().text())
   second = open_tab("/?farm=mine")
   first.click("Open cage Νότος")
   second.click("Open cage K2")
   strike_out(first, "10 Jun 2026")
   strike_out(second, "30 Jun 2026")
-  expect becomes_true(10s, () => note(first) == ["2 samples are struck out, in K2, Νότος."])
+  expect becomes_true(
+    10s,
+    () => struck_out_note(first) == ["2 samples are struck out, in K2, Νότος."],
+  )
   pages.put_back(second, "30 Jun 2026")
   expect becomes_true(10s, () => gaps(first) == mended and gaps(second) == mended)
   second.click("Close")
@@ -76,7 +73,7 @@ test "with no room to save, a sample is still struck out, and opening a file sti
   open_records(tab, mistyped().text())
   expect gaps(tab) == upset
   strike_out_in(tab, "K2", "30 Jun 2026")
-  expect note(tab) == ["1 sample is struck out, in K2."]
+  expect struck_out_note(tab) == ["1 sample is struck out, in K2."]
 }
 
 test "with nothing to clear, a file that can't be kept is only reported once" {
@@ -99,7 +96,7 @@ test "what's saved strikes out nothing, unless it names a sample that the farm h
   ] {
     tab.store(:local, "struck-out", saved.replace(right, wrong))
     tab.reload()
-    expect gaps(tab) == upset and note(tab).is_empty()
+    expect gaps(tab) == upset and struck_out_note(tab).is_empty()
   }
 }
 

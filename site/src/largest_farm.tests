@@ -3,14 +3,13 @@ import test_tabs { css, open_tab }
 import ./logbook { Sample }
 import ./strikes { Strike, Strikes }
 import ./helpers/big_farms { largest_farm }
-import ./helpers/pages { open_records, ranked_names }
+import ./helpers/pages { ranked_names, tab_with }
 
 with test_tabs
 
 test "the largest farm opens, can be brushed, and is there after a reload" {
   set_time_limit(180s)
-  tab = open_tab("/")
-  open_records(tab, largest_farm().text())
+  tab = tab_with(largest_farm().text())
   expect ranked_names(tab) == List.filled_by(24, i => "K{24 - i}")
   tab.reload()
   expect ranked_names(tab).size == 24 and tab.count(css(".feed")) == 6
@@ -32,8 +31,7 @@ test "it can have a sample on every day, with nearly all of them struck out" {
     if day % 30 != 29 { struck.all.push(Strike { farm: :mine, cage, sample }) }
   }
 
-  tab = open_tab("/")
-  open_records(tab, file.text())
+  tab = tab_with(file.text())
   tab.store(:local, "struck-out", json.encode(struck))
   tab.reload()
   expect ranked_names(tab) == List.filled_by(24, i => "K{24 - i}")

@@ -3,11 +3,11 @@ import random { Rng }
 import test_tabs { BrowserTab, css, open_tab }
 import ./helpers/csv_files { Table }
 import ./helpers/june { june }
-import ./helpers/pages { gaps, strike_out, tab_of }
+import ./helpers/pages { gaps, strike_out, tab_with }
 
 with test_tabs
 
-fn note(tab: BrowserTab) -> List<Text> { tab.texts(css(".league .late-deaths-note")) }
+fn late_deaths_note(tab: BrowserTab) -> List<Text> { tab.texts(css(".league .late-deaths-note")) }
 
 fn on_sheet(tab: BrowserTab) -> List<Text> { tab.texts(css(".cage-sheet .late-deaths")) }
 
@@ -23,10 +23,10 @@ fn with_deaths(fish: Str) -> Table {
 }
 
 test "a cage that died after its last sample keeps its figures, and the page says what they miss" {
-  tab = tab_of(with_deaths("100000"))
+  tab = tab_with(with_deaths("100000").text())
   expect gaps(tab).ends_with("K10 −1.0%") and tab.texts(css(".league .finding"))[1] == "In line"
   expect tab.texts(css(".totals dd")) == ["18.0 t", "9.0 t", "2.00", "0 kg"]
-  expect note(tab) == ["{note_start} K10 (100,000 fish)."]
+  expect late_deaths_note(tab) == ["{note_start} K10 (100,000 fish)."]
   tab.click("Open cage K10")
   expect on_sheet(tab) == [
     "100,000 of its fish died after its latest weighing. Those deaths aren't counted in its gap or its ratios.",
@@ -39,18 +39,18 @@ test "a cage that died after its last sample keeps its figures, and the page say
 
 test "the line under the ranking takes 5% of the fish, and the sheet takes any" {
   (died, told, lines) = each(("5000", "5,000", 1), ("4999", "4,999", 0), ("1", "1", 0))
-  tab = tab_of(with_deaths(died))
-  expect note(tab).size == lines
+  tab = tab_with(with_deaths(died).text())
+  expect late_deaths_note(tab).size == lines
   tab.click("Open cage K10")
   expect on_sheet(tab).size == 1 and on_sheet(tab)[0].starts_with("{told} of its fish died after")
 }
 
 test "the line names its cages in name order, whatever is chosen, and each opens its sheet" {
-  tab = tab_of(
-    with_deaths("5000").filled("K2", [60], :sample_g, "").filled("K2", [31], :died, "7000")
+  tab = tab_with(
+    with_deaths("5000").filled("K2", [60], :sample_g, "").filled("K2", [31], :died, "7000").text()
   )
   tab.type("Warmest water", "14")
-  expect note(tab) == ["{note_start} K2 (7,000 fish), K10 (5,000 fish)."]
+  expect late_deaths_note(tab) == ["{note_start} K2 (7,000 fish), K10 (5,000 fish)."]
   name = css(".late-deaths-note button", text: "K10")
   tab.press_in(name, "enter")
   expect tab.texts(css(".cage-sheet h2")) == ["Cage K10"]
@@ -59,25 +59,25 @@ test "the line names its cages in name order, whatever is chosen, and each opens
 }
 
 test "deaths on the day of a weighing are counted, until its sample is struck out" {
-  tab = tab_of(with_deaths("").filled("K10", [30], :died, "5000"))
+  tab = tab_with(with_deaths("").filled("K10", [30], :died, "5000").text())
   tab.click("Open cage K10")
-  expect note(tab).is_empty() and on_sheet(tab).is_empty()
+  expect late_deaths_note(tab).is_empty() and on_sheet(tab).is_empty()
   expect not tab.has_text(css(".cage-sheet"), "That covers only")
 
   strike_out(tab, "30 Jun 2026")
-  expect note(tab) == ["{note_start} K10 (5,000 fish)."]
+  expect late_deaths_note(tab) == ["{note_start} K10 (5,000 fish)."]
   expect on_sheet(tab)[0].starts_with("5,000 of its fish died after it was stocked.")
   expect tab.has_text(css(".cage-sheet"), "died by a weighing, and it has no sample.")
 }
 
 test "a cage that was emptied by its latest weighing isn't named" {
-  expect note(tab_of(june().filled("K10", [30], :died, "100000"))).is_empty()
+  expect late_deaths_note(tab_with(june().filled("K10", [30], :died, "100000").text())).is_empty()
 }
 
 test "farm 1 has no such line, and weighing a cage today counts its deaths" {
   tab = open_tab("/")
   tab.click("Open cage A4")
-  expect note(tab).is_empty() and on_sheet(tab).size == 1
+  expect late_deaths_note(tab).is_empty() and on_sheet(tab).size == 1
   tab.click("Weigh a sample today")
   expect on_sheet(tab).is_empty()
 }
@@ -112,8 +112,8 @@ test "every death that the figures leave out is on its sheet, and from 5% under 
     if 100 * died >= 5 * had { named.push("K{i} ({died} fish)") }
   }
 
-  tab = tab_of(file)
-  expect note(tab) == ["{note_start} {named.join(", ")}."]
+  tab = tab_with(file.text())
+  expect late_deaths_note(tab) == ["{note_start} {named.join(", ")}."]
   for i, died in counts {
     tab.click("Open cage K{i + 1}")
     told = on_sheet(tab).map(text => text.cut(' ').0.to_int())

@@ -4,7 +4,7 @@ import ./comparison { Standing }
 import ./model
 import ./tally { Tally }
 import ./helpers/june { june }
-import ./helpers/pages { open_records, ranked_names, strike_out, tab_of }
+import ./helpers/pages { ranked_names, strike_out, tab_with }
 
 // No invented farm is known to have such a cage, so its line is made by hand.
 test "a cage that's off the scale has a rank and a cost, and sorts above any gap" {
@@ -27,8 +27,7 @@ test "a cage that's off the scale has a rank and a cost, and sorts above any gap
 test "a row at +∞ has a full bar, in the color of its cause" with test_tabs {
   (column, cell, cause) =
     each((Column.sample_g, "110", "poor_growth"), (Column.died, "100000", "deaths"))
-  tab = open_tab("/")
-  open_records(tab, june().changed(61, column, cell).text())
+  tab = tab_with(june().changed(61, column, cell).text())
   expect ranked_names(tab)[0] == "K10" and tab.texts(css(".league td.gap"))[0] == "+∞"
   bar = tab.attribute(css(".league tbody tr:first-child i.{cause}"), "style") else ""
   expect bar.split(';').list()[..2].map(it => model.number_in(it)) == [50.0, 50.0]
@@ -47,7 +46,7 @@ test "four lines follow the ranking, and a sheet gives the focus back to the one
   var file =
     june(k2_days: 90).filled("K2", [10], :sample_g, "120").filled("K2", [60], :died, "6000")
   file.add_cage("K3", "Alfa", "200", "1.50", days: 7, days_later: 23)
-  tab = tab_of(file.filled("K3", [7], :sample_g, "120"))
+  tab = tab_with(file.filled("K3", [7], :sample_g, "120").text())
   tab.click("Open cage K2")
   strike_out(tab, "10 Jun 2026")
   tab.click("Close")

@@ -4,15 +4,11 @@ import ./invent
 import ./model
 import ./helpers/csv_files { Table, plain_farm }
 import ./helpers/june { june }
-import ./helpers/pages { expect_league, open_records, points_of, ranked_names }
+import ./helpers/pages {
+  expect_league, expect_set_aside, open_records, points_of, ranked_names, tab_with,
+}
 
 with test_tabs
-
-fn tab_with(text: Str) -> BrowserTab {
-  tab = open_tab("/")
-  open_records(tab, text)
-  tab
-}
 
 fn column(tab: BrowserTab, class: Str) -> List<Text> { tab.texts(css(".league td.{class}")) }
 
@@ -29,17 +25,15 @@ fn expect_june(tab: BrowserTab, date: Str = "30 Jun 2026", alfa: Str = "€1.56"
   expect tab.texts(css(".feed .finding")) == ["0.0%", "0.0%"]
 }
 
-fn expect_set_aside(tab: BrowserTab, cage: Str, names: Str) {
-  tab.click("Open cage {cage}")
-  expect tab.texts(css(".set-aside")) == ["Set aside from its yardstick as wasteful: {names}."]
-  tab.click("Close")
-}
-
 test "the June file gets the whole page, as it's written here or in Greece" {
   tab = tab_with(if each(false, true) { june().greek_text() } else { june().text() })
   expect_june(tab)
   expect tab.texts(css(".pen b")) == ["K2", "K10", "Νότος"]
-  for cage in ["K2", "K10"] { expect_set_aside(tab, cage, "Νότος") }
+  for cage in ["K2", "K10"] {
+    tab.click("Open cage {cage}")
+    expect_set_aside(tab, "Νότος")
+    tab.click("Close")
+  }
 }
 
 test "nothing is invented for my farm" {
@@ -54,7 +48,9 @@ test "my cage's deaths and harvests are counted" {
   expect ranked_names(tab) == ["Νότος", "K10", "K2"] and column(tab, "ratio")[1] == "2.52"
   expect column(tab, "gap")[..2] == ["+50.0%", "+25.8%"]
   expect tab.texts(css(".league .finding"))[1] == "Poor growth"
-  expect_set_aside(tab, "Νότος", "K10")
+  tab.click("Open cage Νότος")
+  expect_set_aside(tab, "K10")
+  tab.click("Close")
   tab.click("Open cage K10")
   expect tab.texts(css(".equation.fish"))
     == ["100,000 stocked = 60,000 alive + 30,000 harvested + 10,000 dead"]
@@ -67,7 +63,9 @@ test "those set aside are named in name order, and a feed that wasn't given has 
   }
 
   tab = tab_with(file.changed(2, :feed, "F10").changed(2, :feed_kg, "0").text())
-  expect_set_aside(tab, "A", "K2, K10")
+  tab.click("Open cage A")
+  expect_set_aside(tab, "K2, K10")
+  tab.click("Close")
   expect tab.texts(css(".feed .name")) == ["F2 €1.00/kg", "F10 –"]
   tab.click("Cage")
   expect ranked_names(tab) == ["A", "B", "K2", "K10"]

@@ -3,7 +3,7 @@ import ./invent
 import ./model { number_in }
 import ./helpers/csv_files { plain_farm }
 import ./helpers/june { june }
-import ./helpers/pages { open_records }
+import ./helpers/pages { tab_with }
 
 with test_tabs
 
@@ -69,14 +69,12 @@ test "on a phone, no fish can reach a pen's percentage" {
 }
 
 test "a single cage isn't told to choose more days" {
-  tab = open_tab("/")
-  open_records(tab, plain_farm(1, 1, 30).text())
+  tab = tab_with(plain_farm(1, 1, 30).text())
   expect tab.texts(css(".headline")) == ["It takes a second cage to compare this one with."]
   expect not tab.is_visible(css(".too-few")) and tab.texts(css(".league td.ratio")) == ["2.00"]
 }
 
 test "an empty cage has no fish in its net" {
-  tab = open_tab("/")
-  open_records(tab, june().changed(91, :harvested, "100000").text())
+  tab = tab_with(june().changed(91, :harvested, "100000").text())
   expect [1, 2, 3].map(pen => tab.count(css(".pen:nth-child({pen}) path"))) == [7, 7, 0]
 }

@@ -115,7 +115,8 @@ test "a rough farm's feeds stand as in the plain model" (seed: u32) {
   }
 }
 
-fn feed_gaps(cages: [Cage]) -> List<(Tally, i128)> {
+// What each feed's gap is worked out from.
+fn matched_and_expected(cages: [Cage]) -> List<(Tally, i128)> {
   standings =
     feed_comparison.compare_feeds(cages.map(it => ledger.days_of(it.book)), 3, Selection {})
   standings.map(it => (it.matched, i128(it.expected_feed)))
@@ -141,7 +142,7 @@ test "no feed's gap depends on which feeds shared a stretch, or on an unfed day'
   seed: u32,
 ) {
   cages = rough_farm(Int(seed))
-  expect feed_gaps(cages.map(renamed)) == feed_gaps(cages)
+  expect matched_and_expected(cages.map(renamed)) == matched_and_expected(cages)
 }
 
 test "a sheet tells of a lighter sample only where there's one" (seed: u32) {
@@ -159,7 +160,7 @@ test "rough farms reach every verdict, and the cases that invented farms don't" 
   standings = rows.map(row => row.standing)
   for verdict in Verdict.all { expect standings.any(it => it.verdict() == verdict) }
   expect standings.any(it => it.is_off_the_scale())
-  expect any seed in 0..60 { feed_gaps(rough_farm(seed))[0].0.days >= 21 }
+  expect any seed in 0..60 { matched_and_expected(rough_farm(seed))[0].0.days >= 21 }
   expect standings.any(it => it.excess() is not none and it.tally.growth < 0)
 }
 
@@ -207,7 +208,7 @@ test "a cage that's too new changes nothing for the others, or any feed's gap" (
   cages = rough_farm(Int(seed))
   var more = copy cages
   more.insert(Int(place) % 5, too_new_cage(Int(other_seed), 20 - Int(days) % 21))
-  expect feed_gaps(more) == feed_gaps(cages)
+  expect matched_and_expected(more) == matched_and_expected(cages)
   for selection in [Selection {}, Selection { temperatures: Span { from: 12, to: 16 } }] {
     expect findings(more, selection).filter(it => it.0 != "new") == findings(cages, selection)
     expect findings(more, selection).any(it => it.0 == "new" and not it.1.is_judged())

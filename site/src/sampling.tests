@@ -4,7 +4,7 @@ import ./invent
 import ./model
 import ./records
 import ./helpers/june { june }
-import ./helpers/pages { expect_league, open_records, put_back, strike_out, tab_of }
+import ./helpers/pages { expect_league, open_records, put_back, strike_out, tab_with }
 
 with test_tabs
 
@@ -127,7 +127,7 @@ test "a sheet of my own says when its cage was weighed, and what's projected" {
 }
 
 test "one more day, and one death, are told of in the singular" {
-  tab = tab_of(june())
+  tab = tab_with(june().text())
   tab.click("Open cage K10")
   expect tab.texts(css(".sampling")) == ["It was last weighed on 30 Jun 2026."]
   tab.click("Close")
@@ -147,8 +147,7 @@ test "one more day, and one death, are told of in the singular" {
 
 test "a cage whose records have ended is overdue from 60 days, with none projected" {
   days = each(89, 90)
-  tab = open_tab("/")
-  open_records(tab, june(k2_days: days).changed(days + 1, :sample_g, "200").text())
+  tab = tab_with(june(k2_days: days).changed(days + 1, :sample_g, "200").text())
   expect tab.has_text(css(".projected-note"), "Every cage's records end with a weighing")
   expect tab.count(css(".projected-note button")) == if days == 90 { 2 } else { 0 }
 }

@@ -2,11 +2,11 @@
 import test_tabs { BrowserTab, css, open_tab }
 import ./helpers/csv_files { Table }
 import ./helpers/june { june }
-import ./helpers/pages { feed_gaps, gaps, strike_out, tab_of }
+import ./helpers/pages { feed_gaps, gaps, strike_out, tab_with }
 
 with test_tabs
 
-fn note(tab: BrowserTab) -> List<Text> { tab.texts(css(".filters .several-feeds")) }
+fn several_feeds_note(tab: BrowserTab) -> List<Text> { tab.texts(css(".filters .several-feeds")) }
 
 // Three cages get 110 kg of Alfa a day in June and 150 kg of Beta in July, and end at 149 g.
 fn changed_feed(sample_in_june: Str) -> Table {
@@ -22,20 +22,20 @@ fn changed_feed(sample_in_june: Str) -> Table {
 }
 
 test "feeds that were changed between weighings keep their ratios, and have no gaps" {
-  tab = tab_of(changed_feed(""))
+  tab = tab_with(changed_feed("").text())
   expect tab.texts(css(".feed b")) == ["1.78", "2.20"]
   expect feed_gaps(tab) == ["–", "–"]
   expect gaps(tab) == "K1 0.0% K2 0.0% K3 0.0%"
 }
 
 test "a line counts the measured days that had several feeds, whatever is chosen" {
-  tab = tab_of(changed_feed(""))
+  tab = tab_with(changed_feed("").text())
   line = "The feeds' gaps leave out 180 of the farm's measured days. Several feeds were given between the same two weighings, so nothing shows which grew the fish."
-  expect note(tab) == [line]
+  expect several_feeds_note(tab) == [line]
   tab.click(css(".feed-1"))
-  expect tab.texts(css(".totals dd"))[0] == "13.5 t" and note(tab) == [line]
+  expect tab.texts(css(".totals dd"))[0] == "13.5 t" and several_feeds_note(tab) == [line]
   tab.type("Warmest water", "18")
-  expect note(tab) == [line]
+  expect several_feeds_note(tab) == [line]
 }
 
 test "a stretch is still shared when only one feed's days are chosen" {
@@ -45,24 +45,25 @@ test "a stretch is still shared when only one feed's days are chosen" {
     file = file.filled(cage, List.filled_by(30, i => 31 + i), :celsius, "14")
   }
 
-  tab = tab_of(file)
+  tab = tab_with(file.text())
   tab.type("Coldest water", "20")
   expect feed_gaps(tab) == ["–", "–"]
 }
 
 test "a change of feed on projected days isn't counted, and nor is any on farm 1" {
-  tab = tab_of(june(k2_days: 40).filled("K2", [35], :feed, "Beta"))
-  expect note(tab).is_empty() and feed_gaps(tab) == ["0.0%", "0.0%"]
+  tab = tab_with(june(k2_days: 40).filled("K2", [35], :feed, "Beta").text())
+  expect several_feeds_note(tab).is_empty() and feed_gaps(tab) == ["0.0%", "0.0%"]
   tab.visit("/?farm=1")
-  expect note(tab).is_empty()
+  expect several_feeds_note(tab).is_empty()
 }
 
 test "a weighing at the change gives them gaps, but not in a cage where it's struck out" {
-  tab = tab_of(changed_feed("130"))
-  expect feed_gaps(tab) == ["−30.3%", "+43.5%"] and note(tab).is_empty()
+  tab = tab_with(changed_feed("130").text())
+  expect feed_gaps(tab) == ["−30.3%", "+43.5%"] and several_feeds_note(tab).is_empty()
   tab.click("Open cage K1")
   strike_out(tab, "30 Jun 2026")
-  expect feed_gaps(tab) == ["−30.3%", "+43.5%"] and note(tab)[0].contains("leave out 60 of")
+  expect feed_gaps(tab) == ["−30.3%", "+43.5%"]
+    and several_feeds_note(tab)[0].contains("leave out 60 of")
 }
 
 fn unfed_on_sundays() -> Table {
@@ -76,22 +77,25 @@ fn unfed_on_sundays() -> Table {
 }
 
 test "unfed days count for their stretch's feed, whatever their rows name" {
-  tab = tab_of(unfed_on_sundays())
-  expect feed_gaps(tab) == ["0.0%", "0.0%", "–"] and note(tab).is_empty()
+  tab = tab_with(unfed_on_sundays().text())
+  expect feed_gaps(tab) == ["0.0%", "0.0%", "–"] and several_feeds_note(tab).is_empty()
   expect gaps(tab).starts_with("Νότος +50.0%")
 }
 
 test "a stretch with no feed given counts for no feed" {
   file = june(k2_days: 45).filled("K2", List.filled_by(15, i => 31 + i), :feed_kg, "0")
-  tab = tab_of(file.filled("K2", [45], :sample_g, "141"))
-  expect feed_gaps(tab) == ["0.0%", "0.0%"] and note(tab).is_empty()
+  tab = tab_with(file.filled("K2", [45], :sample_g, "141").text())
+  expect feed_gaps(tab) == ["0.0%", "0.0%"] and several_feeds_note(tab).is_empty()
 }
 
 test "a row of weighings has the feeds that were named, but only one that was given is shared" {
   (kilos, expected_gaps, lines) = each(("0", "−3.3% +3.4%", 0), ("0.001", "– –", 1))
-  tab = tab_of(june().filled("K2", [10], :feed, "Beta").filled("K2", [10], :feed_kg, kilos))
+  tab = tab_with(
+    june().filled("K2", [10], :feed, "Beta").filled("K2", [10], :feed_kg, kilos).text()
+  )
   expect tab.texts(css(".feed b")) == ["2.51", "1.94"] and feed_gaps(tab).join(" ") == expected_gaps
-  expect note(tab).size == lines and note(tab).all(it => it.contains("leave out 30 of"))
+  expect several_feeds_note(tab).size == lines
+    and several_feeds_note(tab).all(it => it.contains("leave out 30 of"))
   expect gaps(tab) == "Νότος +52.5% K10 +3.4% K2 −3.3%"
   tab.click("Open cage K2")
   expect tab.count(css(".weighings tbody tr")) == 1

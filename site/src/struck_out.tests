@@ -5,24 +5,20 @@ import ./invent
 import ./model
 import ./helpers/big_farms { crowded_farm }
 import ./helpers/csv_files { Table }
-import ./helpers/june { june, mistyped }
-import ./helpers/pages { expect_league, gaps, open_records, put_back, strike_out }
+import ./helpers/june { june, mended, mistyped, upset }
+import ./helpers/pages {
+  expect_league, gaps, open_records, put_back, strike_out, struck_out_note, tab_with,
+}
 
 with test_tabs
 
-const upset = "K2 +272.1% K10 +272.1% Νότος –"
-const mended = "Νότος +50.0% K2 0.0% K10 0.0%"
-
 fn sheet_of_notos(file: Table) -> BrowserTab {
-  tab = open_tab("/")
-  open_records(tab, file.text())
+  tab = tab_with(file.text())
   tab.click("Open cage Νότος")
   tab
 }
 
 fn listed(tab: BrowserTab) -> List<Text> { tab.texts(css(".struck-out li > :not(button)")) }
-
-fn note(tab: BrowserTab) -> List<Text> { tab.texts(css(".league .struck-out-note")) }
 
 fn row_dates(tab: BrowserTab) -> List<Text> { tab.texts(css(".weighings tbody td:first-child")) }
 
@@ -46,12 +42,12 @@ test "striking out a mistyped sample mends the ranking, and putting it back undo
     "30 Jun 2026", "30", "Alfa", "140.0 g", "0", "0", "9,000 kg", "3,000 kg", "3.00", "Strike out",
   ]
   expect listed(tab) == ["10 Jun 2026", "210.0 g"] and tab.count(css(".pin.weighing")) == 1
-  expect note(tab) == ["1 sample is struck out, in Νότος."]
+  expect struck_out_note(tab) == ["1 sample is struck out, in Νότος."]
   expect tab.is_focused("Put back the sample of 10 Jun 2026")
 
   tab.press("enter")
   expect gaps(tab) == upset and row_dates(tab) == ["30 Jun 2026", "10 Jun 2026"]
-  expect note(tab).is_empty()
+  expect struck_out_note(tab).is_empty()
   expect tab.is_focused("Strike out the sample of 10 Jun 2026") and tab.screen() == before
 }
 
@@ -61,7 +57,7 @@ test "several samples are listed oldest first, and can be put back in any order"
   expect gaps(tab).starts_with("Νότος +15.3%") and tab.texts(css(".league td.cost"))[0] == "+€1,900"
   expect row(tab, "20 Jun 2026")[1] == "20" and row(tab, "20 Jun 2026")[8] == "1.54"
   strike_out(tab, "20 Jun 2026")
-  expect gaps(tab) == mended and note(tab) == ["2 samples are struck out, in Νότος."]
+  expect gaps(tab) == mended and struck_out_note(tab) == ["2 samples are struck out, in Νότος."]
   put_back(tab, "10 Jun 2026")
   expect gaps(tab) == upset and listed(tab) == ["20 Jun 2026", "149.0 g"]
   strike_out(tab, "10 Jun 2026")
@@ -101,7 +97,7 @@ test "the line under the ranking names the cages in name order, and each name op
   }
 
   tab.click("Close")
-  expect note(tab) == ["4 samples are struck out, in K2, K10, Νότος."]
+  expect struck_out_note(tab) == ["4 samples are struck out, in K2, K10, Νότος."]
   k10 = css(".struck-out-note button", text: "K10")
   tab.press_in(k10, "enter")
   expect tab.texts(css(".cage-sheet h2")) == ["Cage K10"]
@@ -112,13 +108,12 @@ test "the line under the ranking names the cages in name order, and each name op
   tab.press("enter")
   put_back(tab, "30 Jun 2026")
   tab.press("escape")
-  expect note(tab) == ["3 samples are struck out, in K2, Νότος."]
+  expect struck_out_note(tab) == ["3 samples are struck out, in K2, Νότος."]
     and tab.is_focused("Open cage K10")
 }
 
 test "what's chosen stays chosen, and the sheet stays open" {
-  tab = open_tab("/")
-  open_records(tab, mistyped().text())
+  tab = tab_with(mistyped().text())
   tab.click(css(".feed-0"))
   tab.type("Warmest water", "24")
   tab.click("Pick out K2")
@@ -141,12 +136,8 @@ test "the map, the feeds and the curves follow, and saved records open with the 
   shown = figures(tab)
   tab.click("Close")
   tab.click("Save records")
-  fresh = open_tab("/", browser: "other")
-  open_records(
-    fresh,
-    if each(true, false) { tab.downloads()[0].text() } else { june().text() },
-  )
-  expect figures(fresh) == shown
+  text = if each(true, false) { tab.downloads()[0].text() } else { june().text() }
+  expect figures(tab_with(text, browser: "other")) == shown
 }
 
 test "without its latest sample a cage's last days are projected, and its stocking weight stays" {

@@ -17,3 +17,7 @@ pub fn june(k2_days: Int = 30) -> Table {
 
 // The June file, but Νότος also has a sample of 210 g on 10 June.
 pub fn mistyped() -> Table { june().changed(71, :sample_g, "210") }
+
+// The cages' gaps with that sample, and without it.
+pub const upset = "K2 +272.1% K10 +272.1% Νότος –"
+pub const mended = "Νότος +50.0% K2 0.0% K10 0.0%"

@@ -1,7 +1,6 @@
 // Opens the page and works it, reads it back, and compares it with the plain model.
 import test_tabs { BrowserTab, css, open_tab }
 import ../model { Fact, number_in }
-import ./csv_files { Table }
 
 pub fn ranked_names(tab: BrowserTab) -> List<Text> { tab.texts(css(".league td.cage b")) }
 
@@ -10,9 +9,10 @@ pub fn open_records(tab: BrowserTab, text: Str, name: Str = "june.csv") {
   tab.type(css("input[type=file]"), name)
 }
 
-pub fn tab_of(file: Table) -> BrowserTab {
-  tab = open_tab("/")
-  open_records(tab, file.text())
+// A new tab, in which this file has been opened.
+pub fn tab_with(text: Str, name: Str = "june.csv", browser: Str = "tab") -> BrowserTab {
+  tab = open_tab("/", browser: browser)
+  open_records(tab, text, name: name)
   tab
 }
 
@@ -30,6 +30,14 @@ pub fn ratios_and_gap(tab: BrowserTab, cage: Str) -> List<Text> {
 }
 
 pub fn feed_gaps(tab: BrowserTab) -> List<Text> { tab.texts(css(".feed .finding")) }
+
+// The line under the ranking, if there is one.
+pub fn struck_out_note(tab: BrowserTab) -> List<Text> { tab.texts(css(".league .struck-out-note")) }
+
+// It reads the sheet that's open.
+pub fn expect_set_aside(tab: BrowserTab, names: Str) {
+  expect tab.texts(css(".set-aside")) == ["Set aside from its yardstick as wasteful: {names}."]
+}
 
 // Each tolerance is what the page's own rounding can come to.
 pub fn expect_league(tab: BrowserTab, facts: [Fact]) {
