@@ -1,6 +1,6 @@
 // Fish from 450 g up share the map's top band, but are matched only with fish of about their size.
 import test_tabs { css }
-import ./helpers/csv_files { Table }
+import ./helpers/csv_files { Table, days_from }
 import ./helpers/pages { feed_gaps, gaps, tab_with }
 
 with test_tabs
@@ -44,7 +44,7 @@ test "the bands end at 600 g and at every 100 g to 1,500 g, and an edge is in th
 
 test "feeds that were given to fish of 460 g and of 900 g share the map's figure, but have no gaps" {
   file = farm_of([("446", 460), ("631", 900)])
-  tab = tab_with(file.filled("K2", List.filled_by(30, i => i + 1), :feed, "Beta").text())
+  tab = tab_with(file.filled("K2", days_from(1, 30), :feed, "Beta").text())
   expect tab.texts(css(".square text")) == ["2.69"]
   expect tab.texts(css(".feed b")) == ["2.23", "3.16"] and feed_gaps(tab) == ["–", "–"]
 }

@@ -168,14 +168,14 @@ test "a sheet names nobody if its cage isn't judged, or none were set aside" {
 }
 
 test "a weighing's row names each feed that led up to it" {
-  tab = tab_with(june().changed(31, :feed, "Beta").text())
+  tab = tab_with(june().filled("K2", [30], :feed, "Beta").text())
   tab.click("Open cage K2")
   expect tab.texts(css(".weighings td div:has(> .pellet)")) == ["Alfa", "Beta"]
 }
 
 test "every weighing can be reached, in a cage that's weighed daily" {
   var file = june()
-  for line in 2..31 { file = file.changed(line, :sample_g, "{109 + line}") }
+  for day in 1..=29 { file = file.filled("K2", [day], :sample_g, "{110 + day}") }
   tab = tab_with(file.text())
   tab.click("Open cage K2")
   until = css(".weighings tbody td:first-child")

@@ -29,9 +29,11 @@ fn explore(file: Table) -> BrowserTab {
 test "a projection that would run away stops at 5,000 g" with test_tabs {
   var file = Table {}
   file.add_cage("K1", "Alfa", "200", "1", days: 1100)
-  file =
-    file.changed(2, :stocked, "2000000").changed(2, :stocked_g, "0.1").changed(31, :sample_g, "")
-  tab = explore(file.changed(2, :celsius, "0").changed(2, :sample_g, "4000"))
+  file = file
+    .filled("K1", [1], :stocked, "2000000")
+    .filled("K1", [1], :stocked_g, "0.1")
+    .filled("K1", [30], :sample_g, "")
+  tab = explore(file.filled("K1", [1], :celsius, "0").filled("K1", [1], :sample_g, "4000"))
   tab.click("Open cage K1")
   expect tab.has_text(css(".readout"), "5000.0 g, projected")
 }
@@ -40,12 +42,14 @@ test "two million fish can be held to a yardstick of one fish that put on a mill
     with test_tabs {
   var file = Table {}
   for name in ["Giant", "Tiny"] { file.add_cage(name, name, "20000", "20") }
-  file = file.changed(2, :stocked, "2000000").changed(2, :stocked_g, "500")
-  file = file.changed(32, :stocked, "1").changed(32, :stocked_g, "500")
+  file = file.filled("Giant", [1], :stocked, "2000000").filled("Giant", [1], :stocked_g, "500")
+  file = file.filled("Tiny", [1], :stocked, "1").filled("Tiny", [1], :stocked_g, "500")
 
   // Giant does all its growing on the last day, so that every morning is in Tiny's band.
-  file = file.changed(30, :sample_g, "500")
-  tab = explore(file.changed(31, :sample_g, "5000").changed(61, :sample_g, "500.001"))
+  file = file.filled("Giant", [29], :sample_g, "500")
+  tab = explore(
+    file.filled("Giant", [30], :sample_g, "5000").filled("Tiny", [30], :sample_g, "500.001")
+  )
 
   // Tiny needed 600 t for a milligram, and Giant grew 9,000 t.
   expect tab.texts(css(".league td.others"))[1] == "600000000000.00"
@@ -56,7 +60,8 @@ test "a file may have the first or the last day that can be written" with test_t
   (date, shown) = each(("0000-01-01", "1 Jan 0"), ("31/12/9999", "31 Dec 9999"))
   var file = Table {}
   file.add_cage("K1", "Alfa", "0", "0", days: 1)
-  expect explore(file.changed(2, :date, date)).texts(css(".masthead p")) == ["june.csv, on {shown}"]
+  expect explore(file.filled("K1", [1], :date, date)).texts(css(".masthead p"))
+    == ["june.csv, on {shown}"]
 }
 
 fn one_of(edit rng: Rng, cells: [Str]) -> Text { cells[rng.below(cells.size)] }

@@ -83,7 +83,7 @@ test "a choice of days within one month still has dates under it" {
 }
 
 test "a curve that's cut into runs has a gap between them, where it's faint" {
-  tab = tab_with(june().changed(11, :feed, "Beta").changed(21, :feed, "Beta").text())
+  tab = tab_with(june().filled("K2", [10, 20], :feed, "Beta").text())
   tab.click(css(".feed-0"))
   lengths = [":not(.faint)", ".faint"].map(look => {
     line = tab.attribute(css("[data-cage='0'] .stroke{look}"), "d") else ""

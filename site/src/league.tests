@@ -27,7 +27,7 @@ test "a cage that's off the scale has a rank and a cost, and sorts above any gap
 test "a row at +∞ has a full bar, in the color of its cause" with test_tabs {
   (column, cell, cause) =
     each((Column.sample_g, "110", "poor_growth"), (Column.died, "100000", "deaths"))
-  tab = tab_with(june().changed(61, column, cell).text())
+  tab = tab_with(june().filled("K10", [30], column, cell).text())
   expect ranked_names(tab)[0] == "K10" and tab.texts(css(".league td.gap"))[0] == "+∞"
   bar = tab.attribute(css(".league tbody tr:first-child i.{cause}"), "style") else ""
   expect bar.split(';').list()[..2].map(it => model.number_in(it)) == [50.0, 50.0]

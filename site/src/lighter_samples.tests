@@ -1,15 +1,13 @@
 // Both ratios in a comparison are over new growth, as the gap between them is.
 import test_tabs { BrowserTab, css }
-import ./helpers/csv_files { Table }
+import ./helpers/csv_files { Table, days_from }
 import ./helpers/june { june }
 import ./helpers/pages { ratios_and_gap, tab_with }
 
 with test_tabs
 
 // The June file, with Νότος on 200 kg a day like the others.
-fn fed_alike() -> Table {
-  june().filled("Νότος", List.filled_by(30, i => i + 1), :feed_kg, "200")
-}
+fn fed_alike() -> Table { june().filled("Νότος", days_from(1, 30), :feed_kg, "200") }
 
 fn lighter_sample_note(tab: BrowserTab) -> List<Text> {
   tab.texts(css(".cage-sheet .lighter-sample"))
@@ -38,7 +36,7 @@ test "after a light sample, the others' ratio is still their own, and the sheet 
 
 test "a cage that only regained weight has no ratio to compare" {
   file = fed_alike().filled("Νότος", [1], :stocked_g, "140").filled("Νότος", [5], :sample_g, "110")
-  tab = tab_with(file.filled("Νότος", [1, 2, 3, 4, 5], :celsius, "14").text())
+  tab = tab_with(file.filled("Νότος", days_from(1, 5), :celsius, "14").text())
   expect ratios_and_gap(tab, "Νότος") == ["∞", "∞", "–", "+∞"]
   tab.click("Open cage Νότος")
   expect tab.has_text(css(".diagnosis"), "It used 5.0 t of feed and had no new growth")
@@ -46,7 +44,7 @@ test "a cage that only regained weight has no ratio to compare" {
 }
 
 test "a cage with no feed and no new growth has a dash on both sides" {
-  file = june().filled("Νότος", List.filled_by(30, i => i + 1), :feed_kg, "0")
+  file = june().filled("Νότος", days_from(1, 30), :feed_kg, "0")
   tab = tab_with(file.filled("Νότος", [30], :sample_g, "110").text())
   expect ratios_and_gap(tab, "Νότος") == ["–", "–", "–", "0.0%"]
   tab.click("Open cage Νότος")

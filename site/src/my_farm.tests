@@ -44,7 +44,9 @@ test "nothing is invented for my farm" {
 }
 
 test "my cage's deaths and harvests are counted" {
-  tab = tab_with(june().changed(41, :died, "10000").changed(51, :harvested, "30000").text())
+  tab = tab_with(
+    june().filled("K10", [10], :died, "10000").filled("K10", [20], :harvested, "30000").text()
+  )
   expect ranked_names(tab) == ["Νότος", "K10", "K2"] and column(tab, "ratio")[1] == "2.52"
   expect column(tab, "gap")[..2] == ["+50.0%", "+25.8%"]
   expect tab.texts(css(".league .finding"))[1] == "Poor growth"
@@ -62,7 +64,7 @@ test "those set aside are named in name order, and a feed that wasn't given has 
     file.add_cage(name, "F2", kilos, "1")
   }
 
-  tab = tab_with(file.changed(2, :feed, "F10").changed(2, :feed_kg, "0").text())
+  tab = tab_with(file.filled("K10", [1], :feed, "F10").filled("K10", [1], :feed_kg, "0").text())
   tab.click("Open cage A")
   expect_set_aside(tab, "K2, K10")
   tab.click("Close")
@@ -73,15 +75,15 @@ test "those set aside are named in name order, and a feed that wasn't given has 
 
 test "a file that's refused says why, and leaves the page as it was" {
   set_time_limit(120s)
-  stricken = june().changed(11, :died, "40000")
+  stricken = june().filled("K2", [10], :died, "40000")
   tab = tab_with(june().text())
   tab.click(css(".feed-1"))
   before = tab.screen()
   for (text, reason) in [
-    (june().without(16).text(), "K2 has no row for 15 Jun 2026."),
-    (june().changed(6, :date, "31/6/2026").text(), "Line 6: "),
-    (stricken.changed(21, :harvested, "60001").text(), "Line 21: "),
-    (stricken.changed(21, :harvested, "60000").text(), "Line 22: "),
+    (june().without("K2", 15).text(), "K2 has no row for 15 Jun 2026."),
+    (june().filled("K2", [5], :date, "31/6/2026").text(), "Line 6: "),
+    (stricken.filled("K2", [20], :harvested, "60001").text(), "Line 21: "),
+    (stricken.filled("K2", [20], :harvested, "60000").text(), "Line 22: "),
     (june().text().replace("celsius,", "").replace(",20,", ","), "no column named celsius"),
     (Table {}.text(), "no rows"),
     (june().greek_text().replace(";300;1,70;;;140", ";1.200;1,70;;;140"), "Line 2: feed_kg"),
@@ -207,7 +209,7 @@ test "an invented farm keeps its address and its samples" {
 test "a file that's opened replaces the kept one, and one that's refused doesn't" {
   tab = tab_with(plain_farm(1, 1, 1).text())
   open_records(tab, june().text())
-  open_records(tab, june().without(16).text(), name: "bad.csv")
+  open_records(tab, june().without("K2", 15).text(), name: "bad.csv")
   tab.reload()
   expect_june(tab)
 }
@@ -227,7 +229,7 @@ test "a file that can't be kept is shown anyway, and the one before doesn't come
 
 test "kept records that are damaged are reported, and can be forgotten" {
   tab = tab_with(june().text())
-  tab.store_file(storage_key, june().without(16).text().bytes)
+  tab.store_file(storage_key, june().without("K2", 15).text().bytes)
   tab.reload()
   expect_farm_1(tab)
   expect tab.has_text(css(".problem"), "Your kept records couldn't be opened. K2 has no row")
@@ -249,7 +251,7 @@ test "two tabs show the same records, whichever opens or forgets them" {
 }
 
 test "cages may end on different days, and an empty one is never overdue" {
-  tab = tab_with(june(k2_days: 90).changed(151, :harvested, "100000").text())
+  tab = tab_with(june(k2_days: 90).filled("Νότος", [30], :harvested, "100000").text())
 
   // K2's projected days count in its feed's price.
   expect_june(tab, date: "29 Aug 2026", alfa: "€1.53")

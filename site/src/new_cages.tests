@@ -1,6 +1,6 @@
 // A cage with under 21 measured days is listed and added up, but nobody is held to it.
 import test_tabs { css }
-import ./helpers/csv_files { Table }
+import ./helpers/csv_files { Table, days_from }
 import ./helpers/june { june }
 import ./helpers/pages { expect_set_aside, feed_gaps, gaps, open_records, ratios_and_gap, tab_with }
 
@@ -36,7 +36,7 @@ test "with 21 measured days, it serves" {
 
 test "it's all of a cage's measured days that count, and not the chosen or the projected ones" {
   // K3 has 21 measured days, of which only the last 7 are warm.
-  cold = with_k3(10, "140").filled("K3", List.filled_by(14, i => i + 1), :celsius, "14")
+  cold = with_k3(10, "140").filled("K3", days_from(1, 14), :celsius, "14")
   tab = tab_with(cold.text())
   tab.type("Coldest water", "20")
   expect tab.texts(css(".league .finding"))
@@ -53,11 +53,8 @@ test "it's all of a cage's measured days that count, and not the chosen or the p
 test "days that only a too-new cage shared are unmatched, and are still on the map" {
   var file = june(k2_days: 37)
   file.add_cage("K3", "Alfa", "200", "1.50", days: 7, days_later: 30)
-  file = file
-    .filled("K2", [31, 32, 33, 34, 35, 36, 37], :celsius, "14")
-    .filled("K2", [37], :sample_g, "142")
-  file =
-    file.filled("K3", [1, 2, 3, 4, 5, 6, 7], :celsius, "14").filled("K3", [7], :sample_g, "142")
+  file = file.filled("K2", days_from(31, 37), :celsius, "14").filled("K2", [37], :sample_g, "142")
+  file = file.filled("K3", days_from(1, 7), :celsius, "14").filled("K3", [7], :sample_g, "142")
   tab = tab_with(file.filled("K3", [1], :stocked_g, "140").text())
   expect ratios_and_gap(tab, "K2") == ["2.31", "2.00", "2.00", "0.0%"]
   expect tab.texts(css(".square text")) == ["7.00", "2.33"]

@@ -75,6 +75,6 @@ test "a single cage isn't told to choose more days" {
 }
 
 test "an empty cage has no fish in its net" {
-  tab = tab_with(june().changed(91, :harvested, "100000").text())
+  tab = tab_with(june().filled("Νότος", [30], :harvested, "100000").text())
   expect [1, 2, 3].map(pen => tab.count(css(".pen:nth-child({pen}) path"))) == [7, 7, 0]
 }

@@ -33,29 +33,30 @@ test "the order of the rows changes nothing, even for names that sort alike" (se
 }
 
 test "a cage's days are neither skipped nor repeated" {
-  expect reason(june().without(16)) == "K2 has no row for 15 Jun 2026."
-  expect reason(june().changed(40, :date, "2026-06-02"))
+  expect reason(june().without("K2", 15)) == "K2 has no row for 15 Jun 2026."
+  expect reason(june().filled("K10", [9], :date, "2026-06-02"))
     == "Line 40: K10 already has a row for 2 Jun 2026, on line 33."
 }
 
 test "a cage is stocked on its first day, and on no other" {
-  expect reason(june().without(32))
+  expect reason(june().without("K10", 1))
     == "Line 32: this is K10's first day, so it needs stocked and stocked_g."
-  expect reason(june().changed(9, :stocked, "5").changed(9, :stocked_g, "10"))
+  expect reason(june().filled("K2", [8], :stocked, "5").filled("K2", [8], :stocked_g, "10"))
     == "Line 9: K2 was already stocked on 1 Jun 2026. A restocked cage needs a new name."
 }
 
 test "a cage can be emptied, but not overdrawn, and then has no more days" {
-  stricken = june().changed(11, :died, "40000")
-  expect reason(stricken.changed(21, :harvested, "60001"))
+  stricken = june().filled("K2", [10], :died, "40000")
+  expect reason(stricken.filled("K2", [20], :harvested, "60001"))
     == "Line 21: 0 died and 60,001 were harvested, but K2 had only 60,000 fish."
   emptied = "Line 22: K2 has been empty since 20 Jun 2026. A restocked cage needs a new name."
-  expect reason(stricken.changed(21, :harvested, "60000")) == emptied
-  expect reason(stricken.changed(21, :harvested, "60000").without(22)) == emptied
-  expect reason(stricken.changed(31, :harvested, "60000")) == "opened"
+  expect reason(stricken.filled("K2", [20], :harvested, "60000")) == emptied
+  expect reason(stricken.filled("K2", [20], :harvested, "60000").without("K2", 21)) == emptied
+  expect reason(stricken.filled("K2", [30], :harvested, "60000")) == "opened"
 
   most = "{Int.max_value()}"
-  expect reason(june().changed(5, :died, most).changed(5, :harvested, most)).starts_with("Line 5: ")
+  expect reason(june().filled("K2", [4], :died, most).filled("K2", [4], :harvested, most))
+    .starts_with("Line 5: ")
 }
 
 test "a file has 1 to 24 cages, at most 6 feeds, and spans at most 1,100 days" {
@@ -71,7 +72,7 @@ test "a file has 1 to 24 cages, at most 6 feeds, and spans at most 1,100 days" {
 
 test "the span is that of the whole file, and not of one cage" {
   (early, late) = each(("2023-05-29", "2029-06-04"), ("2023-05-28", "2029-06-05"))
-  answers = [early, late].map(day => reason(plain_farm(2, 1, 1).changed(3, :date, day)))
+  answers = [early, late].map(day => reason(plain_farm(2, 1, 1).filled("K2", [1], :date, day)))
   expect answers.all(it => if early == "2023-05-29" {
     it == "opened"
   } else {
@@ -96,7 +97,7 @@ test "a damaged file is opened or refused, and never panics" (edits: List<(Place
 }
 
 test "a saved file has the ticket's columns, and its rows by cage and then date" {
-  text = write(read(june().changed(3, :died, "1200").greek_text()))
+  text = write(read(june().filled("K2", [2], :died, "1200").greek_text()))
   lines = text.lines()
   expect lines.size == 91 and text.starts_with("\u{feff}{header}\r\n")
   expect lines[1] == "2026-06-01,K2,Alfa,100000,110,20,200,1.5,0,0,"
@@ -152,5 +153,5 @@ test "whatever its name, a cage is saved so that it opens the same" (picks: List
 }
 
 test "a spreadsheet won't run a saved name" {
-  expect write(read(plain_farm(1, 1, 1).changed(2, :cage, "=1+1").text())).contains("'=1+1")
+  expect write(read(plain_farm(1, 1, 1).filled("K1", [1], :cage, "=1+1").text())).contains("'=1+1")
 }

@@ -116,7 +116,7 @@ test "a sample is still taken if what's saved can't be read, or there's no room 
 }
 
 test "a sheet of my own says when its cage was weighed, and what's projected" {
-  file = june(k2_days: 31).changed(62, :sample_g, "").changed(92, :died, "100000")
+  file = june(k2_days: 31).filled("K10", [30], :sample_g, "").filled("Νότος", [30], :died, "100000")
   cages = records.read(file.text()).cages
   latest = cages[0].last_day()
   expect cages.map(cage => weighing_note(cage, latest)) == [
@@ -147,7 +147,7 @@ test "one more day, and one death, are told of in the singular" {
 
 test "a cage whose records have ended is overdue from 60 days, with none projected" {
   days = each(89, 90)
-  tab = tab_with(june(k2_days: days).changed(days + 1, :sample_g, "200").text())
+  tab = tab_with(june(k2_days: days).filled("K2", [days], :sample_g, "200").text())
   expect tab.has_text(css(".projected-note"), "Every cage's records end with a weighing")
   expect tab.count(css(".projected-note button")) == if days == 90 { 2 } else { 0 }
 }

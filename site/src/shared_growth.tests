@@ -1,6 +1,6 @@
 // A feed is compared only from one weighing to the next, where it was the only feed given.
 import test_tabs { BrowserTab, css, open_tab }
-import ./helpers/csv_files { Table }
+import ./helpers/csv_files { Table, days_from }
 import ./helpers/june { june }
 import ./helpers/pages { feed_gaps, gaps, strike_out, tab_with }
 
@@ -11,7 +11,7 @@ fn several_feeds_note(tab: BrowserTab) -> List<Text> { tab.texts(css(".filters .
 // Three cages get 110 kg of Alfa a day in June and 150 kg of Beta in July, and end at 149 g.
 fn changed_feed(sample_in_june: Str) -> Table {
   var file = Table {}
-  july = List.filled_by(30, i => 31 + i)
+  july = days_from(31, 60)
   for cage in ["K1", "K2", "K3"] {
     file.add_cage(cage, "Alfa", "110", "1.50", days: 60)
     file = file.filled(cage, july, :feed, "Beta").filled(cage, july, :feed_kg, "150")
@@ -41,9 +41,7 @@ test "a line counts the measured days that had several feeds, whatever is chosen
 test "a stretch is still shared when only one feed's days are chosen" {
   var file = changed_feed("")
   file.add_cage("K4", "Beta", "200", "1.50")
-  for cage in ["K1", "K2", "K3"] {
-    file = file.filled(cage, List.filled_by(30, i => 31 + i), :celsius, "14")
-  }
+  for cage in ["K1", "K2", "K3"] { file = file.filled(cage, days_from(31, 60), :celsius, "14") }
 
   tab = tab_with(file.text())
   tab.type("Coldest water", "20")
@@ -83,7 +81,7 @@ test "unfed days count for their stretch's feed, whatever their rows name" {
 }
 
 test "a stretch with no feed given counts for no feed" {
-  file = june(k2_days: 45).filled("K2", List.filled_by(15, i => 31 + i), :feed_kg, "0")
+  file = june(k2_days: 45).filled("K2", days_from(31, 45), :feed_kg, "0")
   tab = tab_with(file.filled("K2", [45], :sample_g, "141").text())
   expect feed_gaps(tab) == ["0.0%", "0.0%"] and several_feeds_note(tab).is_empty()
 }

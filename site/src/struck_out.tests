@@ -52,7 +52,7 @@ test "striking out a mistyped sample mends the ranking, and putting it back undo
 }
 
 test "several samples are listed oldest first, and can be put back in any order" {
-  tab = sheet_of_notos(mistyped().changed(81, :sample_g, "149"))
+  tab = sheet_of_notos(mistyped().filled("Νότος", [20], :sample_g, "149"))
   strike_out(tab, "10 Jun 2026")
   expect gaps(tab).starts_with("Νότος +15.3%") and tab.texts(css(".league td.cost"))[0] == "+€1,900"
   expect row(tab, "20 Jun 2026")[1] == "20" and row(tab, "20 Jun 2026")[8] == "1.54"
@@ -187,7 +187,7 @@ test "the buttons are in sight with no scrolling sideways, even beside long name
   set_time_limit(120s)
   tab = open_tab("/")
   if each(true, false) {
-    open_records(tab, crowded_farm().changed(111, :sample_g, "120").text())
+    open_records(tab, crowded_farm().filled("NORTHERNMOST_CAGE_11", [10], :sample_g, "120").text())
   }
 
   tab.click(css(".pen:first-child"))
@@ -210,7 +210,7 @@ fn expect_focus_in_sight(tab: BrowserTab, label: Str) {
 test "the focus follows a sample to whichever page of the table has its row" {
   set_time_limit(120s)
   var file = june()
-  for day in 1..=25 { file = file.changed(61 + day, :sample_g, "{110 + day}") }
+  for day in 1..=25 { file = file.filled("Νότος", [day], :sample_g, "{110 + day}") }
   tab = sheet_of_notos(file)
   is_sorted_by_weight = each(false, true)
   if is_sorted_by_weight { tab.click(css(".weighings th button", text: "Fish")) }

@@ -25,23 +25,26 @@ pub fn Table.add_cage(
   }
 }
 
-// The header is line 1.
-pub fn Table.changed(take self, line: Int, column: Column, cell: Str) -> Table {
-  @lines[line - 2][Int(column)] = cell
-  self
-}
-
 // Fills a column on some of a cage's days, which count from 1.
 pub fn Table.filled(take self, cage: Str, days: [Int], column: Column, cell: Str) -> Table {
-  first = @lines.find_where(line => line[1] == cage) else panic("there's no cage {cage}")
+  first = @first_row_of(cage)
   for day in days { @lines[first + day - 1][Int(column)] = cell }
 
   self
 }
 
-pub fn Table.without(take self, line: Int) -> Table {
-  @lines.remove(line - 2)
+pub fn Table.without(take self, cage: Str, day: Int) -> Table {
+  row = @first_row_of(cage) + day - 1
+  @lines.remove(row)
   self
+}
+
+fn Table.first_row_of(self, cage: Str) -> Int {
+  @lines.find_where(line => line[1] == cage) else panic("there's no cage {cage}")
+}
+
+pub fn days_from(first: Int, last: Int) -> List<Int> {
+  List.filled_by(last + 1 - first, i => first + i)
 }
 
 pub const header =
