@@ -7,7 +7,7 @@ test "a half is rounded up, at each unit's own decimal" {
   expect Unit.grams_of_feed.read("0.9995{"0".repeat(40)}", '.') == 1000
 }
 
-test "each unit has the ticket's limits, once it's rounded" {
+test "each unit has its limits, which apply once it's rounded" {
   (unit, under, least, most, over) = each(
     (Unit.fish_stocked, "0", "1", "2000000", "2000001"),
     (Unit.milligrams, "0.0994", "0.0995", "5000.0004", "5000.0005"),

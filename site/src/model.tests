@@ -2,7 +2,8 @@
 // the logbooks, uses floats, and shares no code with the rules.
 import ./farm { Cage }
 import ./feeds { Feed }
-import ./logbook { Entry, Logbook }
+import ./logbook { Entry }
+import ./helpers/logbooks { rewritten }
 
 // One measured day, in kilograms and euros. `grams` and `gain` are one fish's.
 pub data Fact {
@@ -25,15 +26,10 @@ pub data Fact {
 
 // The cage's book written out again, with no sample on these dates, such as "2026-10-15".
 pub fn without_samples(cage: Cage, dates: [Text]) -> Cage {
-  var book = Logbook(cage.book.stocked, cage.book.stocking_weight)
-  for i, entry in cage.book.entries {
+  rewritten(cage, (i, entry) => {
     is_struck = dates.has("{farm.date_of(cage.stocked_on + i)}")
-    book.record(if is_struck { Entry { ..entry, sample: none } } else { entry }) catch _ {
-      panic("the same fish were taken out before")
-    }
-  }
-
-  Cage { ..cage, book }
+    if is_struck { Entry { ..entry, sample: none } } else { entry }
+  })
 }
 
 pub fn facts_of(cages: [Cage]) -> List<Fact> {

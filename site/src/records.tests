@@ -96,7 +96,7 @@ test "a damaged file is opened or refused, and never panics" (edits: List<(Place
   expect opened.cages.sum(it => it.book.entries.size) == 90
 }
 
-test "a saved file has the ticket's columns, and its rows by cage and then date" {
+test "a saved file has the eleven columns, and its rows by cage and then date" {
   text = write(read(june().filled("K2", [2], :died, "1200").greek_text()))
   lines = text.lines()
   expect lines.size == 91 and text.starts_with("\u{feff}{header}\r\n")

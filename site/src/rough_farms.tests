@@ -12,6 +12,7 @@ import ./logbook { Entry, Logbook, Weight }
 import ./model
 import ./ranking { Ranked }
 import ./tally { Tally }
+import ./helpers/logbooks { rewritten }
 
 // The fish stay near `grams` and the water has a few temperatures, so that the cages often meet.
 fn rough_cage(edit rng: Rng, name: Text, grams: Int) -> Cage {
@@ -124,18 +125,11 @@ fn matched_and_expected(cages: [Cage]) -> List<(Tally, i128)> {
 
 // Names other feeds wherever no sample can tell: on unfed days, and in stretches with several.
 fn renamed(cage: Cage) -> Cage {
-  var book = Logbook(cage.book.stocked, cage.book.stocking_weight)
   facts = model.facts_of([cage])
-  for i, entry in cage.book.entries {
+  rewritten(cage, (i, entry) => {
     is_sure = entry.feed_given > 0 and facts.get(i)?.stretch_feeds.size == 1
-    book.record(
-      if is_sure { entry } else { Entry { ..entry, feed: (entry.feed + 1) % 3 } }
-    ) catch _ {
-      panic("the same fish were taken out before")
-    }
-  }
-
-  Cage { ..cage, book }
+    if is_sure { entry } else { Entry { ..entry, feed: (entry.feed + 1) % 3 } }
+  })
 }
 
 test "no feed's gap depends on which feeds shared a stretch, or on an unfed day's name" (
@@ -184,14 +178,12 @@ test "a cage's own records don't change who is set aside for it" (seed: u32, oth
 
 // A rough cage that's last weighed on one of its first 20 days, or never, however long it goes on.
 fn too_new_cage(seed: Int, days: Int) -> Cage {
-  cage = rough_farm(seed)[0]
-  var book = Logbook(cage.book.stocked, cage.book.stocking_weight)
-  for i, entry in cage.book.entries {
-    sample = if i + 1 == days { some(Weight(cage.book.stocking_weight + 9000)) } else { none }
-    book.record(Entry { ..entry, sample }) catch _ { panic("the same fish were taken out before") }
-  }
-
-  Cage { ..cage, name: "new", book }
+  cage = Cage { ..rough_farm(seed)[0], name: "new" }
+  sample = Weight(cage.book.stocking_weight + 9000)
+  rewritten(cage, (i, entry) => Entry {
+    ..entry,
+    sample: if i + 1 == days { sample } else { none },
+  })
 }
 
 fn findings(cages: [Cage], selection: Selection) -> List<(Text, Standing, List<Text>)> {

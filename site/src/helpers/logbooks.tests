@@ -1,4 +1,5 @@
 // Short ways to write a logbook in a test.
+import ../farm { Cage }
 import ../feeds { Brand }
 import ../logbook { Count, Entry, Logbook, Weight }
 
@@ -28,6 +29,16 @@ pub fn book_of(fish: Count, grams: Int, entries: [Entry]) -> Logbook {
   }
 
   book
+}
+
+// The cage with its book written out again, where `entry_for` is given each day's place and entry.
+pub fn rewritten(cage: Cage, entry_for: fn(Int, Entry) -> Entry) -> Cage {
+  var book = Logbook(cage.book.stocked, cage.book.stocking_weight)
+  for i, entry in cage.book.entries {
+    book.record(entry_for(i, entry)) catch _ { panic("the same fish were taken out before") }
+  }
+
+  Cage { ..cage, book }
 }
 
 // A cage of 1,000 fish that put on 1 g a day each, so that its kilograms of feed a day are also its
