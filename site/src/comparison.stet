@@ -1,9 +1,9 @@
 // Compares groups of days, such as cages or feeds, like for like.
 //
 // Big fish and cold water need more feed for each kilogram, so a plain ratio blames whichever cage
-// has had more of those. Here each group's new growth is instead priced, square by square, at the
+// has had more of those. Here each group's new growth is instead priced, bracket by bracket, at the
 // feed that the other groups needed for the same growth at that size and temperature.
-import ./conditions { cell_count, cell_of, square_count, square_of }
+import ./conditions { square_count, square_of, bracket_count, bracket_of }
 import ./ledger { Day }
 import ./tally { Tally }
 import ./yardstick {
@@ -11,7 +11,7 @@ import ./yardstick {
   pooled,
 }
 
-// The others need this many days in a square before they're a yardstick for it.
+// The others need this many days in a bracket before they're a yardstick for it.
 pub const min_peer_days = 7
 
 // A group needs this many matched days, which are those with a yardstick, before it's judged.
@@ -191,67 +191,67 @@ pub fn total_of(days: [Day]) -> Tally {
   tally.total(days.map(day => day.tally))
 }
 
-// The days' totals in each cell of the map, by the cell's place.
-pub fn by_cell(days: [Day]) -> List<Tally> {
-  claim result.size == cell_count
-  claim every place, cell in result { is_cell_total(cell, days, place) }
-
-  var cells = List.filled(cell_count, Tally {})
-  for day in days {
-    edit cell = cells[cell_of(day).place()]
-    cell = cell.plus(day.tally)
-  }
-
-  cells
-}
-
-spec fn is_cell_total(cell: Tally, days: [Day], place: Int) -> Bool {
-  cell.days == days.sum(day => if place_on_map(day) == place { 1 } else { 0 })
-    and cell.feed == days.sum(day => if place_on_map(day) == place { day.tally.feed } else { 0 })
-    and cell.lost_feed
-      == days.sum(day => if place_on_map(day) == place { day.tally.lost_feed } else { 0 })
-    and cell.cost == days.sum(day => if place_on_map(day) == place { day.tally.cost } else { 0 })
-    and cell.growth
-      == days.sum(day => if place_on_map(day) == place { day.tally.growth } else { 0 })
-    and cell.new_growth
-      == days.sum(day => if place_on_map(day) == place { day.tally.new_growth } else { 0 })
-}
-
-// The days' totals in each square.
-fn by_square(days: [Day]) -> List<Tally> {
-  claim is_by_square(result, days)
-  claim every square in result { square.days > 0 or square == Tally {} }
+// The days' totals in each square of the map, by the square's place.
+pub fn by_square(days: [Day]) -> List<Tally> {
+  claim result.size == square_count
+  claim every place, square in result { is_square_total(square, days, place) }
 
   var squares = List.filled(square_count, Tally {})
   for day in days {
-    edit square = squares[square_of(day)]
+    edit square = squares[square_of(day).place()]
     square = square.plus(day.tally)
   }
 
   squares
 }
 
-spec fn is_by_square(squares: [Tally], days: [Day]) -> Bool {
-  squares.size == square_count and every place, square in squares {
-    is_square_total(square, days, place)
-      and square.cost == cost_in(days, place)
-      and square.growth == growth_in(days, place)
+spec fn is_square_total(square: Tally, days: [Day], place: Int) -> Bool {
+  square.days == days.sum(day => if place_on_map(day) == place { 1 } else { 0 })
+    and square.feed == days.sum(day => if place_on_map(day) == place { day.tally.feed } else { 0 })
+    and square.lost_feed
+      == days.sum(day => if place_on_map(day) == place { day.tally.lost_feed } else { 0 })
+    and square.cost == days.sum(day => if place_on_map(day) == place { day.tally.cost } else { 0 })
+    and square.growth
+      == days.sum(day => if place_on_map(day) == place { day.tally.growth } else { 0 })
+    and square.new_growth
+      == days.sum(day => if place_on_map(day) == place { day.tally.new_growth } else { 0 })
+}
+
+// The days' totals in each bracket.
+fn by_bracket(days: [Day]) -> List<Tally> {
+  claim is_by_bracket(result, days)
+  claim every bracket in result { bracket.days > 0 or bracket == Tally {} }
+
+  var brackets = List.filled(bracket_count, Tally {})
+  for day in days {
+    edit bracket = brackets[bracket_of(day)]
+    bracket = bracket.plus(day.tally)
+  }
+
+  brackets
+}
+
+spec fn is_by_bracket(brackets: [Tally], days: [Day]) -> Bool {
+  brackets.size == bracket_count and every place, bracket in brackets {
+    is_bracket_total(bracket, days, place)
+      and bracket.cost == cost_in(days, place)
+      and bracket.growth == growth_in(days, place)
   }
 }
 
 // The days of a cage or a feed, added up once so that they can be compared over and over.
-pub type Group { pub readonly days: List<Day>, total: Tally, squares: List<Tally> }
+pub type Group { pub readonly days: List<Day>, total: Tally, brackets: List<Tally> }
   // No caller can get a projected day into a comparison, on either side of it.
   claim every day in @days { not day.is_projected }
-  claim tally.is_total(@total, @days.map(day => day.tally)) and is_by_square(@squares, @days)
-  // Most squares have no days. Skipping those keeps the brush smooth, and loses nothing.
-  claim every square in @squares { square.days > 0 or square == Tally {} }
+  claim tally.is_total(@total, @days.map(day => day.tally)) and is_by_bracket(@brackets, @days)
+  // Most brackets have no days. Skipping those keeps the brush smooth, and loses nothing.
+  claim every bracket in @brackets { bracket.days > 0 or bracket == Tally {} }
 
 pub fn Group.new(take days: List<Day>) -> Group {
   proved require every day in days { not day.is_projected }
   claim identical(result.days, days)
 
-  Group { total: total_of(days), squares: by_square(days), days }
+  Group { total: total_of(days), brackets: by_bracket(days), days }
 }
 
 pub spec fn days_by_group(groups: [Group]) -> [List<Day>] { groups.map(group => group.days) }
@@ -269,34 +269,34 @@ pub fn groups_of(lists: [List<Day>]) -> List<Group> {
 // A group is known by its number, which is its place in a list of them.
 pub fn numbers_below(count: Size) -> List<Int> { List.filled_by(count, number => number) }
 
-// The totals by square of the groups with these numbers.
+// The totals by bracket of the groups with these numbers.
 fn pool(groups: [Group], numbers: [Int]) -> List<Tally> {
   proved require every number in numbers { 0 <= number < groups.size }
   claim is_pool(result, pooled(days_by_group(groups), numbers))
 
-  List.filled_by(square_count, place => pool_in_square(groups, numbers, place))
+  List.filled_by(bracket_count, place => pool_in_bracket(groups, numbers, place))
 }
 
-fn pool_in_square(groups: [Group], numbers: [Int], place: Int) -> Tally {
-  proved require 0 <= place < square_count
+fn pool_in_bracket(groups: [Group], numbers: [Int], place: Int) -> Tally {
+  proved require 0 <= place < bracket_count
   proved require every number in numbers { 0 <= number < groups.size }
-  claim is_square_total(result, pooled(days_by_group(groups), numbers), place)
+  claim is_bracket_total(result, pooled(days_by_group(groups), numbers), place)
 
   var whole = Tally {}
   for at, number in numbers {
-    invariant is_square_total(whole, pooled(days_by_group(groups), numbers[..at]), place)
+    invariant is_bracket_total(whole, pooled(days_by_group(groups), numbers[..at]), place)
 
-    square = groups[number].squares[place]
-    if square.days > 0 { whole = whole.plus(square) }
+    bracket = groups[number].brackets[place]
+    if bracket.days > 0 { whole = whole.plus(bracket) }
   }
 
   whole
 }
 
-fn is_yardstick(square: Tally) -> Bool { square.days >= min_peer_days and square.new_growth > 0 }
+fn is_yardstick(bracket: Tally) -> Bool { bracket.days >= min_peer_days and bracket.new_growth > 0 }
 
-// A group's standing within one square. With no yardstick, nothing there is matched.
-fn standing_in_square(own: Tally, others: Tally) -> Standing {
+// A group's standing within one bracket. With no yardstick, nothing there is matched.
+fn standing_in_bracket(own: Tally, others: Tally) -> Standing {
   proved require own.feed >= 0 and own.new_growth >= 0 and others.feed >= 0
 
   // Whoever feeds at the others' own ratio has no extra feed, whatever that ratio is.
@@ -314,7 +314,7 @@ fn standing_in_square(own: Tally, others: Tally) -> Standing {
   }
 }
 
-// How a group stands against the days in `others`, whose totals by square are `peers`.
+// How a group stands against the days in `others`, whose totals by bracket are `peers`.
 fn standing_of(group: Group, peers: [Tally], others: ProofOnly<[Day]>) -> Standing {
   proved require is_pool(peers, others)
   claim tally.is_total(result.tally, group.days.map(day => day.tally))
@@ -322,16 +322,16 @@ fn standing_of(group: Group, peers: [Tally], others: ProofOnly<[Day]>) -> Standi
 
   spec days = group.days
   var standing = Standing { tally: group.total }
-  for place, own in group.squares {
+  for place, own in group.brackets {
     invariant standing.expected_feed
-      == range_list(0, place).sum(square => yardstick.expected_feed_in(days, others, square))
+      == range_list(0, place).sum(bracket => yardstick.expected_feed_in(days, others, bracket))
     invariant standing.expected_lost_feed
-      == range_list(0, place).sum(square => yardstick.expected_lost_feed_in(days, others, square))
+      == range_list(0, place).sum(bracket => yardstick.expected_lost_feed_in(days, others, bracket))
     invariant yardstick.is_matched_total(standing.matched, days, others, range_list(0, place))
 
     if own.days == 0 { continue }
 
-    part = standing_in_square(own, peers[place])
+    part = standing_in_bracket(own, peers[place])
     prove part.expected_feed == yardstick.expected_feed_in(days, others, place)
     prove part.expected_lost_feed == yardstick.expected_lost_feed_in(days, others, place)
     prove identical(part.matched, if yardstick.is_matched(others, place) { own } else { Tally {} })
@@ -351,7 +351,7 @@ pub fn compare(groups: [Group], numbers: [Int]) -> List<Standing> {
     tally.is_total(standing.tally, groups[numbers[at]].days.map(day => day.tally))
   }
 
-  // Each is priced square by square, at what the others used there, and is never among them.
+  // Each is priced bracket by bracket, at what the others used there, and is never among them.
   spec days = days_by_group(groups)
   claim every at, standing in result {
     is_standing(standing, days[numbers[at]], pooled(days, numbers.without(at)))
@@ -361,14 +361,14 @@ pub fn compare(groups: [Group], numbers: [Int]) -> List<Standing> {
   var standings = List<Standing>()
   for at, number in numbers {
     group = groups[number]
-    peers = List.filled_by(square_count, place => {
-      own = group.squares[place]
+    peers = List.filled_by(bracket_count, place => {
+      own = group.brackets[place]
       if own.days > 0 { everyone[place].minus(own) } else { everyone[place] }
     })
 
-    // The subtraction leaves just the other groups' days in each square.
+    // The subtraction leaves just the other groups' days in each bracket.
     spec others = pooled(days, numbers.without(at))
-    prove every place in 0..square_count { is_square_total(peers[place], others, place) } by {
+    prove every place in 0..bracket_count { is_bracket_total(peers[place], others, place) } by {
       others_are_the_rest(days, numbers, at, place)
     }
 
@@ -378,7 +378,7 @@ pub fn compare(groups: [Group], numbers: [Int]) -> List<Standing> {
   standings
 }
 
-// How one group stands against the `preferred` ones, and against the `fallback` ones in any square
+// How one group stands against the `preferred` ones, and against the `fallback` ones in any bracket
 // where those are no yardstick.
 pub fn judge(groups: [Group], number: Int, preferred: [Int], fallback: [Int]) -> Standing {
   proved require 0 <= number < groups.size
@@ -391,41 +391,42 @@ pub fn judge(groups: [Group], number: Int, preferred: [Int], fallback: [Int]) ->
   claim is_standing(result, days[number], others)
 
   (first, second) = (pool(groups, preferred), pool(groups, fallback))
-  peers = List.filled_by(square_count, place => {
+  peers = List.filled_by(bracket_count, place => {
     if is_yardstick(first[place]) { first[place] } else { second[place] }
   })
 
-  prove every place in 0..square_count { is_square_total(peers[place], others, place) } by {
-    yardstick.falls_back_by_square(pooled(days, preferred), pooled(days, fallback), place)
+  prove every place in 0..bracket_count { is_bracket_total(peers[place], others, place) } by {
+    yardstick.falls_back_by_bracket(pooled(days, preferred), pooled(days, fallback), place)
   }
 
   standing_of(groups[number], peers, proof_only(others))
 }
 
-spec fn is_pool(squares: [Tally], days: [Day]) -> Bool {
-  squares.size == square_count
-    and every place, square in squares { is_square_total(square, days, place) }
+spec fn is_pool(brackets: [Tally], days: [Day]) -> Bool {
+  brackets.size == bracket_count
+    and every place, bracket in brackets { is_bracket_total(bracket, days, place) }
 }
 
-spec fn is_square_total(square: Tally, days: [Day], place: Int) -> Bool {
-  square.days == days_in(days, place)
-    and square.feed == feed_in(days, place)
-    and square.lost_feed == lost_feed_in(days, place)
-    and square.new_growth == new_growth_in(days, place)
+spec fn is_bracket_total(bracket: Tally, days: [Day], place: Int) -> Bool {
+  bracket.days == days_in(days, place)
+    and bracket.feed == feed_in(days, place)
+    and bracket.lost_feed == lost_feed_in(days, place)
+    and bracket.new_growth == new_growth_in(days, place)
 }
 
 // Taking a group's totals from everyone's leaves those of the others.
-proof fn others_are_the_rest(groups: [List<Day>], numbers: [Int], at: Int, square: Int) {
+proof fn others_are_the_rest(groups: [List<Day>], numbers: [Int], at: Int, bracket: Int) {
   require 0 <= at < numbers.size and 0 <= numbers[at] < groups.size
 
   spec everyone = pooled(groups, numbers)
   spec own = groups[numbers[at]]
   spec others = pooled(groups, numbers.without(at))
-  claim days_in(everyone, square) == days_in(own, square) + days_in(others, square)
-  claim feed_in(everyone, square) == feed_in(own, square) + feed_in(others, square)
-  claim lost_feed_in(everyone, square) == lost_feed_in(own, square) + lost_feed_in(others, square)
-  claim new_growth_in(everyone, square)
-    == new_growth_in(own, square) + new_growth_in(others, square)
+  claim days_in(everyone, bracket) == days_in(own, bracket) + days_in(others, bracket)
+  claim feed_in(everyone, bracket) == feed_in(own, bracket) + feed_in(others, bracket)
+  claim lost_feed_in(everyone, bracket)
+    == lost_feed_in(own, bracket) + lost_feed_in(others, bracket)
+  claim new_growth_in(everyone, bracket)
+    == new_growth_in(own, bracket) + new_growth_in(others, bracket)
 
   prove identical(everyone, pooled(groups, numbers[..at]) + own + pooled(groups, numbers[at + 1..]))
   prove identical(others, pooled(groups, numbers[..at]) + pooled(groups, numbers[at + 1..]))

@@ -31,21 +31,21 @@ pub fn Axis.whole(self) -> Span { Span { from: @start, to: @end() } }
 pub fn Axis.has_band(self, span: Span, band: Int) -> Bool { span.from <= @edge(band) < span.to }
 
 // One band of temperature and one of size, as the map has them.
-pub data Cell { temperature: Int, size: Int }
+pub data Square { temperature: Int, size: Int }
 
-pub const cell_count = Axis.temperature.bands * Axis.size.bands
+pub const square_count = Axis.temperature.bands * Axis.size.bands
 
-pub fn cell_of(day: Day) -> Cell {
+pub fn square_of(day: Day) -> Square {
   claim result.temperature == yardstick.water_band(day) and result.size == yardstick.map_band(day)
 
-  Cell {
+  Square {
     temperature: Axis.temperature.band_of(day.entry.tenths_celsius.floor_div(10)),
     size: Axis.size.band_of(day.morning_weight / 1000),
   }
 }
 
-// The cell's place in a list of all of them.
-pub fn Cell.place(self) -> Int { @size * Axis.temperature.bands + @temperature }
+// The square's place in a list of all of them.
+pub fn Square.place(self) -> Int { @size * Axis.temperature.bands + @temperature }
 
 // For matching, the map's top band of size is split at these weights, in grams.
 pub const first_split = 600
@@ -53,15 +53,15 @@ pub const split_step = 100
 pub const last_split = 1500
 const split_count = (last_split - first_split) / split_step + 1
 
-pub const square_count = cell_count + split_count * Axis.temperature.bands
+pub const bracket_count = square_count + split_count * Axis.temperature.bands
 
-// Days are matched only within a square. Under the first split, that's their cell's place.
-pub fn square_of(day: Day) -> Int {
-  claim result == yardstick.square_of(day)
+// Days are matched only within a bracket. Under the first split, that's their square's place.
+pub fn bracket_of(day: Day) -> Int {
+  claim result == yardstick.bracket_of(day)
 
   grams = day.morning_weight / 1000
   splits_passed = ((grams - first_split).floor_div(split_step) + 1).clamp(0, split_count)
-  cell_of(day).place() + splits_passed * Axis.temperature.bands
+  square_of(day).place() + splits_passed * Axis.temperature.bands
 }
 
 pub data Selection {
@@ -70,9 +70,9 @@ pub data Selection {
   feed: Feed? = none,
 }
 
-pub fn Selection.has_cell(self, cell: Cell) -> Bool {
-  Axis.temperature.has_band(@temperatures, cell.temperature)
-    and Axis.size.has_band(@sizes, cell.size)
+pub fn Selection.has_square(self, square: Square) -> Bool {
+  Axis.temperature.has_band(@temperatures, square.temperature)
+    and Axis.size.has_band(@sizes, square.size)
 }
 
 pub fn Selection.has(self, day: Day) -> Bool {
@@ -85,7 +85,7 @@ pub fn Selection.has(self, day: Day) -> Bool {
       and @temperatures.from <= 12 + 2 * yardstick.water_band(day) < @temperatures.to
       and @sizes.from <= 50 * yardstick.map_band(day) < @sizes.to)
 
-  (@feed is none or @feed == day.entry.feed) and @has_cell(cell_of(day))
+  (@feed is none or @feed == day.entry.feed) and @has_square(square_of(day))
 }
 
 // The days that may be ranked.

@@ -1,6 +1,6 @@
 // Compares each feed with the other feeds, over the days that are selected.
 import ./comparison { Group, Standing, compare, days_by_group, groups_of, numbers_below, total_of }
-import ./conditions { Selection, cell_of }
+import ./conditions { Selection, square_of }
 import ./diets { Diet }
 import ./feeds { Feed }
 import ./ledger { Day }
@@ -43,7 +43,9 @@ pub fn compare_feeds(cages: [List<Day>], feed_count: Size, selection: Selection)
 
 // Each cage's measured days at the selected sizes and temperatures.
 pub spec fn on_any_feed(cages: [List<Day>], selection: Selection) -> [List<Day>] {
-  cages.map(days => days.filter(day => selection.has_cell(cell_of(day)) and not day.is_projected))
+  cages.map(
+    days => days.filter(day => selection.has_square(square_of(day)) and not day.is_projected)
+  )
 }
 
 // A group for each feed, of the stretches in which these cages were given no other.
@@ -105,7 +107,7 @@ proof fn every_feeds_days_are_counted(
     filter_same(
       cages[i],
       day => any_feed.has(day) and not day.is_projected,
-      day => selection.has_cell(cell_of(day)) and not day.is_projected,
+      day => selection.has_square(square_of(day)) and not day.is_projected,
     )
   }
 }

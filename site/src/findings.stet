@@ -24,6 +24,7 @@ pub live feeds = feed_comparison.compare_feeds(books.days, books.feeds.size, cho
 pub live days_on_several_feeds =
   books.all_days.count(day => not day.is_projected and day.diet is :several)
 
-// The whole farm's totals in each cell. The brush doesn't narrow these, since it's drawn over them.
+// The whole farm's totals in each square. The brush doesn't narrow these, since it's drawn over
+// them.
 live feed = choices.selection.feed
-pub live cells = comparison.by_cell(Selection { feed: @feed }.counted(books.all_days))
+pub live squares = comparison.by_square(Selection { feed: @feed }.counted(books.all_days))

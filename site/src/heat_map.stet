@@ -1,15 +1,15 @@
 // The map of the whole farm's ratio by water temperature and fish size, which can be brushed.
 import ./brush { Brush, Spot }
 import ./choices
-import ./conditions { Axis, Cell, Selection }
+import ./conditions { Axis, Selection, Square }
 import ./findings
 import ./words
 
 const left = 40
 const top = 8
-const cell_width = 33
-const cell_height = 21
-const bottom = top + Axis.size.bands * cell_height
+const square_width = 33
+const square_height = 21
+const bottom = top + Axis.size.bands * square_height
 const width = 312
 const height = bottom + 26
 
@@ -17,15 +17,15 @@ const height = bottom + 26
 const palest = 1200
 const darkest = 2800
 
-fn x_of(band: Int) -> Int { left + band * cell_width }
+fn x_of(band: Int) -> Int { left + band * square_width }
 
-fn y_of(band: Int) -> Int { bottom - band * cell_height }
+fn y_of(band: Int) -> Int { bottom - band * square_height }
 
 fn spot_of(event: PointerEvent) -> Spot {
   scale = F64(width) / event.width
   Spot {
-    temperature: ((event.x * scale - F64(left)) / F64(cell_width)).floor().to_int_clamped(),
-    size: ((F64(bottom) - event.y * scale) / F64(cell_height)).floor().to_int_clamped(),
+    temperature: ((event.x * scale - F64(left)) / F64(square_width)).floor().to_int_clamped(),
+    size: ((F64(bottom) - event.y * scale) / F64(square_height)).floor().to_int_clamped(),
   }
 }
 
@@ -67,7 +67,7 @@ pub view HeatMap() {
   >
     for size in 0..Axis.size.bands {
       for temperature in 0..Axis.temperature.bands {
-        <Square cell={Cell { temperature, size }}/>
+        <MapSquare square={Square { temperature, size }}/>
       }
     }
     <Labels/>
@@ -75,22 +75,28 @@ pub view HeatMap() {
   </svg>
 }
 
-view Square(cell: Cell) {
-  live ratio = findings.cells[cell.place()].ratio()
-  (x, y) = (x_of(cell.temperature), y_of(cell.size + 1))
+view MapSquare(square: Square) {
+  live ratio = findings.squares[square.place()].ratio()
+  (x, y) = (x_of(square.temperature), y_of(square.size + 1))
 
-  <g class="square" class.left-out={not choices.selection.has_cell(cell)} data-place={cell.place()}>
-    <rect class="bed" x={x + 1} y={y + 1} width={cell_width - 2} height={cell_height - 2}/>
+  <g
+    class="square"
+    class.left-out={not choices.selection.has_square(square)}
+    data-place={square.place()}
+  >
+    <rect class="bed" x={x + 1} y={y + 1} width={square_width - 2} height={square_height - 2}/>
     if @ratio is some(ratio) {
       depth = (ratio.clamp(palest, darkest) - palest) * 100 / (darkest - palest)
       <rect
         x={x + 1}
         y={y + 1}
-        width={cell_width - 2}
-        height={cell_height - 2}
+        width={square_width - 2}
+        height={square_height - 2}
         fill="hsl({175 + depth * 2 / 5} 58% {90 - depth * 68 / 100}%)"
       />
-      <text class.on-dark={depth > 68} x={x + cell_width / 2} y={y + 14}>{words.ratio(ratio)}</text>
+      <text class.on-dark={depth > 68} x={x + square_width / 2} y={y + 14}>
+        {words.ratio(ratio)}
+      </text>
     }
   </g>
 }
@@ -117,7 +123,7 @@ view Outline() {
     class="outline"
     x={x_of((water.from - across.start) / across.step)}
     y={y_of((fish.to - up.start) / up.step)}
-    width={(water.to - water.from) / across.step * cell_width}
-    height={(fish.to - fish.from) / up.step * cell_height}
+    width={(water.to - water.from) / across.step * square_width}
+    height={(fish.to - fish.from) / up.step * square_height}
   />
 }

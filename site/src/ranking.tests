@@ -42,7 +42,7 @@ test "cold water isn't blamed either" {
   expect excesses(rows) == [(3, some(500)), (0, some(0)), (1, some(0)), (2, some(-333))]
 }
 
-// Each cage has three spells of 25 days, and its ratio depends only on the square that it's in.
+// Each cage has three spells of 25 days, and its ratio depends only on the bracket that it's in.
 test "cold water and big fish alone get no cage blamed or set aside" (
   cages: List<(u8, u8, u8, u8)>,
 ) {

@@ -62,14 +62,14 @@ fn expect_standing(standing: Standing, own: [model.Fact], gap: model.Gap?) {
   expect F64(standing.tally.growth).is_near(own.sum(it => it.grown) * 1e6, 0.01)
   expect F64(standing.tally.new_growth).is_near(own.sum(it => it.newly_grown) * 1e6, 0.01)
 
-  // The rules round each day's lost feed to a gram, and each square's expected feed down to one.
+  // The rules round each day's lost feed to a gram, and each bracket's expected feed down to one.
   expect F64(standing.tally.lost_feed).is_near(own.sum(it => it.lost) * 1e3, 0.501 * F64(own.size))
   expect standing.is_judged() == (gap is not none)
   if gap is some(found) {
-    squares = own.group_by(model.conditions).size
+    brackets = own.group_by(model.conditions).size
     expect standing.matched.days == found.compared
-    expect F64(standing.extra_feed()).is_near(found.extra * 1e3, 1.01 * F64(squares))
-    expect F64(standing.expected_feed).is_near(found.expected * 1e3, 1.01 * F64(squares))
+    expect F64(standing.extra_feed()).is_near(found.extra * 1e3, 1.01 * F64(brackets))
+    expect F64(standing.expected_feed).is_near(found.expected * 1e3, 1.01 * F64(brackets))
   }
 }
 

@@ -26,80 +26,80 @@ pub spec fn size_band(day: Day) -> Int {
 }
 
 // There are twenty bands of size by eight of temperature.
-const square_count = 160
+const bracket_count = 160
 
-spec fn all_squares() -> [Int] { range_list(0, square_count) }
+spec fn all_brackets() -> [Int] { range_list(0, bracket_count) }
 
-// Two days are alike just when they're in the same square.
-pub spec fn square_of(day: Day) -> Int { size_band(day) * 8 + water_band(day) }
+// Two days are alike just when they're in the same bracket.
+pub spec fn bracket_of(day: Day) -> Int { size_band(day) * 8 + water_band(day) }
 
-pub spec fn days_in(days: [Day], square: Int) -> Int {
-  days.sum(day => if square_of(day) == square { 1 } else { 0 })
+pub spec fn days_in(days: [Day], bracket: Int) -> Int {
+  days.sum(day => if bracket_of(day) == bracket { 1 } else { 0 })
 }
 
-pub spec fn feed_in(days: [Day], square: Int) -> Int {
+pub spec fn feed_in(days: [Day], bracket: Int) -> Int {
   claim result >= 0
 
-  days.sum(day => if square_of(day) == square { day.tally.feed } else { 0 })
+  days.sum(day => if bracket_of(day) == bracket { day.tally.feed } else { 0 })
 }
 
-pub spec fn lost_feed_in(days: [Day], square: Int) -> Int {
-  days.sum(day => if square_of(day) == square { day.tally.lost_feed } else { 0 })
+pub spec fn lost_feed_in(days: [Day], bracket: Int) -> Int {
+  days.sum(day => if bracket_of(day) == bracket { day.tally.lost_feed } else { 0 })
 }
 
-pub spec fn cost_in(days: [Day], square: Int) -> Int {
-  days.sum(day => if square_of(day) == square { day.tally.cost } else { 0 })
+pub spec fn cost_in(days: [Day], bracket: Int) -> Int {
+  days.sum(day => if bracket_of(day) == bracket { day.tally.cost } else { 0 })
 }
 
-pub spec fn growth_in(days: [Day], square: Int) -> Int {
-  days.sum(day => if square_of(day) == square { day.tally.growth } else { 0 })
+pub spec fn growth_in(days: [Day], bracket: Int) -> Int {
+  days.sum(day => if bracket_of(day) == bracket { day.tally.growth } else { 0 })
 }
 
-pub spec fn new_growth_in(days: [Day], square: Int) -> Int {
+pub spec fn new_growth_in(days: [Day], bracket: Int) -> Int {
   claim result >= 0
 
-  days.sum(day => if square_of(day) == square { day.tally.new_growth } else { 0 })
+  days.sum(day => if bracket_of(day) == bracket { day.tally.new_growth } else { 0 })
 }
 
 // The others are a yardstick where they have 7 days, and some new growth.
-pub spec fn is_matched(others: [Day], square: Int) -> Bool {
-  days_in(others, square) >= 7 and new_growth_in(others, square) > 0
+pub spec fn is_matched(others: [Day], bracket: Int) -> Bool {
+  days_in(others, bracket) >= 7 and new_growth_in(others, bracket) > 0
 }
 
-pub spec fn expected_feed_in(own: [Day], others: [Day], square: Int) -> Int {
-  if not is_matched(others, square) { return 0 }
-  new_growth_in(own, square) * feed_in(others, square) / new_growth_in(others, square)
+pub spec fn expected_feed_in(own: [Day], others: [Day], bracket: Int) -> Int {
+  if not is_matched(others, bracket) { return 0 }
+  new_growth_in(own, bracket) * feed_in(others, bracket) / new_growth_in(others, bracket)
 }
 
-pub spec fn expected_lost_feed_in(own: [Day], others: [Day], square: Int) -> Int {
-  if not is_matched(others, square) { return 0 }
-  new_growth_in(own, square) * lost_feed_in(others, square) / new_growth_in(others, square)
+pub spec fn expected_lost_feed_in(own: [Day], others: [Day], bracket: Int) -> Int {
+  if not is_matched(others, bracket) { return 0 }
+  new_growth_in(own, bracket) * lost_feed_in(others, bracket) / new_growth_in(others, bracket)
 }
 
-// Says that `total` adds up the days in `own` that are in one of these squares, and are matched.
-pub spec fn is_matched_total(total: Tally, own: [Day], others: [Day], squares: [Int]) -> Bool {
-  total.days == squares.sum(it => if is_matched(others, it) { days_in(own, it) } else { 0 })
-    and total.feed == squares.sum(it => if is_matched(others, it) { feed_in(own, it) } else { 0 })
+// Says that `total` adds up the days in `own` that are in one of these brackets, and are matched.
+pub spec fn is_matched_total(total: Tally, own: [Day], others: [Day], brackets: [Int]) -> Bool {
+  total.days == brackets.sum(it => if is_matched(others, it) { days_in(own, it) } else { 0 })
+    and total.feed == brackets.sum(it => if is_matched(others, it) { feed_in(own, it) } else { 0 })
     and total.lost_feed
-      == squares.sum(it => if is_matched(others, it) { lost_feed_in(own, it) } else { 0 })
-    and total.cost == squares.sum(it => if is_matched(others, it) { cost_in(own, it) } else { 0 })
+      == brackets.sum(it => if is_matched(others, it) { lost_feed_in(own, it) } else { 0 })
+    and total.cost == brackets.sum(it => if is_matched(others, it) { cost_in(own, it) } else { 0 })
     and total.growth
-      == squares.sum(it => if is_matched(others, it) { growth_in(own, it) } else { 0 })
+      == brackets.sum(it => if is_matched(others, it) { growth_in(own, it) } else { 0 })
     and total.new_growth
-      == squares.sum(it => if is_matched(others, it) { new_growth_in(own, it) } else { 0 })
+      == brackets.sum(it => if is_matched(others, it) { new_growth_in(own, it) } else { 0 })
 }
 
 pub spec fn expected_feed(own: [Day], others: [Day]) -> Int {
-  all_squares().sum(square => expected_feed_in(own, others, square))
+  all_brackets().sum(bracket => expected_feed_in(own, others, bracket))
 }
 
 // Says that this is how the days in `own` stand against those in `others`.
 pub spec fn is_standing(standing: Standing, own: [Day], others: [Day]) -> Bool {
-  squares = all_squares()
+  brackets = all_brackets()
   standing.expected_feed == expected_feed(own, others)
     and standing.expected_lost_feed
-      == squares.sum(square => expected_lost_feed_in(own, others, square))
-    and is_matched_total(standing.matched, own, others, squares)
+      == brackets.sum(bracket => expected_lost_feed_in(own, others, bracket))
+    and is_matched_total(standing.matched, own, others, brackets)
 }
 
 pub spec fn nth(groups: [List<Day>], number: Int) -> [Day] {
@@ -117,11 +117,11 @@ pub spec fn all_but(count: Int, left_out: Int) -> [Int] {
 }
 
 pub spec fn matched_days(own: [Day], others: [Day]) -> Int {
-  all_squares().sum(it => if is_matched(others, it) { days_in(own, it) } else { 0 })
+  all_brackets().sum(it => if is_matched(others, it) { days_in(own, it) } else { 0 })
 }
 
 pub spec fn matched_feed(own: [Day], others: [Day]) -> Int {
-  all_squares().sum(it => if is_matched(others, it) { feed_in(own, it) } else { 0 })
+  all_brackets().sum(it => if is_matched(others, it) { feed_in(own, it) } else { 0 })
 }
 
 // Where a cage goes in a ranking, lowest first. Those at +∞ go by their feed, the rest by their
@@ -178,10 +178,11 @@ pub spec fn remaining(cages: [List<Day>], entrants: [Int]) -> [Int] {
   remaining(cages, entrants.without(first))
 }
 
-// The `preferred` days in each square where they're a yardstick, and the `fallback` ones elsewhere.
+// The `preferred` days in each bracket where they're a yardstick, and the `fallback` ones
+// elsewhere.
 pub spec fn falling_back(preferred: [Day], fallback: [Day]) -> [Day] {
-  preferred.filter(day => is_matched(preferred, square_of(day)))
-    + fallback.filter(day => not is_matched(preferred, square_of(day)))
+  preferred.filter(day => is_matched(preferred, bracket_of(day)))
+    + fallback.filter(day => not is_matched(preferred, bracket_of(day)))
 }
 
 // This takes all of a cage's days, and not just those that are chosen.

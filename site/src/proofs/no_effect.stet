@@ -9,7 +9,7 @@ import ../ranking { chosen_in, rank_cages }
 import ../yardstick { days_among, is_too_new, others_for }
 
 // Nothing in a cage's own records, or in those of a cage that's too new, changes which cages are
-// set aside for it, or the days that it's held to, and so the ratio in any square.
+// set aside for it, or the days that it's held to, and so the ratio in any bracket.
 pub proof fn own_and_new_records_change_no_yardstick(
   a: [List<Day>],
   b: [List<Day>],

@@ -3,7 +3,7 @@ part of yardstick
 
 // Under 1,500 g, no fish is held to one that's 150 g heavier or lighter, or to any from 1,500 g up.
 pub proof fn only_like_sizes_are_matched(a: Day, b: Day) {
-  require square_of(a) == square_of(b) and a.morning_weight < 1_500_000
+  require bracket_of(a) == bracket_of(b) and a.morning_weight < 1_500_000
   claim b.morning_weight < 1_500_000
   claim -150_000 < a.morning_weight - b.morning_weight < 150_000
 }
@@ -11,16 +11,16 @@ pub proof fn only_like_sizes_are_matched(a: Day, b: Day) {
 // Less new growth on the same feed never makes less of that feed extra, and no more of it is extra
 // than was given.
 pub proof fn poor_growth_is_never_rewarded(worse: [Day], better: [Day], others: [Day]) {
-  require every square in 0..square_count {
-    feed_in(worse, square) == feed_in(better, square)
-      and new_growth_in(worse, square) <= new_growth_in(better, square)
+  require every bracket in 0..bracket_count {
+    feed_in(worse, bracket) == feed_in(better, bracket)
+      and new_growth_in(worse, bracket) <= new_growth_in(better, bracket)
   }
 
   claim 0 <= expected_feed(worse, others) <= expected_feed(better, others)
 
-  // It holds in each square, and so for their sum.
-  prove every square in 0..square_count {
-    0 <= expected_feed_in(worse, others, square) <= expected_feed_in(better, others, square)
+  // It holds in each bracket, and so for their sum.
+  prove every bracket in 0..bracket_count {
+    0 <= expected_feed_in(worse, others, bracket) <= expected_feed_in(better, others, bracket)
   }
 }
 
@@ -28,24 +28,24 @@ pub proof fn poor_growth_is_never_rewarded(worse: [Day], better: [Day], others: 
 // cold its water or large its fish.
 pub proof fn conditions_are_never_blamed(standing: Standing, own: [Day], others: [Day]) {
   require is_standing(standing, own, others)
-  require every square in 0..square_count {
-    if is_matched(others, square) {
-      feed_in(own, square) * new_growth_in(others, square)
-        <= feed_in(others, square) * new_growth_in(own, square)
+  require every bracket in 0..bracket_count {
+    if is_matched(others, bracket) {
+      feed_in(own, bracket) * new_growth_in(others, bracket)
+        <= feed_in(others, bracket) * new_growth_in(own, bracket)
     }
   }
 
   claim standing.extra_feed() <= 0
 
-  prove every square in 0..square_count {
-    if is_matched(others, square) {
-      feed_in(own, square) <= expected_feed_in(own, others, square)
+  prove every bracket in 0..bracket_count {
+    if is_matched(others, bracket) {
+      feed_in(own, bracket) <= expected_feed_in(own, others, bracket)
     }
   }
 }
 
 // The ratio that's shown for the others lies among those that they had where they're matched, which
-// are from `low` to `high`. Rounding can take a gram of feed off each square.
+// are from `low` to `high`. Rounding can take a gram of feed off each bracket.
 pub proof fn others_ratio_is_among_their_own(
   standing: Standing,
   own: [Day],
@@ -54,19 +54,19 @@ pub proof fn others_ratio_is_among_their_own(
   high: Int,
 ) {
   require is_standing(standing, own, others)
-  require every square in 0..square_count { has_ratio_between(own, others, square, low, high) }
+  require every bracket in 0..bracket_count { has_ratio_between(own, others, bracket, low, high) }
 
   spec grown = standing.matched.new_growth
   claim if standing.expected_ratio() is some(ratio) {
-    ratio <= high and low * grown < (ratio + 1) * grown + square_count * 1_000_000
+    ratio <= high and low * grown < (ratio + 1) * grown + bracket_count * 1_000_000
   }
 
-  expected_feed_is_between(own, others, square_count, low, high)
+  expected_feed_is_between(own, others, bracket_count, low, high)
 }
 
-spec fn has_ratio_between(own: [Day], others: [Day], square: Int, low: Int, high: Int) -> Bool {
-  (feed, grown) = (feed_in(others, square), new_growth_in(others, square))
-  if is_matched(others, square) and new_growth_in(own, square) > 0 {
+spec fn has_ratio_between(own: [Day], others: [Day], bracket: Int, low: Int, high: Int) -> Bool {
+  (feed, grown) = (feed_in(others, bracket), new_growth_in(others, bracket))
+  if is_matched(others, bracket) and new_growth_in(own, bracket) > 0 {
     low * grown <= feed * 1_000_000 <= high * grown
   } else {
     true
@@ -75,12 +75,12 @@ spec fn has_ratio_between(own: [Day], others: [Day], square: Int, low: Int, high
 
 proof fn expected_feed_is_between(own: [Day], others: [Day], count: Int, low: Int, high: Int) {
   require count >= 0
-    and every square in 0..count { has_ratio_between(own, others, square, low, high) }
+    and every bracket in 0..count { has_ratio_between(own, others, bracket, low, high) }
   decreases count
 
-  spec squares = range_list(0, count)
-  spec feed = squares.sum(square => expected_feed_in(own, others, square))
-  spec grown = squares.sum(it => if is_matched(others, it) { new_growth_in(own, it) } else { 0 })
+  spec brackets = range_list(0, count)
+  spec feed = brackets.sum(bracket => expected_feed_in(own, others, bracket))
+  spec grown = brackets.sum(it => if is_matched(others, it) { new_growth_in(own, it) } else { 0 })
   claim low * grown - count * 1_000_000 <= feed * 1_000_000 <= high * grown
 
   if count > 0 {
@@ -114,24 +114,24 @@ pub proof fn unmatched_days_change_no_verdict(
 ) {
   require tally.is_total(a.tally, a_days.map(day => day.tally)) and is_standing(a, a_days, others)
   require tally.is_total(b.tally, b_days.map(day => day.tally)) and is_standing(b, b_days, others)
-  require every square in 0..square_count {
-    if is_matched(others, square) {
-      days_in(a_days, square) == days_in(b_days, square)
-        and feed_in(a_days, square) == feed_in(b_days, square)
-        and lost_feed_in(a_days, square) == lost_feed_in(b_days, square)
-        and growth_in(a_days, square) == growth_in(b_days, square)
-        and new_growth_in(a_days, square) == new_growth_in(b_days, square)
+  require every bracket in 0..bracket_count {
+    if is_matched(others, bracket) {
+      days_in(a_days, bracket) == days_in(b_days, bracket)
+        and feed_in(a_days, bracket) == feed_in(b_days, bracket)
+        and lost_feed_in(a_days, bracket) == lost_feed_in(b_days, bracket)
+        and growth_in(a_days, bracket) == growth_in(b_days, bracket)
+        and new_growth_in(a_days, bracket) == new_growth_in(b_days, bracket)
     }
   }
 
   claim a.excess_by_cause() == b.excess_by_cause() and a.verdict() == b.verdict()
   claim a.expected_ratio() == b.expected_ratio()
 
-  // The figures that those come from agree in each square, and so in all.
-  prove every square in 0..square_count {
-    expected_feed_in(a_days, others, square) == expected_feed_in(b_days, others, square)
-      and expected_lost_feed_in(a_days, others, square)
-        == expected_lost_feed_in(b_days, others, square)
+  // The figures that those come from agree in each bracket, and so in all.
+  prove every bracket in 0..bracket_count {
+    expected_feed_in(a_days, others, bracket) == expected_feed_in(b_days, others, bracket)
+      and expected_lost_feed_in(a_days, others, bracket)
+        == expected_lost_feed_in(b_days, others, bracket)
   }
 
   prove a.expected_feed == b.expected_feed and a.expected_lost_feed == b.expected_lost_feed
@@ -145,20 +145,20 @@ pub proof fn no_matched_day_is_lost(own: [Day], cages: [List<Day>], others: [Int
   claim matched_days(own, days_among(cages, others)) >= matched_days(own, all)
 
   spec kept = pooled(cages, remaining(cages, others))
-  prove every square in 0..square_count {
-    if is_matched(all, square) { is_matched(days_among(cages, others), square) }
+  prove every bracket in 0..bracket_count {
+    if is_matched(all, bracket) { is_matched(days_among(cages, others), bracket) }
   } by {
-    falls_back_by_square(kept, all, square)
+    falls_back_by_bracket(kept, all, bracket)
   }
 }
 
-pub proof fn falls_back_by_square(preferred: [Day], fallback: [Day], square: Int) {
+pub proof fn falls_back_by_bracket(preferred: [Day], fallback: [Day], bracket: Int) {
   spec days = falling_back(preferred, fallback)
-  spec source = if is_matched(preferred, square) { preferred } else { fallback }
-  claim days_in(days, square) == days_in(source, square)
-  claim feed_in(days, square) == feed_in(source, square)
-  claim lost_feed_in(days, square) == lost_feed_in(source, square)
-  claim new_growth_in(days, square) == new_growth_in(source, square)
+  spec source = if is_matched(preferred, bracket) { preferred } else { fallback }
+  claim days_in(days, bracket) == days_in(source, bracket)
+  claim feed_in(days, bracket) == feed_in(source, bracket)
+  claim lost_feed_in(days, bracket) == lost_feed_in(source, bracket)
+  claim new_growth_in(days, bracket) == new_growth_in(source, bracket)
 }
 
 pub proof fn same_cages_are_old_enough(a: [List<Day>], b: [List<Day>]) {
