@@ -3,7 +3,7 @@
 // Big fish and cold water need more feed for each kilogram, so a plain ratio blames whichever cage
 // has had more of those. Here each group's new growth is instead priced, bracket by bracket, at the
 // feed that the other groups needed for the same growth at that size and temperature.
-import ./conditions { square_count, square_of, bracket_count, bracket_of }
+import ./conditions { bracket_count, bracket_of, square_count, square_of }
 import ./ledger { Day }
 import ./tally { Tally }
 import ./yardstick {
@@ -191,44 +191,45 @@ pub fn total_of(days: [Day]) -> Tally {
   tally.total(days.map(day => day.tally))
 }
 
+// The days' totals in each of `count` places, where `place_of` says which one a day goes in.
+fn totals_by(days: [Day], count: Size, place_of: fn(Day) -> Int) -> List<Tally> {
+  claim result.size == count
+  claim every place, total in result { is_total_where(total, days, day => place_of(day) == place) }
+  claim every total in result { total.days > 0 or total == Tally {} }
+
+  var totals = List.filled(count, Tally {})
+  for day in days {
+    edit total = totals[place_of(day)]
+    total = total.plus(day.tally)
+  }
+
+  totals
+}
+
+spec fn is_total_where(total: Tally, days: [Day], counts: fn(Day) -> Bool) -> Bool {
+  total.days == days.sum(day => if counts(day) { 1 } else { 0 })
+    and total.feed == days.sum(day => if counts(day) { day.tally.feed } else { 0 })
+    and total.lost_feed == days.sum(day => if counts(day) { day.tally.lost_feed } else { 0 })
+    and total.cost == days.sum(day => if counts(day) { day.tally.cost } else { 0 })
+    and total.growth == days.sum(day => if counts(day) { day.tally.growth } else { 0 })
+    and total.new_growth == days.sum(day => if counts(day) { day.tally.new_growth } else { 0 })
+}
+
 // The days' totals in each square of the map, by the square's place.
 pub fn by_square(days: [Day]) -> List<Tally> {
   claim result.size == square_count
-  claim every place, square in result { is_square_total(square, days, place) }
-
-  var squares = List.filled(square_count, Tally {})
-  for day in days {
-    edit square = squares[square_of(day).place()]
-    square = square.plus(day.tally)
+  claim every place, square in result {
+    is_total_where(square, days, day => place_on_map(day) == place)
   }
 
-  squares
+  totals_by(days, square_count, day => square_of(day).place())
 }
 
-spec fn is_square_total(square: Tally, days: [Day], place: Int) -> Bool {
-  square.days == days.sum(day => if place_on_map(day) == place { 1 } else { 0 })
-    and square.feed == days.sum(day => if place_on_map(day) == place { day.tally.feed } else { 0 })
-    and square.lost_feed
-      == days.sum(day => if place_on_map(day) == place { day.tally.lost_feed } else { 0 })
-    and square.cost == days.sum(day => if place_on_map(day) == place { day.tally.cost } else { 0 })
-    and square.growth
-      == days.sum(day => if place_on_map(day) == place { day.tally.growth } else { 0 })
-    and square.new_growth
-      == days.sum(day => if place_on_map(day) == place { day.tally.new_growth } else { 0 })
-}
-
-// The days' totals in each bracket.
 fn by_bracket(days: [Day]) -> List<Tally> {
   claim is_by_bracket(result, days)
   claim every bracket in result { bracket.days > 0 or bracket == Tally {} }
 
-  var brackets = List.filled(bracket_count, Tally {})
-  for day in days {
-    edit bracket = brackets[bracket_of(day)]
-    bracket = bracket.plus(day.tally)
-  }
-
-  brackets
+  totals_by(days, bracket_count, bracket_of)
 }
 
 spec fn is_by_bracket(brackets: [Tally], days: [Day]) -> Bool {

@@ -1,5 +1,7 @@
-// The bands of water temperature and fish size within which days are alike, and the choice of days
-// that the page is looking at.
+// The bands of water temperature and fish size, and the choice of days that the page is looking at.
+//
+// The map and the sliders go by squares, which are one band of each. Days are matched by brackets,
+// which are the same, except that the top band of size is split into several.
 import ./feeds { Feed }
 import ./ledger { Day }
 import ./yardstick
@@ -38,14 +40,11 @@ pub const square_count = Axis.temperature.bands * Axis.size.bands
 pub fn square_of(day: Day) -> Square {
   claim result.temperature == yardstick.water_band(day) and result.size == yardstick.map_band(day)
 
-  Square {
-    temperature: Axis.temperature.band_of(day.entry.tenths_celsius.floor_div(10)),
-    size: Axis.size.band_of(day.morning_weight / 1000),
-  }
+  Square { temperature: water_band(day), size: Axis.size.band_of(day.morning_weight / 1000) }
 }
 
 // The square's place in a list of all of them.
-pub fn Square.place(self) -> Int { @size * Axis.temperature.bands + @temperature }
+pub fn Square.place(self) -> Int { place_of(@size, @temperature) }
 
 // For matching, the map's top band of size is split at these weights, in grams.
 pub const first_split = 600
@@ -53,16 +52,27 @@ pub const split_step = 100
 pub const last_split = 1500
 const split_count = (last_split - first_split) / split_step + 1
 
-pub const bracket_count = square_count + split_count * Axis.temperature.bands
+pub const bracket_count = (Axis.size.bands + split_count) * Axis.temperature.bands
 
-// Days are matched only within a bracket. Under the first split, that's their square's place.
+// The place of the day's bracket in a list of all of them.
 pub fn bracket_of(day: Day) -> Int {
   claim result == yardstick.bracket_of(day)
 
-  grams = day.morning_weight / 1000
-  splits_passed = ((grams - first_split).floor_div(split_step) + 1).clamp(0, split_count)
-  square_of(day).place() + splits_passed * Axis.temperature.bands
+  place_of(band_for_matching(day.morning_weight / 1000), water_band(day))
 }
+
+// The map's bands of size come first, and then one from each split.
+fn band_for_matching(grams: Int) -> Int {
+  if grams < first_split { return Axis.size.band_of(grams) }
+  Axis.size.bands + (min(grams, last_split) - first_split) / split_step
+}
+
+fn water_band(day: Day) -> Int {
+  Axis.temperature.band_of(day.entry.tenths_celsius.floor_div(10))
+}
+
+// Squares and brackets are both listed by size, and within each size by temperature.
+fn place_of(size: Int, temperature: Int) -> Int { size * Axis.temperature.bands + temperature }
 
 pub data Selection {
   temperatures: Span = Axis.temperature.whole(),
