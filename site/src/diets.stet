@@ -2,18 +2,11 @@
 // a whole stretch, and not which of its feeds grew them.
 import ./feeds { Feed }
 import ./logbook { Entry }
+import ./stretches { days_in_first, is_stretch, stretches_of }
 
+// The feeds that were given. A feed that a row only names, with 0 kg, is no part of a diet.
 pub type Diet = unfed | only(Feed) | several
 
-// Says that these are the days from a weighing, or from the stocking, up to the next weighing.
-pub spec fn is_stretch(entries: [Entry], from: Int, to: Int) -> Bool {
-  0 <= from < to <= entries.size
-    and (from == 0 or entries[from - 1].sample is not none)
-    and entries[to - 1].sample is not none
-    and every between in from..to - 1 { entries[between].sample is none }
-}
-
-// Only feed that was given counts, so it doesn't matter what an unfed day's row names.
 pub spec fn is_diet(diet: Diet, stretch: [Entry]) -> Bool {
   match diet {
     :unfed => every entry in stretch { entry.feed_given == 0 }
@@ -36,17 +29,13 @@ pub fn by_day(entries: [Entry]) -> List<Diet> {
     }
   }
 
+  all = stretches_of(entries)
   var diets = List<Diet>()
-  for i, entry in entries {
-    invariant diets.size <= i and (i < entries.size or diets.size == i)
-    invariant diets.size == 0
-      or diets.size == entries.size
-      or entries[diets.size - 1].sample is not none
-    invariant every j in diets.size..i { entries[j].sample is none }
+  for at, stretch in all {
+    invariant diets.size == days_in_first(all, at)
 
-    if entry.sample is none and i < entries.size - 1 { continue }
-    stretch = entries[diets.size..i + 1]
-    diets.grow_by(stretch.size, diet_of(stretch))
+    days = entries[stretch.from..stretch.to]
+    diets.grow_by(days.size, diet_of(days))
   }
 
   diets

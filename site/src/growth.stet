@@ -3,6 +3,7 @@
 // This is the thermal growth model that fish farms use: the cube root of a fish's weight rises in
 // step with the warmth that it has had, so a warm day gets more of the growth than a cold one.
 import ./logbook { Entry, Logbook, Weight }
+import ./stretches { days_in_first, stretches_of }
 
 // Sea bass all but stop growing at 10 °C.
 const base_tenths = 100
@@ -71,15 +72,16 @@ fn measured(stocking_weight: Weight, entries: [Entry]) -> (List<Weight>, Trend) 
     if entry.sample is some(sample) { result.0[i] == sample }
   }
 
+  all = stretches_of(entries)
   var weights = List<Weight>()
   var trend = Trend { from: stocking_weight, to: stocking_weight, warmth: 1 }
-  for i, entry in entries {
-    invariant weights.size <= i and every j in weights.size..i { entries[j].sample is none }
+  for at, stretch in all {
+    invariant weights.size == days_in_first(all, at)
 
-    sample = entry.sample else continue
-    stretch = entries[weights.size..i + 1]
-    weights.extend(between_weighings(trend.to, sample, stretch))
-    trend = Trend { from: trend.to, to: sample, warmth: stretch.sum(warmth) }
+    days = entries[stretch.from..stretch.to]
+    sample = days.last()?.sample else panic("a measured stretch ends with a weighing")
+    weights.extend(between_weighings(trend.to, sample, days))
+    trend = Trend { from: trend.to, to: sample, warmth: days.sum(warmth) }
   }
 
   (weights, trend)

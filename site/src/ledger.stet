@@ -6,6 +6,7 @@
 import ./diets { Diet }
 import ./growth
 import ./logbook { Entry, Logbook, Sample, Weight }
+import ./stretches
 import ./tally { Tally }
 
 pub type Day {
@@ -103,7 +104,7 @@ pub fn days_of(book: Logbook) -> List<Day> {
   // A measured day's diet is that of the whole stretch between its two weighings.
   claim every from in 0..book.entries.size {
     every to in from + 1..=book.entries.size {
-      if diets.is_stretch(book.entries, from, to) {
+      if stretches.is_stretch(book.entries, from, to) {
         every i in from..to { diets.is_diet(result[i].diet, book.entries[from..to]) }
       }
     }
@@ -117,6 +118,17 @@ pub fn days_of(book: Logbook) -> List<Day> {
   weights = growth.daily_weights(book)
   count = book.measured_days()
   (weighed, since) = (book.entries[..count], book.entries[count..])
+
+  // Every stretch between two weighings lies among the measured days.
+  prove every from in 0..book.entries.size {
+    every to in from + 1..=book.entries.size {
+      if stretches.is_stretch(book.entries, from, to) {
+        stretches.is_stretch(weighed, from, to)
+          and identical(weighed[from..to], book.entries[from..to])
+      }
+    }
+  }
+
   start = Start {
     number: 0,
     fish: book.stocked,

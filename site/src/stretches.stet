@@ -1,45 +1,45 @@
-// Divides a cage's days at its weighings.
-import ./comparison
-import ./feeds { Feed }
-import ./ledger { Day }
-import ./tally { Tally }
+// Cuts a cage's days into stretches, each of which runs from one weighing to the next.
+import ./logbook { Entry }
 
-// The days that lead up to a weighing, or else the projected days after the latest one. `feeds`
-// has each feed that they were on, from the first.
-pub data Stretch { last: Day, feeds: List<Feed>, deaths: Int, harvested: Int, tally: Tally }
+// The days whose places are `from` or more, and below `to`.
+pub data Stretch { from: Int, to: Int }
 
-pub fn stretches_of(days: [Day]) -> List<Stretch> {
-  // No feed and no growth is dropped or counted twice.
-  claim result.sum(stretch => stretch.tally.feed) == days.sum(day => day.tally.feed)
-  claim result.sum(stretch => stretch.tally.growth) == days.sum(day => day.tally.growth)
+// Says that these are the days from a weighing, or from the stocking, up to the next weighing.
+pub spec fn is_stretch(entries: [Entry], from: Int, to: Int) -> Bool {
+  0 <= from < to <= entries.size
+    and (from == 0 or entries[from - 1].sample is not none)
+    and entries[to - 1].sample is not none
+    and every between in from..to - 1 { entries[between].sample is none }
+}
 
-  var stretches = List<Stretch>(), start = 0
-  for i, last in days {
-    invariant start <= i and (i < days.size or start == i)
-    invariant stretches.sum(it => it.tally.feed) == days[..start].sum(day => day.tally.feed)
-    invariant stretches.sum(it => it.tally.growth) == days[..start].sum(day => day.tally.growth)
+// The stretches, in order. Any days after the last weighing make one more.
+pub fn stretches_of(entries: [Entry]) -> List<Stretch> {
+  // Every day is in just one of them.
+  claim days_in_first(result, result.size) == entries.size
+  claim every i, stretch in result { stretch.from == days_in_first(result, i) }
 
-    if last.entry.sample is none and i < days.size - 1 { continue }
-    run = days[start..i + 1]
-    stretches.push(Stretch {
-      last,
-      feeds: feeds_in(run),
-      deaths: run.sum(day => day.entry.deaths),
-      harvested: run.sum(day => day.entry.harvested),
-      tally: comparison.total_of(run),
-    })
+  // Each ends at the first weighing in it, or else where the days do.
+  claim every stretch in result {
+    0 <= stretch.from < stretch.to <= entries.size
+      and (stretch.to == entries.size or entries[stretch.to - 1].sample is not none)
+      and every between in stretch.from..stretch.to - 1 { entries[between].sample is none }
+  }
 
-    start = i + 1
+  var stretches = List<Stretch>(), from = 0
+  for i, entry in entries {
+    invariant from == days_in_first(stretches, stretches.size)
+    invariant 0 <= from <= i and (i < entries.size or from == i)
+    invariant every between in from..i { entries[between].sample is none }
+
+    if entry.sample is none and i < entries.size - 1 { continue }
+    stretches.push(Stretch { from, to: i + 1 })
+    from = i + 1
   }
 
   stretches
 }
 
-fn feeds_in(days: [Day]) -> List<Feed> {
-  var feeds = List<Feed>()
-  for day in days {
-    if not feeds.has(day.entry.feed) { feeds.push(day.entry.feed) }
-  }
-
-  feeds
+// How many days the first `count` stretches cover.
+pub spec fn days_in_first(stretches: [Stretch], count: Int) -> Int {
+  if 0 < count <= stretches.size { stretches[count - 1].to } else { 0 }
 }

@@ -1,16 +1,12 @@
-import ./ledger
-import ./helpers/logbooks { book_of, day }
+import ./helpers/logbooks { day }
 
-test "a stretch ends at each weighing, and the projected days make one more" {
-  book = book_of(1000, 100, [
-    day(deaths: 2),
-    day(harvested: 9, weighed: 110),
-    day(weighed: 120),
-    day(deaths: 5),
-    day(),
-  ])
-  found = stretches_of(ledger.days_of(book))
-  expect found.map(it => (it.tally.days, it.deaths, it.harvested, it.last.is_projected))
-    == [(2, 2, 9, false), (1, 0, 0, false), (2, 5, 0, true)]
-  expect stretches_of([]).is_empty()
+fn bounds(entries: [Entry]) -> List<(Int, Int)> {
+  stretches_of(entries).map(it => (it.from, it.to))
+}
+
+test "a stretch ends at each weighing, and any days after the last make one more" {
+  weighed = day(weighed: 110)
+  expect bounds([day(), weighed, weighed, day(), day()]) == [(0, 2), (2, 3), (3, 5)]
+  expect bounds([weighed, day(), weighed]) == [(0, 1), (1, 3)]
+  expect bounds([day(), day()]) == [(0, 2)] and bounds([]).is_empty()
 }

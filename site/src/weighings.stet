@@ -7,7 +7,7 @@ import ./books
 import ./farm
 import ./feeds { Feed }
 import ./logbook { Sample, Weight }
-import ./stretches { Stretch }
+import ./stretch_totals { StretchTotal, by_stretch }
 import ./struck_out { StruckOutList }
 import ./words
 
@@ -19,7 +19,7 @@ data Line {
   days: Int,
   // The feeds are sorted by the first one's number. It's text, so that they line up as words do.
   feed_type: Text,
-  feeds: List<Feed>,
+  named_feeds: List<Feed>,
   weight: Weight,
   deaths: Int,
   harvested: Int,
@@ -30,7 +30,7 @@ data Line {
 
 Line is fields.Fields
 
-fn line_of(stretch: Stretch, cage: Int, stocked_on: Int) -> Line {
+fn line_of(stretch: StretchTotal, cage: Int, stocked_on: Int) -> Line {
   (last, tally) = (stretch.last, stretch.tally)
   Line {
     cage,
@@ -38,8 +38,8 @@ fn line_of(stretch: Stretch, cage: Int, stocked_on: Int) -> Line {
     until: farm.date_of(stocked_on + last.number),
     is_projected: last.is_projected,
     days: tally.days,
-    feed_type: "{stretch.feeds[0]}",
-    feeds: stretch.feeds,
+    feed_type: "{stretch.named_feeds[0]}",
+    named_feeds: stretch.named_feeds,
     weight: last.evening_weight,
     deaths: stretch.deaths,
     harvested: stretch.harvested,
@@ -60,8 +60,7 @@ fn strike_out(line: Line) {
 
 pub view Weighings(number: Int) {
   live stocked_on = books.cages[number].stocked_on
-  live lines =
-    stretches.stretches_of(books.days[number]).map(stretch => line_of(stretch, number, @stocked_on))
+  live lines = by_stretch(books.days[number]).map(stretch => line_of(stretch, number, @stocked_on))
   live columns = [
     column("until", "Until", cell_class: "card-top"),
     column("days", "Days"),
@@ -100,7 +99,7 @@ view Cell(line: Line, field: Text) {
     "until" => "{words.date(line.until)}"
     "days" => "{line.days}"
     "feed_type" => <div>
-      for feed in line.feeds {
+      for feed in line.named_feeds {
         <div class="feed-{feed}"><span class="pellet"></span>" {books.feeds[feed]}"</div>
       }
     </div>
