@@ -19,7 +19,7 @@ claim before my_farm.forget() { dialog.confirm returned true }
 claim before kept_strikes.clear_mine() { dialog.confirm returned true or records.read returned _ }
 
 view Page() {
-  if my_farm.is_asked_for and my_farm.is_loading {
+  if my_farm.is_asked_for and my_farm.state is :loading {
     <main class="dashboard"><p role="status">"Opening your records…"</p></main>
   } else {
     <Dashboard/>

@@ -24,7 +24,7 @@ Weighed is Json
 live weighed = storage.slot("weighed", List<Weighed>())
 
 // The reader's own records, if it's those that are on show.
-pub live mine = if my_farm.is_asked_for { my_farm.opened } else { none }
+pub live mine = if my_farm.is_asked_for and my_farm.state is :opened(opened) { opened } else { none }
 
 // It changes whenever another farm is shown.
 pub live identity = (@farm_number, @mine?.edition)

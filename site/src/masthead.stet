@@ -42,7 +42,7 @@ pub view Masthead() {
           <Icon name={icons.trash}/>"Forget my records"
         </button>
       }
-      if books.mine is none and my_farm.opened is not none {
+      if books.mine is none and my_farm.state is :opened(_) {
         <a class="button small" href="?farm=mine" on.click={focus_name()}>
           <Icon name={icons.house}/>"My farm"
         </a>

@@ -10,19 +10,17 @@ import ./rows { Refusal }
 // `edition` tells one file that's opened from the next, even if they're alike.
 pub data Opened { file_name: Text, farm: Farm, is_kept: Bool, edition: Int }
 
-pub var opened: Opened? = none
+// The state is `damaged` if the browser has kept something that can't be opened.
+pub type State = loading | absent | damaged | opened(Opened)
+
+pub var state = State.loading
 var editions = 0
 
 // What went wrong with the latest thing that was tried.
 pub var problem: Text? = none
 
-pub var is_loading = true
-
-// The browser has kept something that can't be opened.
-var is_damaged = false
-
 pub live is_asked_for = router.query("farm") == "mine"
-pub live can_forget = @is_asked_for and (@opened is not none or @is_damaged)
+pub live can_forget = @is_asked_for and @state is :opened(_) | :damaged
 
 const storage_key = "records"
 
@@ -61,12 +59,7 @@ fn contents_of(file: File) -> (Text, Farm) fails Refusal {
 
 fn show(take file_name: Text, take farm: Farm, is_kept: Bool) {
   @editions += 1
-  @opened = Opened { file_name, farm, is_kept, edition: @editions }
-  (@is_loading, @is_damaged) = (false, false)
-}
-
-fn show_none(is_damaged: Bool) {
-  (@opened, @is_loading, @is_damaged) = (none, false, is_damaged)
+  @state = :opened(Opened { file_name, farm, is_kept, edition: @editions })
 }
 
 task load_at_first { load() }
@@ -77,20 +70,20 @@ action load() {
   restart if running
 
   match await Storage.get_file(storage_key) {
-    :missing => show_none(false)
-    :failed(_) => give_up("This browser wouldn't let the page look for your records.", false)
+    :missing => @state = :absent
+    :failed(_) => give_up(:absent, "This browser wouldn't let the page look for your records.")
     :found(file) => {
       (_, read) = await contents_of(file) catch refusal {
-        return give_up("Your kept records couldn't be opened. {refusal.reason}", true)
+        return give_up(:damaged, "Your kept records couldn't be opened. {refusal.reason}")
       }
 
-      show(Files.name(file), read, true)
+      show(Files.name(file), read, is_kept: true)
     }
   }
 }
 
-fn give_up(reason: Str, is_damaged: Bool) {
-  show_none(is_damaged)
+fn give_up(take outcome: State, reason: Str) {
+  @state = outcome
   if @is_asked_for { @problem = reason }
 }
 
@@ -110,13 +103,14 @@ pub action ask_to_forget() {
 pub fn forget() {
   load.stop()
   is_removed = await Storage.set_file(storage_key, none)
-  if not is_removed and @opened?.is_kept != false {
+  was_never_kept = @state is :opened(mine) and not mine.is_kept
+  if not is_removed and not was_never_kept {
     @problem = "The browser wouldn't remove your records, so it still has them."
     return
   }
 
   kept_strikes.clear_mine()
-  show_none(false)
+  @state = :absent
   @problem = none
   router.replace("?farm=1")
   Window.focus("farm-name")
