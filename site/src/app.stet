@@ -3,13 +3,13 @@ import ./overview { Overview }
 import ./masthead { Masthead }
 import ./my_farm
 import ./about { Answers, Method }
-import ./books
 import ./cage_sheet { CageSheet }
 import ./choices
 import ./filters { Filters }
 import ./growth_chart { GrowthChart }
 import ./kept_strikes
 import ./league { League }
+import ./on_show
 import ./records
 
 // The records are forgotten only once the reader has said yes.
@@ -33,15 +33,15 @@ view Dashboard() {
     <Overview/>
   </header>
   <main class="dashboard">
-    <Filters key={books.mine?.edition}/>
+    <Filters key={on_show.edition}/>
     <div class="results">
-      <League key={books.mine?.edition}/>
+      <League key={on_show.edition}/>
       <GrowthChart/>
-      if books.mine is none { <Answers key={books.farm_number}/> }
+      if on_show.kind.has_planted_troubles { <Answers key={on_show.number}/> }
       <Method/>
     </div>
   </main>
   if choices.opened is some(cage) {
-    <CageSheet key={(books.identity, cage)} number={cage}/>
+    <CageSheet key={(on_show.identity, cage)} number={cage}/>
   }
 }

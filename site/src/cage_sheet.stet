@@ -9,6 +9,7 @@ import ./findings
 import ./late_deaths { LateDeaths }
 import ./ledger { Day }
 import ./logbook { Logbook }
+import ./on_show
 import ./sampling { LatestWeighing, Sampling }
 import ./timeline { Timeline }
 import ./weighings { Weighings }
@@ -52,7 +53,11 @@ pub view CageSheet(number: Int) {
       </p>
     }
     <LateDeaths book={@cage.book}/>
-    if books.mine is none { <Sampling number={number}/> } else { <LatestWeighing cage={@cage}/> }
+    if on_show.kind.can_weigh_today {
+      <Sampling number={number}/>
+    } else {
+      <LatestWeighing cage={@cage}/>
+    }
 
     <h3>"Where the fish are"</h3>
     <HeadCount book={@cage.book}/>

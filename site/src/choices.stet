@@ -1,9 +1,9 @@
 // What the reader has brushed and clicked. The sliders are here too, since they're tied to its
 // vars.
 import widgets/range_slider { Range }
-import ./books
 import ./conditions { Axis, Selection, Span }
 import ./feeds { Feed }
+import ./on_show
 import ./words
 
 var temperatures = range_of(Axis.temperature.whole())
@@ -23,14 +23,14 @@ var opener = ""
 
 // Another farm's cages have the same names, but aren't the same cages.
 task forget_cages {
-  restart on books.identity
+  restart on on_show.identity
 
   (@hovered, @pinned, @opened) = (none, none, none)
 }
 
 // The invented farms share their feeds, and so a selection. The reader's own starts with none.
 task forget_selection {
-  restart on books.mine?.edition
+  restart on on_show.edition
 
   select(Selection {})
 }

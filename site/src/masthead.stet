@@ -4,11 +4,12 @@ import uploads
 import ./books
 import ./farm
 import ./my_farm
+import ./on_show
 import ./records
 import ./words
 
 fn save() {
-  name = books.mine?.file_name else "farm-{books.farm_number}.csv"
+  name = on_show.mine?.file_name else "farm-{on_show.number}.csv"
   Files.download(Files.from_bytes(name, "text/csv", records.write(books.shown)))
 }
 
@@ -21,10 +22,10 @@ pub view Masthead() {
   <div class="masthead">
     <h1><Icon name={icons.fish}/>"Feed Into Fish"</h1>
     <p id="farm-name" tabindex="-1">
-      if books.mine is some(mine) {
+      if on_show.mine is some(mine) {
         <b>{mine.file_name}</b>", on {@date}"
       } else {
-        "Invented Greek sea bass farm no. {books.farm_number}, on {@date}"
+        "Invented Greek sea bass farm no. {on_show.number}, on {@date}"
       }
     </p>
     <div class="actions">
@@ -42,21 +43,18 @@ pub view Masthead() {
           <Icon name={icons.trash}/>"Forget my records"
         </button>
       }
-      if books.mine is none and my_farm.state is :opened(_) {
+      if on_show.can_go_to_mine {
         <a class="button small" href="?farm=mine" on.click={focus_name()}>
           <Icon name={icons.house}/>"My farm"
         </a>
       }
-      <a
-        class="button small"
-        href="?farm={if books.mine is none { books.farm_number + 1 } else { 1 }}"
-      >
+      <a class="button small" href="?farm={on_show.next_number}">
         <Icon name={icons.dices}/>
-        if books.mine is none { "Invent another farm" } else { "Invent a farm" }
+        {on_show.kind.invent_label}
       </a>
     </div>
   </div>
-  if books.mine?.is_kept == false {
+  if on_show.mine?.is_kept == false {
     <div class="alert warning not-kept">
       <p role="alert">
         "This browser couldn't keep these records, so you'll have to open them again after a reload."

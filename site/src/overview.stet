@@ -4,6 +4,7 @@ import ./choices
 import ./comparison { Standing }
 import ./curves { grams }
 import ./findings
+import ./on_show
 import ./tally
 import ./words
 
@@ -36,7 +37,7 @@ pub view Overview() {
       </dl>
     </div>
     <div
-      class={if books.mine is none { "pens" } else { "own-pens" }}
+      class={on_show.kind.pens_class}
       style.--letters={books.longest_name}
       role="group"
       aria-label="The cages"

@@ -3,16 +3,18 @@ import icons { Icon }
 import ./books
 import ./choices
 import ./farm { Cage }
+import ./on_show
+import ./todays_samples
 import ./words
 
 pub view ProjectedNote() {
   live projected = books.cages.sum(cage => cage.book.projected_days())
 
   <p class="hint projected-note">
-    if @projected == 0 and books.mine is not none {
-      "Every cage's records end with a weighing, so no days are projected."
-    } else if @projected == 0 {
+    if @projected == 0 and on_show.kind.can_weigh_today {
       "Every cage was weighed today, so no days are projected."
+    } else if @projected == 0 {
+      "Every cage's records end with a weighing, so no days are projected."
     } else if @projected == 1 {
       "One day since a cage's latest weighing is projected, and isn't ranked."
     } else {
@@ -65,17 +67,17 @@ fn weighing_note(cage: Cage, latest_day: Int) -> Text {
 pub view Sampling(number: Int) {
   live cage = books.cages[number]
   live waiting = @cage.book.projected_days()
-  live is_weighed = books.is_weighed_today(number)
-  live projection = books.projection(number)
+  live is_weighed = todays_samples.is_weighed(number)
+  live projection = todays_samples.projection(number)
 
   // Each button is gone or disabled once it's pressed, so it hands the focus to the other.
   fn weigh() {
-    books.weigh(number)
+    todays_samples.weigh(number)
     Window.focus("undo-weighing")
   }
 
   fn undo() {
-    books.undo_weighing(number)
+    todays_samples.undo(number)
     Window.focus("weigh")
   }
 

@@ -6,7 +6,9 @@ import extra/data_table { column }
 import ./books
 import ./farm
 import ./feeds { Feed }
+import ./kept_strikes
 import ./logbook { Sample, Weight }
+import ./on_show
 import ./stretch_totals { StretchTotal, by_stretch }
 import ./struck_out { StruckOutList }
 import ./words
@@ -54,7 +56,7 @@ fn strike_out_id(day: Int) -> HtmlName { "strike-out-{day}" }
 
 // A sample's button is gone once it's pressed, so it hands the focus to the sample's other one.
 fn strike_out(line: Line) {
-  books.strike_out(line.cage, Sample { day: line.last_day, weight: line.weight })
+  kept_strikes.add(on_show.id, line.cage, Sample { day: line.last_day, weight: line.weight })
   Window.focus(struck_out.put_back_id(line.last_day))
 }
 
@@ -76,7 +78,7 @@ pub view Weighings(number: Int) {
   live table = data_table.table(@lines, line => "{line.until}", @columns, default_sort: "-until")
 
   fn put_back(sample: Sample) {
-    books.put_back(number, sample)
+    kept_strikes.put_back(on_show.id, number, sample)
 
     // Its row may be on another of the table's pages.
     place = @table.matching_rows().find_where(line => line.last_day == sample.day)
