@@ -9,8 +9,7 @@ import ./findings
 import ./late_deaths { LateDeaths }
 import ./ledger { Day }
 import ./logbook { Logbook }
-import ./on_show
-import ./sampling { LatestWeighing, Sampling }
+import ./sampling { LatestWeighing }
 import ./timeline { Timeline }
 import ./weighings { Weighings }
 import ./words
@@ -53,11 +52,7 @@ pub view CageSheet(number: Int) {
       </p>
     }
     <LateDeaths book={@cage.book}/>
-    if on_show.kind.can_weigh_today {
-      <Sampling number={number}/>
-    } else {
-      <LatestWeighing cage={@cage}/>
-    }
+    <LatestWeighing number={number}/>
 
     <h3>"Where the fish are"</h3>
     <HeadCount book={@cage.book}/>

@@ -30,24 +30,38 @@ pub view ProjectedNote() {
   </p>
 }
 
-// Nothing can be weighed on the reader's own farm, so its sheets only say how things stand.
-pub view LatestWeighing(cage: Cage) {
-  <div class="sampling" class.overdue={cage.is_overdue(books.latest_day)}>
-    <p>{weighing_note(cage, books.latest_day)}</p>
+// The part of a sheet that tells of its cage's latest weighing.
+pub view LatestWeighing(number: Int) {
+  live cage = books.cages[number]
+
+  <div class="sampling" class.overdue={@cage.is_overdue(books.latest_day)}>
+    if on_show.kind.can_weigh_today {
+      <WeighToday number={number}/>
+    } else {
+      <p>{weighing_note(@cage, books.latest_day)}</p>
+    }
   </div>
 }
 
-fn weighing_note(cage: Cage, latest_day: Int) -> Text {
+// Says how long a cage has gone unweighed. It's none if it was weighed on the farm's latest day.
+fn time_unweighed(cage: Cage, latest_day: Int) -> Text? {
   waiting = cage.days_unweighed(latest_day)
-  (days, ended) = (waiting.with_noun("day", "days"), words.date(farm.date_of(cage.last_day())))
-  var note = if cage.book.alive == 0 {
-    "It has been empty since {ended}."
-  } else if waiting == 0 {
-    "It was last weighed on {ended}."
-  } else if cage.book.measured_days() == 0 {
+  if waiting == 0 { return none }
+  days = waiting.with_noun("day", "days")
+  if cage.book.measured_days() == 0 {
     "It hasn't been weighed in the {days} since it was stocked."
   } else {
     "It was last weighed {days} ago."
+  }
+}
+
+// Where nothing can be weighed, a sheet only says how things stand.
+fn weighing_note(cage: Cage, latest_day: Int) -> Text {
+  ended = words.date(farm.date_of(cage.last_day()))
+  var note = if cage.book.alive == 0 {
+    "It has been empty since {ended}."
+  } else {
+    time_unweighed(cage, latest_day) else "It was last weighed on {ended}."
   }
 
   if cage.book.alive > 0 and cage.last_day() < latest_day {
@@ -64,9 +78,9 @@ fn weighing_note(cage: Cage, latest_day: Int) -> Text {
   note
 }
 
-pub view Sampling(number: Int) {
+view WeighToday(number: Int) {
   live cage = books.cages[number]
-  live waiting = @cage.book.projected_days()
+  live unweighed = time_unweighed(@cage, books.latest_day)
   live is_weighed = todays_samples.is_weighed(number)
   live projection = todays_samples.projection(number)
 
@@ -81,25 +95,22 @@ pub view Sampling(number: Int) {
     Window.focus("weigh")
   }
 
-  <div class="sampling" class.overdue={@cage.is_overdue(books.latest_day)}>
-    <p role="status">
-      if @cage.book.measured_days() == 0 {
-        "It hasn't been weighed in the {@waiting} days since it was stocked. Those days are projected, and aren't ranked."
-      } else if @waiting > 0 {
-        "It was last weighed {@waiting} days ago. Those days are projected, and aren't ranked."
-      } else if @cage.todays_sample is some(sample) {
-        "Today's sample averaged {words.fish_weight(sample)}, against a projection of {words.fish_weight(@projection)}."
-      }
-      if @is_weighed {
-        if @waiting > 0 { " Today's sample is struck out. " } else { " " }
-        <button id="undo-weighing" class="link" on.click={undo()}>
-          if @waiting > 0 { "Undo the weighing" } else { "Undo" }
-        </button>
-      }
-    </p>
-    <button id="weigh" class="primary" disabled={@is_weighed} on.click={weigh()}>
-      <Icon name={icons.scale}/>
-      "Weigh a sample today"
-    </button>
-  </div>
+  <p role="status">
+    if @unweighed is some(sentence) {
+      "{sentence} Those days are projected, and aren't ranked."
+    } else if @cage.todays_sample is some(sample) {
+      "Today's sample averaged {words.fish_weight(sample)}, against a projection of {words.fish_weight(@projection)}."
+    }
+    if @is_weighed {
+      is_struck_out = @unweighed is not none
+      if is_struck_out { " Today's sample is struck out. " } else { " " }
+      <button id="undo-weighing" class="link" on.click={undo()}>
+        if is_struck_out { "Undo the weighing" } else { "Undo" }
+      </button>
+    }
+  </p>
+  <button id="weigh" class="primary" disabled={@is_weighed} on.click={weigh()}>
+    <Icon name={icons.scale}/>
+    "Weigh a sample today"
+  </button>
 }
