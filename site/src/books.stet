@@ -13,6 +13,9 @@ pub live struck_out = List.filled_by(@recorded.cages.size, i => {
 })
 
 pub live cages = @shown.cages
+
+// A cage's number is its place in `cages`, which are in name order.
+pub live numbers = List.filled_by(@cages.size, number => number)
 pub live longest_name = @cages.map(cage => cage.name.char_count()).max() else 0
 pub live feeds = @shown.feeds
 pub live latest_day = @shown.latest_day()

@@ -137,6 +137,8 @@ pub fn Standing.extra_cents(self) -> i128 {
 
 pub type Verdict = unjudged | thrifty | in_line | poor_growth | deaths
 
+pub fn Verdict.is_blamed(self) -> Bool { self is :poor_growth | :deaths }
+
 pub fn Standing.verdict(self) -> Verdict {
   // Nobody is blamed who used no more feed than the others would have, or for a cause that cost
   // nothing.

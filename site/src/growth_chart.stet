@@ -39,7 +39,7 @@ fn end_of(series: Series, within: Frame) -> End {
     x: within.x.percent(series.end.x),
     y: within.y.percent(series.end.y),
     letters: series.name.char_count(),
-    is_blamed: series.verdict is :poor_growth | :deaths,
+    is_blamed: series.verdict.is_blamed(),
   }
 }
 

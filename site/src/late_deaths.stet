@@ -1,21 +1,20 @@
 // Tells of the deaths since a cage's latest weighing, which the ranking can't count.
 import ./books
-import ./choices
 import ./logbook { Logbook, many_deaths_percent }
+import ./sheet_links { CageNames }
 
-// The line under the ranking. A farm's cages are already in name order.
+// The line under the ranking.
 pub view LateDeathsNote() {
-  live last = books.cages.find_last_where(cage => cage.book.has_many_late_deaths())
+  live named = books.numbers.filter(cage => books.cages[cage].book.has_many_late_deaths())
 
-  if @last is not none {
+  if not @named.is_empty() {
     <p class="hint late-deaths-note">
       "The ranking doesn't count deaths since a cage's latest weighing, and they come to {many_deaths_percent}% or more in "
-      for i, cage in books.cages if cage.book.has_many_late_deaths() key i {
-        id: HtmlName = "late-deaths-in-{i}"
-        <button id={id} class="link" on.click={choices.open(i, id)}>{cage.name}</button>
-        " ({cage.book.late_deaths().with_commas()} fish)"
-        if i == @last { "." } else { ", " }
-      }
+      <CageNames cages={@named} id="late-deaths-in">
+        view detail(cage) {
+          " ({books.cages[cage].book.late_deaths().with_commas()} fish)"
+        }
+      </CageNames>
     </p>
   }
 }

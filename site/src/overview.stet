@@ -17,7 +17,7 @@ fn headline(all: [Standing]) -> Text {
     return "These days are too few to compare the cages."
   }
 
-  wasteful = all.filter(it => it.verdict() is :poor_growth | :deaths)
+  wasteful = all.filter(it => it.verdict().is_blamed())
   if wasteful.is_empty() { return "No cage stands out as wasteful on these days." }
 
   extra = words.tonnes(wasteful.sum(it => it.extra_feed()))

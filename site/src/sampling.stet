@@ -1,9 +1,9 @@
 // Says which days are only projected, and lets the reader weigh a sample to settle them.
 import icons { Icon }
 import ./books
-import ./choices
 import ./farm { Cage }
 import ./on_show
+import ./sheet_links { SheetLink }
 import ./todays_samples
 import ./words
 
@@ -21,11 +21,10 @@ pub view ProjectedNote() {
       "In all, {@projected} days since the cages' latest weighings are projected, and aren't ranked."
     }
     for i, cage in books.cages if cage.is_overdue(books.latest_day) key i {
-      id: HtmlName = "overdue-{i}"
       " "
-      <button id={id} class="link" on.click={choices.open(i, id)}>
+      <SheetLink cage={i} id="overdue-{i}">
         "{cage.name} hasn't been weighed for {cage.days_unweighed(books.latest_day)} days."
-      </button>
+      </SheetLink>
     }
   </p>
 }

@@ -1,8 +1,8 @@
 // Shows which samples are struck out.
 import ./books
-import ./choices
 import ./farm
 import ./logbook { Sample }
+import ./sheet_links { CageNames }
 import ./words
 
 pub fn put_back_id(day: Int) -> HtmlName { "put-back-{day}" }
@@ -35,19 +35,15 @@ pub view StruckOutList(number: Int, on.put_back: Sample) {
   }
 }
 
-// The line under the ranking. A farm's cages are already in name order.
+// The line under the ranking.
 pub view StruckOutNote() {
   live count = books.struck_out.sum(samples => samples.size)
-  live last = books.struck_out.find_last_where(samples => not samples.is_empty())
+  live named = books.numbers.filter(cage => not books.struck_out[cage].is_empty())
 
   if @count > 0 {
     <p class="hint struck-out-note">
       "{@count.with_noun("sample is", "samples are")} struck out, in "
-      for i, cage in books.cages if not books.struck_out[i].is_empty() key i {
-        id: HtmlName = "struck-out-in-{i}"
-        <button id={id} class="link" on.click={choices.open(i, id)}>{cage.name}</button>
-        if i == @last { "." } else { ", " }
-      }
+      <CageNames cages={@named} id="struck-out-in"/>
     </p>
   }
 }
