@@ -11,53 +11,53 @@ import ./sampling { ProjectedNote }
 import ./struck_out { StruckOutNote }
 import ./words
 
+// A figure that may be +∞, or beyond any Int, where the table would sort an i128 as text. Its cell
+// shows `text`, and its column is sorted by `value`.
+data Figure { text: Text = words.blank, value: F64? = none }
+Figure is fields.Fields
+
 data Line {
   cage: Int,
   name: Text,
   verdict: Verdict,
   ratio: Int?,
-  gap: Text,
   // A cage that can't be judged has none of the rest.
   rank: Int? = none,
   matched_ratio: Int? = none,
-  others: Text = words.blank,
+  others_ratio: Figure = Figure {},
   growth: Int? = none,
   deaths: Int? = none,
-  cost: Text = words.blank,
-  // What the gaps, the others' ratios and the costs are sorted by.
-  excess: Int? = none,
-  expected_ratio: F64? = none,
-  cents: F64? = none,
+  gap: Figure = Figure {},
+  cost: Figure = Figure {},
 }
 
 Line is fields.Fields
 
-// The gap of a cage at +∞.
-const off_the_scale = Int.max_value()
+// The value of a gap of +∞.
+const off_the_scale = F64(Int.max_value())
 
 fn line_of(row: Ranked, rank: Int, name: Str) -> Line {
   standing = row.standing
-  line = Line {
-    cage: row.cage,
-    name,
-    verdict: standing.verdict(),
-    ratio: standing.tally.ratio(),
-    gap: words.gap(standing),
+  line = Line { cage: row.cage, name, verdict: standing.verdict(), ratio: standing.tally.ratio() }
+  if not standing.is_judged() { return line }
+
+  (others, causes, cents) =
+    (standing.expected_ratio(), standing.excess_by_cause(), standing.extra_cents())
+  gap = if standing.is_off_the_scale() {
+    off_the_scale
+  } else {
+    standing.excess().map(it => F64(it))
   }
 
-  if not standing.is_judged() { return line }
-  causes = standing.excess_by_cause()
   Line {
     ..line,
     rank,
     matched_ratio: standing.matched_ratio(),
-    others: words.ratio(standing.expected_ratio()),
-    expected_ratio: standing.expected_ratio().map(ratio => F64(ratio)),
+    others_ratio: Figure { text: words.ratio(others), value: others.map(it => F64(it)) },
     growth: causes.map(both => both.0),
     deaths: causes.map(both => both.1),
-    excess: if standing.is_off_the_scale() { off_the_scale } else { standing.excess() },
-    cost: words.signed_euros(standing.extra_cents()),
-    cents: F64(standing.extra_cents()),
+    gap: Figure { text: words.gap(standing), value: gap },
+    cost: Figure { text: words.signed_euros(cents), value: F64(cents) },
   }
 }
 
@@ -77,12 +77,12 @@ pub view League() {
     column("name", "Cage", cell_class: "cage card-top"),
     column("ratio", "Feed per kg", cell_class: "ratio"),
     column("matched_ratio", "Where matched", cell_class: "matched"),
-    column("expected_ratio", "Others", cell_class: "others"),
+    column("others_ratio.value", "Others", cell_class: "others"),
     column("bars", "Less or more feed", cell_class: "bars", has_data: false),
     column("growth", "From growth", cell_class: "growth"),
     column("deaths", "From deaths", cell_class: "deaths"),
-    column("excess", "Gap", cell_class: "gap"),
-    column("cents", "Cost", cell_class: "cost"),
+    column("gap.value", "Gap", cell_class: "gap"),
+    column("cost.value", "Cost", cell_class: "cost"),
   ]
   live table = data_table.table(@lines, line => line.name, @columns, default_sort: "rank")
 
@@ -130,13 +130,13 @@ view Cell(line: Line, field: Text) {
     }
     "ratio" => "{words.ratio(line.ratio)}"
     "matched_ratio" => "{words.ratio(line.matched_ratio)}"
-    "expected_ratio" => "{line.others}"
-    "bars" if line.excess == off_the_scale => <FullBar cause={line.verdict}/>
+    "others_ratio.value" => "{line.others_ratio.text}"
+    "bars" if line.gap.value == off_the_scale => <FullBar cause={line.verdict}/>
     "bars" => <Bars growth={line.growth else 0} deaths={line.deaths else 0}/>
     "growth" => "{words.signed_percent(line.growth)}"
     "deaths" => <span>{words.signed_percent(line.deaths)}</span>
-    "excess" => <span>{line.gap}</span>
-    else => <span>{line.cost}</span>
+    "gap.value" => <span>{line.gap.text}</span>
+    else => <span>{line.cost.text}</span>
   }
 }
 

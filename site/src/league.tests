@@ -15,12 +15,10 @@ test "a cage that's off the scale has a rank and a cost, and sorts above any gap
     name: "A5",
     verdict: :poor_growth,
     ratio: tally.infinite,
-    gap: "+∞",
     rank: 1,
     matched_ratio: tally.infinite,
-    excess: Int.max_value(),
-    cost: "€0",
-    cents: 4440.0,
+    gap: Figure { text: "+∞", value: F64(Int.max_value()) },
+    cost: Figure { text: "€0", value: 4440.0 },
   }
 }
 
@@ -33,8 +31,9 @@ test "a row at +∞ has a full bar, in the color of its cause" with test_tabs {
   expect bar.split(';').list()[..2].map(it => model.number_in(it)) == [50.0, 50.0]
 }
 
-test "the costs and the others' ratios are sorted as numbers" with test_tabs {
-  (heading, cells) = each(("Cost", ".league td.cost"), ("Others", ".league td.others"))
+test "the costs, the gaps and the others' ratios are sorted as numbers" with test_tabs {
+  (heading, cells) =
+    each(("Cost", ".league td.cost"), ("Gap", ".league td.gap"), ("Others", ".league td.others"))
   tab = open_tab("/")
   tab.click(heading)
   expect tab.texts(css(cells)).map(text => model.number_in(text)).is_sorted()
