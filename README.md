@@ -1,157 +1,190 @@
 # Feed Into Fish
 
-A dashboard for a Greek sea bass farm, which asks which cages waste feed. It invents farms, and opens your own records. It works out the feed used for each kilogram grown between sample weighings, and compares each cage with the others at the same fish size and water temperature. It's a web page with no server, written in Stet. Stet's pages are experimental.
+Feed is a sea bass farm's biggest expense, and this page shows which cages waste it. It works out the feed that each cage used for a kilogram of growth, and compares that with other cages at the same fish size and water temperature. You can try it on invented farms, or open your own records. It runs in the browser, with no server, and is written in Stet, whose pages are experimental.
 
-    stet run --watch    # serves it at http://127.0.0.1:8080, with Node 22.15 or later
-    stet test           # some of the tests need Chromium
-    stet prove
+## Find the wasteful cages
 
-- **Choose the days.** Drag over the map of temperature and size, or along one of its axes, or use the sliders. Click a feed to see only its days. The ranking and the growth curves follow, and a blamed cage's curve always has its name.
-- **Read the ranking.** Each cage is compared with the others on the days that can be matched, and its gap is split into poor growth and feed spent on fish that later died.
-- **Open a cage** for its head count, its logbook and its ratio at each weighing. Point at its timeline, or move the slider above it, to read one day. On an invented farm, "Weigh a sample today" turns its projected days into measured ones. The browser keeps those samples until you undo them.
-- **Use the keyboard** for any of it. "Weigh a sample today" and Undo hand each other the focus, and "Show all" hands it to its panel's heading. Closing a sheet focuses what opened it, or that cage in the ranking if that has gone. "My farm", "Forget my records" and "Dismiss" hand it to the farm's name.
-- **Check yourself.** Five of an invented farm's cages have a planted trouble, which the foot of the page reveals. `?farm=7` in the address is always the same farm, but a link doesn't carry the samples that you've weighed or struck out.
+With Stet and Node 22.15 or later, run this in the project's folder, and open http://127.0.0.1:8080.
 
-## Your own records
+    stet run --watch
 
-"Open records" reads a CSV file in the browser, and sends it nowhere. "Save records" downloads the farm on show, with any samples weighed today, none that are struck out, and every day whatever is chosen, so an invented farm gives you a file to copy.
+The page opens on invented farm 1. An address such as `?farm=7` always gives the same farm.
 
-The file is UTF-8, with a header and then one row for each cage and day. Rows and columns come in any order. Other columns, blank rows and spaces around a cell are ignored.
+1. **Read the ranking.** A cage's *gap* is how much more feed it used than the others would have. A1 is first at +25.7%, because it fed fish that later died. B3, B6 and B2 follow, for poor growth.
+2. **Choose some days.** Drag over the map of temperature and size, or along an axis, or use the sliders. You can also click a feed. The ranking and the growth curves follow. Move the water slider's upper end to 18 °C, and B2 comes first at +72.1%.
+3. **Open a cage.** Press "Show all", and click A4. Its *sheet* has its head count, its weighings and a timeline, where the pointer or a slider reads out one day. Press "Weigh a sample today", and A4 goes to the top at +30.4%.
+4. **Check yourself.** Five cages of each invented farm have a planted trouble, which the foot of the page reveals.
 
-| Column | Holds |
+## Open your own records
+
+Press "Open records", and choose [examples/june.csv](examples/june.csv). It has a row for each cage and day, and begins like this:
+
+    date,cage,feed,stocked,stocked_g,celsius,feed_kg,eur_per_kg,died,harvested,sample_g
+    2026-06-01,K2,Alfa,100000,110,20,200,1.50,,,
+    2026-06-02,K2,Alfa,,,20,200,1.50,,,
+
+Its three cages each grow 100,000 fish from 110 g to 140 g in June. K2 and K10 get 200 kg of feed a day, and Νότος gets 300 kg. The page says "1 cage used 3.0 t of extra feed, worth about €4,800", and ranks them like this. "Others" is the feed that the other cages needed for a kilogram.
+
+| Cage | Feed per kg | Others | Gap | Cost |
+|-|-|-|-|-|
+| Νότος | 3.00 | 2.00 | +50.0% | +€4,800 |
+| K2 | 2.00 | 2.00 | 0.0% | €0 |
+| K10 | 2.00 | 2.00 | 0.0% | €0 |
+
+### The file
+
+The file is CSV in UTF-8. Its header names each of these columns once, in lower case, and every row has as many cells as the header. Rows and columns come in any order. Other columns, blank rows and spaces around a cell are ignored.
+
+| Column | What it holds |
 |-|-|
 | date | 2026-06-30 or 30/6/2026 |
-| cage, feed | A name of 1 to 20 characters |
+| cage, feed | A name of 1 to 20 characters, in which case and accents matter |
 | stocked | Fish put in that morning, 1 to 2,000,000 |
 | stocked_g | Their mean weight, 0.1 to 5,000 |
 | celsius | 0 to 40, rounded to one decimal |
 | feed_kg | 0 to 20,000 |
 | eur_per_kg | That day's price, 0 to 20, rounded to two decimals |
-| died, harvested | Whole fish. Blank is 0. |
+| died, harvested | Whole fish, or blank for 0 |
 | sample_g | That evening's mean weight, 0.1 to 5,000, or blank |
 
-Weights and feed are rounded to three decimals, and a half always goes up. If semicolons split the header, they split every row, and decimals take a comma. Thousands separators are never allowed.
+- A number is digits, with at most one decimal mark between them, and no thousands separator. A count of fish has no mark. Weights and feed are rounded to three decimals, a half always goes up, and the limits apply after rounding.
+- If semicolons split the header, they split every row, and decimals take a comma.
+- Every row needs a feed's name and a price, even if no feed was given.
+- Both stocking cells are filled on a cage's first day, and on no other. So a restocked cage needs a new name, and fish can't move between cages.
+- A cage can't skip or repeat a day, give up more fish than it has, or go on once it's empty.
+- A file has 1 to 24 cages and at most 6 feeds, and spans at most 1,100 days. It may take 50 MB, where the largest farm needs about 3, and a row may have 16,384 cells.
 
-**The limits.** A file has 1 to 24 cages and at most 6 feeds, and spans at most 1,100 days. Both stocking cells are filled on a cage's first day, and on no other. So **a restocked cage needs a new name, and fish can't move between cages.**
+A file that breaks any of this is refused whole, and changes nothing. The message gives the line, as a text editor counts it, or a skipped day's cage and date.
 
-**A file is opened whole, or is refused and changes nothing.** It's refused if it breaks any of that, skips or repeats one of a cage's days, takes out more fish than a cage has, or goes on after a cage is empty. The message gives the line, or a skipped day's cage and date.
+### Keeping and saving
 
-**Your farm** starts with nothing chosen, and every rule below holds for it.
+Your file is sent nowhere. The browser keeps one file for all its tabs, and opening another replaces it. If it can't keep the new one, the page says so and removes the old one too. "Forget my records" asks first, removes the file, and shows farm 1.
 
-- Cages and feeds go in name order, with K2 before K10, and so do ties.
-- Costs use each day's price. A feed's button shows its mean price by weight over the whole file, or a dash if none of it was given.
-- Nothing is projected past a cage's last row, but days since a weighing run to the file's latest date. An empty cage is never overdue.
-- It has no planted troubles, and no "Weigh a sample today".
-- The browser keeps it, or the page says that it couldn't. Opening another file replaces it. The invented farms link to it by "My farm". "Forget my records" asks first, removes it, and shows farm 1.
+Your farm is at `?farm=mine`, where "My farm" leads. Opening a file, or going to your farm or away from it, clears what's chosen. It has no planted troubles, and no "Weigh a sample today". Its cages and feeds go in name order, with K2 before K10.
 
-## Striking out a sample
-
-Each sample in a sheet's table of weighings has a "Strike out" button, on your farm and on invented ones. The stocking weight has none.
-
-- **A struck-out sample no longer steers the fish's weight.** The cage's other weighings do, by warmth. Its row joins the next one, its dot leaves the timeline, and every figure follows at once. What's chosen stays chosen, and the sheet stays open.
-- **It changes no day's feed, price, temperature, deaths or harvest,** and putting back every sample gives exactly the figures from before.
-- The sheet lists its struck-out samples, oldest first, each with "Put back". Any number can be struck out, and put back in any order. A sample's two buttons hand each other the focus, and the table turns to the page that has its row.
-- A line under the ranking counts the farm's struck-out samples, if it has any, and names their cages in name order. Each name opens its sheet.
-- The browser keeps them for each farm separately. Opening a file, or forgetting your records, clears those of your farm alone. A refused file clears nothing.
-
-## How a cage is judged
-
-**Days are matched by temperature and by the morning's weight.** The bands of temperature are 2 °C wide, and the outer ones are open. Those of size are 50 g wide up to 450 g, and the next ends at 600 g. From there they're 100 g wide, until an open one from 1,500 g. An edge belongs to the band above it. The map and the slider have one top band, for every fish from 450 g up.
-
-**Only new growth earns feed,** on both sides of every comparison. That's a day's gain above the heaviest that the cage's fish have yet been, on any earlier day, chosen or not, times the fish that count as growth. A loss takes nothing away. The totals, the curves, the map and "Feed per kg" still believe a lighter sample. A sample that's heavy by chance still flatters its cage.
-
-**"Where matched", "Others" and the sheet's sentence that compares them divide by the matched days' new growth.** With none, "Where matched" is ∞ if the cage was fed, and "Others" is a dash. Where that growth differs from those days' plain growth, a judged cage's sheet says that a sample was lighter than an earlier weight, and that lost and regained weight are left out.
-
-**A cage with under 21 measured days in all is too new,** whatever is chosen. It serves in no yardstick, takes no part in setting aside, isn't named as wasteful, and counts in no feed's gap. So "the other cages" and "all the cages" below leave it out. It's still listed, and counts in the totals, the map, the curves and the feeds' ratios.
-
-**Wasteful cages are set aside from the yardstick.** To judge a cage:
-
-1. The other cages are ranked among themselves on the chosen days, each against all the rest of them. The cage being judged takes no part.
-2. If the first of them is 10% or more over, or at +∞, it's set aside, and those that remain are ranked again, until that isn't so. Ties go as in the ranking. A cage that can't be ranked stays.
-3. In each square, the yardstick is the remaining cages' total feed over their total new growth, and the part for deaths comes from the same cages. Where they have under 7 days or no new growth, all the other cages serve, on those same terms. So setting aside costs no cage a matched day, but a wasteful cage can still flatter others in such a square.
-
-A judged cage's sheet names those that were set aside for it.
-
-**For the feeds,** steps 1 and 2 are done once, with all the cages, at the chosen sizes and temperatures and on any feed. The feeds are compared on the remaining cages' days alone, with no falling back. The ratio on a feed's button counts every cage, even one that's too new.
-
-**A feed is compared only where it was given alone.** A *stretch* runs from one weighing to the next, and stocking counts as a weighing. A feed's gap, and its part in the other feeds' yardstick, come from the stretches in which it was the only feed given. Their unfed days count for it, whatever their rows name. A stretch with several feeds counts for none, even if just one feed's days are chosen, and so does a stretch with no feed given. If any have several, a line under the feeds counts their measured days across the farm, whatever is chosen. A feed's ratio and price, and what clicking it chooses, go by the name in each row.
-
-**A short record needs a wider gap.** It takes 21 matched days to be ranked. With under 180, a cage or a feed is blamed from 10% over, and is thrifty from 10% under. With 180 or more, it's 5%. The order goes by gap either way. Where a gap of 5% or more is "In line", the sheet says that its days are too few to be sure.
-
-**Deaths since a cage's latest weighing aren't counted, and the page says so.** Its sheet gives their number, and says that the feed that the dead ate covers only those that died by that weighing. If they're 5% or more of the fish that it had after that day, or of those stocked if it has no sample, a line under the ranking names it too, whatever is chosen. That line goes in name order, with each cage's number, and each name opens its sheet.
+"Save records" downloads every day of the farm on show, under any choice of days, and the file opens with the same figures. So an invented farm gives you a file to copy. The file begins with a byte order mark, for Excel. A name that a spreadsheet would run, such as =A1, gets a ' before it, which is dropped on opening.
 
 ## The rules
 
-A *logbook* is one cage's records. Its days are *measured* up to its latest weighing, and *projected* after that. A *square* is one band of temperature and one of size, and a day is *matched* if its square has a yardstick. A cage's *expected feed* is what the yardstick would have used for the same new growth, and its *extra feed* is what it used beyond that on its matched days.
+### Weight and growth
 
-**The proofs cover the calculations, and not the page.** That the page hands them the right records, and shows their answers correctly, is only tested. So are the invented records.
+A *weighing* is a sample or the stocking, and a *stretch* runs from one weighing to the next. A cage's days are *measured* up to its latest weighing, and *projected* after that. Projected days are marked, and stay out of every ratio and gap.
 
-| Rule | Proved | Only tested |
+- **Weight follows warmth,** which is degrees above 10 °C, added up by day. Within a stretch, the cube root of a fish's weight rises in step with it.
+- **A projection** carries on the latest stretch's rate up to the cage's last row. It never falls, and stops at 5,000 g. A cage with no sample stays at its stocking weight.
+- **Fish stocked equal those alive, dead and harvested.** Harvested fish count as growth, and fish that died by the latest weighing don't. Those are charged an equal share of each day's feed until they died.
+- **A ratio is total feed over total growth,** and is ∞ if the feed grew nothing. The totals, the map, the curves and "Feed per kg" believe a lighter sample.
+- **Only new growth earns feed,** on both sides of a comparison. *New growth* is a day's gain above the heaviest that the cage's fish have been on any earlier day, chosen or not, times the fish that count as growth. A loss takes nothing away.
+
+### Comparing like with like
+
+The map's *squares* are 2 °C wide and 50 g high, and a drag snaps to them. Its outer bands are open, so its top row has every fish from 450 g up. Days are compared within *brackets*, which are the same, except that the top row is split at 600 g, and at every 100 g up to 1,500 g. A day goes by its morning's weight, and an edge belongs to the band above it.
+
+A cage's *yardstick* in a bracket is the other cages' feed over their new growth on the chosen days. It takes 7 days and some new growth to make one, and a day is *matched* if its bracket has one. Unmatched days count in a cage's ratio but not in its gap, and its sheet counts them.
+
+**A cage with under 21 measured days in all is too new,** whatever is chosen. It serves in no yardstick, takes no part in setting aside, isn't named as wasteful, and counts in no feed's gap. It's still listed, and counts in the totals, the map, the curves and the feeds' ratios.
+
+### The ranking
+
+A cage's *expected feed* is what the yardstick would have used for its new growth, and its *extra feed* is what it used beyond that on its matched days. So feed that bought no new growth is all extra. The gap is extra feed over expected feed, and is split into poor growth and feed for fish that died. Costs use each day's price.
+
+- **It takes 21 matched days to be ranked.** The highest gap comes first, ties go by name, and unranked cages come last. A cage that was fed and has no expected feed comes before them all, at +∞ with a full bar. Of two such cages, the one that was given more feed on the chosen days is first.
+- **A cage is *blamed* from 10% over, and is thrifty from 10% under.** With 180 matched days or more, both are 5%. Where a gap of 5% or more is "In line", the sheet says that its days are too few to be sure. Deaths get the blame if they account for over half of the extra feed. A blamed cage's curve always has its name.
+- **"Where matched" and "Others"** are the cage's own feed and its expected feed, over the matched days' new growth. With no new growth, "Where matched" is ∞ if the cage was fed, "Others" is a dash, and the sheet gives no figure for the others.
+- **A ranked cage's sheet tells of a lighter sample** if the matched days' new growth differs from their plain growth. It doesn't if the same fish regained all of the loss on those days.
+
+### Setting wasteful cages aside
+
+A wasteful cage would flatter the rest, so each cage's yardstick is made in three steps. A ranked cage's sheet names those that were set aside for it.
+
+1. The other cages are ranked among themselves on the chosen days, each against all the rest. The cage being judged takes no part.
+2. If the first is 10% or more over, or at +∞, it's set aside, and those that remain are ranked again, until that isn't so. A cage that can't be ranked stays.
+3. The remaining cages make the yardstick, and its part for deaths. In a bracket where they can't make one, those that were set aside serve too.
+
+### The feeds
+
+A feed's ratio and price, and what clicking it chooses, go by the name in each row of every cage. Its price is the mean by weight over all days, projected ones too, or a dash if none was given.
+
+A feed's gap is judged as a cage's is, against the other feeds. Steps 1 and 2 are done once for the whole farm, at the chosen sizes and temperatures and on any feed. Cages that are set aside then never count in a feed's gap.
+
+**A feed is compared only on the stretches in which it alone was given.** Their unfed days count for it, whatever their rows name. A stretch with several feeds counts for none, even if just one feed's days are chosen, and nor does an unfed stretch. If any have several, a line under the feeds counts their measured days in every cage, even one that's too new or set aside, whatever is chosen.
+
+### Samples
+
+- **Deaths since a cage's latest weighing aren't counted** until it's next weighed. Its sheet gives their number, and says that the feed that the dead ate leaves them out. If they're 5% or more of the fish that it had after that day, or of those stocked if it has no sample, a line under the ranking names the cage and that number, whatever is chosen.
+- **A cage with fish is overdue** 60 days after its latest sample, or after the morning that it was stocked. Those days run to the farm's latest date.
+- **"Weigh a sample today"** turns an invented cage's projected days into measured ones, until you undo it. A saved file has that sample.
+- **Any sample can be struck out** in a sheet's table, but the stocking weight can't. It then counts as never taken, in every rule here and in the projection that today's sample is compared with. Its row joins the next, its dot leaves the timeline, and a saved file leaves its cell blank, as the sheet says. Nothing else in the records changes, what's chosen stays chosen, and the sheet stays open.
+- **The sheet lists its struck-out samples,** oldest first. They can be put back in any order, and putting them all back gives exactly the figures from before. A line under the ranking counts them, and names their cages.
+- **Today's sample can be struck out too.** The cage can't then be weighed again until "Undo the weighing", which removes the sample and forgets that it was struck out.
+- **The browser keeps weighed and struck-out samples** for each farm separately, and a link doesn't carry them. Opening a file or forgetting your records clears those of your farm alone.
+
+The lines under the ranking name their cages in name order, and each name opens its sheet.
+
+### The keyboard
+
+The keyboard can do all of this. "Weigh a sample today" and Undo hand each other the focus. So do a sample's "Strike out" and "Put back", and the table turns to the page that has its row. "Show all" hands the focus to its panel's heading, and "My farm", "Forget my records" and "Dismiss" hand it to the farm's name. Closing a sheet focuses what opened it, or its cage in the ranking if that has gone.
+
+## What is proved, and what is only tested
+
+    stet prove
+    stet test       # some of the tests need Chromium
+
+**The proofs cover the calculations, and not the page.** That the page hands them the right records, and shows their answers correctly, is only tested. So are the invented farms, the keyboard, saving, and what the browser keeps.
+
+| Subject | Proved, for every input | Only tested |
 |-|-|-|
-| Fish stocked equal those alive, dead and harvested. | It holds for every logbook, whose totals are those of its days. A day is refused just when it takes out more fish than the cage has. Each day's feed goes to the fish that haven't yet died or been harvested. | |
-| A combined ratio is total feed over total growth. | The chosen days are just those at the chosen sizes and temperatures, and on the chosen feed. A cage's or a feed's totals add up its chosen, measured days. A ratio is feed over growth, rounded down, or ∞ if the feed grew nothing. A combined ratio lies between those of its two parts, if both grew. | What a drag, a slider or a click chooses. |
-| Harvested fish count as growth. | A cage's measured growth is what its live fish had gained by the latest weighing, plus what each fish harvested by then had gained when it left. A measured day's growth is one fish's gain, times the fish that don't die by that weighing. | |
-| No gram of a fish's weight earns feed twice. | A measured day's new growth counts only weight that the fish had on no earlier day. Both sides of a comparison earn feed on new growth alone. | |
-| Feed spent on fish that died is kept apart. | Fish that die by the latest weighing are charged their share of each day's feed, to the nearest gram. Harvested fish never are. Later deaths aren't counted, even if they empty the cage. | |
-| Deaths that aren't counted are told of. | A cage's late deaths are all of its dead but those on measured days. It's picked for the line under the ranking just when it has some, and they're 5% or more of the fish that it had after its latest weighing. | That the line and the sheet show them. |
-| Days after the latest weighing are projected, and aren't ranked. | A day is projected just when there's no weighing on or after it. No projected day reaches either side of a comparison. Nothing that's written on one changes a measured day, the ranking, or a feed's ratio or gap. It does count in a feed's mean price. | That the map and a sheet's total leave them out, and that the charts mark them. |
-| Growth between weighings follows warmth. | Only the ends: fish start at their stocking weight, and the estimate is the sample's weight at every weighing. They weigh each morning what they did the evening before. Weighing today adds that sample, and changes nothing else in the logbook. | That the curve between weighings follows warmth, and the projection. Every day's gain and size band rest on that curve. |
-| Cages and feeds are compared like for like. | The matched days, the expected feed and its part for deaths are just as "How a cage is judged" says. No cage or feed is part of its own yardstick. Fish under 1,500 g are never matched with any that are 150 g or more heavier or lighter. Against a given yardstick: unmatched days change no gap or verdict; less new growth in the same squares never earns more feed; and feeding at the yardstick's ratio or better in every matched square leaves no extra feed. | That nobody is set aside where the ratios differ only by size and temperature. |
-| "Others" is a ratio that the others had. | It and "Where matched" are the expected feed and the cage's own, over the matched days' new growth. It lies between the yardstick's lowest and highest ratio in the squares where the cage had new growth, but for rounding, which can take a gram of feed off each square. | When a sheet tells of a lighter sample. |
-| No feed's gap rests on growth that it shared with another. | Each day of a stretch is marked with the one feed that was given in it, or as having had several or none. On both sides, the feeds are compared on just the days that are marked with one feed. Shared stretches do still count towards which cages are set aside. | The line under the feeds. |
-| A cage that's too new changes no other cage's gap, and no feed's. | Whatever days it has, or none, the other cages and the feeds have the same matched days and expected feed, and the same cages are set aside. | That adding or removing such a cage, which renumbers the rest, changes nothing either. That it's never ranked itself. |
-| Wasteful cages are set aside. | The cages set aside are just those that steps 1 and 2 give, both for a cage and for the feeds. Nothing in a cage's own records changes its yardstick. Setting aside costs no cage a matched day. A feed's ratio still counts every cage. | The names on a sheet. |
-| The most wasteful cage comes first. | Each cage is listed once: those at +∞, then the rest by their gaps, and last those with under 21 matched days. A gap is the extra feed over the expected feed, and its two causes add up to it. From 21 matched days, a cage or a feed is blamed just when it's 10% or more over, and is thrifty just when it's 10% or more under. From 180 days, both are 5%. The blame goes to deaths just when they account for over half of the extra feed. | The headline, the words for each verdict, and when a sheet says that its days are too few to be sure. That ties go by name. |
-| A file is opened whole, or is refused. | Once a cage's rows have been read and sorted, they're accepted just when it's stocked on its first day and no other, skips and repeats no day, has fish every morning, and never gives up more than it has. Its logbook then has that stocking, and one day for each row, with the row's date and feed type. No row replaces another. The limits of 1 to 24 cages, 6 feeds and 1,100 days are never passed. | Reading and rounding the cells, and that every row and each of its numbers reaches the logbook. That a good file isn't refused, the messages, and that a refusal leaves the page as it was. That no file stops the page. |
-| Saved records open with the same figures. | | All of it, in any order of rows and with awkward names. |
-| Prices are each day's own. | A day's cost is its feed times its price. A feed's mean price is its total cost over its total weight, to the nearest cent, or none if none of it was given. | What extra feed costs, which is every amount in euros in the headline, the ranking and a sheet. |
-| An empty cage is never overdue. | A cage is overdue just when it has fish, and has gone 60 days since its latest sample, or since it was stocked. | That those days run to the file's latest date. |
-| Striking out changes nothing in the records but samples. | A cage loses just the samples that are struck out for it on that farm, and its list has just those, oldest first. No day's feed, price, temperature, deaths or harvest changes, and nor does the stocking or the head count. But without a cage's latest sample, its last days are projected, so their feed leaves the totals. | That a button strikes out its own row's sample. The line under the ranking, the focus, today's sample, and what's saved. |
-| Putting back every sample gives the figures from before. | Striking out and putting back each affect just that sample, and their order makes no difference. With none struck out, a farm's logbooks are exactly as recorded. | That the page then shows what it did before. |
-| Each farm has its own struck-out samples. | Clearing your farm's clears all of them, and none of an invented farm's. They're never cleared unless a file has been read without being refused, or you've said yes to forgetting. | That opening and forgetting do clear them, and that a reload doesn't. What two tabs show. |
-| A blamed cage's curve has its name. | Each blamed curve is given a place for its name. | That the names are drawn, and don't overlap. |
-| Your records stay with you. | "Forget my records" removes them only after a yes. The build also checks that the page makes no HTTP requests of its own. | Keeping them, and what two tabs show. Replacing them with another file, which doesn't ask first. |
+| Fish | The head count adds up, and a day is refused just when it takes out more fish than the cage has. | |
+| Weight | Fish start at their stocking weight, and have the sample's weight at every weighing. Weighing today changes nothing else in the records. | The curve between weighings and the projection are only tested, though every day's gain and size rest on them. |
+| Growth and ratios | Growth, new growth, the dead fish's feed and the ratios follow their rules, on just the chosen, measured days. No gram earns feed twice. | Tests check what a drag, a slider or a click chooses. |
+| Projected days | Nothing written on one changes a measured day, the ranking, or a feed's ratio or gap. | Tests check that the map and a sheet's total leave them out. |
+| Comparing | Matched days and expected feed follow their rules. No cage or feed is in its own yardstick. Fish under 1,500 g are never matched with any that differ by 150 g or more. Against a given yardstick, unmatched days change no gap, less new growth never earns more feed, and feeding at its ratio or better leaves no extra feed. | Tests check that size and temperature alone get nobody set aside. |
+| New cages | Whatever days a too-new cage has, the other cages' gaps, the feeds' gaps and those set aside are the same. | Tests check that adding or removing one changes nothing either, and that it's never ranked. |
+| The ranking | Each cage is listed once, in order, and its gap and verdict follow their rules. "Others" lies among the yardstick's own ratios, but for a gram of feed in each bracket. Each blamed curve gets a place for its name. | Tests check ties, the headline, a sheet's sentences, and that the names don't overlap. |
+| Setting aside | Just the cages that steps 1 and 2 give are set aside. A cage's own records never change its yardstick, and setting aside costs it no matched day. | |
+| Feeds and prices | A feed is compared just on the stretches that it had alone. Its ratio counts every cage. Its mean price and each day's cost are right. | Tests check the line under the feeds, and what extra feed costs in euros. |
+| Samples | Uncounted deaths, their 5% and being overdue follow their rules. Striking out removes just that sample, in any order, and putting all back restores the records. | Tests check that a button strikes out its own row's sample, and that overdue days run to the latest date. |
+| Files | Once a cage's rows are read and sorted, they're accepted just when their stocking, days and fish keep the rules, and each becomes one day. The limits on cages, feeds and days are never passed. | Tests check reading and rounding the cells, that every row arrives, that a good file opens, the messages, and that a refusal changes nothing. |
+| Your records | They're forgotten only after a yes. Your farm's struck-out samples are cleared only after that yes or a file that wasn't refused, and that clears no other farm's. The build also checks that the page makes no HTTP requests. | Tests check that opening and forgetting do clear them, and what two tabs show. |
 
-It isn't proved that every number stays small enough to calculate with, or that every count, feed and weight is in range. Where there's no proof, that's checked as the page runs, and a bad number stops the calculation. Tests open files with the most extreme numbers and dates that the limits allow.
+It isn't proved that every number stays in range. That's checked as the page runs, and a bad number stops the calculation. Tests open files with the most extreme numbers and dates that the limits allow.
 
-Page tests read back the figures, bars and curves, and compare them with a separate, plain model in site/src/model.tests. The ranking, the cages set aside and the feeds are also compared with that model on generated farms, which have lighter samples, unfed days, feeds that change between weighings and emptied cages.
+Tests also compare the page, and the rules on rough generated farms, with a separate, plain model. On invented farms 1 to 20, they check that each planted trouble is found and that, with nothing chosen, no well-run cage is blamed.
 
-**A blamed cage may be innocent.** Tests check that on farms 1 to 20 the ranking finds each planted trouble and, with nothing brushed, blames no well-run cage. But 27 of the first 200 farms do blame one, at up to +7.8%. REVIEWS.md lists other cases where the rules can mislead.
+## Known limits
 
-## What the brief left open
+A gap is a lead, and not a verdict, since a narrow choice of days rests on few samples. The first three of these are small bugs, and the rest follow from the rules.
 
-- **Warmth** is degrees above 10 °C, added up by day, and the cube root of a fish's weight rises in step with it. A projection carries on the latest stretch's rate, and never falls. It stops at 5,000 g, the heaviest that a sample may be, since a sharp rise in a few cold days would otherwise run away. A cage with no sample stays at its stocking weight.
-- **Growth leaves out fish that died** by the latest weighing. They're taken to have eaten an equal share each day until then. A later death counts once the cage is next weighed, so it never counts in a cage that's emptied first.
-- **Similar** means in the same square, as "How a cage is judged" says. A brush snaps to the map's bands.
-- **A day with no yardstick** counts in its cage's plain ratio, but not in its gap, and the sheet says how many there are.
-- **Feed that bought no new growth is all extra,** in a square that has a yardstick. A cage that was fed on its matched days and has no expected feed at all, as when every fish died by its latest weighing, comes first with a gap of +∞ and a full bar.
-- **Ties** in the ranking go by name, except that at +∞ the cage that was given more feed on the chosen days comes first.
-- **A gap is a lead, and not a verdict.** A narrow selection rests on few samples. An older cage has had longer to lose fish.
-
-## What the ticket on records left open
-
-- **Your farm is at `?farm=mine`,** and the plain address is still farm 1. The browser keeps one file for all its tabs. If a new one can't be kept, the old one is removed too, so that a reload doesn't bring it back. Going to your farm or away from it clears what's chosen.
-- **A number** is digits, with at most one decimal mark between them, and its limits apply once it's rounded. A count of fish has no mark. Every row needs a price and a feed's name, even with no feed given.
-- **A row has as many cells as the header,** since a stray separator would shift the rest. Columns' names are in lower case, and each comes once. Lines are counted as in a text editor, blank ones and all.
-- **Names** that differ in case or accents are different names. A saved name that a spreadsheet would run, such as =A1, gets a ' before it, which is dropped when it's opened. A saved file begins with a byte order mark, for Excel.
-- **A file over 50 MB, or a row of over 16,384 cells, is refused,** so that it can't stop the page. The largest farm takes about 3 MB.
-- **A cage is overdue** from 60 days. With no sample, those count from the morning that it was stocked.
-
-## What the ticket on striking out left open
-
-- **"Save records" leaves a struck-out sample's cell blank,** since saved records must open with the same figures. So it can't be put back from that file. The sheet says that saving leaves it out.
-- **A struck-out sample counts as never taken.** If it was the cage's latest, the days since the one before are projected and aren't ranked, and the cage may be overdue.
-- **A sample weighed today can be struck out too.** The cage can't then be weighed again until "Undo the weighing", which removes the sample and forgets that it was struck out. The projection that today's sample is compared with leaves out struck-out samples.
-
-## What the ticket on unsupported answers left open
-
-- **Only a judged cage's sheet tells of a lighter sample,** since an unranked cage has no comparison to leave weight out of. Nor does a sheet tell of one whose loss was all regained on the matched days by the same fish, since the two kinds of growth are then equal.
-- **A cage with no new growth is told just that.** Its sheet gives no figure for the others, as "Others" has none.
-- **The line under the feeds counts every cage's days,** even those of one that's too new or set aside.
-- **A struck-out sample counts as never taken here too.** It can join two feeds' stretches into one, make its cage too new, or leave deaths uncounted.
+- A file that isn't UTF-8 and has old Mac line ends is always refused at "Line 1".
+- The feed that a wholly unfed cage saved is "worth €0".
+- On a phone, the timeline's "Projected" label is cut off for a cage with no sample.
+- An innocent cage can be blamed. That happens on 27 of the first 200 invented farms, at up to +7.8%.
+- An older cage has had longer to lose fish, so it can be blamed for an ordinary death rate.
+- A cage that's emptied after its last sample never has those days ranked, so one whose fish all died can be "In line".
+- Unfed days get growth, since that goes by warmth. A cage that skips a week's feed can get a like one blamed.
+- A sample that's heavy by chance flatters its cage and can get the rest blamed, even after a later sample corrects it.
+- A mistyped stocking weight upsets the ranking, and has to be mended in the file.
+- A feed that's bad in every cage that gets it has no gap, since those cages are set aside, and the page doesn't say why.
+- Stretches with several feeds count towards setting cages aside, and can affect a feed's gap that way.
+- In a bracket where cages that were set aside serve, they can still flatter the others.
+- A sheet's "No other cage was enough like it" also covers days that only a too-new cage shared.
+- In a file with commas, 1.200 is read as 1.2 and not as 1,200.
+- A ditto mark (") in two rows' notes joins those rows, which can lose a cage's last row. A file that's cut short in its last cell also opens with no warning.
+- "Save records" offers your file's own name, so saving over it can lose a struck-out sample for good.
+- If the browser couldn't keep your records, leaving the page and coming Back loses them with no message. With kept records, that trip clears what's chosen and closes the sheet.
 
 ## The code
 
-In site/src, the rules have no vars or views. They run from `logbook` through `growth`, `diets`, `ledger`, `conditions` and `comparison` to `ranking`, and `invent` makes the invented records. A file goes through `cells`, `rows` and `records`, and `strikes` takes the struck-out samples out of a farm. `yardstick` isn't built: it says what like for like and setting aside mean, for the claims to hold that code to. The page's state is in `my_farm`, `kept_strikes`, `books`, `choices` and `findings`, and `app` puts the views together.
+Everything is in site/src. The rules have no vars or views, so that their claims can be proved.
 
-The page uses Stet's look, data tables, range sliders, tabs, sheet, confirm dialog, file button and icons. Stet has no chart part here, so the charts are drawn by hand. It leaves out the tooltips, which belong to an element and so can't follow the pointer along a timeline, and shows a line of text above that chart instead. It also leaves out the toasts: why a file was refused has to stay while the file is mended, and go when it opens, so that's an alert at the top.
+| Job | Where it's done |
+|-|-|
+| Records | A `farm` has a `logbook` for each cage. `invent` makes up the invented cages, and a file goes through `cells`, `rows` and `records`. `strikes` takes out the struck-out samples. |
+| Days | `stretches` cuts a logbook at its weighings, for `growth` and `diets`. `ledger` then gives each day its `tally` of feed and growth, and `stretch_totals` adds those up for a sheet. |
+| Comparing | `conditions` has the squares, the brackets and the choice of days. `comparison` works out a gap, and `setting_aside` picks the cages that serve. `ranking` and `feed_comparison` use both. |
+| Proofs | `yardstick` defines the comparison for the claims, and isn't built. Its lemmas are in proofs/, with the proofs that some records have no effect on a gap. |
+| The page's state | `on_show` chooses the farm, and says what it can do. `my_farm`, `todays_samples` and `kept_strikes` hold what the browser keeps. `books` has the resulting records, `choices` what's chosen, and `findings` the answers. |
+| Views | `app` puts them together. `league` draws the ranking, and `cage_sheet` draws a sheet. |
+| Tests | They sit beside the code, with shared helpers in helpers/. model.tests is the plain model. It and the spec functions must stay separate from the code that they check. |
+
+The page uses Stet's look, data tables, range sliders, tabs, sheet, confirm dialog, file button and icons. Stet has no chart part here, so the charts are drawn by hand. The page leaves out Stet's tooltips, which can't follow the pointer along a timeline. It also leaves out the toasts, since the reason for a refusal has to stay while the file is mended.
