@@ -68,9 +68,7 @@ fn each_against_the_rest(feeds: [Group]) -> List<Standing> {
     is_standing(standing, days[i], pooled(days, all_but(feeds.size, i)))
   }
 
-  numbers = numbers_below(feeds.size)
-  prove every i in 0..feeds.size { identical(numbers.without(i), all_but(feeds.size, i)) }
-  compare(feeds, numbers)
+  compare(feeds, numbers_below(feeds.size))
 }
 
 // The total of every cage's days whose rows name this feed, whether or not any of it was given.
@@ -78,9 +76,7 @@ fn total_named(cages: [Group], feed: Feed) -> Tally {
   spec days = pooled(days_by_group(cages), range_list(0, cages.size))
   claim tally.is_total(result, days.filter(day => day.entry.feed == feed).map(day => day.tally))
 
-  all = numbers_below(cages.size)
-  prove identical(all, range_list(0, cages.size))
-  total_of(days_where(cages, all, day => day.entry.feed == feed))
+  total_of(days_where(cages, numbers_below(cages.size), day => day.entry.feed == feed))
 }
 
 // The days that are wanted, from the cages with these numbers.
@@ -102,12 +98,4 @@ proof fn every_feeds_days_are_counted(
   require identical(counted, cages.map(days => any_feed.counted(days)))
 
   claim identical(counted, on_any_feed(cages, selection))
-
-  prove every i in 0..cages.size { identical(counted[i], on_any_feed(cages, selection)[i]) } by {
-    filter_same(
-      cages[i],
-      day => any_feed.has(day) and not day.is_projected,
-      day => selection.has_square(square_of(day)) and not day.is_projected,
-    )
-  }
 }

@@ -118,17 +118,6 @@ pub fn days_of(book: Logbook) -> List<Day> {
   weights = growth.daily_weights(book)
   count = book.measured_days()
   (weighed, since) = (book.entries[..count], book.entries[count..])
-
-  // Every stretch between two weighings lies among the measured days.
-  prove every from in 0..book.entries.size {
-    every to in from + 1..=book.entries.size {
-      if stretches.is_stretch(book.entries, from, to) {
-        stretches.is_stretch(weighed, from, to)
-          and identical(weighed[from..to], book.entries[from..to])
-      }
-    }
-  }
-
   start = Start {
     number: 0,
     fish: book.stocked,
@@ -143,8 +132,19 @@ pub fn days_of(book: Logbook) -> List<Day> {
     heaviest: max(weights[..count].max() else 0, book.stocking_weight),
   }
 
-  follow(start, weighed, weights[..count], is_projected: false)
-    + follow(latest_weighing, since, weights[count..], is_projected: true)
+  measured_days = follow(start, weighed, weights[..count], is_projected: false)
+
+  // Every stretch between two weighings lies among the measured days, so they have its diet.
+  prove every from in 0..book.entries.size {
+    every to in from + 1..=book.entries.size {
+      if stretches.is_stretch(book.entries, from, to) {
+        stretches.is_stretch(weighed, from, to)
+          and every i in from..to { diets.is_diet(measured_days[i].diet, book.entries[from..to]) }
+      }
+    }
+  }
+
+  measured_days + follow(latest_weighing, since, weights[count..], is_projected: true)
 }
 
 // Nothing that's written after the latest weighing changes a measured day.
